@@ -1,0 +1,85 @@
+// A draw is a tournament's schedule: its games, the time that they're given, and the results so
+// far.
+import ./team { TeamId }
+
+// This keeps the check of every path quick. A triple knockout of 64 teams needs about 190.
+pub const max_games = 250
+
+pub type GameNumber = Int where 1 <= it <= 9_999
+pub type Strip = Int where 1 <= it <= 12, "Choose from 1 to 12 strips."
+pub type GameMinutes = Int where 30 <= it <= 360, "Allow 30 to 360 minutes for a game."
+pub type RestMinutes = Int where 0 <= it <= 1_440, "Allow 0 to 1,440 minutes of rest."
+pub type Label = Text where it.char_count() <= 24, "Keep this to 24 characters."
+
+pub data Timing {
+  strips: Strip = 4,
+  game_minutes: GameMinutes = 120,
+  rest_minutes: RestMinutes = 30,
+}
+
+// A game's two sides are known by the handles of their stones.
+pub type Side = red | yellow
+
+pub table Side.other(self) -> Side {
+  :red    => :yellow
+  :yellow => :red
+}
+
+pub type Entrant = team(TeamId) | winner_of(GameNumber) | loser_of(GameNumber)
+
+// The number of the game that decides who this is, or 0 for a named team.
+pub fn Entrant.feeder(self) -> Int {
+  match self {
+    :team(_) => 0
+    :winner_of(number) | :loser_of(number) => number
+  }
+}
+
+// Teams only come from games with lower numbers, so no path can go round in a circle.
+pub data Game {
+  key number: GameNumber,
+  start: Moment,
+  strip: Strip,
+  red: Entrant,
+  yellow: Entrant,
+  bracket: Label = "",  // such as "Consolation"
+  title: Label = "",    // such as "Final"
+} where red.feeder() < number and yellow.feeder() < number
+
+pub fn Game.entrant(self, side: Side) -> Entrant {
+  match side {
+    :red => @red
+    :yellow => @yellow
+  }
+}
+
+pub fn Game.is_fed_by(self, number: Int) -> Bool {
+  @red.feeder() == number or @yellow.feeder() == number
+}
+
+pub type Shots = Int where 0 <= it <= 99, "Enter a score from 0 to 99."
+pub data Score { red: Shots, yellow: Shots }
+
+// A walkover has no score. `finished` is when the teams were known to be off the ice.
+pub data Result { winner: Side, score: Score? = none, finished: Moment }
+
+pub type Games = Map<Int, Game> where it.all((number, game) => game.number == number)
+
+pub data Draw {
+  timing: Timing = Timing {},
+  games: Games = Map(),
+  results: Map<Int, Result> = Map(),
+}
+
+pub fn Draw.is_played(self, number: Int) -> Bool { @results.has(number) }
+
+// A game holds its strip and its teams until its result is in, or else for the time that's allowed.
+pub fn Draw.end_of(self, game: Game) -> Moment {
+  @results.get(game.number)?.finished else game.start + 1m * @timing.game_minutes
+}
+
+pub fn Draw.rest(self) -> Duration { 1m * @timing.rest_minutes }
+
+pub fn Draw.in_order(self) -> List<Game> {
+  @games.values().sorted_by(game => (game.start, game.strip, game.number))
+}

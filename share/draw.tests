@@ -1,0 +1,86 @@
+// Small draws for the tests, and a slow, plain way to play one out.
+import time
+import ./team { TeamId }
+
+// A time on the Saturday of the tests' tournament.
+pub fn at(hour: Int, minute: Int = 0) -> Moment {
+  (time.parse("2027-03-06T00:00:00Z") else never) + 1h * hour + 1m * minute
+}
+
+pub fn game(
+  number: GameNumber,
+  start: Moment,
+  strip: Strip,
+  red: Entrant,
+  yellow: Entrant,
+) -> Game {
+  Game { number, start, strip, red, yellow }
+}
+
+pub fn draw_of(games: [Game]) -> Draw { Draw { games: Map.of(games, it => (Int(it.number), it)) } }
+
+// Two semifinals at 09:00, and then a final (3) and a consolation game (4) at 14:00.
+pub fn four_team_draw() -> Draw {
+  draw_of([
+    game(1, at(9), 1, :team(1), :team(2)),
+    game(2, at(9), 2, :team(3), :team(4)),
+    game(3, at(14), 1, :winner_of(1), :winner_of(2)),
+    game(4, at(14), 2, :loser_of(1), :loser_of(2)),
+  ])
+}
+
+// The makings of a generated game. The ranges are small, so that games often meet.
+pub type Pick = Int where 0 <= it <= 15
+pub data Sketch { slot: Pick, strip: Pick, red: Pick, yellow: Pick, outcome: Pick }
+
+pub fn sketched(sketches: [Sketch]) -> Draw {
+  var draw = Draw {}
+  for index, sketch in sketches[..min(sketches.size, 7)] {
+    number = index + 1
+    start = at(9 + 2 * index) + 30m * sketch.slot
+    (red, yellow) = (picked(sketch.red, number), picked(sketch.yellow, number))
+    draw.games[number] = game(number, start, 1 + sketch.strip % 3, red, yellow)
+    if sketch.outcome >= 12 {
+      draw.results[number] = Result { winner: Side.all[sketch.outcome % 2], finished: start + 90m }
+    }
+  }
+
+  draw
+}
+
+fn picked(pick: Pick, number: Int) -> Entrant {
+  if pick < 6 or number == 1 { return :team(1 + pick % 6) }
+  feeder = 1 + (pick / 2) % (number - 1)
+  if pick % 2 == 0 { :winner_of(feeder) } else { :loser_of(feeder) }
+}
+
+// Each game's red and yellow teams, by its number.
+pub type LineUps = Map<Int, (TeamId, TeamId)>
+
+// Plays the draw forward in every possible way.
+pub fn every_line_up(draw: Draw) -> List<LineUps> {
+  numbers = draw.games.keys().sorted()
+  List.filled_by(1 << numbers.size, coins => {
+    var line_ups = LineUps(), places = Map<Entrant, TeamId>()
+    for index, number in numbers {
+      next = draw.games.get(number) else never
+      (red, yellow) = (team_in(places, next.red), team_in(places, next.yellow))
+      winner = draw.results.get(number)?.winner else Side.all[(coins >> index) & 1]
+      line_ups[number] = (red, yellow)
+      places[:winner_of(number)] = if winner == :red { red } else { yellow }
+      places[:loser_of(number)] = if winner == :red { yellow } else { red }
+    }
+
+    line_ups
+  })
+}
+
+fn team_in(places: Map<Entrant, TeamId>, entrant: Entrant) -> TeamId {
+  if entrant is :team(id) { id } else { places.get(entrant) else never }
+}
+
+test "a game ends when its result is in, or else when its time is up" {
+  var draw = four_team_draw()
+  draw.results[1] = Result { winner: :red, finished: at(10, 15) }
+  expect draw.in_order().map(it => draw.end_of(it)) == [at(10, 15), at(11), at(16), at(16)]
+}

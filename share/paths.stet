@@ -1,0 +1,118 @@
+// A path is one way that all the remaining games could turn out. A draw of 60 games has 2^60 of
+// them, so they can't be tried one by one. But two entrants can be traced back together, a game at
+// a time, and that only ever meets pairs of entrants, of which there are few.
+import ./draw { Draw, Entrant, Game, Side }
+import ./team { TeamId }
+
+// Who wins, by game number. A real result overrides this, and red wins any game that's left out.
+pub type Outcomes = Map<Int, Side>
+
+// ## What a path means
+// The claims are written in these terms, which share no code with the search.
+
+// The team that an entrant turns out to be. It's none if a game on the way is missing.
+pub spec fn team_on(draw: Draw, path: Outcomes, entrant: Entrant) -> TeamId? {
+  decreases entrant.feeder()
+
+  match entrant {
+    :team(id) => id
+    :winner_of(number) => {
+      game = try draw.games.get(number)
+      team_on(draw, path, if red_wins(draw, path, number) { game.red } else { game.yellow })
+    }
+    :loser_of(number) => {
+      game = try draw.games.get(number)
+      team_on(draw, path, if red_wins(draw, path, number) { game.yellow } else { game.red })
+    }
+  }
+}
+
+spec fn red_wins(draw: Draw, path: Outcomes, number: Int) -> Bool {
+  if draw.results.get(number) is some(result) { return result.winner == :red }
+  path.get(number) != some(Side.yellow)
+}
+
+pub spec fn plays_in(draw: Draw, path: Outcomes, team: TeamId, game: Game) -> Bool {
+  team_on(draw, path, game.red) == team or team_on(draw, path, game.yellow) == team
+}
+
+pub spec fn never_same(draw: Draw, a: Entrant, b: Entrant) -> Bool {
+  every path: Outcomes {
+    team_on(draw, path, a) is none or team_on(draw, path, a) != team_on(draw, path, b)
+  }
+}
+
+// ## The search
+
+// A team, and the results that would take it somewhere.
+pub data Route { team: TeamId, path: Outcomes }
+
+// Pairs of entrants that are known never to be the same team, so that each is traced only once.
+pub type Cleared = Set<(Entrant, Entrant)>
+
+pub spec fn is_right(cleared: Cleared, draw: Draw) -> Bool {
+  every pair in cleared { never_same(draw, pair.0, pair.1) }
+}
+
+// Finds a way for `a` and `b` to be the same team, if there's any.
+pub fn same_team(draw: Draw, a: Entrant, b: Entrant, edit cleared: Cleared) -> Route? {
+  proved require is_right(cleared, draw)
+  decreases max(a.feeder(), b.feeder())
+  claim terminates
+  claim is_right(cleared, draw)
+  claim if result is some(route) {
+    team_on(draw, route.path, a) == route.team and team_on(draw, route.path, b) == route.team
+  } else {
+    never_same(draw, a, b)
+  }
+
+  if a is :team(team) and b is :team(other) {
+    return if team == other { Route { team, path: Map() } } else { none }
+  }
+
+  if cleared.has((a, b)) { return none }
+
+  // Going back through the higher game first means that a game which both come from is met by both
+  // at once, and so has one winner.
+  game = try draw.games.get(max(a.feeder(), b.feeder()))
+  for winner in [Side.red, Side.yellow] {
+    if draw.results.get(game.number) is some(played) and played.winner != winner { continue }
+    (earlier_a, earlier_b) = (traced_back(a, game, winner), traced_back(b, game, winner))
+    var route = same_team(draw, earlier_a, earlier_b, edit cleared) else continue
+    spec so_far = route.path
+    route.path[game.number] = winner
+    proof later_games_are_irrelevant(draw, so_far, route.path, earlier_a)
+    proof later_games_are_irrelevant(draw, so_far, route.path, earlier_b)
+    return route
+  }
+
+  cleared.add((a, b))
+  none
+}
+
+// Who `entrant` was before `game`, if `winner` wins that.
+fn traced_back(entrant: Entrant, game: Game, winner: Side) -> Entrant {
+  if entrant == :winner_of(game.number) { return game.entrant(winner) }
+  if entrant == :loser_of(game.number) { return game.entrant(winner.other()) }
+  entrant
+}
+
+proof fn later_games_are_irrelevant(draw: Draw, path: Outcomes, other: Outcomes, entrant: Entrant) {
+  require every number in 0..=entrant.feeder() { path.get(number) == other.get(number) }
+  decreases entrant.feeder()
+  claim team_on(draw, path, entrant) == team_on(draw, other, entrant)
+
+  if draw.games.get(entrant.feeder()) is some(game) {
+    later_games_are_irrelevant(draw, path, other, game.red)
+    later_games_are_irrelevant(draw, path, other, game.yellow)
+  }
+}
+
+// Whether there's any path on which `team` plays in `game`.
+pub fn could_play(draw: Draw, team: TeamId, game: Game) -> Bool {
+  claim result == any path: Outcomes { plays_in(draw, path, team, game) }
+
+  var cleared = Cleared()
+  same_team(draw, game.red, :team(team), edit cleared) is not none
+    or same_team(draw, game.yellow, :team(team), edit cleared) is not none
+}
