@@ -55,6 +55,7 @@ pub spec fn is_right(cleared: Cleared, draw: Draw) -> Bool {
 }
 
 // Finds a way for `a` and `b` to be the same team, if there's any.
+// allow(deep-input): each call goes back a game, and a draw has at most `max_games`.
 pub fn same_team(draw: Draw, a: Entrant, b: Entrant, edit cleared: Cleared) -> Route? {
   proved require is_right(cleared, draw)
   decreases max(a.feeder(), b.feeder())
