@@ -83,3 +83,29 @@ pub fn Draw.rest(self) -> Duration { 1m * @timing.rest_minutes }
 pub fn Draw.in_order(self) -> List<Game> {
   @games.values().sorted_by(game => (game.start, game.strip, game.number))
 }
+
+// The team that an entrant is, once the results have settled that.
+// allow(deep-input): each call goes back a game, and a draw has at most `max_games`.
+pub fn Draw.team_in(self, entrant: Entrant) -> TeamId? {
+  decreases entrant.feeder()
+
+  if entrant is :team(id) { return id }
+  game = try @games.get(entrant.feeder())
+  winner = (try @results.get(game.number)).winner
+  @team_in(game.entrant(if entrant is :winner_of(_) { winner } else { winner.other() }))
+}
+
+// The draw as it would be if `winner` won this game, in the time that's allowed.
+pub fn Draw.supposing(self, game: Game, winner: Side) -> Draw {
+  var supposed = copy self
+  supposed.results[game.number] = Result { winner, finished: @end_of(game) }
+  supposed
+}
+
+// The games that name this entrant, soonest first.
+pub fn Draw.games_for(self, entrant: Entrant) -> List<Game> {
+  named = @games.values().filter(game => game.red == entrant or game.yellow == entrant)
+  named.sorted_by(game => game.start)
+}
+
+pub fn strip_letter(strip: Strip) -> Text { "ABCDEFGHIJKL"[strip - 1..strip] }

@@ -9,3 +9,18 @@ pub fn State.team_captained_by(self, user_id: Str) -> TeamId? {
 pub fn State.entry(self, _organizer: Staff, id: TeamId) -> Entry {
   @entries.get(id) else fail calls.not_found("That team has been removed.")
 }
+
+// ## The draft
+
+pub fn State.draft_for(self, _organizer: Staff) -> Draw {
+  Draw { timing: @draft.timing, games: @draft.games }
+}
+
+pub fn State.save_draft(edit self, _organizer: Staff, draft: Draw) {
+  @draft = Plan { timing: draft.timing, games: draft.games }
+}
+
+pub fn State.next_game_number(self, _organizer: Staff) -> GameNumber {
+  highest = @draft.games.keys().max() else 0
+  GameNumber.of(highest + 1) else fail calls.invalid("There are no game numbers left.")
+}

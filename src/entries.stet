@@ -68,6 +68,10 @@ export mutation update(staff: Staff, edit db: State, id: TeamId, change: Edit<De
 export mutation remove(staff: Staff, edit db: State, seen: Seen<ListedEntry>) {
   id = seen.value.id
   seen.check_unchanged(listed(db, id, db.entry(staff, id)))
+  if db.draft_for(staff).games_for(:team(id)).first() is some(game) {
+    fail calls.invalid("They're drawn in game {game.number}. Take them out of the draw first.")
+  }
+
   db.entries.remove(id)
 }
 

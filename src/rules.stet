@@ -9,5 +9,7 @@ fn check_who_changed(before: State, after: State, edit tx: saved_state.Tx) {
   tx.guard_rule("only an organizer can set someone else's name", is_organizer or only_own_name)
 
   is_same_tournament = after.entries.all_changes(before.entries, (_, _, _) => false)
+    and after.heading == before.heading
+    and after.draft == before.draft
   tx.guard_rule("only an organizer changes the tournament", is_organizer or is_same_tournament)
 }

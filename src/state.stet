@@ -8,7 +8,9 @@ import server/backend { Staff }
 import server/members
 import server/saved_state
 import server/store
-import ../share/team { ClubName, TeamId, TeamName }
+import ../share/draw { Draw, GameNumber, Games, Timing }
+import ../share/team { ClubName, Team, TeamId, TeamName }
+import ../share/tournament { Heading, Tournament }
 import ./roles { Role }
 
 // A form shows the message that follows each `where`.
@@ -25,6 +27,10 @@ pub EntryIndexes is store.Indexes<TeamId, Entry> {
   }
 }
 
+// The draft has no results of its own, since those belong to the published draw.
+data Plan { timing: Timing = Timing {}, games: Games = Map() }
+
+// The fields that aren't `pub` can only be reached through access.stet.
 pub type State {
   // By user id. Show these to others, and not email addresses.
   pub names: store.Table<Text, UserName> = store.Table(),
@@ -32,6 +38,8 @@ pub type State {
 
   // An id is never used twice, so a screen that's out of date can't name the wrong team.
   pub last_team_id: TeamId = 0,
+  pub heading: Heading = Heading {},
+  draft: Plan = Plan {},
 }
 
 pub State is store.Tables
@@ -58,7 +66,17 @@ pub State is saved_state.Stored {
   // nothing is saved.
   fn rules(before: State, after: State, edit tx: saved_state.Tx) {
     // A new table won't compile until it's listed here, so that it's given a rule.
-    State { names: _, entries: _, last_team_id: _ } = after
+    State { names: _, entries: _, last_team_id: _, heading: _, draft: _ } = after
     check_who_changed(before, after, edit tx)
   }
+}
+
+pub fn State.tournament_with(self, take shown: Draw) -> Tournament {
+  var teams = Map<Int, Team>()
+  for row in @entries.all() {
+    (id, entry) = (row.key(), row.value())
+    teams[id] = Team { id, name: entry.name, club: entry.club }
+  }
+
+  Tournament { heading: @heading, teams, draw: shown }
 }

@@ -26,4 +26,8 @@ test "only an organizer can set someone else's name" {
 test "only an organizer changes the tournament" {
   expect broken_rule("olive", current => current.entries.remove(2)) == ""
   expect broken_rule("ann", current => current.entries.remove(2)).contains("only an organizer")
+  expect broken_rule("ann", current => { current.heading.name = "Mine" })
+    .contains("only an organizer")
+  expect broken_rule("ann", current => { current.draft.timing.strips = 1 })
+    .contains("only an organizer")
 }

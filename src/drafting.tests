@@ -1,0 +1,96 @@
+import server/scenarios { TestClient }
+import ../share/draw { at, four_team_draw, game }
+import ./account { signed_in }
+import ./main { play }
+import ./entries
+
+// Enters Aitken, Baird, Craik and Duff as teams 1 to 4, and drafts `four_team_draw` for them.
+pub fn drafted() -> TestClient {
+  organizer = signed_in("admin")
+  organizer.send(Server.entries.add("Aitken, Perth\nBaird, Ayr\nCraik, Forfar\nDuff, Kelso"))
+  for next in four_team_draw().in_order() { add(organizer, next) }
+  organizer
+}
+
+pub fn add(organizer: TestClient, next: Game) {
+  organizer.send(Server.drafting.add_game(GameForm(next)))
+}
+
+pub fn in_draft(organizer: TestClient, number: Int) -> Game {
+  copy organizer.send(Server.drafting.desk()).tournament.draw.games.get(number) else never
+}
+
+pub fn change(organizer: TestClient, number: GameNumber, make_edit: fn(edit GameForm)) {
+  saved = GameForm(in_draft(organizer, number))
+  var typed = copy saved
+  make_edit(edit typed)
+  _ = organizer.send(Server.drafting.update_game(number, Edit.of(saved, typed)))
+}
+
+pub fn move(organizer: TestClient, number: GameNumber, start: Moment) {
+  local = rink_time.local(start)
+  change(organizer, number, typed => { (typed.date, typed.time) = (local.date, local.time) })
+}
+
+fn clashes_in_draft(organizer: TestClient) -> List<Text> {
+  organizer.send(Server.drafting.desk()).clashes.map(clash => clash.text)
+}
+
+test "each clash says how it could come about" with scenarios {
+  play(() => {
+    organizer = drafted()
+    organizer.send(Server.entries.add("Elder\nFerguson"))
+    expect clashes_in_draft(organizer).is_empty()
+
+    add(organizer, game(5, at(16, 30), 1, :winner_of(4), :team(5)))
+    add(organizer, game(6, at(18, 45), 2, :team(6), :team(3)))
+    expect clashes_in_draft(organizer) == [
+      "If Craik lose game 2 and win game 4, they are in games 5 and 6 with 15 min of rest, and need 30 min.",
+    ]
+
+    change(organizer, 6, typed => { typed.yellow = "team-5" })
+    move(organizer, 6, at(17))
+    expect clashes_in_draft(organizer) == ["Elder are in games 5 and 6 at once."]
+    change(organizer, 6, typed => { (typed.strip, typed.yellow) = (1, "team-6") })
+    expect clashes_in_draft(organizer)
+      == ["Ferguson are on both sides of game 6.", "Games 5 and 6 overlap on strip A."]
+  })
+}
+
+test "a game can't name what isn't there, or wait for itself" with scenarios {
+  play(() => {
+    organizer = drafted()
+    for (code, reason) in [
+      ("", "Choose who plays on each side."),
+      ("team-9", "That team has been removed."),
+      ("loser-9", "Game 9 has been removed."),
+      ("winner-3", "A game can only take its teams from games with lower numbers."),
+    ] {
+      expect change(organizer, 3, typed => { typed.red = code }) fails e and e.message == reason
+    }
+  })
+}
+
+test "a game or a team stays while another game needs it" with scenarios {
+  play(() => {
+    organizer = drafted()
+    expect organizer.send(Server.drafting.remove_game(Seen.of(in_draft(organizer, 1)))) fails e
+      and e.message == "Game 3 takes a team from this one, so change that first."
+    aitken = organizer.send(Server.entries.list())[0]
+    expect organizer.send(Server.entries.remove(Seen.of(aitken))) fails e
+      and e.message == "They're drawn in game 1. Take them out of the draw first."
+  })
+}
+
+test "a game that has changed isn't edited or removed from a screen that's behind" with scenarios {
+  play(() => {
+    organizer = drafted()
+    seen = in_draft(organizer, 4)
+    move(organizer, 4, at(15))
+    stale = Edit.of(GameForm(seen), GameForm { ..GameForm(seen), strip: 3 })
+    expect organizer.send(Server.drafting.update_game(4, stale)) fails _
+    expect organizer.send(Server.drafting.remove_game(Seen.of(seen))) fails e
+      and e.code == "changed_elsewhere"
+    expect in_draft(organizer, 4) == Game { ..seen, start: at(15) }
+  })
+}
