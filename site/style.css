@@ -27,3 +27,40 @@ fieldset[name=code] { display: contents }
 
 /* A footer's button that shouldn't be pressed by mistake for its neighbors. */
 .apart { margin-inline-end: auto }
+
+:root { --ice: light-dark(#eef5fb, #131c27) }
+.tint-1 { --tint: light-dark(#1d5fa8, #7db4f0) }
+.tint-2 { --tint: light-dark(#0f766e, #5ecfbf) }
+.tint-3 { --tint: light-dark(#7e3fb0, #c9a0ee) }
+.tint-4 { --tint: light-dark(#9a5b0b, #e8b563) }
+
+/* Fields that share a line while there's room. */
+.fields { display: grid; grid-template-columns: repeat(auto-fit, minmax(8.5rem, 1fr)); gap: .75rem; align-items: start }
+.settings { max-width: 44rem }
+
+/* A card's one button, which takes a press anywhere on the card. */
+.cover { font-size: inherit }
+.cover::after { position: absolute; inset: 0; content: "" }
+.game.clashing { outline: 2px solid var(--destructive) }
+
+.vacancy {
+  display: grid;
+  place-items: center;
+  min-height: 3rem;
+  border: 1px dashed var(--border);
+  border-radius: var(--radius);
+  color: var(--muted-foreground);
+}
+
+.verdict {
+  display: flex;
+  gap: .65rem;
+  padding: .7rem .9rem;
+  border: 1px solid color-mix(in srgb, currentColor 30%, transparent);
+  border-radius: var(--radius);
+  background: color-mix(in srgb, currentColor 7%, var(--card));
+}
+
+.verdict > svg { flex: none; margin-top: .15em }
+.verdict > :not(svg) { color: var(--foreground) }
+.clashes { margin: .3rem 0 0; padding-inline-start: 1.1rem; list-style: disc }

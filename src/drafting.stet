@@ -12,11 +12,9 @@ import ./state { State }
 // A draft that has every game at one time has thousands of clashes, and a few are enough to go on.
 const max_clashes_shown = 20
 
-pub data ShownClash { games: List<Int>, text: Text }
-
 pub data Desk {
   tournament: Tournament,
-  clashes: List<ShownClash>,
+  clashes: List<Text>,
   clash_count: Int,
   clashing_games: List<Int>,
 }
@@ -26,10 +24,9 @@ export query desk(staff: Staff, db: State) -> Desk {
   found = clashes.find(shown.draw)
   Desk {
     tournament: shown,
-    clashes: found[..min(found.size, max_clashes_shown)].map(clash => ShownClash {
-      games: clash.games(),
-      text: clash_words.explain(shown, clash),
-    }),
+    clashes: found[..min(found.size, max_clashes_shown)].map(
+      clash => clash_words.explain(shown, clash)
+    ),
     clash_count: found.size,
     clashing_games: Set.of(found.flat_map(clash => clash.games())).into_list(),
   }

@@ -1,3 +1,4 @@
+import test_tabs { css }
 import server/scenarios { TestClient }
 import ../share/draw { at, four_team_draw, game }
 import ./account { signed_in }
@@ -33,7 +34,7 @@ pub fn move(organizer: TestClient, number: GameNumber, start: Moment) {
 }
 
 fn clashes_in_draft(organizer: TestClient) -> List<Text> {
-  organizer.send(Server.drafting.desk()).clashes.map(clash => clash.text)
+  organizer.send(Server.drafting.desk()).clashes
 }
 
 test "each clash says how it could come about" with scenarios {
@@ -92,5 +93,53 @@ test "a game that has changed isn't edited or removed from a screen that's behin
     expect organizer.send(Server.drafting.remove_game(Seen.of(seen))) fails e
       and e.code == "changed_elsewhere"
     expect in_draft(organizer, 4) == Game { ..seen, start: at(15) }
+  })
+}
+
+// ## Through the page
+
+test "the organizer adds a game, sees its clash, and sorts that out" with scenarios, test_tabs {
+  play(() => {
+    tab = drafted().open_tab("/organize")
+    tab.click("Add a game on strip C, Sat 6 Mar, 14:00")
+    tab.type("Red stones", "Loser of game 3")
+    tab.type("Yellow stones", "Winner of game 4")
+    tab.type("Time", "16:15")
+    tab.type("Title", "Play-off")
+    tab.click("Add to draft")
+    expect tab.texts(css(".clashes li")) == [
+      "If Aitken win game 1 and lose game 3, they are in games 3 and 5 with 15 min of rest, and need 30 min.",
+      "If Baird lose game 1 and win game 4, they are in games 4 and 5 with 15 min of rest, and need 30 min.",
+    ]
+    expect tab.texts(css(".clashing b")) == ["Game 3", "Game 4", "Game 5"]
+
+    tab.click("Edit game 5")
+    tab.type("Time", "16:30")
+    tab.click("Save to draft")
+    expect tab.has_text(css(".verdict"), "No clashes.")
+    expect tab.texts(css(".session h3")) == ["09:00", "14:00", "16:30"]
+    expect tab.texts(css(".slot:nth-child(4) .name")) == ["Loser of game 3", "Winner of game 4"]
+    expect tab.texts(css(".onward"))[..4]
+      == ["Winner to 3 · Loser to 4", "Winner to 3 · Loser to 4", "Loser to 5", "Winner to 5"]
+
+    tab.click("Edit game 5")
+    tab.click("Remove game")
+    tab.click("Remove")
+    expect tab.count(css(".game")) == 4
+  })
+}
+
+test "new settings are checked against the draft" with scenarios, test_tabs {
+  play(() => {
+    tab = drafted().open_tab("/organize/settings")
+    tab.type("Minutes for a game", "10")
+    tab.click("Save")
+    expect tab.is_visible("Allow 30 to 360 minutes for a game.")
+    tab.type("Minutes for a game", "120")
+    tab.type("Strips of ice", "1")
+    tab.click("Save")
+    tab.click("Draft")
+    expect tab.texts(css(".clashes li"))
+      == ["Game 2 is on strip B, which isn't in use.", "Game 4 is on strip B, which isn't in use."]
   })
 }

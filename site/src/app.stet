@@ -4,9 +4,11 @@ import calls { CallError }
 import site
 import ./layout { NarrowLayout }
 import ./account_screen
+import ./draft_screen
 import ./entries_screen
 import ./people_screen
 import ./reset_screens
+import ./settings_screen
 import ./sign_in { SignInForm }
 
 // The page's settings, which an ordinary app leaves as they are.

@@ -21,7 +21,7 @@ pub view Layout(children: view()) {
       <a class="brand" href="/"><span class="house"></span>"Curling draw"</a>
       <nav aria-label="Main">
         if @me.is_organizer {
-          <a href="/organize/entries" aria-current={current_if(is_at(0, "organize"))}>
+          <a href="/organize" aria-current={current_if(is_at(0, "organize"))}>
             <Icon name={icons.clipboard_pen}/>
             "Organize"
           </a>
@@ -48,8 +48,10 @@ pub view NarrowLayout(children: view()) in Layout { <main class="flow narrow">ch
 pub view OrganizerLayout(children: view()) in Layout {
   <main class="flow">
     <nav class="desk" aria-label="Organize">
+      <a href="/organize" aria-current={current_if(is_at(1, ""))}>"Draft"</a>
       <a href="/organize/entries" aria-current={current_if(is_at(1, "entries"))}>"Entries"</a>
       <a href="/organize/people" aria-current={current_if(is_at(1, "people"))}>"People"</a>
+      <a href="/organize/settings" aria-current={current_if(is_at(1, "settings"))}>"Settings"</a>
     </nav>
     children()
   </main>

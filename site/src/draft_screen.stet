@@ -1,0 +1,110 @@
+// Where the organizer drafts the draw, and sees its clashes.
+import icons { Icon }
+import ../../share/draw { Draw, strip_letter }
+import ../../share/rink_time
+import ../../src/drafting { Desk }
+import ./game_card { GameCard }
+import ./game_editor { GameDialog, NewGameDialog, Slot }
+import ./ice_board { IceBoard }
+import ./layout { OrganizerLayout }
+
+type OpenDialog = new_game(Slot) | game(Int)
+
+view DraftScreen() at "/organize" in OrganizerLayout {
+  live desk = await Server.drafting.desk()
+  live shown = @desk.tournament
+  live draft = @shown.draw
+  var open: OpenDialog? = none
+
+  <title>"Draft"</title>
+  <header>
+    <hgroup>
+      <h1>"Draft"</h1>
+      <p>"{@draft.games.size.with_noun("game", "games")}. Only organizers see this."</p>
+    </hgroup>
+    <button
+      disabled={@shown.teams.size < 2}
+      on.click={@open = :new_game(next_slot(@draft, Clock.now()))}
+    >
+      <Icon name={icons.plus}/>
+      "Add game"
+    </button>
+  </header>
+  if @shown.teams.size < 2 {
+    <p class="empty">
+      <span>"A draw needs teams. " <a href="/organize/entries">"Enter them first"</a> "."</span>
+    </p>
+  } else if @draft.games.is_empty() {
+    <p class="empty">"The draft has no games yet."</p>
+  } else {
+    <ClashReport desk={@desk}/>
+  }
+  <IceBoard draw={@draft}>
+    view game(next) {
+      <GameCard shown={@shown} game={next} class.clashing={@desk.clashing_games.has(next.number)}>
+        if not @draft.is_played(next.number) {
+          <button
+            class="link cover"
+            aria-label="Edit game {next.number}"
+            on.click={@open = :game(next.number)}
+          >
+            "Edit"
+          </button>
+        }
+      </GameCard>
+    }
+    view vacancy(start, strip) {
+      <button
+        class="plain vacancy"
+        aria-label="Add a game on strip {strip_letter(strip)}, {rink_time.day_and_clock(start)}"
+        on.click={@open = :new_game(Slot { start, strip })}
+      >
+        <Icon name={icons.plus}/>
+      </button>
+    }
+  </IceBoard>
+  match @open {
+    some(:new_game(slot)) => <NewGameDialog shown={@shown} slot={slot} on.close={@open = none}/>
+    some(:game(number)) if @draft.games.get(number) is some(game) => <GameDialog
+      shown={@shown}
+      game={game}
+      on.close={@open = none}
+    />
+    else => {}
+  }
+}
+
+// Suggests the next strip beside the last game, or else a new session after it.
+fn next_slot(draft: Draw, now: Moment) -> Slot {
+  last = draft.in_order().last() else return Slot { start: now.round_up(24h) + 9h, strip: 1 }
+  if last.strip < draft.timing.strips { return Slot { start: last.start, strip: last.strip + 1 } }
+  Slot { start: draft.end_of(last) + draft.rest(), strip: 1 }
+}
+
+view ClashReport(desk: Desk) {
+  live rest = rink_time.span(desk.tournament.draw.rest())
+
+  if desk.clash_count == 0 {
+    <p class="verdict success" role="status">
+      <Icon name={icons.shield_check}/>
+      <span>
+        "No clashes. Whoever wins, no strip has two games at once, and every team gets {@rest} of rest."
+      </span>
+    </p>
+  } else {
+    <div class="verdict danger" role="status">
+      <Icon name={icons.triangle_alert}/>
+      <div>
+        <strong>
+          "{desk.clash_count.with_noun("clash", "clashes")} to sort out before you can publish"
+        </strong>
+        <ul class="clashes">
+          for i, clash in desk.clashes key i { <li>{clash}</li> }
+          if desk.clash_count > desk.clashes.size {
+            <li>"And {desk.clash_count - desk.clashes.size} more."</li>
+          }
+        </ul>
+      </div>
+    </div>
+  }
+}

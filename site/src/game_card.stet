@@ -1,0 +1,67 @@
+// One game, as it's shown on the board and wherever else it comes up.
+import ../../share/draw { Draw, Entrant, Game, Side, strip_letter }
+import ../../share/tournament { Tournament }
+
+// `children` go along the bottom.
+pub view GameCard(shown: Tournament, game: Game, children: view(), ...article) {
+  <article
+    class="game tint-{tint_of(shown.draw, game.bracket)}"
+    aria-label="Game {game.number}"
+    ...
+  >
+    <div class="game-head">
+      <b>"Game {game.number}"</b>
+      <span class="stage">{stage_of(game)}</span>
+      <span class="strip">"Strip {strip_letter(game.strip)}"</span>
+    </div>
+    for side in Side.all { <SideLine shown={shown} game={game} side={side}/> }
+    <div class="game-foot">
+      <span class="onward">{onward(shown.draw, game)}</span>
+      children()
+    </div>
+  </article>
+}
+
+view SideLine(shown: Tournament, game: Game, side: Side) {
+  live entrant = game.entrant(side)
+
+  <p class="entrant">
+    <Stone side={side}/>
+    <span class="name" class.undecided={shown.draw.team_in(@entrant) is none}>
+      {shown.name_of(@entrant)}
+    </span>
+  </p>
+}
+
+pub view Stone(side: Side) {
+  <svg class="stone {side.name}" viewBox="0 0 20 16" aria-hidden="true">
+    <path class="handle" d="M6 7V3.5q0-1.5 1.5-1.5h6"/>
+    <rect class="cap" x="4.5" y="5" width="11" height="3" rx="1.5"/>
+    <rect class="granite" x="1" y="7" width="18" height="8" rx="4"/>
+  </svg>
+}
+
+pub fn stage_of(game: Game) -> Text {
+  [game.bracket[..], game.title[..]].filter(word => not word.is_blank()).join(" · ")
+}
+
+// Where the teams go next, as in "Winner to 9 · Loser to 13".
+fn onward(draw: Draw, game: Game) -> Text {
+  ways = [("Winner", Entrant.winner_of(game.number)), ("Loser", Entrant.loser_of(game.number))]
+  ways
+    .filter_map(
+      ((who, entrant)) => draw.games_for(entrant).first().map(next => "{who} to {next.number}")
+    )
+    .join(" · ")
+}
+
+// The brackets' names, in the order of their first games.
+pub fn brackets_of(draw: Draw) -> List<Text> {
+  by_number = draw.games.values().sorted_by(game => game.number)
+  Set.of(by_number.map(game => Text(game.bracket))).into_list()
+}
+
+// Each bracket has one of four colors.
+pub fn tint_of(draw: Draw, bracket: Str) -> Int {
+  (brackets_of(draw).find_where(name => name == bracket) else 0) % 4 + 1
+}

@@ -1,0 +1,34 @@
+.day { display: grid; gap: .6rem }
+.day h2 { font-size: 1.1rem }
+
+.ice {
+  overflow-x: auto;
+  padding: .25rem .75rem .75rem;
+  border: 1px solid var(--border);
+  border-radius: calc(var(--radius) * 1.5);
+  background: var(--ice);
+}
+
+.strip-names, .session {
+  display: grid;
+  grid-template-columns: 3.25rem repeat(var(--strips), minmax(11.5rem, 1fr));
+  gap: .6rem;
+}
+
+.strip-names { padding-top: .5rem; color: var(--muted-foreground); font-size: .8rem; font-weight: 600; text-align: center }
+.session { padding-top: .6rem }
+.session h3 { padding-top: .45rem; font-size: 1rem; font-variant-numeric: tabular-nums }
+.slot { display: grid; gap: .4rem }
+
+@media screen and (min-width: 48rem) {
+  .slot :global(.strip) { position: absolute; clip-path: inset(50%) }
+}
+
+@media screen and (width < 48rem) {
+  .strip-names, .vacant { display: none }
+  .session { grid-template-columns: minmax(0, 1fr); gap: .4rem }
+}
+
+@media print {
+  .strip-names, .session { grid-template-columns: 3rem repeat(var(--strips), minmax(0, 1fr)); break-inside: avoid }
+}
