@@ -1,5 +1,6 @@
 // The organizer's draft. It may have clashes, and nobody else sees it until it's published.
 import calls { Edit, Seen }
+import random
 import server/backend { Staff }
 import ../share/clashes
 import ../share/draw { Draw, Entrant, Game, GameNumber, Label, Timing, max_games }
@@ -7,6 +8,7 @@ import ../share/game_form { GameForm }
 import ../share/rink_time
 import ../share/tournament { Heading, Tournament, TournamentName, Venue, entrant_from }
 import ./clash_words
+import ./roads { Hours, RoadCount }
 import ./state { State }
 
 // A draft that has every game at one time has thousands of clashes, and a few are enough to go on.
@@ -30,6 +32,32 @@ export query desk(staff: Staff, db: State) -> Desk {
     clash_count: found.size,
     clashing_games: Set.of(found.flat_map(clash => clash.games())).into_list(),
   }
+}
+
+// With a seed, the teams are shuffled. Otherwise they're paired in the order that they entered.
+export mutation lay_out(
+  staff: Staff,
+  edit db: State,
+  road_count: RoadCount,
+  hours: Hours,
+  seed: u64?,
+) {
+  var draft = db.draft_for(staff), teams = db.entries.all().keys()
+  if not draft.games.is_empty() { fail calls.invalid("The draft already has games in it.") }
+  if teams.size < 2 { fail calls.invalid("A draw needs at least two teams.") }
+  if hours.last < hours.first {
+    fail calls.invalid("The last start is before the first.", field: "last")
+  }
+
+  if seed is some(number) {
+    var hat = random.new(number)
+    hat.shuffle(edit teams)
+  }
+
+  games = roads.lay_out(teams, road_count, draft.timing, hours, db.next_game_number(staff))
+    else fail calls.invalid("There isn't room for a draw from that day on.")
+  for game in games { draft.games[game.number] = game }
+  db.save_draft(staff, draft)
 }
 
 // ## Games

@@ -3,6 +3,7 @@ import server/scenarios { TestClient }
 import ../share/draw { at, four_team_draw, game }
 import ./account { signed_in }
 import ./main { play }
+import ./roads
 import ./entries
 
 // Enters Aitken, Baird, Craik and Duff as teams 1 to 4, and drafts `four_team_draw` for them.
@@ -141,5 +142,23 @@ test "new settings are checked against the draft" with scenarios, test_tabs {
     tab.click("Draft")
     expect tab.texts(css(".clashes li"))
       == ["Game 2 is on strip B, which isn't in use.", "Game 4 is on strip B, which isn't in use."]
+  })
+}
+
+test "the organizer lays out a draw, but not over one that's there" with scenarios, test_tabs {
+  play(() => {
+    organizer = signed_in("admin")
+    organizer.send(Server.entries.add("Aitken\nBaird\nCraik\nDuff\nElder"))
+    tab = organizer.open_tab("/organize")
+    tab.type("Brackets", "One knockout")
+    tab.type("First day", "2027-03-06")
+    tab.click("Draw the names from a hat")
+    tab.click("Lay out the draw")
+    expect tab.texts(css(".name")) == [
+      "Aitken", "Baird", "Duff", "Elder", "Winner of game 1", "Craik", "Winner of game 3",
+      "Winner of game 2",
+    ]
+    expect organizer.send(Server.drafting.lay_out(1, roads.hours(), 7)) fails e
+      and e.message == "The draft already has games in it."
   })
 }

@@ -6,6 +6,7 @@ import ../../src/drafting { Desk }
 import ./game_card { GameCard }
 import ./game_editor { GameDialog, NewGameDialog, Slot }
 import ./ice_board { IceBoard }
+import ./lay_out_form { LayOutForm }
 import ./layout { OrganizerLayout }
 
 type OpenDialog = new_game(Slot) | game(Int)
@@ -35,7 +36,7 @@ view DraftScreen() at "/organize" in OrganizerLayout {
       <span>"A draw needs teams. " <a href="/organize/entries">"Enter them first"</a> "."</span>
     </p>
   } else if @draft.games.is_empty() {
-    <p class="empty">"The draft has no games yet."</p>
+    <LayOutForm team_count={@shown.teams.size}/>
   } else {
     <ClashReport desk={@desk}/>
   }
