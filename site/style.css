@@ -36,6 +36,7 @@ fieldset[name=code] { display: contents }
 
 /* Fields that share a line while there's room. */
 .fields { display: grid; grid-template-columns: repeat(auto-fit, minmax(8.5rem, 1fr)); gap: .75rem; align-items: start }
+dialog:has(.fields) { width: 34rem }
 .settings { max-width: 44rem }
 
 /* A card's one button, which takes a press anywhere on the card. */

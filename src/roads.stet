@@ -74,8 +74,19 @@ fn add_knockout(edit pairings: List<Pairing>, take first_seats: List<Seat>, road
       winners.push(Seat { entrant: :winner_of(number), played })
     }
 
-    seats = winners + seats[2 * game_count..]
+    seats = alternating(winners, seats[2 * game_count..])
   }
+}
+
+// So that a team with a bye meets one that has played, as far as there are any.
+fn alternating(winners: [Seat], byes: [Seat]) -> List<Seat> {
+  var seats = List<Seat>()
+  for i in 0..max(winners.size, byes.size) {
+    if i < winners.size { seats.push(winners[i]) }
+    if i < byes.size { seats.push(byes[i]) }
+  }
+
+  seats
 }
 
 table round_name(going_on: Int) -> Label {

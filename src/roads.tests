@@ -49,3 +49,9 @@ test "a layout has no clashes, and gives every team a game, even as the clocks c
   expect teams(count).all(id => laid_out.games_for(:team(id)).size == 1)
   expect games.size <= draw.max_games and games[0].number == 7
 }
+
+test "with six teams, each bye meets a first-round winner" {
+  games = lay_out(teams(6), 1, Timing {}, hours(), 1) else never
+  expect games[2..4].map(it => (it.red, it.yellow))
+    == [(:winner_of(1), :team(5)), (:winner_of(2), :team(6))]
+}

@@ -18,7 +18,7 @@
 .game-foot { flex-wrap: wrap; margin-top: auto }
 .onward { margin-inline-end: auto; color: var(--muted-foreground) }
 
-.entrant { display: flex; align-items: center; gap: .45rem }
+.entrant { display: flex; margin: 0; align-items: center; gap: .45rem }
 .name { overflow: hidden; color: inherit; font-weight: 600; text-overflow: ellipsis; white-space: nowrap }
 .undecided { color: var(--muted-foreground); font-weight: 400 }
 
