@@ -88,6 +88,7 @@ pub fn Draw.in_order(self) -> List<Game> {
 // allow(deep-input): each call goes back a game, and a draw has at most `max_games`.
 pub fn Draw.team_in(self, entrant: Entrant) -> TeamId? {
   decreases entrant.feeder()
+  claim terminates
 
   if entrant is :team(id) { return id }
   game = try @games.get(entrant.feeder())
@@ -101,6 +102,8 @@ pub fn Draw.supposing(self, game: Game, winner: Side) -> Draw {
   supposed.results[game.number] = Result { winner, finished: @end_of(game) }
   supposed
 }
+
+pub fn Draw.without_results(self) -> Draw { Draw { timing: @timing, games: @games } }
 
 // The games that name this entrant, soonest first.
 pub fn Draw.games_for(self, entrant: Entrant) -> List<Game> {

@@ -109,11 +109,73 @@ proof fn later_games_are_irrelevant(draw: Draw, path: Outcomes, other: Outcomes,
   }
 }
 
-// Whether there's any path on which `team` plays in `game`.
+// ## Who could play
+
+pub spec fn has_a_path(draw: Draw, team: TeamId, game: Game) -> Bool {
+  any path: Outcomes { plays_in(draw, path, team, game) }
+}
+
 pub fn could_play(draw: Draw, team: TeamId, game: Game) -> Bool {
-  claim result == any path: Outcomes { plays_in(draw, path, team, game) }
+  claim result == has_a_path(draw, team, game)
 
   var cleared = Cleared()
   same_team(draw, game.red, :team(team), edit cleared) is not none
     or same_team(draw, game.yellow, :team(team), edit cleared) is not none
+}
+
+// Every team that could play in one of the draw's games.
+pub fn possible_teams(draw: Draw, game: Game) -> List<TeamId> {
+  proved require draw.games.get(game.number) == game
+  claim every team: TeamId { result.has(team) == has_a_path(draw, team, game) }
+
+  named = named_teams(draw)
+  prove every path: Outcomes {
+    is_named(draw, team_on(draw, path, game.red))
+      and is_named(draw, team_on(draw, path, game.yellow))
+  } by {
+    only_named_teams_play(draw, path, game, game.red)
+    only_named_teams_play(draw, path, game, game.yellow)
+  }
+
+  named.filter(team => could_play(draw, team, game))
+}
+
+pub fn named_teams(draw: Draw) -> List<TeamId> {
+  claim every team: TeamId { result.has(team) == is_named(draw, team) }
+
+  var teams = List<TeamId>()
+  for _, game in draw.games {
+    invariant every team: TeamId {
+      teams.has(team)
+        == any number, done in draw.games { not _rest.has(number) and names(done, team) }
+    }
+
+    if game.red is :team(id) and not teams.has(id) { teams.push(id) }
+    if game.yellow is :team(id) and not teams.has(id) { teams.push(id) }
+  }
+
+  teams
+}
+
+spec fn names(game: Game, team: TeamId) -> Bool {
+  (game.red is :team(red) and red == team) or (game.yellow is :team(yellow) and yellow == team)
+}
+
+spec fn is_named(draw: Draw, team: TeamId?) -> Bool {
+  if team is some(id) {
+    any _, game in draw.games { names(game, id) }
+  } else {
+    true
+  }
+}
+
+proof fn only_named_teams_play(draw: Draw, path: Outcomes, game: Game, entrant: Entrant) {
+  require draw.games.get(game.number) == game and (entrant == game.red or entrant == game.yellow)
+  decreases entrant.feeder()
+  claim is_named(draw, team_on(draw, path, entrant))
+
+  if draw.games.get(entrant.feeder()) is some(feeder) {
+    only_named_teams_play(draw, path, feeder, feeder.red)
+    only_named_teams_play(draw, path, feeder, feeder.yellow)
+  }
 }

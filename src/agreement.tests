@@ -1,0 +1,58 @@
+import ../share/draw { Result, at, four_team_draw, game }
+
+fn announced(sample: Draw = four_team_draw()) -> Announced { Announced {}.followed_by(sample) }
+
+fn with_final_at(start: Moment, take sample: Draw = four_team_draw()) -> Draw {
+  sample.games[3] = game(3, start, 1, :winner_of(1), :winner_of(2))
+  sample
+}
+
+fn after_game_1(winner: draw.Side, take sample: Draw = four_team_draw()) -> Draw {
+  sample.results[1] = Result { winner, finished: at(11) }
+  sample
+}
+
+// Each as its game and then its team.
+fn asked(told: Announced, next: Draw) -> List<(Int, Int)> {
+  questions(told, next).map(question => (question.game, question.team)).sorted()
+}
+
+test "a first draw, a delay and a result need nobody's agreement" {
+  expect asked(Announced {}, four_team_draw()).is_empty()
+  expect asked(announced(), with_final_at(at(15))).is_empty()
+  expect asked(announced(), after_game_1(:red)).is_empty()
+}
+
+test "an earlier start needs every team that could still play, and no other" {
+  expect asked(announced(), with_final_at(at(13, 59))) == [(3, 1), (3, 2), (3, 3), (3, 4)]
+  played = after_game_1(:red)
+  expect asked(announced(played), with_final_at(at(13), played)) == [(3, 1), (3, 3), (3, 4)]
+}
+
+test "taking back a delay is moving earlier" {
+  delayed = announced().followed_by(with_final_at(at(15)))
+  expect asked(delayed, four_team_draw()).size == 4
+}
+
+test "swapping teams into a game needs those teams" {
+  var swapped = four_team_draw()
+  swapped.games[1] = game(1, at(9), 1, :team(1), :team(3))
+  swapped.games[2] = game(2, at(9), 2, :team(2), :team(4))
+  expect asked(announced(), swapped) == [(1, 3), (2, 2)]
+}
+
+test "a game can't be canceled and added again earlier, but one can be added at the end" {
+  var next = four_team_draw()
+  for number in [3, 4] { next.games.swap_remove(number) }
+  canceled = announced().followed_by(next)
+  next.games[5] = game(5, at(13), 1, :winner_of(1), :winner_of(2))
+  expect asked(canceled, next).size == 4
+  next.games[5] = game(5, at(14), 1, :winner_of(1), :winner_of(2))
+  expect asked(canceled, next).is_empty()
+}
+
+test "a corrected result needs a team only if its game was brought forward" {
+  expect asked(announced(after_game_1(:red)), after_game_1(:yellow)).is_empty()
+  moved = announced().followed_by(after_game_1(:red, with_final_at(at(13))))
+  expect asked(moved, after_game_1(:yellow, with_final_at(at(13)))) == [(3, 2)]
+}
