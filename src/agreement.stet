@@ -23,6 +23,11 @@ pub fn Announced.followed_by(self, next: Draw) -> Announced {
   Announced { draw: next, latest }
 }
 
+// Whether this game has ever been announced for `start` or later.
+pub fn Announced.reaches(self, game: Int, start: Moment) -> Bool {
+  @latest.get(game) is some(latest) and start <= latest
+}
+
 // The questions that all need a yes before `next` is announced.
 pub fn questions(told: Announced, next: Draw) -> List<Question> {
   claim every question: Question { result.has(question) == is_needed(told, next, question) }

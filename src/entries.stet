@@ -68,7 +68,8 @@ export mutation update(staff: Staff, edit db: State, id: TeamId, change: Edit<De
 export mutation remove(staff: Staff, edit db: State, seen: Seen<ListedEntry>) {
   id = seen.value.id
   seen.check_unchanged(listed(db, id, db.entry(staff, id)))
-  if db.draft_for(staff).games_for(:team(id)).first() is some(game) {
+  drawn = db.draft_for(staff).games_for(:team(id)) + db.announced.draw.games_for(:team(id))
+  if drawn.first() is some(game) {
     fail calls.invalid("They're drawn in game {game.number}. Take them out of the draw first.")
   }
 

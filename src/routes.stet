@@ -5,6 +5,8 @@ import ./account
 import ./account_mail
 import ./entries
 import ./drafting
+import ./publishing
+import ./notice_board
 import ./people
 import ./reset
 import ./state { database }
@@ -21,6 +23,8 @@ pub fn add(edit router: backend.Router) {
   account.add_routes(edit router)
   entries.add_routes(edit router)
   drafting.add_routes(edit router)
+  publishing.add_routes(edit router)
+  notice_board.add_routes(edit router)
   people.add_routes(edit router)
   reset.add_routes(edit router)
   backend.add_sign_out(edit router, database)

@@ -10,6 +10,27 @@ fn check_who_changed(before: State, after: State, edit tx: saved_state.Tx) {
 
   is_same_tournament = after.entries.all_changes(before.entries, (_, _, _) => false)
     and after.heading == before.heading
+    and after.announced == before.announced
+    and after.news.all_changes(before.news, (_, _, _) => false)
     and after.draft == before.draft
   tx.guard_rule("only an organizer changes the tournament", is_organizer or is_same_tournament)
+}
+
+fn check_published_draw(before: State, after: State, edit checks: saved_state.Checks) {
+  published = after.announced.draw
+  is_safe = published == before.announced.draw or clashes.find(published).is_empty()
+  checks.guard_rule("the published draw has no clash on any path", is_safe)
+
+  has_its_teams = paths.named_teams(published).all(team => after.entries.has(team))
+  checks.guard_rule("every team in the published draw has entered", has_its_teams)
+}
+
+fn check_promises(before: State, after: State, edit tx: saved_state.Tx) {
+  (told, next) = (before.announced, after.announced)
+  is_agreed = next.draw == told.draw or agreement.questions(told, next.draw).is_empty()
+  tx.guard_rule("no game comes early for a team that hasn't agreed", is_agreed)
+
+  is_remembered = next.draw.games.all((number, game) => next.reaches(number, game.start))
+    and told.latest.all((number, start) => next.reaches(number, start))
+  tx.guard_rule("an announced start is remembered", is_remembered)
 }

@@ -8,9 +8,12 @@ import server/backend { Staff }
 import server/members
 import server/saved_state
 import server/store
+import ../share/clashes
+import ../share/paths
 import ../share/draw { Draw, GameNumber, Games, Timing }
 import ../share/team { ClubName, Team, TeamId, TeamName }
 import ../share/tournament { Heading, Tournament }
+import ./agreement { Announced, Question }
 import ./roles { Role }
 
 // A form shows the message that follows each `where`.
@@ -27,6 +30,10 @@ pub EntryIndexes is store.Indexes<TeamId, Entry> {
   }
 }
 
+pub type Message = Text where it.char_count() <= 500, "Keep it to 500 characters."
+
+pub data Announcement { at: Moment, message: Message, changes: List<Text> }
+
 // The draft has no results of its own, since those belong to the published draw.
 data Plan { timing: Timing = Timing {}, games: Games = Map() }
 
@@ -39,6 +46,8 @@ pub type State {
   // An id is never used twice, so a screen that's out of date can't name the wrong team.
   pub last_team_id: TeamId = 0,
   pub heading: Heading = Heading {},
+  pub readonly announced: Announced = Announced {},
+  pub news: store.Table<Text, Announcement> = store.Table(),  // oldest first
   draft: Plan = Plan {},
 }
 
@@ -66,8 +75,15 @@ pub State is saved_state.Stored {
   // nothing is saved.
   fn rules(before: State, after: State, edit tx: saved_state.Tx) {
     // A new table won't compile until it's listed here, so that it's given a rule.
-    State { names: _, entries: _, last_team_id: _, heading: _, draft: _ } = after
+    State { names: _, entries: _, last_team_id: _, heading: _, announced: _, news: _, draft: _ } =
+      after
     check_who_changed(before, after, edit tx)
+    check_promises(before, after, edit tx)
+  }
+
+  // These hold of whatever is saved, so a new release also tests them on the data that it finds.
+  fn invariants(before: State, after: State, edit checks: saved_state.Checks) {
+    check_published_draw(before, after, edit checks)
   }
 }
 

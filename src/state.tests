@@ -1,12 +1,21 @@
 // These tests break each rule in rules.stet on purpose. The mutations never do, so nothing else
 // would notice if a rule were weakened or removed.
+import ../share/draw { at, four_team_draw, game }
 
-// Olive is the organizer. Ann is the captain of team 1, and Bo of team 2.
+// Olive is the organizer, and has published `four_team_draw`. Ann is the captain of team 1, and Bo
+// of team 2.
 fn sample() -> State {
-  var current = State {}
+  var current = State { announced: Announced {}.followed_by(four_team_draw()) }
+  for id in 1..=5 { current.entries.put(id, Entry { name: "Team {id}" }) }
   current.entries.put(1, Entry { name: "Aitken", captain_id: "ann" })
   current.entries.put(2, Entry { name: "Baird", captain_id: "bo" })
   current
+}
+
+fn move_final(edit current: State, start: Moment) {
+  var next = copy current.announced.draw
+  next.games[3] = game(3, start, 3, :winner_of(1), :winner_of(2))
+  current.announced = current.announced.followed_by(next)
 }
 
 // Returns the name of the rule that stops this person from making this edit, or "" if none does.
@@ -24,10 +33,33 @@ test "only an organizer can set someone else's name" {
 }
 
 test "only an organizer changes the tournament" {
-  expect broken_rule("olive", current => current.entries.remove(2)) == ""
-  expect broken_rule("ann", current => current.entries.remove(2)).contains("only an organizer")
+  expect broken_rule("olive", current => current.entries.remove(5)) == ""
+  expect broken_rule("ann", current => current.entries.remove(5)).contains("only an organizer")
   expect broken_rule("ann", current => { current.heading.name = "Mine" })
     .contains("only an organizer")
   expect broken_rule("ann", current => { current.draft.timing.strips = 1 })
     .contains("only an organizer")
+}
+
+test "only an organizer publishes" {
+  notice = Announcement { at: at(9), message: "Hello", changes: [] }
+  expect broken_rule("olive", current => move_final(edit current, at(15))) == ""
+  expect broken_rule("ann", current => move_final(edit current, at(15)))
+    .contains("only an organizer")
+  expect broken_rule("ann", current => current.news.put("1", notice)).contains("only an organizer")
+}
+
+test "the published draw has no clashes, and keeps its teams" {
+  expect broken_rule("olive", current => { current.announced.draw.timing.rest_minutes = 181 })
+    .contains("no clash")
+  expect broken_rule("olive", current => current.entries.remove(4)).contains("has entered")
+}
+
+test "no game comes early for a team that hasn't agreed" {
+  expect broken_rule("olive", current => move_final(edit current, at(13))).contains("comes early")
+}
+
+test "an announced start is remembered" {
+  expect broken_rule("olive", current => { current.announced.latest[3] = at(13) })
+    .contains("remembered")
 }

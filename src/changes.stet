@@ -1,0 +1,62 @@
+// Says how one draw differs from the last, as an announcement puts it.
+import ../share/draw { Draw, Game, strip_letter }
+import ../share/rink_time
+import ../share/tournament { Tournament, time_and_place }
+
+pub fn describe(was: Draw, next: Tournament) -> List<Text> {
+  if was.games.is_empty() { return first_draw(next.draw) }
+
+  var lines = List<Text>()
+  for number in changed_games(was, next.draw) {
+    match (was.games.get(number), next.draw.games.get(number)) {
+      (some(old_game), some(game)) => lines.append(changes_to(next, old_game, game))
+      (none, some(game)) =>
+        lines.push("Game {number} is new: {next.pairing(game)}, {time_and_place(game)}.")
+      (_, none) => lines.push("Game {number} is canceled.")
+    }
+  }
+
+  if was.timing != next.draw.timing { lines.push(timing_of(next.draw)) }
+  lines
+}
+
+// The numbers of the games that have been added, changed or removed, in order.
+pub fn changed_games(was: Draw, next: Draw) -> List<Int> {
+  numbers = Set.of(was.games.keys() + next.games.keys()).into_list()
+  numbers.filter(number => was.games.get(number) != next.games.get(number)).sorted()
+}
+
+fn first_draw(next: Draw) -> List<Text> {
+  first = next.in_order().first() else return []
+  games = next.games.size.with_noun("game", "games")
+  ["The draw is out: {games}, starting {rink_time.day_and_clock(first.start)}.", timing_of(next)]
+}
+
+fn timing_of(next: Draw) -> Text {
+  length = rink_time.span(1m * next.timing.game_minutes)
+  strips = Int(next.timing.strips).with_noun("strip", "strips")
+  "Games get {length} on {strips}, and teams get at least {rink_time.span(next.rest())} of rest."
+}
+
+fn changes_to(next: Tournament, was: Game, game: Game) -> List<Text> {
+  var lines = List<Text>()
+  name = "Game {game.number}"
+  if game.start != was.start {
+    way = if game.start < was.start { "earlier" } else { "later" }
+    lines.push(
+      "{name} starts {rink_time.span((game.start - was.start).abs())} {way}: {time_and_place(game)}."
+    )
+  } else if game.strip != was.strip {
+    lines.push("{name} moves to strip {strip_letter(game.strip)}.")
+  }
+
+  if (game.red, game.yellow) != (was.red, was.yellow) {
+    lines.push("{name} is now {next.pairing(game)}.")
+  }
+
+  if (game.bracket, game.title) != (was.bracket, was.title) {
+    lines.push("{name} has a new title or bracket.")
+  }
+
+  lines
+}

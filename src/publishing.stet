@@ -1,0 +1,100 @@
+// Turning the draft into the published draw.
+import calls { Seen }
+import server/backend { Now, Staff, Tx }
+import ../share/clashes
+import ../share/draw { Draw }
+import ../share/rink_time
+import ./changes
+import ./state { Announcement, Message, State }
+
+// What pressing Publish would do.
+pub data Preview {
+  proposal: Draw,
+  changes: List<Text>,
+  obstacle: Text?,           // why it can't be published yet
+  changed_games: List<Int>,  // every game in which the draft differs
+  held_games: List<Int>,     // those that are left out until their teams agree
+  has_changes: Bool,
+  is_first: Bool,
+}
+
+export query preview(staff: Staff, db: State, now: Now) -> Preview {
+  (published, draft) = (db.announced.draw, db.draft_for(staff))
+  held_games = Set.of(db.unagreed(staff, draft).map(question => question.game)).into_list().sorted()
+  next = holding_back(draft, held_games, published)
+  lines = changes.describe(published, db.tournament_with(next))
+  Preview {
+    proposal: next.without_results(),
+    changes: lines,
+    obstacle: obstacle(staff, db, next, lines, now),
+    changed_games: changes.changed_games(published, draft),
+    held_games,
+    has_changes: draft != published,
+    is_first: published.games.is_empty(),
+  }
+}
+
+// A request that's waiting for an answer shouldn't keep an urgent delay from going out.
+fn holding_back(take draft: Draw, held_games: [Int], published: Draw) -> Draw {
+  for number in held_games {
+    if published.games.get(number) is some(game) {
+      draft.games[number] = game
+    } else {
+      draft.games.swap_remove(number)
+    }
+  }
+
+  draft
+}
+
+fn obstacle(staff: Staff, db: State, next: Draw, lines: [Text], now: Moment) -> Text? {
+  (published, draft) = (db.announced.draw, db.draft_for(staff))
+  if not clashes.find(draft).is_empty() { return "Sort out the draft's clashes first." }
+  for game in draft.in_order() {
+    if game.start < now.round_down(1m) and published.games.get(game.number)?.start != game.start {
+      return "Game {game.number} would start at {rink_time.day_and_clock(game.start)}, which has passed."
+    }
+  }
+
+  if next == draft {
+    return if lines.is_empty() { "There's nothing new to publish." } else { none }
+  }
+
+  if lines.is_empty()
+      or not clashes.find(next).is_empty()
+      or not db.unagreed(staff, next).is_empty() {
+    return "This can't be published until every team that it affects has agreed."
+  }
+
+  none
+}
+
+// `seen` is the proposal that the organizer read, so she can't publish someone else's edits unread.
+export mutation publish(
+  staff: Staff,
+  edit db: State,
+  edit tx: Tx,
+  seen: Seen<Draw>,
+  message: Message,
+) {
+  plan = preview(staff, db, tx.now)
+  if plan.obstacle is some(reason) { fail calls.invalid(reason) }
+  seen.check_unchanged(plan.proposal, "The draft or its answers have changed. Read it again first.")
+  db.announce(staff, Draw { ..plan.proposal, results: db.announced.draw.results })
+  db.news.insert(tx.new_id(), Announcement { at: tx.now, message, changes: plan.changes })
+}
+
+export mutation discard_changes(staff: Staff, edit db: State, seen: Seen<Draw>) {
+  seen.check_unchanged(db.draft_for(staff))
+  published = copy db.announced.draw
+  db.save_draft(staff, published)
+}
+
+// An announcement that doesn't change the draw.
+export mutation post(_: Staff, edit db: State, edit tx: Tx, message: Message) {
+  if message.is_blank() {
+    fail calls.invalid("Write something to announce.", field: "message")
+  }
+
+  db.news.insert(tx.new_id(), Announcement { at: tx.now, message, changes: [] })
+}

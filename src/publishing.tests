@@ -1,0 +1,111 @@
+import server/scenarios { TestClient, anonymous, kill, start, wait }
+import ../share/draw { at, four_team_draw, game }
+import ./drafting { add, change, drafted, in_draft, move }
+import ./main { play }
+import ./notice_board
+
+// Publishes whatever the organizer is offered.
+pub fn publish_draft(organizer: TestClient, message: Str = "") {
+  proposal = organizer.send(Server.publishing.preview()).proposal
+  organizer.send(Server.publishing.publish(Seen.of(proposal), message))
+}
+
+// The organizer, once she has published `four_team_draw`.
+pub fn published() -> TestClient {
+  organizer = drafted()
+  publish_draft(organizer)
+  organizer
+}
+
+pub fn public_draw() -> Draw { copy anonymous().send(Server.notice_board.published()).draw }
+
+pub fn public_start(number: Int) -> Moment? { public_draw().games.get(number)?.start }
+
+pub fn wait_until(moment: Moment) { wait(moment - Clock.now()) }
+
+fn latest_changes() -> List<Text> {
+  copy (anonymous().send(Server.notice_board.latest_news()) else never).changes
+}
+
+test "the draft is only seen once it's published, and lasts through a restart" with scenarios {
+  play(() => {
+    organizer = drafted()
+    expect public_draw().games.is_empty()
+    publish_draft(organizer)
+    move(organizer, 3, at(15))
+    kill()
+    start([])
+    expect public_draw() == four_team_draw() and in_draft(organizer, 3).start == at(15)
+    expect latest_changes() == [
+      "The draw is out: 4 games, starting Sat 6 Mar, 09:00.",
+      "Games get 2 h on 4 strips, and teams get at least 30 min of rest.",
+    ]
+  })
+}
+
+test "an announcement lists each change, and a canceled game's number isn't reused" with scenarios {
+  play(() => {
+    organizer = published()
+    change(organizer, 1, typed => {
+      (typed.strip, typed.red, typed.yellow) = (3, "team-2", "team-1")
+    })
+
+    move(organizer, 3, at(15, 15))
+    organizer.send(Server.drafting.remove_game(Seen.of(in_draft(organizer, 4))))
+    add(organizer, game(5, at(16), 2, :loser_of(1), :loser_of(2)))
+    publish_draft(organizer)
+    expect latest_changes() == [
+      "Game 1 moves to strip C.",
+      "Game 1 is now Baird v Aitken.",
+      "Game 3 starts 1 h 15 min later: Sat 6 Mar, 15:15 on strip A.",
+      "Game 4 is canceled.",
+      "Game 5 is new: Loser of game 1 v Loser of game 2, Sat 6 Mar, 16:00 on strip B.",
+    ]
+    expect publish_draft(organizer) fails e and e.message == "There's nothing new to publish."
+  })
+}
+
+test "a draft isn't published with a clash, an early game or a time that has passed"
+    with scenarios {
+  play(() => {
+    organizer = published()
+    move(organizer, 1, at(12))
+    expect publish_draft(organizer) fails e and e.message == "Sort out the draft's clashes first."
+    move(organizer, 1, at(8))
+    expect publish_draft(organizer) fails e and e.message.contains("every team that it affects")
+    move(organizer, 1, at(9, 15))
+    wait_until(at(9, 20))
+    expect publish_draft(organizer) fails e
+      and e.message == "Game 1 would start at Sat 6 Mar, 09:15, which has passed."
+    expect public_draw() == four_team_draw()
+  })
+}
+
+test "a delay goes out while an early game waits, unless it needs that game's place"
+    with scenarios {
+  play(() => {
+    organizer = published()
+    move(organizer, 3, at(11, 30))
+    move(organizer, 4, at(14, 30))
+    publish_draft(organizer)
+    expect (public_start(3), public_start(4)) == (at(14), at(14, 30))
+    expect in_draft(organizer, 3).start == at(11, 30)
+
+    change(organizer, 4, typed => { typed.strip = 1 })
+    expect publish_draft(organizer) fails e and e.message.contains("every team that it affects")
+  })
+}
+
+test "an organizer can't publish or discard an edit that she hasn't seen" with scenarios {
+  play(() => {
+    organizer = published()
+    move(organizer, 3, at(15))
+    seen = Seen.of(organizer.send(Server.publishing.preview()).proposal)
+    move(organizer, 3, at(16))
+    expect organizer.send(Server.publishing.publish(seen, "")) fails e
+      and e.code == "changed_elsewhere"
+    expect organizer.send(Server.publishing.discard_changes(seen)) fails e
+      and e.code == "changed_elsewhere"
+    expect public_start(3) == at(14)
+  })
+}
