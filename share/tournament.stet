@@ -18,6 +18,10 @@ pub data Tournament { heading: Heading, teams: Map<Int, Team>, draw: Draw }
 
 pub fn Tournament.team_name(self, id: TeamId) -> Text { @teams.get(id)?.name else "A removed team" }
 
+pub fn Tournament.teams_by_name(self) -> List<Team> {
+  @teams.values().sorted_by(team => team.name.lower_ascii())
+}
+
 // The team's name if it's known yet, and otherwise where it will come from.
 pub fn Tournament.name_of(self, entrant: Entrant) -> Text {
   @as_drawn(@draw.team_in(entrant).map(id => Entrant.team(id)) else entrant)

@@ -64,4 +64,39 @@ dialog:has(.fields) { width: 34rem }
 
 .verdict > svg { flex: none; margin-top: .15em }
 .verdict > :not(svg) { color: var(--foreground) }
-.clashes { margin: .3rem 0 0; padding-inline-start: 1.1rem; list-style: disc }
+.clashes, .changes { margin: .3rem 0 0; padding-inline-start: 1.1rem; list-style: disc }
+
+.panel { display: flex; flex-wrap: wrap; align-items: start; justify-content: space-between; gap: .75rem 1.5rem }
+.panel > :first-child { flex: 1 1 22rem }
+.panel h2 { font-size: 1rem }
+.panel p { margin: .4rem 0 0 }
+dialog .changes { max-height: 40vh; overflow-y: auto }
+
+/* A strip of ice, with the house at its far end. */
+.banner {
+  display: flex;
+  flex-wrap: wrap;
+  align-items: center;
+  justify-content: space-between;
+  gap: 1rem;
+  padding: 1.6rem 1.5rem;
+  padding-inline-end: clamp(5rem, 22%, 16rem);
+  border: 1px solid var(--border);
+  border-radius: calc(var(--radius) * 1.5);
+  background:
+    radial-gradient(circle at calc(100% - 1rem) 50%,
+      transparent calc(var(--ring) * .4), #d0342ccc 0 calc(var(--ring) * 1.3),
+      transparent 0 calc(var(--ring) * 2.4), #1d5fa8bb 0 calc(var(--ring) * 3.6), transparent 0),
+    var(--ice);
+  --ring: clamp(1rem, 4vw, 3rem);
+}
+
+.banner select { width: auto }
+
+.latest { display: flex; align-items: center; gap: .6rem; color: inherit; text-decoration: none }
+.latest svg { flex: none; color: var(--primary-text) }
+.latest span { overflow: hidden; text-overflow: ellipsis; white-space: nowrap }
+.latest:hover span { text-decoration: underline }
+.latest small { flex: none; color: var(--muted-foreground) }
+.game.elsewhere { opacity: .3 }
+.notice p { margin: .2rem 0 0; font-weight: 500; white-space: pre-line; overflow-wrap: anywhere }

@@ -4,6 +4,7 @@ import ../share/draw { Game, strip_letter }
 import ../share/paths { Route }
 import ../share/rink_time
 import ../share/tournament { Tournament }
+import ../share/words
 
 pub fn explain(shown: Tournament, clash: Clash) -> Text {
   match clash {
@@ -44,11 +45,5 @@ fn story(shown: Tournament, route: Route) -> Text {
   }
 
   name = shown.team_name(route.team)
-  if steps.is_empty() { "{name} are" } else { "If {name} {listed(steps)}, they are" }
-}
-
-// Joins words as in "a, b and c".
-pub fn listed(words: [Text]) -> Text {
-  last = words.last() else return ""
-  if words.size == 1 { last } else { "{words[..words.size - 1].join(", ")} and {last}" }
+  if steps.is_empty() { "{name} are" } else { "If {name} {words.listed(steps)}, they are" }
 }

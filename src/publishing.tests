@@ -1,3 +1,4 @@
+import test_tabs { css, open_tab }
 import server/scenarios { TestClient, anonymous, kill, start, wait }
 import ../share/draw { at, four_team_draw, game }
 import ./drafting { add, change, drafted, in_draft, move }
@@ -107,5 +108,52 @@ test "an organizer can't publish or discard an edit that she hasn't seen" with s
     expect organizer.send(Server.publishing.discard_changes(seen)) fails e
       and e.code == "changed_elsewhere"
     expect public_start(3) == at(14)
+  })
+}
+
+// ## Through the page
+
+test "the organizer publishes, and a visitor's open page follows" with scenarios, test_tabs {
+  play(() => {
+    (desk, visitor) = (drafted().open_tab("/organize"), open_tab("/", browser: "phone"))
+    expect visitor.is_visible("The draw hasn't been published yet.")
+    desk.click("Publish…")
+    desk.type("Message (optional)", "Good curling!")
+    desk.click("Publish")
+    expect desk.is_visible("4 games. It's all published.")
+
+    wait(20s)
+    expect visitor.texts(css(".day h2")) == ["Saturday 6 March 2027"]
+    expect visitor.texts(css(".session h3")) == ["09:00", "14:00"]
+    expect visitor.texts(css(".slot:nth-child(3) .name"))
+      == ["Craik", "Duff", "Loser of game 1", "Loser of game 2"]
+    expect visitor.is_visible("Good curling!")
+    visitor.type("Follow a team", "Craik")
+    expect visitor.texts(css(".elsewhere b")) == ["Game 1"]
+  })
+}
+
+test "the organizer sees what she has changed, and can discard it" with scenarios, test_tabs {
+  play(() => {
+    organizer = published()
+    move(organizer, 4, at(14, 30))
+    tab = organizer.open_tab("/organize")
+    expect tab.texts(css(".changes li"))
+      == ["Game 4 starts 30 min later: Sat 6 Mar, 14:30 on strip B."]
+    expect tab.texts(css(".game:has(.badge) b")) == ["Game 4"]
+    tab.click("Discard changes")
+    tab.click("Discard")
+    expect in_draft(organizer, 4).start == at(14)
+  })
+}
+
+test "announcements are listed newest first" with scenarios, test_tabs {
+  play(() => {
+    tab = published().open_tab("/news")
+    tab.type("New announcement", "Soup is at noon.")
+    tab.click("Announce")
+    expect tab.texts(css(".notice :is(p, li)"))[..2]
+      == ["Soup is at noon.", "The draw is out: 4 games, starting Sat 6 Mar, 09:00."]
+    expect not open_tab("/news", browser: "phone").is_visible("Announce")
   })
 }

@@ -5,7 +5,9 @@ import site
 import ./layout { NarrowLayout }
 import ./account_screen
 import ./draft_screen
+import ./draw_screen
 import ./entries_screen
+import ./news_screen
 import ./people_screen
 import ./reset_screens
 import ./settings_screen

@@ -3,16 +3,19 @@ import icons { Icon }
 import ../../share/draw { Draw, strip_letter }
 import ../../share/rink_time
 import ../../src/drafting { Desk }
+import ../../src/publishing
 import ./game_card { GameCard }
 import ./game_editor { GameDialog, NewGameDialog, Slot }
 import ./ice_board { IceBoard }
 import ./lay_out_form { LayOutForm }
 import ./layout { OrganizerLayout }
+import ./publish_panel { PublishPanel }
 
 type OpenDialog = new_game(Slot) | game(Int)
 
 view DraftScreen() at "/organize" in OrganizerLayout {
   live desk = await Server.drafting.desk()
+  live preview = await Server.publishing.preview()
   live shown = @desk.tournament
   live draft = @shown.draw
   var open: OpenDialog? = none
@@ -21,7 +24,14 @@ view DraftScreen() at "/organize" in OrganizerLayout {
   <header>
     <hgroup>
       <h1>"Draft"</h1>
-      <p>"{@draft.games.size.with_noun("game", "games")}. Only organizers see this."</p>
+      <p>
+        "{@draft.games.size.with_noun("game", "games")}. "
+        if @preview.has_changes or @preview.is_first {
+          "Only organizers see this."
+        } else {
+          "It's all published."
+        }
+      </p>
     </hgroup>
     <button
       disabled={@shown.teams.size < 2}
@@ -40,9 +50,15 @@ view DraftScreen() at "/organize" in OrganizerLayout {
   } else {
     <ClashReport desk={@desk}/>
   }
+  if @preview.has_changes and not (@preview.is_first and @draft.games.is_empty()) {
+    <PublishPanel preview={@preview} draft={@draft}/>
+  }
   <IceBoard draw={@draft}>
     view game(next) {
       <GameCard shown={@shown} game={next} class.clashing={@desk.clashing_games.has(next.number)}>
+        if not @preview.is_first and @preview.changed_games.has(next.number) {
+          <span class="badge warning">"Changed"</span>
+        }
         if not @draft.is_played(next.number) {
           <button
             class="link cover"

@@ -132,7 +132,7 @@ view EntrantField(label: Str, shown: Tournament, number: Int?, edit code: Draft<
 }
 
 fn entrants_for(shown: Tournament, number: Int?) -> List<Entrant> {
-  teams = shown.teams.values().sorted_by(team => team.name.lower_ascii())
+  teams = shown.teams_by_name()
   feeders = shown.draw.games.values().map(game => game.number).sorted()
   teams.map(team => Entrant.team(team.id))
     + feeders

@@ -20,6 +20,12 @@ pub view Layout(children: view()) {
     <header>
       <a class="brand" href="/"><span class="house"></span>"Curling draw"</a>
       <nav aria-label="Main">
+        <a href="/" aria-current={current_if(is_at(0, ""))}>
+          <Icon name={icons.calendar_days}/>"Draw"
+        </a>
+        <a href="/news" aria-current={current_if(is_at(0, "news"))}>
+          <Icon name={icons.megaphone}/>"News"
+        </a>
         if @me.is_organizer {
           <a href="/organize" aria-current={current_if(is_at(0, "organize"))}>
             <Icon name={icons.clipboard_pen}/>

@@ -1,0 +1,86 @@
+// What the draft changes, and the buttons that publish or discard that.
+import calls
+import icons { Icon }
+import widgets/dialog
+import widgets/toasts
+import ../../share/draw { Draw }
+import ../../share/words
+import ../../src/publishing { Preview }
+
+pub view PublishPanel(preview: Preview, draft: Draw) {
+  live discarding = calls.deciding_on(draft)
+  var is_reviewing = false
+
+  <div class="card panel" role="group" aria-label="Publishing">
+    <div>
+      <h2>
+        if preview.is_first { "Not published yet" } else { "Unpublished changes" }
+      </h2>
+      <ChangeList changes={preview.changes}/>
+      if not preview.held_games.is_empty() {
+        <p class="muted">"Held back until the teams agree: {words.games(preview.held_games)}."</p>
+      }
+      if preview.obstacle is some(reason) { <p class="warning obstacle">{reason}</p> }
+    </div>
+    <div class="row">
+      <button
+        class="ghost"
+        on.click={
+          if await dialog.confirm(
+            "Discard every unpublished change?",
+            accept: "Discard",
+            is_destructive: true,
+          ) {
+            await Server.publishing.discard_changes(@discarding.seen)
+          }
+        }
+      >
+        "Discard changes"
+      </button>
+      <button
+        class="primary"
+        disabled={preview.obstacle is not none}
+        on.click={@is_reviewing = true}
+      >
+        <Icon name={icons.megaphone}/>
+        "Publish…"
+      </button>
+    </div>
+  </div>
+  if @is_reviewing {
+    <PublishDialog preview={preview} on.close={@is_reviewing = false}/>
+  }
+}
+
+view PublishDialog(preview: Preview, on.close) {
+  live decision = calls.deciding_on(preview.proposal)
+
+  <dialog.Dialog aria-label="Publish" on.close={on.close()}>
+    <form
+      on.submit={
+        await Server.publishing.publish(@decision.seen, form)
+        toasts.show("Published", kind: :success)
+        on.close()
+      }
+    >
+      <h2>"Announce this to the teams?"</h2>
+      <ChangeList changes={preview.changes}/>
+      <p class="muted">
+        "Once a time is announced, the game can only move earlier if its teams agree."
+      </p>
+      <div><label>"Message (optional)" <textarea name="message" rows="2"></textarea></label></div>
+      <footer>
+        <button type="button" on.click={on.close()}>"Cancel"</button>
+        <button class="primary">"Publish"</button>
+      </footer>
+    </form>
+  </dialog.Dialog>
+}
+
+pub view ChangeList(changes: [Text]) {
+  if not changes.is_empty() {
+    <ul class="changes">
+      for i, line in changes key i { <li>{line}</li> }
+    </ul>
+  }
+}
