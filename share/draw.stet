@@ -105,6 +105,20 @@ pub fn Draw.supposing(self, game: Game, winner: Side) -> Draw {
 
 pub fn Draw.without_results(self) -> Draw { Draw { timing: @timing, games: @games } }
 
+// This draw with some of its games as they are in `original`, or left out if they aren't in that.
+pub fn Draw.reverting(self, numbers: [Int], original: Draw) -> Draw {
+  var games = copy @games
+  for number in numbers {
+    if original.games.get(number) is some(game) {
+      games[number] = game
+    } else {
+      games.swap_remove(number)
+    }
+  }
+
+  Draw { ..self, games }
+}
+
 // The games that name this entrant, soonest first.
 pub fn Draw.games_for(self, entrant: Entrant) -> List<Game> {
   named = @games.values().filter(game => game.red == entrant or game.yellow == entrant)

@@ -12,12 +12,11 @@ pub fn State.entry(self, _organizer: Staff, id: TeamId) -> Entry {
 
 // ## The draft
 
-pub fn State.draft_for(self, _organizer: Staff) -> Draw {
-  Draw { timing: @draft.timing, games: @draft.games }
-}
+pub fn State.draft_for(self, _organizer: Staff) -> Draw { @draft_draw() }
 
 pub fn State.save_draft(edit self, _organizer: Staff, draft: Draw) {
   @draft = Plan { timing: draft.timing, games: draft.games }
+  @forget_old_requests()
 }
 
 // A number that has been announced is never given to another game.
@@ -30,9 +29,53 @@ pub fn State.next_game_number(self, _organizer: Staff) -> GameNumber {
 
 pub fn State.announce(edit self, _organizer: Staff, next: Draw) {
   @announced = @announced.followed_by(next)
+  @forget_old_requests()
 }
 
 // The questions that still need a yes before `next` can be announced.
 pub fn State.unagreed(self, _organizer: Staff, next: Draw) -> List<Question> {
-  agreement.questions(@announced, next)
+  agreement.questions(@announced, next).filter(question => not @has_agreed(question))
+}
+
+// ## Requests to start earlier
+
+pub fn State.any_request(self, _organizer: Staff, question: Question) -> Request? {
+  @requests.get(key_of(question))
+}
+
+pub fn State.add_request(edit self, _organizer: Staff, question: Question, take request: Request) {
+  @requests.insert(key_of(question), request)
+}
+
+// Only this module can make one, so an export can't read or answer as another team.
+pub check Captain { pub readonly team: TeamId }
+
+pub fn State.captain(self, user: User) -> Captain? {
+  Captain { team: try @team_captained_by(user.id) }
+}
+
+pub fn State.captain_for(self, user: User, team: TeamId) -> Captain {
+  if @captain(user) is some(captain) and captain.team == team { return captain }
+  fail calls.forbidden("Only a team's captain can answer for it.")
+}
+
+// The requests whose answers still matter, soonest first.
+pub fn State.open_requests(self, captain: Captain, now: Moment) -> List<(Question, Request)> {
+  if @requests.count_under(captain.team) == 0 { return [] }
+  agreement.questions(@announced, @draft_draw())
+    .filter(question => question.team == captain.team and now <= question.start)
+    .sorted_by(question => question.start)
+    .filter_map(question => @requests.get(key_of(question)).map(request => (question, request)))
+}
+
+// How many teams have agreed to this start, and how many it needs. A captain isn't told which.
+pub fn State.tally(self, _captain: Captain, asked: Question) -> (Int, Int) {
+  draft = @draft_draw()
+  game = draft.games.get(asked.game) else return (0, 0)
+  needed = agreement.questions_about(@announced, draft, game)
+  (needed.count(question => @has_agreed(question)), needed.size)
+}
+
+pub fn State.save_answer(edit self, captain: Captain, question: Question, take request: Request) {
+  @requests.put((captain.team, question.game, question.start), request)
 }

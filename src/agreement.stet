@@ -51,7 +51,7 @@ spec fn is_needed(told: Announced, next: Draw, question: Question) -> Bool {
     and is_early_for(told, question.team, game)
 }
 
-fn questions_about(told: Announced, next: Draw, game: Game) -> List<Question> {
+pub fn questions_about(told: Announced, next: Draw, game: Game) -> List<Question> {
   proved require next.games.get(game.number) == game
   claim every question: Question {
     result.has(question) == (question.game == game.number and is_needed(told, next, question))

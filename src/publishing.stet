@@ -21,7 +21,9 @@ pub data Preview {
 export query preview(staff: Staff, db: State, now: Now) -> Preview {
   (published, draft) = (db.announced.draw, db.draft_for(staff))
   held_games = Set.of(db.unagreed(staff, draft).map(question => question.game)).into_list().sorted()
-  next = holding_back(draft, held_games, published)
+
+  // A request that's waiting for an answer shouldn't keep an urgent delay from going out.
+  next = draft.reverting(held_games, published)
   lines = changes.describe(published, db.tournament_with(next))
   Preview {
     proposal: next.without_results(),
@@ -32,19 +34,6 @@ export query preview(staff: Staff, db: State, now: Now) -> Preview {
     has_changes: draft != published,
     is_first: published.games.is_empty(),
   }
-}
-
-// A request that's waiting for an answer shouldn't keep an urgent delay from going out.
-fn holding_back(take draft: Draw, held_games: [Int], published: Draw) -> Draw {
-  for number in held_games {
-    if published.games.get(number) is some(game) {
-      draft.games[number] = game
-    } else {
-      draft.games.swap_remove(number)
-    }
-  }
-
-  draft
 }
 
 fn obstacle(staff: Staff, db: State, next: Draw, lines: [Text], now: Moment) -> Text? {

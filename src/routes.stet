@@ -7,6 +7,8 @@ import ./entries
 import ./drafting
 import ./publishing
 import ./notice_board
+import ./asking
+import ./answering
 import ./people
 import ./reset
 import ./state { database }
@@ -25,6 +27,8 @@ pub fn add(edit router: backend.Router) {
   drafting.add_routes(edit router)
   publishing.add_routes(edit router)
   notice_board.add_routes(edit router)
+  asking.add_routes(edit router)
+  answering.add_routes(edit router)
   people.add_routes(edit router)
   reset.add_routes(edit router)
   backend.add_sign_out(edit router, database)

@@ -16,6 +16,27 @@ fn check_who_changed(before: State, after: State, edit tx: saved_state.Tx) {
   tx.guard_rule("only an organizer changes the tournament", is_organizer or is_same_tournament)
 }
 
+fn check_answers(before: State, after: State, edit tx: saved_state.Tx) {
+  is_by_right_person = after.requests.all_changes(before.requests, ((team, _, _), _, request) => {
+    if request is some(answered) and answered.answer != :waiting {
+      before.entries.get(team)?.captain_id == tx.user_id
+    } else {
+      tx.role >= Role.organizer.rank()
+    }
+  })
+
+  tx.guard_rule("only an organizer asks, and only a team's captain answers", is_by_right_person)
+
+  // Otherwise an organizer could take over each team in turn, and agree with herself.
+  is_named_by_another =
+    after.entries.all_new_values(before.entries, entry => entry.captain_id, id => id != tx.user_id)
+  tx.guard_rule(
+    "once a draw is out, nobody makes themselves a captain",
+    is_named_by_another or before.announced.latest.is_empty(),
+    message: "Now that the draw is out, only another organizer can make you a captain.",
+  )
+}
+
 fn check_published_draw(before: State, after: State, edit checks: saved_state.Checks) {
   published = after.announced.draw
   is_safe = published == before.announced.draw or clashes.find(published).is_empty()
@@ -27,7 +48,8 @@ fn check_published_draw(before: State, after: State, edit checks: saved_state.Ch
 
 fn check_promises(before: State, after: State, edit tx: saved_state.Tx) {
   (told, next) = (before.announced, after.announced)
-  is_agreed = next.draw == told.draw or agreement.questions(told, next.draw).is_empty()
+  is_agreed = next.draw == told.draw
+    or agreement.questions(told, next.draw).all(question => before.has_agreed(question))
   tx.guard_rule("no game comes early for a team that hasn't agreed", is_agreed)
 
   is_remembered = next.draw.games.all((number, game) => next.reaches(number, game.start))

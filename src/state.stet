@@ -4,7 +4,7 @@ part access
 part rules
 
 import calls
-import server/backend { Staff }
+import server/backend { Staff, User }
 import server/members
 import server/saved_state
 import server/store
@@ -34,6 +34,22 @@ pub type Message = Text where it.char_count() <= 500, "Keep it to 500 characters
 
 pub data Announcement { at: Moment, message: Message, changes: List<Text> }
 
+pub type Answer = waiting | accepted | declined
+
+// One team's copy of a request to start earlier. `note` is the organizer's, and `reason` the
+// team's.
+pub data Request {
+  note: Message,
+  answer: Answer = :waiting,
+  answered_by: Text = "",
+  reason: Message = "",
+}
+
+// A team, a game and a start, so that one team's requests are next to each other.
+type RequestKey = (TeamId, Int, Moment)
+
+fn key_of(question: Question) -> RequestKey { (question.team, question.game, question.start) }
+
 // The draft has no results of its own, since those belong to the published draw.
 data Plan { timing: Timing = Timing {}, games: Games = Map() }
 
@@ -49,6 +65,7 @@ pub type State {
   pub readonly announced: Announced = Announced {},
   pub news: store.Table<Text, Announcement> = store.Table(),  // oldest first
   draft: Plan = Plan {},
+  requests: store.Table<RequestKey, Request> = store.Table(),
 }
 
 pub State is store.Tables
@@ -75,9 +92,19 @@ pub State is saved_state.Stored {
   // nothing is saved.
   fn rules(before: State, after: State, edit tx: saved_state.Tx) {
     // A new table won't compile until it's listed here, so that it's given a rule.
-    State { names: _, entries: _, last_team_id: _, heading: _, announced: _, news: _, draft: _ } =
-      after
+    State {
+      names: _,
+      entries: _,
+      last_team_id: _,
+      heading: _,
+      announced: _,
+      news: _,
+      draft: _,
+      requests: _,
+    } = after
+
     check_who_changed(before, after, edit tx)
+    check_answers(before, after, edit tx)
     check_promises(before, after, edit tx)
   }
 
@@ -95,4 +122,27 @@ pub fn State.tournament_with(self, take shown: Draw) -> Tournament {
   }
 
   Tournament { heading: @heading, teams, draw: shown }
+}
+
+fn State.draft_draw(self) -> Draw {
+  Draw { timing: @draft.timing, games: @draft.games, results: @announced.draw.results }
+}
+
+fn State.has_agreed(self, question: Question) -> Bool {
+  @requests.get(key_of(question))?.answer == :accepted
+}
+
+// A yes is kept while the draft or the published draw still has that team in that game at that
+// time, since a corrected result may need it. After that, the team would have to be asked afresh.
+fn State.forget_old_requests(edit self) {
+  draws = [@draft_draw().without_results(), @announced.draw.without_results()]
+  for (team, number, start) in @requests.all().keys() {
+    is_current = draws.any(draw => {
+      draw.games.get(number) is some(game)
+        and game.start == start
+        and paths.could_play(draw, team, game)
+    })
+
+    if not is_current { @requests.remove((team, number, start)) }
+  }
 }

@@ -63,3 +63,37 @@ test "an announced start is remembered" {
   expect broken_rule("olive", current => { current.announced.latest[3] = at(13) })
     .contains("remembered")
 }
+
+// Each of these teams has given this answer about playing game 3 at 13:00.
+fn answer_for(edit current: State, teams: [TeamId], answer: Answer) {
+  for team in teams {
+    current.requests.put((team, 3, at(13)), Request { note: "", answer })
+  }
+}
+
+test "a game moves earlier with a yes from every team, for that very time" {
+  var asked = sample()
+  answer_for(edit asked, [1, 2, 3], :accepted)
+  answer_for(edit asked, [4], each(Answer.waiting, Answer.declined))
+  expect broken_rule("olive", asked, current => move_final(edit current, at(13)))
+    .contains("comes early")
+
+  answer_for(edit asked, [4], :accepted)
+  expect broken_rule("olive", asked, current => move_final(edit current, at(13))) == ""
+  expect broken_rule("olive", asked, current => move_final(edit current, at(13, 30)))
+    .contains("comes early")
+}
+
+test "only an organizer asks, and only a team's captain answers" {
+  expect broken_rule("olive", current => answer_for(edit current, [1], :waiting)) == ""
+  expect broken_rule("ann", current => answer_for(edit current, [1], :accepted)) == ""
+  expect broken_rule("ann", current => answer_for(edit current, [2], :waiting)).contains("asks")
+  expect broken_rule(each("bo", "olive"), current => answer_for(edit current, [1], :accepted))
+    .contains("captain answers")
+}
+
+test "once a draw is out, nobody makes themselves a captain" {
+  hers = Entry { name: "Craik", captain_id: "olive" }
+  expect broken_rule("olive", State {}, current => current.entries.put(3, hers)) == ""
+  expect broken_rule("olive", current => current.entries.put(3, hers)).contains("another organizer")
+}

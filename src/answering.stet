@@ -1,0 +1,45 @@
+// A captain's side of a request to start earlier.
+import calls { Seen }
+import server/backend { Now, Tx, User }
+import ./agreement { Question }
+import ./state { Answer, Message, Request, State }
+
+// What a captain decides on. A screen that shows another time, or an older answer, is refused.
+pub data Asked { question: Question, answer: Answer }
+
+// `was` is the announced start, or none if the game is new.
+pub data OpenRequest { asked: Asked, was: Moment?, note: Text, agreed_count: Int, team_count: Int }
+
+// This is empty for anyone who isn't a captain.
+export query inbox(user: User?, db: State, now: Now) -> List<OpenRequest> by anyone {
+  captain = db.captain(user else return []) else return []
+  db.open_requests(captain, now).map(((question, request)) => {
+    (agreed_count, team_count) = db.tally(captain, question)
+    OpenRequest {
+      asked: Asked { question, answer: request.answer },
+      was: db.announced.draw.games.get(question.game)?.start,
+      note: request.note,
+      agreed_count,
+      team_count,
+    }
+  })
+}
+
+// A captain can change their mind until the game has been moved.
+export mutation reply(
+  user: User,
+  edit db: State,
+  edit tx: Tx,
+  seen: Seen<Asked>,
+  is_accepted: Bool,
+  reason: Message = "",
+) {
+  question = seen.value.question
+  captain = db.captain_for(user, question.team)
+  (_, request) = db.open_requests(captain, tx.now).first_where(open => open.0 == question)
+    else fail calls.invalid("That request is closed. The draw shows when the game starts.")
+
+  seen.check_unchanged(Asked { question, answer: request.answer })
+  answer = if is_accepted { Answer.accepted } else { Answer.declined }
+  db.save_answer(captain, question, Request { ..request, answer, reason, answered_by: user.id })
+}

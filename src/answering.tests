@@ -1,0 +1,175 @@
+import tasks
+import server/scenarios { TestClient, anonymous, kill, start }
+import ../share/draw { at }
+import ./account { joined }
+import ./asking
+import ./drafting { change, in_draft, move }
+import ./entries { name_captain }
+import ./main { play }
+import ./people { invited }
+import ./publishing { public_start, publish_draft, published, wait_until }
+import ./notice_board
+
+// The captains of Aitken, Baird, Craik and Duff, in that order.
+pub fn with_captains(organizer: TestClient) -> List<TestClient> {
+  var captains = List<TestClient>()
+  for i, name in ["ann", "bo", "cy", "di"] {
+    (captain, id) = invited(name)
+    name_captain(organizer, i + 1, id)
+    captains.push(captain)
+  }
+
+  captains
+}
+
+pub fn ask_teams(organizer: TestClient, note: Str = "") {
+  organizer.send(Server.asking.ask(Seen.of(organizer.send(Server.asking.canvass()).unasked), note))
+}
+
+pub fn first_request(captain: TestClient) -> Seen<Asked> {
+  Seen.of(captain.send(Server.answering.inbox())[0].asked)
+}
+
+pub fn say(captain: TestClient, is_accepted: Bool, reason: Str = "") {
+  captain.send(Server.answering.reply(first_request(captain), is_accepted, reason))
+}
+
+// The organizer and the captains, once she has asked to play the final at 13:00 and not 14:00.
+pub fn asked_for_one_o_clock() -> (TestClient, List<TestClient>) {
+  organizer = published()
+  captains = with_captains(organizer)
+  move(organizer, 3, at(13))
+  ask_teams(organizer, "The ice is free.")
+  (organizer, captains)
+}
+
+const not_agreed = "This can't be published until every team that it affects has agreed."
+const closed = "That request is closed. The draw shows when the game starts."
+
+test "a game moves earlier only when the last team has agreed" with scenarios {
+  play(() => {
+    (organizer, captains) = asked_for_one_o_clock()
+    for captain in captains[..3] { say(captain, true) }
+    expect publish_draft(organizer) fails e and e.message == not_agreed
+    say(captains[3], false)
+    expect publish_draft(organizer) fails e and e.message == not_agreed
+    expect ask_teams(organizer) fails e and e.message == "Every team that's needed has been asked."
+
+    say(captains[3], true)
+    kill()
+    start([])
+    seen = first_request(captains[0])
+    publish_draft(organizer)
+    expect public_start(3) == at(13)
+    expect captains[0].send(Server.answering.reply(seen, false)) fails e and e.message == closed
+  })
+}
+
+test "a yes doesn't carry over to another time, or outlast a delay" with scenarios {
+  play(() => {
+    (organizer, captains) = asked_for_one_o_clock()
+    for captain in captains { say(captain, true) }
+    if each(true, false) { publish_draft(organizer) }
+    move(organizer, 3, at(14, 30))
+    publish_draft(organizer)
+    move(organizer, 3, at(13))
+    expect publish_draft(organizer) fails e and e.message == not_agreed
+  })
+}
+
+test "a team that's swapped into a game is asked each time" with scenarios {
+  play(() => {
+    organizer = published()
+    captains = with_captains(organizer)
+    for (second, third) in [(3, 2), (2, 3), (3, 2)] {
+      change(organizer, 1, typed => { typed.yellow = "team-{second}" })
+      change(organizer, 2, typed => { typed.red = "team-{third}" })
+      expect publish_draft(organizer) fails e and e.message == not_agreed
+      ask_teams(organizer)
+      expect captains.map(it => it.send(Server.answering.inbox()).size) == [0, 1, 1, 0]
+      for captain in captains[1..3] { say(captain, true) }
+      publish_draft(organizer)
+    }
+  })
+}
+
+test "an answer from a screen that's behind, or after the time, is refused" with scenarios {
+  play(() => {
+    (organizer, captains) = asked_for_one_o_clock()
+    (ann, for_one) = (captains[0], first_request(captains[0]))
+    say(ann, false)
+    expect ann.send(Server.answering.reply(for_one, true)) fails e and e.code == "changed_elsewhere"
+
+    move(organizer, 3, at(12))
+    ask_teams(organizer)
+    expect ann.send(Server.answering.reply(for_one, true)) fails e and e.message == closed
+
+    for_noon = first_request(ann)
+    wait_until(at(12, 1))
+    expect ann.send(Server.answering.reply(for_noon, true)) fails e and e.message == closed
+  })
+}
+
+test "nobody else answers for a team, not even its last captain" with scenarios {
+  play(() => {
+    (organizer, captains) = asked_for_one_o_clock()
+    for_aitken = Server.answering.reply(first_request(captains[0]), true)
+    (eve, eve_id) = invited("eve")
+    name_captain(organizer, 1, eve_id)
+    for other in [copy captains[0], copy captains[1], copy organizer, joined("mal")] {
+      expect other.send(for_aitken) fails e
+        and e.message == "Only a team's captain can answer for it."
+    }
+
+    expect anonymous().send(for_aitken) fails e and e.kind is :signed_out
+    eve.send(for_aitken)
+  })
+}
+
+test "teams aren't asked about a time that clashes or has passed" with scenarios {
+  play(() => {
+    organizer = published()
+    move(organizer, 3, at(11, 15))
+    expect ask_teams(organizer) fails e and e.message.contains("clashes")
+    move(organizer, 3, at(13))
+    wait_until(at(13, 1))
+    expect ask_teams(organizer) fails e and e.message.contains("13:00 has passed")
+  })
+}
+
+test "if a captain backs out as the organizer publishes, just one of them succeeds" with scenarios {
+  set_time_limit(2m)
+  play(() => {
+    (organizer, captains) = asked_for_one_o_clock()
+    for captain in captains { say(captain, true) }
+    backing_out = Server.answering.reply(first_request(captains[0]), false)
+    proposal = Seen.of(organizer.send(Server.publishing.preview()).proposal)
+    simulate(only: [], () => {
+      statuses = tasks.map_index(2, i => {
+        if i == 0 {
+          captains[0].post_call(backing_out).status()
+        } else {
+          organizer.post_call(Server.publishing.publish(proposal, "")).status()
+        }
+      })
+
+      expect (statuses[0] == 200) != (statuses[1] == 200)
+      expect public_start(3) == if statuses[0] == 200 { at(14) } else { at(13) }
+    })
+  })
+}
+
+test "an early start is published once, even if the server crashes or its disk fails"
+    with scenarios {
+  set_time_limit(2m)
+  play(() => {
+    (organizer, captains) = asked_for_one_o_clock()
+    for captain in captains { say(captain, true) }
+    same_call = organizer.with_header("idempotency-key", "publishing")
+    publishing =
+      Server.publishing.publish(Seen.of(organizer.send(Server.publishing.preview()).proposal), "")
+    _ = simulate(() => same_call.post_call(publishing))
+    same_call.send(publishing)
+    expect public_start(3) == at(13) and organizer.send(Server.notice_board.news()).size == 2
+  })
+}
