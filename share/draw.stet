@@ -60,6 +60,10 @@ pub fn Game.is_fed_by(self, number: Int) -> Bool {
 pub type Shots = Int where 0 <= it <= 99, "Enter a score from 0 to 99."
 pub data Score { red: Shots, yellow: Shots }
 
+pub fn Score.shots(self, side: Side) -> Shots {
+  if side == :red { @red } else { @yellow }
+}
+
 // A walkover has no score. `finished` is when the teams were known to be off the ice.
 pub data Result { winner: Side, score: Score? = none, finished: Moment }
 

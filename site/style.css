@@ -100,3 +100,4 @@ dialog .changes { max-height: 40vh; overflow-y: auto }
 .latest small { flex: none; color: var(--muted-foreground) }
 .game.elsewhere { opacity: .3 }
 .notice p { margin: .2rem 0 0; font-weight: 500; white-space: pre-line; overflow-wrap: anywhere }
+.cards { display: grid; grid-template-columns: repeat(auto-fill, minmax(15.5rem, 1fr)); gap: .6rem }

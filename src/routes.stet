@@ -9,6 +9,7 @@ import ./publishing
 import ./notice_board
 import ./asking
 import ./answering
+import ./results
 import ./people
 import ./reset
 import ./state { database }
@@ -29,6 +30,7 @@ pub fn add(edit router: backend.Router) {
   notice_board.add_routes(edit router)
   asking.add_routes(edit router)
   answering.add_routes(edit router)
+  results.add_routes(edit router)
   people.add_routes(edit router)
   reset.add_routes(edit router)
   backend.add_sign_out(edit router, database)

@@ -46,6 +46,24 @@ fn check_published_draw(before: State, after: State, edit checks: saved_state.Ch
   checks.guard_rule("every team in the published draw has entered", has_its_teams)
 }
 
+fn check_results(before: State, after: State, edit tx: saved_state.Tx) {
+  (was, next) = (before.announced.draw, after.announced.draw)
+  have_teams = next.results.all((number, _) => teams_of(next, number) is not none)
+  tx.guard_rule("a result is for a game whose teams are known", have_teams)
+
+  stay_as_played = was.results.all((number, _) => {
+    next.games.get(number) == was.games.get(number)
+      and teams_of(next, number) == teams_of(was, number)
+  })
+
+  tx.guard_rule("a game that has a result stays as it was played", stay_as_played)
+}
+
+fn teams_of(shown: Draw, number: Int) -> (TeamId, TeamId)? {
+  known = try fixture_of(shown, try shown.games.get(number))
+  (known.red, known.yellow)
+}
+
 fn check_promises(before: State, after: State, edit tx: saved_state.Tx) {
   (told, next) = (before.announced, after.announced)
   is_agreed = next.draw == told.draw

@@ -9,6 +9,7 @@ import server/members
 import server/saved_state
 import server/store
 import ../share/clashes
+import ../share/fixture { fixture_of }
 import ../share/paths
 import ../share/draw { Draw, GameNumber, Games, Timing }
 import ../share/team { ClubName, Team, TeamId, TeamName }
@@ -105,6 +106,7 @@ pub State is saved_state.Stored {
 
     check_who_changed(before, after, edit tx)
     check_answers(before, after, edit tx)
+    check_results(before, after, edit tx)
     check_promises(before, after, edit tx)
   }
 

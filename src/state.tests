@@ -1,6 +1,6 @@
 // These tests break each rule in rules.stet on purpose. The mutations never do, so nothing else
 // would notice if a rule were weakened or removed.
-import ../share/draw { at, four_team_draw, game }
+import ../share/draw { Result, Side, at, four_team_draw, game }
 
 // Olive is the organizer, and has published `four_team_draw`. Ann is the captain of team 1, and Bo
 // of team 2.
@@ -96,4 +96,21 @@ test "once a draw is out, nobody makes themselves a captain" {
   hers = Entry { name: "Craik", captain_id: "olive" }
   expect broken_rule("olive", State {}, current => current.entries.put(3, hers)) == ""
   expect broken_rule("olive", current => current.entries.put(3, hers)).contains("another organizer")
+}
+
+fn give_result(edit current: State, number: Int, winner: Side = :red) {
+  current.announced.draw.results[number] = Result { winner, finished: at(11) }
+}
+
+test "a result needs its teams, and then keeps them" {
+  expect broken_rule("olive", current => give_result(edit current, 1)) == ""
+  expect broken_rule("olive", current => give_result(edit current, 3)).contains("teams are known")
+
+  var played = sample()
+  for number in 1..=3 { give_result(edit played, number) }
+  expect broken_rule("olive", played, current => give_result(edit current, 3, :yellow)) == ""
+  expect broken_rule("olive", played, current => give_result(edit current, 1, :yellow))
+    .contains("as it was played")
+  expect broken_rule("olive", played, current => move_final(edit current, at(15)))
+    .contains("as it was played")
 }

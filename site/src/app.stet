@@ -10,6 +10,7 @@ import ./entries_screen
 import ./news_screen
 import ./people_screen
 import ./reset_screens
+import ./results_screen
 import ./settings_screen
 import ./sign_in { SignInForm }
 

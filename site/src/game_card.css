@@ -20,7 +20,10 @@
 
 .entrant { display: flex; margin: 0; align-items: center; gap: .45rem }
 .name { overflow: hidden; color: inherit; font-weight: 600; text-overflow: ellipsis; white-space: nowrap }
-.undecided { color: var(--muted-foreground); font-weight: 400 }
+.shots { margin-inline-start: auto; font-weight: 700; font-variant-numeric: tabular-nums; text-decoration: none }
+.when { margin: 0; color: var(--muted-foreground); font-size: .8rem }
+.status { font-size: inherit }
+.undecided, .beaten :is(.name, .shots) { color: var(--muted-foreground); font-weight: 400 }
 
 .stone { flex: none; width: 1.15em; height: auto }
 .stone.red { color: #d0342c }

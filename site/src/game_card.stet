@@ -1,9 +1,17 @@
 // One game, as it's shown on the board and wherever else it comes up.
 import ../../share/draw { Draw, Entrant, Game, Side, strip_letter }
+import ../../share/rink_time
 import ../../share/tournament { Tournament }
+import ./page_clock
 
-// `children` go along the bottom.
-pub view GameCard(shown: Tournament, game: Game, children: view(), ...article) {
+// `children` go along the bottom. Away from the board, a card `is_dated` with its time and strip.
+pub view GameCard(
+  shown: Tournament,
+  game: Game,
+  is_dated: Bool = false,
+  children: view(),
+  ...article,
+) {
   <article
     class="game tint-{tint_of(shown.draw, game.bracket)}"
     aria-label="Game {game.number}"
@@ -14,22 +22,34 @@ pub view GameCard(shown: Tournament, game: Game, children: view(), ...article) {
       <span class="stage">{stage_of(game)}</span>
       <span class="strip">"Strip {strip_letter(game.strip)}"</span>
     </div>
+    if is_dated { <p class="when">{rink_time.day_and_clock(game.start)}</p> }
     for side in Side.all { <SideLine shown={shown} game={game} side={side}/> }
     <div class="game-foot">
       <span class="onward">{onward(shown.draw, game)}</span>
+      if is_on_ice(shown.draw, game) { <span class="status success">"On the ice"</span> }
       children()
     </div>
   </article>
 }
 
+fn is_on_ice(draw: Draw, game: Game) -> Bool {
+  game.start <= page_clock.now < draw.end_of(game) and not draw.is_played(game.number)
+}
+
 view SideLine(shown: Tournament, game: Game, side: Side) {
   live entrant = game.entrant(side)
+  live result = shown.draw.results.get(game.number)
 
-  <p class="entrant">
+  <p class="entrant" class.beaten={@result?.winner == side.other()}>
     <Stone side={side}/>
     <span class="name" class.undecided={shown.draw.team_in(@entrant) is none}>
       {shown.name_of(@entrant)}
     </span>
+    if @result?.score is some(score) {
+      <span class="shots">"{score.shots(side)}"</span>
+    } else if @result?.winner == side {
+      <abbr class="shots" title="Walkover">"w/o"</abbr>
+    }
   </p>
 }
 

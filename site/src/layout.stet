@@ -55,6 +55,7 @@ pub view OrganizerLayout(children: view()) in Layout {
   <main class="flow">
     <nav class="desk" aria-label="Organize">
       <a href="/organize" aria-current={current_if(is_at(1, ""))}>"Draft"</a>
+      <a href="/organize/results" aria-current={current_if(is_at(1, "results"))}>"Results"</a>
       <a href="/organize/entries" aria-current={current_if(is_at(1, "entries"))}>"Entries"</a>
       <a href="/organize/people" aria-current={current_if(is_at(1, "people"))}>"People"</a>
       <a href="/organize/settings" aria-current={current_if(is_at(1, "settings"))}>"Settings"</a>

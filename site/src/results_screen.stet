@@ -1,0 +1,139 @@
+// Where the organizer records results.
+import calls
+import widgets/dialog
+import ../../share/draw { Game, Side }
+import ../../share/fixture { Fixture, fixture_of }
+import ../../share/tournament { Tournament, time_and_place }
+import ../../src/notice_board
+import ../../src/results
+import ./game_card { GameCard, Stone }
+import ./layout { OrganizerLayout }
+import ./page_clock
+
+view ResultsScreen() at "/organize/results" in OrganizerLayout {
+  live shown = await Server.notice_board.published()
+  live known = @shown.draw.in_order().filter(game => fixture_of(@shown.draw, game) is not none)
+  live unplayed = @known.filter(game => not @shown.draw.is_played(game.number))
+  live played = @known.filter(game => @shown.draw.is_played(game.number)).reversed()
+  var open_number: Int? = none
+
+  <title>"Results"</title>
+  <hgroup>
+    <h1>"Results"</h1>
+    <p>"{@played.size} of {@shown.draw.games.size.with_noun("game", "games")} played"</p>
+  </hgroup>
+  if @known.is_empty() {
+    <p class="empty">"Games will be listed here once the draw is published."</p>
+  }
+  for (heading, games) in [
+    ("Waiting for a score", @unplayed.filter(game => game.start <= page_clock.now)),
+    ("Coming up", @unplayed.filter(game => game.start > page_clock.now)),
+    ("Played", @played),
+  ]
+      if not games.is_empty()
+      key heading {
+    <section aria-label={heading}>
+      <h2>{heading}</h2>
+      <div class="cards">
+        for game in games {
+          <GameCard shown={@shown} game={game} is_dated>
+            <button
+              class="link cover"
+              aria-label="Result of game {game.number}"
+              on.click={@open_number = game.number}
+            >
+              if @shown.draw.is_played(game.number) {
+                "Correct"
+              } else if game.start <= page_clock.now {
+                "Enter score"
+              } else {
+                "Walkover"
+              }
+            </button>
+          </GameCard>
+        }
+      </div>
+    </section>
+  }
+  if @known.first_where(game => game.number == @open_number) is some(game)
+      and fixture_of(@shown.draw, game) is some(fixture) {
+    <ResultDialog shown={@shown} game={game} fixture={fixture} on.close={@open_number = none}/>
+  }
+}
+
+view ResultDialog(shown: Tournament, game: Game, fixture: Fixture, on.close) {
+  live decision = calls.deciding_on(fixture)
+
+  <dialog.Dialog aria-label="Result" on.close={on.close()}>
+    <form
+      on.submit={
+        await Server.results.record(@decision.seen, form)
+        on.close()
+      }
+    >
+      <hgroup><h2>"Game {game.number}"</h2><p>{time_and_place(game)}</p></hgroup>
+      if game.start <= page_clock.now {
+        <div class="fields">
+          <ScoreField
+            side={:red}
+            team={shown.team_name(fixture.red)}
+            name="red"
+            value={shots(fixture, :red)}
+          />
+          <ScoreField
+            side={:yellow}
+            team={shown.team_name(fixture.yellow)}
+            name="yellow"
+            value={shots(fixture, :yellow)}
+          />
+        </div>
+      } else {
+        <p>"This game hasn't started, so it can't have a score yet."</p>
+      }
+      <div class="row">
+        for side in Side.all {
+          <button
+            type="button"
+            class="small"
+            on.click={
+              await Server.results.give_walkover(@decision.seen, side)
+              await on.close()
+            }
+          >
+            "Walkover to {shown.name_of(game.entrant(side))}"
+          </button>
+        }
+      </div>
+      <footer>
+        if fixture.result is not none {
+          <button
+            type="button"
+            class="ghost danger apart"
+            on.click={
+              await Server.results.take_back(@decision.seen)
+              await on.close()
+            }
+          >
+            "Take back result"
+          </button>
+        }
+        <button type="button" on.click={on.close()}>"Cancel"</button>
+        if game.start <= page_clock.now { <button class="primary">"Save score"</button> }
+      </footer>
+    </form>
+  </dialog.Dialog>
+}
+
+view ScoreField(side: Side, team: Str, ...input) {
+  <div>
+    <label>
+      <span class="row"><Stone side={side}/>{team}</span>
+      <input type="number" min="0" max="99" required .../>
+    </label>
+  </div>
+}
+
+fn shots(fixture: Fixture, side: Side) -> Text {
+  score = fixture.result?.score else return ""
+  "{score.shots(side)}"
+}

@@ -1,0 +1,118 @@
+// Recording, correcting and taking back results.
+import calls { Seen }
+import server/backend { Staff, Tx }
+import ../share/clashes
+import ../share/draw { Draw, Game, Result, Score, Side }
+import ../share/fixture { Fixture, fixture_of }
+import ../share/rink_time
+import ./clash_words
+import ./state { State }
+
+export mutation record(
+  staff: Staff,
+  edit db: State,
+  edit tx: Tx,
+  seen: Seen<Fixture>,
+  score: Score,
+) {
+  game = as_seen(db.announced.draw, seen)
+  if tx.now < game.start {
+    fail calls.invalid(
+      "Game {game.number} doesn't start until {rink_time.day_and_clock(game.start)}."
+    )
+  }
+
+  if score.red == score.yellow {
+    fail calls.invalid("A game needs a winner. Count the deciding draw shot as one.")
+  }
+
+  winner = if score.red > score.yellow { Side.red } else { Side.yellow }
+  finished = finish_time(db.announced.draw, game, tx.now)
+  set_result(staff, edit db, game, Result { winner, score, finished })
+}
+
+// This can be given before the game starts, as when a team has gone home.
+export mutation give_walkover(
+  staff: Staff,
+  edit db: State,
+  edit tx: Tx,
+  seen: Seen<Fixture>,
+  winner: Side,
+) {
+  game = as_seen(db.announced.draw, seen)
+  finished = finish_time(db.announced.draw, game, tx.now)
+  set_result(staff, edit db, game, Result { winner, finished })
+}
+
+export mutation take_back(staff: Staff, edit db: State, seen: Seen<Fixture>) {
+  game = as_seen(db.announced.draw, seen)
+  set_result(staff, edit db, game, none)
+}
+
+fn as_seen(published: Draw, seen: Seen<Fixture>) -> Game {
+  number = seen.value.number
+  game = published.games.get(number)
+    else fail calls.not_found("Game {number} isn't in the published draw.")
+  current = fixture_of(published, game)
+    else fail calls.invalid("Game {number} is still waiting for an earlier game's result.")
+
+  seen.check_unchanged(
+    current,
+    "Game {number}'s teams or its result have just changed. Check them first.",
+  )
+  game
+}
+
+// A result that's typed in late doesn't make its game any longer, and nor does correcting one.
+fn finish_time(published: Draw, game: Game, now: Moment) -> Moment {
+  if published.results.get(game.number) is some(result) and result.finished > game.start {
+    return result.finished
+  }
+
+  min(now.round_down(1m), published.without_results().end_of(game))
+}
+
+fn set_result(staff: Staff, edit db: State, game: Game, result: Result?) {
+  var next = copy db.announced.draw
+  if next.results.get(game.number)?.winner != result?.winner { check_nothing_follows(next, game) }
+  if result is some(given) {
+    next.results[game.number] = given
+  } else {
+    next.results.swap_remove(game.number)
+  }
+
+  check_reopened_paths(staff, db, next)
+  db.announce(staff, next)
+
+  // It was played as it was published, whatever the draft had in mind for it.
+  if result is not none {
+    draft = db.draft_for(staff).reverting([game.number], next)
+    db.save_draft(staff, draft)
+  }
+}
+
+fn check_nothing_follows(published: Draw, game: Game) {
+  for later in published.in_order() {
+    if later.is_fed_by(game.number) and published.is_played(later.number) {
+      fail calls.invalid("Game {later.number} has been played since. Take back its result first.")
+    }
+  }
+}
+
+// A new result only closes paths. But changing one opens a path that the draw may have been
+// rearranged without.
+fn check_reopened_paths(staff: Staff, db: State, next: Draw) {
+  shown = db.tournament_with(next)
+  if clashes.find(next).first() is some(clash) {
+    fail calls.invalid(
+      "That would cause a clash, so change the draw first. {clash_words.explain(shown, clash)}"
+    )
+  }
+
+  if db.unagreed(staff, next).first() is some(question) {
+    start = rink_time.day_and_clock(db.announced.latest.get(question.game) else question.start)
+    fail calls.invalid(
+      "Game {question.game} was brought forward without {shown.team_name(question.team)}, who could then play in it. Publish it for {start} or later first."
+    )
+  }
+}

@@ -1,0 +1,138 @@
+import test_tabs { css }
+import server/scenarios { TestClient }
+import ../share/draw { at, game }
+import ./answering { ask_teams, asked_for_one_o_clock, say, with_captains }
+import ./drafting { add, in_draft, move }
+import ./main { play }
+import ./publishing { public_draw, public_start, publish_draft, published, wait_until }
+import ./entries
+
+fn seen_now(number: Int) -> Seen<Fixture> {
+  current = public_draw()
+  Seen.of(fixture_of(current, current.games.get(number) else never) else never)
+}
+
+pub fn enter_score(organizer: TestClient, number: Int, red: Int, yellow: Int) {
+  organizer.send(Server.results.record(seen_now(number), Score { red, yellow }))
+}
+
+test "a score needs a winner, a game that has started, and both its teams" with scenarios {
+  play(() => {
+    organizer = published()
+    expect enter_score(organizer, 1, 8, 3) fails e
+      and e.message == "Game 1 doesn't start until Sat 6 Mar, 09:00."
+    wait_until(at(15))
+    expect enter_score(organizer, 1, 5, 5) fails e
+      and e.message.starts_with("A game needs a winner.")
+    guess = Seen.of(Fixture { number: 3, red: 1, yellow: 3, result: none })
+    expect organizer.send(Server.results.give_walkover(guess, :red)) fails e
+      and e.message == "Game 3 is still waiting for an earlier game's result."
+
+    stale = seen_now(1)
+    enter_score(organizer, 1, 3, 8)
+    expect public_draw().results.get(1)?.finished == at(11)
+    expect organizer.send(Server.results.give_walkover(stale, :red)) fails e
+      and e.code == "changed_elsewhere"
+  })
+}
+
+test "once a later game is played, a score can be corrected but its winner can't" with scenarios {
+  play(() => {
+    organizer = published()
+    wait_until(at(16))
+    for number in 1..=3 { enter_score(organizer, number, 8, 3) }
+    enter_score(organizer, 1, 9, 3)
+    reason = "Game 3 has been played since. Take back its result first."
+    expect enter_score(organizer, 1, 3, 9) fails e and e.message == reason
+    expect organizer.send(Server.results.take_back(seen_now(1))) fails e and e.message == reason
+    organizer.send(Server.results.take_back(seen_now(3)))
+    enter_score(organizer, 1, 3, 9)
+    expect seen_now(3).value.red == 2
+  })
+}
+
+test "a result drops the draft's changes to its game, which then can't be edited" with scenarios {
+  play(() => {
+    organizer = published()
+    move(organizer, 1, at(9, 30))
+    organizer.send(Server.results.give_walkover(seen_now(1), :yellow))
+    expect in_draft(organizer, 1).start == at(9)
+    expect move(organizer, 1, at(10)) fails e
+      and e.message == "Game 1 has been played, so it can't be changed."
+  })
+}
+
+test "after early finishes, only the winners are asked, and a correction can't catch out a loser"
+    with scenarios {
+  play(() => {
+    organizer = published()
+    captains = with_captains(organizer)
+    wait_until(at(10, 30))
+    for number in [1, 2] { enter_score(organizer, number, 8, 3) }
+    move(organizer, 3, at(11))
+    ask_teams(organizer)
+    expect captains.map(it => it.send(Server.answering.inbox()).size) == [1, 0, 1, 0]
+    for i in [0, 2] { say(captains[i], true) }
+    publish_draft(organizer)
+    expect public_start(3) == at(11)
+
+    expect enter_score(organizer, 1, 3, 8) fails e
+      and e.message
+        == "Game 3 was brought forward without Baird, who could then play in it. Publish it for Sat 6 Mar, 14:00 or later first."
+    move(organizer, 3, at(14))
+    publish_draft(organizer)
+    enter_score(organizer, 1, 3, 8)
+  })
+}
+
+test "a team that agreed before it lost still counts if the result is corrected" with scenarios {
+  play(() => {
+    (organizer, captains) = asked_for_one_o_clock()
+    for captain in captains { say(captain, true) }
+    wait_until(at(11))
+    enter_score(organizer, 1, 8, 3)
+    publish_draft(organizer)
+    enter_score(organizer, 1, 3, 8)
+    expect public_start(3) == at(13) and public_draw().team_in(:winner_of(1)) == 2
+  })
+}
+
+test "a correction isn't saved if it would cause a clash" with scenarios {
+  play(() => {
+    organizer = published()
+    organizer.send(Server.entries.add("Elder"))
+    wait_until(at(11))
+    enter_score(organizer, 1, 8, 3)
+    organizer.send(Server.drafting.remove_game(Seen.of(in_draft(organizer, 4))))
+    add(organizer, game(5, at(14), 2, :team(2), :team(5)))
+    publish_draft(organizer)
+    expect enter_score(organizer, 1, 3, 8) fails e
+      and e.message
+        == "That would cause a clash, so change the draw first. Baird are in games 3 and 5 at once."
+  })
+}
+
+// ## Through the page
+
+test "the organizer records results, and the draw fills in" with scenarios, test_tabs {
+  play(() => {
+    organizer = published()
+    wait_until(at(10, 45))
+    tab = organizer.open_tab("/organize/results")
+    expect tab.texts(css("section h2")) == ["Waiting for a score"]
+      and tab.count(css(".status")) == 2
+    tab.click("Result of game 1")
+    tab.type("Aitken", "4")
+    tab.type("Baird", "7")
+    tab.click("Save score")
+    tab.click("Result of game 2")
+    tab.click("Walkover to Craik")
+    expect tab.texts(css("section h2")) == ["Coming up", "Played"]
+      and tab.is_visible("2 of 4 games played")
+
+    tab.click("Draw")
+    expect tab.texts(css(".name, .shots"))
+      == ["Aitken", "4", "Baird", "7", "Craik", "w/o", "Duff", "Baird", "Craik", "Aitken", "Duff"]
+    expect tab.texts(css(".beaten .name")) == ["Aitken", "Duff"]
+  })
+}
