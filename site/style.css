@@ -28,7 +28,15 @@ fieldset[name=code] { display: contents }
 /* A footer's button that shouldn't be pressed by mistake for its neighbors. */
 .apart { margin-inline-end: auto }
 
-:root { --ice: light-dark(#eef5fb, #131c27) }
+:root {
+  --ice: light-dark(#eef5fb, #131c27);
+  --ring: clamp(1rem, 4vw, 3rem);
+  --house: radial-gradient(circle at calc(100% - 1rem) 50%,
+    transparent calc(var(--ring) * .4), #d0342ccc calc(var(--ring) * .4 + 1px) calc(var(--ring) * 1.3),
+    transparent calc(var(--ring) * 1.3 + 1px) calc(var(--ring) * 2.4),
+    #1d5fa8bb calc(var(--ring) * 2.4 + 1px) calc(var(--ring) * 3.6), transparent calc(var(--ring) * 3.6 + 1px));
+}
+
 .tint-1 { --tint: light-dark(#1d5fa8, #7db4f0) }
 .tint-2 { --tint: light-dark(#0f766e, #5ecfbf) }
 .tint-3 { --tint: light-dark(#7e3fb0, #c9a0ee) }
@@ -83,12 +91,7 @@ dialog .changes { max-height: 40vh; overflow-y: auto }
   padding-inline-end: clamp(5rem, 22%, 16rem);
   border: 1px solid var(--border);
   border-radius: calc(var(--radius) * 1.5);
-  background:
-    radial-gradient(circle at calc(100% - 1rem) 50%,
-      transparent calc(var(--ring) * .4), #d0342ccc 0 calc(var(--ring) * 1.3),
-      transparent 0 calc(var(--ring) * 2.4), #1d5fa8bb 0 calc(var(--ring) * 3.6), transparent 0),
-    var(--ice);
-  --ring: clamp(1rem, 4vw, 3rem);
+  background: var(--house), var(--ice);
 }
 
 .banner select { width: auto }

@@ -13,6 +13,8 @@ import ./reset_screens
 import ./results_screen
 import ./settings_screen
 import ./sign_in { SignInForm }
+import ./team_screen
+import ./teams_screen
 
 // The page's settings, which an ordinary app leaves as they are.
 const config = site.Config {}

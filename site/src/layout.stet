@@ -23,9 +23,17 @@ pub view Layout(children: view()) {
         <a href="/" aria-current={current_if(is_at(0, ""))}>
           <Icon name={icons.calendar_days}/>"Draw"
         </a>
+        <a href="/teams" aria-current={current_if(is_at(0, "teams"))}>
+          <Icon name={icons.users}/>"Teams"
+        </a>
         <a href="/news" aria-current={current_if(is_at(0, "news"))}>
           <Icon name={icons.megaphone}/>"News"
         </a>
+        if @me.captain_of is not none {
+          <a href="/my-team" aria-current={current_if(is_at(0, "my-team"))}>
+            <Icon name={icons.flag}/>"My team"
+          </a>
+        }
         if @me.is_organizer {
           <a href="/organize" aria-current={current_if(is_at(0, "organize"))}>
             <Icon name={icons.clipboard_pen}/>
@@ -34,10 +42,13 @@ pub view Layout(children: view()) {
         }
       </nav>
       <div class="row">
-        <a class="button ghost" href="/account">
-          <Icon name={icons.circle_user}/>
-          {@me.name else "Captain's sign-in"}
-        </a>
+        if @me.name is some(name) {
+          <a class="button ghost" href="/account"><Icon name={icons.circle_user}/>{name}</a>
+        } else {
+          <a class="button ghost" href="/my-team" aria-label="Sign in or join">
+            <Icon name={icons.log_in}/>"Sign in"
+          </a>
+        }
       </div>
     </header>
     children()

@@ -1,0 +1,80 @@
+// What captains and spectators read on the teams' pages.
+import test_tabs { css, open_tab }
+import server/scenarios
+import ../share/draw { at }
+import ./account { joined, sign_in_by_form }
+import ./answering { with_captains }
+import ./drafting { change, drafted, move }
+import ./main { play }
+import ./publishing { publish_draft, wait_until }
+import ./results { enter_score }
+
+test "a captain sees their next game for either outcome, as the day goes on"
+    with scenarios, test_tabs {
+  play(() => {
+    organizer = drafted()
+    _ = with_captains(organizer)
+    move(organizer, 4, at(11, 45))
+    change(organizer, 3, typed => { (typed.bracket, typed.title) = ("Cup", "Final") })
+    publish_draft(organizer)
+    wait_until(at(7, 40))
+
+    tab = open_tab("/")
+    tab.click("Sign in or join")
+    sign_in_by_form(tab, "di", "a-password")
+    expect tab.texts(css(".next :is(p, .badge)"))
+      == ["In 1 h 20 min", "09:00 Sat 6 Mar · Strip B", "v Craik", "Game 2, yellow stones"]
+    expect tab.texts(css(".then.won p")) == [
+      "14:00 Sat 6 Mar · Strip A",
+      "v Winner of game 1 (Aitken or Baird)",
+      "Game 3, yellow stones · Cup · Final",
+      "About 3 h of rest",
+    ]
+    expect tab.texts(css(".then:not(.won) p")) == [
+      "11:45 Sat 6 Mar · Strip B",
+      "v Loser of game 1 (Aitken or Baird)",
+      "Game 4, yellow stones",
+      "About 45 min of rest",
+    ]
+
+    tab.close()
+    wait_until(at(11))
+    enter_score(organizer, 1, 9, 2)
+    enter_score(organizer, 2, 5, 6)
+    later = open_tab("/my-team")
+    expect later.is_visible("Kelso · Won 1, lost 0") and later.is_visible("v Aitken")
+    expect later.texts(css(".ending")) == ["Winners of the Cup", "Runners-up of the Cup"]
+  })
+}
+
+test "the list of teams has each one's record and next games" with scenarios, test_tabs {
+  play(() => {
+    organizer = drafted()
+    move(organizer, 4, at(15))
+    publish_draft(organizer)
+    wait_until(at(11))
+    enter_score(organizer, 1, 2, 9)
+    tab = open_tab("/teams")
+    expect tab.texts(css("tbody td")).filter(text => text != "").chunks(7).map(row => row.join("|"))
+      == [
+        "Aitken|Perth|0|1|Sat 6 Mar, 15:00 on B|—|—",
+        "Baird|Ayr|1|0|Sat 6 Mar, 14:00 on A|—|—",
+        "Craik|Forfar|0|0|Sat 6 Mar, 09:00 on B|Sat 6 Mar, 14:00|Sat 6 Mar, 15:00",
+        "Duff|Kelso|0|0|Sat 6 Mar, 09:00 on B|Sat 6 Mar, 14:00|Sat 6 Mar, 15:00",
+      ]
+    tab.click("Craik")
+    expect tab.is_visible("Waiting for the result") and tab.is_visible("v Baird")
+  })
+}
+
+test "someone with no team or no games is told so" with scenarios, test_tabs {
+  play(() => {
+    _ = drafted()
+    tab = joined("mal").open_tab("/my-team")
+    expect tab.has_text(css("main"), "You aren't a team's captain yet.")
+    tab.visit("/teams/1")
+    expect tab.is_visible("No games have been announced for Aitken yet.")
+    tab.visit("/teams/99")
+    expect tab.is_visible("There's no such team.")
+  })
+}
