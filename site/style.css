@@ -104,3 +104,22 @@ dialog .changes { max-height: 40vh; overflow-y: auto }
 .game.elsewhere { opacity: .3 }
 .notice p { margin: .2rem 0 0; font-weight: 500; white-space: pre-line; overflow-wrap: anywhere }
 .cards { display: grid; grid-template-columns: repeat(auto-fill, minmax(15.5rem, 1fr)); gap: .6rem }
+
+.nudge {
+  position: fixed;
+  inset: auto 1rem 1.25rem auto;
+  z-index: 10;
+  display: flex;
+  align-items: center;
+  gap: .5rem;
+  padding: .7rem 1.1rem;
+  border-radius: 2rem;
+  background: #facc15;
+  box-shadow: 0 4px 16px #0003;
+  color: #1c1917;
+  font-weight: 600;
+  text-decoration: none;
+}
+
+@media (width < 48rem) { .nudge { bottom: 5rem } }
+@media print { .nudge, .latest, .banner select { display: none } }

@@ -7,8 +7,7 @@ import ./state { Answer, Message, Request, State }
 // What a captain decides on. A screen that shows another time, or an older answer, is refused.
 pub data Asked { question: Question, answer: Answer }
 
-// `was` is the announced start, or none if the game is new.
-pub data OpenRequest { asked: Asked, was: Moment?, note: Text, agreed_count: Int, team_count: Int }
+pub data OpenRequest { asked: Asked, note: Text, agreed_count: Int, team_count: Int }
 
 // This is empty for anyone who isn't a captain.
 export query inbox(user: User?, db: State, now: Now) -> List<OpenRequest> by anyone {
@@ -17,7 +16,6 @@ export query inbox(user: User?, db: State, now: Now) -> List<OpenRequest> by any
     (agreed_count, team_count) = db.tally(captain, question)
     OpenRequest {
       asked: Asked { question, answer: request.answer },
-      was: db.announced.draw.games.get(question.game)?.start,
       note: request.note,
       agreed_count,
       team_count,

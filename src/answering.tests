@@ -1,5 +1,6 @@
 import tasks
-import server/scenarios { TestClient, anonymous, kill, start }
+import test_tabs { css }
+import server/scenarios { TestClient, anonymous, kill, start, wait }
 import ../share/draw { at }
 import ./account { joined }
 import ./asking
@@ -171,5 +172,75 @@ test "an early start is published once, even if the server crashes or its disk f
     _ = simulate(() => same_call.post_call(publishing))
     same_call.send(publishing)
     expect public_start(3) == at(13) and organizer.send(Server.notice_board.news()).size == 2
+  })
+}
+
+// ## Through the page
+
+test "the organizer asks, watches the answers come in, and gives up" with scenarios, test_tabs {
+  play(() => {
+    organizer = published()
+    captains = with_captains(organizer)
+    move(organizer, 3, at(13, 15))
+    desk = organizer.open_tab("/organize")
+    expect desk.is_disabled("Publish…")
+    desk.type("Note to the captains", "Snow is forecast.")
+    desk.click("Ask 4 teams")
+    say(captains[0], true)
+
+    tab = captains[1].open_tab("/")
+    tab.click("1 request needs your answer")
+    expect tab.texts(css(".request :is(h2, p, blockquote)")) == [
+      "Can you play game 3 at Sat 6 Mar, 13:15?",
+      "That's 45 min earlier than announced. Whether you're in it depends on results to come.",
+      "Snow is forecast.",
+      "1 of 4 teams agreed so far. The announced draw stands until the organizer publishes the change.",
+    ]
+    tab.click("Decline")
+    tab.type("Reason", "Our lead is at work.")
+    tab.click("Send decline")
+    expect tab.is_visible("You declined")
+
+    wait(20s)
+    expect desk.is_visible("45 min earlier · 1 of 4 agreed")
+    expect desk.texts(css(".answers li > *")) == [
+      "Aitken",
+      "Accepted by ann",
+      "Baird",
+      "Declined by bo",
+      "Our lead is at work.",
+      "Craik",
+      "Waiting",
+      "Duff",
+      "Waiting",
+    ]
+    desk.click("Undo the change to game 3")
+    wait(20s)
+    expect in_draft(organizer, 3).start == at(14) and tab.count(css(".request")) == 0
+  })
+}
+
+test "a captain's yes gets through a bad connection, and their page then shows the new time"
+    with scenarios, test_tabs {
+  play(() => {
+    (organizer, captains) = asked_for_one_o_clock()
+    for captain in captains[1..] { say(captain, true) }
+    tab = captains[0].open_tab("/my-team")
+    tab.set_network(each(:lost_request(1), :lost_reply(1), :repeat(5s)))
+    tab.click("Accept")
+    wait(45s)
+    expect tab.is_visible("You accepted") and tab.texts(css(".then.won .time b")) == ["14:00"]
+    publish_draft(organizer)
+    wait(45s)
+    expect tab.count(css(".request")) == 0 and tab.texts(css(".then.won .time b")) == ["13:00"]
+  })
+}
+
+test "the organizer is told when a team has nobody to ask" with scenarios, test_tabs {
+  play(() => {
+    organizer = published()
+    move(organizer, 1, at(8))
+    expect organizer.open_tab("/organize").texts(css(".answers .status"))
+      == ["Has no captain to ask", "Has no captain to ask"]
   })
 }

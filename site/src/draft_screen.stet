@@ -2,8 +2,10 @@
 import icons { Icon }
 import ../../share/draw { Draw, strip_letter }
 import ../../share/rink_time
+import ../../src/asking
 import ../../src/drafting { Desk }
 import ../../src/publishing
+import ./canvass_panel { CanvassPanel }
 import ./game_card { GameCard }
 import ./game_editor { GameDialog, NewGameDialog, Slot }
 import ./ice_board { IceBoard }
@@ -16,6 +18,7 @@ type OpenDialog = new_game(Slot) | game(Int)
 view DraftScreen() at "/organize" in OrganizerLayout {
   live desk = await Server.drafting.desk()
   live preview = await Server.publishing.preview()
+  live canvass = await Server.asking.canvass()
   live shown = @desk.tournament
   live draft = @shown.draw
   var open: OpenDialog? = none
@@ -50,6 +53,7 @@ view DraftScreen() at "/organize" in OrganizerLayout {
   } else {
     <ClashReport desk={@desk}/>
   }
+  if not @canvass.games.is_empty() and @desk.clash_count == 0 { <CanvassPanel canvass={@canvass}/> }
   if @preview.has_changes and not (@preview.is_first and @draft.games.is_empty()) {
     <PublishPanel preview={@preview} draft={@draft}/>
   }

@@ -4,11 +4,14 @@ import router
 import widgets/dialog
 import widgets/toasts
 import ../../src/account
+import ../../src/answering
 import ./sign_in { SignInAgain }
 
 // Goes around every screen.
 pub view Layout(children: view()) {
   live me = await Server.account.me()
+  live requests = await Server.answering.inbox()
+  live unanswered = @requests.count(request => request.asked.answer == :waiting)
 
   task live { await Server.follow_changes() }
 
@@ -51,6 +54,12 @@ pub view Layout(children: view()) {
         }
       </div>
     </header>
+    if @unanswered > 0 and not is_at(0, "my-team") {
+      <a class="nudge" href="/my-team">
+        <Icon name={icons.alarm_clock}/>
+        "{@unanswered.with_noun("request needs", "requests need")} your answer"
+      </a>
+    }
     children()
   </div>
   <dialog.ConfirmDialog/>

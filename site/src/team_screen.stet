@@ -7,10 +7,12 @@ import ../../share/rink_time
 import ../../share/team { Team, TeamId }
 import ../../share/tournament { Tournament }
 import ../../src/account
+import ../../src/answering
 import ../../src/notice_board
 import ./game_card { GameCard, Stone, stage_of }
 import ./layout { Layout }
 import ./page_clock
+import ./request_card { RequestCard }
 
 view TeamScreen(id: TeamId) at "/teams/{id}" in Layout {
   live shown = await Server.notice_board.published()
@@ -29,11 +31,16 @@ view TeamScreen(id: TeamId) at "/teams/{id}" in Layout {
 view MyTeamScreen() at "/my-team" in Layout {
   live name = await Server.account.my_name()
   live me = await Server.account.me()
+  live requests = await Server.answering.inbox()
   live shown = await Server.notice_board.published()
 
   <main class="flow">
     if @me.captain_of is some(id) and @shown.teams.get(id) is some(team) {
-      <TeamReport shown={@shown} team={team}/>
+      <TeamReport shown={@shown} team={team}>
+        for request in @requests key request.asked.question {
+          <RequestCard shown={@shown} request={request}/>
+        }
+      </TeamReport>
     } else {
       <h1>"Welcome, {@name}"</h1>
       <div class="empty">
