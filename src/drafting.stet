@@ -98,6 +98,27 @@ export mutation remove_game(staff: Staff, edit db: State, seen: Seen<Game>) {
   db.save_draft(staff, draft)
 }
 
+pub type ShiftMinutes = Int where 1 <= it <= 1_440, "Shift by 1 to 1,440 minutes."
+
+// Naming the games as they were seen keeps two organizers from both adding the same delay.
+export mutation shift(
+  staff: Staff,
+  edit db: State,
+  seen: Seen<List<Game>>,
+  minutes: ShiftMinutes,
+  is_earlier: Bool,
+) {
+  var draft = db.draft_for(staff)
+  games = seen.value.map(game => unplayed_game(draft, game.number))
+  seen.check_unchanged(games, "Those games have just been changed. Check them first.")
+  step = if is_earlier { -1m } else { 1m }
+  for game in games {
+    draft.games[game.number] = Game { ..game, start: game.start + step * minutes }
+  }
+
+  db.save_draft(staff, draft)
+}
+
 fn unplayed_game(draft: Draw, number: Int) -> Game {
   if draft.is_played(number) {
     fail calls.invalid("Game {number} has been played, so it can't be changed.")

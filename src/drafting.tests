@@ -97,6 +97,16 @@ test "a game that has changed isn't edited or removed from a screen that's behin
   })
 }
 
+test "two organizers who both add a delay only add it once" with scenarios {
+  play(() => {
+    organizer = drafted()
+    delay = Server.drafting.shift(Seen.of([in_draft(organizer, 3)]), 20, false)
+    organizer.send(delay)
+    expect organizer.send(delay) fails e and e.code == "changed_elsewhere"
+    expect in_draft(organizer, 3).start == at(14, 20)
+  })
+}
+
 // ## Through the page
 
 test "the organizer adds a game, sees its clash, and sorts that out" with scenarios, test_tabs {
@@ -160,5 +170,24 @@ test "the organizer lays out a draw, but not over one that's there" with scenari
     ]
     expect organizer.send(Server.drafting.lay_out(1, roads.hours(), 7)) fails e
       and e.message == "The draft already has games in it."
+  })
+}
+
+test "the organizer shifts the rest of a day, and then one session" with scenarios, test_tabs {
+  play(() => {
+    organizer = drafted()
+    move(organizer, 3, at(33))
+    tab = organizer.open_tab("/organize")
+    tab.click("Shift the games at Sat 6 Mar, 09:00")
+    expect tab.is_visible("This moves games 1, 2 and 4 in the draft.")
+    tab.click("Shift in draft")
+    expect tab.texts(css(".session h3")) == ["09:15", "14:15", "09:00"]
+
+    tab.click("Shift the games at Sat 6 Mar, 09:15")
+    tab.type("Minutes", "45")
+    tab.type("Direction", "Earlier")
+    tab.click("And the rest of that day's games")
+    tab.click("Shift in draft")
+    expect tab.texts(css(".session h3")) == ["08:30", "14:15", "09:00"]
   })
 }

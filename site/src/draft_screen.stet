@@ -12,8 +12,9 @@ import ./ice_board { IceBoard }
 import ./lay_out_form { LayOutForm }
 import ./layout { OrganizerLayout }
 import ./publish_panel { PublishPanel }
+import ./shift_dialog { ShiftDialog }
 
-type OpenDialog = new_game(Slot) | game(Int)
+type OpenDialog = new_game(Slot) | game(Int) | shift(Moment)
 
 view DraftScreen() at "/organize" in OrganizerLayout {
   live desk = await Server.drafting.desk()
@@ -74,6 +75,17 @@ view DraftScreen() at "/organize" in OrganizerLayout {
         }
       </GameCard>
     }
+    view controls(start) {
+      if @draft.games.any((number, game) => game.start == start and not @draft.is_played(number)) {
+        <button
+          class="link"
+          aria-label="Shift the games at {rink_time.day_and_clock(start)}"
+          on.click={@open = :shift(start)}
+        >
+          "Shift"
+        </button>
+      }
+    }
     view vacancy(start, strip) {
       <button
         class="plain vacancy"
@@ -91,6 +103,7 @@ view DraftScreen() at "/organize" in OrganizerLayout {
       game={game}
       on.close={@open = none}
     />
+    some(:shift(start)) => <ShiftDialog draft={@draft} session={start} on.close={@open = none}/>
     else => {}
   }
 }

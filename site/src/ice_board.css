@@ -18,6 +18,7 @@
 .strip-names { padding-top: .5rem; color: var(--muted-foreground); font-size: .8rem; font-weight: 600; text-align: center }
 .session { padding-top: .6rem }
 .session h3 { padding-top: .45rem; font-size: 1rem; font-variant-numeric: tabular-nums }
+.start { display: flex; flex-wrap: wrap; align-content: start; align-items: baseline; gap: 0 .75rem; font-size: .8rem }
 .slot { display: grid; gap: .4rem }
 
 @media screen and (min-width: 48rem) {

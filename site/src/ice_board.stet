@@ -6,8 +6,14 @@ import ../../share/rink_time
 data Session { key start: Moment, games: List<Game> }
 data Day { key name: Text, sessions: List<Session> }
 
-// `game` draws a game, and `vacancy` a strip that has no game starting at that time.
-pub view IceBoard(draw: Draw, game: view(Game), vacancy: view(Moment, Strip)) {
+// `game` draws a game, `vacancy` a strip that has no game starting at that time, and `controls`
+// whatever goes under a start time.
+pub view IceBoard(
+  draw: Draw,
+  game: view(Game),
+  vacancy: view(Moment, Strip),
+  controls: view(Moment),
+) {
   live days = days_of(draw)
   live strips = strips_of(draw)
 
@@ -21,7 +27,9 @@ pub view IceBoard(draw: Draw, game: view(Game), vacancy: view(Moment, Strip)) {
         </div>
         for session in day.sessions {
           <div class="session">
-            <h3>{rink_time.clock(session.start)}</h3>
+            <div class="start">
+              <h3>{rink_time.clock(session.start)}</h3> controls(session.start)
+            </div>
             for strip in @strips {
               here = session.games.filter(it => it.strip == strip)
               <div class="slot" class.vacant={here.is_empty()}>
