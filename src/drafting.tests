@@ -160,7 +160,7 @@ test "the organizer lays out a draw, but not over one that's there" with scenari
     organizer = signed_in("admin")
     organizer.send(Server.entries.add("Aitken\nBaird\nCraik\nDuff\nElder"))
     tab = organizer.open_tab("/organize")
-    tab.type("Brackets", "One knockout")
+    tab.type("Format", "One knockout")
     tab.type("First day", "2027-03-06")
     tab.click("Draw the names from a hat")
     tab.click("Lay out the draw")

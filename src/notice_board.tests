@@ -1,4 +1,4 @@
-// What captains and spectators read on the teams' pages.
+// What captains and spectators read about the teams and the brackets.
 import test_tabs { css, open_tab }
 import server/scenarios
 import ../share/draw { at }
@@ -76,5 +76,23 @@ test "someone with no team or no games is told so" with scenarios, test_tabs {
     expect tab.is_visible("No games have been announced for Aitken yet.")
     tab.visit("/teams/99")
     expect tab.is_visible("There's no such team.")
+  })
+}
+
+test "each bracket is drawn as a tree of its own games" with scenarios, test_tabs {
+  play(() => {
+    organizer = drafted()
+    for number in 1..=3 {
+      change(organizer, number, typed => { typed.bracket = "Cup" })
+    }
+
+    change(organizer, 4, typed => { typed.bracket = "Plate" })
+    publish_draft(organizer)
+    tab = open_tab("/brackets")
+    expect tab.texts(css(".node b")) == ["Game 1", "Game 2", "Game 3"]
+    expect tab.attribute(css(".tree > svg path"), "d")
+      == "M15 3.75H16.25V7.875H17.5 M15 12H16.25V7.875H17.5"
+    tab.click("Plate")
+    expect tab.texts(css(".game :is(b, .when)")) == ["Game 4", "Sat 6 Mar, 14:00"]
   })
 }

@@ -4,6 +4,7 @@ import calls { CallError }
 import site
 import ./layout { NarrowLayout }
 import ./account_screen
+import ./brackets_screen
 import ./draft_screen
 import ./draw_screen
 import ./entries_screen

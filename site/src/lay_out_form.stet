@@ -16,7 +16,7 @@ pub view LayOutForm(team_count: Int) {
     </hgroup>
     <div>
       <label>
-        "Brackets"
+        "Format"
         <select name="roads" value="3">
           <option value="3">"A, B and C roads"</option>
           <option value="2">"A and B roads"</option>

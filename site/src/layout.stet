@@ -26,6 +26,9 @@ pub view Layout(children: view()) {
         <a href="/" aria-current={current_if(is_at(0, ""))}>
           <Icon name={icons.calendar_days}/>"Draw"
         </a>
+        <a href="/brackets" aria-current={current_if(is_at(0, "brackets"))}>
+          <Icon name={icons.network}/>"Brackets"
+        </a>
         <a href="/teams" aria-current={current_if(is_at(0, "teams"))}>
           <Icon name={icons.users}/>"Teams"
         </a>
