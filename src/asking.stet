@@ -6,6 +6,7 @@ import ../share/rink_time
 import ../share/team { TeamId }
 import ./account
 import ./agreement { Question }
+import ./captain_mail
 import ./state { Answer, Message, Request, State }
 
 // `answer` is none until the team has been asked.
@@ -78,6 +79,8 @@ export mutation ask(
 
     db.add_request(staff, question, Request { note })
   }
+
+  captain_mail.send_requests(db, edit tx, questions, note)
 }
 
 // Puts a game back as it was announced, which withdraws its requests.

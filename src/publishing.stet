@@ -4,6 +4,7 @@ import server/backend { Now, Staff, Tx }
 import ../share/clashes
 import ../share/draw { Draw }
 import ../share/rink_time
+import ./captain_mail
 import ./changes
 import ./state { Announcement, Message, State }
 
@@ -69,8 +70,9 @@ export mutation publish(
   plan = preview(staff, db, tx.now)
   if plan.obstacle is some(reason) { fail calls.invalid(reason) }
   seen.check_unchanged(plan.proposal, "The draft or its answers have changed. Read it again first.")
-  db.announce(staff, Draw { ..plan.proposal, results: db.announced.draw.results })
-  db.news.insert(tx.new_id(), Announcement { at: tx.now, message, changes: plan.changes })
+  was = copy db.announced.draw
+  db.announce(staff, Draw { ..plan.proposal, results: was.results })
+  spread(edit db, edit tx, was, Announcement { at: tx.now, message, changes: plan.changes })
 }
 
 export mutation discard_changes(staff: Staff, edit db: State, seen: Seen<Draw>) {
@@ -85,5 +87,11 @@ export mutation post(_: Staff, edit db: State, edit tx: Tx, message: Message) {
     fail calls.invalid("Write something to announce.", field: "message")
   }
 
-  db.news.insert(tx.new_id(), Announcement { at: tx.now, message, changes: [] })
+  was = copy db.announced.draw
+  spread(edit db, edit tx, was, Announcement { at: tx.now, message, changes: [] })
+}
+
+fn spread(edit db: State, edit tx: Tx, was: Draw, news: Announcement) {
+  db.news.insert(tx.new_id(), news)
+  captain_mail.send_news(db, edit tx, was, news)
 }

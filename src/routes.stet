@@ -3,15 +3,16 @@ import server/backend
 import server/http
 import ./account
 import ./account_mail
-import ./entries
-import ./drafting
-import ./publishing
-import ./notice_board
-import ./asking
 import ./answering
-import ./results
+import ./asking
+import ./captain_mail
+import ./drafting
+import ./entries
+import ./notice_board
 import ./people
+import ./publishing
 import ./reset
+import ./results
 import ./state { database }
 
 // To keep one user from filling the server, add `calls_per_tenant` (`stet doc OVERLOAD`).
@@ -24,18 +25,19 @@ pub fn config() -> http.Config {
 // A file's add_routes serves its queries and mutations.
 pub fn add(edit router: backend.Router) {
   account.add_routes(edit router)
-  entries.add_routes(edit router)
-  drafting.add_routes(edit router)
-  publishing.add_routes(edit router)
-  notice_board.add_routes(edit router)
-  asking.add_routes(edit router)
   answering.add_routes(edit router)
-  results.add_routes(edit router)
+  asking.add_routes(edit router)
+  drafting.add_routes(edit router)
+  entries.add_routes(edit router)
+  notice_board.add_routes(edit router)
   people.add_routes(edit router)
+  publishing.add_routes(edit router)
   reset.add_routes(edit router)
+  results.add_routes(edit router)
   backend.add_sign_out(edit router, database)
   router.background(() => account_mail.send_codes(database))
   router.background(() => account_mail.send_links(database))
+  router.background(() => captain_mail.deliver())
 }
 
 // Says who sent each request.

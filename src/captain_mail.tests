@@ -1,0 +1,40 @@
+import server/scenarios { Checkpoint, checkpoint, last_as_reply, wait }
+import ../share/draw { at }
+import ./answering { ask_teams, with_captains }
+import ./drafting { change, move }
+import ./main { play }
+import ./publishing { publish_draft, published }
+
+// The lines of the last email to this captain, once it has had time to arrive.
+fn mail_to(name: Str, since: Checkpoint) -> List<Text> {
+  wait(20s)
+  sent = since.outgoing_calls("MAIL {name}@example.com")
+  if sent.is_empty() { return [] }
+  last_as_reply(sent).body.lines().filter(line => not line.is_blank()).map(line => Text(line))
+}
+
+test "a request and a change are mailed to the teams that they affect" with scenarios {
+  play(() => {
+    organizer = published()
+    _ = with_captains(organizer)
+    since = checkpoint()
+    move(organizer, 1, at(8))
+    ask_teams(organizer, "Sorry!")
+    expect mail_to("bo", since) == [
+      "Can you play game 1 at Sat 6 Mar, 08:00?",
+      "Sorry!",
+      "The announced draw stands for now. Please accept or decline on your team's page.",
+      "https://app.example/my-team",
+    ]
+    expect mail_to("cy", since).is_empty()
+
+    later = checkpoint()
+    change(organizer, 2, typed => { typed.strip = 4 })
+    publish_draft(organizer)
+    expect mail_to("cy", later) == ["Game 2 moves to strip D.", "https://app.example/my-team"]
+    expect mail_to("bo", later).is_empty()
+
+    organizer.send(Server.publishing.post("Soup is at noon."))
+    expect mail_to("bo", later).first() == "Soup is at noon."
+  })
+}
