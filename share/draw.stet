@@ -88,6 +88,11 @@ pub fn Draw.in_order(self) -> List<Game> {
   @games.values().sorted_by(game => (game.start, game.strip, game.number))
 }
 
+// The games that have no result, and whose time isn't up.
+pub fn Draw.still_to_play(self, now: Moment) -> List<Game> {
+  @in_order().filter(game => not @is_played(game.number) and now < @end_of(game))
+}
+
 // The team that an entrant is, once the results have settled that.
 // allow(deep-input): each call goes back a game, and a draw has at most `max_games`.
 pub fn Draw.team_in(self, entrant: Entrant) -> TeamId? {

@@ -32,6 +32,12 @@ pub fn State.announce(edit self, _organizer: Staff, next: Draw) {
   @forget_old_requests()
 }
 
+pub fn State.clear_draws(edit self, _organizer: Staff) {
+  @announced = Announced { draw: Draw { timing: @draft.timing } }
+  @draft = Plan { timing: @draft.timing }
+  @forget_old_requests()
+}
+
 // The questions that still need a yes before `next` can be announced.
 pub fn State.unagreed(self, _organizer: Staff, next: Draw) -> List<Question> {
   agreement.questions(@announced, next).filter(question => not @has_agreed(question))

@@ -51,7 +51,7 @@ fn set_up_users(name: Str) -> Customer {
     staff: [copy admin, copy clerk],  // They may see every user's data.
     staff_only: [
       "/_calls/people/*", "/_calls/entries/*", "/_calls/drafting/*", "/_calls/publishing/*",
-      "/_calls/asking/*", "/_calls/results/*",
+      "/_calls/asking/*", "/_calls/results/*", "/_calls/closing/*",
     ],
     refused: [(signed_out, "/_calls/account/my_name"), (clerk, only_for_admins)],
     leavers: [(leaver, admin.new_call(Server.people.set_disabled(leaver_id, true)))],

@@ -1,4 +1,5 @@
 // What anyone may read, with or without an account.
+import calls
 import ../share/tournament { Tournament }
 import ./state { State }
 
@@ -16,4 +17,22 @@ fn newest(db: State, count: Size) -> List<Notice> {
     saved = row.value()
     Notice { id: row.key(), at: saved.at, message: saved.message, changes: saved.changes }
   })
+}
+
+pub data PastListing { key id: Text, name: Text, began: Moment? }
+
+export query past_tournaments(db: State) -> List<PastListing> by anyone {
+  db.past.all().reversed().map(row => {
+    saved = row.value()
+    PastListing {
+      id: row.key(),
+      name: saved.heading.name,
+      began: saved.draw.in_order().first()?.start,
+    }
+  })
+}
+
+export query past_tournament(db: State, id: Text) -> Tournament by anyone {
+  saved = db.past.get(id) else fail calls.not_found("There's no such tournament.")
+  Tournament { heading: saved.heading, teams: saved.teams, draw: saved.draw }
 }

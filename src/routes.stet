@@ -6,6 +6,7 @@ import ./account_mail
 import ./answering
 import ./asking
 import ./captain_mail
+import ./closing
 import ./drafting
 import ./entries
 import ./notice_board
@@ -27,6 +28,7 @@ pub fn add(edit router: backend.Router) {
   account.add_routes(edit router)
   answering.add_routes(edit router)
   asking.add_routes(edit router)
+  closing.add_routes(edit router)
   drafting.add_routes(edit router)
   entries.add_routes(edit router)
   notice_board.add_routes(edit router)

@@ -12,6 +12,7 @@ fn check_who_changed(before: State, after: State, edit tx: saved_state.Tx) {
     and after.heading == before.heading
     and after.announced == before.announced
     and after.news.all_changes(before.news, (_, _, _) => false)
+    and after.past.all_changes(before.past, (_, _, _) => false)
     and after.draft == before.draft
   tx.guard_rule("only an organizer changes the tournament", is_organizer or is_same_tournament)
 }
@@ -56,7 +57,10 @@ fn check_results(before: State, after: State, edit tx: saved_state.Tx) {
       and teams_of(next, number) == teams_of(was, number)
   })
 
-  tx.guard_rule("a game that has a result stays as it was played", stay_as_played)
+  tx.guard_rule(
+    "a game that has a result stays as it was played",
+    stay_as_played or is_closing(before, after, tx.now),
+  )
 }
 
 fn teams_of(shown: Draw, number: Int) -> (TeamId, TeamId)? {
@@ -72,5 +76,15 @@ fn check_promises(before: State, after: State, edit tx: saved_state.Tx) {
 
   is_remembered = next.draw.games.all((number, game) => next.reaches(number, game.start))
     and told.latest.all((number, start) => next.reaches(number, start))
-  tx.guard_rule("an announced start is remembered", is_remembered)
+  tx.guard_rule(
+    "an announced start is remembered",
+    is_remembered or is_closing(before, after, tx.now),
+  )
+}
+
+// What was announced may only be forgotten when no game is left to play, and no team to play one.
+fn is_closing(before: State, after: State, now: Moment) -> Bool {
+  before.announced.draw.still_to_play(now).is_empty()
+    and after.announced.draw.games.is_empty()
+    and after.entries.size() == 0
 }

@@ -51,6 +51,8 @@ type RequestKey = (TeamId, Int, Moment)
 
 fn key_of(question: Question) -> RequestKey { (question.team, question.game, question.start) }
 
+pub data PastTournament { heading: Heading, teams: Map<Int, Team>, draw: Draw }
+
 // The draft has no results of its own, since those belong to the published draw.
 data Plan { timing: Timing = Timing {}, games: Games = Map() }
 
@@ -64,7 +66,8 @@ pub type State {
   pub last_team_id: TeamId = 0,
   pub heading: Heading = Heading {},
   pub readonly announced: Announced = Announced {},
-  pub news: store.Table<Text, Announcement> = store.Table(),  // oldest first
+  pub news: store.Table<Text, Announcement> = store.Table(),    // oldest first
+  pub past: store.Table<Text, PastTournament> = store.Table(),  // oldest first
   draft: Plan = Plan {},
   requests: store.Table<RequestKey, Request> = store.Table(),
 }
@@ -100,6 +103,7 @@ pub State is saved_state.Stored {
       heading: _,
       announced: _,
       news: _,
+      past: _,
       draft: _,
       requests: _,
     } = after

@@ -114,3 +114,10 @@ test "a result needs its teams, and then keeps them" {
   expect broken_rule("olive", played, current => move_final(edit current, at(15)))
     .contains("as it was played")
 }
+
+test "what was announced isn't forgotten while there are games to play" {
+  expect broken_rule("olive", current => {
+    current.announced = Announced {}
+    for id in 1..=5 { current.entries.remove(id) }
+  }).contains("remembered")
+}

@@ -9,6 +9,7 @@ import ./draft_screen
 import ./draw_screen
 import ./entries_screen
 import ./news_screen
+import ./past_screen
 import ./people_screen
 import ./reset_screens
 import ./results_screen

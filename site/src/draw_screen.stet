@@ -15,6 +15,7 @@ import ./layout { Layout }
 view DrawScreen(edit team: TeamId? = none) at "/" in Layout {
   live shown = await Server.notice_board.published()
   live notice = await Server.notice_board.latest_news()
+  live past = await Server.notice_board.past_tournaments()
   live me = await Server.account.me()
 
   <title>{@shown.heading.name}</title>
@@ -46,6 +47,21 @@ view DrawScreen(edit team: TeamId? = none) at "/" in Layout {
         />
       }
     </IceBoard>
+    if not @past.is_empty() {
+      <section>
+        <h2>"Past tournaments"</h2>
+        <ul class="list">
+          for listed in @past {
+            <li>
+              <div>
+                <a href="/past/{listed.id}">{listed.name}</a>
+                <small>{listed.began.map(rink_time.day) else ""}</small>
+              </div>
+            </li>
+          }
+        </ul>
+      </section>
+    }
   </main>
 }
 

@@ -1,11 +1,18 @@
 // The tournament's name, and the time that its games are given.
+import calls
 import editing { Draft }
+import router
+import widgets/dialog
 import widgets/toasts
+import ../../share/tournament { Tournament }
+import ../../src/closing
 import ../../src/drafting
+import ../../src/notice_board
 import ./layout { Field, OrganizerLayout }
 
 view SettingsScreen() at "/organize/settings" in OrganizerLayout {
   live saved = await Server.drafting.settings()
+  live shown = await Server.notice_board.published()
   var draft = Draft.of(@saved)
 
   <title>"Settings"</title>
@@ -43,4 +50,32 @@ view SettingsScreen() at "/organize/settings" in OrganizerLayout {
     </p>
     <footer><button class="primary">"Save"</button></footer>
   </form>
+  <Closing shown={@shown}/>
+}
+
+view Closing(shown: Tournament) {
+  live decision = calls.deciding_on(shown)
+
+  fn close() {
+    detail = "Its teams, draft and announcements are cleared. This can't be undone."
+    if await dialog.confirm(
+      "Close {shown.heading.name}?",
+      detail: detail,
+      accept: "Close it",
+      is_destructive: true,
+    ) {
+      await Server.closing.close(@decision.seen)
+      router.push("/")
+    }
+  }
+
+  <div class="card panel settings">
+    <div>
+      <h2>"Ready for the next one?"</h2>
+      <p class="muted">
+        "Once every game is over, close this tournament. Its draw and results stay on show."
+      </p>
+    </div>
+    <button on.click={await close()}>"Close the tournament…"</button>
+  </div>
 }
