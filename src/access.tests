@@ -1,16 +1,21 @@
 import server/access_test { Customer }
-import server/scenarios { anonymous }
+import server/scenarios { TestClient, anonymous }
 import server/two_worlds
+import ../share/draw { at, game }
+import ../share/game_form { GameForm }
 import ./account { joined, signed_in }
+import ./answering { ask_teams, asked_for_one_o_clock, first_request, say, with_captains }
+import ./drafting { move }
+import ./entries { name_captain }
 import ./main { play }
-import ./people { invited }
+import ./people { id_of, invited }
+import ./publishing { published }
 
 // This fails if a user can see or change what's another's, or use what's only for staff. It finds
-// each export by itself, so keep it when you replace the example. If the app is meant to share
-// something, list that here.
+// each export by itself. What the app is meant to share is listed here.
 test "each route keeps users apart" with scenarios {
   set_time_limit(5m)
-  access_test.run(play, set_up_users, [
+  access_test.run(with_a_published_draw, set_up_users, [
     :shared("/_calls/account/join"),
     :shared("/_calls/reset/*"),
     :shared("/_calls/notice_board/*"),
@@ -18,8 +23,7 @@ test "each route keeps users apart" with scenarios {
 }
 
 // The test above lets a `:shared` route send anything. This one plays a scene twice, changing only
-// a secret, and fails if any route then sends an outsider something different. Copy it for each
-// thing that your app hides, such as a private title or a bid.
+// a secret, and fails if any route then sends an outsider something different.
 test "only staff can tell what a member's email address is" with scenarios {
   set_time_limit(5m)
   two_worlds.run(play, worlds => {
@@ -30,6 +34,38 @@ test "only staff can tell what a member's email address is" with scenarios {
       () => admin.post_call(Server.people.invite("Ann", "ann@example.com", :member)),
       () => admin.post_call(Server.people.invite("Ann", "amy@example.com", :member)),
     )
+  })
+}
+
+test "only organizers can tell what's in the draft" with scenarios {
+  set_time_limit(5m)
+  two_worlds.run(play, worlds => {
+    organizer = published()
+    captains = with_captains(organizer)
+    _ = worlds.secretly(owner: organizer, outsiders: [captains[0], anonymous()], () => {
+      move(organizer, 3, at(13))
+      organizer.post_call(
+        Server.drafting.add_game(GameForm(game(5, at(18), 1, :winner_of(3), :winner_of(4))))
+      )
+    })
+  })
+}
+
+test "a captain can't tell which other team declined, or why" with scenarios {
+  set_time_limit(5m)
+  two_worlds.run(play, worlds => {
+    (organizer, captains) = asked_for_one_o_clock()
+    _ = worlds.secretly_either(
+      owner: organizer,
+      outsiders: [captains[0], anonymous()],
+      () => captains[1].post_call(
+        Server.answering.reply(first_request(captains[1]), false, "A funeral")
+      ),
+      () => captains[2].post_call(
+        Server.answering.reply(first_request(captains[2]), false, "A wedding")
+      ),
+    )
+    say(captains[0], true)
   })
 }
 
@@ -46,6 +82,7 @@ fn set_up_users(name: Str) -> Customer {
   expect signed_out.post("/_calls/sign_out", "").status() == 204
   ((clerk, _), (leaver, leaver_id)) =
     (invited("clerk-{name}", :organizer), invited("left-{name}", :organizer))
+  give_a_request(admin, user, name)
   Customer {
     people: [user],
     staff: [copy admin, copy clerk],  // They may see every user's data.
@@ -56,4 +93,20 @@ fn set_up_users(name: Str) -> Customer {
     refused: [(signed_out, "/_calls/account/my_name"), (clerk, only_for_admins)],
     leavers: [(leaver, admin.new_call(Server.people.set_disabled(leaver_id, true)))],
   }
+}
+
+fn with_a_published_draw(scene: fn()) {
+  play(() => {
+    _ = published()
+    scene()
+  })
+}
+
+// Makes them the captain of a team that's asked to start its game early, and has them answer.
+fn give_a_request(organizer: TestClient, captain: TestClient, name: Str) {
+  number = if name == access_test.names[0] { 1 } else { 2 }
+  name_captain(organizer, 2 * number, id_of(organizer, name))
+  move(organizer, number, at(8))
+  ask_teams(organizer, "A note for {name}")
+  say(captain, false, "A reason from {name}")
 }
