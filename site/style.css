@@ -22,6 +22,7 @@ fieldset[name=code] { display: contents }
 }
 
 .desk { display: flex; gap: 1.25rem; overflow-x: auto; border-bottom: 1px solid var(--border) }
+.desk + h1 { margin-top: 0 }
 .desk a { padding: .4rem 0 .55rem; color: var(--muted-foreground); font-weight: 500; text-decoration: none }
 .desk a[aria-current] { color: var(--foreground); box-shadow: inset 0 -2px var(--primary) }
 
@@ -30,11 +31,11 @@ fieldset[name=code] { display: contents }
 
 :root {
   --ice: light-dark(#eef5fb, #131c27);
-  --ring: clamp(1rem, 4vw, 3rem);
+  --band: clamp(1rem, 4vw, 3rem);
   --house: radial-gradient(circle at calc(100% - 1rem) 50%,
-    transparent calc(var(--ring) * .4), #d0342ccc calc(var(--ring) * .4 + 1px) calc(var(--ring) * 1.3),
-    transparent calc(var(--ring) * 1.3 + 1px) calc(var(--ring) * 2.4),
-    #1d5fa8bb calc(var(--ring) * 2.4 + 1px) calc(var(--ring) * 3.6), transparent calc(var(--ring) * 3.6 + 1px));
+    transparent calc(var(--band) * .4), #d0342ccc calc(var(--band) * .4 + 1px) calc(var(--band) * 1.3),
+    transparent calc(var(--band) * 1.3 + 1px) calc(var(--band) * 2.4),
+    #1d5fa8bb calc(var(--band) * 2.4 + 1px) calc(var(--band) * 3.6), transparent calc(var(--band) * 3.6 + 1px));
 }
 
 .tint-1 { --tint: light-dark(#1d5fa8, #7db4f0) }
@@ -50,6 +51,7 @@ dialog:has(.fields) { width: 34rem }
 /* A card's one button, which takes a press anywhere on the card. */
 .cover { font-size: inherit }
 .cover::after { position: absolute; inset: 0; content: "" }
+.game .badge { padding: 0 .3rem; font-size: inherit }
 .game.clashing { outline: 2px solid var(--destructive) }
 
 .vacancy {
@@ -61,13 +63,21 @@ dialog:has(.fields) { width: 34rem }
   color: var(--muted-foreground);
 }
 
+main > section { border-top-color: var(--border) }
+
 .verdict {
   display: flex;
+  max-width: none;
   gap: .65rem;
   padding: .7rem .9rem;
   border: 1px solid color-mix(in srgb, currentColor 30%, transparent);
   border-radius: var(--radius);
   background: color-mix(in srgb, currentColor 7%, var(--card));
+}
+
+/* The clashes stay in view while the organizer works on the games below. */
+@media (width >= 48rem) {
+  .verdict.danger { position: sticky; top: 3.75rem; z-index: 2; max-height: 28vh; overflow-y: auto }
 }
 
 .verdict > svg { flex: none; margin-top: .15em }
@@ -95,6 +105,7 @@ dialog .changes { max-height: 40vh; overflow-y: auto }
 }
 
 .banner select { width: auto }
+#now { scroll-margin-top: 4rem }
 
 .latest { display: flex; align-items: center; gap: .6rem; color: inherit; text-decoration: none }
 .latest svg { flex: none; color: var(--primary-text) }

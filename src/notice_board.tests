@@ -91,7 +91,7 @@ test "each bracket is drawn as a tree of its own games" with scenarios, test_tab
     tab = open_tab("/brackets")
     expect tab.texts(css(".node b")) == ["Game 1", "Game 2", "Game 3"]
     expect tab.attribute(css(".tree > svg path"), "d")
-      == "M15 3.75H16.25V7.875H17.5 M15 12H16.25V7.875H17.5"
+      == "M15 3.875H16.25V8.125H17.5 M15 12.375H16.25V8.125H17.5"
     tab.click("Plate")
     expect tab.texts(css(".game :is(b, .when)")) == ["Game 4", "Sat 6 Mar, 14:00"]
   })

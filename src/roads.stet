@@ -1,5 +1,6 @@
-// Lays out a bonspiel's usual draw. A team that loses its first game drops from the A road to the
-// B road, and one that loses its second goes to the C road. Each road is a knockout.
+// Lays out a bonspiel's usual draw, in which each road is a knockout. If a game could be a team's
+// first, its loser drops to the B road, and if it could only be a second, to the C road. A final's
+// loser goes no further.
 import time
 import ../share/draw { Entrant, Game, GameNumber, Label, Timing }
 import ../share/rink_time

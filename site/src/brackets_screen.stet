@@ -8,9 +8,9 @@ import ./layout { Layout }
 
 // These are in rem. A cell is a card and the gap after it.
 const card_width = 15.0
-const card_height = 7.5
+const card_height = 7.75
 const cell_width = 17.5
-const cell_height = 8.25
+const cell_height = 8.5
 
 view BracketsScreen(edit bracket: Text = "") at "/brackets" in Layout {
   live shown = await Server.notice_board.published()
@@ -48,7 +48,9 @@ view Bracket(shown: Tournament, name: Str) {
   // In a pool, no game leads to another, so there's no tree to draw.
   if @tree.columns == 1 {
     <div class="cards">
-      for game in @games { <GameCard shown={shown} game={game} is_dated/> }
+      for game in @games {
+        <GameCard shown={shown} game={game} is_dated links_teams/>
+      }
     </div>
   } else {
     <div class="scroller">
@@ -62,7 +64,7 @@ view Bracket(shown: Tournament, name: Str) {
             style.width="{card_width}rem"
             style.height="{card_height}rem"
           >
-            <GameCard shown={shown} game={node.game} is_dated/>
+            <GameCard shown={shown} game={node.game} is_dated links_teams/>
           </div>
         }
       </div>

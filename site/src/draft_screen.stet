@@ -50,7 +50,7 @@ view DraftScreen() at "/organize" in OrganizerLayout {
       <span>"A draw needs teams. " <a href="/organize/entries">"Enter them first"</a> "."</span>
     </p>
   } else if @draft.games.is_empty() {
-    <LayOutForm team_count={@shown.teams.size}/>
+    <LayOutForm team_count={@shown.teams.size} timing={@draft.timing}/>
   } else {
     <ClashReport desk={@desk}/>
   }

@@ -21,7 +21,12 @@ view DrawScreen(edit team: TeamId? = none) at "/" in Layout {
   <title>{@shown.heading.name}</title>
   <main class="flow">
     <Banner shown={@shown}>
-      if not @shown.draw.games.is_empty() { <TeamPicker shown={@shown} team={edit @team}/> }
+      <div class="row">
+        if not @shown.draw.games.is_empty() { <TeamPicker shown={@shown} team={edit @team}/> }
+        if 0 < @shown.draw.results.size < @shown.draw.games.size {
+          <a class="button" href="#now">"Skip played games"</a>
+        }
+      </div>
     </Banner>
     if @notice is some(notice) {
       <a class="latest" href="/news">
@@ -43,6 +48,7 @@ view DrawScreen(edit team: TeamId? = none) at "/" in Layout {
         <GameCard
           shown={@shown}
           game={next}
+          links_teams
           class.elsewhere={@team is some(id) and not paths.could_play(@shown.draw, id, next)}
         />
       }

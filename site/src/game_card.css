@@ -11,17 +11,19 @@
   background: var(--card);
 }
 
+.game > * { margin: 0 }
 .game-head, .game-foot { display: flex; align-items: center; gap: .1rem .45rem; font-size: .75rem }
 .game-head b, .strip { white-space: nowrap }
 .stage { overflow: hidden; color: var(--tint); font-weight: 600; text-overflow: ellipsis; white-space: nowrap }
 .strip { margin-inline-start: auto; font-weight: 600 }
-.game-foot { flex-wrap: wrap; margin-top: auto }
+.game > .game-foot { flex-wrap: wrap; margin-top: auto; padding-top: .1rem }
 .onward { margin-inline-end: auto; color: var(--muted-foreground) }
 
-.entrant { display: flex; margin: 0; align-items: center; gap: .45rem }
+.entrant { display: flex; align-items: center; gap: .45rem }
 .name { overflow: hidden; color: inherit; font-weight: 600; text-overflow: ellipsis; white-space: nowrap }
+a.name:not(:hover) { text-decoration: none }
 .shots { margin-inline-start: auto; font-weight: 700; font-variant-numeric: tabular-nums; text-decoration: none }
-.when { margin: 0; color: var(--muted-foreground); font-size: .8rem }
+.when { color: var(--muted-foreground); font-size: .8rem }
 .status { font-size: inherit }
 .undecided, .beaten :is(.name, .shots) { color: var(--muted-foreground); font-weight: 400 }
 

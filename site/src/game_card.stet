@@ -9,6 +9,7 @@ pub view GameCard(
   shown: Tournament,
   game: Game,
   is_dated: Bool = false,
+  links_teams: Bool = false,
   children: view(),
   ...article,
 ) {
@@ -23,7 +24,9 @@ pub view GameCard(
       <span class="strip">"Strip {strip_letter(game.strip)}"</span>
     </div>
     if is_dated { <p class="when">{rink_time.day_and_clock(game.start)}</p> }
-    for side in Side.all { <SideLine shown={shown} game={game} side={side}/> }
+    for side in Side.all {
+      <SideLine shown={shown} game={game} side={side} links_team={links_teams}/>
+    }
     <div class="game-foot">
       <span class="onward">{onward(shown.draw, game)}</span>
       if is_on_ice(shown.draw, game) { <span class="status success">"On the ice"</span> }
@@ -36,15 +39,17 @@ fn is_on_ice(draw: Draw, game: Game) -> Bool {
   game.start <= page_clock.now < draw.end_of(game) and not draw.is_played(game.number)
 }
 
-view SideLine(shown: Tournament, game: Game, side: Side) {
+view SideLine(shown: Tournament, game: Game, side: Side, links_team: Bool) {
   live entrant = game.entrant(side)
   live result = shown.draw.results.get(game.number)
 
   <p class="entrant" class.beaten={@result?.winner == side.other()}>
     <Stone side={side}/>
-    <span class="name" class.undecided={shown.draw.team_in(@entrant) is none}>
-      {shown.name_of(@entrant)}
-    </span>
+    match shown.draw.team_in(@entrant) {
+      some(id) if links_team => <a class="name" href="/teams/{id}">{shown.team_name(id)}</a>
+      some(id) => <span class="name">{shown.team_name(id)}</span>
+      none => <span class="name undecided">{shown.as_drawn(@entrant)}</span>
+    }
     if @result?.score is some(score) {
       <span class="shots">"{score.shots(side)}"</span>
     } else if @result?.winner == side {

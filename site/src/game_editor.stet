@@ -14,7 +14,7 @@ import ./layout { Field }
 pub data Slot { start: Moment, strip: Strip }
 
 pub view NewGameDialog(shown: Tournament, slot: Slot, on.close) {
-  var draft = Draft.of(blank_form(slot))
+  var draft = Draft<GameForm>.blank().preset((edit typed) => typed.set(blank_form(slot)))
 
   <dialog.Dialog aria-label="New game" on.close={on.close()}>
     <form

@@ -15,6 +15,7 @@ pub view IceBoard(
   controls: view(Moment),
 ) {
   live days = days_of(draw)
+  live first_unplayed = draw.in_order().first_where(next => not draw.is_played(next.number))
   live strips = strips_of(draw)
 
   for day in @days {
@@ -26,7 +27,7 @@ pub view IceBoard(
           for strip in @strips { <span>"Strip {strip_letter(strip)}"</span> }
         </div>
         for session in day.sessions {
-          <div class="session">
+          <div class="session" id={if session.start == @first_unplayed?.start { "now" }}>
             <div class="start">
               <h3>{rink_time.clock(session.start)}</h3> controls(session.start)
             </div>

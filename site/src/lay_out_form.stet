@@ -1,9 +1,10 @@
 // Fills an empty draft with a usual draw, which the organizer can then change.
+import ../../share/draw { Timing }
 import ../../src/drafting
 import ../../src/roads { Hours, RoadCount }
 import ./layout { Field }
 
-pub view LayOutForm(team_count: Int) {
+pub view LayOutForm(team_count: Int, timing: Timing) {
   fn lay_out(roads: RoadCount, from_hat: Bool, hours: Hours) {
     seed = if from_hat { some(u64(Random.below(1 << 50))) } else { none }
     await Server.drafting.lay_out(roads, hours, seed)
@@ -24,7 +25,7 @@ pub view LayOutForm(team_count: Int) {
         </select>
       </label>
       <small class="muted">
-        "A team that loses its first game drops to the B road. One that loses its second drops to the C road."
+        "Teams that lose early drop to the next road, so they get more games."
       </small>
     </div>
     <div class="fields">
@@ -32,6 +33,10 @@ pub view LayOutForm(team_count: Int) {
       <Field label="First start each day" name="first" type="time" value="09:00" required/>
       <Field label="Last start each day" name="last" type="time" value="19:00" required/>
     </div>
+    <p class="muted">
+      "It uses {Int(timing.strips).with_noun("strip", "strips")}, {timing.game_minutes} minutes for a game and {timing.rest_minutes} for rest. "
+      <a href="/organize/settings">"Change these"</a>
+    </p>
     <label><input name="from_hat" type="checkbox" checked/>"Draw the names from a hat"</label>
     <footer><button class="primary">"Lay out the draw"</button></footer>
   </form>

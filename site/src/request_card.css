@@ -9,4 +9,5 @@
 
 .waiting { border-color: #eab308; background: color-mix(in srgb, #eab308 10%, var(--card)) }
 h2 { display: flex; align-items: center; gap: .5rem; font-size: 1.1rem }
-p, blockquote { margin: 0; overflow-wrap: anywhere }
+.request > * { margin: 0; overflow-wrap: anywhere }
+blockquote { border-inline-start: 3px solid #eab308; padding-inline-start: .75rem; color: inherit }

@@ -13,9 +13,10 @@ pub view ShiftDialog(draft: Draw, session: Moment, on.close) {
   var is_rest_of_day = true
   live games = draft.in_order()
     .filter(game => not draft.is_played(game.number) and is_moved(game, session, @is_rest_of_day))
+  live decision = calls.deciding_on(@games)
 
   fn shift(minutes: ShiftMinutes, direction: Direction) {
-    await Server.drafting.shift(calls.Seen.of(@games), minutes, direction == :earlier)
+    await Server.drafting.shift(@decision.seen, minutes, direction == :earlier)
     await on.close()
   }
 

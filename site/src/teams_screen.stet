@@ -44,11 +44,11 @@ view TeamsScreen() at "/teams" in Layout {
   live columns = [
     data_table.column("name", "Team"),
     data_table.column("club", "Club"),
-    data_table.column("won", "Won"),
-    data_table.column("lost", "Lost"),
-    data_table.column("next", "Next game"),
-    data_table.column("if_win", "After a win"),
-    data_table.column("if_lose", "After a loss"),
+    data_table.column("won", "Won", width: 90),
+    data_table.column("lost", "Lost", width: 90),
+    data_table.column("next", "Next game", width: 220),
+    data_table.column("if_win", "After a win", width: 170),
+    data_table.column("if_lose", "After a loss", width: 170),
   ]
   live table =
     data_table.table(@standings, row => "{row.id}", @columns, default_sort: "name", is_paged: false)
