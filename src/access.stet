@@ -15,6 +15,11 @@ pub fn State.entry(self, _organizer: Staff, id: TeamId) -> Entry {
 pub fn State.draft_for(self, _organizer: Staff) -> Draw { @draft_draw() }
 
 pub fn State.save_draft(edit self, _organizer: Staff, draft: Draw) {
+  // This is nearly always a slip in the year, and a start that's announced is hard to take back.
+  if draft.games.any((_, game) => not (2000 <= time.date(game.start).year < 2100)) {
+    fail calls.invalid("Check the year. Games have to be between 2000 and 2099.")
+  }
+
   @draft = Plan { timing: draft.timing, games: draft.games }
   @forget_old_requests()
 }

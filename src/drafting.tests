@@ -1,4 +1,5 @@
 import test_tabs { css }
+import time
 import server/scenarios { TestClient }
 import ../share/draw { at, four_team_draw, game }
 import ./account { signed_in }
@@ -69,6 +70,21 @@ test "a game can't name what isn't there, or wait for itself" with scenarios {
       ("winner-3", "A game can only take its teams from games with lower numbers."),
     ] {
       expect change(organizer, 3, typed => { typed.red = code }) fails e and e.message == reason
+    }
+  })
+}
+
+test "a game's time has to exist, in a likely year" with scenarios {
+  play(() => {
+    organizer = drafted()
+    for (date, reason) in [
+      ("2027-03-28", "The clocks go forward that night, so there's no such time."),
+      ("0000-01-01", "Check the year. Games have to be between 2000 and 2099."),
+      ("9999-12-31", "Check the year. Games have to be between 2000 and 2099."),
+    ] {
+      (day, night) = (time.Date.parse(date) else never, time.TimeOfDay.of(1, 30, 0) else never)
+      expect change(organizer, 3, typed => { (typed.date, typed.time) = (day, night) }) fails e
+        and e.message == reason
     }
   })
 }

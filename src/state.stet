@@ -4,6 +4,7 @@ part access
 part rules
 
 import calls
+import time
 import server/backend { Staff, User }
 import server/members
 import server/saved_state
