@@ -1,0 +1,79 @@
+#!/usr/bin/env python3
+"""Runs the largest tournament that's allowed through the built server: 64 teams and 250 games."""
+import datetime
+import json
+import os
+import subprocess
+import time
+import urllib.error
+import urllib.request
+import uuid
+
+URL = os.environ["URL"]
+ADMIN = {"email": "admin@example.com", "password": "a long test password"}
+FIRST_DAY = datetime.date.today() + datetime.timedelta(days=30)
+
+browser = urllib.request.build_opener(urllib.request.HTTPCookieProcessor())
+slowest = {}
+
+
+def call(name, **arguments):
+    headers = {"content-type": "application/json", "origin": URL, "idempotency-key": str(uuid.uuid4())}
+    request = urllib.request.Request(f"{URL}/_calls/{name}", json.dumps(arguments).encode(), headers)
+    began = time.monotonic()
+    try:
+        body = browser.open(request, timeout=30).read()
+    except urllib.error.HTTPError as refusal:
+        raise SystemExit(f"{name}: {refusal.code} {refusal.read().decode()}")
+    slowest[name] = max(slowest.get(name, 0), time.monotonic() - began)
+    return json.loads(body) if body else None
+
+
+def wait_for_server():
+    for _ in range(200):
+        try:
+            return browser.open(f"{URL}/healthz", timeout=5)
+        except OSError:
+            time.sleep(0.1)
+    raise SystemExit("the server didn't start")
+
+
+def add_rematches(count):
+    """Each is between the last game's two teams, so the paths get as long as they can be."""
+    last = len(call("drafting/desk")["tournament"]["draw"]["games"])
+    for number in range(last, count):
+        day = FIRST_DAY + datetime.timedelta(days=number)
+        game = {"date": str(day), "time": "12:00", "strip": 1}
+        call("drafting/add_game", typed={**game, "red": f"winner-{number}", "yellow": f"loser-{number}"})
+
+
+def run_tournament():
+    call("account/sign_in", **ADMIN)
+    call("entries/add", lines="\n".join(f"Team {number}" for number in range(64)))
+    hours = {"date": str(FIRST_DAY), "first": "09:00", "last": "19:00"}
+    call("drafting/lay_out", road_count=3, hours=hours, seed=7)
+    add_rematches(250)
+    assert call("drafting/desk")["clash_count"] == 0
+    call("publishing/publish", seen=call("publishing/preview")["proposal"], message="")
+
+    games = [game for _, game in call("notice_board/published")["draw"]["games"]]
+    assert len(games) == 250
+    call("drafting/shift", seen=games, minutes=10, is_earlier=True)
+    call("asking/ask", seen=call("asking/canvass")["unasked"], note="")
+    assert len(call("publishing/preview")["held_games"]) == 250
+    assert call("asking/canvass")["unasked"] == []
+
+    first = {"number": 1, "red": games[0]["red"]["team"], "yellow": games[0]["yellow"]["team"], "result": None}
+    call("results/give_walkover", seen=first, winner="red")
+
+
+settings = {"ADMIN_EMAIL": ADMIN["email"], "ADMIN_PASSWORD": ADMIN["password"]}
+server = subprocess.Popen([os.environ["PROGRAM"]], env={**os.environ, **settings}, stderr=subprocess.DEVNULL)
+try:
+    wait_for_server()
+    run_tournament()
+finally:
+    server.terminate()
+    server.wait()
+    for name, seconds in slowest.items():
+        print(f"{seconds:6.3f} s  {name}")
