@@ -2,40 +2,56 @@
 // that it can say what's wrong, and these stop one that forgets to.
 part of state
 
-fn check_who_changed(before: State, after: State, edit tx: saved_state.Tx) {
-  is_organizer = tx.role >= Role.organizer.rank()
+pub State is saved_state.Stored {
+  keeps_members = true
+  keeps_jobs = true
+  staff_role = Role.organizer.rank()  // The lowest rank for an export that takes `Staff`.
 
-  only_own_name = after.names.all_changes(before.names, (id, _, _) => id == tx.user_id)
-  tx.guard_rule("only an organizer can set someone else's name", is_organizer or only_own_name)
+  // This runs after every change, whichever mutation, job or sign-up made it. If a rule is broken,
+  // nothing is saved.
+  fn rules(before: State, after: State, edit tx: saved_state.Tx) {
+    // A new table won't compile until it's listed here, so that it's given a rule.
+    State { names, entries, last_team_id: _, heading, announced, news, past, draft, requests } =
+      after
+    is_organizer = tx.role >= Role.organizer.rank()
 
-  is_same_tournament = after.entries.all_changes(before.entries, (_, _, _) => false)
-    and after.heading == before.heading
-    and after.announced == before.announced
-    and after.news.all_changes(before.news, (_, _, _) => false)
-    and after.past.all_changes(before.past, (_, _, _) => false)
-    and after.draft == before.draft
-  tx.guard_rule("only an organizer changes the tournament", is_organizer or is_same_tournament)
-}
+    only_own_name = names.all_changes(before.names, (id, _, _) => id == tx.user_id)
+    tx.guard_rule("only an organizer can set someone else's name", is_organizer or only_own_name)
 
-fn check_answers(before: State, after: State, edit tx: saved_state.Tx) {
-  is_by_right_person = after.requests.all_changes(before.requests, ((team, _, _), _, request) => {
-    if request is some(answered) and answered.answer != :waiting {
-      before.entries.get(team)?.captain_id == tx.user_id
-    } else {
-      tx.role >= Role.organizer.rank()
-    }
-  })
+    is_untouched = entries.all_changes(before.entries, (_, _, _) => false)
+      and news.all_changes(before.news, (_, _, _) => false)
+      and past.all_changes(before.past, (_, _, _) => false)
+      and heading == before.heading
+      and announced == before.announced
+      and draft == before.draft
+    kept_for_organizers =
+      tx.keeps_rule("only an organizer changes the tournament", is_organizer or is_untouched)
+    proved require kept_for_organizers
 
-  tx.guard_rule("only an organizer asks, and only a team's captain answers", is_by_right_person)
+    is_by_right_person = requests.all_changes(before.requests, ((team, _, _), _, request) => {
+      is_answer = request is some(saved) and saved.answer != :waiting
+      if is_answer { before.entries.get(team)?.captain_id == tx.user_id } else { is_organizer }
+    })
 
-  // Otherwise an organizer could take over each team in turn, and agree with herself.
-  is_named_by_another =
-    after.entries.all_new_values(before.entries, entry => entry.captain_id, id => id != tx.user_id)
-  tx.guard_rule(
-    "once a draw is out, nobody makes themselves a captain",
-    is_named_by_another or before.announced.latest.is_empty(),
-    message: "Now that the draw is out, only another organizer can make you a captain.",
-  )
+    tx.guard_rule("only an organizer asks, and only a team's captain answers", is_by_right_person)
+
+    // Otherwise an organizer could take over each team in turn, and agree with herself.
+    is_named_by_another =
+      entries.all_new_values(before.entries, entry => entry.captain_id, id => id != tx.user_id)
+    tx.guard_rule(
+      "once a draw is out, nobody makes themselves a captain",
+      is_named_by_another or before.announced.latest.is_empty(),
+      message: "Now that the draw is out, only another organizer can make you a captain.",
+    )
+
+    check_results(before, after, edit tx)
+    check_promises(before, after, edit tx)
+  }
+
+  // These hold of whatever is saved, so a new release also tests them on the data that it finds.
+  fn invariants(before: State, after: State, edit checks: saved_state.Checks) {
+    check_published_draw(before, after, edit checks)
+  }
 }
 
 fn check_published_draw(before: State, after: State, edit checks: saved_state.Checks) {

@@ -88,39 +88,6 @@ pub const store_options: saved_state.Options = saved_state.Options {
   },
 }
 
-pub State is saved_state.Stored {
-  keeps_members = true
-  keeps_jobs = true
-  staff_role = Role.organizer.rank()  // The lowest rank for an export that takes `Staff`.
-
-  // This runs after every change, whichever mutation, job or sign-up made it. If a rule is broken,
-  // nothing is saved.
-  fn rules(before: State, after: State, edit tx: saved_state.Tx) {
-    // A new table won't compile until it's listed here, so that it's given a rule.
-    State {
-      names: _,
-      entries: _,
-      last_team_id: _,
-      heading: _,
-      announced: _,
-      news: _,
-      past: _,
-      draft: _,
-      requests: _,
-    } = after
-
-    check_who_changed(before, after, edit tx)
-    check_answers(before, after, edit tx)
-    check_results(before, after, edit tx)
-    check_promises(before, after, edit tx)
-  }
-
-  // These hold of whatever is saved, so a new release also tests them on the data that it finds.
-  fn invariants(before: State, after: State, edit checks: saved_state.Checks) {
-    check_published_draw(before, after, edit checks)
-  }
-}
-
 pub fn State.tournament_with(self, take shown: Draw) -> Tournament {
   var teams = Map<Int, Team>()
   for row in @entries.all() {
