@@ -3,6 +3,7 @@
 ## Open questions
 - **Is a redraw a way of moving earlier?** The spec only speaks of a game that moves. But swapping two games' teams, or canceling a game and adding it again, would catch a team out just the same. So those need the teams' agreement too (rule 5).
 - **May an organizer agree for a team,** as when its captain says yes at the bar? We assume not. So a game can't move earlier while a team that could play in it has no captain.
+- **How far is the organizer trusted?** She names the captains and can rename a team, so one who set out to could use a second account, or swap two names. The rules guard against haste and mistakes, and each answer records who gave it.
 - **Can a game end level?** We assume not, since its winner and loser have to go somewhere. A tie is settled on the ice.
 
 ## Who may see and do what
@@ -18,8 +19,26 @@
 2. No strip holds two published games at once.
 3. No published game starts before the games that its teams come from.
 4. A game never moves earlier than announced unless every team that could play in it has agreed to that very time.
-5. Nobody is caught out in another way. A team that a redraw puts into a game has to agree, unless that game is no earlier than everything announced so far. A corrected result can't put a team into a game that was brought forward without it.
+5. Nobody is caught out in another way. If a redraw or a new game gives a team a game that it couldn't have been in, it has to agree, unless that game is no earlier than every start announced so far. A corrected result can't put a team into a game that was brought forward without it.
 6. Only a team's captain answers for it. Once a draw is out, nobody can make themselves a captain.
 7. Only an organizer changes the teams, the draft, the published draw or a result.
 8. A game that has a result stays as it was played, with the same teams.
 9. Only organizers see the draft. A team's answer, and its reason, are seen only by its captain and the organizers.
+
+## Other rules that people will notice
+- There's one tournament at a time, of up to 64 teams, 250 games and 12 strips. It can be closed once no game is left to play, which keeps its draw on show and clears the rest.
+- Times are by the clock in Scotland, wherever the reader is, and have to be between 2000 and 2099.
+- A game takes its teams only from games with lower numbers. A number that has been announced is never reused.
+- A game holds its strip and its teams for the time that's allowed, or until its result is recorded if that's sooner. So recording a result promptly frees them for an earlier start. A game that overruns moves nothing by itself, and the organizer shifts the later ones.
+- The game length and the rest apply to the whole tournament, so the rest can't be raised above what teams have already had.
+- "Announced" means the time that was last published. Taking back a delay is moving earlier.
+- Nothing is published for a time that has passed, and nobody is asked about one.
+- A game that's waiting for answers is held back when the draft is published, so the other changes can go out if they work without it.
+- A game doesn't move when its last team accepts, but when the organizer publishes it. Until then a captain can change their answer.
+- Changing a game's time in the draft withdraws its requests, and their answers. A team that has declined isn't asked again while that request stands.
+- Each person captains at most one team. A team's answer stands if its captain changes.
+- A score can only be recorded once the game's start has come. A walkover can be given as soon as both teams are known.
+- A result's winner can be changed, or the result taken back, until a game that it feeds has a result, as long as that breaks none of the rules above.
+- Recording a result drops any unpublished change to that game.
+- A team that's in the draft or the published draw can't be removed. If it goes home, give its opponents walkovers.
+- Captains are emailed their requests, changes to games that they could be in, changes to the timing, and anything that has a message from the organizer.
