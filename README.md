@@ -12,7 +12,7 @@ Open http://127.0.0.1:8081 and sign in. Under Organize, paste the teams into Ent
 These hold for any draw, and for every way that its remaining games could turn out (`stet prove`).
 
 - **The clash check misses nothing, and raises no false alarm.** It passes a draw exactly when no team could be in two games at once, short of rest or on both sides of a game, no strip has two games at once, and every game has its strip and starts after the games that feed it. The wording of each clash is only tested.
-- **The list of teams that must agree leaves nobody out.** If a game is earlier than announced, every team that could play in it is on the list, for that very time. So is a team that a redraw or a correction puts into a game that's earlier than it has ever been announced for. Delaying a game never lists a team that could already play in it.
+- **The list of teams that must agree leaves nobody out.** If a game is earlier than announced, every team that could play in it is on the list, for that very time. So is a team that a redraw or a correction puts into a game which was once announced for later. Delaying a game never lists a team that could already play in it. Who is asked about a wholly new game is only tested.
 - **A team's next game is the earliest unplayed one that it could be in,** and in a draw with no clashes it's theirs whatever happens. The games after a win or a loss are found by the same code, on a draw with that result supposed. That step is only tested.
 - **Only an organizer can change** the teams, the draft, the published draw, the results or the announcements, by any mutation.
 

@@ -43,7 +43,7 @@ spec fn is_playable(draw: Draw, game: Game) -> Bool {
 
 // `a` has the lower number.
 spec fn go_together(draw: Draw, a: Game, b: Game) -> Bool {
-  (not b.is_fed_by(a.number) or a.start < b.start)
+  (a.start < b.start or (b.red.feeder() != a.number and b.yellow.feeder() != a.number))
     and (a.strip != b.strip or has_gap(draw, a, b, 0))
     and (has_gap(draw, a, b, draw.timing.rest_minutes) or share_no_team(draw, a, b))
 }
