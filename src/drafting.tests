@@ -2,6 +2,7 @@ import test_tabs { css }
 import time
 import server/scenarios { TestClient }
 import ../share/draw { at, four_team_draw, game }
+import ../share/paths
 import ./account { signed_in }
 import ./main { play }
 import ./roads
@@ -110,6 +111,16 @@ test "a game that has changed isn't edited or removed from a screen that's behin
     expect organizer.send(Server.drafting.remove_game(Seen.of(seen))) fails e
       and e.code == "changed_elsewhere"
     expect in_draft(organizer, 4) == Game { ..seen, start: at(15) }
+  })
+}
+
+test "a hat changes who meets whom, and leaves nobody out" with scenarios {
+  play(() => {
+    organizer = signed_in("admin")
+    organizer.send(Server.entries.add(List.filled_by(16, i => "Team {i}").join("\n")))
+    organizer.send(Server.drafting.lay_out(1, roads.hours(), 7))
+    drawn = paths.named_teams(organizer.send(Server.drafting.desk()).tournament.draw)
+    expect drawn != drawn.sorted() and drawn.sorted() == List.filled_by(16, i => i + 1)
   })
 }
 

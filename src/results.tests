@@ -130,9 +130,32 @@ test "the organizer records results, and the draw fills in" with scenarios, test
     expect tab.texts(css("section h2")) == ["Coming up", "Played"]
       and tab.is_visible("2 of 4 games played")
 
+    expect tab.count(css(".status")) == 0
+
+    tab.click("Result of game 1")
+    expect (tab.value("Aitken"), tab.value("Baird")) == ("4", "7")
+    tab.click("Cancel")
+
     tab.click("Draw")
     expect tab.texts(css(".name, .shots"))
       == ["Aitken", "4", "Baird", "7", "Craik", "w/o", "Duff", "Baird", "Craik", "Aitken", "Duff"]
     expect tab.texts(css(".beaten .name")) == ["Aitken", "Duff"]
+  })
+}
+
+test "a team's page counts its games, and a result can be taken back" with scenarios, test_tabs {
+  play(() => {
+    organizer = published()
+    wait_until(at(16))
+    for number in 1..=4 { enter_score(organizer, number, 8, 3) }
+    tab = organizer.open_tab("/teams/4")
+    expect tab.is_visible("Kelso · Won 0, lost 2")
+      and tab.is_visible("No more games. Good curling!")
+    expect tab.texts(css(".game b")) == ["Game 2", "Game 4"]
+
+    tab.visit("/organize/results")
+    tab.click("Result of game 4")
+    tab.click("Take back result")
+    expect tab.is_visible("3 of 4 games played")
   })
 }
