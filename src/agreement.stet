@@ -48,7 +48,7 @@ spec fn is_needed(told: Announced, next: Draw, question: Question) -> Bool {
   next.games.get(question.game) is some(game)
     and game.start == question.start
     and has_a_path(next, question.team, game)
-    and is_early_for(told, question.team, game)
+    and is_early_for(told, next, question.team, game)
 }
 
 pub fn questions_about(told: Announced, next: Draw, game: Game) -> List<Question> {
@@ -58,23 +58,24 @@ pub fn questions_about(told: Announced, next: Draw, game: Game) -> List<Question
   }
 
   possible_teams(next, game)
-    .filter(team => is_early_for(told, team, game))
+    .filter(team => is_early_for(told, next, team, game))
     .map(team => Question { team, game: game.number, start: game.start })
 }
 
 // Whether `game` starts before the time that this team has reason to expect it.
-fn is_early_for(told: Announced, team: TeamId, game: Game) -> Bool {
+fn is_early_for(told: Announced, next: Draw, team: TeamId, game: Game) -> Bool {
   if told.draw.games.get(game.number) is some(was) {
     if game.start < was.start { return true }
     if could_play(told.draw, team, was) { return false }
 
-    // A result had put the team out of this game, so it may have been brought forward without them.
-    if could_play(told.draw.without_results(), team, was) {
-      return told.latest.get(game.number) is some(start) and game.start < start
+    // Nothing is redrawn, so it's a corrected result that lets the team in. The game may have been
+    // brought forward without them.
+    if next.games == told.draw.games and told.latest.get(game.number) is some(latest) {
+      return game.start < latest
     }
   }
 
-  // The team has never heard of playing in this game, which may be in place of any other.
+  // The team isn't expecting this game, which may be in place of any other.
   told.latest.any((_, start) => game.start < start)
 }
 
@@ -94,7 +95,9 @@ pub proof fn nobody_is_moved_unasked(
 }
 
 // The harm: a team that isn't asked never has a game come sooner than it was told. Either it knew
-// that it might play this one, no later than now, or the game is as late as it has ever been.
+// that it might still play this one, no later than now, or no game was ever announced for later.
+// Only a change that leaves every game as it was gets off more lightly, and even then this game has
+// never been announced for later.
 pub proof fn nobody_is_caught_out(
   told: Announced,
   next: Draw,
@@ -103,12 +106,15 @@ pub proof fn nobody_is_caught_out(
   team: TeamId,
 ) {
   require next.games.get(game.number) == game and plays_in(next, path, team, game)
-  require is_early_for(told, team, game) returns _
+  require is_early_for(told, next, team, game) returns _
   require not questions(told, next).has(Question { team, game: game.number, start: game.start })
   claim (told.draw.games.get(game.number) is some(was)
       and has_a_path(told.draw, team, was)
       and was.start <= game.start)
-    or (told.latest.get(game.number) else game.start) <= game.start
+    or (every _, start in told.latest { start <= game.start })
+    or (next.games == told.draw.games
+      and told.latest.get(game.number) is some(latest)
+      and latest <= game.start)
 }
 
 // A team can't hold up a delay, or a change of strip, to a game that it knew of.

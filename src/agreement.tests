@@ -1,4 +1,4 @@
-import ../share/draw { Result, at, four_team_draw, game }
+import ../share/draw { Entrant, Result, at, four_team_draw, game }
 
 fn announced(sample: Draw = four_team_draw()) -> Announced { Announced {}.followed_by(sample) }
 
@@ -39,6 +39,17 @@ test "swapping teams into a game needs those teams" {
   swapped.games[1] = game(1, at(9), 1, :team(1), :team(3))
   swapped.games[2] = game(2, at(9), 2, :team(2), :team(4))
   expect asked(announced(), swapped) == [(1, 3), (2, 2)]
+}
+
+test "a redraw needs a team that a result had put out of that game" {
+  var played = after_game_1(:red)
+  played.games[4] = game(4, at(11, 45), 2, :loser_of(1), :loser_of(2))
+  var swapped = copy played
+  swapped.games[3] = game(3, at(14), 1, :team(2), :winner_of(2))
+  swapped.games[4] = game(4, at(11, 45), 2, each(Entrant.team(1), :winner_of(1)), :loser_of(2))
+
+  // Team 2 isn't asked, since no game was ever announced for later than 14:00.
+  expect asked(announced(played), swapped) == [(4, 1)]
 }
 
 test "a game can't be canceled and added again earlier, but one can be added at the end" {

@@ -1,8 +1,9 @@
 import test_tabs { css }
 import server/scenarios { TestClient }
 import ../share/draw { at, game }
+import ../share/outlook
 import ./answering { ask_teams, asked_for_one_o_clock, say, with_captains }
-import ./drafting { add, in_draft, move }
+import ./drafting { add, change, drafted, in_draft, move }
 import ./main { play }
 import ./publishing { public_draw, public_start, publish_draft, published, wait_until }
 import ./entries
@@ -94,6 +95,34 @@ test "a team that agreed before it lost still counts if the result is corrected"
     publish_draft(organizer)
     enter_score(organizer, 1, 3, 8)
     expect public_start(3) == at(13) and public_draw().team_in(:winner_of(1)) == 2
+  })
+}
+
+// Baird play game 3 and Aitken game 4, in place of the winner and the loser of game 1.
+fn swap_in_draft(organizer: TestClient) {
+  change(organizer, 3, typed => { typed.red = "team-2" })
+  change(organizer, 4, typed => { typed.red = "team-1" })
+}
+
+fn next_start(team: Int) -> Moment? { outlook.next_game(public_draw(), team)?.start }
+
+test "a winner who is redrawn into the losers' earlier game has to agree" with scenarios {
+  play(() => {
+    organizer = drafted()
+    captains = with_captains(organizer)
+    move(organizer, 4, at(11, 45))
+    publish_draft(organizer)
+    wait_until(at(11))
+    enter_score(organizer, 1, 8, 3)
+    swap_in_draft(organizer)
+    expect publish_draft(organizer) fails e and e.message.contains("every team that it affects")
+    expect next_start(1) == at(14)
+
+    ask_teams(organizer)
+    expect captains.map(it => it.send(Server.answering.inbox()).size) == [1, 0, 0, 0]
+    say(captains[0], true)
+    publish_draft(organizer)
+    expect next_start(1) == at(11, 45)
   })
 }
 
