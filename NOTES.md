@@ -36,6 +36,7 @@
 - A game that's waiting for answers is held back when the draft is published, so the other changes can go out if they work without it.
 - A game doesn't move when its last team accepts, but when the organizer publishes it. Until then a captain can change their answer.
 - Changing a game's time in the draft withdraws its requests, and their answers. A team that has declined isn't asked again while that request stands.
+- A team that a redraw brings back into a game is asked afresh, even if it had agreed to that time before a result ruled it out.
 - Each person captains at most one team. A team's answer stands if its captain changes.
 - A score can only be recorded once the game's start has come. A walkover can be given as soon as both teams are known.
 - A result's winner can be changed, or the result taken back, until a game that it feeds has a result, as long as that breaks none of the rules above.

@@ -123,6 +123,11 @@ pub fn could_play(draw: Draw, team: TeamId, game: Game) -> Bool {
     or same_team(draw, game.yellow, :team(team), edit cleared) is not none
 }
 
+// The same for a game's number, which the draw may not have.
+pub fn could_be_in(draw: Draw, team: TeamId, number: Int) -> Bool {
+  draw.games.get(number) is some(game) and could_play(draw, team, game)
+}
+
 // Every team that could play in one of the draw's games.
 pub fn possible_teams(draw: Draw, game: Game) -> List<TeamId> {
   proved require draw.games.get(game.number) == game

@@ -20,8 +20,9 @@ pub fn State.save_draft(edit self, _organizer: Staff, draft: Draw) {
     fail calls.invalid("Check the year. Games have to be between 2000 and 2099.")
   }
 
+  before = @draws()
   @draft = Plan { timing: draft.timing, games: draft.games }
-  @forget_old_requests()
+  @forget_old_requests(before)
 }
 
 // A number that has been announced is never given to another game.
@@ -33,14 +34,15 @@ pub fn State.next_game_number(self, _organizer: Staff) -> GameNumber {
 // ## The published draw
 
 pub fn State.announce(edit self, _organizer: Staff, next: Draw) {
+  before = @draws()
   @announced = @announced.followed_by(next)
-  @forget_old_requests()
+  @forget_old_requests(before)
 }
 
 pub fn State.clear_draws(edit self, _organizer: Staff) {
   @announced = Announced { draw: Draw { timing: @draft.timing } }
   @draft = Plan { timing: @draft.timing }
-  @forget_old_requests()
+  for key in @requests.all().keys() { @requests.remove(key) }
 }
 
 // The questions that still need a yes before `next` can be announced.

@@ -53,9 +53,7 @@ pub fn send_news(db: State, edit tx: Tx, was: Draw, news: Announcement) {
 }
 
 fn could_be_in(shown: Draw, team: TeamId, numbers: [Int]) -> Bool {
-  numbers.any(
-    number => shown.games.get(number) is some(game) and paths.could_play(shown, team, game)
-  )
+  numbers.any(number => paths.could_be_in(shown, team, number))
 }
 
 fn queue(db: State, edit tx: Tx, team: TeamId, subject: Str, paragraphs: [Str]) {

@@ -85,9 +85,9 @@ fn set_result(staff: Staff, edit db: State, game: Game, result: Result?) {
   db.announce(staff, next)
 
   // It was played as it was published, whatever the draft had in mind for it.
-  if result is not none {
-    draft = db.draft_for(staff).reverting([game.number], next)
-    db.save_draft(staff, draft)
+  draft = db.draft_for(staff)
+  if result is not none and draft.games.get(game.number) != game {
+    db.save_draft(staff, draft.reverting([game.number], next))
   }
 }
 

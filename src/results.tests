@@ -126,6 +126,30 @@ test "a winner who is redrawn into the losers' earlier game has to agree" with s
   })
 }
 
+test "a yes that was given in case of a loss doesn't count for a redraw after a win"
+    with scenarios {
+  play(() => {
+    organizer = published()
+    captains = with_captains(organizer)
+    move(organizer, 4, at(11, 45))
+    ask_teams(organizer)
+    for captain in captains { say(captain, true) }
+    if each(true, false) { publish_draft(organizer) }
+    is_drafted_first = each(true, false)
+    if is_drafted_first { swap_in_draft(organizer) }
+    wait_until(at(11))
+    enter_score(organizer, 1, 8, 3)
+    if not is_drafted_first { swap_in_draft(organizer) }
+    expect publish_draft(organizer) fails e and e.message.contains("every team that it affects")
+
+    ask_teams(organizer)
+    say(captains[0], true)
+    move(organizer, 3, at(14, 30))  // Another edit doesn't lose the new yes.
+    publish_draft(organizer)
+    expect next_start(1) == at(11, 45)
+  })
+}
+
 test "a correction isn't saved if it would cause a clash" with scenarios {
   play(() => {
     organizer = published()

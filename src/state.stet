@@ -106,17 +106,29 @@ fn State.has_agreed(self, question: Question) -> Bool {
   @requests.get(key_of(question))?.answer == :accepted
 }
 
+// The published draw and the draft, as they were at one time.
+data Draws { published: Draw, draft: Draw }
+
+fn State.draws(self) -> Draws { Draws { published: @announced.draw, draft: @draft_draw() } }
+
+// Whether the draft puts a team into a game that the published draw keeps it out of.
+fn Draws.brings_in(self, team: TeamId, number: Int) -> Bool {
+  not paths.could_be_in(@published, team, number) and paths.could_be_in(@draft, team, number)
+}
+
 // A yes is kept while the draft or the published draw still has that team in that game at that
 // time, since a corrected result may need it. After that, the team would have to be asked afresh.
-fn State.forget_old_requests(edit self) {
-  draws = [@draft_draw().without_results(), @announced.draw.without_results()]
+// So would one that's now brought into the game by a redraw, which isn't what it was asked about.
+fn State.forget_old_requests(edit self, before: Draws) {
+  after = @draws()
+  as_drawn = [after.draft.without_results(), after.published.without_results()]
   for (team, number, start) in @requests.all().keys() {
-    is_current = draws.any(draw => {
-      draw.games.get(number) is some(game)
-        and game.start == start
-        and paths.could_play(draw, team, game)
+    is_current = as_drawn.any(draw => {
+      draw.games.get(number)?.start == start and paths.could_be_in(draw, team, number)
     })
 
-    if not is_current { @requests.remove((team, number, start)) }
+    if not is_current or (after.brings_in(team, number) and not before.brings_in(team, number)) {
+      @requests.remove((team, number, start))
+    }
   }
 }
