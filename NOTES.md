@@ -19,7 +19,7 @@
 2. No strip holds two published games at once.
 3. No published game starts before the games that its teams come from.
 4. A game never moves earlier than announced unless every team that could play in it has agreed to that very time.
-5. Nobody is caught out in another way. If a redraw or a new game gives a team a game that it couldn't have been in, it has to agree, unless that game is no earlier than every start announced so far. A corrected result can't put a team into a game that was brought forward without it.
+5. Nobody is caught out in another way. If a redraw or a new game gives a team a game that it couldn't have been in, it has to agree, unless that game is no earlier than every start announced so far. A corrected result can't put a team into a game that was brought forward without it, or that was added or redrawn early while that result kept it out.
 6. Only a team's captain answers for it. Once a draw is out, nobody can make themselves a captain.
 7. Only an organizer changes the teams, the draft, the published draw or a result.
 8. A game that has a result stays as it was played, with the same teams.

@@ -40,7 +40,7 @@ spec fn is_ahead(draw: Draw, team: TeamId, game: Game) -> Bool {
   not draw.results.has(game.number) and has_a_path(draw, team, game)
 }
 
-spec fn is_first(draw: Draw, team: TeamId, next: Game) -> Bool {
+pub spec fn is_first(draw: Draw, team: TeamId, next: Game) -> Bool {
   every _, game in draw.games { next.start <= game.start or not is_ahead(draw, team, game) }
 }
 

@@ -27,7 +27,7 @@ pub spec fn team_on(draw: Draw, path: Outcomes, entrant: Entrant) -> TeamId? {
   }
 }
 
-spec fn red_wins(draw: Draw, path: Outcomes, number: Int) -> Bool {
+pub spec fn red_wins(draw: Draw, path: Outcomes, number: Int) -> Bool {
   if draw.results.get(number) is some(result) { return result.winner == :red }
   path.get(number) != some(Side.yellow)
 }
@@ -39,6 +39,45 @@ pub spec fn plays_in(draw: Draw, path: Outcomes, team: TeamId, game: Game) -> Bo
 pub spec fn never_same(draw: Draw, a: Entrant, b: Entrant) -> Bool {
   every path: Outcomes {
     team_on(draw, path, a) is none or team_on(draw, path, a) != team_on(draw, path, b)
+  }
+}
+
+// Two draws that have the same games, and are won in the same way, put the same teams everywhere.
+pub proof fn only_winners_matter(
+  draw: Draw,
+  path: Outcomes,
+  other: Draw,
+  other_path: Outcomes,
+  entrant: Entrant,
+) {
+  require draw.games == other.games
+  require every number: Int {
+    red_wins(draw, path, number) == red_wins(other, other_path, number)
+  }
+
+  decreases entrant.feeder()
+  claim team_on(draw, path, entrant) == team_on(other, other_path, entrant)
+
+  if draw.games.get(entrant.feeder()) is some(game) {
+    only_winners_matter(draw, path, other, other_path, game.red)
+    only_winners_matter(draw, path, other, other_path, game.yellow)
+  }
+}
+
+pub proof fn equal_draws_play_alike(draw: Draw, other: Draw) {
+  require draw.games == other.games and draw.results == other.results
+  claim every path: Outcomes {
+    every entrant: Entrant {
+      team_on(draw, path, entrant) == team_on(other, path, entrant)
+    }
+  }
+
+  prove every path: Outcomes {
+    every entrant: Entrant {
+      team_on(draw, path, entrant) == team_on(other, path, entrant)
+    }
+  } by {
+    only_winners_matter(draw, path, other, path, entrant)
   }
 }
 

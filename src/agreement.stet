@@ -1,13 +1,17 @@
 // Who has to agree before one draw may take the place of another.
 import ../share/draw { Draw, Game }
-import ../share/paths { Outcomes, could_play, has_a_path, plays_in, possible_teams }
+import ../share/outlook
+import ../share/paths {
+  Outcomes, could_be_in, could_play, equal_draws_play_alike, has_a_path, plays_in, possible_teams,
+}
 import ../share/team { TeamId }
 
 // What the teams have been told.
 pub data Announced {
   draw: Draw = Draw {},
 
-  // The latest start that each game has ever been given, even if it has since been canceled.
+  // The latest start that each game has ever been given, even if it has since been canceled. A game
+  // that `hides_a_newcomer` counts as brought forward from the last start announced before it.
   latest: Map<Int, Moment> = Map(),
 }
 
@@ -15,12 +19,50 @@ pub data Announced {
 pub data Question { team: TeamId, game: Int, start: Moment }
 
 pub fn Announced.followed_by(self, next: Draw) -> Announced {
+  claim identical(result.draw, next)
+  claim every number, game in next.games { result.reaches(number, game.start) }
+  claim every number, start in @latest { result.reaches(number, start) }
+  claim every number, game in next.games {
+    if any team: TeamId { is_hidden_newcomer(@draw, next, team, game) } {
+      every _, start in @latest { result.reaches(number, start) }
+    }
+  }
+
+  last_start = @latest.values().max()
   var latest = copy @latest
   for number, game in next.games {
-    latest[number] = max(game.start, latest.get(number) else game.start)
+    var start = max(game.start, latest.get(number) else game.start)
+    if last_start is some(last) and start < last and hides_a_newcomer(@draw, next, game) {
+      start = last
+    }
+
+    latest[number] = start
   }
 
   Announced { draw: next, latest }
+}
+
+// The team is newly drawn to reach this game, but by a way that a result has closed. So it isn't
+// asked about the game, and yet a correction could put it there.
+spec fn is_hidden_newcomer(told: Draw, next: Draw, team: TeamId, game: Game) -> Bool {
+  has_a_path(next.without_results(), team, game)
+    and not has_a_path(next, team, game)
+    and not (told.games.get(game.number) is some(was)
+      and has_a_path(told.without_results(), team, was))
+}
+
+fn hides_a_newcomer(told: Draw, next: Draw, game: Game) -> Bool {
+  proved require next.games.get(game.number) == game
+  claim result == any team: TeamId { is_hidden_newcomer(told, next, team, game) }
+
+  if next.games == told.games {
+    proof equal_draws_play_alike(told.without_results(), next.without_results())
+    return false
+  }
+
+  (was_drawn, is_drawn) = (told.without_results(), next.without_results())
+  possible_teams(is_drawn, game)
+    .any(team => not could_be_in(was_drawn, team, game.number) and not could_play(next, team, game))
 }
 
 // Whether this game has ever been announced for `start` or later.
@@ -48,7 +90,20 @@ spec fn is_needed(told: Announced, next: Draw, question: Question) -> Bool {
   next.games.get(question.game) is some(game)
     and game.start == question.start
     and has_a_path(next, question.team, game)
-    and is_early_for(told, next, question.team, game)
+    and (is_moved_earlier(told, game) or not is_expected(told, next, question.team, game))
+}
+
+spec fn is_moved_earlier(told: Announced, game: Game) -> Bool {
+  told.draw.games.get(game.number) is some(was) and game.start < was.start
+}
+
+spec fn is_expected(told: Announced, next: Draw, team: TeamId, game: Game) -> Bool {
+  (told.draw.games.get(game.number) is some(was) and has_a_path(told.draw, team, was))
+    or (every _, start in told.latest { start <= game.start })
+    or (next.games == told.draw.games
+      and told.draw.games.has(game.number)
+      and told.latest.get(game.number) is some(latest)
+      and latest <= game.start)
 }
 
 pub fn questions_about(told: Announced, next: Draw, game: Game) -> List<Question> {
@@ -57,13 +112,28 @@ pub fn questions_about(told: Announced, next: Draw, game: Game) -> List<Question
     result.has(question) == (question.game == game.number and is_needed(told, next, question))
   }
 
-  possible_teams(next, game)
-    .filter(team => is_early_for(told, next, team, game))
-    .map(team => Question { team, game: game.number, start: game.start })
+  teams = possible_teams(next, game)
+  var found = List<Question>()
+  for done, team in teams {
+    invariant every question: Question {
+      found.has(question)
+        == (question.game == game.number
+          and teams[..done].has(question.team)
+          and is_needed(told, next, question))
+    }
+
+    if is_early_for(told, next, team, game) {
+      found.push(Question { team, game: game.number, start: game.start })
+    }
+  }
+
+  found
 }
 
 // Whether `game` starts before the time that this team has reason to expect it.
 fn is_early_for(told: Announced, next: Draw, team: TeamId, game: Game) -> Bool {
+  claim result == (is_moved_earlier(told, game) or not is_expected(told, next, team, game))
+
   if told.draw.games.get(game.number) is some(was) {
     if game.start < was.start { return true }
     if could_play(told.draw, team, was) { return false }
@@ -106,7 +176,6 @@ pub proof fn nobody_is_caught_out(
   team: TeamId,
 ) {
   require next.games.get(game.number) == game and plays_in(next, path, team, game)
-  require is_early_for(told, next, team, game) returns _
   require not questions(told, next).has(Question { team, game: game.number, start: game.start })
   claim (told.draw.games.get(game.number) is some(was)
       and has_a_path(told.draw, team, was)
@@ -115,6 +184,43 @@ pub proof fn nobody_is_caught_out(
     or (next.games == told.draw.games
       and told.latest.get(game.number) is some(latest)
       and latest <= game.start)
+}
+
+// The harm as a captain would put it: we were shown when our next game is, and a new draw has us
+// play before that, though nobody asked.
+pub proof fn no_redraw_has_a_team_play_sooner(
+  told: Announced,
+  next: Draw,
+  shown: Game,
+  game: Game,
+  path: Outcomes,
+  team: TeamId,
+) {
+  require outlook.is_first(told.draw, team, shown) and told.reaches(shown.number, shown.start)
+  require next.results == told.draw.results and not next.is_played(game.number)
+  require next.games.get(game.number) == game and plays_in(next, path, team, game)
+  require game.start < shown.start
+  claim questions(told, next).has(Question { team, game: game.number, start: game.start })
+
+  if next.games == told.draw.games { equal_draws_play_alike(told.draw, next) }
+}
+
+// The harm in two steps. `next` draws a team to reach a game that's new to it, by a way that a
+// result has closed. If a correction then puts it there unasked, no game had been announced for
+// later.
+pub proof fn nobody_is_caught_out_by_a_later_correction(
+  told: Announced,
+  next: Draw,
+  corrected: Draw,
+  game: Game,
+  path: Outcomes,
+  team: TeamId,
+) {
+  require next.games.get(game.number) == game and identical(corrected.games, next.games)
+  require is_hidden_newcomer(told.draw, next, team, game) and plays_in(corrected, path, team, game)
+  require not questions(told.followed_by(next), corrected)
+    .has(Question { team, game: game.number, start: game.start })
+  claim every _, start in told.latest { start <= game.start }
 }
 
 // A team can't hold up a delay, or a change of strip, to a game that it knew of.

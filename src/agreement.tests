@@ -62,6 +62,17 @@ test "a game can't be canceled and added again earlier, but one can be added at 
   expect asked(canceled, next).is_empty()
 }
 
+test "a corrected result needs a team whose game was added early while it was out" {
+  var next = after_game_1(:red)
+  next.games[5] = game(5, at(11, 30), 3, :winner_of(1), :team(5))
+  next.games[6] = game(6, at(18), 3, :winner_of(3), :team(5))
+  added = announced(after_game_1(:red)).followed_by(next)
+  expect asked(added, after_game_1(:yellow, next)) == [(5, 2)]
+
+  // Games that everyone knew of from the start aren't affected.
+  expect asked(announced(next), after_game_1(:yellow, next)).is_empty()
+}
+
 test "a corrected result needs a team only if its game was brought forward" {
   expect asked(announced(after_game_1(:red)), after_game_1(:yellow)).is_empty()
   moved = announced().followed_by(after_game_1(:red, with_final_at(at(13))))

@@ -86,6 +86,28 @@ test "after early finishes, only the winners are asked, and a correction can't c
   })
 }
 
+test "nor can a correction catch one out in a game that was canceled and added again earlier"
+    with scenarios {
+  play(() => {
+    organizer = published()
+    captains = with_captains(organizer)
+    wait_until(at(11))
+    for number in [1, 2] { enter_score(organizer, number, 8, 3) }
+    organizer.send(Server.drafting.remove_game(Seen.of(in_draft(organizer, 3))))
+    add(organizer, game(5, at(11, 30), 1, :winner_of(1), :winner_of(2)))
+    ask_teams(organizer)
+    for i in [0, 2] { say(captains[i], true) }
+    publish_draft(organizer)
+
+    expect enter_score(organizer, 1, 3, 8) fails e
+      and e.message
+        == "Game 5 was brought forward without Baird, who could then play in it. Publish it for Sat 6 Mar, 14:00 or later first."
+    move(organizer, 5, at(14))
+    publish_draft(organizer)
+    enter_score(organizer, 1, 3, 8)
+  })
+}
+
 test "a team that agreed before it lost still counts if the result is corrected" with scenarios {
   play(() => {
     (organizer, captains) = asked_for_one_o_clock()
