@@ -42,7 +42,7 @@ pub fn State.announce(edit self, _organizer: Staff, next: Draw) {
 pub fn State.clear_draws(edit self, _organizer: Staff) {
   @announced = Announced { draw: Draw { timing: @draft.timing } }
   @draft = Plan { timing: @draft.timing }
-  for key in @requests.all().keys() { @requests.remove(key) }
+  _ = @requests.remove_range(:all)
 }
 
 // The questions that still need a yes before `next` can be announced.
@@ -56,8 +56,14 @@ pub fn State.any_request(self, _organizer: Staff, question: Question) -> Request
   @requests.get(key_of(question))
 }
 
-pub fn State.add_request(edit self, _organizer: Staff, question: Question, take request: Request) {
-  @requests.insert(key_of(question), request)
+pub fn State.add_requests(edit self, _organizer: Staff, questions: [Question], note: Message) {
+  claim identical(self, State { ..old self, requests: @requests })
+  claim every key: RequestKey {
+    identical(@requests.row(key), (old self).requests.row(key))
+      or @requests.row(key)?.answer == :waiting
+  }
+
+  for question in questions { @requests.insert(key_of(question), Request { note }) }
 }
 
 // Only this module can make one, so an export can't read or answer as another team.
@@ -67,8 +73,8 @@ pub fn State.captain(self, user: User) -> Captain? {
   Captain { team: try @team_captained_by(user.id) }
 }
 
-pub fn State.captain_for(self, user: User, team: TeamId) -> Captain {
-  if @captain(user) is some(captain) and captain.team == team { return captain }
+pub fn State.captain_for(self, tx: saved_state.Tx, team: TeamId) -> Captain {
+  if @entries.get(team)?.captain_id == tx.user_id { return Captain { team } }
   fail calls.forbidden("Only a team's captain can answer for it.")
 }
 

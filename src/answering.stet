@@ -25,7 +25,7 @@ export query inbox(user: User?, db: State, now: Now) -> List<OpenRequest> by any
 
 // A captain can change their mind until the game has been moved.
 export mutation reply(
-  user: User,
+  _: User,
   edit db: State,
   edit tx: Tx,
   seen: Seen<Asked>,
@@ -33,11 +33,11 @@ export mutation reply(
   reason: Message = "",
 ) {
   question = seen.value.question
-  captain = db.captain_for(user, question.team)
+  captain = db.captain_for(tx, question.team)
   (_, request) = db.open_requests(captain, tx.now).first_where(open => open.0 == question)
     else fail calls.invalid("That request is closed. The draw shows when the game starts.")
 
   seen.check_unchanged(Asked { question, answer: request.answer })
   answer = if is_accepted { Answer.accepted } else { Answer.declined }
-  db.save_answer(captain, question, Request { ..request, answer, reason, answered_by: user.id })
+  db.save_answer(captain, question, Request { ..request, answer, reason, answered_by: tx.user_id })
 }

@@ -7,7 +7,7 @@ import ../share/team { TeamId }
 import ./account
 import ./agreement { Question }
 import ./captain_mail
-import ./state { Answer, Message, Request, State }
+import ./state { Answer, Message, State }
 
 // `answer` is none until the team has been asked.
 pub data TeamStatus {
@@ -76,10 +76,9 @@ export mutation ask(
         "{rink_time.day_and_clock(question.start)} has passed, so game {question.game} needs another time."
       )
     }
-
-    db.add_request(staff, question, Request { note })
   }
 
+  db.add_requests(staff, questions, note)
   captain_mail.send_requests(db, edit tx, questions, note)
 }
 

@@ -2,7 +2,7 @@
 import calls { Edit, Seen }
 import fields
 import unicode
-import server/backend { Staff }
+import server/backend { Staff, Tx }
 import ../share/team { ClubName, TeamId, TeamName, max_teams }
 import ./account
 import ./state { Entry, State }
@@ -55,11 +55,19 @@ fn read_entry(line: Str) -> Entry {
   }
 }
 
-export mutation update(staff: Staff, edit db: State, id: TeamId, change: Edit<Details>) -> Details {
+export mutation update(
+  staff: Staff,
+  edit db: State,
+  edit tx: Tx,
+  id: TeamId,
+  change: Edit<Details>,
+) -> Details {
   saved = db.entry(staff, id)
   Details { name, club, captain_id } = change.over(Details(saved))
   check_name_is_free(db, id, name)
-  if captain_id != saved.captain_id and captain_id is some(captain) { check_captain(db, captain) }
+  if captain_id != saved.captain_id and captain_id is some(captain) {
+    check_captain(db, tx, captain)
+  }
 
   db.entries.put(id, Entry { name, club, captain_id })
   Details { name, club, captain_id }
@@ -84,7 +92,11 @@ fn check_name_is_free(db: State, id: TeamId, name: Str) {
   }
 }
 
-fn check_captain(db: State, captain_id: Str) {
+fn check_captain(db: State, tx: Tx, captain_id: Str) {
+  if captain_id == tx.user_id and not db.announced.latest.is_empty() {
+    fail calls.invalid("Now that the draw is out, only another organizer can make you a captain.")
+  }
+
   name = db.names.get(captain_id) else fail calls.invalid("That person no longer has an account.")
   if db.team_captained_by(captain_id) is not none {
     fail calls.invalid("{name} is already the captain of another team.")

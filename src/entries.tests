@@ -2,7 +2,8 @@ import test_tabs { css }
 import server/scenarios { TestClient }
 import ./account { joined, signed_in }
 import ./main { play }
-import ./people { invited }
+import ./people { id_of, invited }
+import ./publishing { published }
 
 pub fn name_captain(organizer: TestClient, team: TeamId, captain_id: Str) {
   entry = organizer.send(Server.entries.list()).first_where(it => it.id == team) else never
@@ -28,6 +29,16 @@ test "the organizer enters teams, names a captain and removes a team" with scena
     tab.click("Remove")
     expect tab.texts(css("tbody td")).filter(text => text != "")
       == ["Aitken", "Perth", "No captain", "Edit", "Baird", "Ayr", "ann", "Edit"]
+  })
+}
+
+test "once the draw is out, it takes another organizer to make one a captain" with scenarios {
+  play(() => {
+    (organizer, (clerk, _)) = (published(), invited("clerk", :organizer))
+    own_id = id_of(organizer, "admin")
+    expect name_captain(organizer, 1, own_id) fails e and e.message.contains("another organizer")
+    name_captain(clerk, 1, own_id)
+    expect organizer.send(Server.account.me()).captain_of == 1
   })
 }
 

@@ -29,20 +29,25 @@ pub State is saved_state.Stored {
     proved require kept_for_organizers
 
     is_by_right_person = requests.all_changes(before.requests, ((team, _, _), _, request) => {
-      is_answer = request is some(saved) and saved.answer != :waiting
-      if is_answer { before.entries.get(team)?.captain_id == tx.user_id } else { is_organizer }
+      if request is some(saved) and saved.answer != :waiting {
+        before.entries.get(team)?.captain_id == tx.user_id and saved.answered_by == tx.user_id
+      } else {
+        is_organizer
+      }
     })
 
-    tx.guard_rule("only an organizer asks, and only a team's captain answers", is_by_right_person)
+    kept_for_captains =
+      tx.keeps_rule("only an organizer asks, and only a team's captain answers", is_by_right_person)
+    proved require kept_for_captains
 
     // Otherwise an organizer could take over each team in turn, and agree with herself.
     is_named_by_another =
       entries.all_new_values(before.entries, entry => entry.captain_id, id => id != tx.user_id)
-    tx.guard_rule(
+    kept_from_self = tx.keeps_rule(
       "once a draw is out, nobody makes themselves a captain",
       is_named_by_another or before.announced.latest.is_empty(),
-      message: "Now that the draw is out, only another organizer can make you a captain.",
     )
+    proved require kept_from_self
 
     check_results(before, after, edit tx)
     check_promises(before, after, edit tx)

@@ -120,6 +120,11 @@ fn Draws.brings_in(self, team: TeamId, number: Int) -> Bool {
 // time, since a corrected result may need it. After that, the team would have to be asked afresh.
 // So would one that's now brought into the game by a redraw, which isn't what it was asked about.
 fn State.forget_old_requests(edit self, before: Draws) {
+  claim identical(self, State { ..old self, requests: @requests })
+  claim every key: RequestKey {
+    @requests.row(key) is none or identical(@requests.row(key), (old self).requests.row(key))
+  }
+
   after = @draws()
   as_drawn = [after.draft.without_results(), after.published.without_results()]
   for (team, number, start) in @requests.all().keys() {

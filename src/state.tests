@@ -65,9 +65,9 @@ test "an announced start is remembered" {
 }
 
 // Each of these teams has given this answer about playing game 3 at 13:00.
-fn answer_for(edit current: State, teams: [TeamId], answer: Answer) {
+fn answer_for(edit current: State, teams: [TeamId], answer: Answer, answered_by: Str = "") {
   for team in teams {
-    current.requests.put((team, 3, at(13)), Request { note: "", answer })
+    current.requests.put((team, 3, at(13)), Request { note: "", answer, answered_by })
   }
 }
 
@@ -86,16 +86,19 @@ test "a game moves earlier with a yes from every team, for that very time" {
 
 test "only an organizer asks, and only a team's captain answers" {
   expect broken_rule("olive", current => answer_for(edit current, [1], :waiting)) == ""
-  expect broken_rule("ann", current => answer_for(edit current, [1], :accepted)) == ""
+  expect broken_rule("ann", current => answer_for(edit current, [1], :accepted, "ann")) == ""
   expect broken_rule("ann", current => answer_for(edit current, [2], :waiting)).contains("asks")
-  expect broken_rule(each("bo", "olive"), current => answer_for(edit current, [1], :accepted))
+  other = each("bo", "olive")
+  expect broken_rule(other, current => answer_for(edit current, [1], :accepted, each(other, "ann")))
+    .contains("captain answers")
+  expect broken_rule("ann", current => answer_for(edit current, [1], :accepted, other))
     .contains("captain answers")
 }
 
 test "once a draw is out, nobody makes themselves a captain" {
   hers = Entry { name: "Craik", captain_id: "olive" }
   expect broken_rule("olive", State {}, current => current.entries.put(3, hers)) == ""
-  expect broken_rule("olive", current => current.entries.put(3, hers)).contains("another organizer")
+  expect broken_rule("olive", current => current.entries.put(3, hers)).contains("makes themselves")
 }
 
 fn give_result(edit current: State, number: Int, winner: Side = :red) {
