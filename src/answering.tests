@@ -4,7 +4,7 @@ import server/scenarios { TestClient, anonymous, kill, start, wait }
 import ../share/draw { at }
 import ./account { joined }
 import ./asking
-import ./drafting { change, in_draft, move }
+import ./drafting { change, drafted, in_draft, move }
 import ./entries { name_captain }
 import ./main { play }
 import ./people { invited }
@@ -91,6 +91,26 @@ test "a team that's swapped into a game is asked each time" with scenarios {
       for captain in captains[1..3] { say(captain, true) }
       publish_draft(organizer)
     }
+  })
+}
+
+test "a team that's drawn in has to agree to each game it could reach, even an unchanged one"
+    with scenarios {
+  play(() => {
+    organizer = drafted()
+    move(organizer, 4, at(11, 45))
+    publish_draft(organizer)
+    organizer.send(Server.entries.add("Elder"))
+    (eve, eve_id) = invited("eve")
+    name_captain(organizer, 5, eve_id)
+    change(organizer, 1, typed => { typed.red = "team-5" })
+    ask_teams(organizer)
+    say(eve, true)
+    expect publish_draft(organizer) fails e and e.message == not_agreed
+
+    for_game_4 = eve.send(Server.answering.inbox())[1].asked
+    eve.send(Server.answering.reply(Seen.of(for_game_4), true))
+    publish_draft(organizer)
   })
 }
 

@@ -29,7 +29,7 @@ export query preview(staff: Staff, db: State, now: Now) -> Preview {
   Preview {
     proposal: next.without_results(),
     changes: lines,
-    obstacle: obstacle(staff, db, next, lines, now),
+    obstacle: obstacle(staff, db, next, held_games, lines, now),
     changed_games: changes.changed_games(published, draft),
     held_games,
     has_changes: draft != published,
@@ -37,7 +37,14 @@ export query preview(staff: Staff, db: State, now: Now) -> Preview {
   }
 }
 
-fn obstacle(staff: Staff, db: State, next: Draw, lines: [Text], now: Moment) -> Text? {
+fn obstacle(
+  staff: Staff,
+  db: State,
+  next: Draw,
+  held_games: [Int],
+  lines: [Text],
+  now: Moment,
+) -> Text? {
   (published, draft) = (db.announced.draw, db.draft_for(staff))
   if not clashes.find(draft).is_empty() { return "Sort out the draft's clashes first." }
   for game in draft.in_order() {
@@ -46,7 +53,7 @@ fn obstacle(staff: Staff, db: State, next: Draw, lines: [Text], now: Moment) -> 
     }
   }
 
-  if next == draft {
+  if held_games.is_empty() {
     return if lines.is_empty() { "There's nothing new to publish." } else { none }
   }
 
