@@ -116,6 +116,9 @@ pub fn Draw.without_results(self) -> Draw { Draw { timing: @timing, games: @game
 
 // This draw with some of its games as they are in `original`, or left out if they aren't in that.
 pub fn Draw.reverting(self, numbers: [Int], original: Draw) -> Draw {
+  claim identical(result, Draw { ..self, games: result.games })
+  claim if numbers.is_empty() { identical(result, self) }
+
   var games = copy @games
   for number in numbers {
     if original.games.get(number) is some(game) {

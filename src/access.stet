@@ -33,7 +33,20 @@ pub fn State.next_game_number(self, _organizer: Staff) -> GameNumber {
 
 // ## The published draw
 
+pub spec fn State.may_announce(self, next: Draw) -> Bool {
+  clashes.is_safe(next) and @has_every_yes(next)
+}
+
+pub spec fn State.has_every_yes(self, next: Draw) -> Bool {
+  every question: Question {
+    if agreement.is_needed(@announced, next, question) { @is_accepted(question) }
+  }
+}
+
 pub fn State.announce(edit self, _organizer: Staff, next: Draw) {
+  proved require @may_announce(next)
+
+  proof every_yes_covers_a_redraw(self, next)
   before = @draws()
   @announced = @announced.followed_by(next)
   @forget_old_requests(before)
@@ -47,6 +60,8 @@ pub fn State.clear_draws(edit self, _organizer: Staff) {
 
 // The questions that still need a yes before `next` can be announced.
 pub fn State.unagreed(self, _organizer: Staff, next: Draw) -> List<Question> {
+  claim result.is_empty() == @has_every_yes(next)
+
   agreement.questions(@announced, next).filter(question => not @has_agreed(question))
 }
 

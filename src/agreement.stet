@@ -19,14 +19,7 @@ pub data Announced {
 pub data Question { team: TeamId, game: Int, start: Moment }
 
 pub fn Announced.followed_by(self, next: Draw) -> Announced {
-  claim identical(result.draw, next)
-  claim every number, game in next.games { result.reaches(number, game.start) }
-  claim every number, start in @latest { result.reaches(number, start) }
-  claim every number, game in next.games {
-    if any team: TeamId { is_hidden_newcomer(@draw, next, team, game) } {
-      every _, start in @latest { result.reaches(number, start) }
-    }
-  }
+  claim identical(result.draw, next) and result.is_complete() and result.remembers(self)
 
   last_start = @latest.values().max()
   var latest = copy @latest
@@ -70,6 +63,21 @@ pub fn Announced.reaches(self, game: Int, start: Moment) -> Bool {
   @latest.get(game) is some(latest) and start <= latest
 }
 
+// Whether `latest` has every start in this draw.
+pub spec fn Announced.is_complete(self) -> Bool {
+  every number, game in @draw.games { @reaches(number, game.start) }
+}
+
+// Whether it has all that a correction will need of what was announced before.
+pub spec fn Announced.remembers(self, earlier: Announced) -> Bool {
+  (every number, start in earlier.latest { @reaches(number, start) })
+    and every number, game in @draw.games {
+      if any team: TeamId { is_hidden_newcomer(earlier.draw, @draw, team, game) } {
+        every _, start in earlier.latest { @reaches(number, start) }
+      }
+    }
+}
+
 // The questions that all need a yes before `next` is announced.
 pub fn questions(told: Announced, next: Draw) -> List<Question> {
   claim every question: Question { result.has(question) == is_needed(told, next, question) }
@@ -86,7 +94,7 @@ pub fn questions(told: Announced, next: Draw) -> List<Question> {
   found
 }
 
-spec fn is_needed(told: Announced, next: Draw, question: Question) -> Bool {
+pub spec fn is_needed(told: Announced, next: Draw, question: Question) -> Bool {
   next.games.get(question.game) is some(game)
     and game.start == question.start
     and has_a_path(next, question.team, game)

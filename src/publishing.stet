@@ -20,6 +20,10 @@ pub data Preview {
 }
 
 export query preview(staff: Staff, db: State, now: Now) -> Preview {
+  claim if succeeds and result.obstacle is none {
+    db.may_announce(Draw { ..result.proposal, results: db.announced.draw.results })
+  }
+
   (published, draft) = (db.announced.draw, db.draft_for(staff))
   held_games = Set.of(db.unagreed(staff, draft).map(question => question.game)).into_list().sorted()
 
@@ -45,6 +49,21 @@ fn obstacle(
   lines: [Text],
   now: Moment,
 ) -> Text? {
+  proved require if held_games.is_empty() {
+    identical(next, db.draft_for(staff)) and db.has_every_yes(next)
+  }
+
+  claim if result is none { db.may_announce(next) }
+
+  // Nor is a good draft refused.
+  spec is_in_future = every _, game in next.games { now <= game.start }
+  claim if held_games.is_empty()
+      and clashes.is_safe(next)
+      and is_in_future
+      and not lines.is_empty() {
+    result is none
+  }
+
   (published, draft) = (db.announced.draw, db.draft_for(staff))
   if not clashes.find(draft).is_empty() { return "Sort out the draft's clashes first." }
   for game in draft.in_order() {

@@ -50,22 +50,88 @@ pub State is saved_state.Stored {
     proved require kept_from_self
 
     check_results(before, after, edit tx)
-    check_promises(before, after, edit tx)
+    check_memory(before, after, edit tx)
+
+    is_agreed = announced.draw == before.announced.draw or before.all_agree_to(announced.draw)
+    kept_agreed = tx.keeps_rule("no game comes early for a team that hasn't agreed", is_agreed)
+    proved require kept_agreed
+
+    // These never run. They say what the guards are for, in terms of every path, and so would show
+    // if a guard let too much through.
+    if not tx.skips_proof {
+      proved require if clashes.is_safe(before.announced.draw) { clashes.is_safe(announced.draw) }
+      proved require moves_nobody_unasked(before, announced.draw)
+      proved require if before.announced.is_complete() {
+        announced.is_complete() and hurries_nobody_unasked(before, announced.draw)
+      }
+
+      proved require announced.remembers(before.announced) or announced.draw.games.is_empty()
+    }
   }
 
   // These hold of whatever is saved, so a new release also tests them on the data that it finds.
   fn invariants(before: State, after: State, edit checks: saved_state.Checks) {
-    check_published_draw(before, after, edit checks)
+    published = after.announced.draw
+    is_safe = published == before.announced.draw or clashes.find(published).is_empty()
+    kept_safe = checks.keeps_rule("the published draw has no clash on any path", is_safe)
+    proved require kept_safe
+
+    has_its_teams = paths.named_teams(published).all(team => after.entries.has(team))
+    checks.guard_rule("every team in the published draw has entered", has_its_teams)
   }
 }
 
-fn check_published_draw(before: State, after: State, edit checks: saved_state.Checks) {
-  published = after.announced.draw
-  is_safe = published == before.announced.draw or clashes.find(published).is_empty()
-  checks.guard_rule("the published draw has no clash on any path", is_safe)
+pub proof fn a_new_server_starts_well() {
+  claim clashes.is_safe(State {}.announced.draw) and State {}.announced.is_complete()
+}
 
-  has_its_teams = paths.named_teams(published).all(team => after.entries.has(team))
-  checks.guard_rule("every team in the published draw has entered", has_its_teams)
+// Rule 4: whoever could play in a game that's now earlier had said yes to that very time.
+spec fn moves_nobody_unasked(before: State, next: Draw) -> Bool {
+  every number, game in next.games {
+    if before.announced.draw.games.get(number) is some(was) and game.start < was.start {
+      every team: TeamId {
+        if paths.has_a_path(next, team, game) { before.said_yes(team, game) }
+      }
+    }
+  }
+}
+
+// Rule 5: no redraw gives a team a game before the one that it was shown as its next, without its
+// yes. A correction may, since it takes the team to a game that was waiting for it.
+spec fn hurries_nobody_unasked(before: State, next: Draw) -> Bool {
+  told = before.announced.draw
+  next.results != told.results or every team: TeamId {
+    every _, shown in told.games {
+      every number, game in next.games {
+        if outlook.is_first(told, team, shown)
+            and game.start < shown.start
+            and not next.is_played(number)
+            and paths.has_a_path(next, team, game) {
+          before.said_yes(team, game)
+        }
+      }
+    }
+  }
+}
+
+proof fn every_yes_covers_a_redraw(before: State, next: Draw) {
+  require before.has_every_yes(next)
+  claim if before.announced.is_complete() { hurries_nobody_unasked(before, next) }
+
+  told = before.announced.draw
+  if next.games == told.games and next.results == told.results {
+    paths.equal_draws_play_alike(told, next)
+  }
+}
+
+spec fn State.said_yes(self, team: TeamId, game: Game) -> Bool {
+  @is_accepted(Question { team, game: game.number, start: game.start })
+}
+
+fn State.all_agree_to(self, next: Draw) -> Bool {
+  claim result == @has_every_yes(next)
+
+  agreement.questions(@announced, next).all(question => @has_agreed(question))
 }
 
 fn check_results(before: State, after: State, edit tx: saved_state.Tx) {
@@ -89,12 +155,8 @@ fn teams_of(shown: Draw, number: Int) -> (TeamId, TeamId)? {
   (known.red, known.yellow)
 }
 
-fn check_promises(before: State, after: State, edit tx: saved_state.Tx) {
+fn check_memory(before: State, after: State, edit tx: saved_state.Tx) {
   (told, next) = (before.announced, after.announced)
-  is_agreed = next.draw == told.draw
-    or agreement.questions(told, next.draw).all(question => before.has_agreed(question))
-  tx.guard_rule("no game comes early for a team that hasn't agreed", is_agreed)
-
   is_remembered = next.draw.games.all((number, game) => next.reaches(number, game.start))
     and told.latest.all((number, start) => next.reaches(number, start))
   tx.guard_rule(

@@ -11,8 +11,9 @@ import server/saved_state
 import server/store
 import ../share/clashes
 import ../share/fixture { fixture_of }
+import ../share/outlook
 import ../share/paths
-import ../share/draw { Draw, GameNumber, Games, Timing }
+import ../share/draw { Draw, Game, GameNumber, Games, Timing }
 import ../share/team { ClubName, Team, TeamId, TeamName }
 import ../share/tournament { Heading, Tournament }
 import ./agreement { Announced, Question }
@@ -102,7 +103,13 @@ fn State.draft_draw(self) -> Draw {
   Draw { timing: @draft.timing, games: @draft.games, results: @announced.draw.results }
 }
 
+spec fn State.is_accepted(self, question: Question) -> Bool {
+  @requests.row((question.team, question.game, question.start))?.answer == :accepted
+}
+
 fn State.has_agreed(self, question: Question) -> Bool {
+  claim result == @is_accepted(question)
+
   @requests.get(key_of(question))?.answer == :accepted
 }
 
