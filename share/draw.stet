@@ -1,5 +1,6 @@
 // A draw is a tournament's schedule: its games, the time that they're given, and the results so
 // far.
+import ./paths
 import ./team { TeamId }
 
 // This keeps the check of every path quick. A triple knockout of 64 teams needs about 190.
@@ -98,6 +99,7 @@ pub fn Draw.still_to_play(self, now: Moment) -> List<Game> {
 pub fn Draw.team_in(self, entrant: Entrant) -> TeamId? {
   decreases entrant.feeder()
   claim terminates
+  claim result == paths.settled_team(self, entrant)
 
   if entrant is :team(id) { return id }
   game = try @games.get(entrant.feeder())
@@ -107,6 +109,11 @@ pub fn Draw.team_in(self, entrant: Entrant) -> TeamId? {
 
 // The draw as it would be if `winner` won this game, in the time that's allowed.
 pub fn Draw.supposing(self, game: Game, winner: Side) -> Draw {
+  claim identical(result.games, @games) and result.results.get(game.number)?.winner == winner
+  claim every number: Int {
+    number == game.number or result.results.get(number) == @results.get(number)
+  }
+
   var supposed = copy self
   supposed.results[game.number] = Result { winner, finished: @end_of(game) }
   supposed

@@ -32,6 +32,34 @@ pub spec fn red_wins(draw: Draw, path: Outcomes, number: Int) -> Bool {
   path.get(number) != some(Side.yellow)
 }
 
+// The team that an entrant is by the real results alone, if they're enough to say.
+pub spec fn settled_team(draw: Draw, entrant: Entrant) -> TeamId? {
+  decreases entrant.feeder()
+
+  match entrant {
+    :team(id) => id
+    :winner_of(number) => {
+      (game, result) = (try draw.games.get(number), try draw.results.get(number))
+      settled_team(draw, if result.winner == :red { game.red } else { game.yellow })
+    }
+    :loser_of(number) => {
+      (game, result) = (try draw.games.get(number), try draw.results.get(number))
+      settled_team(draw, if result.winner == :red { game.yellow } else { game.red })
+    }
+  }
+}
+
+// A team that's named in place of "winner of game 6" is the one that plays, whatever happens.
+pub proof fn a_settled_team_is_certain(draw: Draw, path: Outcomes, entrant: Entrant) {
+  decreases entrant.feeder()
+  claim if settled_team(draw, entrant) is some(team) { team_on(draw, path, entrant) == team }
+
+  if draw.games.get(entrant.feeder()) is some(game) {
+    a_settled_team_is_certain(draw, path, game.red)
+    a_settled_team_is_certain(draw, path, game.yellow)
+  }
+}
+
 pub spec fn plays_in(draw: Draw, path: Outcomes, team: TeamId, game: Game) -> Bool {
   team_on(draw, path, game.red) == team or team_on(draw, path, game.yellow) == team
 }
