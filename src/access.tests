@@ -1,15 +1,22 @@
+import calls { Edit, Seen }
 import server/access_test { Customer }
 import server/scenarios { TestClient, anonymous }
 import server/two_worlds
-import ../share/draw { at, game }
+import ../share/draw { Score, at, game }
+import ../share/fixture { Fixture }
 import ../share/game_form { GameForm }
 import ./account { joined, signed_in }
-import ./answering { ask_teams, asked_for_one_o_clock, first_request, say, with_captains }
-import ./drafting { move }
-import ./entries { name_captain }
+import ./answering { Asked, ask_teams, asked_for_one_o_clock, first_request, say, with_captains }
+import ./drafting { change, move }
+import ./entries { Details, ListedEntry, name_captain }
 import ./main { play }
 import ./people { id_of, invited }
 import ./publishing { published }
+import ./roads
+import ./notice_board
+import ./asking
+import ./results
+import ./closing
 
 // This fails if a user can see or change what's another's, or use what's only for staff. It finds
 // each export by itself. What the app is meant to share is listed here.
@@ -34,20 +41,33 @@ test "only staff can tell what a member's email address is" with scenarios {
       () => admin.post_call(Server.people.invite("Ann", "ann@example.com", :member)),
       () => admin.post_call(Server.people.invite("Ann", "amy@example.com", :member)),
     )
+    for outsider in [copy bo, anonymous()] { try_organizers_writes(outsider) }
   })
 }
 
+fn secret_game() -> Game { game(5, at(18), 1, :winner_of(3), :team(5)) }
+
+// One captain has a request open about another game, since answering that has to read the draft.
 test "only organizers can tell what's in the draft" with scenarios {
   set_time_limit(5m)
   two_worlds.run(play, worlds => {
     organizer = published()
+    organizer.send(Server.entries.add("Elder"))
     captains = with_captains(organizer)
-    _ = worlds.secretly(owner: organizer, outsiders: [captains[0], anonymous()], () => {
+    move(organizer, 1, at(8))
+    ask_teams(organizer)
+    outsiders = [copy captains[0], copy captains[2], anonymous()]
+    _ = worlds.secretly(owner: organizer, outsiders, () => {
       move(organizer, 3, at(13))
-      organizer.post_call(
-        Server.drafting.add_game(GameForm(game(5, at(18), 1, :winner_of(3), :winner_of(4))))
-      )
+      organizer.post_call(Server.drafting.add_game(GameForm(secret_game())))
     })
+
+    for outsider in outsiders {
+      try_organizers_writes(outsider)
+      try_answers(outsider)
+    }
+
+    say(captains[0], true)
   })
 }
 
@@ -65,8 +85,56 @@ test "a captain can't tell which other team declined, or why" with scenarios {
         Server.answering.reply(first_request(captains[2]), false, "A wedding")
       ),
     )
+    for outsider in [copy captains[0], anonymous()] {
+      try_organizers_writes(outsider)
+      try_answers(outsider)
+    }
+
     say(captains[0], true)
   })
+}
+
+// Sends the organizer's writes that two_worlds can't make up, each aimed at the secrets above.
+fn try_organizers_writes(outsider: TestClient) {
+  shown = outsider.send(Server.notice_board.published())
+  (typed, first) = (GameForm(secret_game()), Fixture { number: 1, red: 1, yellow: 2, result: none })
+  questions = List.filled_by(4, i => Question { team: i + 1, game: 3, start: at(13) })
+  elder = ListedEntry {
+    id: 5,
+    details: Details { name: "Elder", club: "", captain_id: none },
+    captain: none,
+  }
+
+  replies = [
+    outsider.post_call(Server.entries.remove(Seen.of(elder))),
+    outsider.post_call(Server.drafting.lay_out(1, roads.hours(), 7)),
+    outsider.post_call(Server.drafting.add_game(typed)),
+    outsider.post_call(Server.drafting.update_game(5, Edit.of(typed, typed))),
+    outsider.post_call(Server.drafting.shift(Seen.of([secret_game()]), 10, false)),
+    outsider.post_call(Server.drafting.remove_game(Seen.of(secret_game()))),
+    outsider.post_call(Server.asking.ask(Seen.of(questions), "")),
+    outsider.post_call(Server.publishing.publish(Seen.of(shown.draw), "")),
+    outsider.post_call(Server.results.record(Seen.of(first), Score { red: 8, yellow: 3 })),
+    outsider.post_call(Server.results.give_walkover(Seen.of(first), :red)),
+    outsider.post_call(Server.results.take_back(Seen.of(first))),
+    outsider.post_call(Server.closing.close(Seen.of(shown))),
+  ]
+
+  expect replies.all(reply => reply.status() == 401) or replies.all(reply => reply.status() == 403)
+}
+
+// Guesses at the final's time, and at each team's answer.
+fn try_answers(outsider: TestClient) {
+  for team in 1..=3 {
+    for (start, answer) in [
+      (at(13), Answer.declined),
+      (at(13), Answer.accepted),
+      (at(14), Answer.waiting),
+    ] {
+      guess = Asked { question: Question { team, game: 3, start }, answer }
+      expect outsider.send(Server.answering.reply(Seen.of(guess), true)) fails _
+    }
+  }
 }
 
 // List what a lower role may use after `except`, so that a route that's added later is refused too.
