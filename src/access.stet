@@ -93,21 +93,30 @@ pub fn State.captain_for(self, tx: saved_state.Tx, team: TeamId) -> Captain {
   fail calls.forbidden("Only a team's captain can answer for it.")
 }
 
-// The requests whose answers still matter, soonest first.
-pub fn State.open_requests(self, captain: Captain, now: Moment) -> List<(Question, Request)> {
+// A captain is told how many teams have agreed to this start, and how many it needs, but not which.
+pub data Pending { question: Question, request: Request, agreed_count: Int, team_count: Int }
+
+// The requests whose answers still matter, soonest first. All that's read of another team's request
+// is whether it's a yes, which privacy.stet relies on.
+pub fn State.open_requests(self, captain: Captain, now: Moment) -> List<Pending> {
   if @requests.count_under(captain.team) == 0 { return [] }
-  agreement.questions(@announced, @draft_draw())
+  needed = agreement.questions(@announced, @draft_draw())
+  votes = needed.map(question => (question.game, @has_agreed(question)))
+  own = needed
     .filter(question => question.team == captain.team and now <= question.start)
-    .sorted_by(question => question.start)
-    .filter_map(question => @requests.get(key_of(question)).map(request => (question, request)))
+    .map(question => (question, @requests.get((captain.team, question.game, question.start))))
+  with_tallies(own, votes)
 }
 
-// How many teams have agreed to this start, and how many it needs. A captain isn't told which.
-pub fn State.tally(self, _captain: Captain, asked: Question) -> (Int, Int) {
-  draft = @draft_draw()
-  game = draft.games.get(asked.game) else return (0, 0)
-  needed = agreement.questions_about(@announced, draft, game)
-  (needed.count(question => @has_agreed(question)), needed.size)
+fn with_tallies(own: [(Question, Request?)], votes: [(Int, Bool)]) -> List<Pending> {
+  pending = own.filter_map(((question, request)) => some(Pending {
+    question,
+    request: try request,
+    agreed_count: votes.count(((game, is_yes)) => game == question.game and is_yes),
+    team_count: votes.count(((game, _)) => game == question.game),
+  }))
+
+  pending.sorted_by(open => open.question.start)
 }
 
 pub fn State.save_answer(edit self, captain: Captain, question: Question, take request: Request) {

@@ -114,7 +114,7 @@ spec fn is_expected(told: Announced, next: Draw, team: TeamId, game: Game) -> Bo
       and latest <= game.start)
 }
 
-pub fn questions_about(told: Announced, next: Draw, game: Game) -> List<Question> {
+fn questions_about(told: Announced, next: Draw, game: Game) -> List<Question> {
   proved require next.games.get(game.number) == game
   claim every question: Question {
     result.has(question) == (question.game == game.number and is_needed(told, next, question))

@@ -12,14 +12,11 @@ pub data OpenRequest { asked: Asked, note: Text, agreed_count: Int, team_count: 
 // This is empty for anyone who isn't a captain.
 export query inbox(user: User?, db: State, now: Now) -> List<OpenRequest> by anyone {
   captain = db.captain(user else return []) else return []
-  db.open_requests(captain, now).map(((question, request)) => {
-    (agreed_count, team_count) = db.tally(captain, question)
-    OpenRequest {
-      asked: Asked { question, answer: request.answer },
-      note: request.note,
-      agreed_count,
-      team_count,
-    }
+  db.open_requests(captain, now).map(open => OpenRequest {
+    asked: Asked { question: open.question, answer: open.request.answer },
+    note: open.request.note,
+    agreed_count: open.agreed_count,
+    team_count: open.team_count,
   })
 }
 
@@ -34,7 +31,8 @@ export mutation reply(
 ) {
   question = seen.value.question
   captain = db.captain_for(tx, question.team)
-  (_, request) = db.open_requests(captain, tx.now).first_where(open => open.0 == question)
+  request = db.open_requests(captain, tx.now)
+      .first_where(open => open.question == question)?.request
     else fail calls.invalid("That request is closed. The draw shows when the game starts.")
 
   seen.check_unchanged(Asked { question, answer: request.answer })

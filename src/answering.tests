@@ -7,7 +7,7 @@ import ./asking
 import ./drafting { change, drafted, in_draft, move }
 import ./entries { name_captain }
 import ./main { play }
-import ./people { invited }
+import ./people { id_of, invited }
 import ./publishing { public_start, publish_draft, published, wait_until }
 import ./notice_board
 
@@ -114,6 +114,19 @@ test "a team that's drawn in has to agree to each game it could reach, even an u
   })
 }
 
+test "each request counts the teams of its own game" with scenarios {
+  play(() => {
+    (organizer, captains) = asked_for_one_o_clock()
+    for captain in captains[1..] { say(captain, true) }
+    move(organizer, 1, at(8))
+    ask_teams(organizer)
+    say(captains[1], false)
+    expect captains[0].send(Server.answering.inbox())
+        .map(it => (it.asked.question.game, it.agreed_count, it.team_count))
+      == [(1, 0, 2), (3, 3, 4)]
+  })
+}
+
 test "an answer from a screen that's behind, or after the time, is refused" with scenarios {
   play(() => {
     (organizer, captains) = asked_for_one_o_clock()
@@ -144,6 +157,10 @@ test "nobody else answers for a team, not even its last captain" with scenarios 
 
     expect anonymous().send(for_aitken) fails e and e.kind is :signed_out
     eve.send(for_aitken)
+
+    for_baird = Server.answering.reply(first_request(captains[1]), true)
+    organizer.send(Server.people.set_disabled(id_of(organizer, "bo"), true))
+    expect captains[1].send(for_baird) fails e and e.kind is :signed_out
   })
 }
 

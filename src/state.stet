@@ -1,9 +1,10 @@
 // What the server saves. Rows are held in memory, and each change is synced to a log on disk before
 // the reply is sent. access.stet says who may see what, and rules.stet what every change must keep.
 part access
+part privacy
 part rules
 
-import calls
+import calls { Seen }
 import time
 import server/backend { Staff, User }
 import server/members
@@ -16,7 +17,10 @@ import ../share/paths
 import ../share/draw { Draw, Game, GameNumber, Games, Timing }
 import ../share/team { ClubName, Team, TeamId, TeamName }
 import ../share/tournament { Heading, Tournament }
+import ./account
 import ./agreement { Announced, Question }
+import ./answering { Asked }
+import ./notice_board
 import ./roles { Role }
 
 // A form shows the message that follows each `where`.
