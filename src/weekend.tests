@@ -1,0 +1,190 @@
+// Plays random weekends through the server, and holds each draw that the public sees to a plain
+// model of NOTES.md. The proofs take one change at a time, and this is for what needs several.
+import calls { Seen }
+import random
+import server/scenarios { TestClient }
+import ../share/draw { Draw, Entrant, Game, Side, at, every_line_up, game }
+import ../share/fixture { fixture_of }
+import ../share/game_form { GameForm }
+import ../share/tournament { code_of }
+import ./agreement { Question }
+import ./answering { ask_teams, with_captains }
+import ./drafting { add, change, drafted, move }
+import ./entries { name_captain }
+import ./main { play }
+import ./people { invited }
+import ./publishing { public_draw, publish_draft }
+import ./results
+
+test "nobody is caught out, whatever the organizer does" (seed: u64) with scenarios {
+  set_time_limit(3m)
+  play(() => {
+    organizer = drafted()
+    organizer.send(Server.entries.add("Elder"))
+    (eve, eve_id) = invited("eve")
+    name_captain(organizer, 5, eve_id)
+    captains = with_captains(organizer) + [eve]
+    move(organizer, 4, at(11, 30))
+    publish_draft(organizer)
+
+    var dice = random.new(seed), model = Model {}
+    model.see(public_draw())
+    for _ in 0..40 {
+      if dice.below(3) == 0 {
+        may_be_refused(() => change_a_result(organizer, model.shown, edit dice))
+      } else {
+        redraft(organizer, edit dice)
+        may_be_refused(() => ask_teams(organizer))
+        for captain in captains { answer_all(captain, edit model, edit dice) }
+        if organizer.send(Server.publishing.preview()).obstacle is none { publish_draft(organizer) }
+        if dice.below(4) > 0 { discard_draft(organizer) }
+      }
+
+      model.see(public_draw())
+    }
+  })
+}
+
+// ## The model
+
+data Model {
+  shown: Draw = Draw {},
+  last_start: Moment = Moment.epoch(),
+
+  // Each yes, and whether the published draw had that team in that game when it was given.
+  yeses: Map<Question, Bool> = Map(),
+
+  // By team and game, the earliest start that a corrected result may spring on it.
+  warned_of: Map<(Int, Int), Moment> = Map(),
+}
+
+// Every team and game that go together on some path.
+fn places(shown: Draw) -> Set<(Int, Int)> {
+  var found = Set<(Int, Int)>()
+  for way in every_line_up(shown) {
+    for number, (red, yellow) in way {
+      for team in [red, yellow] { found.add((team, number)) }
+    }
+  }
+
+  found
+}
+
+fn Model.see(edit self, next: Draw) {
+  expect_no_clash(next)
+  for number, _ in @shown.results {
+    expect next.games.get(number) == @shown.games.get(number)
+    expect every_line_up(next)[0].get(number) == every_line_up(@shown)[0].get(number)
+  }
+
+  (had, has) = (places(@shown), places(next))
+  for (team, number) in places(next.without_results()) {
+    start = (next.games.get(number) else never).start
+    if has.has((team, number)) {
+      @expect_fair(next, had, Question { team, game: number, start })
+    }
+
+    warning = if has.has((team, number)) { start } else { max(start, @last_start) }
+    @warned_of[(team, number)] = min(warning, @warned_of.get((team, number)) else warning)
+  }
+
+  for _, each_game in next.games { @last_start = max(@last_start, each_game.start) }
+  @shown = next
+}
+
+fn Model.expect_fair(self, next: Draw, had: Set<(Int, Int)>, place: Question) {
+  pair = (place.team, place.game)
+  if had.has(pair) {
+    expect (@shown.games.get(place.game) else never).start <= place.start or @yeses.has(place)
+  } else if next.results == @shown.results {
+    expect @last_start <= place.start or @yeses.get(place) == false
+  } else {
+    expect (@warned_of.get(pair) else never) <= place.start or @yeses.has(place)
+  }
+}
+
+// Games take 2 h, and teams get 30 min of rest. Every result here is a walkover, given days before.
+fn expect_no_clash(shown: Draw) {
+  unplayed = shown.games.filter((number, _) => not shown.results.has(number)).values()
+  for way in every_line_up(shown) {
+    for a in unplayed {
+      (red, yellow) = way.get(a.number) else never
+      expect red != yellow
+      for b in unplayed {
+        if a.number >= b.number { continue }
+        (apart, others) = ((a.start - b.start).abs(), way.get(b.number) else never)
+        expect apart >= 2h or a.strip != b.strip
+        expect apart >= 150m or not [others.0, others.1].any(team => team == red or team == yellow)
+        expect a.start < b.start or not b.is_fed_by(a.number)
+      }
+    }
+  }
+}
+
+// ## What people do
+
+// A mutation has to give its own refusal, and not leave that to the store's rules.
+fn may_be_refused(action: fn() fails calls.CallError) {
+  action() catch refusal { expect refusal.kind is :invalid }
+}
+
+fn draft_of(organizer: TestClient) -> Draw {
+  copy organizer.send(Server.drafting.desk()).tournament.draw
+}
+
+fn discard_draft(organizer: TestClient) {
+  organizer.send(Server.publishing.discard_changes(Seen.of(draft_of(organizer))))
+}
+
+// Most random edits clash, so this tries until one doesn't.
+fn redraft(organizer: TestClient, edit dice: random.Rng) {
+  for _ in 0..5 {
+    for _ in 0..=dice.below(2) { may_be_refused(() => edit_a_game(organizer, edit dice)) }
+    if organizer.send(Server.drafting.desk()).clash_count == 0 { return }
+    discard_draft(organizer)
+  }
+}
+
+fn edit_a_game(organizer: TestClient, edit dice: random.Rng) {
+  games = draft_of(organizer).games.values()
+  chosen = games[dice.below(games.size)]
+  start = at(9) + 150m * dice.below(4)
+  (red, yellow) = (any_entrant(games, edit dice), any_entrant(games, edit dice))
+  match dice.below(6) {
+    0 if games.size < 6 => add(organizer, game(9_999, start, 1 + dice.below(4), red, yellow))
+    1 if games.size > 3 => organizer.send(Server.drafting.remove_game(Seen.of(chosen)))
+    2 => change(organizer, chosen.number, typed => { typed.red = code_of(red) })
+    3 => change(organizer, chosen.number, typed => { typed.yellow = code_of(yellow) })
+    else => move(organizer, chosen.number, start)
+  }
+}
+
+fn any_entrant(games: [Game], edit dice: random.Rng) -> Entrant {
+  feeder = games[dice.below(games.size)].number
+  [Entrant.team(1 + dice.below(5)), :winner_of(feeder), :loser_of(feeder)][dice.below(3)]
+}
+
+fn answer_all(captain: TestClient, edit model: Model, edit dice: random.Rng) {
+  for request in captain.send(Server.answering.inbox()) {
+    if request.asked.answer == :accepted and dice.below(8) > 0 { continue }
+    (question, is_accepted) = (request.asked.question, dice.below(8) > 0)
+    captain.send(Server.answering.reply(Seen.of(request.asked), is_accepted))
+    if is_accepted {
+      model.yeses[question] = places(model.shown).has((question.team, question.game))
+    } else {
+      model.yeses.swap_remove(question)
+    }
+  }
+}
+
+// The first two games are favored, so that the rest stay open to change.
+fn change_a_result(organizer: TestClient, shown: Draw, edit dice: random.Rng) {
+  ready = shown.in_order().filter_map(it => fixture_of(shown, it))
+  seen =
+    Seen.of(ready[dice.below(if dice.below(4) == 0 { ready.size } else { min(ready.size, 2) })])
+  if dice.below(4) == 0 {
+    organizer.send(Server.results.take_back(seen))
+  } else {
+    organizer.send(Server.results.give_walkover(seen, Side.all[dice.below(2)]))
+  }
+}
