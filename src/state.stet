@@ -122,6 +122,13 @@ data Draws { published: Draw, draft: Draw }
 
 fn State.draws(self) -> Draws { Draws { published: @announced.draw, draft: @draft_draw() } }
 
+fn Draws.has_new_entrants(self) -> Bool {
+  @draft.games.any((number, game) => {
+    was = @published.games.get(number) else return true
+    was.red != game.red or was.yellow != game.yellow
+  })
+}
+
 // Whether the draft puts a team into a game that the published draw keeps it out of.
 fn Draws.brings_in(self, team: TeamId, number: Int) -> Bool {
   not paths.could_be_in(@published, team, number) and paths.could_be_in(@draft, team, number)
@@ -137,14 +144,17 @@ fn State.forget_old_requests(edit self, before: Draws) {
   }
 
   after = @draws()
+
+  // Most drafts only change times, and this saves searching them.
+  is_redrawn = after.has_new_entrants()
   as_drawn = [after.draft.without_results(), after.published.without_results()]
   for (team, number, start) in @requests.all().keys() {
     is_current = as_drawn.any(draw => {
       draw.games.get(number)?.start == start and paths.could_be_in(draw, team, number)
     })
 
-    if not is_current or (after.brings_in(team, number) and not before.brings_in(team, number)) {
-      @requests.remove((team, number, start))
-    }
+    is_brought_in =
+      is_redrawn and after.brings_in(team, number) and not before.brings_in(team, number)
+    if not is_current or is_brought_in { @requests.remove((team, number, start)) }
   }
 }

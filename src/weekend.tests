@@ -5,7 +5,6 @@ import random
 import server/scenarios { TestClient }
 import ../share/draw { Draw, Entrant, Game, Side, at, every_line_up, game }
 import ../share/fixture { fixture_of }
-import ../share/game_form { GameForm }
 import ../share/tournament { code_of }
 import ./agreement { Question }
 import ./answering { ask_teams, with_captains }

@@ -50,6 +50,9 @@ def add_rematches(count):
 def run_tournament():
     call("account/sign_in", **ADMIN)
     call("entries/add", lines="\n".join(f"Team {number}" for number in range(64)))
+    team = {"name": "Team 0", "club": ""}
+    captain = {"captain_id": call("people/list")[0]["id"]}
+    call("entries/update", id=1, change={"was": team, "now": {**team, **captain}})
     hours = {"date": str(FIRST_DAY), "first": "09:00", "last": "19:00"}
     call("drafting/lay_out", road_count=3, hours=hours, seed=7)
     add_rematches(250)
@@ -62,9 +65,17 @@ def run_tournament():
     call("asking/ask", seen=call("asking/canvass")["unasked"], note="")
     assert len(call("publishing/preview")["held_games"]) == 250
     assert call("asking/canvass")["unasked"] == []
+    call("answering/reply", seen=call("answering/inbox")[-1]["asked"], is_accepted=True, reason="")
+    last = call("answering/inbox")[-1]
+    assert (last["asked"]["question"]["game"], last["agreed_count"], last["team_count"]) == (250, 1, 64)
 
     first = {"number": 1, "red": games[0]["red"]["team"], "yellow": games[0]["yellow"]["team"], "result": None}
     call("results/give_walkover", seen=first, winner="red")
+
+    # A redraw after a result is the most work to publish.
+    call("publishing/discard_changes", seen=call("drafting/desk")["tournament"]["draw"])
+    call("drafting/remove_game", seen=games[-1])
+    call("publishing/publish", seen=call("publishing/preview")["proposal"], message="")
 
 
 settings = {"ADMIN_EMAIL": ADMIN["email"], "ADMIN_PASSWORD": ADMIN["password"]}
