@@ -2,8 +2,10 @@
 
 ## Open questions
 - **Is a redraw a way of moving earlier?** The spec only speaks of a game that moves. But swapping two games' teams, or canceling a game and adding it again, would catch a team out just the same. So those need the teams' agreement too (rule 5).
+- **Must a team agree to a redraw between games that it could already be in?** We assume not, as long as neither game moves earlier. So before game 1 is played, its winner and loser can be swapped unasked, though a team's game after a win may then be sooner. After the result, they have to agree.
+- **May a captain see how many teams have agreed?** We assume so. But when only two are asked, the count gives away whether the other said yes, and the number that's needed follows the draft.
 - **May an organizer agree for a team,** as when its captain says yes at the bar? We assume not. So a game can't move earlier while a team that could play in it has no captain.
-- **How far is the organizer trusted?** She names the captains and can rename a team, so one who set out to could use a second account, or swap two names. The rules guard against haste and mistakes, and each answer records who gave it.
+- **How far is the organizer trusted?** She names the captains and can rename a team, so one who set out to could use a second account, swap two names, or take back a result while she redraws. The rules guard against haste and mistakes, and each answer records who gave it.
 - **Can a game end level?** We assume not, since its winner and loser have to go somewhere. A tie is settled on the ice.
 
 ## Who may see and do what
@@ -40,6 +42,7 @@
 - Each person captains at most one team. A team's answer stands if its captain changes.
 - A score can only be recorded once the game's start has come. A walkover can be given as soon as both teams are known.
 - A result's winner can be changed, or the result taken back, until a game that it feeds has a result, as long as that breaks none of the rules above.
+- A correction that would put a team into an early game without its yes waits until that game is put back. For a game that was added or redrawn early, that's to the last start that had been announced by then.
 - Recording a result drops any unpublished change to that game.
 - A team that's in the draft or the published draw can't be removed. If it goes home, give its opponents walkovers.
 - Captains are emailed their requests, changes to games that they could be in, changes to the timing, and anything that has a message from the organizer.

@@ -11,23 +11,43 @@ Open http://127.0.0.1:8081 and sign in. Under Organize, paste the teams into Ent
 ## What's proved
 These hold for any draw, and for every way that its remaining games could turn out (`stet prove`).
 
-- **The clash check misses nothing, and raises no false alarm.** It passes a draw exactly when no team could be in two games at once, short of rest or on both sides of a game, no strip has two games at once, and every game has its strip and starts after the games that feed it. The wording of each clash is only tested.
-- **The list of teams that must agree leaves nobody out.** If a game is earlier than announced, every team that could play in it is on the list, for that very time. So is a team that a redraw or a correction puts into a game which was once announced for later. Delaying a game never lists a team that could already play in it. Who is asked about a wholly new game is only tested.
-- **A team's next game is the earliest unplayed one that it could be in,** and in a draw with no clashes it's theirs whatever happens. The games after a win or a loss are found by the same code, on a draw with that result supposed. That step is only tested.
-- **Only an organizer can change** the teams, the draft, the published draw, the results or the announcements, by any mutation.
+### The published draw
+These are proved of every mutation and job, including any that's added later (src/rules.stet).
+- **It never gets a clash.** No team could be in two games at once, short of rest or on both sides of a game, no strip has two games at once, and every game has its strip and starts after the games that feed it. A game lasts for the time that's allowed, or until the finish that's saved with its result. Working out that finish is only tested.
+- **No game moves earlier** unless every team that could play in it has a saved yes for that game at that very time.
+- **No redraw has a team play before the game that it was shown as its next,** without such a yes. More exactly, a team that's given a game it could no longer have been in needs one, unless no game was ever announced for later.
+- **A corrected result needs such a yes too,** if it puts a team into a game that was once announced for later, or that was added or redrawn early while the result kept that team out. That's proved a step at a time, and a long run of changes is only tested.
+- **Only a team's captain answers for it,** and the answer records who gave it. Only an organizer asks, or removes a request. Once a draw is out, nobody makes themselves a captain.
+- **Only an organizer can change** the teams, the draft, the published draw, the results or the announcements.
+
+The proofs take a saved yes at its word. That an old one is forgotten, as when a time is withdrawn or a redraw brings a team back, is only tested. They also take the word of Stet's store and sign-in, and they don't cover data that an earlier release saved, which is checked for clashes when the server starts.
+
+### The checks don't refuse too much
+- **The clash check raises no false alarm.** The wording of each clash is only tested.
+- **Delaying a game never needs a yes** from a team that could already play in it.
+- **The check before publishing passes a changed draft** that has no clash, no game held back and every start still ahead. Finding what has changed and what's held back, and that the draft then goes out, are only tested.
+
+### What a team is shown
+- **Its next game, and its games after a win and after a loss, come true.** In a draw with no clashes, however the games go, the team plays that game first and on that side. It then plays the game that was shown for that outcome, or no more if none was. That's proved of `outlook_for`, and putting its answer on the screen is only tested.
+- **A team that's named in place of "winner of game 6"** is the one that plays there. Looking up its name is only tested.
+
+### What stays hidden
+These cover the replies and refusals of each query in src/privacy.stet's list, and whether `answering/reply` is refused. The list is kept by hand, and the proofs say nothing of emails or timing.
+- **The draft makes no difference** to what anyone but an organizer is sent. This leaves out the inbox and the answers of a captain whose team has a request saved, since a request shows part of the draft. That such a captain can't see changes to other games is only tested.
+- **Another team's request makes no difference,** whether it's waiting or declined, whoever answered and whatever the reason. Whether it's a yes is left out, since captains see how many teams have agreed.
 
 ## What's checked on every change
-The server saves nothing that breaks one of the rules in src/rules.stet. It runs the proved clash check on each new published draw, and looks for a yes from each team on the proved list. It also checks that an answer comes from that team's captain, that nobody makes themselves a captain once the draw is out, and that a played game stays as it was.
+The server saves nothing that breaks a guard in src/rules.stet. The guards for the proved rules still run. These ones are only checked, and not proved: a played game stays as it was, with the same teams; a result is for a game whose teams are known; every team in the published draw has entered; only an organizer sets someone else's name; and what was announced is only cleared when no game is left to play.
 
 ## What's only tested
-Everything else: that the draft and the teams' answers stay hidden, that an old yes is forgotten, the laid-out draws, the clock changes, the emails and every screen. The tests include stale screens, lost replies, a captain backing out as the organizer publishes, and a crash while publishing. test/largest.py runs 64 teams and 250 games through the built server.
+Everything else, such as that the organizer's queries refuse other people, the laid-out draws, the clock changes, the emails and every screen. src/weekend.tests plays random redraws, answers and corrections through the server, and holds each published draw to a plain model of the rules. src/access.tests runs scenes with and without a secret, and compares what outsiders get from the queries and writes. Other tests include stale screens, lost replies, a captain backing out as the organizer publishes, and a crash while publishing. test/largest.py runs 64 teams and 250 games through the built server.
 
     stet prove --thorough
     stet test --thorough --scripts
 
 ## Reading the code
 - share/ is the draw itself, which the server and the page both use. Start at draw.stet, and then paths.stet, clashes.stet and outlook.stet.
-- src/ is the server. state.stet is what it saves, rules.stet what every change must keep, access.stet who may see what, and agreement.stet who has to agree.
+- src/ is the server. state.stet is what it saves, rules.stet what every change must keep, access.stet who may see what, and agreement.stet who has to agree. privacy.stet has the proofs of what stays hidden.
 - site/ is the page, which starts in site/src/app.stet.
 
 The page uses Stet's look, data table, dialogs, tabs, toasts and icons. It leaves out these parts:
