@@ -97,6 +97,29 @@ test "a delay goes out while an early game waits, unless it needs that game's pl
   })
 }
 
+test "a game isn't canceled while the one in its place waits, though a delay still goes out"
+    with scenarios {
+  play(() => {
+    organizer = published()
+    organizer.send(Server.drafting.remove_game(Seen.of(in_draft(organizer, 3))))
+    add(organizer, game(5, at(13), 1, :winner_of(1), :winner_of(2)))
+    move(organizer, 4, at(14, 30))
+    publish_draft(organizer)
+    expect latest_changes() == ["Game 4 starts 30 min later: Sat 6 Mar, 14:30 on strip B."]
+    expect organizer.send(Server.publishing.preview()).held_games == [3, 5]
+  })
+}
+
+test "a cancellation goes out while a game that's only moved waits" with scenarios {
+  play(() => {
+    organizer = published()
+    move(organizer, 3, at(13))
+    organizer.send(Server.drafting.remove_game(Seen.of(in_draft(organizer, 4))))
+    publish_draft(organizer)
+    expect latest_changes() == ["Game 4 is canceled."]
+  })
+}
+
 test "an organizer can't publish or discard an edit that she hasn't seen" with scenarios {
   play(() => {
     organizer = published()

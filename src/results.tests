@@ -148,6 +148,19 @@ test "a winner who is redrawn into the losers' earlier game has to agree" with s
   })
 }
 
+test "half of a swap isn't published, which would leave a winner with no game" with scenarios {
+  play(() => {
+    organizer = drafted()
+    move(organizer, 4, at(11, 30))
+    publish_draft(organizer)
+    wait_until(at(11))
+    enter_score(organizer, 1, 8, 3)
+    swap_in_draft(organizer)
+    expect publish_draft(organizer) fails e and e.message.contains("every team that it affects")
+    expect next_start(1) == at(14)
+  })
+}
+
 test "a yes that was given in case of a loss doesn't count for a redraw after a win"
     with scenarios {
   play(() => {
