@@ -125,6 +125,10 @@ pub fn Draw.without_results(self) -> Draw { Draw { timing: @timing, games: @game
 pub fn Draw.reverting(self, numbers: [Int], original: Draw) -> Draw {
   claim identical(result, Draw { ..self, games: result.games })
   claim if numbers.is_empty() { identical(result, self) }
+  claim every number: Int {
+    result.games.get(number)
+      == if numbers.has(number) { original.games.get(number) } else { @games.get(number) }
+  }
 
   var games = copy @games
   for number in numbers {

@@ -34,7 +34,20 @@ pub fn State.next_game_number(self, _organizer: Staff) -> GameNumber {
 // ## The published draw
 
 pub spec fn State.may_announce(self, next: Draw) -> Bool {
-  clashes.is_safe(next) and @has_every_yes(next)
+  clashes.is_safe(next) and @has_every_yes(next) and @is_whole(next)
+}
+
+// Who plays in which game is all as drafted, or all as it was. A mix of the two is a draw that
+// nobody made, which may leave a team with no game.
+pub spec fn State.is_whole(self, next: Draw) -> Bool {
+  are_drawn_alike(next.games, @draft.games) or are_drawn_alike(next.games, @announced.draw.games)
+}
+
+spec fn are_drawn_alike(games: Games, others: Games) -> Bool {
+  every number: Int {
+    games.get(number)?.red == others.get(number)?.red
+      and games.get(number)?.yellow == others.get(number)?.yellow
+  }
 }
 
 pub spec fn State.has_every_yes(self, next: Draw) -> Bool {

@@ -49,6 +49,7 @@ fn obstacle(
   lines: [Text],
   now: Moment,
 ) -> Text? {
+  proved require db.is_whole(next)
   proved require if held_games.is_empty() {
     identical(next, db.draft_for(staff)) and db.has_every_yes(next)
   }
