@@ -35,7 +35,7 @@
 - The game length and the rest apply to the whole tournament, so the rest can't be raised above what teams have already had.
 - "Announced" means the time that was last published. Taking back a delay is moving earlier.
 - Nothing is published for a time that has passed, and nobody is asked about one.
-- A game that's waiting for answers is held back when the draft is published, so the other changes can go out if they work without it.
+- A game that's waiting for answers is held back when the draft is published, so the other changes can go out if they work without it. If it's new or has other teams, so is every game that's added, canceled or redrawn, since half of a redraw could leave a team with no game.
 - A game doesn't move when its last team accepts, but when the organizer publishes it. Until then a captain can change their answer.
 - Changing a game's time in the draft withdraws its requests, and their answers. A team that has declined isn't asked again while that request stands.
 - A team that a redraw brings back into a game is asked afresh, even if it had agreed to that time before a result ruled it out.

@@ -70,6 +70,12 @@ pub data Result { winner: Side, score: Score? = none, finished: Moment }
 
 pub type Games = Map<Int, Game> where it.all((number, game) => game.number == number)
 
+// Whether this game has the same entrants in both, or is in neither.
+pub spec fn is_drawn_alike(games: Games, others: Games, number: Int) -> Bool {
+  games.get(number)?.red == others.get(number)?.red
+    and games.get(number)?.yellow == others.get(number)?.yellow
+}
+
 pub data Draw {
   timing: Timing = Timing {},
   games: Games = Map(),

@@ -40,14 +40,8 @@ pub spec fn State.may_announce(self, next: Draw) -> Bool {
 // Who plays in which game is all as drafted, or all as it was. A mix of the two is a draw that
 // nobody made, which may leave a team with no game.
 pub spec fn State.is_whole(self, next: Draw) -> Bool {
-  are_drawn_alike(next.games, @draft.games) or are_drawn_alike(next.games, @announced.draw.games)
-}
-
-spec fn are_drawn_alike(games: Games, others: Games) -> Bool {
-  every number: Int {
-    games.get(number)?.red == others.get(number)?.red
-      and games.get(number)?.yellow == others.get(number)?.yellow
-  }
+  (every number: Int { is_drawn_alike(next.games, @draft.games, number) })
+    or every number: Int { is_drawn_alike(next.games, @announced.draw.games, number) }
 }
 
 pub spec fn State.has_every_yes(self, next: Draw) -> Bool {

@@ -1,5 +1,5 @@
 // Says how one draw differs from the last, as an announcement puts it.
-import ../share/draw { Draw, Game, strip_letter }
+import ../share/draw { Draw, Game, is_drawn_alike, strip_letter }
 import ../share/rink_time
 import ../share/tournament { Tournament, time_and_place }
 
@@ -22,8 +22,29 @@ pub fn describe(was: Draw, next: Tournament) -> List<Text> {
 
 // The numbers of the games that have been added, changed or removed, in order.
 pub fn changed_games(was: Draw, next: Draw) -> List<Int> {
+  claim every number: Int {
+    result.has(number) == (was.games.get(number) != next.games.get(number))
+  }
+
   numbers = Set.of(was.games.keys() + next.games.keys()).into_list()
   numbers.filter(number => was.games.get(number) != next.games.get(number)).sorted()
+}
+
+// Those of them that have been added or removed, or given other entrants.
+pub fn redrawn_games(was: Draw, next: Draw) -> List<Int> {
+  claim every number: Int {
+    result.has(number) != is_drawn_alike(was.games, next.games, number)
+  }
+
+  changed_games(was, next).filter(number => is_redrawn(was, next, number))
+}
+
+fn is_redrawn(was: Draw, next: Draw, number: Int) -> Bool {
+  claim result != is_drawn_alike(was.games, next.games, number)
+
+  before = was.games.get(number) else return next.games.has(number)
+  after = next.games.get(number) else return true
+  before.red != after.red or before.yellow != after.yellow
 }
 
 fn first_draw(next: Draw) -> List<Text> {

@@ -14,7 +14,7 @@ import ../share/clashes
 import ../share/fixture { fixture_of }
 import ../share/outlook
 import ../share/paths
-import ../share/draw { Draw, Game, GameNumber, Games, Timing }
+import ../share/draw { Draw, Game, GameNumber, Games, Timing, is_drawn_alike }
 import ../share/team { ClubName, Team, TeamId, TeamName }
 import ../share/tournament { Heading, Tournament }
 import ./account
