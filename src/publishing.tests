@@ -97,6 +97,17 @@ test "a delay goes out while an early game waits, unless it needs that game's pl
   })
 }
 
+test "a delay goes out even if a request's time has passed unanswered" with scenarios {
+  play(() => {
+    organizer = published()
+    move(organizer, 3, at(13))
+    wait_until(at(13, 5))
+    move(organizer, 4, at(14, 30))
+    publish_draft(organizer)
+    expect (public_start(3), public_start(4)) == (at(14), at(14, 30))
+  })
+}
+
 test "a game isn't canceled while the one in its place waits, though a delay still goes out"
     with scenarios {
   play(() => {
