@@ -73,11 +73,14 @@ fn obstacle(
 
   claim if result is none { db.may_announce(next) }
 
-  // Nor is a good draft refused.
-  spec is_in_future = every _, game in next.games { now <= game.start }
-  claim if held_games.is_empty()
-      and clashes.is_safe(next)
-      and is_in_future
+  // Nor is a good draft refused, whatever is held back from it or has already been played.
+  spec is_timely = every number, game in next.games {
+    now <= game.start or db.announced.draw.games.get(number)?.start == game.start
+  }
+
+  claim if clashes.is_safe(db.draft_for(staff))
+      and db.may_announce(next)
+      and is_timely
       and not lines.is_empty() {
     result is none
   }
