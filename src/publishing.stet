@@ -87,7 +87,7 @@ fn obstacle(
 
   (published, draft) = (db.announced.draw, db.draft_for(staff))
   if not clashes.find(draft).is_empty() { return "Sort out the draft's clashes first." }
-  for game in draft.in_order() {
+  for game in next.in_order() {
     if game.start < now.round_down(1m) and published.games.get(game.number)?.start != game.start {
       return "Game {game.number} would start at {rink_time.day_and_clock(game.start)}, which has passed."
     }
