@@ -52,6 +52,35 @@ test "once a later game is played, a score can be corrected but its winner can't
   })
 }
 
+test "a team that turns up after a walkover, and plays, still gets its rest" with scenarios {
+  play(() => {
+    organizer = published()
+    wait_until(at(9, 10))
+    for number in [1, 2] {
+      organizer.send(Server.results.give_walkover(seen_now(number), :red))
+    }
+
+    wait_until(at(11))
+    enter_score(organizer, 1, 8, 3)
+    move(organizer, 3, at(11, 5))
+    expect organizer.send(Server.drafting.desk()).clashes
+      == ["Aitken are in games 1 and 3 with 5 min of rest, and need 30 min."]
+  })
+}
+
+test "a walkover can be corrected after another game has used its strip" with scenarios {
+  play(() => {
+    organizer = published()
+    organizer.send(Server.results.give_walkover(seen_now(1), :red))
+    change(organizer, 2, typed => { typed.strip = 1 })
+    publish_draft(organizer)
+    wait_until(at(11))
+    enter_score(organizer, 2, 8, 3)
+    organizer.send(Server.results.give_walkover(seen_now(1), :yellow))
+    expect public_draw().team_in(:winner_of(1)) == 2
+  })
+}
+
 test "a result drops the draft's changes to its game, which then can't be edited" with scenarios {
   play(() => {
     organizer = published()
