@@ -27,7 +27,7 @@ export mutation record(
   }
 
   winner = if score.red > score.yellow { Side.red } else { Side.yellow }
-  finished = finish_time(db.announced.draw, game, tx.now)
+  finished = finish_time(db.announced.draw, game, score, tx.now)
   set_result(staff, edit db, game, Result { winner, score, finished })
 }
 
@@ -40,7 +40,7 @@ export mutation give_walkover(
   winner: Side,
 ) {
   game = as_seen(db.announced.draw, seen)
-  finished = finish_time(db.announced.draw, game, tx.now)
+  finished = finish_time(db.announced.draw, game, none, tx.now)
   set_result(staff, edit db, game, Result { winner, finished })
 }
 
@@ -63,10 +63,24 @@ fn as_seen(published: Draw, seen: Seen<Fixture>) -> Game {
   game
 }
 
-// A result that's typed in late doesn't make its game any longer, and nor does correcting one.
-fn finish_time(published: Draw, game: Game, now: Moment) -> Moment {
-  if published.results.get(game.number) is some(result) and result.finished > game.start {
-    return result.finished
+// `score` is none for a walkover.
+fn finish_time(published: Draw, game: Game, score: Score?, now: Moment) -> Moment {
+  spec earlier = published.results.get(game.number)
+  spec time_is_up = game.start + 1m * published.timing.game_minutes
+  spec is_first_score = score is not none and earlier?.score is none
+
+  // Teams that played are on the ice until their score comes in, or their time is up.
+  claim if is_first_score { now.round_down(1m) <= result or time_is_up <= result }
+
+  // No other correction takes back ice or rest, and nor does a result that's typed in late.
+  claim if earlier is some(saved) and not is_first_score {
+    result == saved.finished
+  } else {
+    result <= time_is_up
+  }
+
+  if published.results.get(game.number) is some(saved) and saved.finished > game.start {
+    return saved.finished
   }
 
   min(now.round_down(1m), published.without_results().end_of(game))
