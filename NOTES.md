@@ -31,7 +31,7 @@
 - There's one tournament at a time, of up to 64 teams, 250 games and 12 strips. It can be closed once no game is left to play, which keeps its draw on show and clears the rest.
 - Times are by the clock in Scotland, wherever the reader is, and have to be between 2000 and 2099.
 - A game takes its teams only from games with lower numbers. A number that has been announced is never reused.
-- A game holds its strip and its teams for the time that's allowed, or until its result is recorded if that's sooner. So recording a result promptly frees them for an earlier start. A game that overruns moves nothing by itself, and the organizer shifts the later ones.
+- A game holds its strip and its teams for the time that's allowed, or until its result is recorded if that's sooner. So recording a result promptly frees them for an earlier start. Correcting a result doesn't change that time, unless a score replaces a walkover, so take back a score that was entered before its game was over. A game that overruns moves nothing by itself, and the organizer shifts the later ones.
 - The game length and the rest apply to the whole tournament, so the rest can't be raised above what teams have already had.
 - "Announced" means the time that was last published. Taking back a delay is moving earlier.
 - Nothing is published for a time that has passed, and nobody is asked about one.

@@ -79,7 +79,8 @@ fn finish_time(published: Draw, game: Game, score: Score?, now: Moment) -> Momen
     result <= time_is_up
   }
 
-  if published.results.get(game.number) is some(saved) and saved.finished > game.start {
+  if published.results.get(game.number) is some(saved)
+      and (saved.score is not none or score is none) {
     return saved.finished
   }
 
