@@ -149,6 +149,23 @@ test "a team that agreed before it lost still counts if the result is corrected"
   })
 }
 
+test "a result can be corrected after a game that everyone agreed to bring forward is delayed"
+    with scenarios {
+  play(() => {
+    (organizer, captains) = asked_for_one_o_clock()
+    for captain in captains { say(captain, true) }
+    publish_draft(organizer)
+    is_delayed_first = each(true, false)
+    move(organizer, 3, at(13, 15))
+    if is_delayed_first { publish_draft(organizer) }
+    wait_until(at(11))
+    enter_score(organizer, 1, 8, 3)
+    if not is_delayed_first { publish_draft(organizer) }
+    enter_score(organizer, 1, 3, 8)
+    expect next_start(2) == at(13, 15)
+  })
+}
+
 // Baird play game 3 and Aitken game 4, in place of the winner and the loser of game 1.
 fn swap_in_draft(organizer: TestClient) {
   change(organizer, 3, typed => { typed.red = "team-2" })
