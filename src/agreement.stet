@@ -237,3 +237,17 @@ pub proof fn a_delay_needs_no_answer(told: Announced, next: Draw, was: Game, que
   require was.start <= question.start
   claim not questions(told, next).has(question)
 }
+
+// Nor can it hold up a correction that puts it back into such a game, whatever was published as it
+// went out.
+pub proof fn a_team_that_was_told_holds_up_no_correction(
+  told: Announced,
+  next: Draw,
+  corrected: Draw,
+  was: Game,
+  question: Question,
+) {
+  require told.draw.games.get(question.game) == was and has_a_path(told.draw, question.team, was)
+  require was.start <= question.start and identical(corrected.games, next.games)
+  claim not questions(told.followed_by(next), corrected).has(question)
+}
