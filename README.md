@@ -16,7 +16,7 @@ These are proved of every mutation and job, including any that's added later (sr
 - **It never gets a clash.** No team could be in two games at once, short of rest or on both sides of a game, no strip has two games at once, and every game has its strip and starts after the games that feed it. A game lasts for the time that's allowed, or until the finish that's saved with its result. Working out that finish is only tested.
 - **No game moves earlier** unless every team that could play in it has a saved yes for that game at that very time.
 - **No redraw has a team play before the game that it was shown as its next,** without such a yes. More exactly, a team that's given a game it could no longer have been in needs one, unless no game was ever announced for later.
-- **A corrected result needs such a yes too,** if it puts a team into a game that was once announced for later, or that was added or redrawn early while the result kept that team out. That's proved a step at a time, and a long run of changes is only tested.
+- **A corrected result needs such a yes too,** if it puts a team into a game that was brought forward, or added or redrawn early, while the result kept that team out. That's proved a step at a time, and a long run of changes is only tested.
 - **Only a team's captain answers for it,** and the answer records who gave it. Only an organizer asks, or removes a request. Once a draw is out, nobody makes themselves a captain.
 - **Only an organizer can change** the teams, the draft, the published draw, the results or the announcements.
 
@@ -24,7 +24,7 @@ The proofs take a saved yes at its word. That an old one is forgotten, as when a
 
 ### The checks don't refuse too much
 - **The clash check raises no false alarm.** The wording of each clash is only tested.
-- **Delaying a game never needs a yes** from a team that could already play in it.
+- **Delaying a game never needs a yes** from a team that could already play in it, and nor does correcting the result that has just put that team out.
 - **The check before publishing passes a changed draft** that has no clash, no game held back and every start still ahead. Finding what has changed and what's held back, and that the draft then goes out, are only tested.
 
 ### What a team is shown

@@ -79,7 +79,7 @@ pub proof fn only_winners_matter(
   entrant: Entrant,
 ) {
   require draw.games == other.games
-  require every number: Int {
+  require every number, _ in draw.games {
     red_wins(draw, path, number) == red_wins(other, other_path, number)
   }
 
@@ -180,6 +180,43 @@ proof fn later_games_are_irrelevant(draw: Draw, path: Outcomes, other: Outcomes,
 
 pub spec fn has_a_path(draw: Draw, team: TeamId, game: Game) -> Bool {
   any path: Outcomes { plays_in(draw, path, team, game) }
+}
+
+// Whatever its results are, a draw only has paths that its games allow.
+pub proof fn results_open_no_path(draw: Draw, other: Draw, team: TeamId) {
+  require draw.games == other.games
+  claim every _, game in draw.games {
+    if has_a_path(draw, team, game) { has_a_path(other.without_results(), team, game) }
+  }
+
+  prove every _, game in draw.games {
+    every path: Outcomes {
+      if plays_in(draw, path, team, game) { has_a_path(other.without_results(), team, game) }
+    }
+  } by {
+    whole = written_out(draw, path)
+    only_winners_matter(draw, path, other.without_results(), whole, game.red)
+    only_winners_matter(draw, path, other.without_results(), whole, game.yellow)
+  }
+}
+
+// The same path, with a winner for every game, even one that has a result. Only that proof uses it.
+fn written_out(draw: Draw, path: Outcomes) -> Outcomes {
+  claim terminates
+  claim every number in 1..=9_999 {
+    (result.get(number) != some(Side.yellow)) == red_wins(draw, path, number)
+  }
+
+  var whole = Outcomes()
+  for number in 1..=9_999 {
+    invariant whole.size < number and every done in 1..number {
+      (whole.get(done) != some(Side.yellow)) == red_wins(draw, path, done)
+    }
+
+    whole[number] = draw.results.get(number)?.winner else path.get(number) else :red
+  }
+
+  whole
 }
 
 pub fn could_play(draw: Draw, team: TeamId, game: Game) -> Bool {

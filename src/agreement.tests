@@ -78,3 +78,30 @@ test "a corrected result needs a team only if its game was brought forward" {
   moved = announced().followed_by(after_game_1(:red, with_final_at(at(13))))
   expect asked(moved, after_game_1(:yellow, with_final_at(at(13)))) == [(3, 2)]
 }
+
+test "a team that's left out expects the last start that it could have heard of" {
+  out = after_game_1(:red)
+  var told = announced()
+  for (start, expected) in [(13, 14), (12, 14), (13, 14), (15, 15), (14, 15)] {
+    told = told.followed_by(with_final_at(at(start), out))
+    expect told.expected_start(2, 3) == at(expected) and told.expected_start(1, 3) == at(start)
+  }
+}
+
+test "a game that's redrawn early doesn't hold up a correction for a team that knew of it" {
+  var out = after_game_1(:red)
+  out.results[2] = Result { winner: :red, finished: at(11) }
+  out.games[4] = game(4, at(12), 2, :loser_of(1), :team(5))
+  var redrawn = copy out
+  redrawn.games[4] = game(4, at(12), 2, :loser_of(1), :loser_of(2))
+  told = announced(out).followed_by(redrawn)
+  expect asked(told, after_game_1(:yellow, redrawn)).is_empty()
+  redrawn.results[2] = Result { winner: :yellow, finished: at(11) }
+  expect asked(told, redrawn) == [(4, 3)]
+}
+
+test "a game that the last release brought forward still needs the teams that were out" {
+  moved = with_final_at(at(13), after_game_1(:red))
+  told = Announced.upgrade(AnnouncedV1 { draw: moved, latest: announced().latest })
+  expect asked(told, after_game_1(:yellow, moved)) == [(3, 2)] and asked(told, moved).is_empty()
+}

@@ -125,7 +125,9 @@ fn check_reopened_paths(staff: Staff, db: State, next: Draw) {
   }
 
   if db.unagreed(staff, next).first() is some(question) {
-    start = rink_time.day_and_clock(db.announced.latest.get(question.game) else question.start)
+    expected = db.announced.expected_start(question.team, question.game)
+      else panic("a game is only early for a team that expects it later")
+    start = rink_time.day_and_clock(expected)
     fail calls.invalid(
       "Game {question.game} was brought forward without {shown.team_name(question.team)}, who could then play in it. Publish it for {start} or later first."
     )
