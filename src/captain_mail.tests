@@ -2,7 +2,9 @@ import server/scenarios { Checkpoint, checkpoint, last_as_reply, wait }
 import ../share/draw { at }
 import ./answering { ask_teams, with_captains }
 import ./drafting { change, move }
+import ./entries { name_captain }
 import ./main { play }
+import ./people { invited }
 import ./publishing { publish_draft, published }
 
 // The lines of the last email to this captain, once it has had time to arrive.
@@ -36,5 +38,21 @@ test "a request and a change are mailed to the teams that they affect" with scen
 
     organizer.send(Server.publishing.post("Soup is at noon."))
     expect mail_to("bo", later).first() == "Soup is at noon."
+  })
+}
+
+test "a captain who is named after their team was asked is mailed the request" with scenarios {
+  play(() => {
+    (organizer, (_, ann_id)) = (published(), invited("ann"))
+    move(organizer, 1, at(8))
+    ask_teams(organizer, "Sorry!")
+    since = checkpoint()
+    name_captain(organizer, 1, ann_id)
+    expect mail_to("ann", since) == [
+      "Can you play game 1 at Sat 6 Mar, 08:00?",
+      "Sorry!",
+      "The announced draw stands for now. Please accept or decline on your team's page.",
+      "https://app.example/my-team",
+    ]
   })
 }
