@@ -1,3 +1,4 @@
+import random
 import server/scenarios { Checkpoint, checkpoint, last_as_reply, wait }
 import ../share/draw { at }
 import ./answering { ask_teams, with_captains }
@@ -5,6 +6,7 @@ import ./drafting { change, move }
 import ./entries { name_captain }
 import ./main { play }
 import ./people { invited }
+import ./weekend { may_be_refused }
 import ./publishing { publish_draft, published }
 
 // The lines of the last email to this captain, once it has had time to arrive.
@@ -54,5 +56,32 @@ test "a captain who is named after their team was asked is mailed the request" w
       "The announced draw stands for now. Please accept or decline on your team's page.",
       "https://app.example/my-team",
     ]
+  })
+}
+
+test "whoever has a request to answer has been mailed it, as times and captains change" (seed: u64)
+    with scenarios {
+  set_time_limit(2m)
+  play(() => {
+    (organizer, names) = (published(), ["ann", "bo", "cy"])
+    (people, since) = (names.map(name => invited(name)), checkpoint())
+    var dice = random.new(seed)
+    for _ in 0..15 {
+      (team, number) = (1 + dice.below(2), 1 + dice.below(4))
+      match dice.below(3) {
+        0 => may_be_refused(() => name_captain(organizer, team, people[dice.below(3)].1))
+        1 => move(organizer, number, at(if number <= 2 { 7 } else { 12 }, dice.below(60)))
+        else => may_be_refused(() => ask_teams(organizer))
+      }
+
+      wait(20s)
+      for i, (person, _) in people {
+        letters = since.outgoing_calls("MAIL {names[i]}@example.com")
+        for request in person.send(Server.answering.inbox()) {
+          Question { game, start, .. } = request.asked.question
+          expect letters.any(it => it.contains("game {game} at {rink_time.day_and_clock(start)}?"))
+        }
+      }
+    }
   })
 }

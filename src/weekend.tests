@@ -123,7 +123,7 @@ fn expect_no_clash(shown: Draw) {
 // ## What people do
 
 // A mutation has to give its own refusal, and not leave that to the store's rules.
-fn may_be_refused(action: fn() fails calls.CallError) {
+pub fn may_be_refused(action: fn() fails calls.CallError) {
   action() catch refusal { expect refusal.kind is :invalid }
 }
 
