@@ -39,7 +39,7 @@
 - A game doesn't move when its last team accepts, but when the organizer publishes it. Until then a captain can change their answer.
 - Changing a game's time in the draft withdraws its requests, and their answers. A team that has declined isn't asked again while that request stands.
 - A team that a redraw brings back into a game is asked afresh, even if it had agreed to that time before a result ruled it out.
-- Each person captains at most one team. A team's answer stands if its captain changes.
+- Each person captains at most one team. A team's answer stands if its captain changes, and a new captain is emailed any request that's waiting.
 - A score can only be recorded once the game's start has come. A walkover can be given as soon as both teams are known.
 - A result's winner can be changed, or the result taken back, until a game that it feeds has a result, as long as that breaks none of the rules above.
 - A correction that would put a team into an early game without its yes waits until that game is put back. For a game that was added or redrawn early, that's to the last start that had been announced by then.

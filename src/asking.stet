@@ -82,6 +82,20 @@ export mutation ask(
   captain_mail.send_requests(db, edit tx, questions, note)
 }
 
+// Mails the requests that are waiting for a team, which went to its last captain or to nobody.
+pub fn ask_new_captain(staff: Staff, db: State, edit tx: Tx, team: TeamId) {
+  var waiting = List<Question>(), notes = Set<Text>()
+  for question in db.unagreed(staff, db.draft_for(staff)) {
+    if question.team != team or question.start < tx.now { continue }
+    if db.any_request(staff, question) is some(request) and request.answer == :waiting {
+      waiting.push(question)
+      if not request.note.is_blank() { notes.add(request.note) }
+    }
+  }
+
+  captain_mail.send_requests(db, edit tx, waiting, notes.into_list().join("\n\n"))
+}
+
 // Puts a game back as it was announced, which withdraws its requests.
 export mutation withdraw(staff: Staff, edit db: State, seen: Seen<(Int, Moment)>) {
   number = seen.value.0

@@ -5,6 +5,7 @@ import unicode
 import server/backend { Staff, Tx }
 import ../share/team { ClubName, TeamId, TeamName, max_teams }
 import ./account
+import ./asking
 import ./state { Entry, State }
 
 pub data Details { name: TeamName, club: ClubName, captain_id: Text? }
@@ -65,11 +66,10 @@ export mutation update(
   saved = db.entry(staff, id)
   Details { name, club, captain_id } = change.over(Details(saved))
   check_name_is_free(db, id, name)
-  if captain_id != saved.captain_id and captain_id is some(captain) {
-    check_captain(db, tx, captain)
-  }
-
+  new_captain = if captain_id == saved.captain_id { none } else { captain_id }
+  if new_captain is some(captain) { check_captain(db, tx, captain) }
   db.entries.put(id, Entry { name, club, captain_id })
+  if new_captain is not none { asking.ask_new_captain(staff, db, edit tx, id) }
   Details { name, club, captain_id }
 }
 
