@@ -281,3 +281,18 @@ test "the organizer is told when a team has nobody to ask" with scenarios, test_
       == ["Has no captain to ask", "Has no captain to ask"]
   })
 }
+
+test "a game that only gets its new team from another has nothing to undo"
+    with scenarios, test_tabs {
+  play(() => {
+    organizer = drafted()
+    move(organizer, 4, at(11, 45))
+    publish_draft(organizer)
+    organizer.send(Server.entries.add("Elder"))
+    change(organizer, 1, typed => { typed.red = "team-5" })
+    tab = organizer.open_tab("/organize")
+    expect tab.count(css(".early")) == 2 and not tab.is_visible("Undo the change to game 4")
+    tab.click("Undo the change to game 1")
+    expect tab.is_visible("4 games. It's all published.")
+  })
+}
