@@ -1,14 +1,14 @@
 import tasks
 import test_tabs { css }
 import server/scenarios { TestClient, anonymous, kill, start, wait }
-import ../share/draw { at }
+import ../share/draw { at, game }
 import ./account { joined }
 import ./asking
-import ./drafting { change, drafted, in_draft, move }
+import ./drafting { add, change, drafted, in_draft, move }
 import ./entries { name_captain }
 import ./main { play }
 import ./people { id_of, invited }
-import ./publishing { public_start, publish_draft, published, wait_until }
+import ./publishing { public_draw, public_start, publish_draft, published, wait_until }
 import ./notice_board
 
 // The captains of Aitken, Baird, Craik and Duff, in that order.
@@ -294,5 +294,28 @@ test "a game that only gets its new team from another has nothing to undo"
     expect tab.count(css(".early")) == 2 and not tab.is_visible("Undo the change to game 4")
     tab.click("Undo the change to game 1")
     expect tab.is_visible("4 games. It's all published.")
+  })
+}
+
+test "Undo is offered just where it would change the draft" with scenarios, test_tabs {
+  set_time_limit(2m)
+  play(() => {
+    organizer = drafted()
+    move(organizer, 4, at(11, 45))
+    publish_draft(organizer)
+    organizer.send(Server.entries.add("Elder"))
+    change(organizer, each(1, 2), typed => { typed.yellow = "team-5" })
+    match each(0..4) {
+      0 => move(organizer, 4, at(11, 30))
+      1 => change(organizer, 4, typed => { typed.strip = 3 })
+      2 => add(organizer, game(5, at(6), 1, :team(1), :team(3)))
+      else => move(organizer, 3, at(13))
+    }
+
+    tab = organizer.open_tab("/organize")
+    for early in organizer.send(Server.asking.canvass()).games {
+      expect tab.is_visible("Undo the change to game {early.number}")
+        == (public_draw().games.get(early.number) != in_draft(organizer, early.number))
+    }
   })
 }
