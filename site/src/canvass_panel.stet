@@ -33,13 +33,15 @@ view GameAnswers(game: EarlyGame) {
     <div class="row">
       <h3>"Game {game.number} at {rink_time.day_and_clock(game.start)}"</h3>
       <span class="muted tally">"{why(game)} · {@agreed_count} of {game.teams.size} agreed"</span>
-      <button
-        class="ghost small end"
-        aria-label="Undo the change to game {game.number}"
-        on.click={await Server.asking.withdraw(@decision.seen)}
-      >
-        "Undo"
-      </button>
+      if game.is_changed {
+        <button
+          class="ghost small end"
+          aria-label="Undo the change to game {game.number}"
+          on.click={await Server.asking.withdraw(@decision.seen)}
+        >
+          "Undo"
+        </button>
+      }
     </div>
     <ul class="answers">
       for team in game.teams { <TeamAnswer team={team}/> }
