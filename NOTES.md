@@ -2,10 +2,15 @@
 
 ## Open questions
 - **Is a redraw a way of moving earlier?** The spec only speaks of a game that moves. But swapping two games' teams, or canceling a game and adding it again, would catch a team out just the same. So those need the teams' agreement too (rule 5).
-- **Must a team agree to a redraw between games that it could already be in?** We assume not, as long as neither game moves earlier. So before game 1 is played, its winner and loser can be swapped unasked, though a team's game after a win may then be sooner. After the result, they have to agree.
+- **Must a team agree to a redraw between games that it could already be in?** We assume not, as long as neither game moves earlier. So before game 1 is played, its winner and loser can be swapped unasked, though a team's game after a win may then be sooner. After the result, they have to agree. But if that result is taken back, the swap can go out even though a team has declined it.
+- **Should the draft warn when a team is left with no game?** We assume not, since the organizer reads the changes before she publishes. But Undo puts back just one game, and so does recording its result, so either can leave half of a swap in the draft.
+- **Should captains hear of a corrected result?** We assume that their page is enough. So a correction can change a team's next game from 14:00 to 11:30, with no email or announcement.
+- **Is the rest measured from when a game really ends?** We assume not, since a score may be typed in late. So if a 09:00 game's score comes at 11:25, it counts as over at 11:00, and its teams stay down for 11:30.
+- **May the organizer shorten the games or the rest unasked?** We assume so, and captains are emailed. The rest can go down to none.
+- **May a tournament be closed while a game has no result?** We assume so, once that game's time is up. If it was only running late, its result can then never be recorded.
 - **May a captain see how many teams have agreed?** We assume so. But when only two are asked, the count gives away whether the other said yes, and the number that's needed follows the draft.
 - **May an organizer agree for a team,** as when its captain says yes at the bar? We assume not. So a game can't move earlier while a team that could play in it has no captain.
-- **How far is the organizer trusted?** She names the captains and can rename a team, so one who set out to could use a second account, swap two names, or take back a result while she redraws. The rules guard against haste and mistakes, and each answer records who gave it.
+- **How far is the organizer trusted?** She names the captains and can rename a team, so one who set out to could use a second account, swap two names, take back a result while she redraws, or cancel every game and start a new tournament. The rules guard against haste and mistakes, and each answer records who gave it.
 - **Can a game end level?** We assume not, since its winner and loser have to go somewhere. A tie is settled on the ice.
 
 ## Who may see and do what
@@ -32,17 +37,18 @@
 - Times are by the clock in Scotland, wherever the reader is, and have to be between 2000 and 2099.
 - A game takes its teams only from games with lower numbers. A number that has been announced is never reused.
 - A game holds its strip and its teams for the time that's allowed, or until its result is recorded if that's sooner. So recording a result promptly frees them for an earlier start. Correcting a result doesn't change that time, unless a score replaces a walkover, so take back a score that was entered before its game was over. A game that overruns moves nothing by itself, and the organizer shifts the later ones.
-- The game length and the rest apply to the whole tournament, so the rest can't be raised above what teams have already had.
+- The game length and the rest apply to the whole tournament, so the rest can't be raised above what teams have already had. Nor can the number of strips be cut below one that has been played on.
 - "Announced" means the time that was last published. Taking back a delay is moving earlier.
-- Nothing is published for a time that has passed, and nobody is asked about one.
+- No game is given a start that has passed, and nobody is asked about one. A game that has begun can still be changed in other ways, if that needs no yes.
 - A game that's waiting for answers is held back when the draft is published, so the other changes can go out if they work without it. If it's new or has other teams, so is every game that's added, canceled or redrawn, since half of a redraw could leave a team with no game.
 - A game doesn't move when its last team accepts, but when the organizer publishes it. Until then a captain can change their answer.
 - Changing a game's time in the draft withdraws its requests, and their answers. A team that has declined isn't asked again while that request stands.
 - A team that a redraw brings back into a game is asked afresh, even if it had agreed to that time before a result ruled it out.
 - Each person captains at most one team. A team's answer stands if its captain changes, and a new captain is emailed any request that's waiting.
+- A captain whose account is disabled gets no email, and their team shows as waiting until it's given another.
 - A score can only be recorded once the game's start has come. A walkover can be given as soon as both teams are known.
 - A result's winner can be changed, or the result taken back, until a game that it feeds has a result, as long as that breaks none of the rules above.
-- A correction that would put a team into an early game without its yes waits until that game is put back. For a game that was added or redrawn early, that's to the last start that had been announced by then.
+- A correction that would put a team into an early game without its yes waits until that game is put back. It has to go back to the start that it had when the team went out, or to any later one that it has had since. A game that was added or redrawn early has to go to the last start that had been announced by then.
 - Recording a result drops any unpublished change to that game.
 - A team that's in the draft or the published draw can't be removed. If it goes home, give its opponents walkovers.
 - Captains are emailed their requests, changes to games that they could be in, changes to the timing, and anything that has a message from the organizer.

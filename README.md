@@ -13,19 +13,23 @@ These hold for any draw, and for every way that its remaining games could turn o
 
 ### The published draw
 These are proved of every mutation and job, including any that's added later (src/rules.stet).
-- **It never gets a clash.** No team could be in two games at once, short of rest or on both sides of a game, no strip has two games at once, and every game has its strip and starts after the games that feed it. A game lasts for the time that's allowed, or until the finish that's saved with its result. Working out that finish is only tested.
+- **It never gets a clash.** No team could be in two games at once, short of rest or on both sides of a game, no strip has two games at once, and every game has its strip and starts after the games that feed it. A game lasts for the time that's allowed, or until the finish that's saved with its result. So a game that overruns can still leave a team short of rest.
 - **No game moves earlier** unless every team that could play in it has a saved yes for that game at that very time.
-- **No redraw has a team play before the game that it was shown as its next,** without such a yes. More exactly, a team that's given a game it could no longer have been in needs one, unless no game was ever announced for later.
+- **No redraw has a team play before the game that it was shown as its next,** without such a yes. More exactly, a team that's given a game it could no longer have been in needs one, unless no game was ever announced for later. The game after its next isn't covered, and nor is a redraw while a result is taken back.
 - **A corrected result needs such a yes too,** if it puts a team into a game that was brought forward, or added or redrawn early, while the result kept that team out. That's proved a step at a time, and a long run of changes is only tested.
 - **Only a team's captain answers for it,** and the answer records who gave it. Only an organizer asks, or removes a request. Once a draw is out, nobody makes themselves a captain.
 - **Only an organizer can change** the teams, the draft, the published draw, the results or the announcements.
 
 The proofs take a saved yes at its word. That an old one is forgotten, as when a time is withdrawn or a redraw brings a team back, is only tested. They also take the word of Stet's store and sign-in, and they don't cover data that an earlier release saved, which is checked for clashes when the server starts.
 
+### Publishing and results
+- **A redraw goes out whole or not at all.** Who plays in which game is published all as drafted, or all as it was. The draft itself may still leave a team with no game.
+- **A game that's played lasts until its score is entered,** or until its time is up, even if it was first given as a walkover. No other correction changes when it ended. That's proved of `finish_time`, and saving its answer is only tested.
+
 ### The checks don't refuse too much
-- **The clash check raises no false alarm.** The wording of each clash is only tested.
+- **The clash check only reports a real clash,** though it counts games that have been played. The wording of each clash is only tested.
 - **Delaying a game never needs a yes** from a team that could already play in it, and nor does correcting the result that has just put that team out.
-- **The check before publishing passes a changed draft** that has no clash, no game held back and every start still ahead. Finding what has changed and what's held back, and that the draft then goes out, are only tested.
+- **The check before publishing passes a draft with no clash,** if what isn't held back changes something, has no clash, has every yes and has no new start that has passed. Listing the changes, holding back no more than it has to, and that the draft then goes out, are only tested.
 
 ### What a team is shown
 - **Its next game, and its games after a win and after a loss, come true.** In a draw with no clashes, however the games go, the team plays that game first and on that side. It then plays the game that was shown for that outcome, or no more if none was. That's proved of `outlook_for`, and putting its answer on the screen is only tested.
