@@ -21,7 +21,13 @@ pub data TeamStatus {
 
 // A game in the draft that needs its teams to agree. `was` is none if it's new. It may be
 // unchanged, and get a new team from a game that's redrawn.
-pub data EarlyGame { key number: Int, start: Moment, was: Moment?, is_changed: Bool, teams: List<TeamStatus> }
+pub data EarlyGame {
+  key number: Int,
+  start: Moment,
+  was: Moment?,
+  is_changed: Bool,
+  teams: List<TeamStatus>,
+}
 
 pub data Canvass { games: List<EarlyGame>, unasked: List<Question> }
 
@@ -30,7 +36,14 @@ export query canvass(staff: Staff, db: State) -> Canvass {
   draft = db.draft_for(staff)
   for question in agreement.questions(db.announced, draft) {
     was = db.announced.draw.games.get(question.game)
-    blank = EarlyGame { number: question.game, start: question.start, was: was?.start, is_changed: was != draft.games.get(question.game), teams: [] }
+    blank = EarlyGame {
+      number: question.game,
+      start: question.start,
+      was: was?.start,
+      is_changed: was != draft.games.get(question.game),
+      teams: [],
+    }
+
     games.get_or_insert(question.game, blank).teams.push(status(staff, db, question))
   }
 
