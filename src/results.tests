@@ -8,7 +8,7 @@ import ./main { play }
 import ./publishing { public_draw, public_start, publish_draft, published, wait_until }
 import ./entries
 
-fn seen_now(number: Int) -> Seen<Fixture> {
+pub fn seen_now(number: Int) -> Seen<Fixture> {
   current = public_draw()
   Seen.of(fixture_of(current, current.games.get(number) else never) else never)
 }

@@ -1,0 +1,97 @@
+// What's announced and mailed when a result is corrected or taken back.
+import server/scenarios { checkpoint, last_as_reply, wait }
+import ../share/draw { at }
+import ./drafting { move }
+import ./main { play }
+import ./notice_board
+import ./publishing { published_with_a_late_final, wait_until }
+import ./results { enter_score, seen_now }
+
+// Each announcement and each email is on one line. `mail` is by captain, and leaves out the link.
+pub data Sent { news: List<Text> = [], mail: Map<Text, List<Text>> = Map() }
+
+// All that's announced and mailed because of `action`.
+pub fn sent_by<E>(action: fn() fails E) -> Sent {
+  visitor = scenarios.anonymous()
+  (since, old_count) = (checkpoint(), visitor.send(Server.notice_board.news()).size)
+  action()
+  wait(20s)
+  notices = visitor.send(Server.notice_board.news()).reversed()
+  var sent = Sent { news: notices[old_count..].map(notice => notice.changes.join(" ")) }
+  for name in ["ann", "bo", "cy", "di", "eve"] {
+    for letter in since.outgoing_calls("MAIL {name}@example.com") {
+      lines = last_as_reply([letter]).body.lines().filter(line => not line.is_blank())
+      sent.mail.get_or_insert(name, []).push(lines[..lines.size - 1].join(" "))
+    }
+  }
+
+  sent
+}
+
+// One announcement, which Ann and one other captain are each mailed with a line for their team.
+fn told(news: Str, ann: Str, other: (Str, Str)) -> Sent {
+  var sent = Sent { news: [news] }
+  for (name, games) in [("ann", ann), other] { sent.mail[name] = ["{news} {games}"] }
+  sent
+}
+
+test "a new winner is announced, and both teams are mailed their next game" with scenarios {
+  play(() => {
+    organizer = published_with_a_late_final()
+    wait_until(at(11))
+    expect sent_by(() => enter_score(organizer, 1, 7, 4)) == Sent {}
+    expect sent_by(() => enter_score(organizer, 1, 4, 7)) == told(
+      "Correction: Biggar won game 1, Ayr v Biggar.",
+      "Your team plays next in game 3, Sat 6 Mar, 11:30 on strip A.",
+      ("bo", "Your team plays next in game 4, Sat 6 Mar, 14:00 on strip A."),
+    )
+  })
+}
+
+test "a correction that keeps the winner sends nothing" with scenarios {
+  play(() => {
+    organizer = published_with_a_late_final()
+    sent = sent_by(() => {
+      organizer.send(Server.results.give_walkover(seen_now(1), :red))
+      wait_until(at(11))
+      enter_score(organizer, 1, 7, 4)
+      enter_score(organizer, 1, 8, 4)
+    })
+
+    expect sent == Sent {}
+  })
+}
+
+test "teams whose result is taken back are mailed their published games after a win and a loss"
+    with scenarios {
+  play(() => {
+    organizer = published_with_a_late_final()
+    wait_until(at(11))
+    enter_score(organizer, 1, 7, 4)
+    move(organizer, 4, at(15))
+    games = "After a win, your team plays next in game 4, Sat 6 Mar, 14:00 on strip A. "
+      + "After a loss, your team plays next in game 3, Sat 6 Mar, 11:30 on strip A."
+    expect sent_by(() => organizer.send(Server.results.take_back(seen_now(1))))
+      == told("The result of game 1, Ayr v Biggar, has been taken back.", games, ("bo", games))
+    expect sent_by(() => enter_score(organizer, 1, 4, 7)) == Sent {}
+  })
+}
+
+test "a correction that's refused sends nothing, and one to the final says that it's over"
+    with scenarios {
+  play(() => {
+    organizer = published_with_a_late_final()
+    wait_until(at(16))
+    for number in [1, 2, 4] { enter_score(organizer, number, 7, 4) }
+    refused = sent_by(() => {
+      expect enter_score(organizer, 1, 4, 7) fails e and e.message.contains("has been played since")
+    })
+
+    expect refused == Sent {}
+    expect sent_by(() => enter_score(organizer, 4, 4, 7)) == told(
+      "Correction: Crieff won game 4, Ayr v Crieff.",
+      "Your team has no more games.",
+      ("cy", "Your team has no more games."),
+    )
+  })
+}
