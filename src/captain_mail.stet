@@ -65,6 +65,8 @@ fn queue(db: State, edit tx: Tx, team: TeamId, subject: Str, paragraphs: [Str]) 
   Letters {}.add(edit tx, user_id, Letter { user_id, subject: "{name}: {subject}", text })
 }
 
+pub fn has_a_letter_waiting(tx: Tx, user_id: Str) -> Bool { Letters {}.count_for(tx, user_id) > 0 }
+
 // Runs until the server stops. `account_mail.send_links` logs what's wrong with the settings.
 pub fn deliver() {
   mailer = mail_settings.mailer() catch _ { return }

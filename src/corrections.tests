@@ -7,6 +7,8 @@ import ./notice_board
 import ./publishing { published_with_a_late_final, wait_until }
 import ./results { enter_score, seen_now }
 
+pub const captain_names: List<Text> = ["ann", "bo", "cy", "di", "eve"]
+
 // Each announcement and each email is on one line. `mail` is by captain, and leaves out the link.
 pub data Sent { news: List<Text> = [], mail: Map<Text, List<Text>> = Map() }
 
@@ -18,7 +20,7 @@ pub fn sent_by<E>(action: fn() fails E) -> Sent {
   wait(20s)
   notices = visitor.send(Server.notice_board.news()).reversed()
   var sent = Sent { news: notices[old_count..].map(notice => notice.changes.join(" ")) }
-  for name in ["ann", "bo", "cy", "di", "eve"] {
+  for name in captain_names {
     for letter in since.outgoing_calls("MAIL {name}@example.com") {
       lines = last_as_reply([letter]).body.lines().filter(line => not line.is_blank())
       sent.mail.get_or_insert(name, []).push(lines[..lines.size - 1].join(" "))

@@ -22,7 +22,8 @@ pub fn published() -> TestClient {
 }
 
 // The organizer, once she has published a draw in which the losers play at 11:30 (game 3) and the
-// winners at 14:00 (game 4). The captains of Ayr, Biggar, Crieff and Dunblane are Ann, Bo, Cy and Di.
+// winners at 14:00 (game 4). The captains of Ayr, Biggar, Crieff and Dunblane are Ann, Bo, Cy and
+// Di.
 pub fn published_with_a_late_final() -> TestClient {
   organizer = signed_in("admin")
   organizer.send(Server.entries.add("Ayr\nBiggar\nCrieff\nDunblane"))

@@ -1,6 +1,7 @@
 // Recording, correcting and taking back results.
 import calls { Seen }
 import server/backend { Staff, Tx }
+import server/jobs
 import ../share/clashes
 import ../share/draw { Draw, Game, Result, Score, Side }
 import ../share/fixture { Fixture, fixture_of }
@@ -87,10 +88,22 @@ fn finish_time(published: Draw, game: Game, score: Score?, now: Moment) -> Momen
   min(now.round_down(1m), published.without_results().end_of(game))
 }
 
-fn set_result(staff: Staff, edit db: State, game: Game, result: Result?) {
+fn set_result(staff: Staff, edit db: State, game: Game, outcome: Result?) {
+  spec earlier = (old db).announced.draw.results.get(game.number)
+  spec is_overturned = earlier is some(saved) and saved.winner != outcome?.winner
+
+  // If a result is overturned, the captains of its teams are mailed. Otherwise nobody is.
+  claim if succeeds and is_overturned {
+    every side: Side {
+      if captain_of(db, game, side) is some(id) { jobs.Queue.add(owner: id) called }
+    }
+  }
+
+  claim if not is_overturned { jobs.Queue.add never called }
+
   var next = copy db.announced.draw
-  if next.results.get(game.number)?.winner != result?.winner { check_nothing_follows(next, game) }
-  if result is some(given) {
+  if next.results.get(game.number)?.winner != outcome?.winner { check_nothing_follows(next, game) }
+  if outcome is some(given) {
     next.results[game.number] = given
   } else {
     next.results.swap_remove(game.number)
@@ -101,9 +114,13 @@ fn set_result(staff: Staff, edit db: State, game: Game, result: Result?) {
 
   // It was played as it was published, whatever the draft had in mind for it.
   draft = db.draft_for(staff)
-  if result is not none and draft.games.get(game.number) != game {
+  if outcome is not none and draft.games.get(game.number) != game {
     db.save_draft(staff, draft.reverting([game.number], next))
   }
+}
+
+spec fn captain_of(db: State, game: Game, side: Side) -> Text? {
+  db.entries.row(try db.announced.draw.team_in(game.entrant(side)))?.captain_id
 }
 
 fn check_nothing_follows(published: Draw, game: Game) {

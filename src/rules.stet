@@ -51,6 +51,7 @@ pub State is saved_state.Stored {
 
     check_results(before, after, edit tx)
     check_memory(before, after, edit tx)
+    check_corrections(before, after, edit tx)
 
     is_agreed = announced.draw == before.announced.draw or before.all_agree_to(announced.draw)
     kept_agreed = tx.keeps_rule("no game comes early for a team that hasn't agreed", is_agreed)
@@ -148,6 +149,26 @@ fn check_results(before: State, after: State, edit tx: saved_state.Tx) {
     "a game that has a result stays as it was played",
     stay_as_played or is_closing(before, after, tx.now),
   )
+}
+
+// Rule 10. Closing the tournament clears its games, and doesn't take back their results.
+fn check_corrections(before: State, after: State, edit tx: saved_state.Tx) {
+  (was, next) = (before.announced.draw, after.announced.draw)
+  overturned = was.results.keys().filter(number => {
+    next.games.has(number) and next.results.get(number)?.winner != was.results.get(number)?.winner
+  })
+
+  is_announced = overturned.is_empty() or before.news.size() < after.news.size()
+  kept_announced = tx.keeps_rule("a result isn't overturned unannounced", is_announced)
+  proved require kept_announced
+
+  are_mailed = overturned.all(number => {
+    (red, yellow) = teams_of(was, number) else return true
+    captains = [red, yellow].filter_map(team => after.entries.get(team)?.captain_id)
+    captains.all(captain_id => captain_mail.has_a_letter_waiting(tx, captain_id))
+  })
+
+  tx.guard_rule("an overturned result is mailed to both its captains", are_mailed)
 }
 
 fn teams_of(shown: Draw, number: Int) -> (TeamId, TeamId)? {

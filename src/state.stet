@@ -20,6 +20,7 @@ import ../share/tournament { Heading, Tournament }
 import ./account
 import ./agreement { Announced, Question }
 import ./answering { Asked }
+import ./captain_mail
 import ./notice_board
 import ./roles { Role }
 

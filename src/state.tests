@@ -19,10 +19,18 @@ fn move_final(edit current: State, start: Moment) {
 }
 
 // Returns the name of the rule that stops this person from making this edit, or "" if none does.
-fn broken_rule(user_id: Str, before: State = sample(), make_edit: fn(edit State)) -> Text {
+// The same change writes to the teams in `mailed`.
+fn broken_rule(
+  user_id: Str,
+  before: State = sample(),
+  mailed: [TeamId] = [],
+  make_edit: fn(edit State),
+) -> Text {
   role = if user_id == "olive" { Role.organizer } else { Role.member }
   var after = copy before, tx = saved_state.fake_tx(user_id, Moment.epoch(), role.rank())
   make_edit(edit after)
+  questions = mailed.map(team => Question { team, game: 1, start: at(9) })
+  captain_mail.send_requests(after, edit tx, questions, "")
   saved_state.run_rules(before, after, edit tx)
   tx.broken_rule.map(rule => "{rule.text()}") else ""
 }
@@ -41,12 +49,15 @@ test "only an organizer changes the tournament" {
     .contains("only an organizer")
 }
 
+fn post_news(edit current: State) {
+  current.news.put("1", Announcement { at: at(9), message: "Hello", changes: [] })
+}
+
 test "only an organizer publishes" {
-  notice = Announcement { at: at(9), message: "Hello", changes: [] }
   expect broken_rule("olive", current => move_final(edit current, at(15))) == ""
   expect broken_rule("ann", current => move_final(edit current, at(15)))
     .contains("only an organizer")
-  expect broken_rule("ann", current => current.news.put("1", notice)).contains("only an organizer")
+  expect broken_rule("ann", current => post_news(edit current)).contains("only an organizer")
 }
 
 test "the published draw has no clashes, and keeps its teams" {
@@ -111,11 +122,33 @@ test "a result needs its teams, and then keeps them" {
 
   var played = sample()
   for number in 1..=3 { give_result(edit played, number) }
-  expect broken_rule("olive", played, current => give_result(edit current, 3, :yellow)) == ""
+  expect broken_rule("olive", played, mailed: [1], current => {
+    give_result(edit current, 3, :yellow)
+    post_news(edit current)
+  }) == ""
+
   expect broken_rule("olive", played, current => give_result(edit current, 1, :yellow))
     .contains("as it was played")
   expect broken_rule("olive", played, current => move_final(edit current, at(15)))
     .contains("as it was played")
+}
+
+fn overturn(edit current: State, is_taken_back: Bool, is_announced: Bool = true) {
+  give_result(edit current, 1, :yellow)
+  if is_taken_back { current.announced.draw.results.swap_remove(1) }
+  if is_announced { post_news(edit current) }
+}
+
+test "a result is only overturned with an announcement, and a letter to each of its captains" {
+  var played = sample()
+  give_result(edit played, 1)
+  is_taken_back = each(true, false)
+  expect broken_rule("olive", played, mailed: [1, 2], it => overturn(edit it, is_taken_back)) == ""
+  expect broken_rule("olive", played, mailed: [each(1, 2)], it => overturn(edit it, is_taken_back))
+    .contains("mailed to both")
+  expect broken_rule("olive", played, mailed: [1, 2], it => {
+    overturn(edit it, is_taken_back, is_announced: false)
+  }).contains("unannounced")
 }
 
 test "what was announced isn't forgotten while there are games to play" {

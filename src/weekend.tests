@@ -2,12 +2,13 @@
 // model of NOTES.md. The proofs take one change at a time, and this is for what needs several.
 import calls { Seen }
 import random
-import server/scenarios { TestClient }
+import server/scenarios { TestClient, wait }
 import ../share/draw { Draw, Entrant, Game, Side, at, every_line_up, game }
 import ../share/fixture { fixture_of }
-import ../share/tournament { code_of }
+import ../share/tournament { code_of, time_and_place }
 import ./agreement { Question }
 import ./answering { ask_teams, with_captains }
+import ./corrections { Sent, captain_names, sent_by }
 import ./drafting { add, change, drafted, move }
 import ./entries { name_captain }
 import ./main { play }
@@ -30,7 +31,10 @@ test "nobody is caught out, whatever the organizer does" (seed: u64) with scenar
     model.see(public_draw())
     for _ in 0..40 {
       if dice.below(3) == 0 {
-        may_be_refused(() => change_a_result(organizer, model.shown, edit dice))
+        wait(20s)  // for any earlier mail
+        sent =
+          sent_by(() => may_be_refused(() => change_a_result(organizer, model.shown, edit dice)))
+        model.expect_told(public_draw(), sent)
       } else {
         redraft(organizer, edit dice)
         may_be_refused(() => ask_teams(organizer))
@@ -99,6 +103,34 @@ fn Model.expect_fair(self, next: Draw, had: Set<(Int, Int)>, place: Question) {
     expect @last_start <= place.start or @yeses.get(place) == false
   } else {
     expect (@warned_of.get(pair) else never) <= place.start or @yeses.has(place)
+  }
+}
+
+// If a result is overturned, each of its teams hears when it now plays. Otherwise nothing is sent.
+fn Model.expect_told(self, next: Draw, sent: Sent) {
+  overturned = @shown.results.filter((number, it) => next.results.get(number)?.winner != it.winner)
+  [number] = overturned.keys() else {
+    expect sent == Sent {}
+    return
+  }
+
+  expect sent.news.size == 1 and sent.news[0].contains("game {number},") and sent.mail.size == 2
+  (red, yellow) = every_line_up(next)[0].get(number) else never
+  for team in [red, yellow] {
+    [letter] = (sent.mail.get(captain_names[team - 1]) else never) else never
+    expect letter.starts_with(sent.news[0])
+    for way in every_line_up(next) {
+      ahead = next.in_order().filter(it => {
+        not next.results.has(it.number)
+          and way.get(it.number) is some((one, other))
+          and [one, other].has(team)
+      })
+
+      expect letter.contains(match ahead.first_where(it => it.number != number) {
+        some(it) => "plays next in game {it.number}, {time_and_place(it)}."
+        none => "has no more games."
+      })
+    }
   }
 }
 
