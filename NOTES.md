@@ -4,7 +4,6 @@
 - **Is a redraw a way of moving earlier?** The spec only speaks of a game that moves. But swapping two games' teams, or canceling a game and adding it again, would catch a team out just the same. So those need the teams' agreement too (rule 5).
 - **Must a team agree to a redraw between games that it could already be in?** We assume not, as long as neither game moves earlier. So before game 1 is played, its winner and loser can be swapped unasked, though a team's game after a win may then be sooner. After the result, they have to agree. But if that result is taken back, the swap can go out even though a team has declined it.
 - **Should the draft warn when a team is left with no game?** We assume not, since the organizer reads the changes before she publishes. But Undo puts back just one game, and so does recording its result, so either can leave half of a swap in the draft.
-- **Should captains hear of a corrected result?** We assume that their page is enough. So a correction can change a team's next game from 14:00 to 11:30, with no email or announcement.
 - **Is the rest measured from when a game really ends?** We assume not, since a score may be typed in late. So if a 09:00 game's score comes at 11:25, it counts as over at 11:00, and its teams stay down for 11:30.
 - **May the organizer shorten the games or the rest unasked?** We assume so, and captains are emailed. The rest can go down to none.
 - **May a tournament be closed while a game has no result?** We assume so, once that game's time is up. If it was only running late, its result can then never be recorded.
@@ -31,6 +30,7 @@
 7. Only an organizer changes the teams, the draft, the published draw or a result.
 8. A game that has a result stays as it was played, with the same teams.
 9. Only organizers see the draft. A team's answer, and its reason, are seen only by its captain and the organizers.
+10. A result never changes its winner, or is taken back, without an announcement and an email to each of its teams that has a captain.
 
 ## Other rules that people will notice
 - There's one tournament at a time, of up to 64 teams, 250 games and 12 strips. It can be closed once no game is left to play, which keeps its draw on show and clears the rest.
@@ -52,3 +52,4 @@
 - Recording a result drops any unpublished change to that game.
 - A team that's in the draft or the published draw can't be removed. If it goes home, give its opponents walkovers.
 - Captains are emailed their requests, changes to games that they could be in, changes to the timing, and anything that has a message from the organizer.
+- When a result's winner is changed or it's taken back, just the captains of its two teams are emailed. Each is given their team's next published game, or told that it has no more. If that's the game that was taken back, they're given its games after a win and after a loss instead. Nothing is sent for a game's first result, or for a correction that keeps the winner.

@@ -5,10 +5,12 @@ import smtp
 import server/backend { Tx }
 import server/jobs
 import server/mail
-import ../share/draw { Draw }
+import ../share/draw { Draw, Game, Side }
+import ../share/outlook { outlook_for }
 import ../share/paths
 import ../share/rink_time
 import ../share/team { TeamId }
+import ../share/tournament { time_and_place }
 import ./agreement { Question }
 import ./changes
 import ./mail_settings { Mailer }
@@ -54,6 +56,29 @@ pub fn send_news(db: State, edit tx: Tx, was: Draw, news: Announcement) {
 
 fn could_be_in(shown: Draw, team: TeamId, numbers: [Int]) -> Bool {
   numbers.any(number => paths.could_be_in(shown, team, number))
+}
+
+// Each of the game's teams is also told what its page now shows.
+pub fn send_correction(db: State, edit tx: Tx, game: Game, news: Str) {
+  published = db.announced.draw
+  for side in Side.all {
+    team = published.team_in(game.entrant(side)) else panic("a result's teams are known")
+    queue(db, edit tx, team, "a corrected result", [news, next_games(published, team, game)[..]])
+  }
+}
+
+fn next_games(published: Draw, team: TeamId, corrected: Game) -> Text {
+  ahead = outlook_for(published, team)
+  if ahead is some(shown) and shown.next.number == corrected.number {
+    return "After a win, your team {plays(shown.if_win)}.\nAfter a loss, your team {plays(shown.if_lose)}."
+  }
+
+  "Your team {plays(ahead?.next)}."
+}
+
+fn plays(next: Game?) -> Text {
+  game = next else return "has no more games"
+  "plays next in game {game.number}, {time_and_place(game)}"
 }
 
 fn queue(db: State, edit tx: Tx, team: TeamId, subject: Str, paragraphs: [Str]) {

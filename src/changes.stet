@@ -20,6 +20,14 @@ pub fn describe(was: Draw, next: Tournament) -> List<Text> {
   lines
 }
 
+// For a game whose result has just been given another winner, or taken back.
+pub fn correction(next: Tournament, game: Game) -> Text {
+  name = "game {game.number}, {next.pairing(game)}"
+  result =
+    next.draw.results.get(game.number) else return "The result of {name}, has been taken back."
+  "Correction: {next.name_of(game.entrant(result.winner))} won {name}."
+}
+
 // The numbers of the games that have been added, changed or removed, in order.
 pub fn changed_games(was: Draw, next: Draw) -> List<Int> {
   claim every number: Int {

@@ -6,8 +6,10 @@ import ../share/clashes
 import ../share/draw { Draw, Game, Result, Score, Side }
 import ../share/fixture { Fixture, fixture_of }
 import ../share/rink_time
+import ./captain_mail
+import ./changes
 import ./clash_words
-import ./state { State }
+import ./state { Announcement, State }
 
 export mutation record(
   staff: Staff,
@@ -29,7 +31,7 @@ export mutation record(
 
   winner = if score.red > score.yellow { Side.red } else { Side.yellow }
   finished = finish_time(db.announced.draw, game, score, tx.now)
-  set_result(staff, edit db, game, Result { winner, score, finished })
+  set_result(staff, edit db, edit tx, game, Result { winner, score, finished })
 }
 
 // This can be given before the game starts, as when a team has gone home.
@@ -42,12 +44,12 @@ export mutation give_walkover(
 ) {
   game = as_seen(db.announced.draw, seen)
   finished = finish_time(db.announced.draw, game, none, tx.now)
-  set_result(staff, edit db, game, Result { winner, finished })
+  set_result(staff, edit db, edit tx, game, Result { winner, finished })
 }
 
-export mutation take_back(staff: Staff, edit db: State, seen: Seen<Fixture>) {
+export mutation take_back(staff: Staff, edit db: State, edit tx: Tx, seen: Seen<Fixture>) {
   game = as_seen(db.announced.draw, seen)
-  set_result(staff, edit db, game, none)
+  set_result(staff, edit db, edit tx, game, none)
 }
 
 fn as_seen(published: Draw, seen: Seen<Fixture>) -> Game {
@@ -88,7 +90,7 @@ fn finish_time(published: Draw, game: Game, score: Score?, now: Moment) -> Momen
   min(now.round_down(1m), published.without_results().end_of(game))
 }
 
-fn set_result(staff: Staff, edit db: State, game: Game, outcome: Result?) {
+fn set_result(staff: Staff, edit db: State, edit tx: Tx, game: Game, outcome: Result?) {
   spec earlier = (old db).announced.draw.results.get(game.number)
   spec is_overturned = earlier is some(saved) and saved.winner != outcome?.winner
 
@@ -102,7 +104,8 @@ fn set_result(staff: Staff, edit db: State, game: Game, outcome: Result?) {
   claim if not is_overturned { jobs.Queue.add never called }
 
   var next = copy db.announced.draw
-  if next.results.get(game.number)?.winner != outcome?.winner { check_nothing_follows(next, game) }
+  old_winner = next.results.get(game.number)?.winner
+  if old_winner != outcome?.winner { check_nothing_follows(next, game) }
   if outcome is some(given) {
     next.results[game.number] = given
   } else {
@@ -111,6 +114,9 @@ fn set_result(staff: Staff, edit db: State, game: Game, outcome: Result?) {
 
   check_reopened_paths(staff, db, next)
   db.announce(staff, next)
+  if old_winner is not none and old_winner != outcome?.winner {
+    spread_correction(edit db, edit tx, game)
+  }
 
   // It was played as it was published, whatever the draft had in mind for it.
   draft = db.draft_for(staff)
@@ -121,6 +127,12 @@ fn set_result(staff: Staff, edit db: State, game: Game, outcome: Result?) {
 
 spec fn captain_of(db: State, game: Game, side: Side) -> Text? {
   db.entries.row(try db.announced.draw.team_in(game.entrant(side)))?.captain_id
+}
+
+fn spread_correction(edit db: State, edit tx: Tx, game: Game) {
+  line = changes.correction(db.tournament_with(db.announced.draw), game)
+  db.news.insert(tx.new_id(), Announcement { at: tx.now, message: "", changes: [line] })
+  captain_mail.send_correction(db, edit tx, game, line)
 }
 
 fn check_nothing_follows(published: Draw, game: Game) {
