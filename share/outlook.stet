@@ -91,7 +91,7 @@ spec fn is_next(draw: Draw, team: TeamId, found: Game?) -> Bool {
   }
 }
 
-spec fn is_ahead(draw: Draw, team: TeamId, game: Game) -> Bool {
+pub spec fn is_ahead(draw: Draw, team: TeamId, game: Game) -> Bool {
   not draw.results.has(game.number) and has_a_path(draw, team, game)
 }
 

@@ -14,7 +14,7 @@ import ../share/clashes
 import ../share/fixture { fixture_of }
 import ../share/outlook
 import ../share/paths
-import ../share/draw { Draw, Game, GameNumber, Games, Timing, is_drawn_alike }
+import ../share/draw { Draw, Entrant, Game, GameNumber, Games, Timing, is_drawn_alike }
 import ../share/team { ClubName, Team, TeamId, TeamName }
 import ../share/tournament { Heading, Tournament }
 import ./account
@@ -23,6 +23,7 @@ import ./answering { Asked }
 import ./captain_mail
 import ./notice_board
 import ./roles { Role }
+import ./stranding
 
 // A form shows the message that follows each `where`.
 pub type UserName = Text
