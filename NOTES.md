@@ -1,9 +1,9 @@
 # Notes
 
 ## Open questions
+- **Does a winner or a loser "go on" to a game that names its team,** as in a round robin? We assume so. So there's no warning if every team that could be the loser of game 1 has a later game by name. And there is one if a team is taken out of its last game while it still has an earlier one to play, which names that earlier game's winner and loser. If some of the teams might play again, the announcement adds "unless its team is drawn in another".
 - **Is a redraw a way of moving earlier?** The spec only speaks of a game that moves. But swapping two games' teams, or canceling a game and adding it again, would catch a team out just the same. So those need the teams' agreement too (rule 5).
 - **Must a team agree to a redraw between games that it could already be in?** We assume not, as long as neither game moves earlier. So before game 1 is played, its winner and loser can be swapped unasked, though a team's game after a win may then be sooner. After the result, they have to agree. But if that result is taken back, the swap can go out even though a team has declined it.
-- **Should the draft warn when a team is left with no game?** We assume not, since the organizer reads the changes before she publishes. But Undo puts back just one game, and so does recording its result, so either can leave half of a swap in the draft.
 - **Is the rest measured from when a game really ends?** We assume not, since a score may be typed in late. So if a 09:00 game's score comes at 11:25, it counts as over at 11:00, and its teams stay down for 11:30.
 - **May the organizer shorten the games or the rest unasked?** We assume so, and captains are emailed. The rest can go down to none.
 - **May a tournament be closed while a game has no result?** We assume so, once that game's time is up. If it was only running late, its result can then never be recorded.
@@ -31,6 +31,7 @@
 8. A game that has a result stays as it was played, with the same teams.
 9. Only organizers see the draft. A team's answer, and its reason, are seen only by its captain and the organizers.
 10. A result never changes its winner, or is taken back, without an announcement and an email to each of its teams that has a captain.
+11. Publishing never leaves anyone without a game unless the organizer has confirmed that very list. That's a team that has a game still to play and would have none. It's also the winner or the loser of a game that has no result and stays in the draw, if it goes on to another game now and would go on to none.
 
 ## Other rules that people will notice
 - There's one tournament at a time, of up to 64 teams, 250 games and 12 strips. It can be closed once no game is left to play, which keeps its draw on show and clears the rest.
@@ -41,6 +42,7 @@
 - "Announced" means the time that was last published. Taking back a delay is moving earlier.
 - No game is given a start that has passed, and nobody is asked about one. A game that has begun can still be changed in other ways, if that needs no yes.
 - A game that's waiting for answers is held back when the draft is published, so the other changes can go out if they work without it. If it's new or has other teams, so is every game that's added, canceled or redrawn, since half of a redraw could leave a team with no game.
+- Who would be left without a game is shown beside the unpublished changes, and again as the organizer publishes. What's held back doesn't count, and a game is still to play until it has a result, even if its time is up. The announcement and its emails say who has no more games. If there's nobody, there's nothing to confirm.
 - A game doesn't move when its last team accepts, but when the organizer publishes it. Until then a captain can change their answer.
 - Changing a game's time in the draft withdraws its requests, and their answers. A team that has declined isn't asked again while that request stands.
 - A team that a redraw brings back into a game is asked afresh, even if it had agreed to that time before a result ruled it out.

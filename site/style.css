@@ -88,6 +88,7 @@ main > section { border-top-color: var(--border) }
 .panel > :first-child { flex: 1 1 22rem }
 .panel h2 { font-size: 1rem }
 .panel p { margin: .4rem 0 0 }
+.stranded { margin-block: .6rem }
 dialog .changes { max-height: 40vh; overflow-y: auto }
 
 /* A strip of ice, with the house at its far end. */

@@ -113,7 +113,7 @@ fn try_organizers_writes(outsider: TestClient) {
     outsider.post_call(Server.drafting.shift(Seen.of([secret_game()]), 10, false)),
     outsider.post_call(Server.drafting.remove_game(Seen.of(secret_game()))),
     outsider.post_call(Server.asking.ask(Seen.of(questions), "")),
-    outsider.post_call(Server.publishing.publish(Seen.of(shown.draw), "")),
+    outsider.post_call(Server.publishing.publish(Seen.of(shown.draw), Seen.of([]), false, "")),
     outsider.post_call(Server.results.record(Seen.of(first), Score { red: 8, yellow: 3 })),
     outsider.post_call(Server.results.give_walkover(Seen.of(first), :red)),
     outsider.post_call(Server.results.take_back(Seen.of(first))),

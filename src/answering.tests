@@ -110,7 +110,7 @@ test "a team that's drawn in has to agree to each game it could reach, even an u
 
     for_game_4 = eve.send(Server.answering.inbox())[1].asked
     eve.send(Server.answering.reply(Seen.of(for_game_4), true))
-    publish_draft(organizer)
+    publish_draft(organizer, confirmed: [:team(1)])
   })
 }
 
@@ -187,7 +187,7 @@ test "if a captain backs out as the organizer publishes, just one of them succee
         if i == 0 {
           captains[0].post_call(backing_out).status()
         } else {
-          organizer.post_call(Server.publishing.publish(proposal, "")).status()
+          organizer.post_call(Server.publishing.publish(proposal, Seen.of([]), false, "")).status()
         }
       })
 
@@ -204,8 +204,12 @@ test "an early start is published once, even if the server crashes or its disk f
     (organizer, captains) = asked_for_one_o_clock()
     for captain in captains { say(captain, true) }
     same_call = organizer.with_header("idempotency-key", "publishing")
-    publishing =
-      Server.publishing.publish(Seen.of(organizer.send(Server.publishing.preview()).proposal), "")
+    publishing = Server.publishing.publish(
+      Seen.of(organizer.send(Server.publishing.preview()).proposal),
+      Seen.of([]),
+      false,
+      "",
+    )
     _ = simulate(() => same_call.post_call(publishing))
     same_call.send(publishing)
     expect public_start(3) == at(13) and organizer.send(Server.notice_board.news()).size == 2

@@ -1,7 +1,8 @@
 // Says how one draw differs from the last, as an announcement puts it.
-import ../share/draw { Draw, Game, is_drawn_alike, strip_letter }
+import ../share/draw { Draw, Entrant, Game, is_drawn_alike, strip_letter }
 import ../share/rink_time
 import ../share/tournament { Tournament, time_and_place }
+import ./stranding
 
 pub fn describe(was: Draw, next: Tournament) -> List<Text> {
   if was.games.is_empty() { return first_draw(next.draw) }
@@ -18,6 +19,20 @@ pub fn describe(was: Draw, next: Tournament) -> List<Text> {
 
   if was.timing != next.draw.timing { lines.push(timing_of(next.draw)) }
   lines
+}
+
+pub fn no_more_games(next: Tournament, who: Entrant) -> Text {
+  name = match who {
+    :team(id) => next.team_name(id)
+    :winner_of(number) => "The winner of game {number}"
+    :loser_of(number) => "The loser of game {number}"
+  }
+
+  if stranding.may_play_later(next.draw, who) {
+    return "{name} has no more games, unless its team is drawn in another."
+  }
+
+  "{name} has no more games."
 }
 
 // For a game whose result has just been given another winner, or taken back.

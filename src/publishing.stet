@@ -2,17 +2,20 @@
 import calls { Seen }
 import server/backend { Now, Staff, Tx }
 import ../share/clashes
-import ../share/draw { Draw, is_drawn_alike }
+import ../share/draw { Draw, Entrant, is_drawn_alike }
 import ../share/rink_time
 import ./agreement { Question }
 import ./captain_mail
 import ./changes
 import ./state { Announcement, Message, State }
+import ./stranding { is_stranded }
 
 // What pressing Publish would do.
 pub data Preview {
   proposal: Draw,
   changes: List<Text>,
+  stranded: List<Entrant>,   // who would be left without a game
+  warnings: List<Text>,      // the same, as it would be announced
   obstacle: Text?,           // why it can't be published yet
   changed_games: List<Int>,  // every game in which the draft differs
   held_games: List<Int>,     // those that are left out until their teams agree
@@ -25,15 +28,25 @@ export query preview(staff: Staff, db: State, now: Now) -> Preview {
     db.may_announce(Draw { ..result.proposal, results: db.announced.draw.results })
   }
 
+  claim if succeeds {
+    sent = Draw { ..result.proposal, results: db.announced.draw.results }
+    every who: Entrant {
+      result.stranded.has(who) == is_stranded(db.announced.draw, sent, who)
+    }
+  }
+
   (published, draft) = (db.announced.draw, db.draft_for(staff))
   held_games = games_to_hold(published, draft, db.unagreed(staff, draft))
 
   // A request that's waiting for an answer shouldn't keep an urgent delay from going out.
   next = draft.reverting(held_games, published)
-  lines = changes.describe(published, db.tournament_with(next))
+  shown = db.tournament_with(next)
+  (lines, stranded) = (changes.describe(published, shown), stranding.find(published, next))
   Preview {
     proposal: next.without_results(),
     changes: lines,
+    stranded,
+    warnings: stranded.map(who => changes.no_more_games(shown, who)),
     obstacle: obstacle(staff, db, next, held_games, lines, now),
     changed_games: changes.changed_games(published, draft),
     held_games,
@@ -107,19 +120,39 @@ fn obstacle(
 }
 
 // `seen` is the proposal that the organizer read, so she can't publish someone else's edits unread.
+// `warned` is who she was told that it leaves without a game.
 export mutation publish(
   staff: Staff,
   edit db: State,
   edit tx: Tx,
   seen: Seen<Draw>,
+  warned: Seen<List<Entrant>>,
+  is_confirmed: Bool,
   message: Message,
 ) {
+  claim if succeeds {
+    every who: Entrant {
+      if is_stranded((old db).announced.draw, db.announced.draw, who) {
+        is_confirmed and warned.value.has(who)
+      }
+    }
+  }
+
   plan = preview(staff, db, tx.now)
   if plan.obstacle is some(reason) { fail calls.invalid(reason) }
   seen.check_unchanged(plan.proposal, "The draft or its answers have changed. Read it again first.")
+  warned.check_unchanged(
+    plan.stranded,
+    "Who would be left without a game has changed. Check that first.",
+  )
+  if not is_confirmed and not plan.stranded.is_empty() {
+    fail calls.invalid("Confirm who would be left without a game first.")
+  }
+
   was = copy db.announced.draw
-  db.announce(staff, Draw { ..plan.proposal, results: was.results })
-  spread(edit db, edit tx, was, Announcement { at: tx.now, message, changes: plan.changes })
+  db.announce(staff, Draw { ..plan.proposal, results: was.results }, warned.value)
+  lines = plan.changes + plan.warnings
+  spread(edit db, edit tx, was, Announcement { at: tx.now, message, changes: lines })
 }
 
 export mutation discard_changes(staff: Staff, edit db: State, seen: Seen<Draw>) {

@@ -8,10 +8,11 @@ import ./entries
 import ./main { play }
 import ./notice_board
 
-// Publishes whatever the organizer is offered.
-pub fn publish_draft(organizer: TestClient, message: Str = "") {
-  proposal = organizer.send(Server.publishing.preview()).proposal
-  organizer.send(Server.publishing.publish(Seen.of(proposal), message))
+// Publishes whatever the organizer is offered. `confirmed` is who she means to leave with no game.
+pub fn publish_draft(organizer: TestClient, message: Str = "", confirmed: List<Entrant>? = none) {
+  plan = organizer.send(Server.publishing.preview())
+  (seen, warned) = (Seen.of(plan.proposal), Seen.of(confirmed else plan.stranded))
+  organizer.send(Server.publishing.publish(seen, warned, confirmed is not none, message))
 }
 
 // The organizer, once she has published `four_team_draw`.
@@ -145,8 +146,12 @@ test "a cancellation goes out while a game that's only moved waits" with scenari
     organizer = published()
     move(organizer, 3, at(13))
     organizer.send(Server.drafting.remove_game(Seen.of(in_draft(organizer, 4))))
-    publish_draft(organizer)
-    expect latest_changes() == ["Game 4 is canceled."]
+    publish_draft(organizer, confirmed: [:loser_of(1), :loser_of(2)])
+    expect latest_changes() == [
+      "Game 4 is canceled.",
+      "The loser of game 1 has no more games.",
+      "The loser of game 2 has no more games.",
+    ]
   })
 }
 
@@ -156,7 +161,7 @@ test "an organizer can't publish or discard an edit that she hasn't seen" with s
     move(organizer, 3, at(15))
     seen = Seen.of(organizer.send(Server.publishing.preview()).proposal)
     move(organizer, 3, at(16))
-    expect organizer.send(Server.publishing.publish(seen, "")) fails e
+    expect organizer.send(Server.publishing.publish(seen, Seen.of([]), false, "")) fails e
       and e.code == "changed_elsewhere"
     expect organizer.send(Server.publishing.discard_changes(seen)) fails e
       and e.code == "changed_elsewhere"

@@ -239,7 +239,7 @@ test "a correction isn't saved if it would cause a clash" with scenarios {
     enter_score(organizer, 1, 8, 3)
     organizer.send(Server.drafting.remove_game(Seen.of(in_draft(organizer, 4))))
     add(organizer, game(5, at(14), 2, :team(2), :team(5)))
-    publish_draft(organizer)
+    publish_draft(organizer, confirmed: [:loser_of(2)])
     expect enter_score(organizer, 1, 3, 8) fails e
       and e.message
         == "That would cause a clash, so change the draw first. Baird are in games 3 and 5 at once."

@@ -2,7 +2,7 @@
 import ../share/clashes { is_safe }
 import ../share/draw { Draw, Entrant, Game, is_drawn_alike }
 import ../share/outlook { is_ahead }
-import ../share/paths { Outcomes, has_a_path, plays_in, settled_team, team_on }
+import ../share/paths { Cleared, Outcomes, has_a_path, plays_in, settled_team, team_on }
 import ../share/team { TeamId }
 
 // ## What that means
@@ -65,4 +65,162 @@ pub proof fn whoever_is_not_stranded_plays_again(
     paths.a_settled_team_is_certain(next, path, later.red)
     paths.a_settled_team_is_certain(next, path, later.yellow)
   }
+}
+
+// ## The search
+
+// The teams come first, and then the winners and losers by game.
+pub fn find(was: Draw, next: Draw) -> List<Entrant> {
+  claim every who: Entrant { result.has(who) == is_stranded(was, next, who) }
+
+  stranded_teams(was, next) + stranded_winners_and_losers(was, next)
+}
+
+fn stranded_teams(was: Draw, next: Draw) -> List<Entrant> {
+  claim every who: Entrant {
+    result.has(who) == (who is :team(_) and is_stranded(was, next, who))
+  }
+
+  kept = teams_with_a_game(next)
+  left = teams_with_a_game(was).into_list().filter(team => not kept.has(team)).sorted()
+  prove every team: TeamId { left.has(team) == is_stranded(was, next, :team(team)) }
+  left.map(team => Entrant.team(team))
+}
+
+fn stranded_winners_and_losers(was: Draw, next: Draw) -> List<Entrant> {
+  claim every who: Entrant {
+    result.has(who) == (who is not :team(_) and is_stranded(was, next, who))
+  }
+
+  var found = List<Entrant>()
+  for _, game in next.games {
+    invariant every who: Entrant {
+      found.has(who)
+        == (who is not :team(_) and not _rest.has(who.feeder()) and is_stranded(was, next, who))
+    }
+
+    (winner, loser) = (Entrant.winner_of(game.number), Entrant.loser_of(game.number))
+    if loses_its_way_on(was, next, winner) { found.push(winner) }
+    if loses_its_way_on(was, next, loser) { found.push(loser) }
+  }
+
+  found.sorted_by(who => who.feeder())
+}
+
+// A team that could play another game is already down for one, so no path has to be searched.
+fn teams_with_a_game(draw: Draw) -> Set<TeamId> {
+  claim every team: TeamId { result.has(team) == has_a_game(draw, team) }
+
+  var teams = Set<TeamId>()
+  for number, game in draw.games {
+    invariant every team: TeamId {
+      teams.has(team)
+        == any done, it in draw.games { not _rest.has(done) and is_in(draw, team, it) }
+    }
+
+    if draw.is_played(number) { continue }
+    if draw.team_in(game.red) is some(team) { teams.add(team) }
+    if draw.team_in(game.yellow) is some(team) { teams.add(team) }
+  }
+
+  prove every team: TeamId { has_a_game(draw, team) == is_in_any(draw, team) } by {
+    a_team_with_a_game_is_in_one(draw, team)
+  }
+
+  teams
+}
+
+proof fn a_team_with_a_game_is_in_one(draw: Draw, team: TeamId) {
+  claim has_a_game(draw, team) == is_in_any(draw, team)
+
+  prove every _, game in draw.games {
+    every path: Outcomes {
+      if plays_in(draw, path, team, game) and not draw.results.has(game.number) {
+        is_in_any(draw, team)
+      }
+    }
+  } by {
+    the_way_is_settled_or_begun(draw, path, team, game.red)
+    the_way_is_settled_or_begun(draw, path, team, game.yellow)
+  }
+
+  prove every _, game in draw.games {
+    if is_in(draw, team, game) { plays_in(draw, Outcomes(), team, game) }
+  } by {
+    paths.a_settled_team_is_certain(draw, Outcomes(), game.red)
+    paths.a_settled_team_is_certain(draw, Outcomes(), game.yellow)
+  }
+}
+
+spec fn is_in_any(draw: Draw, team: TeamId) -> Bool {
+  any _, game in draw.games { is_in(draw, team, game) }
+}
+
+proof fn the_way_is_settled_or_begun(draw: Draw, path: Outcomes, team: TeamId, who: Entrant) {
+  decreases who.feeder()
+  claim if team_on(draw, path, who) == team {
+    settled_team(draw, who) == team or is_in_any(draw, team)
+  }
+
+  if draw.games.get(who.feeder()) is some(feeder) {
+    the_way_is_settled_or_begun(draw, path, team, feeder.red)
+    the_way_is_settled_or_begun(draw, path, team, feeder.yellow)
+  }
+}
+
+fn loses_its_way_on(was: Draw, next: Draw, who: Entrant) -> Bool {
+  proved require who is not :team(_)
+  claim result == is_stranded(was, next, who)
+
+  old_game = was.games.get(who.feeder()) else return false
+  game = next.games.get(who.feeder()) else return false
+  if was.is_played(game.number) or takes(next, who) { return false }
+  was_taken = takes(was, who)
+  paths.possible_teams(next, game).any(team => {
+    not next.games.any((_, later) => game.start < later.start and is_down_for(next, team, later))
+      and (was_taken or is_dropped_after(was, next, team, old_game))
+  })
+}
+
+fn is_dropped_after(was: Draw, next: Draw, team: TeamId, game: Game) -> Bool {
+  claim result == loses_a_later_game(was, next, team, game)
+
+  was.games.any((number, later) => {
+    game.start < later.start
+      and is_down_for(was, team, later)
+      and not (next.games.get(number) is some(kept) and is_down_for(next, team, kept))
+  }) and paths.could_play(was, team, game)
+}
+
+fn takes(draw: Draw, who: Entrant) -> Bool {
+  claim result == is_taken(draw, who)
+
+  draw.games.any((_, game) => game.red == who or game.yellow == who)
+}
+
+fn is_down_for(draw: Draw, team: TeamId, game: Game) -> Bool {
+  claim result == is_in(draw, team, game)
+
+  not draw.is_played(game.number)
+    and (draw.team_in(game.red) == team or draw.team_in(game.yellow) == team)
+}
+
+// Whether a stranded winner or loser could turn out to be a team that has a later game.
+pub fn may_play_later(draw: Draw, who: Entrant) -> Bool {
+  claim if draw.games.get(who.feeder()) is some(game) {
+    result != every _, later in draw.games {
+      later.start <= game.start
+        or (paths.never_same(draw, who, later.red) and paths.never_same(draw, who, later.yellow))
+    }
+  }
+
+  game = draw.games.get(who.feeder()) else return false
+  var cleared = Cleared()
+  for _, later in draw.games {
+    if later.start <= game.start { continue }
+    if paths.same_team(draw, who, later.red, edit cleared) is not none { return true }
+    if paths.same_team(draw, who, later.yellow, edit cleared) is not none { return true }
+  }
+
+  false
 }

@@ -39,7 +39,8 @@ test "nobody is caught out, whatever the organizer does" (seed: u64) with scenar
         redraft(organizer, edit dice)
         may_be_refused(() => ask_teams(organizer))
         for captain in captains { answer_all(captain, edit model, edit dice) }
-        if organizer.send(Server.publishing.preview()).obstacle is none { publish_draft(organizer) }
+        plan = organizer.send(Server.publishing.preview())
+        if plan.obstacle is none { publish_draft(organizer, confirmed: plan.stranded) }
         if dice.below(4) > 0 { discard_draft(organizer) }
       }
 

@@ -47,6 +47,11 @@ def add_rematches(count):
         call("drafting/add_game", typed={**game, "red": f"winner-{number}", "yellow": f"loser-{number}"})
 
 
+def publish():
+    plan = call("publishing/preview")
+    call("publishing/publish", seen=plan["proposal"], warned=plan["stranded"], is_confirmed=True, message="")
+
+
 def run_tournament():
     call("account/sign_in", **ADMIN)
     call("entries/add", lines="\n".join(f"Team {number}" for number in range(64)))
@@ -57,7 +62,7 @@ def run_tournament():
     call("drafting/lay_out", road_count=3, hours=hours, seed=7)
     add_rematches(250)
     assert call("drafting/desk")["clash_count"] == 0
-    call("publishing/publish", seen=call("publishing/preview")["proposal"], message="")
+    publish()
 
     games = [game for _, game in call("notice_board/published")["draw"]["games"]]
     assert len(games) == 250
@@ -75,7 +80,7 @@ def run_tournament():
     # A redraw after a result is the most work to publish.
     call("publishing/discard_changes", seen=call("drafting/desk")["tournament"]["draw"])
     call("drafting/remove_game", seen=games[-1])
-    call("publishing/publish", seen=call("publishing/preview")["proposal"], message="")
+    publish()
 
 
 settings = {"ADMIN_EMAIL": ADMIN["email"], "ADMIN_PASSWORD": ADMIN["password"]}

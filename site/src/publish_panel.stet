@@ -3,7 +3,7 @@ import calls
 import icons { Icon }
 import widgets/dialog
 import widgets/toasts
-import ../../share/draw { Draw }
+import ../../share/draw { Draw, Entrant }
 import ../../share/words
 import ../../src/publishing { Preview }
 
@@ -17,6 +17,7 @@ pub view PublishPanel(preview: Preview, draft: Draw) {
         if preview.is_first { "Not published yet" } else { "Unpublished changes" }
       </h2>
       <ChangeList changes={preview.changes}/>
+      <StrandedWarning warnings={preview.warnings}/>
       if not preview.held_games.is_empty() {
         <p class="muted">"Held back until the teams agree: {words.games(preview.held_games)}."</p>
       }
@@ -54,17 +55,34 @@ pub view PublishPanel(preview: Preview, draft: Draw) {
 
 view PublishDialog(preview: Preview, on.close) {
   live decision = calls.deciding_on(preview.proposal)
+  live warning = calls.deciding_on(preview.stranded)
+
+  // The list that she ticked, so that the tick goes if the list changes.
+  var ticked: List<Entrant> = []
+  live is_confirmed = @ticked == preview.stranded
 
   <dialog.Dialog aria-label="Publish" on.close={on.close()}>
     <form
       on.submit={
-        await Server.publishing.publish(@decision.seen, form)
+        await Server.publishing.publish(@decision.seen, @warning.seen, @is_confirmed, form)
         toasts.show("Published", kind: :success)
         on.close()
       }
     >
       <h2>"Announce this to the teams?"</h2>
       <ChangeList changes={preview.changes}/>
+      <StrandedWarning warnings={preview.warnings}/>
+      if not preview.stranded.is_empty() {
+        <label>
+          <input
+            type="checkbox"
+            data-never-store=""
+            checked={@is_confirmed}
+            on.change={@ticked = if checked { preview.stranded } else { [] }}
+          />
+          "I mean to leave them without a game"
+        </label>
+      }
       <p class="muted">
         "Once a time is announced, the game can only move earlier if its teams agree."
       </p>
@@ -75,6 +93,18 @@ view PublishDialog(preview: Preview, on.close) {
       </footer>
     </form>
   </dialog.Dialog>
+}
+
+view StrandedWarning(warnings: [Text]) {
+  if not warnings.is_empty() {
+    <div class="verdict warning stranded" role="status">
+      <Icon name={icons.triangle_alert}/>
+      <div>
+        <strong>"This leaves someone without a game"</strong>
+        <ChangeList changes={warnings}/>
+      </div>
+    </div>
+  }
 }
 
 pub view ChangeList(changes: [Text]) {
