@@ -2,9 +2,11 @@
 import server/scenarios { checkpoint, last_as_reply, wait }
 import ../share/draw { at }
 import ./drafting { move }
+import ./entries { name_captain }
 import ./main { play }
 import ./notice_board
-import ./publishing { published_with_a_late_final, wait_until }
+import ./people { invited }
+import ./publishing { published, published_with_a_late_final, wait_until }
 import ./results { enter_score, seen_now }
 
 pub const captain_names: List<Text> = ["ann", "bo", "cy", "di", "eve"]
@@ -95,5 +97,34 @@ test "a correction that's refused sends nothing, and one to the final says that 
       "Your team has no more games.",
       ("cy", "Your team has no more games."),
     )
+  })
+}
+
+test "a correction is announced once and mailed, even if the server crashes or its disk fails"
+    with scenarios {
+  set_time_limit(2m)
+  play(() => {
+    organizer = published_with_a_late_final()
+    organizer.send(Server.results.give_walkover(seen_now(1), :red))
+    same_call = organizer.with_header("idempotency-key", "correcting")
+    correcting = Server.results.give_walkover(seen_now(1), :yellow)
+    sent = sent_by(() => {
+      _ = simulate(() => same_call.post_call(correcting))
+      same_call.send(correcting)
+      wait(30m)
+    })
+
+    expect sent.news == ["Correction: Biggar won game 1, Ayr v Biggar."]
+    expect sent.mail.keys() == ["ann", "bo"]
+  })
+}
+
+test "a team with no captain doesn't keep the other from being told" with scenarios {
+  play(() => {
+    (organizer, (_, ann_id)) = (published(), invited("ann"))
+    name_captain(organizer, 1, ann_id)
+    organizer.send(Server.results.give_walkover(seen_now(1), :red))
+    sent = sent_by(() => organizer.send(Server.results.give_walkover(seen_now(1), :yellow)))
+    expect sent.news.size == 1 and sent.mail.keys() == ["ann"]
   })
 }

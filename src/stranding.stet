@@ -67,6 +67,34 @@ pub proof fn whoever_is_not_stranded_plays_again(
   }
 }
 
+// The other harm would be a warning that's ignored, since it comes with every delay.
+pub proof fn moving_games_strands_nobody(was: Draw, next: Draw, who: Entrant) {
+  require every number: Int { is_drawn_alike(was.games, next.games, number) }
+  require next.results == was.results
+  claim not is_stranded(was, next, who)
+
+  prove every entrant: Entrant { settled_team(was, entrant) == settled_team(next, entrant) } by {
+    moving_games_settles_nothing(was, next, entrant)
+  }
+
+  if who is :team(team) {
+    a_team_with_a_game_is_in_one(was, team)
+    a_team_with_a_game_is_in_one(next, team)
+  }
+}
+
+proof fn moving_games_settles_nothing(was: Draw, next: Draw, who: Entrant) {
+  require every number: Int { is_drawn_alike(was.games, next.games, number) }
+  require next.results == was.results
+  decreases who.feeder()
+  claim settled_team(was, who) == settled_team(next, who)
+
+  if was.games.get(who.feeder()) is some(feeder) {
+    moving_games_settles_nothing(was, next, feeder.red)
+    moving_games_settles_nothing(was, next, feeder.yellow)
+  }
+}
+
 // ## The search
 
 // The teams come first, and then the winners and losers by game.

@@ -1,15 +1,19 @@
 import calls { Seen }
+import tasks
 import test_tabs { css }
 import server/scenarios { TestClient, wait }
-import ../share/draw { at }
+import ../share/draw { at, draw_of, four_team_draw, game }
+import ../share/tournament { Heading, Tournament }
 import ./asking
+import ./changes
 import ./corrections { Sent, sent_by }
 import ./drafting { change, in_draft, move }
 import ./main { play }
+import ./notice_board
 import ./publishing {
   public_draw, public_start, publish_draft, published_with_a_late_final, wait_until,
 }
-import ./results { enter_score }
+import ./results { enter_score, seen_now }
 
 // The organizer, once Ayr have won game 1 and she has swapped its winner and loser in the draft.
 fn swapped_after_a_win() -> TestClient {
@@ -99,6 +103,68 @@ test "there's no warning about what's held back" with scenarios {
     expect warnings(organizer).is_empty()
     expect sent_by(() => publish_draft(organizer)).news == ["Game 2 moves to strip C."]
   })
+}
+
+test "if a result comes in as she confirms, the draw goes out first or not at all" with scenarios {
+  set_time_limit(2m)
+  play(() => {
+    organizer = published_with_a_late_final()
+    cancel(organizer, 3)
+    plan = organizer.send(Server.publishing.preview())
+    confirming = Server.publishing.publish(Seen.of(plan.proposal), Seen.of(plan.stranded), true, "")
+    walkover = Server.results.give_walkover(seen_now(1), :red)
+    simulate(only: [], () => {
+      statuses = tasks.map_index(2, i => {
+        if i == 0 {
+          organizer.post_call(confirming).status()
+        } else {
+          organizer.post_call(walkover).status()
+        }
+      })
+
+      expect statuses[1] == 200 and public_draw().games.has(3) == (statuses[0] != 200)
+      latest = organizer.send(Server.notice_board.latest_news()) else never
+      expect latest.changes.has("The loser of game 1 has no more games.") == (statuses[0] == 200)
+    })
+  })
+}
+
+// ## Teams that are drawn by name
+
+// Teams 1 to 4 play two rounds.
+fn round_robin() -> Draw {
+  draw_of([
+    game(1, at(9), 1, :team(1), :team(2)),
+    game(2, at(9), 2, :team(3), :team(4)),
+    game(3, at(14), 1, :team(1), :team(3)),
+    game(4, at(14), 2, :team(2), :team(4)),
+  ])
+}
+
+test "a winner and a loser still go on if both their teams are named in later games" {
+  expect find(four_team_draw(), round_robin()).is_empty()
+  expect find(round_robin(), four_team_draw()).is_empty()
+}
+
+test "a team that loses its last round is warned of as a winner or a loser" {
+  var next = round_robin()
+  next.games[4] = game(4, at(14), 2, :team(5), :team(4))
+  expect find(round_robin(), next) == [:winner_of(1), :loser_of(1)]
+
+  shown = Tournament { heading: Heading {}, teams: Map(), draw: next }
+  expect changes.no_more_games(shown, :loser_of(1))
+    == "The loser of game 1 has no more games, unless its team is drawn in another."
+}
+
+test "putting off a round until after the last strands nobody" {
+  var next = round_robin()
+  next.games[1] = game(1, at(18), 1, :team(1), :team(2))
+  expect find(round_robin(), next).is_empty()
+}
+
+test "a first draw strands nobody, and canceling it all strands each team" {
+  expect find(Draw {}, four_team_draw()).is_empty()
+  expect find(four_team_draw(), Draw {}) == [:team(1), :team(2), :team(3), :team(4)]
 }
 
 // ## Through the page

@@ -5,6 +5,7 @@ import random
 import server/scenarios { TestClient, wait }
 import ../share/draw { Draw, Entrant, Game, Side, at, every_line_up, game }
 import ../share/fixture { fixture_of }
+import ../share/outlook { outlook_for }
 import ../share/tournament { code_of, time_and_place }
 import ./agreement { Question }
 import ./answering { ask_teams, with_captains }
@@ -13,7 +14,7 @@ import ./drafting { add, change, drafted, move }
 import ./entries { name_captain }
 import ./main { play }
 import ./people { invited }
-import ./publishing { public_draw, publish_draft }
+import ./publishing { Preview, public_draw, publish_draft }
 import ./results
 
 test "nobody is caught out, whatever the organizer does" (seed: u64) with scenarios {
@@ -40,7 +41,7 @@ test "nobody is caught out, whatever the organizer does" (seed: u64) with scenar
         may_be_refused(() => ask_teams(organizer))
         for captain in captains { answer_all(captain, edit model, edit dice) }
         plan = organizer.send(Server.publishing.preview())
-        if plan.obstacle is none { publish_draft(organizer, confirmed: plan.stranded) }
+        if plan.obstacle is none { publish_warned(organizer, model, plan) }
         if dice.below(4) > 0 { discard_draft(organizer) }
       }
 
@@ -135,6 +136,47 @@ fn Model.expect_told(self, next: Draw, sent: Sent) {
   }
 }
 
+fn Model.expect_warned(self, next: Draw, plan: Preview) {
+  for team in 1..=5 {
+    expect plan.stranded.has(:team(team))
+      == (has_a_game(@shown, team) and not has_a_game(next, team))
+
+    // Nor does a team's page lose its game after a win or a loss unwarned.
+    (some(had), some(has)) = (outlook_for(@shown, team), outlook_for(next, team)) else continue
+    number = has.next.number
+    if had.next.number != number { continue }
+    expect had.if_win is none or has.if_win is not none or plan.stranded.has(:winner_of(number))
+    expect had.if_lose is none or has.if_lose is not none or plan.stranded.has(:loser_of(number))
+  }
+
+  for it in next.in_order() {
+    if not @shown.games.has(it.number) or next.results.has(it.number) { continue }
+    for who in [Entrant.winner_of(it.number), :loser_of(it.number)] {
+      if plan.stranded.find(who) is some(i) {
+        expect goes_on(@shown, who).has(true) and next.games_for(who).is_empty()
+        expect plan.warnings[i].contains("unless") == goes_on(next, who).has(true)
+      } else {
+        expect @shown.games_for(who).is_empty() or not goes_on(next, who).has(false)
+      }
+    }
+  }
+}
+
+fn has_a_game(shown: Draw, team: Int) -> Bool {
+  places(shown).into_list().any(((it, number)) => it == team and not shown.results.has(number))
+}
+
+// Whether this winner or loser has a later game, on each path.
+fn goes_on(shown: Draw, who: Entrant) -> List<Bool> {
+  its_game = shown.games.get(who.feeder()) else never
+  later = shown.in_order().filter(it => its_game.start < it.start)
+  Side.all.flat_map(winner => every_line_up(shown.supposing(its_game, winner)).map(way => {
+    (red, yellow) = way.get(its_game.number) else never
+    team = if (winner == :red) == (who is :winner_of(_)) { red } else { yellow }
+    later.any(it => way.get(it.number) is some((one, other)) and [one, other].has(team))
+  }))
+}
+
 // Games take 2 h, and teams get 30 min of rest. Every result here is a walkover, given days before.
 fn expect_no_clash(shown: Draw) {
   unplayed = shown.games.filter((number, _) => not shown.results.has(number)).values()
@@ -158,6 +200,22 @@ fn expect_no_clash(shown: Draw) {
 // A mutation has to give its own refusal, and not leave that to the store's rules.
 pub fn may_be_refused(action: fn() fails calls.CallError) {
   action() catch refusal { expect refusal.kind is :invalid }
+}
+
+fn publish_warned(organizer: TestClient, model: Model, plan: Preview) {
+  if plan.stranded.is_empty() {
+    publish_draft(organizer)
+  } else {
+    expect publish_draft(organizer) fails refusal and refusal.kind is :invalid
+    wait(20s)  // for any earlier mail
+    sent = sent_by(() => publish_draft(organizer, confirmed: plan.stranded))
+    for i, who in plan.stranded {
+      expect sent.news[0].contains(plan.warnings[i])
+      if who is :team(team) { expect sent.mail.get(captain_names[team - 1]) == sent.news }
+    }
+  }
+
+  model.expect_warned(public_draw(), plan)
 }
 
 fn draft_of(organizer: TestClient) -> Draw {
