@@ -50,6 +50,12 @@ def add_rematches(count):
 def publish():
     plan = call("publishing/preview")
     call("publishing/publish", seen=plan["proposal"], warned=plan["stranded"], is_confirmed=True, message="")
+    return plan["stranded"]
+
+
+def with_result(fixture):
+    results = dict(call("notice_board/published")["draw"]["results"])
+    return {**fixture, "result": results[fixture["number"]]}
 
 
 def run_tournament():
@@ -75,12 +81,21 @@ def run_tournament():
     assert (last["asked"]["question"]["game"], last["agreed_count"], last["team_count"]) == (250, 1, 64)
 
     first = {"number": 1, "red": games[0]["red"]["team"], "yellow": games[0]["yellow"]["team"], "result": None}
-    call("results/give_walkover", seen=first, winner="red")
+    call("results/give_walkover", seen=first, winner="yellow")
+    call("results/take_back", seen=with_result(first))
+    call("results/give_walkover", seen=first, winner="yellow")
+    call("results/give_walkover", seen=with_result(first), winner="red")
+    assert call("notice_board/latest_news")["changes"][0].startswith("Correction:")
 
     # A redraw after a result is the most work to publish.
     call("publishing/discard_changes", seen=call("drafting/desk")["tournament"]["draw"])
     call("drafting/remove_game", seen=games[-1])
-    publish()
+    assert len(publish()) == 2
+
+    # This strands the most: the two teams that have played, and every other winner and loser.
+    for game in reversed(games[32:-1]):
+        call("drafting/remove_game", seen=game)
+    assert len(publish()) == 64
 
 
 settings = {"ADMIN_EMAIL": ADMIN["email"], "ADMIN_PASSWORD": ADMIN["password"]}
