@@ -1,16 +1,7 @@
 # Notes
 
 ## Open questions
-- **Does a winner or a loser "go on" to a game that names its team,** as in a round robin? We assume so. So there's no warning if every team that could be the loser of game 1 has a later game by name. And there is one if a team is taken out of its last game while it still has an earlier one to play, which names that earlier game's winner and loser. If some of the teams might play again, the announcement adds "unless its team is drawn in another".
-- **Is a redraw a way of moving earlier?** The spec only speaks of a game that moves. But swapping two games' teams, or canceling a game and adding it again, would catch a team out just the same. So those need the teams' agreement too (rule 5).
-- **Must a team agree to a redraw between games that it could already be in?** We assume not, as long as neither game moves earlier. So before game 1 is played, its winner and loser can be swapped unasked, though a team's game after a win may then be sooner. After the result, they have to agree. But if that result is taken back, the swap can go out even though a team has declined it.
-- **Is the rest measured from when a game really ends?** We assume not, since a score may be typed in late. So if a 09:00 game's score comes at 11:25, it counts as over at 11:00, and its teams stay down for 11:30.
-- **May the organizer shorten the games or the rest unasked?** We assume so, and captains are emailed. The rest can go down to none.
-- **May a tournament be closed while a game has no result?** We assume so, once that game's time is up. If it was only running late, its result can then never be recorded.
-- **May a captain see how many teams have agreed?** We assume so. But when only two are asked, the count gives away whether the other said yes, and the number that's needed follows the draft.
-- **May an organizer agree for a team,** as when its captain says yes at the bar? We assume not. So a game can't move earlier while a team that could play in it has no captain.
-- **How far is the organizer trusted?** She names the captains and can rename a team, so one who set out to could use a second account, swap two names, take back a result while she redraws, or cancel every game and start a new tournament. The rules guard against haste and mistakes, and each answer records who gave it.
-- **Can a game end level?** We assume not, since its winner and loser have to go somewhere. A tie is settled on the ice.
+- **Does a winner or a loser "go on" to a game that names its team,** as in a round robin? We assume so. So there's no warning if every team that could be the loser of game 1 has a later game by name. And there is one if a team is taken out of its last game while it still has an earlier one to play, which names that earlier game's winner and loser. Just putting games in another order warns of nobody. If some of the teams might play again, the announcement adds "unless its team is drawn in another".
 
 ## Who may see and do what
 | Who | Sees | Does |
@@ -19,6 +10,8 @@
 | A captain | Also the requests to their own team, its answers, and how many teams have agreed | Accepts or declines for their own team |
 | An organizer | Also the draft, who the captains are, and every answer | Enters teams, names captains, drafts, asks, publishes, records results and invites people |
 | An admin | The same | Also makes other people organizers or admins |
+
+The rules guard against an organizer's haste and mistakes, and not against one who sets out to get round them. She could use a second account, swap two teams' names, take back a result while she redraws, or cancel every game and start a new tournament. Each answer records who gave it.
 
 ## Rules that must always hold
 1. However the remaining games turn out, the published draw never has a team in two games at once, against itself, or with less than the set rest between games.
@@ -29,29 +22,33 @@
 6. Only a team's captain answers for it. Once a draw is out, nobody can make themselves a captain.
 7. Only an organizer changes the teams, the draft, the published draw or a result.
 8. A game that has a result stays as it was played, with the same teams.
-9. Only organizers see the draft. A team's answer, and its reason, are seen only by its captain and the organizers.
+9. Only organizers see the draft. A team's answer, and its reason, are seen only by its captain and the organizers. But a captain who is asked is shown how many teams have agreed, and that can give away a yes, as when only two are asked. The number that's needed follows the draft.
 10. A result never changes its winner, or is taken back, without an announcement and an email to each of its teams that has a captain.
 11. Publishing never leaves anyone without a game unless the organizer has confirmed that very list. That's a team that has a game still to play and would have none. It's also the winner or the loser of a game that has no result and stays in the draw, if it goes on to another game now and would go on to none.
 
 ## Other rules that people will notice
-- There's one tournament at a time, of up to 64 teams, 250 games and 12 strips. It can be closed once no game is left to play, which keeps its draw on show and clears the rest.
+- There's one tournament at a time, of up to 64 teams, 250 games and 12 strips. It can be closed once every game has a result or its time is up, which keeps its draw on show and clears the rest. A game that was only running late can then never be given its result.
 - Times are by the clock in Scotland, wherever the reader is, and have to be between 2000 and 2099.
 - A game takes its teams only from games with lower numbers. A number that has been announced is never reused.
-- A game holds its strip and its teams for the time that's allowed, or until its result is recorded if that's sooner. So recording a result promptly frees them for an earlier start. Correcting a result doesn't change that time, unless a score replaces a walkover, so take back a score that was entered before its game was over. A game that overruns moves nothing by itself, and the organizer shifts the later ones.
-- The game length and the rest apply to the whole tournament, so the rest can't be raised above what teams have already had. Nor can the number of strips be cut below one that has been played on.
+- A game holds its strip and its teams for the time that's allowed, or until its result is recorded if that's sooner. So recording a result promptly frees them for an earlier start. Correcting a result doesn't change that time, unless a score replaces a walkover, so take back a score that was entered before its game was over. A game that overruns still counts as over when its time is up, so a 09:00 game whose score comes at 11:25 leaves its teams down for 11:30. The organizer shifts the later games herself.
+- The game length and the rest apply to the whole tournament, so the rest can't be raised above what teams have already had. Nor can the number of strips be cut below one that has been played on. The organizer can shorten the games or the rest without asking, and the rest can go down to none.
 - "Announced" means the time that was last published. Taking back a delay is moving earlier.
+- A redraw between games that a team could already be in needs no yes, as long as neither moves earlier. So before game 1 has a result, its winner and loser can be swapped unasked, though a team's game after a win may then be sooner. That's also so once the result is taken back, even if a team had declined the swap.
 - No game is given a start that has passed, and nobody is asked about one. A game that has begun can still be changed in other ways, if that needs no yes.
 - A game that's waiting for answers is held back when the draft is published, so the other changes can go out if they work without it. If it's new or has other teams, so is every game that's added, canceled or redrawn, since half of a redraw could leave a team with no game.
 - Who would be left without a game is shown beside the unpublished changes, and again as the organizer publishes. What's held back doesn't count, and a game is still to play until it has a result, even if its time is up. The announcement and its emails say who has no more games. If there's nobody, there's nothing to confirm.
 - A game doesn't move when its last team accepts, but when the organizer publishes it. Until then a captain can change their answer.
 - Changing a game's time in the draft withdraws its requests, and their answers. A team that has declined isn't asked again while that request stands.
 - A team that a redraw brings back into a game is asked afresh, even if it had agreed to that time before a result ruled it out.
+- An organizer can't agree for a team, so a game can't move earlier while a team that could play in it has no captain.
 - Each person captains at most one team. A team's answer stands if its captain changes, and a new captain is emailed any request that's waiting.
 - A captain whose account is disabled gets no email, and their team shows as waiting until it's given another.
+- A game can't end level. A tie is settled on the ice.
 - A score can only be recorded once the game's start has come. A walkover can be given as soon as both teams are known.
 - A result's winner can be changed, or the result taken back, until a game that it feeds has a result, as long as that breaks none of the rules above.
 - A correction that would put a team into an early game without its yes waits until that game is put back. It has to go back to the start that it had when the team went out, or to any later one that it has had since. A game that was added or redrawn early has to go to the last start that had been announced by then.
-- Recording a result drops any unpublished change to that game.
+- Recording a result drops any unpublished change to that game. Like Undo, it puts back just that one, so it can leave half of a swap in the draft.
 - A team that's in the draft or the published draw can't be removed. If it goes home, give its opponents walkovers.
 - Captains are emailed their requests, changes to games that they could be in, changes to the timing, and anything that has a message from the organizer.
 - When a result's winner is changed or it's taken back, just the captains of its two teams are emailed. Each is given their team's next published game, or told that it has no more. If that's the game that was taken back, they're given its games after a win and after a loss instead. Nothing is sent for a game's first result, or for a correction that keeps the winner.
+- Emails can arrive out of order, as after two quick corrections. Each links to the team's page, which is up to date.
