@@ -7,6 +7,7 @@ import ../share/team { TeamId }
 
 // ## What that means
 
+// Rule 11. A winner or a loser is stranded if that would be so for any team that it could be.
 pub spec fn is_stranded(was: Draw, next: Draw, who: Entrant) -> Bool {
   if who is :team(team) { return has_a_game(was, team) and not has_a_game(next, team) }
   old_game = was.games.get(who.feeder()) else return false
