@@ -63,6 +63,7 @@ pub proof fn whoever_is_not_stranded_plays_again(
   prove every _, later in next.games {
     if is_in(next, team, later) { plays_in(next, path, team, later) }
   } by {
+    // It may be on either side.
     paths.a_settled_team_is_certain(next, path, later.red)
     paths.a_settled_team_is_certain(next, path, later.yellow)
   }
@@ -176,6 +177,7 @@ proof fn a_team_with_a_game_is_in_one(draw: Draw, team: TeamId) {
   prove every _, game in draw.games {
     if is_in(draw, team, game) { plays_in(draw, Outcomes(), team, game) }
   } by {
+    // Any path will do, whichever side it's on.
     paths.a_settled_team_is_certain(draw, Outcomes(), game.red)
     paths.a_settled_team_is_certain(draw, Outcomes(), game.yellow)
   }
