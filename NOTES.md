@@ -1,42 +1,54 @@
 # Notes
 
 ## Open questions
-- **Does a winner or a loser "go on" to a game that names its team,** as in a round robin? We assume so. So there's no warning if every team that could be the loser of game 1 has a later game by name. And there is one if a team is taken out of its last game while it still has an earlier one to play, which names that earlier game's winner and loser. Just putting games in another order warns of nobody. If some of the teams might play again, the announcement adds "unless its team is drawn in another".
+- **Should taking a result back delay games too?** We assume not. It restores the late finish, but if another game has since been given that ice or those teams, it's refused until the draw is changed, as rules 1 and 2 need. The same goes for an early walkover that a late game has run over, which can then be neither taken back nor given a score.
+- **Is a late finish that moves nothing announced?** We read "nothing is sent" as no announcement and no email. The game still shows as running late.
 
 ## Who may see and do what
 | Who | Sees | Does |
 |-|-|-|
 | Anyone, with no account | The published draw, the results, each team's next games, the announcements and past tournaments | Creates an account |
 | A captain | Also the requests to their own team, its answers, and how many teams have agreed | Accepts or declines for their own team |
-| An organizer | Also the draft, who the captains are, and every answer | Enters teams, names captains, drafts, asks, publishes, records results and invites people |
+| An organizer | Also the draft, who the captains are, and every answer | Enters teams, names captains, drafts, asks, publishes, records results, gives late finishes and invites people |
 | An admin | The same | Also makes other people organizers or admins |
 
 The rules guard against an organizer's haste and mistakes, and not against one who sets out to get round them. She could use a second account, swap two teams' names, take back a result while she redraws, or cancel every game and start a new tournament. Each answer records who gave it.
 
 ## Rules that must always hold
-1. However the remaining games turn out, the published draw never has a team in two games at once, against itself, or with less than the set rest between games.
-2. No strip holds two published games at once.
+1. However the remaining games turn out, the published draw never has a team in two games at once, against itself, or with less than the set rest between games. That counts every late finish.
+2. No strip holds two published games at once, counting every late finish.
 3. No published game starts before the games that its teams come from.
 4. A game never moves earlier than announced unless every team that could play in it has agreed to that very time.
 5. Nobody is caught out in another way. If a redraw or a new game gives a team a game that it couldn't have been in, it has to agree, unless that game is no earlier than every start announced so far. A corrected result can't put a team into a game that was brought forward without it, or that was added or redrawn early while that result kept it out.
 6. Only a team's captain answers for it. Once a draw is out, nobody can make themselves a captain.
-7. Only an organizer changes the teams, the draft, the published draw or a result.
+7. Only an organizer changes the teams, the draft, the published draw, a late finish or a result.
 8. A game that has a result stays as it was played, with the same teams.
 9. Only organizers see the draft. A team's answer, and its reason, are seen only by its captain and the organizers. But a captain who is asked is shown how many teams have agreed, and that can give away a yes, as when only two are asked. The number that's needed follows the draft.
 10. A result never changes its winner, or is taken back, without an announcement and an email to each of its teams that has a captain.
 11. Publishing never leaves anyone without a game unless the organizer has confirmed that very list. That's a team that has a game still to play and would have none. It's also the winner or the loser of a game that has no result and stays in the draw, if it goes on to another game now and would go on to none.
+12. A late finish publishes nothing from the draft, moves no game earlier, and changes nobody's strip or opponent. It's saved together with the very delays that the organizer read, and with its result if it has one, or not at all.
+13. A late finish delays a game only if it would otherwise clash, and only to the first multiple of five minutes that works. Games that share a strip, or could share a team, keep their order.
 
 ## Other rules that people will notice
-- There's one tournament at a time, of up to 64 teams, 250 games and 12 strips. It can be closed once every game has a result or its time is up, which keeps its draw on show and clears the rest. A game that was only running late can then never be given its result.
+- There's one tournament at a time, of up to 64 teams, 250 games and 12 strips. It can be closed once every game has a result or its time is up, which keeps its draw on show and clears the rest. A game that was overrunning without a late finish can then never be given its result.
 - Times are by the clock in Scotland, wherever the reader is, and have to be between 2000 and 2099.
 - A game takes its teams only from games with lower numbers. A number that has been announced is never reused.
-- A game holds its strip and its teams for the time that's allowed, or until its result is recorded if that's sooner. So recording a result promptly frees them for an earlier start. Correcting a result doesn't change that time, unless a score replaces a walkover, so take back a score that was entered before its game was over. A game that overruns still counts as over when its time is up, so a 09:00 game whose score comes at 11:25 leaves its teams down for 11:30. The organizer shifts the later games herself.
+- A game holds its strip and its teams until its time is up, or until its result is recorded if that's sooner. Its time is up after the time that's allowed, or at its late finish if that's later. So recording a result promptly frees them for an earlier start. Correcting a result doesn't change that time, unless a score replaces a walkover, so take back a score that was entered before its game was over.
+- A walkover that's given before its game's start holds neither strip nor teams, in the draft too. The games that it feeds still have to start after it.
+- A late finish is for a published game whose start has come, whose teams are known and that has no result. It has to be later than the game's present finish, no earlier than the current minute, and within six hours of its start. It can be extended, but not shortened. It's typed as a time of day, and may be after midnight.
+- A result that comes before a late finish moves no game back, and taking it back restores the late finish. Publishing another start for the game drops it, even when that's a delay from another late game. The draft's check counts it for as long as the draft has the same start.
+- When a score is entered for a game that has no result and whose time is up, the organizer says whether it finished on time or only just now. "Just now" is a late finish at the minute that she confirms it, with the delays worked out from that result, so it too has to be within six hours of the start. In the very minute that the time is up, the two are the same.
+- A late finish is refused if a game that has a result would have to move, and the first such game is named. A game with no result can be delayed even if its start has passed.
+- In the draft, a delayed game takes its new start, unless the draft had given it another. Every other unpublished change stays, even if the draft then has a clash.
+- A late finish that delays games makes one announcement. Each captain whose team could play in one gets one email, with just the delays that their team could meet.
+- A game shows as running late, on the draw and on its teams' pages, until it has a result or the tournament is closed.
 - The game length and the rest apply to the whole tournament, so the rest can't be raised above what teams have already had. Nor can the number of strips be cut below one that has been played on. The organizer can shorten the games or the rest without asking, and the rest can go down to none.
 - "Announced" means the time that was last published. Taking back a delay is moving earlier.
 - A redraw between games that a team could already be in needs no yes, as long as neither moves earlier. So before game 1 has a result, its winner and loser can be swapped unasked, though a team's game after a win may then be sooner. That's also so once the result is taken back, even if a team had declined the swap.
 - No game is given a start that has passed, and nobody is asked about one. A game that has begun can still be changed in other ways, if that needs no yes.
 - A game that's waiting for answers is held back when the draft is published, so the other changes can go out if they work without it. If it's new or has other teams, so is every game that's added, canceled or redrawn, since half of a redraw could leave a team with no game.
 - Who would be left without a game is shown beside the unpublished changes, and again as the organizer publishes. What's held back doesn't count, and a game is still to play until it has a result, even if its time is up. The announcement and its emails say who has no more games. If there's nobody, there's nothing to confirm.
+- A winner or a loser also "goes on" to a game that names its team, as in a round robin. So there's no warning if every team that could be the loser of game 1 has a later game by name. And there is one if a team is taken out of its last game while it still has an earlier one to play, which names that earlier game's winner and loser. Just putting games in another order warns of nobody. If some of the teams might play again, the announcement adds "unless its team is drawn in another".
 - A game doesn't move when its last team accepts, but when the organizer publishes it. Until then a captain can change their answer.
 - Changing a game's time in the draft withdraws its requests, and their answers. A team that has declined isn't asked again while that request stands.
 - A team that a redraw brings back into a game is asked afresh, even if it had agreed to that time before a result ruled it out.

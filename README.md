@@ -25,7 +25,7 @@ The proofs take a saved yes at its word. That an old one is forgotten, as when a
 
 ### Publishing and results
 - **A redraw goes out whole or not at all.** Who plays in which game is published all as drafted, or all as it was.
-- **Publishing leaves nobody without a game unless the organizer has confirmed them,** and her list has just those whom rule 11 names, read as NOTES.md assumes. So a winner or a loser whom a later game took, and who isn't on the list, plays again however the games go. A draft that only moves games lists nobody. Showing her the list, and putting it in the announcement and the emails, are only tested.
+- **Publishing leaves nobody without a game unless the organizer has confirmed them,** and her list has just those whom rule 11 names. So a winner or a loser whom a later game took, and who isn't on the list, plays again however the games go. A draft that only moves games lists nobody. Showing her the list, and putting it in the announcement and the emails, are only tested.
 - **When the organizer overturns a result, an email is queued for each of its teams that has a captain.** None is queued for a first result, or for a correction that keeps the winner. What it says, that there's one each and none for other captains, and that it's sent, are only tested.
 - **A game that's played lasts until its score is entered,** or until its time is up, even if it was first given as a walkover. No other correction changes when it ended. That's proved of `finish_time`, and saving its answer is only tested.
 
