@@ -57,7 +57,15 @@ spec fn share_no_team(draw: Draw, a: Game, b: Game) -> Bool {
 }
 
 spec fn has_gap(draw: Draw, a: Game, b: Game, minutes: RestMinutes) -> Bool {
-  finish(draw, a) + 1m * minutes <= b.start or finish(draw, b) + 1m * minutes <= a.start
+  not (takes_the_ice(draw, a) and takes_the_ice(draw, b))
+    or finish(draw, a) + 1m * minutes <= b.start
+    or finish(draw, b) + 1m * minutes <= a.start
+}
+
+// Every game does, apart from a walkover that was given before its start.
+spec fn takes_the_ice(draw: Draw, game: Game) -> Bool {
+  result = draw.results.get(game.number) else return true
+  result.score is not none or game.start <= result.finished
 }
 
 spec fn finish(draw: Draw, game: Game) -> Moment {
@@ -82,6 +90,7 @@ pub proof fn no_team_is_wanted_twice(
 spec fn is_busy(draw: Draw, path: Outcomes, team: TeamId, number: Int, moment: Moment) -> Bool {
   draw.games.get(number) is some(game)
     and plays_in(draw, path, team, game)
+    and takes_the_ice(draw, game)
     and game.start <= moment < finish(draw, game) + 1m * draw.timing.rest_minutes
 }
 
@@ -150,7 +159,10 @@ fn clash_between(draw: Draw, a: Game, b: Game, edit cleared: Cleared) -> Clash? 
 }
 
 fn are_apart(draw: Draw, a: Game, b: Game, gap: Duration) -> Bool {
-  draw.end_of(a) + gap <= b.start or draw.end_of(b) + gap <= a.start
+  draw.end_of(a) + gap <= b.start
+    or draw.end_of(b) + gap <= a.start
+    or draw.is_called_off(a)
+    or draw.is_called_off(b)
 }
 
 fn team_in_both(draw: Draw, a: Game, b: Game, edit cleared: Cleared) -> Route? {

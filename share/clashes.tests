@@ -57,6 +57,28 @@ test "games that finish early free their teams early" {
   expect find(sample).is_empty()
 }
 
+test "a walkover holds neither strip nor teams if it's given before its game's start" {
+  var sample = draw_of([
+    game(1, at(9), 1, :team(1), :team(2)),
+    game(2, at(10), 1, :team(3), :team(4)),
+    game(3, at(10), 2, :team(3), :team(5)),
+  ])
+
+  sample.results[2] = Result { winner: :red, finished: at(9, 59) }
+  expect find(sample).is_empty()
+  sample.results[2] = Result { winner: :red, finished: at(10) }
+  expect find(sample) is [:same_strip(1, 2), :too_close(2, 3, _)]
+}
+
+test "a game that a walkover feeds still has to start after it" {
+  var sample = with_final_at(at(9))
+  for number in [1, 2] {
+    sample.results[number] = Result { winner: :red, finished: at(8) }
+  }
+
+  expect find(sample) == [:before_feeder(3, 1), :before_feeder(3, 2)]
+}
+
 test "two games share a team just when some way of playing the draw out says so" (
   sketches: List<Sketch>,
 ) {

@@ -89,6 +89,13 @@ pub fn Draw.end_of(self, game: Game) -> Moment {
   @results.get(game.number)?.finished else game.start + 1m * @timing.game_minutes
 }
 
+// A walkover that was given before its game's start holds neither strip nor teams.
+pub fn Draw.is_called_off(self, game: Game) -> Bool {
+  @results.get(game.number) is some(result)
+    and result.score is none
+    and result.finished < game.start
+}
+
 pub fn Draw.rest(self) -> Duration { 1m * @timing.rest_minutes }
 
 pub fn Draw.in_order(self) -> List<Game> {
