@@ -70,7 +70,8 @@ spec fn takes_the_ice(draw: Draw, game: Game) -> Bool {
 
 spec fn finish(draw: Draw, game: Game) -> Moment {
   if draw.results.get(game.number) is some(result) { return result.finished }
-  game.start + 1m * draw.timing.game_minutes
+  on_time = game.start + 1m * draw.timing.game_minutes
+  if draw.late_finishes.get(game.number) is some(late) and on_time < late { late } else { on_time }
 }
 
 // The harm, from a team's side: whatever happens, it's never wanted for one game at a moment when

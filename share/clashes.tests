@@ -57,6 +57,14 @@ test "games that finish early free their teams early" {
   expect find(sample).is_empty()
 }
 
+test "a late game holds its strip and its teams until its finish" {
+  var sample = with_final_at(at(11, 30))
+  sample.games[5] = game(5, at(11), 1, :team(5), :team(6))
+  expect find(sample).is_empty()
+  sample.late_finishes[1] = at(11, 1)
+  expect find(sample) is [:too_close(1, 3, _), :same_strip(1, 5)]
+}
+
 test "a walkover holds neither strip nor teams if it's given before its game's start" {
   var sample = draw_of([
     game(1, at(9), 1, :team(1), :team(2)),

@@ -80,13 +80,22 @@ pub data Draw {
   timing: Timing = Timing {},
   games: Games = Map(),
   results: Map<Int, Result> = Map(),
+
+  // By game. One stays after its game's result is in, since that may be taken back.
+  late_finishes: Map<Int, Moment> = Map(),
 }
 
 pub fn Draw.is_played(self, number: Int) -> Bool { @results.has(number) }
 
-// A game holds its strip and its teams until its result is in, or else for the time that's allowed.
+// A game holds its strip and its teams until its result is in, or else until its time is up.
 pub fn Draw.end_of(self, game: Game) -> Moment {
-  @results.get(game.number)?.finished else game.start + 1m * @timing.game_minutes
+  @results.get(game.number)?.finished else @time_up(game)
+}
+
+// A late finish never shortens a game, even if games have since been given longer.
+pub fn Draw.time_up(self, game: Game) -> Moment {
+  on_time = game.start + 1m * @timing.game_minutes
+  max(on_time, @late_finishes.get(game.number) else on_time)
 }
 
 // A walkover that was given before its game's start holds neither strip nor teams.
@@ -132,27 +141,36 @@ pub fn Draw.supposing(self, game: Game, winner: Side) -> Draw {
   supposed
 }
 
-pub fn Draw.without_results(self) -> Draw { Draw { timing: @timing, games: @games } }
+pub fn Draw.without_results(self) -> Draw { Draw { ..self, results: Map() } }
+
+// This draw with other games. A game keeps its late finish only if it keeps its start.
+pub fn Draw.with_games(self, games: Games) -> Draw {
+  late_finishes =
+    @late_finishes.filter((number, _) => games.get(number)?.start == @games.get(number)?.start)
+  Draw { ..self, games, late_finishes }
+}
 
 // This draw with some of its games as they are in `original`, or left out if they aren't in that.
 pub fn Draw.reverting(self, numbers: [Int], original: Draw) -> Draw {
-  claim identical(result, Draw { ..self, games: result.games })
+  claim identical(result, Draw { ..self, games: result.games, late_finishes: result.late_finishes })
   claim if numbers.is_empty() { identical(result, self) }
   claim every number: Int {
     result.games.get(number)
       == if numbers.has(number) { original.games.get(number) } else { @games.get(number) }
   }
 
-  var games = copy @games
+  var games = copy @games, late_finishes = copy @late_finishes
   for number in numbers {
     if original.games.get(number) is some(game) {
       games[number] = game
     } else {
       games.swap_remove(number)
     }
+
+    if original.late_finishes.get(number) is some(finish) { late_finishes[number] = finish }
   }
 
-  Draw { ..self, games }
+  Draw { ..self, games, late_finishes }
 }
 
 // The games that name this entrant, soonest first.

@@ -84,3 +84,23 @@ test "a game ends when its result is in, or else when its time is up" {
   draw.results[1] = Result { winner: :red, finished: at(10, 15) }
   expect draw.in_order().map(it => draw.end_of(it)) == [at(10, 15), at(11), at(16), at(16)]
 }
+
+test "a late finish lengthens a game that has no result, and never shortens one" {
+  var draw = four_team_draw()
+  for number in [1, 2] { draw.late_finishes[number] = at(11, 22) }
+  draw.results[1] = Result { winner: :red, finished: at(11, 10) }
+  expect draw.in_order().map(it => draw.end_of(it)) == [at(11, 10), at(11, 22), at(16), at(16)]
+  expect draw.still_to_play(at(11, 21)).map(it => Int(it.number)) == [2, 3, 4]
+  draw.timing.game_minutes = 150
+  expect draw.end_of(draw.in_order()[1]) == at(11, 30)
+}
+
+test "a late finish goes with its game's start, and comes back if that's undone" {
+  var draw = four_team_draw(), games = copy draw.games
+  for number in [1, 2, 4] { draw.late_finishes[number] = at(17) }
+  games[1] = game(1, at(9, 5), 1, :team(1), :team(2))
+  games[2] = game(2, at(9), 3, :team(4), :team(3))
+  games.swap_remove(4)
+  expect draw.with_games(games).late_finishes.keys() == [2]
+  expect draw.with_games(games).reverting([1, 2, 4], draw) == draw
+}

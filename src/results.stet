@@ -69,7 +69,8 @@ fn as_seen(published: Draw, seen: Seen<Fixture>) -> Game {
 // `score` is none for a walkover.
 fn finish_time(published: Draw, game: Game, score: Score?, now: Moment) -> Moment {
   spec earlier = published.results.get(game.number)
-  spec time_is_up = game.start + 1m * published.timing.game_minutes
+  spec on_time = game.start + 1m * published.timing.game_minutes
+  spec time_is_up = max(on_time, published.late_finishes.get(game.number) else on_time)
   spec is_first_score = score is not none and earlier?.score is none
 
   // Teams that played are on the ice until their score comes in, or their time is up.
@@ -87,7 +88,7 @@ fn finish_time(published: Draw, game: Game, score: Score?, now: Moment) -> Momen
     return saved.finished
   }
 
-  min(now.round_down(1m), published.without_results().end_of(game))
+  min(now.round_down(1m), published.time_up(game))
 }
 
 fn set_result(staff: Staff, edit db: State, edit tx: Tx, game: Game, outcome: Result?) {

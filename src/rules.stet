@@ -50,6 +50,7 @@ pub State is saved_state.Stored {
     proved require kept_from_self
 
     check_results(before, after, edit tx)
+    check_late_finishes(before, after, edit tx)
     check_memory(before, after, edit tx)
     check_corrections(before, after, edit tx)
 
@@ -148,6 +149,23 @@ fn check_results(before: State, after: State, edit tx: saved_state.Tx) {
   tx.guard_rule(
     "a game that has a result stays as it was played",
     stay_as_played or is_closing(before, after, tx.now),
+  )
+}
+
+// Otherwise a draw could pass the check for clashes by forgetting that a game is late.
+fn check_late_finishes(before: State, after: State, edit tx: saved_state.Tx) {
+  (was, next) = (before.announced.draw, after.announced.draw)
+  go_with_their_starts = was.late_finishes.all((number, finish) => {
+    if next.games.get(number)?.start == was.games.get(number)?.start {
+      next.late_finishes.get(number) is some(kept) and finish <= kept
+    } else {
+      not next.late_finishes.has(number)
+    }
+  })
+
+  tx.guard_rule(
+    "a late finish lasts just as long as its game keeps its start",
+    go_with_their_starts,
   )
 }
 

@@ -61,7 +61,7 @@ fn key_of(question: Question) -> RequestKey { (question.team, question.game, que
 
 pub data PastTournament { heading: Heading, teams: Map<Int, Team>, draw: Draw }
 
-// The draft has no results of its own, since those belong to the published draw.
+// The draft has no results or late finishes of its own, since those belong to the published draw.
 data Plan { timing: Timing = Timing {}, games: Games = Map() }
 
 // The fields that aren't `pub` can only be reached through access.stet.
@@ -106,7 +106,7 @@ pub fn State.tournament_with(self, take shown: Draw) -> Tournament {
 }
 
 fn State.draft_draw(self) -> Draw {
-  Draw { timing: @draft.timing, games: @draft.games, results: @announced.draw.results }
+  Draw { ..@announced.draw.with_games(@draft.games), timing: @draft.timing }
 }
 
 spec fn State.is_accepted(self, question: Question) -> Bool {

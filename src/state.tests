@@ -133,6 +133,21 @@ test "a result needs its teams, and then keeps them" {
     .contains("as it was played")
 }
 
+test "a late finish can be extended, and goes only with its game's start" {
+  var late = sample()
+  late.announced.draw.late_finishes[3] = at(16, 30)
+  expect broken_rule("olive", late, it => { it.announced.draw.late_finishes[3] = at(17) }) == ""
+  expect broken_rule("olive", late, it => { it.announced.draw.late_finishes[3] = at(16, 29) })
+    .contains("late finish")
+  expect broken_rule("olive", late, it => it.announced.draw.late_finishes.clear())
+    .contains("late finish")
+  expect broken_rule("olive", late, it => move_final(edit it, at(15))).contains("late finish")
+  expect broken_rule("olive", late, it => {
+    move_final(edit it, at(15))
+    it.announced.draw.late_finishes.clear()
+  }) == ""
+}
+
 fn overturn(edit current: State, is_taken_back: Bool, is_announced: Bool = true) {
   give_result(edit current, 1, :yellow)
   if is_taken_back { current.announced.draw.results.swap_remove(1) }
