@@ -166,7 +166,7 @@ fn are_apart(draw: Draw, a: Game, b: Game, gap: Duration) -> Bool {
     or draw.is_called_off(b)
 }
 
-fn team_in_both(draw: Draw, a: Game, b: Game, edit cleared: Cleared) -> Route? {
+pub fn team_in_both(draw: Draw, a: Game, b: Game, edit cleared: Cleared) -> Route? {
   proved require is_right(cleared, draw)
   claim is_right(cleared, draw)
   claim if result is some(route) {

@@ -143,6 +143,12 @@ pub fn Draw.supposing(self, game: Game, winner: Side) -> Draw {
 
 pub fn Draw.without_results(self) -> Draw { Draw { ..self, results: Map() } }
 
+// A late finish only holds for the start that it was given with.
+pub fn Draw.move(edit self, game: Game, start: Moment) {
+  @games[game.number] = Game { ..game, start }
+  @late_finishes.swap_remove(game.number)
+}
+
 // This draw with other games. A game keeps its late finish only if it keeps its start.
 pub fn Draw.with_games(self, games: Games) -> Draw {
   late_finishes =

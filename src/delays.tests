@@ -1,0 +1,152 @@
+import random
+import ../share/fixture { fixture_of }
+import ../share/draw { Entrant, LineUps, Result, Score, Side, at, draw_of, every_line_up, game }
+
+// The games that move, and where to, if this game finishes late.
+fn moves(take sample: Draw, number: Int, finish: Moment) -> List<(Int, Moment)> {
+  sample.late_finishes[number] = finish
+  between(sample, make_room(sample)).map(delay => (delay.number, delay.start))
+}
+
+// Three games on one strip, with no team in common.
+fn one_strip(second: Moment, third: Moment) -> Draw {
+  draw_of([
+    game(1, at(9), 1, :team(1), :team(2)),
+    game(2, second, 1, :team(3), :team(4)),
+    game(3, third, 1, :team(5), :team(6)),
+  ])
+}
+
+test "a game keeps an odd start that works, and otherwise goes to a multiple of five minutes" {
+  sample = one_strip(at(11, 2), at(13, 7))
+  expect moves(sample, 1, at(11, 2)).is_empty()
+  expect moves(sample, 1, each(at(11, 3), at(11, 5))) == [(2, at(11, 5))]
+  expect moves(sample, 1, at(11, 6)) == [(2, at(11, 10)), (3, at(13, 10))]
+}
+
+test "games keep their order, even if one is delayed right past the next" {
+  expect moves(one_strip(at(11), at(13)), 1, at(15)) == [(2, at(15)), (3, at(17))]
+}
+
+test "games keep the order of their starts, and not of their numbers" {
+  expect moves(one_strip(at(13), at(11)), 1, at(11, 30)) == [(3, at(11, 30)), (2, at(13, 30))]
+}
+
+test "a game that's delayed loses its own late finish" {
+  var sample = one_strip(at(11), at(14))
+  sample.late_finishes[2] = at(14)
+  sample.late_finishes[1] = at(11, 30)
+  expect between(sample, make_room(sample)).map(delay => delay.number) == [2]
+  expect make_room(sample).late_finishes.keys() == [1]
+}
+
+test "a game that was over in its first minute isn't in the way of one that began then" {
+  var sample = one_strip(at(9), at(11))
+  (over, late) = each((1, 2), (2, 1))
+  sample.results[over] = Result { winner: :red, finished: at(9) }
+  expect moves(sample, late, at(11, 10)) == [(3, at(11, 10))]
+}
+
+// ## A plain model
+
+test "the delays are those of a plain model, and leave no clash" (seed: u64) {
+  var dice = random.new(seed), sample = crowded_draw(edit dice)
+
+  // Each late finish is given on top of the last.
+  for _ in 0..4 {
+    open = sample.in_order().filter(it => not sample.results.has(it.number))
+    if open.is_empty() { return }
+    chosen = open[dice.below(open.size)]
+    finish = plain_end(sample, chosen) + 1m * (1 + dice.below([10, 60, 240][dice.below(3)]))
+    var late = copy sample
+    late.late_finishes[chosen.number] = finish
+    if dice.below(4) == 0 { late.results[chosen.number] = scored(finish, edit dice) }
+
+    next = make_room(late)
+    expect next == plain_delays(late)
+    if between(late, next).any(delay => late.results.has(delay.number)) { continue }
+    expect clashes.find(next).is_empty()
+    sample = next
+  }
+}
+
+// Tries each game at its own start, and then at each multiple of five minutes.
+pub fn plain_delays(late: Draw) -> Draw {
+  ways = every_line_up(late)
+  var next = copy late, placed = List<Game>()
+  by_start = late.games.values().sorted_by(it => (it.start, plain_end(late, it)))
+  for it in by_start.filter(it => not is_early_walkover(late, it)) {
+    var start = it.start
+    while placed.any(other => is_too_soon(next, ways, other, Game { ..it, start })) {
+      start += 1m
+      while start.ms() % 300_000 != 0 { start += 1m }
+    }
+
+    if start != it.start { next.late_finishes.swap_remove(it.number) }
+    next.games[it.number] = Game { ..it, start }
+    placed.push(Game { ..it, start })
+  }
+
+  next
+}
+
+fn is_too_soon(sample: Draw, ways: [LineUps], first: Game, second: Game) -> Bool {
+  gap = second.start - plain_end(sample, first)
+  (gap < 0s and first.strip == second.strip)
+    or (gap < 1m * sample.timing.rest_minutes and ways.any(way => {
+      (a, b) = (way.get(first.number) else never, way.get(second.number) else never)
+      [a.0, a.1].any(team => team == b.0 or team == b.1)
+    }))
+}
+
+fn plain_end(sample: Draw, it: Game) -> Moment {
+  sample.results.get(it.number)?.finished
+    else sample.late_finishes.get(it.number)
+    else it.start + 1m * sample.timing.game_minutes
+}
+
+fn is_early_walkover(sample: Draw, it: Game) -> Bool {
+  sample.results.get(it.number) is some(result) and result.finished < it.start
+}
+
+// Up to seven games, each put as early as it can go from a random time, and some with results.
+fn crowded_draw(edit dice: random.Rng) -> Draw {
+  var sample = Draw {}
+  sample.timing.rest_minutes = [0, 17, 30][dice.below(3)]
+  for _ in 0..7 {
+    number = sample.games.size + 1
+    (red, yellow) = (any_entrant(number, edit dice), any_entrant(number, edit dice))
+    var added = game(number, at(9, dice.below(240)), 1 + dice.below(3), red, yellow)
+    var trial = copy sample
+    for _ in 0..80 {
+      trial.games[number] = added
+      if clashes.find(trial).is_empty() {
+        sample = trial
+        break
+      }
+
+      added.start += 13m
+    }
+  }
+
+  for it in sample.in_order() {
+    if fixture_of(sample, it) is none { continue }  // The server takes no result for such a game.
+    match dice.below(8) {
+      0 => sample.results[it.number] = Result { winner: :red, finished: it.start - 10m }
+      1 => sample.results[it.number] = scored(it.start + 30m * dice.below(5), edit dice)
+      else => {}
+    }
+  }
+
+  sample
+}
+
+fn any_entrant(number: Int, edit dice: random.Rng) -> Entrant {
+  if number == 1 or dice.below(2) == 0 { return :team(1 + dice.below(8)) }
+  feeder = 1 + dice.below(number - 1)
+  if dice.below(2) == 0 { :winner_of(feeder) } else { :loser_of(feeder) }
+}
+
+fn scored(finished: Moment, edit dice: random.Rng) -> Result {
+  Result { winner: Side.all[dice.below(2)], score: Score { red: 0, yellow: 0 }, finished }
+}
