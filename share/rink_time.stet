@@ -15,6 +15,18 @@ pub fn moment(date: time.Date, clock: time.TimeOfDay) -> Moment? {
   }
 }
 
+// The first time that the clock shows this minute, counting on from `from`.
+pub fn next_at(shown: time.TimeOfDay, from: Moment) -> Moment {
+  claim from <= result
+
+  var found = from
+  while (local(found).time.hour, local(found).time.minute) != (shown.hour, shown.minute) {
+    found += 1m
+  }
+
+  found
+}
+
 pub fn clock(moment: Moment) -> Text { scotland.format("%H:%M", moment) }
 pub fn day(moment: Moment) -> Text { scotland.format("%A %-d %B %Y", moment) }
 pub fn short_day(moment: Moment) -> Text { scotland.format("%a %-d %b", moment) }

@@ -12,3 +12,14 @@ test "the rink's clock follows summer time" {
 }
 
 expect [0m, 59m, 60m, 135m].map(span) == ["0 min", "59 min", "1 h", "2 h 15 min"]
+
+fn next_after(from: Str, shown: Str) -> Text {
+  "{next_at(time.TimeOfDay.parse(shown) else never, time.parse(from) else never)}"[..16]
+}
+
+test "a time of day is the next that the clock shows, past midnight or a change of the clocks" {
+  expect next_after("2027-03-06T11:01:00Z", "11:01") == "2027-03-06T11:01"
+  expect next_after("2027-03-06T23:31:00Z", "00:10") == "2027-03-07T00:10"
+  expect next_after("2027-10-31T00:31:00Z", "01:10") == "2027-10-31T01:10"  // its second 01:10
+  expect next_after("2027-03-28T00:31:00Z", "01:10") == "2027-03-29T00:10"  // Sunday has none.
+}

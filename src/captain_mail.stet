@@ -13,6 +13,7 @@ import ../share/team { TeamId }
 import ../share/tournament { time_and_place }
 import ./agreement { Question }
 import ./changes
+import ./delays { Delay }
 import ./mail_settings { Mailer }
 import ./state { Announcement, State, database }
 
@@ -56,6 +57,17 @@ pub fn send_news(db: State, edit tx: Tx, was: Draw, news: Announcement) {
 
 fn could_be_in(shown: Draw, team: TeamId, numbers: [Int]) -> Bool {
   numbers.any(number => paths.could_be_in(shown, team, number))
+}
+
+// Each team is told of just the delays that it could meet.
+pub fn send_delays(db: State, edit tx: Tx, cause: Str, delays: [Delay]) {
+  published = db.announced.draw
+  for team in db.entries.all().keys() {
+    met = delays.filter(delay => paths.could_be_in(published, team, delay.number))
+    if met.is_empty() { continue }
+    lines = met.map(delay => changes.delay(published, delay))
+    queue(db, edit tx, team, "a late game", [cause, lines.join("\n")[..]])
+  }
 }
 
 // Each of the game's teams is also told what its page now shows.

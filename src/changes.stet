@@ -2,6 +2,7 @@
 import ../share/draw { Draw, Entrant, Game, is_drawn_alike, strip_letter }
 import ../share/rink_time
 import ../share/tournament { Tournament, time_and_place }
+import ./delays { Delay }
 import ./stranding
 
 pub fn describe(was: Draw, next: Tournament) -> List<Text> {
@@ -41,6 +42,15 @@ pub fn correction(next: Tournament, game: Game) -> Text {
   result =
     next.draw.results.get(game.number) else return "The result of {name}, has been taken back."
   "Correction: {next.name_of(game.entrant(result.winner))} won {name}."
+}
+
+pub fn late_finish(next: Tournament, game: Game) -> Text {
+  finish = rink_time.clock(next.draw.end_of(game))
+  "Game {game.number}, {next.pairing(game)}, is running late until {finish}."
+}
+
+pub fn delay(next: Draw, moved: Delay) -> Text {
+  new_start(moved.was, next.games.get(moved.number) else panic("a delay removes no game"))
 }
 
 // The numbers of the games that have been added, changed or removed, in order.
@@ -86,10 +96,7 @@ fn changes_to(next: Tournament, was: Game, game: Game) -> List<Text> {
   var lines = List<Text>()
   name = "Game {game.number}"
   if game.start != was.start {
-    way = if game.start < was.start { "earlier" } else { "later" }
-    lines.push(
-      "{name} starts {rink_time.span((game.start - was.start).abs())} {way}: {time_and_place(game)}."
-    )
+    lines.push(new_start(was.start, game))
   } else if game.strip != was.strip {
     lines.push("{name} moves to strip {strip_letter(game.strip)}.")
   }
@@ -103,4 +110,9 @@ fn changes_to(next: Tournament, was: Game, game: Game) -> List<Text> {
   }
 
   lines
+}
+
+fn new_start(was: Moment, game: Game) -> Text {
+  way = if game.start < was { "earlier" } else { "later" }
+  "Game {game.number} starts {rink_time.span((game.start - was).abs())} {way}: {time_and_place(game)}."
 }

@@ -9,7 +9,7 @@ import ./people { invited }
 import ./publishing { published, published_with_a_late_final, wait_until }
 import ./results { enter_score, seen_now }
 
-pub const captain_names: List<Text> = ["ann", "bo", "cy", "di", "eve"]
+pub const captain_names: List<Text> = ["ann", "bo", "cy", "di", "eve", "fay"]
 
 // Each announcement and each email is on one line. `mail` is by captain, and leaves out the link.
 pub data Sent { news: List<Text> = [], mail: Map<Text, List<Text>> = Map() }

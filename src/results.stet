@@ -19,12 +19,7 @@ export mutation record(
   score: Score,
 ) {
   game = as_seen(db.announced.draw, seen)
-  if tx.now < game.start {
-    fail calls.invalid(
-      "Game {game.number} doesn't start until {rink_time.day_and_clock(game.start)}."
-    )
-  }
-
+  check_has_started(game, tx.now)
   if score.red == score.yellow {
     fail calls.invalid("A game needs a winner. Count the deciding draw shot as one.")
   }
@@ -52,7 +47,7 @@ export mutation take_back(staff: Staff, edit db: State, edit tx: Tx, seen: Seen<
   set_result(staff, edit db, edit tx, game, none)
 }
 
-fn as_seen(published: Draw, seen: Seen<Fixture>) -> Game {
+pub fn as_seen(published: Draw, seen: Seen<Fixture>) -> Game {
   number = seen.value.number
   game = published.games.get(number)
     else fail calls.not_found("Game {number} isn't in the published draw.")
@@ -64,6 +59,14 @@ fn as_seen(published: Draw, seen: Seen<Fixture>) -> Game {
     "Game {number}'s teams or its result have just changed. Check them first.",
   )
   game
+}
+
+pub fn check_has_started(game: Game, now: Moment) {
+  if now < game.start {
+    fail calls.invalid(
+      "Game {game.number} doesn't start until {rink_time.day_and_clock(game.start)}."
+    )
+  }
 }
 
 // `score` is none for a walkover.

@@ -14,6 +14,7 @@ import ./people
 import ./publishing
 import ./reset
 import ./results
+import ./running_late
 import ./state { database }
 
 // To keep one user from filling the server, add `calls_per_tenant` (`stet doc OVERLOAD`).
@@ -36,6 +37,7 @@ pub fn add(edit router: backend.Router) {
   publishing.add_routes(edit router)
   reset.add_routes(edit router)
   results.add_routes(edit router)
+  running_late.add_routes(edit router)
   backend.add_sign_out(edit router, database)
   router.background(() => account_mail.send_codes(database))
   router.background(() => account_mail.send_links(database))

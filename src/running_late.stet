@@ -1,0 +1,105 @@
+// Giving a game a late finish, and publishing the delays that it causes.
+import calls { Seen }
+import time
+import server/backend { Now, Staff, Tx }
+import ../share/clashes
+import ../share/draw { Draw, Game }
+import ../share/fixture { Fixture }
+import ../share/rink_time
+import ./captain_mail
+import ./changes
+import ./delays { Delay }
+import ./results
+import ./state { Announcement, State }
+
+const longest_game = 6h
+
+// What confirming would publish.
+pub data Overrun { finish: Moment, delays: List<Delay> }
+
+export query preview(
+  _: Staff,
+  db: State,
+  now: Now,
+  seen: Seen<Fixture>,
+  until: time.TimeOfDay,
+) -> Overrun {
+  published = db.announced.draw
+  game = results.as_seen(published, seen)
+  next = delayed_draw(published, game, until, now)
+  Overrun { finish: next.end_of(game), delays: delays.between(published, next) }
+}
+
+// `listed` is the delays that the organizer read.
+export mutation confirm(
+  staff: Staff,
+  edit db: State,
+  edit tx: Tx,
+  seen: Seen<Fixture>,
+  until: time.TimeOfDay,
+  listed: Seen<List<Delay>>,
+) {
+  was = copy db.announced.draw
+  game = results.as_seen(was, seen)
+  next = delayed_draw(was, game, until, tx.now)
+  found = delays.between(was, next)
+  listed.check_unchanged(found, "The delays have changed. Read them again first.")
+
+  draft = draft_with(db.draft_for(staff), found)
+  if not clashes.find(next).is_empty() { panic("the delays leave no clash") }
+  db.announce(staff, next)
+  db.save_draft(staff, draft)
+  if not found.is_empty() { spread(edit db, edit tx, game, found) }
+}
+
+fn delayed_draw(published: Draw, game: Game, until: time.TimeOfDay, now: Moment) -> Draw {
+  if published.is_played(game.number) {
+    fail calls.invalid("Game {game.number} already has a result.")
+  }
+
+  results.check_has_started(game, now)
+  var late = copy published
+  late.late_finishes[game.number] = finish_of(published, game, until, now)
+  next = delays.make_room(late)
+  if delays.between(late, next).first_where(delay => late.is_played(delay.number)) is some(played) {
+    fail calls.invalid("Game {played.number} would have to start later, but it has a result.")
+  }
+
+  next
+}
+
+fn finish_of(published: Draw, game: Game, until: time.TimeOfDay, now: Moment) -> Moment {
+  earliest = max(published.time_up(game) + 1m, now.round_down(1m))
+  latest = game.start + longest_game
+  if latest < earliest {
+    fail calls.invalid(
+      "Game {game.number} can't finish after {rink_time.day_and_clock(latest)}, which is {rink_time.span(longest_game)} from its start."
+    )
+  }
+
+  finish = rink_time.next_at(until, earliest)
+  if latest < finish {
+    fail calls.invalid(
+      "Choose a finish from {rink_time.clock(earliest)} to {rink_time.clock(latest)}."
+    )
+  }
+
+  finish
+}
+
+// A delayed game takes its new start, unless the draft has already given it another.
+fn draft_with(take draft: Draw, found: [Delay]) -> Draw {
+  for delay in found {
+    game = copy draft.games.get(delay.number) else continue
+    if game.start == delay.was { draft.move(game, delay.start) }
+  }
+
+  draft
+}
+
+fn spread(edit db: State, edit tx: Tx, game: Game, found: [Delay]) {
+  cause = changes.late_finish(db.tournament_with(db.announced.draw), game)
+  lines = found.map(delay => changes.delay(db.announced.draw, delay))
+  db.news.insert(tx.new_id(), Announcement { at: tx.now, message: "", changes: [cause] + lines })
+  captain_mail.send_delays(db, edit tx, cause, found)
+}

@@ -1,0 +1,263 @@
+// The games here are those of `seven_games`.
+import server/scenarios { TestClient, anonymous, kill, start, wait }
+import ../share/draw { at, game }
+import ./account { signed_in }
+import ./asking
+import ./closing
+import ./corrections { Sent, captain_names, sent_by }
+import ./drafting { add, change, in_draft, move }
+import ./entries { name_captain }
+import ./main { play }
+import ./notice_board
+import ./people { invited }
+import ./publishing { public_draw, publish_draft, wait_until }
+import ./results { enter_score, seen_now }
+
+fn seven_games() -> List<Game> {
+  [
+    game(1, at(9), 1, :team(1), :team(2)),
+    game(2, at(9), 2, :team(3), :team(4)),
+    game(3, at(11, 15), 1, :team(5), :team(6)),
+    game(4, at(11, 30), 2, :loser_of(1), :loser_of(2)),
+    game(5, at(14), 1, :winner_of(1), :winner_of(3)),
+    game(6, at(14), 2, :winner_of(4), :loser_of(3)),
+    game(7, at(17), 1, :winner_of(2), :winner_of(5)),
+  ]
+}
+
+// The organizer, once she has published `seven_games` on three strips. The captains of Ayr, Biggar,
+// Crieff, Dunblane, Elgin and Forfar are Ann, Bo, Cy, Di, Eve and Fay.
+pub fn published_seven() -> TestClient {
+  organizer = signed_in("admin")
+  organizer.send(Server.entries.add("Ayr\nBiggar\nCrieff\nDunblane\nElgin\nForfar"))
+  for i, name in captain_names { name_captain(organizer, i + 1, invited(name).1) }
+  saved = organizer.send(Server.drafting.settings())
+  three_strips = drafting.Settings { ..saved, timing: draw.Timing { strips: 3 } }
+  _ = organizer.send(Server.drafting.save_settings(calls.Edit.of(saved, three_strips)))
+  for next in seven_games() { add(organizer, next) }
+  publish_draft(organizer)
+  wait(20s)  // for its mail
+  organizer
+}
+
+fn until(finish: Moment) -> time.TimeOfDay { rink_time.local(finish).time }
+
+fn read_delays(organizer: TestClient, number: Int, finish: Moment) -> List<Delay> {
+  organizer.send(Server.running_late.preview(seen_now(number), until(finish))).delays
+}
+
+// Reads the delays, and confirms them.
+pub fn run_late(organizer: TestClient, number: Int, finish: Moment) {
+  listed = Seen.of(read_delays(organizer, number, finish))
+  organizer.send(Server.running_late.confirm(seen_now(number), until(finish), listed))
+}
+
+// Each game's start and strip, by number.
+fn places(shown: Draw) -> Text {
+  games = shown.games.values().sorted_by(it => it.number)
+  games.map(it => "{rink_time.clock(it.start)}{draw.strip_letter(it.strip)}").join(" ")
+}
+
+const as_published = "09:00A 09:00B 11:15A 11:30B 14:00A 14:00B 17:00A"
+
+fn desk(organizer: TestClient) -> drafting.Desk { organizer.send(Server.drafting.desk()) }
+
+// Crieff have won game 2, and game 1 is about to be given a finish.
+pub fn at_five_to_eleven() -> TestClient {
+  organizer = published_seven()
+  wait_until(at(10, 50))
+  enter_score(organizer, 2, 7, 4)
+  wait_until(at(10, 55))
+  organizer
+}
+
+test "a late finish delays only what has to move, and each captain hears of just their own delays"
+    with scenarios {
+  play(() => {
+    organizer = at_five_to_eleven()
+    cause = "Game 1, Ayr v Biggar, is running late until 11:22."
+    third = "Game 3 starts 10 min later: Sat 6 Mar, 11:25 on strip A."
+    fourth = "Game 4 starts 25 min later: Sat 6 Mar, 11:55 on strip B."
+    sixth = "Game 6 starts 25 min later: Sat 6 Mar, 14:25 on strip B."
+    var expected = Sent { news: ["{cause} {third} {fourth} {sixth}"] }
+    for name in ["ann", "bo", "di"] { expected.mail[name] = ["{cause} {fourth} {sixth}"] }
+    for name in ["eve", "fay"] { expected.mail[name] = ["{cause} {third} {sixth}"] }
+    expect sent_by(() => run_late(organizer, 1, at(11, 22))) == expected
+
+    kill()
+    start([])
+    expect places(public_draw()) == "09:00A 09:00B 11:25A 11:55B 14:00A 14:25B 17:00A"
+    expect public_draw().late_finishes.get(1) == at(11, 22)
+    expect not organizer.send(Server.publishing.preview()).has_changes
+  })
+}
+
+test "a finish can be extended, a sooner result moves nothing, and taking that back restores it"
+    with scenarios {
+  play(() => {
+    organizer = at_five_to_eleven()
+    run_late(organizer, 1, at(11, 22))
+    wait_until(at(11, 20))
+    run_late(organizer, 1, at(11, 45))
+    extended = "09:00A 09:00B 11:45A 12:15B 14:15A 14:45B 17:00A"
+    expect places(public_draw()) == extended
+
+    wait_until(at(11, 30))
+    enter_score(organizer, 1, 7, 6)
+    expect places(public_draw()) == extended
+    expect public_draw().results.get(1)?.finished == at(11, 30)
+    move(organizer, 3, at(11, 35))
+    expect desk(organizer).clashes.is_empty()
+    expect organizer.send(Server.asking.canvass()).unasked.map(it => (it.team, it.game))
+      == [(5, 3), (6, 3)]
+
+    organizer.send(Server.results.take_back(seen_now(1)))
+    expect public_draw().end_of(seven_games()[0]) == at(11, 45)
+    expect desk(organizer).clashes == ["Games 1 and 3 overlap on strip A."]
+  })
+}
+
+test "nothing is sent if nothing moves, and a late game keeps the tournament open" with scenarios {
+  play(() => {
+    organizer = published_seven()
+    wait_until(at(15, 55))
+    for number in 1..=4 { enter_score(organizer, number, 7, 4) }
+    expect sent_by(() => run_late(organizer, 5, at(16, 30))) == Sent {}
+    expect places(public_draw()) == as_published
+    expect public_draw().late_finishes.get(5) == at(16, 30)
+    run_late(organizer, 5, at(16, 31))
+    expect places(public_draw()) == as_published.replace("17:00", "17:05")
+
+    wait_until(at(19))
+    for number in [5, 6] { enter_score(organizer, number, 7, 4) }
+    expect public_draw().results.get(5)?.finished == at(16, 31)
+    run_late(organizer, 7, at(19, 30))
+    wait_until(at(19, 10))
+    seen = Seen.of(anonymous().send(Server.notice_board.published()))
+    expect organizer.send(Server.closing.close(seen)) fails e
+      and e.message == "Game 7 is still to be played. Record its result, or cancel it."
+    wait_until(at(19, 30))
+    organizer.send(Server.closing.close(seen))
+  })
+}
+
+test "a walkover that was given before its game's start isn't in the way" with scenarios {
+  play(() => {
+    organizer = published_seven()
+    wait_until(at(10))
+    organizer.send(Server.results.give_walkover(seen_now(3), :red))
+    wait_until(at(10, 55))
+    run_late(organizer, 1, at(11, 22))
+    expect places(public_draw()) == "09:00A 09:00B 11:15A 11:55B 14:00A 14:25B 17:00A"
+    expect organizer.send(Server.results.take_back(seen_now(3))) fails e
+      and e.message.ends_with("Games 1 and 3 overlap on strip A.")
+  })
+}
+
+test "a late finish publishes nothing from the draft, which takes the delays that it can"
+    with scenarios {
+  play(() => {
+    organizer = published_seven()
+    change(organizer, 4, typed => { typed.strip = 3 })
+    move(organizer, 6, at(14, 15))
+    move(organizer, 7, at(18))
+    wait_until(at(10, 55))
+    run_late(organizer, 1, at(11, 22))
+    expect places(public_draw()) == "09:00A 09:00B 11:25A 11:55B 14:00A 14:25B 17:00A"
+    expect places(desk(organizer).tournament.draw)
+      == "09:00A 09:00B 11:25A 11:55C 14:00A 14:15B 18:00A"
+    expect desk(organizer).clashing_games == [4, 6]
+
+    // Nor does it matter that the draft has a clash, or has lost a delayed game.
+    organizer.send(Server.drafting.remove_game(Seen.of(in_draft(organizer, 6))))
+    move(organizer, 7, at(14))
+    run_late(organizer, 1, at(11, 30))
+    expect places(public_draw()) == "09:00A 09:00B 11:30A 12:00B 14:00A 14:30B 17:00A"
+    expect places(desk(organizer).tournament.draw) == "09:00A 09:00B 11:30A 12:00C 14:00A 14:00A"
+  })
+}
+
+test "a late finish lasts through other changes, until its game is published for another start"
+    with scenarios {
+  play(() => {
+    organizer = at_five_to_eleven()
+    run_late(organizer, 1, at(11, 22))
+    move(organizer, 1, at(8, 30))  // This is held back, for want of a yes.
+    move(organizer, 7, at(21))
+    publish_draft(organizer)
+    expect public_draw().late_finishes.get(1) == at(11, 22)
+
+    move(organizer, 1, at(9))
+    change(organizer, 1, typed => { typed.strip = 3 })
+    publish_draft(organizer)
+    expect public_draw().late_finishes.get(1) == at(11, 22)
+
+    for (number, hour) in [(1, 11), (4, 14), (5, 14), (6, 17)] { move(organizer, number, at(hour)) }
+    publish_draft(organizer)
+    expect public_draw().late_finishes.is_empty()
+  })
+}
+
+// Returns why this finish is refused, having checked that it changes and sends nothing.
+fn refusal(person: TestClient, seen: Seen<Fixture>, finish: Moment, listed: [Delay] = []) -> Text {
+  before = public_draw()
+  var reason = ""
+  sent = sent_by(() => {
+    person.send(Server.running_late.confirm(seen, until(finish), Seen.of(listed))) catch e {
+      reason = e.message
+    }
+  })
+
+  expect sent == Sent {} and public_draw() == before
+  reason
+}
+
+test "delays that have changed since they were read aren't published" with scenarios {
+  play(() => {
+    (organizer, (other, _)) = (published_seven(), invited("olive", :organizer))
+    wait_until(at(10, 55))
+    listed = read_delays(organizer, 1, at(11, 22))
+    move(other, 6, at(14, 30))
+    publish_draft(other)
+    wait(20s)  // for its mail
+    expect refusal(organizer, seen_now(1), at(11, 22), listed)
+      == "The delays have changed. Read them again first."
+    expect read_delays(organizer, 1, at(11, 22)).map(it => (it.number, it.was, it.start))
+      == [(3, at(11, 15), at(11, 25)), (4, at(11, 30), at(11, 55))]
+  })
+}
+
+test "a late finish needs an organizer, a game that's on, a time in range and games that can move"
+    with scenarios {
+  play(() => {
+    organizer = at_five_to_eleven()
+    for finish in [at(11), at(15, 1)] {
+      expect refusal(organizer, seen_now(1), finish) == "Choose a finish from 11:01 to 15:00."
+    }
+
+    expect read_delays(organizer, 1, at(11, 1)).size == 2
+    expect read_delays(organizer, 1, at(15)).size == 5
+    expect refusal(organizer, seen_now(2), at(11, 5)) == "Game 2 already has a result."
+    expect refusal(organizer, seen_now(3), at(13, 30))
+      == "Game 3 doesn't start until Sat 6 Mar, 11:15."
+    listed = read_delays(organizer, 1, at(11, 22))
+    expect refusal(signed_in("ann"), seen_now(1), at(11, 22), listed)
+      == "You don't have permission to do that."
+
+    wait_until(at(11, 10))
+    expect refusal(organizer, seen_now(1), at(11, 5)) == "Choose a finish from 11:10 to 15:00."
+    expect read_delays(organizer, 1, at(11, 10)).size == 2
+
+    wait_until(at(13))
+    enter_score(organizer, 3, 7, 4)
+    expect refusal(organizer, seen_now(1), at(13, 10))
+      == "Game 3 would have to start later, but it has a result."
+    guess = Seen.of(Fixture { number: 4, red: 2, yellow: 4, result: none })
+    expect refusal(organizer, guess, at(14))
+      == "Game 4 is still waiting for an earlier game's result."
+
+    wait_until(at(15, 1))
+    expect refusal(organizer, seen_now(1), at(15, 1))
+      == "Game 1 can't finish after Sat 6 Mar, 15:00, which is 6 h from its start."
+  })
+}
