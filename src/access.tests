@@ -5,7 +5,6 @@ import server/two_worlds
 import ../share/draw { Score, at, game }
 import ../share/fixture { Fixture }
 import ../share/game_form { GameForm }
-import ../share/rink_time
 import ./account { joined, signed_in }
 import ./answering { Asked, ask_teams, asked_for_one_o_clock, first_request, say, with_captains }
 import ./drafting { change, move }
@@ -101,7 +100,7 @@ fn try_organizers_writes(outsider: TestClient) {
   shown = outsider.send(Server.notice_board.published())
   (typed, first) = (GameForm(secret_game()), Fixture { number: 1, red: 1, yellow: 2, result: none })
   questions = List.filled_by(4, i => Question { team: i + 1, game: 3, start: at(13) })
-  noon = rink_time.local(at(12)).time
+  score = Score { red: 8, yellow: 3 }
   elder = ListedEntry {
     id: 5,
     details: Details { name: "Elder", club: "", captain_id: none },
@@ -117,10 +116,10 @@ fn try_organizers_writes(outsider: TestClient) {
     outsider.post_call(Server.drafting.remove_game(Seen.of(secret_game()))),
     outsider.post_call(Server.asking.ask(Seen.of(questions), "")),
     outsider.post_call(Server.publishing.publish(Seen.of(shown.draw), Seen.of([]), false, "")),
-    outsider.post_call(Server.results.record(Seen.of(first), Score { red: 8, yellow: 3 })),
+    outsider.post_call(Server.results.record(Seen.of(first), score)),
     outsider.post_call(Server.results.give_walkover(Seen.of(first), :red)),
     outsider.post_call(Server.results.take_back(Seen.of(first))),
-    outsider.post_call(Server.running_late.confirm(Seen.of(first), noon, Seen.of([]))),
+    outsider.post_call(Server.running_late.confirm(Seen.of(first), :just_now(score), Seen.of([]))),
     outsider.post_call(Server.closing.close(Seen.of(shown))),
   ]
 

@@ -20,13 +20,7 @@ export mutation record(
 ) {
   game = as_seen(db.announced.draw, seen)
   check_has_started(game, tx.now)
-  if score.red == score.yellow {
-    fail calls.invalid("A game needs a winner. Count the deciding draw shot as one.")
-  }
-
-  winner = if score.red > score.yellow { Side.red } else { Side.yellow }
-  finished = finish_time(db.announced.draw, game, score, tx.now)
-  set_result(staff, edit db, edit tx, game, Result { winner, score, finished })
+  set_result(staff, edit db, edit tx, game, scored(db.announced.draw, game, score, tx.now))
 }
 
 // This can be given before the game starts, as when a team has gone home.
@@ -67,6 +61,15 @@ pub fn check_has_started(game: Game, now: Moment) {
       "Game {game.number} doesn't start until {rink_time.day_and_clock(game.start)}."
     )
   }
+}
+
+pub fn scored(published: Draw, game: Game, score: Score, now: Moment) -> Result {
+  if score.red == score.yellow {
+    fail calls.invalid("A game needs a winner. Count the deciding draw shot as one.")
+  }
+
+  winner = if score.red > score.yellow { Side.red } else { Side.yellow }
+  Result { winner, score, finished: finish_time(published, game, score, now) }
 }
 
 // `score` is none for a walkover.
@@ -122,10 +125,15 @@ fn set_result(staff: Staff, edit db: State, edit tx: Tx, game: Game, outcome: Re
     spread_correction(edit db, edit tx, game)
   }
 
-  // It was played as it was published, whatever the draft had in mind for it.
+  if outcome is not none { drop_changes_to(staff, edit db, game) }
+}
+
+// It was played as it was published, whatever the draft had in mind for it.
+pub fn drop_changes_to(staff: Staff, edit db: State, played: Game) {
   draft = db.draft_for(staff)
-  if outcome is not none and draft.games.get(game.number) != game {
-    db.save_draft(staff, draft.reverting([game.number], next))
+  if draft.games.get(played.number) != played {
+    reverted = draft.reverting([played.number], db.announced.draw)
+    db.save_draft(staff, reverted)
   }
 }
 

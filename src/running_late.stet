@@ -3,7 +3,7 @@ import calls { Seen }
 import time
 import server/backend { Now, Staff, Tx }
 import ../share/clashes
-import ../share/draw { Draw, Game }
+import ../share/draw { Draw, Game, Score }
 import ../share/fixture { Fixture }
 import ../share/rink_time
 import ./captain_mail
@@ -14,6 +14,9 @@ import ./state { Announcement, State }
 
 const longest_game = 6h
 
+// A late game is either still being played, or has only just finished with this score.
+pub type Ending = until(time.TimeOfDay) | just_now(Score)
+
 // What confirming would publish.
 pub data Overrun { finish: Moment, delays: List<Delay> }
 
@@ -22,11 +25,11 @@ export query preview(
   db: State,
   now: Now,
   seen: Seen<Fixture>,
-  until: time.TimeOfDay,
+  ending: Ending,
 ) -> Overrun {
   published = db.announced.draw
   game = results.as_seen(published, seen)
-  next = delayed_draw(published, game, until, now)
+  next = delayed_draw(published, game, ending, now)
   Overrun { finish: next.end_of(game), delays: delays.between(published, next) }
 }
 
@@ -36,12 +39,12 @@ export mutation confirm(
   edit db: State,
   edit tx: Tx,
   seen: Seen<Fixture>,
-  until: time.TimeOfDay,
+  ending: Ending,
   listed: Seen<List<Delay>>,
 ) {
   was = copy db.announced.draw
   game = results.as_seen(was, seen)
-  next = delayed_draw(was, game, until, tx.now)
+  next = delayed_draw(was, game, ending, tx.now)
   found = delays.between(was, next)
   listed.check_unchanged(found, "The delays have changed. Read them again first.")
 
@@ -49,17 +52,25 @@ export mutation confirm(
   if not clashes.find(next).is_empty() { panic("the delays leave no clash") }
   db.announce(staff, next)
   db.save_draft(staff, draft)
+  if ending is :just_now(_) { results.drop_changes_to(staff, edit db, game) }
   if not found.is_empty() { spread(edit db, edit tx, game, found) }
 }
 
-fn delayed_draw(published: Draw, game: Game, until: time.TimeOfDay, now: Moment) -> Draw {
+fn delayed_draw(published: Draw, game: Game, ending: Ending, now: Moment) -> Draw {
   if published.is_played(game.number) {
     fail calls.invalid("Game {game.number} already has a result.")
   }
 
   results.check_has_started(game, now)
   var late = copy published
-  late.late_finishes[game.number] = finish_of(published, game, until, now)
+  finish = finish_of(published, game, ending, now)
+
+  // A game that finished just now may be on time after all, as in the minute that its time is up.
+  if published.time_up(game) < finish { late.late_finishes[game.number] = finish }
+  if ending is :just_now(score) {
+    late.results[game.number] = results.scored(late, game, score, now)
+  }
+
   next = delays.make_room(late)
   if delays.between(late, next).first_where(delay => late.is_played(delay.number)) is some(played) {
     fail calls.invalid("Game {played.number} would have to start later, but it has a result.")
@@ -68,16 +79,22 @@ fn delayed_draw(published: Draw, game: Game, until: time.TimeOfDay, now: Moment)
   next
 }
 
-fn finish_of(published: Draw, game: Game, until: time.TimeOfDay, now: Moment) -> Moment {
-  earliest = max(published.time_up(game) + 1m, now.round_down(1m))
-  latest = game.start + longest_game
+fn finish_of(published: Draw, game: Game, ending: Ending, now: Moment) -> Moment {
+  (this_minute, latest) = (now.round_down(1m), game.start + longest_game)
+  earliest = if ending is :just_now(_) {
+    this_minute
+  } else {
+    max(published.time_up(game) + 1m, this_minute)
+  }
+
   if latest < earliest {
     fail calls.invalid(
       "Game {game.number} can't finish after {rink_time.day_and_clock(latest)}, which is {rink_time.span(longest_game)} from its start."
     )
   }
 
-  finish = rink_time.next_at(until, earliest)
+  :until(shown) = ending else return this_minute
+  finish = rink_time.next_at(shown, earliest)
   if latest < finish {
     fail calls.invalid(
       "Choose a finish from {rink_time.clock(earliest)} to {rink_time.clock(latest)}."

@@ -1,4 +1,5 @@
 // The games here are those of `seven_games`.
+import tasks
 import server/scenarios { TestClient, anonymous, kill, start, wait }
 import ../share/draw { at, game }
 import ./account { signed_in }
@@ -40,16 +41,21 @@ pub fn published_seven() -> TestClient {
   organizer
 }
 
-fn until(finish: Moment) -> time.TimeOfDay { rink_time.local(finish).time }
+fn until(finish: Moment) -> Ending { :until(rink_time.local(finish).time) }
+
+const seven_six = Ending.just_now(Score { red: 7, yellow: 6 })
 
 fn read_delays(organizer: TestClient, number: Int, finish: Moment) -> List<Delay> {
   organizer.send(Server.running_late.preview(seen_now(number), until(finish))).delays
 }
 
-// Reads the delays, and confirms them.
+pub fn read_and_confirm(organizer: TestClient, number: Int, ending: Ending) {
+  listed = organizer.send(Server.running_late.preview(seen_now(number), ending)).delays
+  organizer.send(Server.running_late.confirm(seen_now(number), ending, Seen.of(listed)))
+}
+
 pub fn run_late(organizer: TestClient, number: Int, finish: Moment) {
-  listed = Seen.of(read_delays(organizer, number, finish))
-  organizer.send(Server.running_late.confirm(seen_now(number), until(finish), listed))
+  read_and_confirm(organizer, number, until(finish))
 }
 
 // Each game's start and strip, by number.
@@ -199,11 +205,11 @@ test "a late finish lasts through other changes, until its game is published for
 }
 
 // Returns why this finish is refused, having checked that it changes and sends nothing.
-fn refusal(person: TestClient, seen: Seen<Fixture>, finish: Moment, listed: [Delay] = []) -> Text {
+fn refusal(person: TestClient, seen: Seen<Fixture>, ending: Ending, listed: [Delay] = []) -> Text {
   before = public_draw()
   var reason = ""
   sent = sent_by(() => {
-    person.send(Server.running_late.confirm(seen, until(finish), Seen.of(listed))) catch e {
+    person.send(Server.running_late.confirm(seen, ending, Seen.of(listed))) catch e {
       reason = e.message
     }
   })
@@ -220,7 +226,7 @@ test "delays that have changed since they were read aren't published" with scena
     move(other, 6, at(14, 30))
     publish_draft(other)
     wait(20s)  // for its mail
-    expect refusal(organizer, seen_now(1), at(11, 22), listed)
+    expect refusal(organizer, seen_now(1), until(at(11, 22)), listed)
       == "The delays have changed. Read them again first."
     expect read_delays(organizer, 1, at(11, 22)).map(it => (it.number, it.was, it.start))
       == [(3, at(11, 15), at(11, 25)), (4, at(11, 30), at(11, 55))]
@@ -232,32 +238,143 @@ test "a late finish needs an organizer, a game that's on, a time in range and ga
   play(() => {
     organizer = at_five_to_eleven()
     for finish in [at(11), at(15, 1)] {
-      expect refusal(organizer, seen_now(1), finish) == "Choose a finish from 11:01 to 15:00."
+      expect refusal(organizer, seen_now(1), until(finish))
+        == "Choose a finish from 11:01 to 15:00."
     }
 
     expect read_delays(organizer, 1, at(11, 1)).size == 2
     expect read_delays(organizer, 1, at(15)).size == 5
-    expect refusal(organizer, seen_now(2), at(11, 5)) == "Game 2 already has a result."
-    expect refusal(organizer, seen_now(3), at(13, 30))
+    expect refusal(organizer, seen_now(2), until(at(11, 5))) == "Game 2 already has a result."
+    expect refusal(organizer, seen_now(3), until(at(13, 30)))
       == "Game 3 doesn't start until Sat 6 Mar, 11:15."
     listed = read_delays(organizer, 1, at(11, 22))
-    expect refusal(signed_in("ann"), seen_now(1), at(11, 22), listed)
+    expect refusal(signed_in("ann"), seen_now(1), until(at(11, 22)), listed)
       == "You don't have permission to do that."
 
     wait_until(at(11, 10))
-    expect refusal(organizer, seen_now(1), at(11, 5)) == "Choose a finish from 11:10 to 15:00."
+    expect refusal(organizer, seen_now(1), until(at(11, 5)))
+      == "Choose a finish from 11:10 to 15:00."
     expect read_delays(organizer, 1, at(11, 10)).size == 2
 
     wait_until(at(13))
     enter_score(organizer, 3, 7, 4)
-    expect refusal(organizer, seen_now(1), at(13, 10))
+    expect refusal(organizer, seen_now(1), until(at(13, 10)))
       == "Game 3 would have to start later, but it has a result."
     guess = Seen.of(Fixture { number: 4, red: 2, yellow: 4, result: none })
-    expect refusal(organizer, guess, at(14))
+    expect refusal(organizer, guess, until(at(14)))
       == "Game 4 is still waiting for an earlier game's result."
 
     wait_until(at(15, 1))
-    expect refusal(organizer, seen_now(1), at(15, 1))
+    expect refusal(organizer, seen_now(1), until(at(15, 1)))
       == "Game 1 can't finish after Sat 6 Mar, 15:00, which is 6 h from its start."
+  })
+}
+
+// ## A score that comes when the time is up
+
+test "a game that finished just now is saved with its delays, which are told to those left in them"
+    with scenarios {
+  play(() => {
+    organizer = published_seven()
+    change(organizer, 1, typed => { typed.strip = 3 })
+    wait_until(at(11, 10) + 30s)
+    cause = "Game 1, Ayr v Biggar, finished late, at 11:10."
+    fourth = "Game 4 starts 10 min later: Sat 6 Mar, 11:40 on strip B."
+    sixth = "Game 6 starts 10 min later: Sat 6 Mar, 14:10 on strip B."
+    var expected = Sent { news: ["{cause} {fourth} {sixth}"] }
+    for name in ["bo", "cy", "di"] { expected.mail[name] = expected.news }
+    for name in ["eve", "fay"] { expected.mail[name] = ["{cause} {sixth}"] }
+    expect sent_by(() => read_and_confirm(organizer, 1, seven_six)) == expected
+
+    expect places(public_draw()) == "09:00A 09:00B 11:15A 11:40B 14:00A 14:10B 17:00A"
+    expect public_draw().results.get(1)
+      == draw.Result { winner: :red, score: Score { red: 7, yellow: 6 }, finished: at(11, 10) }
+    expect not organizer.send(Server.publishing.preview()).has_changes
+    organizer.send(Server.results.take_back(seen_now(1)))
+    expect public_draw().end_of(seven_games()[0]) == at(11, 10)
+  })
+}
+
+test "a game that finished on time moves and sends nothing" with scenarios {
+  play(() => {
+    organizer = published_seven()
+    wait_until(at(11))
+    expect sent_by(() => read_and_confirm(organizer, 2, seven_six)) == Sent {}
+    wait_until(at(11, 10))
+    expect sent_by(() => enter_score(organizer, 1, 7, 6)) == Sent {}
+    expect places(public_draw()) == as_published and public_draw().late_finishes.is_empty()
+    expect public_draw().results.values().map(it => it.finished) == [at(11), at(11)]
+  })
+}
+
+test "a result isn't saved if its delays can't be" with scenarios {
+  play(() => {
+    organizer = published_seven()
+    wait_until(at(11, 10))
+    listed = organizer.send(Server.running_late.preview(seen_now(1), seven_six)).delays
+    tie = Ending.just_now(Score { red: 6, yellow: 6 })
+    expect refusal(organizer, seen_now(1), tie, listed).starts_with("A game needs a winner.")
+    wait_until(at(11, 11))
+    expect refusal(organizer, seen_now(1), seven_six, listed)
+      .starts_with("The delays have changed.")
+
+    wait_until(at(13))
+    enter_score(organizer, 3, 7, 4)
+    expect refusal(organizer, seen_now(1), seven_six)
+      .starts_with("Game 3 would have to start later")
+    expect refusal(organizer, seen_now(3), seven_six) == "Game 3 already has a result."
+    wait_until(at(15, 1))
+    expect refusal(organizer, seen_now(2), seven_six).starts_with("Game 2 can't finish after")
+  })
+}
+
+// ## Races and crashes
+
+test "two organizers who confirm at once don't both delay the games" with scenarios {
+  set_time_limit(2m)
+  play(() => {
+    (organizer, (other, _)) = (published_seven(), invited("olive", :organizer))
+    wait_until(at(11, 10))
+    people = [organizer, other]
+    confirming = [until(at(11, 22)), seven_six].map(ending => {
+      listed = people[0].send(Server.running_late.preview(seen_now(1), ending)).delays
+      Server.running_late.confirm(seen_now(1), ending, Seen.of(listed))
+    })
+
+    first = each(0, 1)
+    var statuses = List<Int>()
+    sent = sent_by(() => {
+      statuses =
+        tasks.map_index(2, i => Int(people[i].post_call(confirming[(first + i) % 2]).status()))
+    })
+
+    expect statuses.sorted() == [200, 400] and sent.news.size == 1
+    expect places(public_draw())
+      == if public_draw().is_played(1) {
+        "09:00A 09:00B 11:15A 11:40B 14:00A 14:10B 17:00A"
+      } else {
+        "09:00A 09:00B 11:25A 11:55B 14:00A 14:25B 17:00A"
+      }
+  })
+}
+
+test "a result and its delays are saved together, even if the server crashes or its disk fails"
+    with scenarios {
+  set_time_limit(3m)
+  play(() => {
+    organizer = published_seven()
+    wait_until(at(11, 6))
+    listed = organizer.send(Server.running_late.preview(seen_now(1), seven_six)).delays
+    same_call = organizer.with_header("idempotency-key", "finishing")
+    confirming = Server.running_late.confirm(seen_now(1), seven_six, Seen.of(listed))
+    sent = sent_by(() => {
+      _ = simulate(() => same_call.post_call(confirming))
+      expect public_draw().is_played(1) == (places(public_draw()) != as_published)
+      same_call.send(confirming)
+      wait(30m)
+    })
+
+    expect places(public_draw()) == "09:00A 09:00B 11:15A 11:40B 14:00A 14:10B 17:00A"
+    expect sent.news.size == 1 and sent.mail.keys() == ["bo", "cy", "di", "eve", "fay"]
   })
 }
