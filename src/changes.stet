@@ -46,7 +46,12 @@ pub fn correction(next: Tournament, game: Game) -> Text {
 
 pub fn late_finish(next: Tournament, game: Game) -> Text {
   finish = rink_time.clock(next.draw.end_of(game))
-  state = if next.draw.is_played(game.number) { "finished late, at" } else { "is running late until" }
+  state = if next.draw.is_played(game.number) {
+    "finished late, at"
+  } else {
+    "is running late until"
+  }
+
   "Game {game.number}, {next.pairing(game)}, {state} {finish}."
 }
 

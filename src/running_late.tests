@@ -1,5 +1,6 @@
 // The games here are those of `seven_games`.
 import tasks
+import test_tabs { css }
 import server/scenarios { TestClient, anonymous, kill, start, wait }
 import ../share/draw { at, game }
 import ./account { signed_in }
@@ -376,5 +377,83 @@ test "a result and its delays are saved together, even if the server crashes or 
 
     expect places(public_draw()) == "09:00A 09:00B 11:15A 11:40B 14:00A 14:10B 17:00A"
     expect sent.news.size == 1 and sent.mail.keys() == ["bo", "cy", "di", "eve", "fay"]
+  })
+}
+
+// ## Through the page
+
+test "the organizer gives a finish, reads the delays, and reads them again if they change"
+    with scenarios, test_tabs {
+  play(() => {
+    (organizer, (other, _)) = (published_seven(), invited("olive", :organizer))
+    wait_until(at(10, 55))
+    tab = organizer.open_tab("/organize/results")
+    tab.click("Result of game 3")
+    expect not tab.is_visible("Running late…")
+    tab.click("Cancel")
+
+    tab.click("Result of game 1")
+    expect not tab.is_visible("Just now")
+    tab.click("Running late…")
+    tab.type("New finish", "11:00")
+    tab.click("See the delays")
+    expect tab.is_visible("Choose a finish from 11:01 to 15:00.")
+    tab.type("New finish", "11:22")
+    tab.click("See the delays")
+    listed: List<Text> = [
+      "Game 3 on strip A moves from Sat 6 Mar, 11:15 to 11:25.",
+      "Game 4 on strip B moves from Sat 6 Mar, 11:30 to 11:55.",
+      "Game 6 on strip B moves from Sat 6 Mar, 14:00 to 14:25.",
+    ]
+
+    expect tab.is_visible("Game 1 runs until 11:22") and tab.texts(css("dialog li")) == listed
+    move(other, 6, at(14, 30))
+    publish_draft(other)
+    wait(20s)
+    tab.click("Confirm")
+    expect tab.is_visible("The delays have changed. Read them again first.")
+    expect tab.texts(css("dialog li")) == listed[..2] and public_draw().late_finishes.is_empty()
+
+    tab.click("Confirm")
+    expect places(public_draw()) == "09:00A 09:00B 11:25A 11:55B 14:00A 14:30B 17:00A"
+    expect tab.count(css("dialog")) == 0
+  })
+}
+
+test "once a game's time is up, its first score has to say when it finished"
+    with scenarios, test_tabs {
+  play(() => {
+    organizer = published_seven()
+    wait_until(at(11, 10))
+    tab = organizer.open_tab("/organize/results")
+    tab.click("Result of game 2")
+    tab.type("Crieff", "7")
+    tab.type("Dunblane", "4")
+    tab.click("Save score")
+    expect public_draw().results.is_empty()
+    tab.click("On time, by 11:00")
+    tab.click("Save score")
+    expect public_draw().results.get(2)?.finished == at(11)
+    tab.click("Result of game 2")
+    expect not tab.is_visible("Just now") and not tab.is_visible("Running late…")
+    tab.click("Cancel")
+
+    tab.click("Result of game 1")
+    tab.type("Ayr", "7")
+    tab.type("Biggar", "6")
+    tab.click("Just now")
+    tab.click("Save score")
+    expect tab.is_visible("Game 1 finished at 11:10") and not public_draw().is_played(1)
+    expect tab.texts(css("dialog li")) == [
+      "Game 4 on strip B moves from Sat 6 Mar, 11:30 to 11:40.",
+      "Game 6 on strip B moves from Sat 6 Mar, 14:00 to 14:10.",
+    ]
+
+    wait(1m)
+    tab.click("Confirm")
+    expect tab.is_visible("Game 1 finished at 11:11") and not public_draw().is_played(1)
+    tab.click("Confirm")
+    expect places(public_draw()) == "09:00A 09:00B 11:15A 11:45B 14:00A 14:15B 17:00A"
+    expect tab.is_visible("2 of 7 games played")
   })
 }

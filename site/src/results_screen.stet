@@ -1,12 +1,15 @@
 // Where the organizer records results.
-import calls
+import calls { Seen }
 import widgets/dialog
-import ../../share/draw { Game, Side }
+import ../../share/draw { Game, Score, Side }
 import ../../share/fixture { Fixture, fixture_of }
+import ../../share/rink_time
 import ../../share/tournament { Tournament, time_and_place }
 import ../../src/notice_board
 import ../../src/results
+import ../../src/running_late { Ending, Overrun }
 import ./game_card { GameCard, Stone }
+import ./late_forms { DelaysForm, FinishForm }
 import ./layout { OrganizerLayout }
 import ./page_clock
 
@@ -61,67 +64,129 @@ view ResultsScreen() at "/organize/results" in OrganizerLayout {
   }
 }
 
+type Step = score | finish | delays(Ending, Overrun)
+
 view ResultDialog(shown: Tournament, game: Game, fixture: Fixture, on.close) {
   live decision = calls.deciding_on(fixture)
+  var step = Step.score
+
+  fn show_delays(ending: Ending) {
+    overrun = await Server.running_late.preview(@decision.seen, ending)
+    @step = :delays(ending, overrun)
+  }
 
   <dialog.Dialog aria-label="Result" on.close={on.close()}>
-    <form
-      on.submit={
-        await Server.results.record(@decision.seen, form)
-        on.close()
-      }
-    >
-      <hgroup><h2>"Game {game.number}"</h2><p>{time_and_place(game)}</p></hgroup>
-      if game.start <= page_clock.now {
-        <div class="fields">
-          <ScoreField
-            side={:red}
-            team={shown.team_name(fixture.red)}
-            name="red"
-            value={shots(fixture, :red)}
-          />
-          <ScoreField
-            side={:yellow}
-            team={shown.team_name(fixture.yellow)}
-            name="yellow"
-            value={shots(fixture, :yellow)}
-          />
-        </div>
-      } else {
-        <p>"This game hasn't started, so it can't have a score yet."</p>
-      }
-      <div class="row">
-        for side in Side.all {
-          <button
-            type="button"
-            class="small"
-            on.click={
-              await Server.results.give_walkover(@decision.seen, side)
-              await on.close()
-            }
-          >
-            "Walkover to {shown.name_of(game.entrant(side))}"
-          </button>
-        }
-      </div>
-      <footer>
-        if fixture.result is not none {
-          <button
-            type="button"
-            class="ghost danger apart"
-            on.click={
-              await Server.results.take_back(@decision.seen)
-              await on.close()
-            }
-          >
-            "Take back result"
-          </button>
-        }
-        <button type="button" on.click={on.close()}>"Cancel"</button>
-        if game.start <= page_clock.now { <button class="primary">"Save score"</button> }
-      </footer>
-    </form>
+    match @step {
+      :score => <ScoreForm
+        shown={shown}
+        game={game}
+        seen={@decision.seen}
+        on.late={@step = :finish}
+        on.just_finished={await show_delays(:just_now(value))}
+        on.close={on.close()}
+      />
+      :finish => <FinishForm
+        shown={shown}
+        game={game}
+        on.choose={await show_delays(:until(value))}
+        on.close={on.close()}
+      />
+      :delays(ending, overrun) => <DelaysForm
+        seen={@decision.seen}
+        ending={ending}
+        first_read={overrun}
+        on.close={on.close()}
+      />
+    }
   </dialog.Dialog>
+}
+
+type Finished = on_time | just_now
+
+view ScoreForm(
+  shown: Tournament,
+  game: Game,
+  seen: Seen<Fixture>,
+  on.late,
+  on.just_finished: Score,
+  on.close,
+) {
+  live fixture = seen.value
+  live is_time_up = @fixture.result is none and shown.draw.end_of(game) <= page_clock.now
+
+  fn save(score: Score, finished: Finished?) {
+    if finished == :just_now {
+      await on.just_finished(score)
+    } else {
+      await Server.results.record(seen, score)
+      await on.close()
+    }
+  }
+
+  // allow(unchecked-edit): `seen` has the score that the fields start from.
+  <form on.submit={await save(form)}>
+    <hgroup><h2>"Game {game.number}"</h2><p>{time_and_place(game)}</p></hgroup>
+    if game.start <= page_clock.now {
+      <div class="fields">
+        <ScoreField
+          side={:red}
+          team={shown.team_name(@fixture.red)}
+          name="red"
+          value={shots(@fixture, :red)}
+        />
+        <ScoreField
+          side={:yellow}
+          team={shown.team_name(@fixture.yellow)}
+          name="yellow"
+          value={shots(@fixture, :yellow)}
+        />
+      </div>
+      if @is_time_up {
+        <fieldset>
+          <legend>"When did it finish?"</legend>
+          <label>
+            <input type="radio" name="finished" value="on_time" required/>
+            "On time, by {rink_time.clock(shown.draw.end_of(game))}"
+          </label>
+          <label><input type="radio" name="finished" value="just_now" required/>"Just now"</label>
+        </fieldset>
+      }
+    } else {
+      <p>"This game hasn't started, so it can't have a score yet."</p>
+    }
+    <div class="row">
+      for side in Side.all {
+        <button
+          type="button"
+          class="small"
+          on.click={
+            await Server.results.give_walkover(seen, side)
+            await on.close()
+          }
+        >
+          "Walkover to {shown.name_of(game.entrant(side))}"
+        </button>
+      }
+    </div>
+    <footer>
+      if @fixture.result is not none {
+        <button
+          type="button"
+          class="ghost danger apart"
+          on.click={
+            await Server.results.take_back(seen)
+            await on.close()
+          }
+        >
+          "Take back result"
+        </button>
+      } else if game.start <= page_clock.now {
+        <button type="button" class="apart" on.click={on.late()}>"Running late…"</button>
+      }
+      <button type="button" on.click={on.close()}>"Cancel"</button>
+      if game.start <= page_clock.now { <button class="primary">"Save score"</button> }
+    </footer>
+  </form>
 }
 
 view ScoreField(side: Side, team: Str, ...input) {
