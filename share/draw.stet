@@ -98,6 +98,10 @@ pub fn Draw.time_up(self, game: Game) -> Moment {
   max(on_time, @late_finishes.get(game.number) else on_time)
 }
 
+pub fn Draw.is_running_late(self, number: Int) -> Bool {
+  @late_finishes.has(number) and not @is_played(number)
+}
+
 // A walkover that was given before its game's start holds neither strip nor teams.
 pub fn Draw.is_called_off(self, game: Game) -> Bool {
   @results.get(game.number) is some(result)

@@ -1,6 +1,7 @@
 // Putting a tournament away, to make room for the next.
 import calls { Seen }
 import server/backend { Staff, Tx }
+import ../share/draw { Draw }
 import ../share/tournament { Heading, Tournament }
 import ./state { PastTournament, State }
 
@@ -17,7 +18,7 @@ export mutation close(staff: Staff, edit db: State, edit tx: Tx, seen: Seen<Tour
     db.past.insert(tx.new_id(), PastTournament {
       heading: ending.heading,
       teams: ending.teams,
-      draw: ending.draw,
+      draw: Draw { ..ending.draw, late_finishes: Map() },  // No game is still running late.
     })
   }
 

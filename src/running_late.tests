@@ -1,6 +1,6 @@
 // The games here are those of `seven_games`.
 import tasks
-import test_tabs { css }
+import test_tabs { css, open_tab }
 import server/scenarios { TestClient, anonymous, kill, start, wait }
 import ../share/draw { at, game }
 import ./account { signed_in }
@@ -145,6 +145,8 @@ test "nothing is sent if nothing moves, and a late game keeps the tournament ope
       and e.message == "Game 7 is still to be played. Record its result, or cancel it."
     wait_until(at(19, 30))
     organizer.send(Server.closing.close(seen))
+    id = anonymous().send(Server.notice_board.past_tournaments())[0].id
+    expect not anonymous().send(Server.notice_board.past_tournament(id)).draw.is_running_late(7)
   })
 }
 
@@ -455,5 +457,33 @@ test "once a game's time is up, its first score has to say when it finished"
     tab.click("Confirm")
     expect places(public_draw()) == "09:00A 09:00B 11:15A 11:45B 14:00A 14:15B 17:00A"
     expect tab.is_visible("2 of 7 games played")
+  })
+}
+
+test "a visitor sees a game as running late, on the draw and its teams' pages, until its result"
+    with scenarios, test_tabs {
+  play(() => {
+    organizer = at_five_to_eleven()
+    run_late(organizer, 1, at(11, 22))
+    tab = open_tab("/", browser: "phone")
+    late_card = css("[aria-label='Game 1'] .status")
+    expect tab.texts(late_card) == ["Running late until 11:22"] and tab.count(css(".status")) == 1
+    expect tab.texts(css(".session h3")) == ["09:00", "11:25", "11:55", "14:00", "14:25", "17:00"]
+    for team in 1..=3 {
+      tab.visit("/teams/{team}")
+      expect tab.is_visible("Game 1 is running late until 11:22.") == (team != 3)
+    }
+
+    tab.visit("/teams/2")
+    expect tab.texts(css(".then .muted:not(.details)"))
+      == ["About 2 h 38 min of rest", "About 33 min of rest"]
+    enter_score(organizer, 1, 7, 6)
+    wait(20s)
+    expect not tab.has_text(css("main"), "running late")
+    tab.visit("/")
+    expect tab.count(late_card) == 0
+    organizer.send(Server.results.take_back(seen_now(1)))
+    wait(20s)
+    expect tab.texts(late_card) == ["Running late until 11:22"]
   })
 }

@@ -29,7 +29,9 @@ pub view GameCard(
     }
     <div class="game-foot">
       <span class="onward">{onward(shown.draw, game)}</span>
-      if is_on_ice(shown.draw, game) { <span class="status success">"On the ice"</span> }
+      if shown.draw.is_running_late(game.number) {
+        <span class="status warning">"Running late until {rink_time.clock(shown.draw.end_of(game))}"</span>
+      } else if is_on_ice(shown.draw, game) { <span class="status success">"On the ice"</span> }
       children()
     </div>
   </article>

@@ -3,6 +3,7 @@ import icons { Icon }
 import ../../share/draw { Entrant, Game, Side, strip_letter }
 import ../../share/outlook { Outlook, history_of, outlook_for }
 import ../../share/fixture
+import ../../share/paths
 import ../../share/rink_time
 import ../../share/team { Team, TeamId }
 import ../../share/tournament { Tournament }
@@ -74,6 +75,12 @@ view TeamReport(shown: Tournament, team: Team, children: view()) {
     <a class="button" href="/?team={team.id}">"Show in the draw"</a>
   </header>
   children()
+  for game in shown.draw.in_order() if shown.draw.is_running_late(game.number) and paths.could_play(shown.draw, team.id, game) {
+    <p class="verdict warning" role="status">
+      <Icon name={icons.hourglass}/>
+      <span>"Game {game.number} is running late until {rink_time.clock(shown.draw.end_of(game))}."</span>
+    </p>
+  }
   if outlook_for(shown.draw, team.id) is some(ahead) {
     <NextGames shown={shown} team={team.id} ahead={ahead}/>
   } else if @history.last() is some((last, has_won)) {
