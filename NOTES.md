@@ -41,6 +41,7 @@ The rules guard against an organizer's haste and mistakes, and not against one w
 - A late finish is refused if a game that has a result would have to move, and the first such game is named. A game with no result can be delayed even if its start has passed.
 - In the draft, a delayed game takes its new start, unless the draft had given it another. Every other unpublished change stays, even if the draft then has a clash.
 - A late finish that delays games makes one announcement. Each captain whose team could play in one gets one email, with just the delays that their team could meet.
+- On a wide screen, the published draw puts games that are on together in one row, each under its own start if those are staggered. The draft, and a phone, list every start by itself.
 - A game shows as running late, on the draw and on its teams' pages, until it has a result or the tournament is closed.
 - The game length and the rest apply to the whole tournament, so the rest can't be raised above what teams have already had. Nor can the number of strips be cut below one that has been played on. The organizer can shorten the games or the rest without asking, and the rest can go down to none.
 - "Announced" means the time that was last published. Taking back a delay is moving earlier.

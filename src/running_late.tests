@@ -487,3 +487,25 @@ test "a visitor sees a game as running late, on the draw and its teams' pages, u
     expect tab.texts(late_card) == ["Running late until 11:22"]
   })
 }
+
+test "staggered starts are side by side on a wide screen, and in order on a phone"
+    with scenarios, test_tabs {
+  play(() => {
+    run_late(at_five_to_eleven(), 1, at(11, 22))
+    tab = open_tab("/", browser: "visitor")
+    expect tab.count(css(".session")) == 4
+    expect tab.texts(css(".staggered :is(h3, b)"))
+      == ["11:25", "Game 3", "11:55", "Game 4", "14:00", "Game 5", "14:25", "Game 6"]
+
+    tab.resize(1280, 900)
+    wide = tab.bounding_boxes(css(".game"))
+    expect wide[2].y == wide[3].y and (wide[2].x, wide[3].x) == (wide[0].x, wide[1].x)
+    tab.resize(390, 800)
+    narrow = tab.bounding_boxes(css(".game"))
+    for i in 1..7 {
+      expect narrow[i].x == narrow[0].x and narrow[i - 1].y < narrow[i].y
+    }
+
+    expect not tab.overflows_horizontally(css(".ice"))
+  })
+}

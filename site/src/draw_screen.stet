@@ -43,7 +43,7 @@ view DrawScreen(edit team: TeamId? = none) at "/" in Layout {
         if @me.is_organizer { <a class="button primary" href="/organize">"Draft it"</a> }
       </div>
     }
-    <IceBoard draw={@shown.draw}>
+    <IceBoard draw={@shown.draw} joins_starts>
       view game(next) {
         <GameCard
           shown={@shown}

@@ -21,12 +21,16 @@
 .start { display: flex; flex-wrap: wrap; align-content: start; align-items: baseline; gap: 0 .75rem; font-size: .8rem }
 .slot { display: grid; gap: .4rem }
 
+@media print, (min-width: 48rem) {
+  .staggered .slot { grid-area: 1 / var(--column); grid-template-rows: auto 1fr; gap: .15rem }
+}
+
 @media screen and (min-width: 48rem) {
   .slot :global(.strip) { position: absolute; clip-path: inset(50%) }
 }
 
 @media screen and (width < 48rem) {
-  .strip-names, .vacant { display: none }
+  .strip-names, .vacant, .repeated { display: none }
   .session { grid-template-columns: minmax(0, 1fr); gap: .4rem }
 }
 

@@ -11,7 +11,7 @@ view PastScreen(id: Text) at "/past/{id}" in Layout {
   <title>{@shown.heading.name}</title>
   <main class="flow">
     <Banner shown={@shown}><span class="badge">"Finished"</span></Banner>
-    <IceBoard draw={@shown.draw}>
+    <IceBoard draw={@shown.draw} joins_starts>
       view game(played) { <GameCard shown={@shown} game={played}/> }
     </IceBoard>
   </main>
