@@ -2,12 +2,15 @@
 import test_tabs { css, open_tab }
 import server/scenarios
 import ../share/draw { at }
-import ./account { joined, sign_in_by_form }
+import ./account { joined, sign_in_by_form, signed_in }
 import ./answering { with_captains }
 import ./drafting { change, drafted, move }
 import ./main { play }
 import ./publishing { publish_draft, wait_until }
+import ./entries
 import ./results { enter_score }
+import ./roads
+import ./running_late { run_late }
 
 test "a captain sees their next game for either outcome, as the day goes on"
     with scenarios, test_tabs {
@@ -94,5 +97,24 @@ test "each bracket is drawn as a tree of its own games" with scenarios, test_tab
       == "M15 3.875H16.25V8.125H17.5 M15 12.375H16.25V8.125H17.5"
     tab.click("Plate")
     expect tab.texts(css(".game :is(b, .when)")) == ["Game 4", "Sat 6 Mar, 14:00"]
+  })
+}
+
+test "a bracket's cards show their whole stage, and have room to say that they're late"
+    with scenarios, test_tabs {
+  play(() => {
+    organizer = signed_in("admin")
+    organizer.send(Server.entries.add(List.filled_by(16, i => "Team {i}").join("\n")))
+    organizer.send(Server.drafting.lay_out(2, roads.hours(), none))
+    publish_draft(organizer)
+    wait_until(at(10, 55))
+    run_late(organizer, 1, at(11, 22))
+    tab = open_tab("/brackets")
+    stage = css("[aria-label='Game 10'] .stage")
+    expect tab.texts(stage) == ["A road · Quarterfinal"] and not tab.overflows_horizontally(stage)
+
+    (card, place) = (tab.bounding_boxes(css(".game"))[0], tab.bounding_boxes(css(".node"))[0])
+    expect tab.texts(css(".game .status"))[0] == "Running late until 11:22"
+    expect card.height == place.height
   })
 }

@@ -1,6 +1,7 @@
 // The published draw as trees, a bracket at a time.
 import widgets/tabs
 import ../../share/bracket_tree { Node, Tree }
+import ../../share/draw { Draw, Game }
 import ../../share/tournament { Tournament }
 import ../../src/notice_board
 import ./game_card { GameCard, brackets_of }
@@ -8,9 +9,13 @@ import ./layout { Layout }
 
 // These are in rem. A cell is a card and the gap after it.
 const card_width = 15.0
-const card_height = 7.75
 const cell_width = 17.5
-const cell_height = 8.5
+const row_gap = 0.75
+
+// A game that's running late says so on a line of its own, and every card grows to match.
+fn card_height_for(draw: Draw, games: [Game]) -> F64 {
+  if games.any(game => draw.is_running_late(game.number)) { 9.0 } else { 7.75 }
+}
 
 view BracketsScreen(edit bracket: Text = "") at "/brackets" in Layout {
   live shown = await Server.notice_board.published()
@@ -43,7 +48,8 @@ view Bracket(shown: Tournament, name: Str) {
   live games = shown.draw.in_order().filter(game => game.bracket == name)
   live tree = bracket_tree.arrange(@games)
   live width = F64(@tree.columns - 1) * cell_width + card_width
-  live height = F64(@tree.rows - 1) * cell_height + card_height
+  live card_height = card_height_for(shown.draw, @games)
+  live height = F64(@tree.rows) * (@card_height + row_gap) - row_gap
 
   // In a pool, no game leads to another, so there's no tree to draw.
   if @tree.columns == 1 {
@@ -55,14 +61,14 @@ view Bracket(shown: Tournament, name: Str) {
   } else {
     <div class="scroller">
       <div class="tree" style.width="{@width}rem" style.height="{@height}rem">
-        <svg viewBox="0 0 {@width} {@height}" aria-hidden="true"><path d={connectors(@tree)}/></svg>
+        <svg viewBox="0 0 {@width} {@height}" aria-hidden="true"><path d={connectors(@tree, @card_height)}/></svg>
         for node in @tree.nodes key node.game.number {
           <div
             class="node"
             style.left="{left_of(node)}rem"
-            style.top="{top_of(node)}rem"
+            style.top="{top_of(node, @card_height)}rem"
             style.width="{card_width}rem"
-            style.height="{card_height}rem"
+            style.height="{@card_height}rem"
           >
             <GameCard shown={shown} game={node.game} is_dated links_teams/>
           </div>
@@ -73,14 +79,15 @@ view Bracket(shown: Tournament, name: Str) {
 }
 
 fn left_of(node: Node) -> F64 { F64(node.column) * cell_width }
-fn top_of(node: Node) -> F64 { node.row * cell_height }
+fn top_of(node: Node, card_height: F64) -> F64 { node.row * (card_height + row_gap) }
 
 // An elbow from each game's right edge to the left edge of the one that its winner plays.
-fn connectors(tree: Tree) -> Text {
+fn connectors(tree: Tree, card_height: F64) -> Text {
   elbows = tree.nodes.filter_map(node => {
     parent = try tree.nodes.first_where(it => it.game.number == node.parent)
     (from_x, to_x) = (left_of(node) + card_width, left_of(parent))
-    (from_y, to_y) = (top_of(node) + card_height / 2.0, top_of(parent) + card_height / 2.0)
+    from_y = top_of(node, card_height) + card_height / 2.0
+    to_y = top_of(parent, card_height) + card_height / 2.0
     some("M{from_x} {from_y}H{(from_x + to_x) / 2.0}V{to_y}H{to_x}")
   })
 

@@ -21,9 +21,14 @@ pub view GameCard(
     <div class="game-head">
       <b>"Game {game.number}"</b>
       <span class="stage">{stage_of(game)}</span>
-      <span class="strip">"Strip {strip_letter(game.strip)}"</span>
+      if not is_dated { <StripName game={game}/> }
     </div>
-    if is_dated { <p class="when">{rink_time.day_and_clock(game.start)}</p> }
+    if is_dated {
+      <div class="game-head">
+        <span class="when">{rink_time.day_and_clock(game.start)}</span>
+        <StripName game={game}/>
+      </div>
+    }
     for side in Side.all {
       <SideLine shown={shown} game={game} side={side} links_team={links_teams}/>
     }
@@ -36,6 +41,8 @@ pub view GameCard(
     </div>
   </article>
 }
+
+view StripName(game: Game) {<span class="strip">"Strip {strip_letter(game.strip)}"</span>}
 
 fn is_on_ice(draw: Draw, game: Game) -> Bool {
   game.start <= page_clock.now < draw.end_of(game) and not draw.is_played(game.number)
