@@ -409,6 +409,7 @@ test "the organizer gives a finish, reads the delays, and reads them again if th
     ]
 
     expect tab.is_visible("Game 1 runs until 11:22") and tab.texts(css("dialog li")) == listed
+    expect tab.is_focused(css("dialog h2"))
     move(other, 6, at(14, 30))
     publish_draft(other)
     wait(20s)

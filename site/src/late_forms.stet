@@ -48,7 +48,8 @@ pub view DelaysForm(seen: Seen<Fixture>, ending: Ending, first_read: Overrun, on
   }
 
   <form on.submit={await confirm()}>
-    <h2>
+    // The focus starts here, so that pressing Enter twice doesn't confirm the list unread.
+    <h2 tabindex="-1" autofocus>
       match ending {
         :until(_) => "Game {seen.value.number} runs until {@finish}"
         :just_now(_) => "Game {seen.value.number} finished at {@finish}"
@@ -64,7 +65,7 @@ pub view DelaysForm(seen: Seen<Fixture>, ending: Ending, first_read: Overrun, on
     }
     <footer>
       <button type="button" on.click={on.close()}>"Cancel"</button>
-      <button class="primary" autofocus>"Confirm"</button>
+      <button class="primary">"Confirm"</button>
     </footer>
   </form>
 }
