@@ -4,6 +4,7 @@ import datetime
 import json
 import os
 import subprocess
+import tempfile
 import time
 import urllib.error
 import urllib.request
@@ -11,13 +12,15 @@ import uuid
 
 URL = os.environ["URL"]
 ADMIN = {"email": "admin@example.com", "password": "a long test password"}
+# Nothing listens on this port, so mail is queued and never sent.
+MAIL = {"SMTP": f"127.0.0.1:{int(os.environ['PORT']) + 1}", "MAIL_FROM": "app@example.com", "SITE_URL": URL}
 FIRST_DAY = datetime.date.today() + datetime.timedelta(days=30)
 
 browser = urllib.request.build_opener(urllib.request.HTTPCookieProcessor())
 slowest = {}
 
 
-def call(name, **arguments):
+def call(name, /, **arguments):
     headers = {"content-type": "application/json", "origin": URL, "idempotency-key": str(uuid.uuid4())}
     request = urllib.request.Request(f"{URL}/_calls/{name}", json.dumps(arguments).encode(), headers)
     began = time.monotonic()
@@ -98,13 +101,84 @@ def run_tournament():
     assert len(publish()) == 64
 
 
-settings = {"ADMIN_EMAIL": ADMIN["email"], "ADMIN_PASSWORD": ADMIN["password"]}
-server = subprocess.Popen([os.environ["PROGRAM"]], env={**os.environ, **settings}, stderr=subprocess.DEVNULL)
+def draft_games():
+    return [game for _, game in call("drafting/desk")["tournament"]["draw"]["games"]]
+
+
+def shift(games, minutes):
+    call("drafting/shift", seen=games, minutes=abs(minutes), is_earlier=minutes < 0)
+
+
+def draft_with_no_slack():
+    """Four rounds that mix all the teams, and then rematches. They follow each other on one strip."""
+    settings = call("drafting/settings")
+    no_rest = {**settings, "timing": {**settings["timing"], "rest_minutes": 0}}
+    call("drafting/save_settings", change={"was": settings, "now": no_rest})
+    tomorrow = {"date": str(datetime.date.today() + datetime.timedelta(days=1)), "time": "12:00"}
+    for i in range(250):
+        if i < 32:
+            red, yellow = f"team-{2 * i + 1}", f"team-{2 * i + 2}"
+        elif i < 128:
+            first = i - i % 32 - 31 + 2 * (i % 16)
+            side = "winner" if i % 32 < 16 else "loser"
+            red, yellow = f"{side}-{first}", f"{side}-{first + 1}"
+        else:
+            red, yellow = f"winner-{i}", f"loser-{i}"
+        call("drafting/add_game", typed={**tomorrow, "strip": 1, "red": red, "yellow": yellow})
+    for first in range(1, 250):
+        shift(draft_games()[first:], 120)
+
+
+def start_draft_now():
+    """Returns the first start, with enough of its minute left to publish it."""
+    if time.time() % 60 > 45:
+        time.sleep(61 - time.time() % 60)
+    now = time.time() // 60 * 60
+    while minutes := round(datetime.datetime.fromisoformat(draft_games()[0]["start"]).timestamp() - now) // 60:
+        shift(draft_games(), -min(minutes, 1440))
+    return now
+
+
+def run_late():
+    call("account/sign_in", **ADMIN)
+    call("entries/add", lines="\n".join(f"Team {number}" for number in range(64)))
+    for number in range(63):
+        call("people/invite", name=f"Captain {number}", email=f"{number}@example.com", role="member")
+    for number, person in enumerate(call("people/list")):
+        team = {"name": f"Team {number}", "club": ""}
+        call("entries/update", id=number + 1, change={"was": team, "now": {**team, "captain_id": person["id"]}})
+    draft_with_no_slack()
+    start = start_draft_now()
+    publish()
+
+    first = {"number": 1, "red": 1, "yellow": 2, "result": None}
+    os.environ["TZ"] = "GMT0BST,M3.5.0/1,M10.5.0"
+    time.tzset()
+    finish = time.strftime("%H:%M", time.localtime(start + 6 * 3600))
+    delays = call("running_late/preview", seen=first, ending={"until": finish})["delays"]
+    assert len(delays) == 249
+    call("running_late/confirm", seen=first, ending={"until": finish}, listed=delays)
+    assert len(call("notice_board/latest_news")["changes"]) == 250
+    call("running_late/confirm", seen=first, ending={"just_now": {"red": 7, "yellow": 6}}, listed=[])
+    call("results/take_back", seen=with_result(first))
+    assert not call("publishing/preview")["has_changes"]
+
+
+def on_a_new_server(run):
+    with tempfile.TemporaryDirectory() as folder:
+        settings = {"ADMIN_EMAIL": ADMIN["email"], "ADMIN_PASSWORD": ADMIN["password"], "DATA": folder}
+        server = subprocess.Popen([os.environ["PROGRAM"]], env={**os.environ, **MAIL, **settings}, stderr=subprocess.DEVNULL)
+        try:
+            wait_for_server()
+            run()
+        finally:
+            server.terminate()
+            server.wait()
+
+
 try:
-    wait_for_server()
-    run_tournament()
+    on_a_new_server(run_tournament)
+    on_a_new_server(run_late)
 finally:
-    server.terminate()
-    server.wait()
     for name, seconds in slowest.items():
         print(f"{seconds:6.3f} s  {name}")
