@@ -48,7 +48,7 @@ spec fn go_together(draw: Draw, a: Game, b: Game) -> Bool {
     and (has_gap(draw, a, b, draw.timing.rest_minutes) or share_no_team(draw, a, b))
 }
 
-spec fn share_no_team(draw: Draw, a: Game, b: Game) -> Bool {
+pub spec fn share_no_team(draw: Draw, a: Game, b: Game) -> Bool {
   every path: Outcomes {
     every team: TeamId {
       not (plays_in(draw, path, team, a) and plays_in(draw, path, team, b))
@@ -63,12 +63,12 @@ spec fn has_gap(draw: Draw, a: Game, b: Game, minutes: RestMinutes) -> Bool {
 }
 
 // Every game does, apart from a walkover that was given before its start.
-spec fn takes_the_ice(draw: Draw, game: Game) -> Bool {
+pub spec fn takes_the_ice(draw: Draw, game: Game) -> Bool {
   result = draw.results.get(game.number) else return true
   result.score is not none or game.start <= result.finished
 }
 
-spec fn finish(draw: Draw, game: Game) -> Moment {
+pub spec fn finish(draw: Draw, game: Game) -> Moment {
   if draw.results.get(game.number) is some(result) { return result.finished }
   on_time = game.start + 1m * draw.timing.game_minutes
   if draw.late_finishes.get(game.number) is some(late) and on_time < late { late } else { on_time }

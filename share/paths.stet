@@ -1,7 +1,7 @@
 // A path is one way that all the remaining games could turn out. A draw of 60 games has 2^60 of
 // them, so they can't be tried one by one. But two entrants can be traced back together, a game at
 // a time, and that only ever meets pairs of entrants, of which there are few.
-import ./draw { Draw, Entrant, Game, Side }
+import ./draw { Draw, Entrant, Game, Side, is_drawn_alike }
 import ./team { TeamId }
 
 // Who wins, by game number. A real result overrides this, and red wins any game that's left out.
@@ -70,7 +70,8 @@ pub spec fn never_same(draw: Draw, a: Entrant, b: Entrant) -> Bool {
   }
 }
 
-// Two draws that have the same games, and are won in the same way, put the same teams everywhere.
+// Two draws that have the same entrants, and are won in the same way, put the same teams
+// everywhere.
 pub proof fn only_winners_matter(
   draw: Draw,
   path: Outcomes,
@@ -78,7 +79,7 @@ pub proof fn only_winners_matter(
   other_path: Outcomes,
   entrant: Entrant,
 ) {
-  require draw.games == other.games
+  require every number: Int { is_drawn_alike(draw.games, other.games, number) }
   require every number, _ in draw.games {
     red_wins(draw, path, number) == red_wins(other, other_path, number)
   }
@@ -200,7 +201,28 @@ pub proof fn results_open_no_path(draw: Draw, other: Draw, team: TeamId) {
   }
 }
 
-// The same path, with a winner for every game, even one that has a result. Only that proof uses it.
+// Whether `next` has the same entrants as `was`, and all of its results. It may have more.
+pub spec fn follows_on(was: Draw, next: Draw) -> Bool {
+  (every number: Int { is_drawn_alike(was.games, next.games, number) })
+    and every number, result in was.results { next.results.get(number) == result }
+}
+
+// Neither moving games nor adding a result gives a team a way that it didn't have.
+pub proof fn following_on_opens_no_path(was: Draw, next: Draw, path: Outcomes) {
+  require follows_on(was, next)
+  claim any old_path: Outcomes {
+    every entrant: Entrant {
+      team_on(next, path, entrant) == team_on(was, old_path, entrant)
+    }
+  }
+
+  whole = written_out(next, path)
+  prove every entrant: Entrant { team_on(next, path, entrant) == team_on(was, whole, entrant) } by {
+    only_winners_matter(next, path, was, whole, entrant)
+  }
+}
+
+// The same path, with a winner for every game, even one that has a result. Only proofs use it.
 fn written_out(draw: Draw, path: Outcomes) -> Outcomes {
   claim terminates
   claim every number in 1..=9_999 {

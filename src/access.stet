@@ -50,12 +50,15 @@ pub spec fn State.has_every_yes(self, next: Draw) -> Bool {
   }
 }
 
-// `confirmed` is who the organizer has agreed to leave without a game. A result needs no such list.
+// `confirmed` is who the organizer has agreed to leave without a game. A result or a delay needs no
+// such list.
 pub fn State.announce(edit self, _organizer: Staff, next: Draw, confirmed: [Entrant] = []) {
   proved require @may_announce(next)
-  proved require next.games == @announced.draw.games or every who: Entrant {
-    confirmed.has(who) == stranding.is_stranded(@announced.draw, next, who)
-  }
+  proved require next.games == @announced.draw.games
+    or delays.only_delays(@announced.draw, next)
+    or every who: Entrant {
+      confirmed.has(who) == stranding.is_stranded(@announced.draw, next, who)
+    }
 
   proof every_yes_covers_a_redraw(self, next)
   before = @draws()

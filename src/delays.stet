@@ -1,30 +1,134 @@
 // Works out which games have to wait for one that's running late, and for how long.
-import ../share/clashes
+import ../share/clashes { finish, share_no_team, takes_the_ice }
 import ../share/draw { Draw, Game, Strip }
-import ../share/paths { Cleared }
+import ../share/paths { Cleared, is_right }
 
 // A delayed game starts at a multiple of this. Scotland is a whole number of hours from UTC, so
 // that's also one by the rink's clock.
 const step = 5m
 
+// ## What the delays have to be
+
+// Rule 12: nothing about a game changes but its start, and that's no earlier.
+pub spec fn only_delays(was: Draw, next: Draw) -> Bool {
+  next.timing == was.timing
+    and (every number, _ in next.games { was.games.has(number) })
+    and every number, game in was.games {
+      next.games.get(number) is some(moved)
+        and game.start <= moved.start
+        and moved == Game { ..game, start: moved.start }
+    }
+}
+
+// Rule 13: the game has a start that works, and it was turned down for every sooner one.
+pub spec fn waits_just_enough(late: Draw, next: Draw, game: Game) -> Bool {
+  next.games.get(game.number) is some(moved)
+    and is_on_offer(game, moved.start)
+    and not is_blocked(late, next, game, moved.start)
+    and every start: Moment {
+      if is_on_offer(game, start) and start < moved.start { is_blocked(late, next, game, start) }
+    }
+}
+
+spec fn is_on_offer(game: Game, start: Moment) -> Bool {
+  start == game.start or (game.start < start and start.round_up(5m) == start)
+}
+
+spec fn is_blocked(late: Draw, next: Draw, game: Game, start: Moment) -> Bool {
+  any _, earlier in late.games { is_in_the_way(late, next, earlier, game, start) }
+}
+
+// `earlier` came first in `late`. As it is in `next`, it still has this game's strip at `start`, or
+// could have one of its teams playing or resting.
+spec fn is_in_the_way(late: Draw, next: Draw, earlier: Game, game: Game, start: Moment) -> Bool {
+  earlier.start < game.start
+    and takes_the_ice(late, earlier)
+    and takes_the_ice(late, game)
+    and next.games.get(earlier.number) is some(moved)
+    and ((earlier.strip == game.strip and start < finish(next, moved))
+      or (start < finish(next, moved) + 1m * late.timing.rest_minutes
+        and not share_no_team(late, earlier, game)))
+}
+
+// ## Working them out
+
 // Takes a draw that was safe until one of its games was given a late finish. This delays a game
 // that has a result like any other, so the caller has to refuse that.
 pub fn make_room(late: Draw) -> Draw {
+  claim only_delays(late, result) and identical(result.results, late.results)
+  claim every _, game in late.games { waits_just_enough(late, result, game) }
+  claim every number, game in late.games {
+    result.late_finishes.get(number)
+      == if result.games.get(number) == game { late.late_finishes.get(number) } else { none }
+  }
+
   var next = copy late, cleared = Cleared()
-  for game in late.in_order() {
+  games = late.in_order()
+  for done, game in games {
+    invariant only_delays(late, next)
+      and identical(next.results, late.results)
+      and is_right(cleared, late)
+    invariant every i in 0..done { waits_just_enough(late, next, games[i]) }
+    invariant every i in done..games.size { next.games.get(games[i].number) == games[i] }
+    invariant every number, it in late.games {
+      next.late_finishes.get(number)
+        == if next.games.get(number) == it { late.late_finishes.get(number) } else { none }
+    }
+
+    prove late.games.get(game.number) == game
+      and every i in 0..=done { games[i].start <= game.start }
+    spec before = next
     ready = ready_at(late, next, game, edit cleared)
     if game.start < ready { next.move(game, ready.round_up(step)) }
+    prove every i in 0..=done {
+      every start: Moment {
+        is_blocked(late, next, games[i], start) == is_blocked(late, before, games[i], start)
+      }
+    } by {
+      only_earlier_games_matter(late, before, next, games[i])
+    }
+
+    prove waits_just_enough(late, next, game)
   }
 
   next
 }
 
+proof fn only_earlier_games_matter(late: Draw, one: Draw, other: Draw, game: Game) {
+  require one.timing == other.timing and one.results == other.results
+  require every number, earlier in late.games {
+    if earlier.start < game.start {
+      one.games.get(number) == other.games.get(number)
+        and one.late_finishes.get(number) == other.late_finishes.get(number)
+    }
+  }
+
+  claim every start: Moment {
+    is_blocked(late, one, game, start) == is_blocked(late, other, game, start)
+  }
+}
+
 // The first moment, from its own start on, when this game's strip is free and its teams have
 // rested. The games that start before it in `late` have their new starts in `next`.
 fn ready_at(late: Draw, next: Draw, game: Game, edit cleared: Cleared) -> Moment {
+  proved require is_right(cleared, late)
+  claim is_right(cleared, late) and game.start <= result
+  claim every start: Moment {
+    if game.start <= start { is_blocked(late, next, game, start) == (start < result) }
+  }
+
   var ready = game.start
   if late.is_called_off(game) { return ready }
   for number, earlier in late.games {
+    invariant is_right(cleared, late) and game.start <= ready
+    invariant every start: Moment {
+      if game.start <= start {
+        (start < ready) == any done, it in late.games {
+          not _rest.has(done) and is_in_the_way(late, next, it, game, start)
+        }
+      }
+    }
+
     if game.start <= earlier.start or late.is_called_off(earlier) { continue }
     end = next.end_of(next.games.get(number) else panic("a delay removes no game"))
     if earlier.strip == game.strip { ready = max(ready, end) }
@@ -41,6 +145,12 @@ pub data Delay { key number: Int, was: Moment, start: Moment, strip: Strip }
 
 // The games that have another start in `next`, in the order that they were to be played.
 pub fn between(was: Draw, next: Draw) -> List<Delay> {
+  claim every number, game in was.games {
+    if next.games.get(number) is some(moved) and moved.start != game.start {
+      result.has(Delay { number, was: game.start, start: moved.start, strip: game.strip })
+    }
+  }
+
   was.in_order().filter_map(game => {
     start = (try next.games.get(game.number)).start
     if start == game.start { return none }

@@ -118,6 +118,7 @@ spec fn hurries_nobody_unasked(before: State, next: Draw) -> Bool {
 
 proof fn every_yes_covers_a_redraw(before: State, next: Draw) {
   require before.has_every_yes(next)
+  claim moves_nobody_unasked(before, next)
   claim if before.announced.is_complete() { hurries_nobody_unasked(before, next) }
 
   told = before.announced.draw
@@ -172,10 +173,7 @@ fn check_late_finishes(before: State, after: State, edit tx: saved_state.Tx) {
 // Rule 10. Closing the tournament clears its games, and doesn't take back their results.
 fn check_corrections(before: State, after: State, edit tx: saved_state.Tx) {
   (was, next) = (before.announced.draw, after.announced.draw)
-  overturned = was.results.keys().filter(number => {
-    next.games.has(number) and next.results.get(number)?.winner != was.results.get(number)?.winner
-  })
-
+  overturned = overturned_results(was, next)
   is_announced = overturned.is_empty() or before.news.size() < after.news.size()
   kept_announced = tx.keeps_rule("a result isn't overturned unannounced", is_announced)
   proved require kept_announced
@@ -187,6 +185,14 @@ fn check_corrections(before: State, after: State, edit tx: saved_state.Tx) {
   })
 
   tx.guard_rule("an overturned result is mailed to both its captains", are_mailed)
+}
+
+fn overturned_results(was: Draw, next: Draw) -> List<Int> {
+  claim if paths.follows_on(was, next) { result.is_empty() }
+
+  was.results.keys().filter(number => {
+    next.games.has(number) and next.results.get(number)?.winner != was.results.get(number)?.winner
+  })
 }
 
 fn teams_of(shown: Draw, number: Int) -> (TeamId, TeamId)? {

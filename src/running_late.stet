@@ -5,7 +5,9 @@ import server/backend { Now, Staff, Tx }
 import ../share/clashes
 import ../share/draw { Draw, Game, Score }
 import ../share/fixture { Fixture }
+import ../share/paths { Outcomes }
 import ../share/rink_time
+import ./agreement { Announced, Question }
 import ./captain_mail
 import ./changes
 import ./delays { Delay }
@@ -42,6 +44,8 @@ export mutation confirm(
   ending: Ending,
   listed: Seen<List<Delay>>,
 ) {
+  claim if succeeds { makes_way((old db).announced.draw, db.announced.draw) }
+
   was = copy db.announced.draw
   game = results.as_seen(was, seen)
   next = delayed_draw(was, game, ending, tx.now)
@@ -50,13 +54,46 @@ export mutation confirm(
 
   draft = draft_with(db.draft_for(staff), found)
   if not clashes.find(next).is_empty() { panic("the delays leave no clash") }
+  proof delays_need_no_answer(db.announced, next)
   db.announce(staff, next)
   db.save_draft(staff, draft)
   if ending is :just_now(_) { results.drop_changes_to(staff, edit db, game) }
   if not found.is_empty() { spread(edit db, edit tx, game, found) }
 }
 
+// Rules 12 and 13. `late` is the draw with any new result, before a game has moved.
+spec fn makes_way(was: Draw, next: Draw) -> Bool {
+  delays.only_delays(was, next)
+    and paths.follows_on(was, next)
+    and (every number, _ in next.results { next.games.get(number) == was.games.get(number) })
+    and any late: Draw {
+      late.timing == was.timing
+        and identical(late.games, was.games)
+        and identical(late.results, next.results)
+        and every _, game in late.games { delays.waits_just_enough(late, next, game) }
+    }
+}
+
+proof fn delays_need_no_answer(told: Announced, next: Draw) {
+  require delays.only_delays(told.draw, next) and paths.follows_on(told.draw, next)
+  claim every question: Question { not agreement.is_needed(told, next, question) }
+
+  prove every question: Question {
+    every path: Outcomes {
+      if next.games.get(question.game) is some(game)
+          and told.draw.games.get(question.game) is some(was)
+          and paths.plays_in(next, path, question.team, game) {
+        paths.has_a_path(told.draw, question.team, was)
+      }
+    }
+  } by {
+    paths.following_on_opens_no_path(told.draw, next, path)
+  }
+}
+
 fn delayed_draw(published: Draw, game: Game, ending: Ending, now: Moment) -> Draw {
+  claim if succeeds { makes_way(published, result) }
+
   if published.is_played(game.number) {
     fail calls.invalid("Game {game.number} already has a result.")
   }
@@ -80,6 +117,11 @@ fn delayed_draw(published: Draw, game: Game, ending: Ending, now: Moment) -> Dra
 }
 
 fn finish_of(published: Draw, game: Game, ending: Ending, now: Moment) -> Moment {
+  claim if succeeds {
+    now.round_down(1m) <= result <= game.start + 6h
+      and if ending is :until(_) { published.time_up(game) + 1m <= result } else { result <= now }
+  }
+
   (this_minute, latest) = (now.round_down(1m), game.start + longest_game)
   earliest = if ending is :just_now(_) {
     this_minute

@@ -21,6 +21,7 @@ import ./account
 import ./agreement { Announced, Question }
 import ./answering { Asked }
 import ./captain_mail
+import ./delays
 import ./notice_board
 import ./roles { Role }
 import ./stranding

@@ -61,7 +61,9 @@ view Bracket(shown: Tournament, name: Str) {
   } else {
     <div class="scroller">
       <div class="tree" style.width="{@width}rem" style.height="{@height}rem">
-        <svg viewBox="0 0 {@width} {@height}" aria-hidden="true"><path d={connectors(@tree, @card_height)}/></svg>
+        <svg viewBox="0 0 {@width} {@height}" aria-hidden="true">
+          <path d={connectors(@tree, @card_height)}/>
+        </svg>
         for node in @tree.nodes key node.game.number {
           <div
             class="node"

@@ -35,14 +35,20 @@ pub view GameCard(
     <div class="game-foot">
       <span class="onward">{onward(shown.draw, game)}</span>
       if shown.draw.is_running_late(game.number) {
-        <span class="status warning">"Running late until {rink_time.clock(shown.draw.end_of(game))}"</span>
-      } else if is_on_ice(shown.draw, game) { <span class="status success">"On the ice"</span> }
+        <span class="status warning">
+          "Running late until {rink_time.clock(shown.draw.end_of(game))}"
+        </span>
+      } else if is_on_ice(shown.draw, game) {
+        <span class="status success">"On the ice"</span>
+      }
       children()
     </div>
   </article>
 }
 
-view StripName(game: Game) {<span class="strip">"Strip {strip_letter(game.strip)}"</span>}
+view StripName(game: Game) {
+  <span class="strip">"Strip {strip_letter(game.strip)}"</span>
+}
 
 fn is_on_ice(draw: Draw, game: Game) -> Bool {
   game.start <= page_clock.now < draw.end_of(game) and not draw.is_played(game.number)

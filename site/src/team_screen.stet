@@ -75,10 +75,13 @@ view TeamReport(shown: Tournament, team: Team, children: view()) {
     <a class="button" href="/?team={team.id}">"Show in the draw"</a>
   </header>
   children()
-  for game in shown.draw.in_order() if shown.draw.is_running_late(game.number) and paths.could_play(shown.draw, team.id, game) {
+  for game in shown.draw.in_order()
+      if shown.draw.is_running_late(game.number) and paths.could_play(shown.draw, team.id, game) {
     <p class="verdict warning" role="status">
       <Icon name={icons.hourglass}/>
-      <span>"Game {game.number} is running late until {rink_time.clock(shown.draw.end_of(game))}."</span>
+      <span>
+        "Game {game.number} is running late until {rink_time.clock(shown.draw.end_of(game))}."
+      </span>
     </p>
   }
   if outlook_for(shown.draw, team.id) is some(ahead) {
