@@ -218,7 +218,7 @@ fn publish_warned(organizer: TestClient, model: Model, plan: Preview) {
   model.expect_warned(public_draw(), plan)
 }
 
-fn draft_of(organizer: TestClient) -> Draw {
+pub fn draft_of(organizer: TestClient) -> Draw {
   copy organizer.send(Server.drafting.desk()).tournament.draw
 }
 
