@@ -1,6 +1,6 @@
 # Curling draw
 
-A curling tournament's schedule, which tells each team when it plays next if it wins or loses. The organizer drafts games such as "loser of game 6 v winner of game 7", and every way that the results could go is checked for clashes and short rests. She publishes the draw, once she has confirmed anyone whom it leaves without a game, and records results. Captains accept or decline requests to start earlier, and are emailed if their result is overturned. Anyone can follow along without an account.
+A curling tournament's schedule, which tells each team when it plays next if it wins or loses. The organizer drafts games such as "loser of game 6 v winner of game 7", and every way that the results could go is checked for clashes and short rests. She publishes the draw, once she has confirmed anyone whom it leaves without a game, and records results. When a game runs late, she gives it a finish, and confirms the delays that the app works out. Captains accept or decline requests to start earlier, and are emailed if their result is overturned or their games are delayed. Anyone can follow along without an account.
 
     ADMIN_EMAIL=you@example.com ADMIN_PASSWORD='a long password' stet run --watch
 
@@ -13,13 +13,13 @@ These hold for any draw, and for every way that its remaining games could turn o
 
 ### The published draw
 These are proved of every mutation and job, including any that's added later (src/rules.stet).
-- **It never gets a clash.** No team could be in two games at once, short of rest or on both sides of a game, no strip has two games at once, and every game has its strip and starts after the games that feed it. A game lasts for the time that's allowed, or until the finish that's saved with its result. So a game that overruns can still leave a team short of rest.
+- **It never gets a clash.** No team could be in two games at once, short of rest or on both sides of a game, no strip has two games at once, and every game has its strip and starts after the games that feed it. A game lasts for the time that's allowed or until its late finish, whichever is later, or else until the finish that's saved with its result. So a game that overruns can still leave a team short of rest, if nobody says that it's late. A walkover that was given before its game's start holds neither strip nor teams.
 - **No game moves earlier** unless every team that could play in it has a saved yes for that game at that very time.
 - **No redraw has a team play before the game that it was shown as its next,** without such a yes. More exactly, a team that's given a game it could no longer have been in needs one, unless no game was ever announced for later. The game after its next isn't covered, and nor is a redraw while a result is taken back.
 - **A corrected result needs such a yes too,** if it puts a team into a game that was brought forward, or added or redrawn early, while the result kept that team out. That's proved a step at a time, and a long run of changes is only tested.
 - **A result's winner isn't changed, or the result taken back, without a new announcement.** What that says is only tested.
 - **Only a team's captain answers for it,** and the answer records who gave it. Only an organizer asks, or removes a request. Once a draw is out, nobody makes themselves a captain.
-- **Only an organizer can change** the teams, the draft, the published draw, the results or the announcements.
+- **Only an organizer can change** the teams, the draft, the published draw, the late finishes, the results or the announcements.
 
 The proofs take a saved yes at its word. That an old one is forgotten, as when a time is withdrawn or a redraw brings a team back, is only tested. They also take the word of Stet's store and sign-in, and they don't cover data that an earlier release saved, which is checked for clashes when the server starts.
 
@@ -27,7 +27,15 @@ The proofs take a saved yes at its word. That an old one is forgotten, as when a
 - **A redraw goes out whole or not at all.** Who plays in which game is published all as drafted, or all as it was.
 - **Publishing leaves nobody without a game unless the organizer has confirmed them,** and her list has just those whom rule 11 names. So a winner or a loser whom a later game took, and who isn't on the list, plays again however the games go. A draft that only moves games lists nobody. Showing her the list, and putting it in the announcement and the emails, are only tested.
 - **When the organizer overturns a result, an email is queued for each of its teams that has a captain.** None is queued for a first result, or for a correction that keeps the winner. What it says, that there's one each and none for other captains, and that it's sent, are only tested.
-- **A game that's played lasts until its score is entered,** or until its time is up, even if it was first given as a walkover. No other correction changes when it ended. That's proved of `finish_time`, and saving its answer is only tested.
+- **A game that's played lasts until its score is entered,** or until its time is up, counting any late finish, even if it was first given as a walkover. No other correction changes when it ended. That's proved of `finish_time`, and saving its answer is only tested.
+
+### Running late
+- **A late finish changes no published game but for its start, and none of those is earlier.** It adds and cancels no game, leaves the timing alone, keeps every result, and moves no game that has one.
+- **No game is delayed that needn't be, or for longer than it needs.** Each has the first start that works, out of its own and the multiples of five minutes after that. A start works once every game that came before it has left its strip, and every team that could come from one has rested. So those games keep their order, and the draft has no say in it.
+- **Its delays never need a yes.**
+- **The finish is no earlier than the current minute, and within six hours of the start.** One that's typed is later than the present one. That's proved of `finish_of`. Reading the time that was typed, and saving the finish, are only tested.
+
+The delays go through the clash check before they're published. That they always pass it, and that a late finish is only refused when it should be, are only tested. So are the list that the organizer confirms, what becomes of the draft, the announcement and the emails.
 
 ### The checks don't refuse too much
 - **The clash check only reports a real clash,** though it counts games that have been played. The wording of each clash is only tested.
@@ -44,21 +52,22 @@ These cover the replies and refusals of each query in src/privacy.stet's list, a
 - **Another team's request makes no difference,** whether it's waiting or declined, whoever answered and whatever the reason. Whether it's a yes is left out. A captain who is asked is shown how many teams have agreed, and that count can give away another team's yes, as when only two are asked.
 
 ## What's checked on every change
-The server saves nothing that breaks a guard in src/rules.stet. The guards for the proved rules still run. These ones are only checked, and not proved: a played game stays as it was, with the same teams; a result is for a game whose teams are known; any change that overturns a result leaves an email waiting for each of its captains; every team in the published draw has entered; only an organizer sets someone else's name; and what was announced is only cleared when no game is left to play.
+The server saves nothing that breaks a guard in src/rules.stet. The guards for the proved rules still run. These ones are only checked, and not proved: a played game stays as it was, with the same teams; a result is for a game whose teams are known; a late finish is never shortened, and goes just when its game is canceled or given another start; any change that overturns a result leaves an email waiting for each of its captains; every team in the published draw has entered; only an organizer sets someone else's name; and what was announced is only cleared when no game is left to play.
 
 ## What's only tested
-Everything else, such as that the organizer's queries refuse other people, the laid-out draws, the clock changes, the emails and every screen. src/weekend.tests plays random redraws, answers and corrections through the server, and holds each published draw, each warning and each correction's emails to a plain model of the rules. src/access.tests runs scenes with and without a secret, and compares what outsiders get from the queries and writes. Other tests include stale screens, lost replies, a captain backing out as the organizer publishes, a result coming in as she confirms, and a crash while publishing or correcting. test/largest.py runs 64 teams and 250 games through the built server.
+Everything else, such as that the organizer's queries refuse other people, the laid-out draws, the clock changes, the emails and every screen. src/weekend.tests plays random redraws, answers and corrections through the server, and holds each published draw, each warning and each correction's emails to a plain model of the rules. src/late_day.tests does the same for late finishes, their emails and the draft. src/access.tests runs scenes with and without a secret, and compares what outsiders get from the queries and writes. Other tests include stale screens, lost replies, a captain backing out as the organizer publishes, a result coming in as she confirms, two late finishes at once, and a crash while publishing, correcting or delaying. test/largest.py runs 64 teams and 250 games through the built server, with a late game that delays all the rest.
 
     stet prove --thorough
     stet test --thorough --scripts
 
 ## Reading the code
 - share/ is the draw itself, which the server and the page both use. Start at draw.stet, and then paths.stet, clashes.stet and outlook.stet.
-- src/ is the server. state.stet is what it saves, rules.stet what every change must keep, access.stet who may see what, agreement.stet who has to agree, and stranding.stet who would be left without a game. privacy.stet has the proofs of what stays hidden.
+- src/ is the server. state.stet is what it saves, rules.stet what every change must keep, access.stet who may see what, agreement.stet who has to agree, stranding.stet who would be left without a game, and delays.stet what has to wait for a late game. privacy.stet has the proofs of what stays hidden.
 - site/ is the page, which starts in site/src/app.stet.
 
 The page uses Stet's look, data table, dialogs, tabs, toasts and icons. It leaves out these parts:
 - extra/data_table for the draw's board, whose cells are games placed by time and strip, and not rows to sort.
+- extra/data_table for the delays too, which are a few sentences to read in a dialog.
 - extra/tree_view and extra/zoomable for the brackets, which join left to right and should stay readable, so they scroll.
 - extra/sortable, since a game is given a time and a strip, and not a place in a list.
 - The combobox, since a plain select can group the entrants that still need a game, and is quicker on a phone at the rink.
