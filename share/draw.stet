@@ -169,6 +169,15 @@ pub fn Draw.reverting(self, numbers: [Int], original: Draw) -> Draw {
       == if numbers.has(number) { original.games.get(number) } else { @games.get(number) }
   }
 
+  claim every number: Int {
+    result.late_finishes.get(number)
+      == if numbers.has(number) and original.late_finishes.has(number) {
+        original.late_finishes.get(number)
+      } else {
+        @late_finishes.get(number)
+      }
+  }
+
   var games = copy @games, late_finishes = copy @late_finishes
   for number in numbers {
     if original.games.get(number) is some(game) {
