@@ -371,7 +371,9 @@ test "a result and its delays are saved together, even if the server crashes or 
     same_call = organizer.with_header("idempotency-key", "finishing")
     confirming = Server.running_late.confirm(seen_now(1), seven_six, Seen.of(listed))
     sent = sent_by(() => {
-      _ = simulate(() => same_call.post_call(confirming))
+      // If the date jumps, "just now" is another minute, and its delays are rightly refused as
+      // unread.
+      _ = simulate(except: [:clock_jump], () => same_call.post_call(confirming))
       expect public_draw().is_played(1) == (places(public_draw()) != as_published)
       same_call.send(confirming)
       wait(30m)
