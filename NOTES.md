@@ -1,15 +1,14 @@
 # Notes
 
 ## Open questions
-- **Should taking a result back delay games too?** We assume not. It restores the late finish, but if another game has since been given that ice or those teams, it's refused until the draw is changed, as rules 1 and 2 need. The same goes for an early walkover that a late game has run over, which can then be neither taken back nor given a score.
-- **Is a late finish that moves nothing announced?** We read "nothing is sent" as no announcement and no email. The game still shows as running late.
+- **May a new start be earlier than the one that's announced?** The ticket doesn't rule it out, but rule 4 comes first. So it's refused unless both teams have already agreed to that very time, which they're asked from the draft. It's also refused if it would clash with a game that came before it, or go ahead of one on its strip or with one of its teams, since games keep their order. The draft can still do that.
 
 ## Who may see and do what
 | Who | Sees | Does |
 |-|-|-|
 | Anyone, with no account | The published draw, the results, each team's next games, the announcements and past tournaments | Creates an account |
 | A captain | Also the requests to their own team, its answers, and how many teams have agreed | Accepts or declines for their own team |
-| An organizer | Also the draft, who the captains are, and every answer | Enters teams, names captains, drafts, asks, publishes, records results, gives late finishes and invites people |
+| An organizer | Also the draft, who the captains are, and every answer | Enters teams, names captains, drafts, asks, publishes, records results, gives late finishes and new starts, and invites people |
 | An admin | The same | Also makes other people organizers or admins |
 
 The rules guard against an organizer's haste and mistakes, and not against one who sets out to get round them. She could use a second account, swap two teams' names, take back a result while she redraws, or cancel every game and start a new tournament. Each answer records who gave it.
@@ -27,7 +26,8 @@ The rules guard against an organizer's haste and mistakes, and not against one w
 10. A result never changes its winner, or is taken back, without an announcement and an email to each of its teams that has a captain.
 11. Publishing never leaves anyone without a game unless the organizer has confirmed that very list. That's a team that has a game still to play and would have none. It's also the winner or the loser of a game that has no result and stays in the draw, if it goes on to another game now and would go on to none.
 12. A late finish publishes nothing from the draft, moves no game earlier, and changes nobody's strip or opponent. It's saved together with the very delays that the organizer read, and with its result if it has one, or not at all.
-13. A late finish delays a game only if it would otherwise clash, and only to the first multiple of five minutes that works. Games that share a strip, or could share a team, keep their order.
+13. A late finish or a new start delays another game only if it would otherwise clash, and only to the first multiple of five minutes that works. Games that share a strip, or could share a team, keep the order that they had before it.
+14. A new start publishes nothing from the draft, and changes nobody's strip or opponent. It's saved together with the very delays that the organizer read, or not at all.
 
 ## Other rules that people will notice
 - There's one tournament at a time, of up to 64 teams, 250 games and 12 strips. It can be closed once every game has a result or its time is up, which keeps its draw on show and clears the rest. A game that was overrunning without a late finish can then never be given its result.
@@ -37,10 +37,13 @@ The rules guard against an organizer's haste and mistakes, and not against one w
 - A walkover that's given before its game's start holds neither strip nor teams, in the draft too. The games that it feeds still have to start after it.
 - A late finish is for a published game whose start has come, whose teams are known and that has no result. It has to be later than the game's present finish, no earlier than the current minute, and within six hours of its start. It can be extended, but not shortened. It's typed as a time of day, and may be after midnight.
 - A result that comes before a late finish moves no game back, and taking it back restores the late finish. Publishing another start for the game drops it, even when that's a delay from another late game. The draft's check counts it for as long as the draft has the same start.
+- Taking a result back delays no game. It's refused if another game has since been given that ice or those teams, until the draw is changed. The same goes for an early walkover that a late game has run over, which can then be neither taken back nor given a score.
 - When a score is entered for a game that has no result and whose time is up, the organizer says whether it finished on time or only just now. "Just now" is a late finish at the minute that she confirms it, with the delays worked out from that result, so it too has to be within six hours of the start. In the very minute that the time is up, the two are the same.
-- A late finish is refused if a game that has a result would have to move, and the first such game is named. A game with no result can be delayed even if its start has passed.
-- In the draft, a delayed game takes its new start, unless the draft had given it another. Every other unpublished change stays, even if the draft then has a clash.
-- A late finish that delays games makes one announcement. Each captain whose team could play in one gets one email, with just the delays that their team could meet.
+- A new start is for a published game whose teams are known and that has no result. It's typed as a time of day, which is on the game's own day and isn't rounded. It may be the current minute, but not one that has passed, or the start that the game already has. In the hour that's repeated in autumn, it's the first such time that hasn't passed. The game keeps its strip, gets the usual time from its new start, and loses any late finish.
+- A late finish or a new start is refused if a game that has a result would have to move, and the first such game is named. A game with no result can be delayed even if its start has passed.
+- In the draft, a game that's delayed or given a new start takes that start, unless the draft had given it another. Every other unpublished change stays, even if the draft then has a clash.
+- A late finish that delays games makes one announcement. Each captain whose team could play in one gets one email, with just the delays that their team could meet. One that moves nothing is neither announced nor mailed.
+- A new start always makes one announcement, with that start and each delay. Each captain whose team could play in any of those games gets one email, with just the ones that their team could meet. So it doesn't name the game that caused a delay, unless the team is in it.
 - On a wide screen, the published draw puts games that are on together in one row, each under its own start if those are staggered. The draft, and a phone, list every start by itself.
 - A game shows as running late, on the draw and on its teams' pages, until it has a result or the tournament is closed.
 - The game length and the rest apply to the whole tournament, so the rest can't be raised above what teams have already had. Nor can the number of strips be cut below one that has been played on. The organizer can shorten the games or the rest without asking, and the rest can go down to none.
