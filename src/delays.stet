@@ -1,4 +1,4 @@
-// Works out which games have to wait for one that's running late, and for how long.
+// Works out which games have to wait for one that finishes late or starts late, and for how long.
 import ../share/clashes { finish, share_no_team, takes_the_ice }
 import ../share/draw { Draw, Game, Strip }
 import ../share/paths { Cleared, is_right }
@@ -9,15 +9,20 @@ const step = 5m
 
 // ## What the delays have to be
 
-// Rule 12: nothing about a game changes but its start, and that's no earlier.
-pub spec fn only_delays(was: Draw, next: Draw) -> Bool {
+// Rule 14: nothing about a game changes but its start.
+pub spec fn only_moves(was: Draw, next: Draw) -> Bool {
   next.timing == was.timing
     and (every number, _ in next.games { was.games.has(number) })
     and every number, game in was.games {
-      next.games.get(number) is some(moved)
-        and game.start <= moved.start
-        and moved == Game { ..game, start: moved.start }
+      next.games.get(number) is some(moved) and moved == Game { ..game, start: moved.start }
     }
+}
+
+// Rule 12: and that's no earlier.
+pub spec fn only_delays(was: Draw, next: Draw) -> Bool {
+  only_moves(was, next) and every number, game in was.games {
+    next.games.get(number) is some(moved) and game.start <= moved.start
+  }
 }
 
 // Rule 13: the game has a start that works, and it was turned down for every sooner one.
@@ -52,11 +57,22 @@ spec fn is_in_the_way(late: Draw, next: Draw, earlier: Game, game: Game, start: 
 
 // ## Working them out
 
-// Takes a draw that was safe until one of its games was given a late finish. This delays a game
-// that has a result like any other, so the caller has to refuse that.
-pub fn make_room(late: Draw) -> Draw {
-  claim only_delays(late, result) and identical(result.results, late.results)
-  claim every _, game in late.games { waits_just_enough(late, result, game) }
+// A start that the organizer has chosen for a game, which keeps its place in the order.
+pub data NewStart { number: Int, start: Moment }
+
+spec fn is_placed(late: Draw, next: Draw, game: Game, chosen: NewStart?) -> Bool {
+  if chosen is some(it) and it.number == game.number {
+    next.games.get(game.number)?.start == it.start
+  } else {
+    waits_just_enough(late, next, game)
+  }
+}
+
+// Takes a draw that's safe but for one game's late finish, or a safe draw and a new start. This
+// delays a game that has a result like any other, so the caller has to refuse that.
+pub fn make_room(late: Draw, chosen: NewStart? = none) -> Draw {
+  claim only_moves(late, result) and identical(result.results, late.results)
+  claim every _, game in late.games { is_placed(late, result, game, chosen) }
   claim every number, game in late.games {
     result.late_finishes.get(number)
       == if result.games.get(number) == game { late.late_finishes.get(number) } else { none }
@@ -65,10 +81,10 @@ pub fn make_room(late: Draw) -> Draw {
   var next = copy late, cleared = Cleared()
   games = late.in_order()
   for done, game in games {
-    invariant only_delays(late, next)
+    invariant only_moves(late, next)
       and identical(next.results, late.results)
       and is_right(cleared, late)
-    invariant every i in 0..done { waits_just_enough(late, next, games[i]) }
+    invariant every i in 0..done { is_placed(late, next, games[i], chosen) }
     invariant every i in done..games.size { next.games.get(games[i].number) == games[i] }
     invariant every number, it in late.games {
       next.late_finishes.get(number)
@@ -78,8 +94,13 @@ pub fn make_room(late: Draw) -> Draw {
     prove late.games.get(game.number) == game
       and every i in 0..=done { games[i].start <= game.start }
     spec before = next
-    ready = ready_at(late, next, game, edit cleared)
-    if game.start < ready { next.move(game, ready.round_up(step)) }
+    if chosen is some(it) and it.number == game.number {
+      if it.start != game.start { next.move(game, it.start) }
+    } else {
+      ready = ready_at(late, next, game, edit cleared)
+      if game.start < ready { next.move(game, ready.round_up(step)) }
+    }
+
     prove every i in 0..=done {
       every start: Moment {
         is_blocked(late, next, games[i], start) == is_blocked(late, before, games[i], start)
@@ -88,7 +109,7 @@ pub fn make_room(late: Draw) -> Draw {
       only_earlier_games_matter(late, before, next, games[i])
     }
 
-    prove waits_just_enough(late, next, game)
+    prove is_placed(late, next, game, chosen)
   }
 
   next

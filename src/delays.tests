@@ -47,6 +47,30 @@ test "a game that was over in its first minute isn't in the way of one that bega
   expect moves(sample, late, at(11, 10)) == [(3, at(11, 10))]
 }
 
+// The same if this game is given a new start.
+fn moves_for_start(sample: Draw, number: Int, start: Moment) -> List<(Int, Moment)> {
+  next = make_room(sample, NewStart { number, start })
+  between(sample, next).map(delay => (delay.number, delay.start))
+}
+
+test "a new start isn't rounded, but the delays are" {
+  sample = one_strip(at(11, 2), at(13, 7))
+  expect moves_for_start(sample, 1, at(9, 2)) == [(1, at(9, 2))]
+  expect moves_for_start(sample, 1, at(9, 3)) == [(1, at(9, 3)), (2, at(11, 5))]
+}
+
+test "a game keeps its place, even if its new start would leave room for the next before it" {
+  expect moves_for_start(one_strip(at(11), at(13)), 1, at(15))
+    == [(1, at(15)), (2, at(17)), (3, at(19))]
+}
+
+test "a game that's given a new start holds up no other by its old late finish" {
+  var sample = one_strip(at(12), at(14))
+  sample.late_finishes[1] = at(12)
+  expect moves_for_start(sample, 1, at(9, 30)) == [(1, at(9, 30))]
+  expect make_room(sample, NewStart { number: 1, start: at(9, 30) }).late_finishes.is_empty()
+}
+
 // ## A plain model
 
 test "the delays are those of a plain model, and leave no clash" (seed: u64) {
@@ -70,13 +94,34 @@ test "the delays are those of a plain model, and leave no clash" (seed: u64) {
   }
 }
 
-// Tries each game at its own start, and then at each multiple of five minutes.
-pub fn plain_delays(late: Draw) -> Draw {
+test "so are the delays for a new start" (seed: u64) {
+  var dice = random.new(seed), sample = crowded_draw(edit dice)
+  for _ in 0..4 {
+    open = sample.in_order().filter(it => not sample.results.has(it.number))
+    if open.is_empty() { return }
+    chosen = open[dice.below(open.size)]
+    start = chosen.start + 1m * (1 + dice.below([10, 60, 600][dice.below(3)]))
+    next = make_room(sample, NewStart { number: chosen.number, start })
+    expect next == plain_delays(sample, Game { ..chosen, start })
+    if between(sample, next).any(delay => sample.results.has(delay.number)) { continue }
+    expect clashes.find(next).is_empty()
+    sample = next
+  }
+}
+
+// Tries each game at its own start, and then at each multiple of five minutes. `restarted` is a
+// game with a new start, which is tried there instead.
+pub fn plain_delays(late: Draw, restarted: Game? = none) -> Draw {
   ways = every_line_up(late)
   var next = copy late, placed = List<Game>()
   by_start = late.games.values().sorted_by(it => (it.start, plain_end(late, it)))
   for it in by_start.filter(it => not is_early_walkover(late, it)) {
-    var start = it.start
+    var start = if restarted is some(own) and own.number == it.number {
+      own.start
+    } else {
+      it.start
+    }
+
     while placed.any(other => is_too_soon(next, ways, other, Game { ..it, start })) {
       start += 1m
       while start.ms() % 300_000 != 0 { start += 1m }
