@@ -5,8 +5,10 @@ import server/two_worlds
 import ../share/draw { Score, at, game }
 import ../share/fixture { Fixture }
 import ../share/game_form { GameForm }
+import ../share/rink_time
 import ./account { joined, signed_in }
 import ./answering { Asked, ask_teams, asked_for_one_o_clock, first_request, say, with_captains }
+import ./delays { Delay }
 import ./drafting { change, move }
 import ./entries { Details, ListedEntry, name_captain }
 import ./main { play }
@@ -17,6 +19,7 @@ import ./notice_board
 import ./asking
 import ./results
 import ./running_late
+import ./new_start { Moves }
 import ./closing
 
 // This fails if a user can see or change what's another's, or use what's only for staff. It finds
@@ -101,6 +104,8 @@ fn try_organizers_writes(outsider: TestClient) {
   (typed, first) = (GameForm(secret_game()), Fixture { number: 1, red: 1, yellow: 2, result: none })
   questions = List.filled_by(4, i => Question { team: i + 1, game: 3, start: at(13) })
   score = Score { red: 8, yellow: 3 }
+  later = Moves { own: Delay { number: 1, was: at(9), start: at(9, 30), strip: 1 }, delays: [] }
+  half_past_nine = rink_time.local(later.own.start).time
   elder = ListedEntry {
     id: 5,
     details: Details { name: "Elder", club: "", captain_id: none },
@@ -120,6 +125,7 @@ fn try_organizers_writes(outsider: TestClient) {
     outsider.post_call(Server.results.give_walkover(Seen.of(first), :red)),
     outsider.post_call(Server.results.take_back(Seen.of(first))),
     outsider.post_call(Server.running_late.confirm(Seen.of(first), :just_now(score), Seen.of([]))),
+    outsider.post_call(Server.new_start.confirm(Seen.of(first), half_past_nine, Seen.of(later))),
     outsider.post_call(Server.closing.close(Seen.of(shown))),
   ]
 
@@ -159,7 +165,8 @@ fn set_up_users(name: Str) -> Customer {
     staff: [copy admin, copy clerk],  // They may see every user's data.
     staff_only: [
       "/_calls/people/*", "/_calls/entries/*", "/_calls/drafting/*", "/_calls/publishing/*",
-      "/_calls/asking/*", "/_calls/results/*", "/_calls/running_late/*", "/_calls/closing/*",
+      "/_calls/asking/*", "/_calls/results/*", "/_calls/running_late/*", "/_calls/new_start/*",
+      "/_calls/closing/*",
     ],
     refused: [(signed_out, "/_calls/account/my_name"), (clerk, only_for_admins)],
     leavers: [(leaver, admin.new_call(Server.people.set_disabled(leaver_id, true)))],

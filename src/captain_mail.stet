@@ -60,13 +60,13 @@ fn could_be_in(shown: Draw, team: TeamId, numbers: [Int]) -> Bool {
 }
 
 // Each team is told of just the delays that it could meet.
-pub fn send_delays(db: State, edit tx: Tx, cause: Str, delays: [Delay]) {
+pub fn send_delays(db: State, edit tx: Tx, subject: Str, delays: [Delay], cause: Str = "") {
   published = db.announced.draw
   for team in db.entries.all().keys() {
     met = delays.filter(delay => paths.could_be_in(published, team, delay.number))
     if met.is_empty() { continue }
     lines = met.map(delay => changes.delay(published, delay))
-    queue(db, edit tx, team, "a late game", [cause, lines.join("\n")[..]])
+    queue(db, edit tx, team, subject, [cause, lines.join("\n")[..]])
   }
 }
 

@@ -1,4 +1,5 @@
 // Works out which games have to wait for one that finishes late or starts late, and for how long.
+import calls
 import ../share/clashes { finish, share_no_team, takes_the_ice }
 import ../share/draw { Draw, Game, Strip }
 import ../share/paths { Cleared, is_right }
@@ -69,7 +70,7 @@ spec fn is_placed(late: Draw, next: Draw, game: Game, chosen: NewStart?) -> Bool
 }
 
 // Takes a draw that's safe but for one game's late finish, or a safe draw and a new start. This
-// delays a game that has a result like any other, so the caller has to refuse that.
+// delays a game that has a result like any other, which `check_no_result_moves` refuses.
 pub fn make_room(late: Draw, chosen: NewStart? = none) -> Draw {
   claim only_moves(late, result) and identical(result.results, late.results)
   claim every _, game in late.games { is_placed(late, result, game, chosen) }
@@ -177,4 +178,20 @@ pub fn between(was: Draw, next: Draw) -> List<Delay> {
     if start == game.start { return none }
     Delay { number: game.number, was: game.start, start, strip: game.strip }
   })
+}
+
+pub fn check_no_result_moves(was: Draw, next: Draw) {
+  if between(was, next).first_where(delay => was.is_played(delay.number)) is some(played) {
+    fail calls.invalid("Game {played.number} would have to start later, but it has a result.")
+  }
+}
+
+// Each game takes its new start, unless the draft has already given it another.
+pub fn draft_with(take draft: Draw, found: [Delay]) -> Draw {
+  for delay in found {
+    game = copy draft.games.get(delay.number) else continue
+    if game.start == delay.was { draft.move(game, delay.start) }
+  }
+
+  draft
 }

@@ -55,6 +55,12 @@ pub fn as_seen(published: Draw, seen: Seen<Fixture>) -> Game {
   game
 }
 
+pub fn check_has_no_result(published: Draw, game: Game) {
+  if published.is_played(game.number) {
+    fail calls.invalid("Game {game.number} already has a result.")
+  }
+}
+
 pub fn check_has_started(game: Game, now: Moment) {
   if now < game.start {
     fail calls.invalid(

@@ -9,6 +9,7 @@ import ./captain_mail
 import ./closing
 import ./drafting
 import ./entries
+import ./new_start
 import ./notice_board
 import ./people
 import ./publishing
@@ -32,6 +33,7 @@ pub fn add(edit router: backend.Router) {
   closing.add_routes(edit router)
   drafting.add_routes(edit router)
   entries.add_routes(edit router)
+  new_start.add_routes(edit router)
   notice_board.add_routes(edit router)
   people.add_routes(edit router)
   publishing.add_routes(edit router)

@@ -52,7 +52,7 @@ export mutation confirm(
   found = delays.between(was, next)
   listed.check_unchanged(found, "The delays have changed. Read them again first.")
 
-  draft = draft_with(db.draft_for(staff), found)
+  draft = delays.draft_with(db.draft_for(staff), found)
   if not clashes.find(next).is_empty() { panic("the delays leave no clash") }
   proof delays_need_no_answer(db.announced, next)
   db.announce(staff, next)
@@ -94,10 +94,7 @@ proof fn delays_need_no_answer(told: Announced, next: Draw) {
 fn delayed_draw(published: Draw, game: Game, ending: Ending, now: Moment) -> Draw {
   claim if succeeds { makes_way(published, result) }
 
-  if published.is_played(game.number) {
-    fail calls.invalid("Game {game.number} already has a result.")
-  }
-
+  results.check_has_no_result(published, game)
   results.check_has_started(game, now)
   var late = copy published
   finish = finish_of(published, game, ending, now)
@@ -109,10 +106,7 @@ fn delayed_draw(published: Draw, game: Game, ending: Ending, now: Moment) -> Dra
   }
 
   next = delays.make_room(late)
-  if delays.between(late, next).first_where(delay => late.is_played(delay.number)) is some(played) {
-    fail calls.invalid("Game {played.number} would have to start later, but it has a result.")
-  }
-
+  delays.check_no_result_moves(late, next)
   next
 }
 
@@ -146,19 +140,9 @@ fn finish_of(published: Draw, game: Game, ending: Ending, now: Moment) -> Moment
   finish
 }
 
-// A delayed game takes its new start, unless the draft has already given it another.
-fn draft_with(take draft: Draw, found: [Delay]) -> Draw {
-  for delay in found {
-    game = copy draft.games.get(delay.number) else continue
-    if game.start == delay.was { draft.move(game, delay.start) }
-  }
-
-  draft
-}
-
 fn spread(edit db: State, edit tx: Tx, game: Game, found: [Delay]) {
   cause = changes.late_finish(db.tournament_with(db.announced.draw), game)
   lines = found.map(delay => changes.delay(db.announced.draw, delay))
   db.news.insert(tx.new_id(), Announcement { at: tx.now, message: "", changes: [cause] + lines })
-  captain_mail.send_delays(db, edit tx, cause, found)
+  captain_mail.send_delays(db, edit tx, "a late game", found, cause)
 }

@@ -60,12 +60,12 @@ pub fn run_late(organizer: TestClient, number: Int, finish: Moment) {
 }
 
 // Each game's start and strip, by number.
-fn places(shown: Draw) -> Text {
+pub fn places(shown: Draw) -> Text {
   games = shown.games.values().sorted_by(it => it.number)
   games.map(it => "{rink_time.clock(it.start)}{draw.strip_letter(it.strip)}").join(" ")
 }
 
-const as_published = "09:00A 09:00B 11:15A 11:30B 14:00A 14:00B 17:00A"
+pub const as_published = "09:00A 09:00B 11:15A 11:30B 14:00A 14:00B 17:00A"
 
 fn desk(organizer: TestClient) -> drafting.Desk { organizer.send(Server.drafting.desk()) }
 

@@ -1,0 +1,104 @@
+// Giving a game a new start, and publishing it with the delays that it causes.
+import calls { Seen }
+import time
+import server/backend { Now, Staff, Tx }
+import ../share/clashes
+import ../share/draw { Draw, Game }
+import ../share/fixture { Fixture }
+import ../share/rink_time
+import ./captain_mail
+import ./changes
+import ./clash_words
+import ./delays { Delay, NewStart }
+import ./results
+import ./state { Announcement, State }
+
+// What confirming would publish: the game's own move, and those that follow from it.
+pub data Moves { own: Delay, delays: List<Delay> }
+
+export query preview(
+  staff: Staff,
+  db: State,
+  now: Now,
+  seen: Seen<Fixture>,
+  start: time.TimeOfDay,
+) -> Moves {
+  published = db.announced.draw
+  game = results.as_seen(published, seen)
+  moves_between(published, moved_draw(staff, db, game, start, now), game)
+}
+
+// `listed` is what the organizer read.
+export mutation confirm(
+  staff: Staff,
+  edit db: State,
+  edit tx: Tx,
+  seen: Seen<Fixture>,
+  start: time.TimeOfDay,
+  listed: Seen<Moves>,
+) {
+  was = copy db.announced.draw
+  game = results.as_seen(was, seen)
+  next = moved_draw(staff, db, game, start, tx.now)
+  moves = moves_between(was, next, game)
+  listed.check_unchanged(moves, "The list has changed. Read it again first.")
+
+  moved = [moves.own] + moves.delays
+  draft = delays.draft_with(db.draft_for(staff), moved)
+  db.announce(staff, next)
+  db.save_draft(staff, draft)
+  lines = moved.map(delay => changes.delay(next, delay))
+  db.news.insert(tx.new_id(), Announcement { at: tx.now, message: "", changes: lines })
+
+  // A team isn't told of the game that caused its delay, unless it's in it.
+  captain_mail.send_delays(db, edit tx, "a change of start", moved)
+}
+
+fn moves_between(was: Draw, next: Draw, game: Game) -> Moves {
+  moved = delays.between(was, next)
+  Moves {
+    own: moved.first_where(delay => delay.number == game.number) else panic("its start is new"),
+    delays: moved.filter(delay => delay.number != game.number),
+  }
+}
+
+fn moved_draw(staff: Staff, db: State, game: Game, typed: time.TimeOfDay, now: Moment) -> Draw {
+  published = db.announced.draw
+  results.check_has_no_result(published, game)
+  start = start_of(game, typed, now)
+  next = delays.make_room(published, NewStart { number: game.number, start })
+  delays.check_no_result_moves(published, next)
+
+  // Only an earlier start can be refused from here on.
+  if clashes.find(next).first() is some(clash) {
+    fail calls.invalid(
+      "That would cause a clash. {clash_words.explain(db.tournament_with(next), clash)}"
+    )
+  }
+
+  if not db.unagreed(staff, next).is_empty() {
+    fail calls.invalid(
+      "Game {game.number} can't start before {rink_time.clock(game.start)} until both teams have agreed to {rink_time.clock(start)}. Ask them from the draft."
+    )
+  }
+
+  next
+}
+
+fn start_of(game: Game, typed: time.TimeOfDay, now: Moment) -> Moment {
+  day = rink_time.local(game.start).date
+  first = rink_time.moment(day, typed)
+    else fail calls.invalid("The clocks go forward that night, so there's no such time.")
+
+  // When the clocks go back, a time that has passed may come again on the same day.
+  start = rink_time.next_at(typed, max(first, now.round_down(1m)))
+  if rink_time.local(start).date != day {
+    fail calls.invalid("{rink_time.day_and_clock(first)} has passed.")
+  }
+
+  if start == game.start {
+    fail calls.invalid("Game {game.number} already starts at {rink_time.clock(start)}.")
+  }
+
+  start
+}

@@ -1,0 +1,208 @@
+// The games here are those of `published_seven`.
+import server/scenarios { TestClient, kill, start, wait }
+import ../share/draw { at, game }
+import ./account { signed_in }
+import ./corrections { Sent, sent_by }
+import ./drafting { change, move }
+import ./main { play }
+import ./people { invited }
+import ./publishing { public_draw, publish_draft, wait_until }
+import ./results { enter_score, seen_now }
+import ./running_late { as_published, places, published_seven, run_late }
+import ./weekend { draft_of }
+
+fn clock_at(moment: Moment) -> time.TimeOfDay { rink_time.local(moment).time }
+
+fn read_moves(organizer: TestClient, number: Int, new_start: Moment) -> Moves {
+  organizer.send(Server.new_start.preview(seen_now(number), clock_at(new_start)))
+}
+
+pub fn give_start(organizer: TestClient, number: Int, new_start: Moment) {
+  listed = Seen.of(read_moves(organizer, number, new_start))
+  organizer.send(Server.new_start.confirm(seen_now(number), clock_at(new_start), listed))
+}
+
+fn at_half_past_ten() -> TestClient {
+  organizer = published_seven()
+  wait_until(at(10, 30))
+  organizer
+}
+
+const third_at_quarter_to_twelve = "09:00A 09:00B 11:45A 11:30B 14:15A 14:15B 17:00A"
+
+test "a new start delays only what has to move, and each captain hears of just their own games"
+    with scenarios {
+  play(() => {
+    organizer = at_half_past_ten()
+    third = "Game 3 starts 30 min later: Sat 6 Mar, 11:45 on strip A."
+    fifth = "Game 5 starts 15 min later: Sat 6 Mar, 14:15 on strip A."
+    sixth = "Game 6 starts 15 min later: Sat 6 Mar, 14:15 on strip B."
+    var expected = Sent { news: ["{third} {fifth} {sixth}"] }
+    for name in ["ann", "bo"] { expected.mail[name] = ["{fifth} {sixth}"] }
+    for name in ["cy", "di"] { expected.mail[name] = [sixth] }
+    for name in ["eve", "fay"] { expected.mail[name] = expected.news }
+    expect sent_by(() => give_start(organizer, 3, at(11, 45))) == expected
+
+    kill()
+    start([])
+    expect places(public_draw()) == third_at_quarter_to_twelve
+    expect public_draw().late_finishes.is_empty()
+    expect not organizer.send(Server.publishing.preview()).has_changes
+  })
+}
+
+test "a new start isn't rounded, and is announced even if nothing else moves" with scenarios {
+  play(() => {
+    organizer = at_half_past_ten()
+    var expected = Sent { news: ["Game 3 starts 8 min later: Sat 6 Mar, 11:23 on strip A."] }
+    for name in ["eve", "fay"] { expected.mail[name] = expected.news }
+    expect sent_by(() => give_start(organizer, 3, at(11, 23))) == expected
+    expect places(public_draw()) == as_published.replace("11:15", "11:23")
+  })
+}
+
+test "a new start may be the current minute" with scenarios {
+  play(() => {
+    organizer = published_seven()
+    wait_until(at(9, 20) + 30s)
+    give_start(organizer, 2, at(9, 20))
+    expect places(public_draw()) == "09:00A 09:20B 11:15A 11:50B 14:00A 14:20B 17:00A"
+  })
+}
+
+test "the games that followed a game still do, even if its new start is after theirs"
+    with scenarios {
+  play(() => {
+    organizer = published_seven()
+    wait_until(at(8, 30))
+    give_start(organizer, 1, at(11, 30))
+    expect places(public_draw()) == "11:30A 09:00B 13:30A 14:00B 16:00A 16:30B 18:30A"
+  })
+}
+
+test "a game that's given a new start loses its late finish" with scenarios {
+  play(() => {
+    organizer = published_seven()
+    wait_until(at(10, 55))
+    run_late(organizer, 1, at(11, 22))
+    wait_until(at(11))
+    give_start(organizer, 1, at(11))
+    expect places(public_draw()) == "11:00A 09:00B 13:00A 13:30B 15:30A 16:00B 18:00A"
+    expect public_draw().late_finishes.is_empty()
+  })
+}
+
+test "a new start publishes nothing from the draft, which takes the starts that it can"
+    with scenarios {
+  play(() => {
+    organizer = at_half_past_ten()
+    change(organizer, 3, typed => { typed.strip = 3 })
+    move(organizer, 6, at(15))
+    move(organizer, 7, at(18))
+    give_start(organizer, 3, at(11, 45))
+    expect places(public_draw()) == third_at_quarter_to_twelve
+    expect places(draft_of(organizer)) == "09:00A 09:00B 11:45C 11:30B 14:15A 15:00B 18:00A"
+
+    // Nor does it matter that the draft has a clash, or another start for the game itself.
+    move(organizer, 3, at(14))
+    give_start(organizer, 3, at(12))
+    expect places(public_draw()) == "09:00A 09:00B 12:00A 11:30B 14:30A 14:30B 17:00A"
+    expect places(draft_of(organizer)) == "09:00A 09:00B 14:00C 11:30B 14:30A 15:00B 18:00A"
+  })
+}
+
+// Returns why this start is refused, having checked that it changes and sends nothing.
+fn refusal(
+  person: TestClient,
+  seen: Seen<Fixture>,
+  new_start: Moment,
+  listed: Moves = Moves {
+    own: Delay { number: 0, was: at(0), start: at(0), strip: 1 },
+    delays: [],
+  },
+) -> Text {
+  organizer = signed_in("admin")
+  before = (public_draw(), draft_of(organizer))
+  var reason = ""
+  sent = sent_by(() => {
+    person.send(Server.new_start.confirm(seen, clock_at(new_start), Seen.of(listed))) catch e {
+      reason = e.message
+    }
+  })
+
+  expect sent == Sent {} and (public_draw(), draft_of(organizer)) == before
+  reason
+}
+
+const list_changed = "The list has changed. Read it again first."
+
+test "a list that has changed since it was read isn't published" with scenarios {
+  play(() => {
+    (organizer, (other, _)) = (at_half_past_ten(), invited("olive", :organizer))
+    listed = read_moves(organizer, 3, at(11, 45))
+    move(other, 6, at(14, 30))
+    publish_draft(other)
+    wait(20s)  // for its mail
+    expect refusal(organizer, seen_now(3), at(11, 45), listed) == list_changed
+    reread = read_moves(organizer, 3, at(11, 45))
+    expect reread.delays == [Delay { number: 5, was: at(14), start: at(14, 15), strip: 1 }]
+
+    // The delays are the same after this, but the game's own move isn't.
+    give_start(other, 3, at(11, 20))
+    wait(20s)
+    expect read_moves(organizer, 3, at(11, 45)).delays == reread.delays
+    expect refusal(organizer, seen_now(3), at(11, 45), reread) == list_changed
+  })
+}
+
+test "a new start needs an organizer, known teams, no result, a new time and games that can move"
+    with scenarios {
+  play(() => {
+    organizer = at_half_past_ten()
+    expect refusal(organizer, seen_now(3), at(11, 15)) == "Game 3 already starts at 11:15."
+    guess = Seen.of(Fixture { number: 4, red: 2, yellow: 4, result: none })
+    expect refusal(organizer, guess, at(12))
+      == "Game 4 is still waiting for an earlier game's result."
+    listed = read_moves(organizer, 3, at(11, 45))
+    expect refusal(signed_in("eve"), seen_now(3), at(11, 45), listed)
+      == "You don't have permission to do that."
+
+    wait_until(at(11, 30))
+    expect refusal(organizer, seen_now(3), at(11, 20)) == "Sat 6 Mar, 11:20 has passed."
+    wait_until(at(11, 46))
+    expect refusal(organizer, seen_now(3), at(11, 45), listed) == "Sat 6 Mar, 11:45 has passed."
+
+    wait_until(at(13))
+    enter_score(organizer, 3, 7, 4)
+    expect refusal(organizer, seen_now(3), at(13, 30)) == "Game 3 already has a result."
+    expect refusal(organizer, seen_now(1), at(13))
+      == "Game 3 would have to start later, but it has a result."
+  })
+}
+
+// The start that a game gets for what's typed, or else why it's refused. Moments are in UTC.
+fn start_for(game_start: Str, typed: Str, now: Str) -> Text {
+  chosen = game(1, time.parse("{game_start}:00Z") else never, 1, :team(1), :team(2))
+  (reading, moment) = (time.TimeOfDay.parse(typed) else never, time.parse("{now}:00Z") else never)
+  found = start_of(chosen, reading, moment) catch e { return e.message }
+  "{found}"[..16]
+}
+
+test "a new start is on the game's own day, by the rink's clock" {
+  expect start_for("2027-03-07T09:00", "09:30", "2027-03-06T20:00") == "2027-03-07T09:30"
+  expect start_for("2027-03-06T23:30", "00:15", "2027-03-06T23:40")
+    == "Sat 6 Mar, 00:15 has passed."
+  expect start_for("2027-03-06T19:00", "20:00", "2027-03-07T08:00")
+    == "Sat 6 Mar, 20:00 has passed."
+
+  // In summer time, this game is at 00:30 on the Sunday.
+  expect start_for("2027-10-02T23:30", "01:00", "2027-10-02T20:00") == "2027-10-03T00:00"
+  expect start_for("2027-03-28T00:30", "01:30", "2027-03-28T00:00")
+    == "The clocks go forward that night, so there's no such time."
+
+  // The clock shows 01:30 twice that night.
+  expect start_for("2027-10-30T23:30", "01:30", "2027-10-31T00:30") == "2027-10-31T00:30"
+  expect start_for("2027-10-30T23:30", "01:30", "2027-10-31T00:31") == "2027-10-31T01:30"
+  expect start_for("2027-10-30T23:30", "01:30", "2027-10-31T01:31")
+    == "Sun 31 Oct, 01:30 has passed."
+}
