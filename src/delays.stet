@@ -98,7 +98,7 @@ pub fn make_room(late: Draw, chosen: NewStart? = none) -> Draw {
     if chosen is some(it) and it.number == game.number {
       if it.start != game.start { next.move(game, it.start) }
     } else {
-      ready = ready_at(late, next, game, edit cleared)
+      ready = ready_at(late, next, game, game.start, edit cleared)
       if game.start < ready { next.move(game, ready.round_up(step)) }
     }
 
@@ -130,21 +130,21 @@ proof fn only_earlier_games_matter(late: Draw, one: Draw, other: Draw, game: Gam
   }
 }
 
-// The first moment, from its own start on, when this game's strip is free and its teams have
+// The first moment, counting on from `from`, when this game's strip is free and its teams have
 // rested. The games that start before it in `late` have their new starts in `next`.
-fn ready_at(late: Draw, next: Draw, game: Game, edit cleared: Cleared) -> Moment {
+pub fn ready_at(late: Draw, next: Draw, game: Game, from: Moment, edit cleared: Cleared) -> Moment {
   proved require is_right(cleared, late)
-  claim is_right(cleared, late) and game.start <= result
+  claim is_right(cleared, late) and from <= result
   claim every start: Moment {
-    if game.start <= start { is_blocked(late, next, game, start) == (start < result) }
+    if from <= start { is_blocked(late, next, game, start) == (start < result) }
   }
 
-  var ready = game.start
+  var ready = from
   if late.is_called_off(game) { return ready }
   for number, earlier in late.games {
-    invariant is_right(cleared, late) and game.start <= ready
+    invariant is_right(cleared, late) and from <= ready
     invariant every start: Moment {
-      if game.start <= start {
+      if from <= start {
         (start < ready) == any done, it in late.games {
           not _rest.has(done) and is_in_the_way(late, next, it, game, start)
         }

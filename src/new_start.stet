@@ -5,6 +5,7 @@ import server/backend { Now, Staff, Tx }
 import ../share/clashes
 import ../share/draw { Draw, Game }
 import ../share/fixture { Fixture }
+import ../share/paths { Cleared }
 import ../share/rink_time
 import ./captain_mail
 import ./changes
@@ -70,6 +71,14 @@ fn moved_draw(staff: Staff, db: State, game: Game, typed: time.TimeOfDay, now: M
   delays.check_no_result_moves(published, next)
 
   // Only an earlier start can be refused from here on.
+  var cleared = Cleared()
+  ready = delays.ready_at(published, next, game, start, edit cleared)
+  if start < ready {
+    fail calls.invalid(
+      "Game {game.number} has to follow the games before it, so it can't start until {rink_time.day_and_clock(ready)}."
+    )
+  }
+
   if clashes.find(next).first() is some(clash) {
     fail calls.invalid(
       "That would cause a clash. {clash_words.explain(db.tournament_with(next), clash)}"

@@ -2,6 +2,7 @@
 import server/scenarios { TestClient, kill, start, wait }
 import ../share/draw { at, game }
 import ./account { signed_in }
+import ./answering { ask_teams, say }
 import ./corrections { Sent, sent_by }
 import ./drafting { change, move }
 import ./main { play }
@@ -205,4 +206,75 @@ test "a new start is on the game's own day, by the rink's clock" {
   expect start_for("2027-10-30T23:30", "01:30", "2027-10-31T00:31") == "2027-10-31T01:30"
   expect start_for("2027-10-30T23:30", "01:30", "2027-10-31T01:31")
     == "Sun 31 Oct, 01:30 has passed."
+}
+
+// ## An earlier start
+
+// Eve and Fay have been asked to play game 3 at 11:00, and the draft also has it on strip C.
+fn asked_for_eleven() -> (TestClient, List<TestClient>) {
+  organizer = at_half_past_ten()
+  change(organizer, 3, typed => { typed.strip = 3 })
+  move(organizer, 3, at(11))
+  ask_teams(organizer)
+  wait(20s)  // for its mail
+  (organizer, [signed_in("eve"), signed_in("fay")])
+}
+
+fn not_agreed(was: Str, wanted: Str) -> Text {
+  "Game 3 can't start before {was} until both teams have agreed to {wanted}. Ask them from the draft."
+}
+
+test "an earlier start needs a yes from both teams, for that very time, as it's confirmed"
+    with scenarios {
+  play(() => {
+    (organizer, captains) = asked_for_eleven()
+    expect refusal(organizer, seen_now(3), at(11)) == not_agreed("11:15", "11:00")
+    say(captains[0], true)
+    expect refusal(organizer, seen_now(3), at(11)) == not_agreed("11:15", "11:00")
+    say(captains[1], true)
+    expect refusal(organizer, seen_now(3), at(11, 5)) == not_agreed("11:15", "11:05")
+    listed = read_moves(organizer, 3, at(11))
+    say(captains[1], false)
+    expect refusal(organizer, seen_now(3), at(11), listed) == not_agreed("11:15", "11:00")
+
+    say(captains[1], true)
+    var expected = Sent { news: ["Game 3 starts 15 min earlier: Sat 6 Mar, 11:00 on strip A."] }
+    for name in ["eve", "fay"] { expected.mail[name] = expected.news }
+    expect sent_by(() => give_start(organizer, 3, at(11))) == expected
+    expect places(public_draw()) == as_published.replace("11:15A", "11:00A")
+    expect places(draft_of(organizer)) == as_published.replace("11:15A", "11:00C")
+
+    // Taking back a new start is moving earlier, and the old yes has gone.
+    give_start(organizer, 3, at(11, 10))
+    wait(20s)
+    expect refusal(organizer, seen_now(3), at(11)) == not_agreed("11:10", "11:00")
+  })
+}
+
+test "even an agreed start can't overlap the game before it, or go ahead of it" with scenarios {
+  play(() => {
+    organizer = published_seven()
+    wait_until(at(6))
+    early = each(at(10, 59), at(7))
+    change(organizer, 3, typed => { typed.strip = 3 })
+    move(organizer, 3, early)
+    ask_teams(organizer)
+    for name in ["eve", "fay"] { say(signed_in(name), true) }
+    wait(20s)  // for its mail
+    expect refusal(organizer, seen_now(3), early)
+      == "Game 3 has to follow the games before it, so it can't start until Sat 6 Mar, 11:00."
+  })
+}
+
+test "a game can't start before an early walkover that feeds it" with scenarios {
+  play(() => {
+    organizer = published_seven()
+    wait_until(at(8))
+    for number in [1, 2] {
+      organizer.send(Server.results.give_walkover(seen_now(number), :red))
+    }
+
+    expect refusal(organizer, seen_now(4), at(9))
+      == "That would cause a clash. Game 4 takes a team from game 1, so it has to start after that."
+  })
 }
