@@ -1,4 +1,5 @@
 // The games here are those of `published_seven`.
+import test_tabs { css, open_tab }
 import server/scenarios { TestClient, kill, start, wait }
 import ../share/draw { at, game }
 import ./account { signed_in }
@@ -276,5 +277,71 @@ test "a game can't start before an early walkover that feeds it" with scenarios 
 
     expect refusal(organizer, seen_now(4), at(9))
       == "That would cause a clash. Game 4 takes a team from game 1, so it has to start after that."
+  })
+}
+
+// ## Through the page
+
+test "the organizer gives a start, reads the delays, and reads them again if they change"
+    with scenarios, test_tabs {
+  play(() => {
+    (organizer, (other, _)) = (at_half_past_ten(), invited("olive", :organizer))
+    tab = organizer.open_tab("/organize/results")
+    expect tab.texts(css(".cover")) == ["Enter score", "Enter score", "New start or walkover"]
+    tab.click("Result of game 3")
+    tab.click("New start…")
+    tab.type("New start", "11:15")
+    tab.click("See the delays")
+    expect tab.is_visible("Game 3 already starts at 11:15.")
+    tab.type("New start", "11:45")
+    tab.click("See the delays")
+    listed: List<Text> = [
+      "Game 5 on strip A moves from Sat 6 Mar, 14:00 to 14:15.",
+      "Game 6 on strip B moves from Sat 6 Mar, 14:00 to 14:15.",
+    ]
+
+    expect tab.is_visible("Game 3 on strip A moves from Sat 6 Mar, 11:15 to 11:45.")
+    expect tab.is_visible("Game 3 starts at 11:45") and tab.texts(css("dialog li")) == listed
+    expect tab.is_focused(css("dialog h2"))
+    move(other, 6, at(14, 30))
+    publish_draft(other)
+    wait(20s)
+    expect tab.texts(css("dialog li")) == listed
+    tab.click("Confirm")
+    expect tab.is_visible(list_changed) and tab.texts(css("dialog li")) == listed[..1]
+    expect places(public_draw()) == as_published.replace("14:00B", "14:30B")
+
+    tab.click("Confirm")
+    expect places(public_draw()) == "09:00A 09:00B 11:45A 11:30B 14:15A 14:30B 17:00A"
+    expect tab.count(css("dialog")) == 0
+
+    elgin = open_tab("/teams/5", browser: "visitor")
+    expect elgin.texts(css(".next .time")) == ["11:45 Sat 6 Mar · Strip A"]
+    expect not elgin.has_text(css("main"), "running late")
+  })
+}
+
+test "a game that has begun can be given a new start, and then no longer shows as running late"
+    with scenarios, test_tabs {
+  play(() => {
+    organizer = at_half_past_ten()
+    enter_score(organizer, 2, 7, 4)
+    run_late(organizer, 1, at(13))
+    tab = organizer.open_tab("/organize/results")
+    tab.click("Result of game 2")
+    expect not tab.is_visible("New start…")
+    tab.click("Cancel")
+
+    expect tab.is_visible("Running late until 13:00")
+    tab.click("Result of game 1")
+    tab.click("New start…")
+    tab.type("New start", "10:47")
+    tab.click("See the delays")
+    expect tab.is_visible("Game 1 on strip A moves from Sat 6 Mar, 09:00 to 10:47.")
+    expect tab.is_visible("No other game has to move.")
+    tab.click("Confirm")
+    expect places(public_draw()) == "10:47A 09:00B 13:00A 13:30B 15:30A 16:00B 18:00A"
+    expect tab.count(css(".status")) == 0
+      and tab.texts(css("section h2")) == ["Coming up", "Played"]
   })
 }

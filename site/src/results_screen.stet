@@ -1,15 +1,17 @@
 // Where the organizer records results.
 import calls { Seen }
+import time
 import widgets/dialog
 import ../../share/draw { Game, Score, Side }
 import ../../share/fixture { Fixture, fixture_of }
 import ../../share/rink_time
 import ../../share/tournament { Tournament, time_and_place }
+import ../../src/new_start { Moves }
 import ../../src/notice_board
 import ../../src/results
 import ../../src/running_late { Ending, Overrun }
 import ./game_card { GameCard, Stone }
-import ./late_forms { DelaysForm, FinishForm }
+import ./late_forms { DelaysForm, FinishForm, MovesForm, StartForm }
 import ./layout { OrganizerLayout }
 import ./page_clock
 
@@ -50,7 +52,7 @@ view ResultsScreen() at "/organize/results" in OrganizerLayout {
               } else if game.start <= page_clock.now {
                 "Enter score"
               } else {
-                "Walkover"
+                "New start or walkover"
               }
             </button>
           </GameCard>
@@ -64,7 +66,7 @@ view ResultsScreen() at "/organize/results" in OrganizerLayout {
   }
 }
 
-type Step = score | finish | delays(Ending, Overrun)
+type Step = score | finish | delays(Ending, Overrun) | start | moves(time.TimeOfDay, Moves)
 
 view ResultDialog(shown: Tournament, game: Game, fixture: Fixture, on.close) {
   live decision = calls.deciding_on(fixture)
@@ -75,6 +77,11 @@ view ResultDialog(shown: Tournament, game: Game, fixture: Fixture, on.close) {
     @step = :delays(ending, overrun)
   }
 
+  fn show_moves(start: time.TimeOfDay) {
+    moves = await Server.new_start.preview(@decision.seen, start)
+    @step = :moves(start, moves)
+  }
+
   <dialog.Dialog aria-label="Result" on.close={on.close()}>
     match @step {
       :score => <ScoreForm
@@ -82,6 +89,7 @@ view ResultDialog(shown: Tournament, game: Game, fixture: Fixture, on.close) {
         game={game}
         seen={@decision.seen}
         on.late={@step = :finish}
+        on.new_start={@step = :start}
         on.just_finished={await show_delays(:just_now(value))}
         on.close={on.close()}
       />
@@ -97,6 +105,18 @@ view ResultDialog(shown: Tournament, game: Game, fixture: Fixture, on.close) {
         first_read={overrun}
         on.close={on.close()}
       />
+      :start => <StartForm
+        shown={shown}
+        game={game}
+        on.choose={await show_moves(value)}
+        on.close={on.close()}
+      />
+      :moves(start, moves) => <MovesForm
+        seen={@decision.seen}
+        start={start}
+        first_read={moves}
+        on.close={on.close()}
+      />
     }
   </dialog.Dialog>
 }
@@ -108,6 +128,7 @@ view ScoreForm(
   game: Game,
   seen: Seen<Fixture>,
   on.late,
+  on.new_start,
   on.just_finished: Score,
   on.close,
 ) {
@@ -154,6 +175,14 @@ view ScoreForm(
     } else {
       <p>"This game hasn't started, so it can't have a score yet."</p>
     }
+    if @fixture.result is none {
+      <div class="row">
+        <button type="button" class="small" on.click={on.new_start()}>"New start…"</button>
+        if game.start <= page_clock.now {
+          <button type="button" class="small" on.click={on.late()}>"Running late…"</button>
+        }
+      </div>
+    }
     <div class="row">
       for side in Side.all {
         <button
@@ -180,8 +209,6 @@ view ScoreForm(
         >
           "Take back result"
         </button>
-      } else if game.start <= page_clock.now {
-        <button type="button" class="apart" on.click={on.late()}>"Running late…"</button>
       }
       <button type="button" on.click={on.close()}>"Cancel"</button>
       if game.start <= page_clock.now { <button class="primary">"Save score"</button> }
