@@ -1,5 +1,5 @@
 // Plays random days through the server, on which games run late while results come and go and the
-// draft changes. Each late finish is held to a plain model of NOTES.md.
+// draft changes. Each late finish and each new start is held to a plain model of NOTES.md.
 import random
 import server/scenarios { TestClient }
 import ../share/draw { Draw, Game, Result, Score, at, every_line_up }
@@ -10,6 +10,7 @@ import ./corrections { Sent, captain_names, sent_by }
 import ./delays { plain_delays }
 import ./drafting { move }
 import ./main { play }
+import ./new_start { give_start }
 import ./publishing { public_draw, publish_draft, wait_until }
 import ./results { enter_score, seen_now }
 import ./running_late { Ending, published_seven, read_and_confirm }
@@ -17,30 +18,38 @@ import ./weekend { draft_of, may_be_refused }
 
 test "every late finish does just what the model says" (seed: u64) with scenarios {
   set_time_limit(3m)
-  play(() => {
-    organizer = published_seven()
-    var dice = random.new(seed)
-    wait_until(at(10, 30))
-    for _ in 0..30 {
-      wait_until(Clock.now().round_down(1m) + 1m * (2 + dice.below(30)))
-      shown = public_draw()
-      known = shown.in_order().filter(it => fixture_of(shown, it) is not none)
-      chosen = known[dice.below(known.size)]
-      match dice.below(10) {
-        0 => may_be_refused(() => enter_score(organizer, chosen.number, 5, 4 + 2 * dice.below(2)))
-        1 => may_be_refused(() => organizer.send(Server.results.take_back(seen_now(chosen.number))))
-        2 => may_be_refused(() => {
-          organizer.send(Server.results.give_walkover(seen_now(chosen.number), :red))
-        })
-        3 => may_be_refused(() => {
-          number = 3 + dice.below(5)
-          move(organizer, number, (shown.games.get(number) else never).start + 1m * dice.below(40))
-          if dice.below(2) == 0 { publish_draft(organizer) }
-        })
-        else => try_a_late_finish(organizer, shown, chosen, edit dice)
-      }
+  play(() => play_a_day(seed, has_new_starts: false))
+}
+
+test "so does every new start, among late finishes" (seed: u64) with scenarios {
+  set_time_limit(3m)
+  play(() => play_a_day(seed, has_new_starts: true))
+}
+
+fn play_a_day(seed: u64, has_new_starts: Bool) {
+  organizer = published_seven()
+  var dice = random.new(seed)
+  wait_until(at(10, 30))
+  for _ in 0..30 {
+    wait_until(Clock.now().round_down(1m) + 1m * (2 + dice.below(30)))
+    shown = public_draw()
+    known = shown.in_order().filter(it => fixture_of(shown, it) is not none)
+    chosen = known[dice.below(known.size)]
+    match dice.below(10) {
+      0 => may_be_refused(() => enter_score(organizer, chosen.number, 5, 4 + 2 * dice.below(2)))
+      1 => may_be_refused(() => organizer.send(Server.results.take_back(seen_now(chosen.number))))
+      2 => may_be_refused(() => {
+        organizer.send(Server.results.give_walkover(seen_now(chosen.number), :red))
+      })
+      3 => may_be_refused(() => {
+        number = 3 + dice.below(5)
+        move(organizer, number, (shown.games.get(number) else never).start + 1m * dice.below(40))
+        if dice.below(2) == 0 { publish_draft(organizer) }
+      })
+      4..=7 if has_new_starts => try_a_new_start(organizer, shown, chosen, edit dice)
+      else => try_a_late_finish(organizer, shown, chosen, edit dice)
     }
-  })
+  }
 }
 
 fn try_a_late_finish(organizer: TestClient, shown: Draw, chosen: Game, edit dice: random.Rng) {
@@ -69,8 +78,31 @@ fn try_a_late_finish(organizer: TestClient, shown: Draw, chosen: Game, edit dice
     return
   }
 
+  expect_published(organizer, shown, draft, expected, sent)
+}
+
+// No captain is asked anything on these days, so an earlier start is always refused.
+fn try_a_new_start(organizer: TestClient, shown: Draw, chosen: Game, edit dice: random.Rng) {
+  (now, draft) = (Clock.now().round_down(1m), draft_of(organizer))
+  typed = max(now, chosen.start) + 1m * [-7, -1, 0, 0, 1, 8, 23, 45, 150][dice.below(9)]
+  start = chosen.start.round_down(24h) + (typed - typed.round_down(24h))
+  sent = sent_by(() => may_be_refused(() => give_start(organizer, chosen.number, typed)))
+  expected = plain_delays(shown, Game { ..chosen, start })
+  is_allowed = now <= start
+    and chosen.start < start
+    and shown.results.all((number, _) => expected.games.get(number) == shown.games.get(number))
+    and not shown.results.has(chosen.number)
+  if is_allowed {
+    expect_published(organizer, shown, draft, expected, sent)
+  } else {
+    expect public_draw() == shown and draft_of(organizer) == draft and sent == Sent {}
+  }
+}
+
+// `shown` and `draft` are as they were before.
+fn expect_published(organizer: TestClient, shown: Draw, draft: Draw, expected: Draw, sent: Sent) {
   expect public_draw() == expected
-  expect_told(expected, moved, sent)
+  expect_told(expected, shown.in_order().filter(it => expected.games.get(it.number) != it), sent)
   for it in draft_of(organizer).in_order() {
     drafted = draft.games.get(it.number) else never
     is_its_own =

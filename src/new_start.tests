@@ -1,4 +1,5 @@
 // The games here are those of `published_seven`.
+import tasks
 import test_tabs { css, open_tab }
 import server/scenarios { TestClient, kill, start, wait }
 import ../share/draw { at, game }
@@ -277,6 +278,58 @@ test "a game can't start before an early walkover that feeds it" with scenarios 
 
     expect refusal(organizer, seen_now(4), at(9))
       == "That would cause a clash. Game 4 takes a team from game 1, so it has to start after that."
+  })
+}
+
+// ## Races and crashes
+
+test "of two organizers who confirm different starts at once, only one is published"
+    with scenarios {
+  set_time_limit(2m)
+  play(() => {
+    people = [at_half_past_ten(), invited("olive", :organizer).0]
+    starts = [at(11, 45), at(11, 23)]
+    confirming = starts.map(new_start => {
+      listed = Seen.of(read_moves(people[0], 3, new_start))
+      Server.new_start.confirm(seen_now(3), clock_at(new_start), listed)
+    })
+
+    first = each(0, 1)
+    var statuses = List<Int>()
+    sent = sent_by(() => {
+      statuses =
+        tasks.map_index(2, i => Int(people[i].post_call(confirming[(first + i) % 2]).status()))
+    })
+
+    expect statuses.sorted() == [200, 400] and sent.news.size == 1
+    expect places(public_draw())
+      == if statuses[first] == 200 {
+        third_at_quarter_to_twelve
+      } else {
+        as_published.replace("11:15", "11:23")
+      }
+  })
+}
+
+test "a new start and its delays are saved together, even if the server crashes or its disk fails"
+    with scenarios {
+  set_time_limit(3m)
+  play(() => {
+    organizer = at_half_past_ten()
+    listed = Seen.of(read_moves(organizer, 3, at(11, 45)))
+    same_call = organizer.with_header("idempotency-key", "starting")
+    confirming = Server.new_start.confirm(seen_now(3), clock_at(at(11, 45)), listed)
+    sent = sent_by(() => {
+      _ = simulate(() => same_call.post_call(confirming))
+      shown = places(public_draw())
+      expect shown == as_published or shown == third_at_quarter_to_twelve
+      expect places(draft_of(organizer)) == shown
+      same_call.send(confirming)
+      wait(30m)
+    })
+
+    expect places(public_draw()) == third_at_quarter_to_twelve
+    expect sent.news.size == 1 and sent.mail.size == 6
   })
 }
 
