@@ -139,7 +139,7 @@ def start_draft_now():
     return now
 
 
-def run_late():
+def enter_teams_with_captains():
     call("account/sign_in", **ADMIN)
     call("entries/add", lines="\n".join(f"Team {number}" for number in range(64)))
     for number in range(63):
@@ -147,6 +147,10 @@ def run_late():
     for number, person in enumerate(call("people/list")):
         team = {"name": f"Team {number}", "club": ""}
         call("entries/update", id=number + 1, change={"was": team, "now": {**team, "captain_id": person["id"]}})
+
+
+def run_late():
+    enter_teams_with_captains()
     draft_with_no_slack()
     start = start_draft_now()
     publish()
@@ -161,6 +165,19 @@ def run_late():
     assert len(call("notice_board/latest_news")["changes"]) == 250
     call("running_late/confirm", seen=first, ending={"just_now": {"red": 7, "yellow": 6}}, listed=[])
     call("results/take_back", seen=with_result(first))
+    assert not call("publishing/preview")["has_changes"]
+
+
+def start_late():
+    enter_teams_with_captains()
+    draft_with_no_slack()
+    publish()
+
+    first = {"number": 1, "red": 1, "yellow": 2, "result": None}
+    moves = call("new_start/preview", seen=first, start="23:59")
+    assert len(moves["delays"]) == 249
+    call("new_start/confirm", seen=first, start="23:59", listed=moves)
+    assert len(call("notice_board/latest_news")["changes"]) == 250
     assert not call("publishing/preview")["has_changes"]
 
 
@@ -179,6 +196,7 @@ def on_a_new_server(run):
 try:
     on_a_new_server(run_tournament)
     on_a_new_server(run_late)
+    on_a_new_server(start_late)
 finally:
     for name, seconds in slowest.items():
         print(f"{seconds:6.3f} s  {name}")
