@@ -15,9 +15,13 @@ pub fn moment(date: time.Date, clock: time.TimeOfDay) -> Moment? {
   }
 }
 
+pub spec fn shows(moment: Moment, reading: time.TimeOfDay) -> Bool {
+  local(moment).time.hour == reading.hour and local(moment).time.minute == reading.minute
+}
+
 // The first time that the clock shows this minute, counting on from `from`.
 pub fn next_at(shown: time.TimeOfDay, from: Moment) -> Moment {
-  claim from <= result
+  claim from <= result and shows(result, shown)
 
   var found = from
   while (local(found).time.hour, local(found).time.minute) != (shown.hour, shown.minute) {

@@ -40,7 +40,7 @@ spec fn is_on_offer(game: Game, start: Moment) -> Bool {
   start == game.start or (game.start < start and start.round_up(5m) == start)
 }
 
-spec fn is_blocked(late: Draw, next: Draw, game: Game, start: Moment) -> Bool {
+pub spec fn is_blocked(late: Draw, next: Draw, game: Game, start: Moment) -> Bool {
   any _, earlier in late.games { is_in_the_way(late, next, earlier, game, start) }
 }
 
@@ -171,6 +171,13 @@ pub fn between(was: Draw, next: Draw) -> List<Delay> {
     if next.games.get(number) is some(moved) and moved.start != game.start {
       result.has(Delay { number, was: game.start, start: moved.start, strip: game.strip })
     }
+  }
+
+  claim every delay in result {
+    was.games.get(delay.number) is some(game)
+      and (game.start, game.strip) == (delay.was, delay.strip)
+      and next.games.get(delay.number)?.start == delay.start
+      and delay.start != delay.was
   }
 
   was.in_order().filter_map(game => {

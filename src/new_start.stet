@@ -3,7 +3,7 @@ import calls { Seen }
 import time
 import server/backend { Now, Staff, Tx }
 import ../share/clashes
-import ../share/draw { Draw, Game }
+import ../share/draw { Draw, Entrant, Game }
 import ../share/fixture { Fixture }
 import ../share/paths { Cleared }
 import ../share/rink_time
@@ -13,6 +13,7 @@ import ./clash_words
 import ./delays { Delay, NewStart }
 import ./results
 import ./state { Announcement, State }
+import ./stranding
 
 // What confirming would publish: the game's own move, and those that follow from it.
 pub data Moves { own: Delay, delays: List<Delay> }
@@ -38,6 +39,15 @@ export mutation confirm(
   start: time.TimeOfDay,
   listed: Seen<Moves>,
 ) {
+  claim if succeeds {
+    restarts((old db).announced.draw, db.announced.draw, seen.value.number, start, tx.now)
+  }
+
+  // The harm: a game moves that she never read of, or to another time than she read.
+  claim if succeeds {
+    is_all_listed((old db).announced.draw, db.announced.draw, listed.value)
+  }
+
   was = copy db.announced.draw
   game = results.as_seen(was, seen)
   next = moved_draw(staff, db, game, start, tx.now)
@@ -46,6 +56,10 @@ export mutation confirm(
 
   moved = [moves.own] + moves.delays
   draft = delays.draft_with(db.draft_for(staff), moved)
+  prove every who: Entrant { not stranding.is_stranded(was, next, who) } by {
+    stranding.moving_games_strands_nobody(was, next, who)
+  }
+
   db.announce(staff, next)
   db.save_draft(staff, draft)
   lines = moved.map(delay => changes.delay(next, delay))
@@ -55,7 +69,41 @@ export mutation confirm(
   captain_mail.send_delays(db, edit tx, "a change of start", moved)
 }
 
+// Rules 13 and 14. The game has the start that was typed, where it still follows the games that
+// came before it, and every other game makes way.
+spec fn restarts(was: Draw, next: Draw, number: Int, typed: time.TimeOfDay, now: Moment) -> Bool {
+  game = was.games.get(number) else return false
+  moved = next.games.get(number) else return false
+  is_as_typed(game, moved.start, typed, now)
+    and not next.late_finishes.has(number)
+    and not delays.is_blocked(was, next, game, moved.start)
+    and delays.only_moves(was, next)
+    and identical(next.results, was.results)
+    and (every played, _ in was.results { next.games.get(played) == was.games.get(played) })
+    and every _, other in was.games {
+      other.number == number or delays.waits_just_enough(was, next, other)
+    }
+}
+
+spec fn is_as_typed(game: Game, start: Moment, typed: time.TimeOfDay, now: Moment) -> Bool {
+  rink_time.shows(start, typed)
+    and rink_time.local(start).date == rink_time.local(game.start).date
+    and now.round_down(1m) <= start
+    and start != game.start
+}
+
+spec fn is_all_listed(was: Draw, next: Draw, moves: Moves) -> Bool {
+  every number, game in was.games {
+    if next.games.get(number) is some(moved) and moved.start != game.start {
+      delay = Delay { number, was: game.start, start: moved.start, strip: game.strip }
+      moves.own == delay or moves.delays.has(delay)
+    }
+  }
+}
+
 fn moves_between(was: Draw, next: Draw, game: Game) -> Moves {
+  claim is_all_listed(was, next, result)
+
   moved = delays.between(was, next)
   Moves {
     own: moved.first_where(delay => delay.number == game.number) else panic("its start is new"),
@@ -64,6 +112,11 @@ fn moves_between(was: Draw, next: Draw, game: Game) -> Moves {
 }
 
 fn moved_draw(staff: Staff, db: State, game: Game, typed: time.TimeOfDay, now: Moment) -> Draw {
+  proved require db.announced.draw.games.get(game.number) == game
+  claim if succeeds {
+    restarts(db.announced.draw, result, game.number, typed, now) and db.may_announce(result)
+  }
+
   published = db.announced.draw
   results.check_has_no_result(published, game)
   start = start_of(game, typed, now)
@@ -95,6 +148,8 @@ fn moved_draw(staff: Staff, db: State, game: Game, typed: time.TimeOfDay, now: M
 }
 
 fn start_of(game: Game, typed: time.TimeOfDay, now: Moment) -> Moment {
+  claim if succeeds { is_as_typed(game, result, typed, now) }
+
   day = rink_time.local(game.start).date
   first = rink_time.moment(day, typed)
     else fail calls.invalid("The clocks go forward that night, so there's no such time.")

@@ -94,7 +94,10 @@ pub view MovesForm(seen: Seen<Fixture>, start: time.TimeOfDay, first_read: Moves
   fn confirm() {
     // allow(unchecked-edit): no refresh changes the list, but only a refusal that she's shown.
     await Server.new_start.confirm(seen, start, Seen.of(@moves)) catch refusal {
-      if refusal.code == "changed_elsewhere" { @moves = await Server.new_start.preview(seen, start) }
+      if refusal.code == "changed_elsewhere" {
+        @moves = await Server.new_start.preview(seen, start)
+      }
+
       fail refusal
     }
 
