@@ -1,6 +1,6 @@
 # Curling draw
 
-A curling tournament's schedule, which tells each team when it plays next if it wins or loses. The organizer drafts games such as "loser of game 6 v winner of game 7", and every way that the results could go is checked for clashes and short rests. She publishes the draw, once she has confirmed anyone whom it leaves without a game, and records results. When a game runs late, she gives it a finish, and confirms the delays that the app works out. Captains accept or decline requests to start earlier, and are emailed if their result is overturned or their games are delayed. Anyone can follow along without an account.
+A curling tournament's schedule, which tells each team when it plays next if it wins or loses. The organizer drafts games such as "loser of game 6 v winner of game 7", and every way that the results could go is checked for clashes and short rests. She publishes the draw, once she has confirmed anyone whom it leaves without a game, and records results. When a game runs late or is held up, she gives it a finish or a new start, and confirms the delays that the app works out. Captains accept or decline requests to start earlier, and are emailed if their result is overturned or their games are delayed. Anyone can follow along without an account.
 
     ADMIN_EMAIL=you@example.com ADMIN_PASSWORD='a long password' stet run --watch
 
@@ -37,6 +37,14 @@ The proofs take a saved yes at its word. That an old one is forgotten, as when a
 
 The delays go through the clash check before they're published. That they always pass it, and that a late finish is only refused when it should be, are only tested. So are the list that the organizer confirms, what becomes of the draft, the announcement and the emails.
 
+### A new start
+- **The game gets the time that was typed,** on its own day by the rink's clock, and loses any late finish. That's no earlier than the current minute, and isn't the start that it had. Reading the rink's clock, and which one it takes in the hour that's repeated, are only tested.
+- **It changes no published game but for its start.** It adds and cancels no game, leaves the timing and the results alone, and moves no game that has a result. So it takes no strip or opponent from the draft.
+- **No other game is delayed that needn't be, or for longer than it needs,** in the same sense as for a late finish, and by the order that the games had before. The game itself still follows those that came before it on its strip or with its teams, even if its new start is earlier and they've agreed to it.
+- **No game moves but as the organizer confirmed.** Each one that does is in her list, with its strip and its old and new starts. Putting that list on the screen is only tested.
+
+A new start goes through the clash check, and the check for every yes, before it's published. That a later one always passes both, and that a new start is only refused when it should be, are only tested. So are what becomes of the draft, the announcement and the emails.
+
 ### The checks don't refuse too much
 - **The clash check only reports a real clash,** though it counts games that have been played. The wording of each clash is only tested.
 - **Delaying a game never needs a yes** from a team that could already play in it, and nor does correcting the result that has just put that team out.
@@ -55,14 +63,14 @@ These cover the replies and refusals of each query in src/privacy.stet's list, a
 The server saves nothing that breaks a guard in src/rules.stet. The guards for the proved rules still run. These ones are only checked, and not proved: a played game stays as it was, with the same teams; a result is for a game whose teams are known; a late finish is never shortened, and goes just when its game is canceled or given another start; any change that overturns a result leaves an email waiting for each of its captains; every team in the published draw has entered; only an organizer sets someone else's name; and what was announced is only cleared when no game is left to play.
 
 ## What's only tested
-Everything else, such as that the organizer's queries refuse other people, the laid-out draws, the clock changes, the emails and every screen. src/weekend.tests plays random redraws, answers and corrections through the server, and holds each published draw, each warning and each correction's emails to a plain model of the rules. src/late_day.tests does the same for late finishes, their emails and the draft. src/access.tests runs scenes with and without a secret, and compares what outsiders get from the queries and writes. Other tests include stale screens, lost replies, a captain backing out as the organizer publishes, a result coming in as she confirms, two late finishes at once, and a crash while publishing, correcting or delaying. test/largest.py runs 64 teams and 250 games through the built server, with a late game that delays all the rest.
+Everything else, such as that the organizer's queries refuse other people, the laid-out draws, the clock changes, the emails and every screen. src/weekend.tests plays random redraws, answers and corrections through the server, and holds each published draw, each warning and each correction's emails to a plain model of the rules. src/late_day.tests does the same for late finishes and new starts, their emails and the draft. src/access.tests runs scenes with and without a secret, and compares what outsiders get from the queries and writes. Other tests include stale screens, lost replies, a captain backing out as the organizer publishes, a result coming in as she confirms, two late finishes or new starts at once, and a crash while publishing, correcting or delaying. test/largest.py runs 64 teams and 250 games through the built server, with a late finish and a new start that each delay all the rest.
 
     stet prove --thorough
     stet test --thorough --scripts
 
 ## Reading the code
 - share/ is the draw itself, which the server and the page both use. Start at draw.stet, and then paths.stet, clashes.stet and outlook.stet.
-- src/ is the server. state.stet is what it saves, rules.stet what every change must keep, access.stet who may see what, agreement.stet who has to agree, stranding.stet who would be left without a game, and delays.stet what has to wait for a late game. privacy.stet has the proofs of what stays hidden.
+- src/ is the server. state.stet is what it saves, rules.stet what every change must keep, access.stet who may see what, agreement.stet who has to agree, stranding.stet who would be left without a game, and delays.stet what has to wait for a late finish or a new start. privacy.stet has the proofs of what stays hidden.
 - site/ is the page, which starts in site/src/app.stet.
 
 The page uses Stet's look, data table, dialogs, tabs, toasts and icons. It leaves out these parts:
