@@ -13,29 +13,29 @@ These hold for any draw, and for every way that its remaining games could turn o
 
 ### The published draw
 These are proved of every mutation and job, including any that's added later (src/rules.stet).
-- **It never gets a clash.** No team could be in two games at once, short of rest or on both sides of a game, no strip has two games at once, and every game has its strip and starts after the games that feed it. A game lasts for the time that's allowed or until its late finish, whichever is later, or else until the finish that's saved with its result. So a game that overruns can still leave a team short of rest, if nobody says that it's late. A walkover that was given before its game's start holds neither strip nor teams.
+- **It never gets a clash.** No team could be in two games at once, short of rest or on both sides of a game, no strip has two games at once, and every game has its strip and starts after the games that feed it. A game with a result lasts until the finish that's saved with it. Any other lasts for the time that's allowed, or until its late finish if that's later. So a game that overruns can still leave a team short of rest, if nobody says that it's late. A walkover that was given before its game's start holds neither strip nor teams.
 - **No game moves earlier** unless every team that could play in it has a saved yes for that game at that very time.
-- **No redraw has a team play before the game that it was shown as its next,** without such a yes. More exactly, a team that's given a game it could no longer have been in needs one, unless no game was ever announced for later. The game after its next isn't covered, and nor is a redraw while a result is taken back.
+- **No redraw has a team play before the game that it was shown as its next,** without such a yes. A team also needs one for any game that it couldn't have been in before, unless that's no earlier than every start announced so far. But a redraw between games that it could already be in needs none. So its game after a win or a loss can come sooner unasked, and so can its next game if a result is taken back for the redraw.
 - **A corrected result needs such a yes too,** if it puts a team into a game that was brought forward, or added or redrawn early, while the result kept that team out. That's proved a step at a time, and a long run of changes is only tested.
 - **A result's winner isn't changed, or the result taken back, without a new announcement.** What that says is only tested.
 - **Only a team's captain answers for it,** and the answer records who gave it. Only an organizer asks, or removes a request. Once a draw is out, nobody makes themselves a captain.
 - **Only an organizer can change** the teams, the draft, the published draw, the late finishes, the results or the announcements.
 
-The proofs take a saved yes at its word. That an old one is forgotten, as when a time is withdrawn or a redraw brings a team back, is only tested. They also take the word of Stet's store and sign-in, and they don't cover data that an earlier release saved, which is checked for clashes when the server starts.
+The proofs take a saved yes at its word. That it's the answer that the captain chose is only tested. So is forgetting an old one, as when a time is withdrawn or a redraw brings a team back. The proofs also take the word of Stet's store and sign-in, and they don't cover data that an earlier release saved, which is checked for clashes when the server starts.
 
 ### Publishing and results
 - **A redraw goes out whole or not at all.** Who plays in which game is published all as drafted, or all as it was.
-- **Publishing leaves nobody without a game unless the organizer has confirmed them,** and her list has just those whom rule 11 names. So a winner or a loser whom a later game took, and who isn't on the list, plays again however the games go. A draft that only moves games lists nobody. Showing her the list, and putting it in the announcement and the emails, are only tested.
+- **Publishing leaves nobody without a game unless the organizer has confirmed them,** and her list has nobody else. It has each team that would lose all its remaining games, and each winner or loser of an unplayed game that would no longer go on to another (rule 11 in NOTES.md). So if a game stays in the draw and its winner or loser had a game to go on to, they still play again however the games go, unless they're on the list. A draft that only moves games lists nobody. Showing her the list, and putting it in the announcement and the emails, are only tested.
 - **When the organizer overturns a result, an email is queued for each of its teams that has a captain.** None is queued for a first result, or for a correction that keeps the winner. What it says, that there's one each and none for other captains, and that it's sent, are only tested.
-- **A game that's played lasts until its score is entered,** or until its time is up, counting any late finish, even if it was first given as a walkover. No other correction changes when it ended. That's proved of `finish_time`, and saving its answer is only tested.
+- **A score never frees a game's strip and teams too soon.** They're held until the minute that it's entered, or until the game's time is up if that's sooner, counting any late finish. That's so even if the score replaces a walkover, and no other correction changes when a game ended. Saving that time, and that a prompt result does free them early, are only tested.
 
 ### Running late
 - **A late finish changes no published game but for its start, and none of those is earlier.** It adds and cancels no game, leaves the timing alone, keeps every result, and moves no game that has one.
-- **No game is delayed that needn't be, or for longer than it needs.** Each has the first start that works, out of its own and the multiples of five minutes after that. A start works once every game that came before it has left its strip, and every team that could come from one has rested. So those games keep their order, and the draft has no say in it.
+- **No game is delayed that needn't be, or for longer than it needs.** Each keeps its start if that works, and otherwise gets the first multiple of five minutes that does. A start works once every game that came before it has left its strip, and every team that could come from one has rested. So those games keep their order, and the draft has no say in it.
 - **Its delays never need a yes.**
-- **The finish is no earlier than the current minute, and within six hours of the start.** One that's typed is later than the present one. That's proved of `finish_of`. Reading the time that was typed, and saving the finish, are only tested.
+- **The finish is no earlier than the current minute, and within six hours of the start.** One that's typed is later than the game's present finish.
 
-The delays go through the clash check before they're published. That they always pass it, and that a late finish is only refused when it should be, are only tested. So are the list that the organizer confirms, what becomes of the draft, the announcement and the emails.
+These take the saved finish at its word. That it's the time that was typed, and is saved for the right game with any score that came with it, is only tested. The delays go through the clash check before they're published. That they always pass it, and that a late finish is only refused when it should be, are only tested. So are the list that the organizer confirms, what becomes of the draft, the announcement and the emails.
 
 ### A new start
 - **The game gets the time that was typed,** on its own day by the rink's clock, and loses any late finish. That's no earlier than the current minute, and isn't the start that it had. Reading the rink's clock, and which one it takes in the hour that's repeated, are only tested.
@@ -46,16 +46,16 @@ The delays go through the clash check before they're published. That they always
 A new start goes through the clash check, and the check for every yes, before it's published. That a later one always passes both, and that a new start is only refused when it should be, are only tested. So are what becomes of the draft, the announcement and the emails.
 
 ### The checks don't refuse too much
-- **The clash check only reports a real clash,** though it counts games that have been played. The wording of each clash is only tested.
-- **Delaying a game never needs a yes** from a team that could already play in it, and nor does correcting the result that has just put that team out.
-- **The check before publishing passes a draft with no clash,** if what isn't held back changes something, has no clash, has every yes and has no new start that has passed. Listing the changes, holding back no more than it has to, and that the draft then goes out, are only tested.
+- **The clash check only objects to a draw that has a real clash,** though it counts games that have been played. Which clashes it then lists, and their wording, are only tested.
+- **Delaying a game never needs a yes** from a team that could already play in it. Nor does correcting a result that put the team out of that game, if nothing has been published or recorded since.
+- **The check before publishing passes a good draft.** That's one with no clash, where the part that isn't held back changes something, has no clash of its own, has every yes and gives no game a start that has passed. Listing the changes, and that the draft then goes out, are only tested. So is choosing what to hold back, and a redraw that's partly agreed can hold up the rest of the draft ([REVIEWS.md](REVIEWS.md)).
 
 ### What a team is shown
-- **Its next game, and its games after a win and after a loss, come true.** In a draw with no clashes, however the games go, the team plays that game first and on that side. It then plays the game that was shown for that outcome, or no more if none was. That's proved of `outlook_for`, and putting its answer on the screen is only tested.
+- **Its next game, and its games after a win and after a loss, come true.** In a draw with no clashes, however the games go, the team plays that game first and on that side. It then plays the game that was shown for that outcome, or no more if none was. Putting those games on the screen and in emails is only tested.
 - **A team that's named in place of "winner of game 6"** is the one that plays there. Looking up its name is only tested.
 
 ### What stays hidden
-These cover the replies and refusals of each query in src/privacy.stet's list, and whether `answering/reply` is refused. The list is kept by hand, and the proofs say nothing of emails or timing.
+These cover the replies and refusals of the queries that are open to visitors and captains, and whether a captain's answer is refused. The list of those queries, in src/privacy.stet, is kept by hand, and the proofs say nothing of emails or timing.
 - **The draft makes no difference** to what anyone but an organizer is sent. This leaves out the inbox and the answers of a captain whose team has a request saved, since a request shows part of the draft. That such a captain can't see changes to other games is only tested.
 - **Another team's request makes no difference,** whether it's waiting or declined, whoever answered and whatever the reason. Whether it's a yes is left out. A captain who is asked is shown how many teams have agreed, and that count can give away another team's yes, as when only two are asked.
 
