@@ -281,6 +281,63 @@ test "a game can't start before an early walkover that feeds it" with scenarios 
   })
 }
 
+// ## A yes from before a delay
+
+// Eve and Fay, once they have accepted 11:00 for game 3.
+fn agreed_to_eleven(organizer: TestClient) -> List<TestClient> {
+  move(organizer, 3, at(11))
+  ask_teams(organizer)
+  captains: List<TestClient> = [signed_in("eve"), signed_in("fay")]
+  for captain in captains { say(captain, true) }
+  captains
+}
+
+fn answers_of(captains: [TestClient]) -> List<state.Answer> {
+  captains.flat_map(it => it.send(Server.answering.inbox()).map(open => open.asked.answer))
+}
+
+test "a game that's given a later start isn't brought forward until its teams agree afresh"
+    with scenarios {
+  play(() => {
+    organizer = published_seven()
+    wait_until(at(10))
+    captains = agreed_to_eleven(organizer)
+    wait_until(at(10, 30))
+    give_start(organizer, 3, at(11, 45))
+    wait(20s)  // for its mail
+    expect answers_of(captains).is_empty()
+    expect refusal(organizer, seen_now(3), at(11)) == not_agreed("11:45", "11:00")
+
+    change(organizer, 7, typed => { typed.strip = 2 })
+    publish_draft(organizer)
+    expect places(public_draw()) == "09:00A 09:00B 11:45A 11:30B 14:15A 14:15B 17:00B"
+    expect places(draft_of(organizer)) == "09:00A 09:00B 11:00A 11:30B 14:15A 14:15B 17:00B"
+
+    ask_teams(organizer)
+    for captain in captains { say(captain, true) }
+    publish_draft(organizer)
+    expect places(public_draw()) == "09:00A 09:00B 11:00A 11:30B 14:15A 14:15B 17:00B"
+  })
+}
+
+test "a yes outlasts other games' delays, but not one that another game causes to its own"
+    with scenarios {
+  play(() => {
+    organizer = published_seven()
+    wait_until(at(9))
+    captains = agreed_to_eleven(organizer)
+    wait_until(at(9, 20))
+    give_start(organizer, 2, at(9, 20))
+    expect places(public_draw()) == "09:00A 09:20B 11:15A 11:50B 14:00A 14:20B 17:00A"
+    expect answers_of(captains) == [:accepted, :accepted]
+
+    wait_until(at(10, 55))
+    run_late(organizer, 1, at(11, 22))
+    expect public_draw().games.get(3)?.start == at(11, 25)
+    expect answers_of(captains).is_empty()
+  })
+}
+
 // ## Races and crashes
 
 test "of two organizers who confirm different starts at once, only one is published"
