@@ -58,6 +58,12 @@ pub State is saved_state.Stored {
     kept_agreed = tx.keeps_rule("no game comes early for a team that hasn't agreed", is_agreed)
     proved require kept_agreed
 
+    kept_afresh = tx.keeps_rule(
+      "no request to start earlier outlasts its game's delay",
+      after.has_forgotten_since(before.announced.draw),
+    )
+    proved require kept_afresh
+
     // These never run. They say what the guards are for, in terms of every path, and so would show
     // if a guard let too much through.
     if not tx.skips_proof {
@@ -135,6 +141,38 @@ fn State.all_agree_to(self, next: Draw) -> Bool {
   claim result == @has_every_yes(next)
 
   agreement.questions(@announced, next).all(question => @has_agreed(question))
+}
+
+// Rule 15: if a game is later than in `was`, nobody is left asked, or agreed, to play it sooner.
+fn State.has_forgotten_since(self, was: Draw) -> Bool {
+  delayed = @announced.draw.games.filter((number, game) => {
+    was.games.get(number) is some(old_game) and old_game.start < game.start
+  })
+
+  delayed.is_empty() or @requests.all()
+    .keys()
+    .all(((_, number, start)) => { (delayed.get(number)?.start else start) <= start })
+}
+
+// The harm, from the bus: we're told that our game is later, and the next draw has us play it
+// sooner after all, though we've said nothing since.
+pub proof fn no_old_yes_takes_back_a_delay(
+  was: Draw,
+  delayed: State,
+  next: Draw,
+  number: Int,
+  team: TeamId,
+) {
+  require delayed.has_forgotten_since(was) and delayed.has_every_yes(next)
+  claim if was.games.get(number) is some(first)
+      and delayed.announced.draw.games.get(number) is some(told)
+      and next.games.get(number) is some(game)
+      and first.start < told.start
+      and paths.has_a_path(next, team, game) {
+    told.start <= game.start
+  }
+
+  every_yes_covers_a_redraw(delayed, next)
 }
 
 fn check_results(before: State, after: State, edit tx: saved_state.Tx) {

@@ -95,6 +95,19 @@ test "a game moves earlier with a yes from every team, for that very time" {
     .contains("comes early")
 }
 
+test "a delay leaves its game no request for an earlier time, whatever the answer" {
+  var asked = sample()
+  answer_for(edit asked, [1], each(Answer.waiting, Answer.accepted, Answer.declined))
+  asked.requests.put((1, 3, at(15)), Request { note: "" })
+  asked.requests.put((1, 4, at(13)), Request { note: "" })
+  expect broken_rule("olive", asked, current => move_final(edit current, at(15)))
+    .contains("outlasts its game's delay")
+  expect broken_rule("olive", asked, current => {
+    move_final(edit current, at(15))
+    current.requests.remove((1, 3, at(13)))
+  }) == ""
+}
+
 test "only an organizer asks, and only a team's captain answers" {
   expect broken_rule("olive", current => answer_for(edit current, [1], :waiting)) == ""
   expect broken_rule("ann", current => answer_for(edit current, [1], :accepted, "ann")) == ""

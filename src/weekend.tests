@@ -93,6 +93,13 @@ fn Model.see(edit self, next: Draw) {
     @warned_of[(team, number)] = min(warning, @warned_of.get((team, number)) else warning)
   }
 
+  // A delay voids each yes to a time before the game's new start.
+  for number, was in @shown.games {
+    if next.games.get(number) is some(moved) and was.start < moved.start {
+      @yeses.retain((question, _) => question.game != number or moved.start <= question.start)
+    }
+  }
+
   for _, each_game in next.games { @last_start = max(@last_start, each_game.start) }
   @shown = next
 }
