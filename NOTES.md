@@ -1,7 +1,7 @@
 # Notes
 
 ## Open questions
-- **May a new start be earlier than the one that's announced?** The ticket doesn't rule it out, but rule 4 comes first. So it's refused unless both teams have already agreed to that very time, which they're asked from the draft. It's also refused if it would clash with a game that came before it, or go ahead of one on its strip or with one of its teams, since games keep their order. The draft can still do that.
+None.
 
 ## Who may see and do what
 | Who | Sees | Does |
@@ -28,6 +28,7 @@ The rules guard against an organizer's haste and mistakes, and not against one w
 12. A late finish publishes nothing from the draft, moves no game earlier, and changes nobody's strip or opponent. It's saved together with the very delays that the organizer read, and with its result if it has one, or not at all.
 13. A late finish or a new start delays another game only if it would otherwise clash, and only to the first multiple of five minutes that works. Games that share a strip, or could share a team, keep the order that they had before it.
 14. A new start publishes nothing from the draft, and changes nobody's strip or opponent. It's saved together with the very delays that the organizer read, or not at all.
+15. A yes that was given before a game was delayed never brings it forward afterward.
 
 ## Other rules that people will notice
 - There's one tournament at a time, of up to 64 teams, 250 games and 12 strips. It can be closed once every game has a result or its time is up, which keeps its draw on show and clears the rest. A game that was overrunning without a late finish can then never be given its result.
@@ -40,6 +41,7 @@ The rules guard against an organizer's haste and mistakes, and not against one w
 - Taking a result back delays no game. It's refused if another game has since been given that ice or those teams, until the draw is changed. The same goes for an early walkover that a late game has run over, which can then be neither taken back nor given a score.
 - When a score is entered for a game that has no result and whose time is up, the organizer says whether it finished on time or only just now. "Just now" is a late finish at the minute that she confirms it, with the delays worked out from that result, so it too has to be within six hours of the start. In the very minute that the time is up, the two are the same.
 - A new start is for a published game whose teams are known and that has no result. It's typed as a time of day, which is on the game's own day and isn't rounded. It may be the current minute, but not one that has passed, or the start that the game already has. In the hour that's repeated in autumn, it's the first such time that hasn't passed. The game keeps its strip, gets the usual time from its new start, and loses any late finish.
+- A new start that's earlier than the announced one is refused unless both teams have already agreed to that very time, which they're asked from the draft. It's also refused if it would clash with a game that came before it, or go ahead of one on its strip or with one of its teams, since games keep their order. The draft can still do that.
 - A late finish or a new start is refused if a game that has a result would have to move, and the first such game is named. A game with no result can be delayed even if its start has passed.
 - In the draft, a game that's delayed or given a new start takes that start, unless the draft had given it another. Every other unpublished change stays, even if the draft then has a clash.
 - A late finish that delays games makes one announcement. Each captain whose team could play in one gets one email, with just the delays that their team could meet. One that moves nothing is neither announced nor mailed.
@@ -55,6 +57,7 @@ The rules guard against an organizer's haste and mistakes, and not against one w
 - A winner or a loser also "goes on" to a game that names its team, as in a round robin. So there's no warning if every team that could be the loser of game 1 has a later game by name. And there is one if a team is taken out of its last game while it still has an earlier one to play, which names that earlier game's winner and loser. Just putting games in another order warns of nobody. If some of the teams might play again, the announcement adds "unless its team is drawn in another".
 - A game doesn't move when its last team accepts, but when the organizer publishes it. Until then a captain can change their answer.
 - Changing a game's time in the draft withdraws its requests, and their answers. A team that has declined isn't asked again while that request stands.
+- Whenever a game is published for a later start, its requests for any time earlier than that are withdrawn, with their answers. That includes a delay from another game's late finish or new start. The draft keeps its time, so the game is held back until its teams are asked afresh and agree. Other games' requests stand.
 - A team that a redraw brings back into a game is asked afresh, even if it had agreed to that time before a result ruled it out.
 - An organizer can't agree for a team, so a game can't move earlier while a team that could play in it has no captain.
 - Each person captains at most one team. A team's answer stands if its captain changes, and a new captain is emailed any request that's waiting.

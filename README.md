@@ -15,13 +15,14 @@ These hold for any draw, and for every way that its remaining games could turn o
 These are proved of every mutation and job, including any that's added later (src/rules.stet).
 - **It never gets a clash.** No team could be in two games at once, short of rest or on both sides of a game, no strip has two games at once, and every game has its strip and starts after the games that feed it. A game with a result lasts until the finish that's saved with it. Any other lasts for the time that's allowed, or until its late finish if that's later. So a game that overruns can still leave a team short of rest, if nobody says that it's late. A walkover that was given before its game's start holds neither strip nor teams.
 - **No game moves earlier** unless every team that could play in it has a saved yes for that game at that very time.
+- **A delay withdraws its game's requests for any earlier time,** with their answers, however it's published. So a yes from before the delay can't take it back. That other requests stand is only tested.
 - **No redraw has a team play before the game that it was shown as its next,** without such a yes. A team also needs one for any game that it couldn't have been in before, unless that's no earlier than every start announced so far. But a redraw between games that it could already be in needs none. So its game after a win or a loss can come sooner unasked, and so can its next game if a result is taken back for the redraw.
 - **A corrected result needs such a yes too,** if it puts a team into a game that was brought forward, or added or redrawn early, while the result kept that team out. That's proved a step at a time, and a long run of changes is only tested.
 - **A result's winner isn't changed, or the result taken back, without a new announcement.** What that says is only tested.
 - **Only a team's captain answers for it,** and the answer records who gave it. Only an organizer asks, or removes a request. Once a draw is out, nobody makes themselves a captain.
 - **Only an organizer can change** the teams, the draft, the published draw, the late finishes, the results or the announcements.
 
-The proofs take a saved yes at its word. That it's the answer that the captain chose is only tested. So is forgetting an old one, as when a time is withdrawn or a redraw brings a team back. The proofs also take the word of Stet's store and sign-in, and they don't cover data that an earlier release saved, which is checked for clashes when the server starts.
+The proofs take a saved yes at its word. That it's the answer that the captain chose is only tested. So is forgetting an old one when the draft's time changes or a redraw brings a team back. The proofs also take the word of Stet's store and sign-in, and they don't cover data that an earlier release saved, which is checked for clashes when the server starts.
 
 ### Publishing and results
 - **A redraw goes out whole or not at all.** Who plays in which game is published all as drafted, or all as it was.

@@ -137,13 +137,25 @@ fn Draws.brings_in(self, team: TeamId, number: Int) -> Bool {
   not paths.could_be_in(@published, team, number) and paths.could_be_in(@draft, team, number)
 }
 
+// Whether this game has been published for a later start since `before`, and that's after `start`.
+fn Draws.is_delayed_past(self, before: Draws, number: Int, start: Moment) -> Bool {
+  was = before.published.games.get(number) else return false
+  @published.games.get(number) is some(game) and was.start < game.start and start < game.start
+}
+
 // A yes is kept while the draft or the published draw still has that team in that game at that
 // time, since a corrected result may need it. After that, the team would have to be asked afresh.
 // So would one that's now brought into the game by a redraw, which isn't what it was asked about.
+// Nor does a yes outlast a delay past its time, since whatever held the game up may hold up the
+// team.
 fn State.forget_old_requests(edit self, before: Draws) {
   claim identical(self, State { ..old self, requests: @requests })
   claim every key: RequestKey {
     @requests.row(key) is none or identical(@requests.row(key), (old self).requests.row(key))
+  }
+
+  claim every key: RequestKey {
+    @requests.row(key) is none or not @draws().is_delayed_past(before, key.1, key.2)
   }
 
   after = @draws()
@@ -151,13 +163,20 @@ fn State.forget_old_requests(edit self, before: Draws) {
   // Most drafts only change times, and this saves searching them.
   is_redrawn = after.has_new_entrants()
   as_drawn = [after.draft.without_results(), after.published.without_results()]
-  for (team, number, start) in @requests.all().keys() {
+  keys = @requests.all().keys()
+  for done, (team, number, start) in keys {
+    invariant every key in keys[..done] {
+      @requests.row(key) is none or not after.is_delayed_past(before, key.1, key.2)
+    }
+
     is_current = as_drawn.any(draw => {
       draw.games.get(number)?.start == start and paths.could_be_in(draw, team, number)
     })
 
     is_brought_in =
       is_redrawn and after.brings_in(team, number) and not before.brings_in(team, number)
-    if not is_current or is_brought_in { @requests.remove((team, number, start)) }
+    if not is_current or is_brought_in or after.is_delayed_past(before, number, start) {
+      @requests.remove((team, number, start))
+    }
   }
 }
