@@ -1,0 +1,142 @@
+// What Publish holds back while teams are being asked. The games are those of `published_seven`.
+import calls { Seen }
+import test_tabs { css }
+import server/scenarios { TestClient }
+import ../share/draw { at }
+import ./account { signed_in }
+import ./answering { ask_teams }
+import ./corrections { captain_names }
+import ./drafting { change, move }
+import ./entries { name_captain }
+import ./main { play }
+import ./people { invited }
+import ./publishing { Preview, public_draw, publish_draft, wait_until }
+import ./running_late { as_published, places, published_seven }
+
+fn plan_of(organizer: TestClient) -> Preview { organizer.send(Server.publishing.preview()) }
+
+// Each of these captains accepts any request that they have for one of these games.
+fn accept(names: [Text], numbers: [Int]) {
+  for name in names {
+    captain = signed_in(name)
+    for request in captain.send(Server.answering.inbox()) {
+      if numbers.has(request.asked.question.game) {
+        captain.send(Server.answering.reply(Seen.of(request.asked), true))
+      }
+    }
+  }
+}
+
+// Games 3 and 5 are to be earlier, and game 5 only works if game 3 is.
+fn asked_about_three_and_five(seventh: Moment) -> TestClient {
+  organizer = published_seven()
+  for (number, start) in [(3, at(11)), (5, at(13, 30)), (7, seventh)] {
+    move(organizer, number, start)
+  }
+
+  ask_teams(organizer)
+  organizer
+}
+
+const seventh_delayed = "09:00A 09:00B 11:15A 11:30B 14:00A 14:00B 17:30A"
+const not_agreed = "This can't be published until every team that it affects has agreed."
+
+test "an agreed game waits for the one that it needs, and a delay goes out without them"
+    with scenarios, test_tabs {
+  play(() => {
+    organizer = asked_about_three_and_five(at(17, 30))
+    accept(captain_names, [5])
+    tab = organizer.open_tab("/organize")
+    expect tab.is_visible("Held back until the teams agree: games 3 and 5.")
+    expect tab.texts(css(".changes li"))
+      == ["Game 7 starts 30 min later: Sat 6 Mar, 17:30 on strip A."]
+    publish_draft(organizer)
+    expect places(public_draw()) == seventh_delayed
+    expect publish_draft(organizer) fails e and e.message == not_agreed
+
+    accept(["eve", "fay"], [3])
+    publish_draft(organizer)
+    expect places(public_draw()) == "09:00A 09:00B 11:00A 11:30B 13:30A 14:00B 17:30A"
+  })
+}
+
+test "so does a game that needs that one, and so on" with scenarios {
+  play(() => {
+    organizer = asked_about_three_and_five(at(16))
+    change(organizer, 6, typed => { typed.strip = 3 })
+    accept(captain_names, [5, 7])
+    expect plan_of(organizer).held_games == [3, 5, 7]
+    publish_draft(organizer)
+    expect places(public_draw()) == as_published.replace("14:00B", "14:00C")
+  })
+}
+
+// Glasgow, whose captain is Gil, is entered and drafted in place of Forfar in game 3.
+fn draft_glasgow(organizer: TestClient) {
+  organizer.send(Server.entries.add("Glasgow"))
+  name_captain(organizer, 7, invited("gil").1)
+  change(organizer, 3, typed => { typed.yellow = "team-7" })
+}
+
+test "a redraw that's partly agreed waits whole, and a delay goes out without it" with scenarios {
+  play(() => {
+    organizer = published_seven()
+    draft_glasgow(organizer)
+    move(organizer, 7, at(17, 30))
+    ask_teams(organizer)
+    accept(["gil"], [3])
+    plan = plan_of(organizer)
+    expect plan.held_games == [3, 5, 6] and plan.warnings.is_empty()
+    expect plan.changes == ["Game 7 starts 30 min later: Sat 6 Mar, 17:30 on strip A."]
+    publish_draft(organizer)
+    expect places(public_draw()) == seventh_delayed
+    expect public_draw().games.get(3)?.yellow == :team(6)
+  })
+}
+
+test "a delay goes out even if a start that every team accepted has since passed" with scenarios {
+  play(() => {
+    organizer = asked_about_three_and_five(at(17, 30))
+    accept(captain_names, [3, 5])
+    wait_until(at(11, 5))
+    expect plan_of(organizer).held_games == [3, 5]
+    publish_draft(organizer)
+    expect places(public_draw()) == seventh_delayed
+    expect publish_draft(organizer) fails e
+      and e.message == "Game 3 would start at Sat 6 Mar, 11:00, which has passed."
+  })
+}
+
+test "a draft's own clash, or its own start that has passed, still stops all of it" with scenarios {
+  play(() => {
+    organizer = asked_about_three_and_five(at(17, 30))
+    accept(captain_names, [5])
+    move(organizer, 4, at(14))
+    expect plan_of(organizer).obstacle == "Sort out the draft's clashes first."
+    expect plan_of(organizer).held_games == [3]
+    move(organizer, 6, at(14, 5))
+    move(organizer, 4, at(11, 35))
+    wait_until(at(11, 40))
+    expect plan_of(organizer).obstacle
+      == "Game 4 would start at Sat 6 Mar, 11:35, which has passed."
+  })
+}
+
+test "so does a change of timing that doesn't work without what's held back" with scenarios {
+  play(() => {
+    organizer = published_seven()
+    saved = organizer.send(Server.drafting.settings())
+    longer = drafting.Settings { ..saved, timing: draw.Timing { strips: 3, game_minutes: 125 } }
+    _ = organizer.send(Server.drafting.save_settings(calls.Edit.of(saved, longer)))
+    for (number, start) in [(1, at(8, 55)), (2, at(8, 55)), (6, at(14, 5))] {
+      move(organizer, number, start)
+    }
+
+    ask_teams(organizer)
+    accept(captain_names, [1])
+    expect publish_draft(organizer) fails e and e.message == not_agreed
+    accept(captain_names, [2])
+    publish_draft(organizer)
+    expect places(public_draw()) == "08:55A 08:55B 11:15A 11:30B 14:00A 14:05B 17:00A"
+  })
+}
