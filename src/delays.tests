@@ -155,7 +155,7 @@ fn is_early_walkover(sample: Draw, it: Game) -> Bool {
 }
 
 // Up to seven games, each put as early as it can go from a random time, and some with results.
-fn crowded_draw(edit dice: random.Rng) -> Draw {
+pub fn crowded_draw(edit dice: random.Rng) -> Draw {
   var sample = Draw {}
   sample.timing.rest_minutes = [0, 17, 30][dice.below(3)]
   for _ in 0..7 {
@@ -186,7 +186,7 @@ fn crowded_draw(edit dice: random.Rng) -> Draw {
   sample
 }
 
-fn any_entrant(number: Int, edit dice: random.Rng) -> Entrant {
+pub fn any_entrant(number: Int, edit dice: random.Rng) -> Entrant {
   if number == 1 or dice.below(2) == 0 { return :team(1 + dice.below(8)) }
   feeder = 1 + dice.below(number - 1)
   if dice.below(2) == 0 { :winner_of(feeder) } else { :loser_of(feeder) }

@@ -1,11 +1,15 @@
-// What Publish holds back while teams are being asked. The games are those of `published_seven`.
+// The scenes' games are those of `published_seven`.
 import calls { Seen }
+import random
 import test_tabs { css }
 import server/scenarios { TestClient }
-import ../share/draw { at }
+import ../share/clashes
+import ../share/draw { at, game }
 import ./account { signed_in }
+import ./agreement { Announced }
 import ./answering { ask_teams }
 import ./corrections { captain_names }
+import ./delays { any_entrant, crowded_draw }
 import ./drafting { change, move }
 import ./entries { name_captain }
 import ./main { play }
@@ -139,4 +143,117 @@ test "so does a change of timing that doesn't work without what's held back" wit
     publish_draft(organizer)
     expect places(public_draw()) == "08:55A 08:55B 11:15A 11:30B 14:00A 14:05B 17:00A"
   })
+}
+
+// ## Random drafts
+
+test "as the yeses come in, all that works goes out, and none of it is stopped again" (seed: u64) {
+  set_time_limit(2m)
+  var dice = random.new(seed)
+  for _ in 0..10 {
+    told = Announced {}.followed_by(crowded_draw(edit dice))
+    draft = any_draft(told.draw, edit dice)
+    var desk = Desk { told, draft, now: at([0, 0, 11][dice.below(3)]) }
+    var unanswered = agreement.questions(told, draft), sent = List<Int>()
+    dice.shuffle(edit unanswered)
+    loop {
+      going = desk.going_out()
+      expect sent.all(number => going.has(number))
+      if desk.has_one_best_choice() { expect going == desk.all_that_could_go() }
+      sent = going
+      desk.yeses.push(unanswered.pop() else break)
+    }
+  }
+}
+
+data Desk { told: Announced, draft: Draw, now: Moment, yeses: List<Question> = [] }
+
+fn Desk.unagreed(self, next: Draw) -> List<Question> {
+  agreement.questions(@told, next).filter(question => not @yeses.has(question))
+}
+
+fn Desk.changed(self) -> List<Int> { changes.changed_games(@told.draw, @draft) }
+fn Desk.redrawn(self) -> List<Int> { changes.redrawn_games(@told.draw, @draft) }
+
+// The changes that Publish would send out, which is none if it would be refused.
+fn Desk.going_out(self) -> List<Int> {
+  held = games_to_hold(@told.draw, @draft, @unagreed(@draft))
+  if @works_without(held) { @changed().filter(number => not held.has(number)) } else { [] }
+}
+
+fn Desk.works_without(self, held: [Int]) -> Bool {
+  next = @draft.reverting(held, @told.draw)
+  [0, @redrawn().size].has(@redrawn().count(number => held.has(number)))
+    and not @has_a_passed_start(next)
+    and clashes.find(next).is_empty()
+    and @unagreed(next).is_empty()
+}
+
+fn Desk.has_a_passed_start(self, next: Draw) -> Bool {
+  next.games.any(
+    (number, it) => it.start < @now and @told.draw.games.get(number)?.start != it.start
+  )
+}
+
+// Tries every choice of games to hold back, as well as those that are waiting for an answer.
+fn Desk.all_that_could_go(self) -> List<Int> {
+  waiting = @unagreed(@draft).map(question => question.game)
+  working = subsets(@changed()).map(held => held + waiting).filter(held => @works_without(held))
+  @changed().filter(number => working.any(held => not held.has(number)))
+}
+
+// There may be none if the redraw decides whether two other games clash. And a start that has
+// passed may stop the whole draft.
+fn Desk.has_one_best_choice(self) -> Bool {
+  redrawn = @redrawn()
+  not @has_a_passed_start(@draft)
+    and subsets(@changed().filter(number => not redrawn.has(number))).all(held => {
+      [with_redraw, without] = [held, held + redrawn].map(numbers => {
+        pairs = clashes.find(@draft.reverting(numbers, @told.draw)).map(clash => clash.games())
+        Set.of(pairs.filter(pair => not pair.any(number => redrawn.has(number))))
+      }) else never
+
+      with_redraw == without
+    })
+}
+
+fn subsets(numbers: [Int]) -> List<List<Int>> {
+  var found: List<List<Int>> = [[]]
+  for number in numbers { found.append(found.map(subset => subset + [number])) }
+  found
+}
+
+// Up to five edits, none of which leaves a clash. So one game often takes the place of another.
+fn any_draft(published: Draw, edit dice: random.Rng) -> Draw {
+  var draft = copy published, edit_count = 0
+  for _ in 0..60 {
+    trial = edited(draft, edit dice)
+    if trial != draft and clashes.find(trial).is_empty() {
+      draft = trial
+      edit_count += 1
+      if edit_count == 5 { break }
+    }
+  }
+
+  draft
+}
+
+fn edited(take draft: Draw, edit dice: random.Rng) -> Draw {
+  open = draft.in_order().filter(it => not draft.is_played(it.number))
+  if open.is_empty() { return draft }
+  var chosen = copy open[dice.below(open.size)]
+  match dice.below(20) {
+    0 => draft.timing.game_minutes = [100, 130][dice.below(2)]
+    1 if dice.below(2) == 0 => {
+      draft.games.swap_remove(chosen.number)
+      return draft
+    }
+    1 => chosen = game(9, chosen.start, 4, any_entrant(8, edit dice), any_entrant(8, edit dice))
+    2..=4 => chosen.red = any_entrant(chosen.number, edit dice)
+    5..=7 => chosen.strip = 1 + dice.below(3)
+    else => chosen.start += 15m * (dice.below(21) - 12)
+  }
+
+  draft.games[chosen.number] = chosen
+  draft
 }

@@ -2,11 +2,11 @@
 import calls { Seen }
 import server/backend { Now, Staff, Tx }
 import ../share/clashes
-import ../share/draw { Draw, Entrant, is_drawn_alike }
+import ../share/draw { Draw, Entrant }
 import ../share/rink_time
-import ./agreement { Question }
 import ./captain_mail
 import ./changes
+import ./holding
 import ./state { Announcement, Message, State }
 import ./stranding { is_stranded }
 
@@ -36,7 +36,7 @@ export query preview(staff: Staff, db: State, now: Now) -> Preview {
   }
 
   (published, draft) = (db.announced.draw, db.draft_for(staff))
-  held_games = games_to_hold(published, draft, db.unagreed(staff, draft))
+  held_games = holding.games_to_hold(published, draft, db.unagreed(staff, draft))
 
   // A request that's waiting for an answer shouldn't keep an urgent delay from going out.
   next = draft.reverting(held_games, published)
@@ -53,22 +53,6 @@ export query preview(staff: Staff, db: State, now: Now) -> Preview {
     has_changes: draft != published,
     is_first: published.games.is_empty(),
   }
-}
-
-// The games that are waiting for a yes. If one is redrawn, the rest of the redraw waits with it.
-fn games_to_hold(published: Draw, draft: Draw, unagreed: [Question]) -> List<Int> {
-  claim result.is_empty() == unagreed.is_empty()
-  claim (every number in result { is_drawn_alike(published.games, draft.games, number) })
-    or every number: Int {
-      result.has(number) or is_drawn_alike(published.games, draft.games, number)
-    }
-
-  waiting = unagreed.map(question => question.game)
-  redrawn = changes.redrawn_games(published, draft)
-  held = if waiting.any(number => redrawn.has(number)) { waiting + redrawn } else { waiting }
-  in_order = Set.of(held).into_list().sorted()
-  prove every number: Int { in_order.has(number) == held.has(number) }
-  in_order
 }
 
 fn obstacle(

@@ -41,6 +41,7 @@ test "nobody is caught out, whatever the organizer does" (seed: u64) with scenar
         may_be_refused(() => ask_teams(organizer))
         for captain in captains { answer_all(captain, edit model, edit dice) }
         plan = organizer.send(Server.publishing.preview())
+        expect plan.obstacle is none or plan.changes.is_empty()  // Nothing here stops the rest.
         if plan.obstacle is none { publish_warned(organizer, model, plan) }
         if dice.below(4) > 0 { discard_draft(organizer) }
       }
