@@ -29,6 +29,7 @@ The rules guard against an organizer's haste and mistakes, and not against one w
 13. A late finish or a new start delays another game only if it would otherwise clash, and only to the first multiple of five minutes that works. Games that share a strip, or could share a team, keep the order that they had before it.
 14. A new start publishes nothing from the draft, and changes nobody's strip or opponent. It's saved together with the very delays that the organizer read, or not at all.
 15. A yes that was given before a game was delayed never brings it forward afterward.
+16. A captain's yes never stops a game's change that could have been published without it.
 
 ## Other rules that people will notice
 - There's one tournament at a time, of up to 64 teams, 250 games and 12 strips. It can be closed once every game has a result or its time is up, which keeps its draw on show and clears the rest. A game that was overrunning without a late finish can then never be given its result.
@@ -52,7 +53,10 @@ The rules guard against an organizer's haste and mistakes, and not against one w
 - "Announced" means the time that was last published. Taking back a delay is moving earlier.
 - A redraw between games that a team could already be in needs no yes, as long as neither moves earlier. So before game 1 has a result, its winner and loser can be swapped unasked, though a team's game after a win may then be sooner. That's also so once the result is taken back, even if a team had declined the swap.
 - No game is given a start that has passed, and nobody is asked about one. A game that has begun can still be changed in other ways, if that needs no yes.
-- A game that's waiting for answers is held back when the draft is published, so the other changes can go out if they work without it. If it's new or has other teams, so is every game that's added, canceled or redrawn, since half of a redraw could leave a team with no game.
+- A game that's waiting for answers is held back when the draft is published. If another game's change would then clash, or lack a yes, that's held back too, and so on. The organizer is shown all that's held back, and the rest goes out. A draft with a clash of its own is refused, and so is a change of timing that doesn't work without what's held back.
+- A redraw is every game that's added, canceled or given other entrants. It waits whole until it has every yes that it needs, and works without whatever is held back, since half of one could leave a team with no game.
+- If the draft gives a game a start that has passed, and that change needed a yes or waited on one, it's held back even though its teams have agreed. Any other such start stops the whole draft.
+- A redraw can decide whether two other games could share a team. While it waits, a change that depends on a yes is held back unless it works both with and without the redraw, and alongside the draft's other changes. Otherwise a later yes could stop it.
 - Who would be left without a game is shown beside the unpublished changes, and again as the organizer publishes. What's held back doesn't count, and a game is still to play until it has a result, even if its time is up. The announcement and its emails say who has no more games. If there's nobody, there's nothing to confirm.
 - A winner or a loser also "goes on" to a game that names its team, as in a round robin. So there's no warning if every team that could be the loser of game 1 has a later game by name. And there is one if a team is taken out of its last game while it still has an earlier one to play, which names that earlier game's winner and loser. Just putting games in another order warns of nobody. If some of the teams might play again, the announcement adds "unless its team is drawn in another".
 - A game doesn't move when its last team accepts, but when the organizer publishes it. Until then a captain can change their answer.

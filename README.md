@@ -49,7 +49,7 @@ A new start goes through the clash check, and the check for every yes, before it
 ### The checks don't refuse too much
 - **The clash check only objects to a draw that has a real clash,** though it counts games that have been played. Which clashes it then lists, and their wording, are only tested.
 - **Delaying a game never needs a yes** from a team that could already play in it. Nor does correcting a result that put the team out of that game, if nothing has been published or recorded since.
-- **The check before publishing passes a good draft.** That's one with no clash, where the part that isn't held back changes something, has no clash of its own, has every yes and gives no game a start that has passed. Listing the changes, and that the draft then goes out, are only tested. So is choosing what to hold back, and a redraw that's partly agreed can hold up the rest of the draft ([REVIEWS.md](REVIEWS.md)).
+- **The check before publishing passes a good draft.** That's one with no clash, where the part that isn't held back changes something, has no clash of its own, has every yes and gives no game a start that has passed. Listing the changes, and that the draft then goes out, are only tested. So is choosing what to hold back, and so that a yes never stops another change.
 
 ### What a team is shown
 - **Its next game, and its games after a win and after a loss, come true.** In a draw with no clashes, however the games go, the team plays that game first and on that side. It then plays the game that was shown for that outcome, or no more if none was. Putting those games on the screen and in emails is only tested.
@@ -64,14 +64,14 @@ These cover the replies and refusals of the queries that are open to visitors an
 The server saves nothing that breaks a guard in src/rules.stet. The guards for the proved rules still run. These ones are only checked, and not proved: a played game stays as it was, with the same teams; a result is for a game whose teams are known; a late finish is never shortened, and goes just when its game is canceled or given another start; any change that overturns a result leaves an email waiting for each of its captains; every team in the published draw has entered; only an organizer sets someone else's name; and what was announced is only cleared when no game is left to play.
 
 ## What's only tested
-Everything else, such as that the organizer's queries refuse other people, the laid-out draws, the clock changes, the emails and every screen. src/weekend.tests plays random redraws, answers and corrections through the server, and holds each published draw, each warning and each correction's emails to a plain model of the rules. src/late_day.tests does the same for late finishes and new starts, their emails and the draft. src/access.tests runs scenes with and without a secret, and compares what outsiders get from the queries and writes. Other tests include stale screens, lost replies, a captain backing out as the organizer publishes, a result coming in as she confirms, two late finishes or new starts at once, and a crash while publishing, correcting or delaying. test/largest.py runs 64 teams and 250 games through the built server, with a late finish and a new start that each delay all the rest.
+Everything else, such as that the organizer's queries refuse other people, the laid-out draws, the clock changes, the emails and every screen. src/weekend.tests plays random redraws, answers and corrections through the server, and holds each published draw, each warning and each correction's emails to a plain model of the rules. src/late_day.tests does the same for late finishes and new starts, their emails and the draft. src/holding.tests gives random drafts their yeses one at a time, and compares what goes out with every other choice of games. src/access.tests runs scenes with and without a secret, and compares what outsiders get from the queries and writes. Other tests include stale screens, lost replies, a captain backing out as the organizer publishes, a result coming in as she confirms, two late finishes or new starts at once, and a crash while publishing, correcting or delaying. test/largest.py runs 64 teams and 250 games through the built server, with a late finish and a new start that each delay all the rest, and a redraw that holds back all the rest.
 
     stet prove --thorough
     stet test --thorough --scripts
 
 ## Reading the code
 - share/ is the draw itself, which the server and the page both use. Start at draw.stet, and then paths.stet, clashes.stet and outlook.stet.
-- src/ is the server. state.stet is what it saves, rules.stet what every change must keep, access.stet who may see what, agreement.stet who has to agree, stranding.stet who would be left without a game, and delays.stet what has to wait for a late finish or a new start. privacy.stet has the proofs of what stays hidden.
+- src/ is the server. state.stet is what it saves, rules.stet what every change must keep, access.stet who may see what, agreement.stet who has to agree, holding.stet what waits until they have, stranding.stet who would be left without a game, and delays.stet what has to wait for a late finish or a new start. privacy.stet has the proofs of what stays hidden.
 - site/ is the page, which starts in site/src/app.stet.
 
 The page uses Stet's look, data table, dialogs, tabs, toasts and icons. It leaves out these parts:

@@ -119,6 +119,25 @@ pub fn find(draw: Draw) -> List<Clash> {
   found
 }
 
+// The numbers of the games that one game clashes with. It has none if it isn't in the draw.
+pub fn rivals_of(draw: Draw, number: Int) -> List<Int> {
+  game = draw.games.get(number) else return []
+  var found = List<Int>(), cleared = Cleared()
+  for other_number, other in draw.games {
+    clash = if other_number < number {
+      clash_between(draw, other, game, edit cleared)
+    } else if number < other_number {
+      clash_between(draw, game, other, edit cleared)
+    } else {
+      none
+    }
+
+    if clash is not none { found.push(other_number) }
+  }
+
+  found
+}
+
 fn clashes_with_earlier(draw: Draw, game: Game, edit cleared: Cleared) -> List<Clash> {
   proved require is_right(cleared, draw)
   claim is_right(cleared, draw)

@@ -78,7 +78,7 @@ pub fn redrawn_games(was: Draw, next: Draw) -> List<Int> {
   changed_games(was, next).filter(number => is_redrawn(was, next, number))
 }
 
-fn is_redrawn(was: Draw, next: Draw, number: Int) -> Bool {
+pub fn is_redrawn(was: Draw, next: Draw, number: Int) -> Bool {
   claim result != is_drawn_alike(was.games, next.games, number)
 
   before = was.games.get(number) else return next.games.has(number)

@@ -3,10 +3,8 @@ import calls { Seen }
 import random
 import test_tabs { css }
 import server/scenarios { TestClient }
-import ../share/clashes
-import ../share/draw { at, game }
+import ../share/draw { at, draw_of, game }
 import ./account { signed_in }
-import ./agreement { Announced }
 import ./answering { ask_teams }
 import ./corrections { captain_names }
 import ./delays { any_entrant, crowded_draw }
@@ -98,12 +96,14 @@ test "a redraw that's partly agreed waits whole, and a delay goes out without it
   })
 }
 
-test "a delay goes out even if a start that every team accepted has since passed" with scenarios {
+test "a delay goes out even if a start that every team accepted has since passed"
+    with scenarios, test_tabs {
   play(() => {
     organizer = asked_about_three_and_five(at(17, 30))
     accept(captain_names, [3, 5])
     wait_until(at(11, 5))
-    expect plan_of(organizer).held_games == [3, 5]
+    expect organizer.open_tab("/organize")
+      .is_visible("Held back: games 3 and 5. It's too late for the draft's start for game 3.")
     publish_draft(organizer)
     expect places(public_draw()) == seventh_delayed
     expect publish_draft(organizer) fails e
@@ -151,18 +151,34 @@ test "as the yeses come in, all that works goes out, and none of it is stopped a
   set_time_limit(2m)
   var dice = random.new(seed)
   for _ in 0..10 {
-    told = Announced {}.followed_by(crowded_draw(edit dice))
-    draft = any_draft(told.draw, edit dice)
-    var desk = Desk { told, draft, now: at([0, 0, 11][dice.below(3)]) }
-    var unanswered = agreement.questions(told, draft), sent = List<Int>()
-    dice.shuffle(edit unanswered)
-    loop {
-      going = desk.going_out()
-      expect sent.all(number => going.has(number))
-      if desk.has_one_best_choice() { expect going == desk.all_that_could_go() }
-      sent = going
-      desk.yeses.push(unanswered.pop() else break)
-    }
+    published = crowded_draw(edit dice)
+    accept_one_by_one(published, any_draft(published, edit dice), edit dice)
+  }
+}
+
+test "nor is any stopped where a redraw decides whether two other games could share a team" (
+  seed: u64,
+) {
+  set_time_limit(2m)
+  var dice = random.new(seed)
+  for _ in 0..10 {
+    (was, now) = [(1, 3), (3, 1)][dice.below(2)]
+    accept_one_by_one(two_roads(was, edit dice), two_roads(now, edit dice), edit dice)
+  }
+}
+
+fn accept_one_by_one(published: Draw, draft: Draw, edit dice: random.Rng) {
+  told = Announced {}.followed_by(published)
+  var desk = Desk { told, draft, now: at([0, 0, 11][dice.below(3)]) }
+  var unanswered = agreement.questions(told, draft), sent = List<Int>()
+  dice.shuffle(edit unanswered)
+  loop {
+    going = desk.going_out()
+    expect sent.all(number => going.has(number))
+    if desk.has_one_best_choice() { expect going == desk.all_that_could_go() }
+    expect desk.has_a_reason_to_refuse() or desk.works_without(desk.held())
+    sent = going
+    desk.yeses.push(unanswered.pop() else break)
   }
 }
 
@@ -175,9 +191,17 @@ fn Desk.unagreed(self, next: Draw) -> List<Question> {
 fn Desk.changed(self) -> List<Int> { changes.changed_games(@told.draw, @draft) }
 fn Desk.redrawn(self) -> List<Int> { changes.redrawn_games(@told.draw, @draft) }
 
+fn Desk.held(self) -> List<Int> {
+  find(@told, @draft, @now, @unagreed(@draft), question => @yeses.has(question)).games
+}
+
+fn Desk.has_a_reason_to_refuse(self) -> Bool {
+  @draft.timing != @told.draw.timing or @has_a_passed_start(@draft)
+}
+
 // The changes that Publish would send out, which is none if it would be refused.
 fn Desk.going_out(self) -> List<Int> {
-  held = games_to_hold(@told.draw, @draft, @unagreed(@draft))
+  held = @held()
   if @works_without(held) { @changed().filter(number => not held.has(number)) } else { [] }
 }
 
@@ -256,4 +280,20 @@ fn edited(take draft: Draw, edit dice: random.Rng) -> Draw {
 
   draft.games[chosen.number] = chosen
   draft
+}
+
+// Games 3 and 4 could share a team if `in_second` is team 1. They and game 5 are at any safe times.
+fn two_roads(in_second: Int, edit dice: random.Rng) -> Draw {
+  loop {
+    starts = List.filled_by(3, _ => at(17) + 150m * dice.below(3))
+    sample = draw_of([
+      game(1, at(12), 1, :team(1), :team(2)),
+      game(2, at(14, 30), 1, :team(in_second), :team(4)),
+      game(3, starts[0], 1 + dice.below(2), :winner_of(1), :team(5)),
+      game(4, starts[1], 1 + dice.below(2), :winner_of(2), :team(6)),
+      game(5, starts[2], 1 + dice.below(2), :team(7), :team(8)),
+    ])
+
+    if clashes.find(sample).is_empty() { return sample }
+  }
 }

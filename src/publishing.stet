@@ -2,11 +2,11 @@
 import calls { Seen }
 import server/backend { Now, Staff, Tx }
 import ../share/clashes
-import ../share/draw { Draw, Entrant }
+import ../share/draw { Draw, Entrant, Game }
 import ../share/rink_time
 import ./captain_mail
 import ./changes
-import ./holding
+import ./holding { Held }
 import ./state { Announcement, Message, State }
 import ./stranding { is_stranded }
 
@@ -18,7 +18,8 @@ pub data Preview {
   warnings: List<Text>,      // the same, as it would be announced
   obstacle: Text?,           // why it can't be published yet
   changed_games: List<Int>,  // every game in which the draft differs
-  held_games: List<Int>,     // those that are left out until their teams agree
+  held_games: List<Int>,     // those that are left out, for a yes or for one another
+  lapsed_games: List<Int>,   // those of them that need a new time, since theirs has passed
   has_changes: Bool,
   is_first: Bool,
 }
@@ -36,10 +37,12 @@ export query preview(staff: Staff, db: State, now: Now) -> Preview {
   }
 
   (published, draft) = (db.announced.draw, db.draft_for(staff))
-  held_games = holding.games_to_hold(published, draft, db.unagreed(staff, draft))
+  held = holding.find(db.announced, draft, now, db.unagreed(staff, draft), question => {
+    db.any_request(staff, question)?.answer == :accepted
+  })
 
   // A request that's waiting for an answer shouldn't keep an urgent delay from going out.
-  next = draft.reverting(held_games, published)
+  next = draft.reverting(held.games, published)
   shown = db.tournament_with(next)
   (lines, stranded) = (changes.describe(published, shown), stranding.find(published, next))
   Preview {
@@ -47,24 +50,18 @@ export query preview(staff: Staff, db: State, now: Now) -> Preview {
     changes: lines,
     stranded,
     warnings: stranded.map(who => changes.no_more_games(shown, who)),
-    obstacle: obstacle(staff, db, next, held_games, lines, now),
+    obstacle: obstacle(staff, db, next, held, lines, now),
     changed_games: changes.changed_games(published, draft),
-    held_games,
+    held_games: held.games,
+    lapsed_games: held.lapsed,
     has_changes: draft != published,
     is_first: published.games.is_empty(),
   }
 }
 
-fn obstacle(
-  staff: Staff,
-  db: State,
-  next: Draw,
-  held_games: [Int],
-  lines: [Text],
-  now: Moment,
-) -> Text? {
+fn obstacle(staff: Staff, db: State, next: Draw, held: Held, lines: [Text], now: Moment) -> Text? {
   proved require db.is_whole(next)
-  proved require if held_games.is_empty() {
+  proved require if held.games.is_empty() {
     identical(next, db.draft_for(staff)) and db.has_every_yes(next)
   }
 
@@ -84,23 +81,27 @@ fn obstacle(
 
   (published, draft) = (db.announced.draw, db.draft_for(staff))
   if not clashes.find(draft).is_empty() { return "Sort out the draft's clashes first." }
-  for game in next.in_order() {
-    if game.start < now.round_down(1m) and published.games.get(game.number)?.start != game.start {
-      return "Game {game.number} would start at {rink_time.day_and_clock(game.start)}, which has passed."
-    }
-  }
+  if holding.passed_starts(published, next, now).first() is some(game) { return too_late(game) }
 
-  if held_games.is_empty() {
+  if held.games.is_empty() {
     return if lines.is_empty() { "There's nothing new to publish." } else { none }
   }
 
   if lines.is_empty()
       or not clashes.find(next).is_empty()
       or not db.unagreed(staff, next).is_empty() {
+    if held.lapsed.first() is some(number) and draft.games.get(number) is some(game) {
+      return too_late(game)
+    }
+
     return "This can't be published until every team that it affects has agreed."
   }
 
   none
+}
+
+fn too_late(game: Game) -> Text {
+  "Game {game.number} would start at {rink_time.day_and_clock(game.start)}, which has passed."
 }
 
 // `seen` is the proposal that the organizer read, so she can't publish someone else's edits unread.

@@ -181,6 +181,25 @@ def start_late():
     assert not call("publishing/preview")["has_changes"]
 
 
+def hold_back_a_chain():
+    """Each game is delayed into the next one's place, and the last gives way to a redraw that waits."""
+    enter_teams_with_captains()
+    draft_with_no_slack()
+    publish()
+
+    games = draft_games()
+    call("drafting/remove_game", seen=games[-1])
+    early = {"date": str(datetime.date.today() + datetime.timedelta(days=1)), "time": "08:00", "strip": 2}
+    call("drafting/add_game", typed={**early, "red": "team-1", "yellow": "team-3"})
+    shift(games[:-1], 120)
+    settings = call("drafting/settings")
+    more_strips = {**settings, "timing": {**settings["timing"], "strips": 12}}
+    call("drafting/save_settings", change={"was": settings, "now": more_strips})
+    assert len(call("publishing/preview")["held_games"]) == 251
+    publish()
+    assert [game for _, game in call("notice_board/published")["draw"]["games"]] == games
+
+
 def on_a_new_server(run):
     with tempfile.TemporaryDirectory() as folder:
         settings = {"ADMIN_EMAIL": ADMIN["email"], "ADMIN_PASSWORD": ADMIN["password"], "DATA": folder}
@@ -197,6 +216,7 @@ try:
     on_a_new_server(run_tournament)
     on_a_new_server(run_late)
     on_a_new_server(start_late)
+    on_a_new_server(hold_back_a_chain)
 finally:
     for name, seconds in slowest.items():
         print(f"{seconds:6.3f} s  {name}")

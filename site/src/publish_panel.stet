@@ -18,7 +18,11 @@ pub view PublishPanel(preview: Preview, draft: Draw) {
       </h2>
       <ChangeList changes={preview.changes}/>
       <StrandedWarning warnings={preview.warnings}/>
-      if not preview.held_games.is_empty() {
+      if not preview.lapsed_games.is_empty() {
+        <p class="muted">
+          "Held back: {words.games(preview.held_games)}. It's too late for the draft's start for {words.games(preview.lapsed_games)}."
+        </p>
+      } else if not preview.held_games.is_empty() {
         <p class="muted">"Held back until the teams agree: {words.games(preview.held_games)}."</p>
       }
       if preview.obstacle is some(reason) { <p class="warning obstacle">{reason}</p> }
