@@ -1,12 +1,15 @@
 // A key that's pressed once too often. The games are those of `published_seven`.
-import test_tabs { css }
-import server/scenarios
+import calls { Seen }
+import test_tabs { BrowserTab, css }
+import server/scenarios { TestClient }
 import ../share/draw { at }
 import ./corrections { Sent, sent_by }
+import ./drafting { in_draft }
 import ./main { play }
 import ./publishing { public_draw, wait_until }
-import ./results { seen_now }
+import ./results { enter_score, seen_now }
 import ./running_late { published_seven }
+import ./weekend { draft_of }
 
 test "pressing a key twice on Correct leaves an early walkover as it was"
     with scenarios, test_tabs {
@@ -23,5 +26,82 @@ test "pressing a key twice on Correct leaves an early walkover as it was"
 
     expect sent == Sent {} and public_draw().team_in(:winner_of(3)) == 6
     expect tab.count(css("dialog")) == 1
+  })
+}
+
+// Opens a dialog with one press too many, and checks that this chose nothing for her.
+fn press_twice(organizer: TestClient, tab: BrowserTab, opener: Str, key: Str) {
+  before = (public_draw(), draft_of(organizer))
+  tab.press_in(opener, key)
+  expect tab.count(css("dialog")) == 1
+  ticked = tab.count(css("dialog input:checked"))
+  tab.press(key)
+  scenarios.wait(5s)
+  expect (public_draw(), draft_of(organizer)) == before
+  expect tab.count(css("dialog input:checked")) <= ticked
+}
+
+// The Results screen, on which game 3 has or hasn't started, and has each kind of result or none.
+fn any_third_game(organizer: TestClient) -> BrowserTab {
+  is_started = each(false, true)
+  wait_until(if is_started { at(12) } else { at(10, 30) })
+  match each(0..4) {
+    0 => organizer.send(Server.results.give_walkover(seen_now(3), :red))
+    1 => organizer.send(Server.results.give_walkover(seen_now(3), :yellow))
+    2 if is_started => enter_score(organizer, 3, 4, 7)
+    else => {}
+  }
+
+  organizer.open_tab("/organize/results")
+}
+
+test "a second press does nothing in a result's dialog, even with a score that was typed and left"
+    with scenarios, test_tabs {
+  set_time_limit(2m)
+  play(() => {
+    organizer = published_seven()
+    tab = any_third_game(organizer)
+    tab.click("Result of game 3")
+    if tab.is_visible("Save score") {
+      tab.type("Elgin", "9")
+      tab.type("Forfar", "2")
+    }
+
+    tab.reload()
+    press_twice(organizer, tab, "Result of game 3", each("enter", "space"))
+    expect tab.texts(css("dialog h2")) == ["Game 3"]
+  })
+}
+
+test "the Tab key reaches every button in a result's dialog" with scenarios, test_tabs {
+  set_time_limit(2m)
+  play(() => {
+    tab = any_third_game(published_seven())
+    tab.press_in("Result of game 3", "enter")
+    var reached = Set<Text>()
+    for _ in 0..10 {
+      for label in tab.texts(css("dialog button:focus")) { reached.add(label) }
+      tab.press("tab")
+    }
+
+    expect reached == Set.of(tab.texts(css("dialog button"))) and reached.has("Walkover to Forfar")
+  })
+}
+
+test "nor does a second press change the draft, or confirm anything, in its dialogs"
+    with scenarios, test_tabs {
+  set_time_limit(2m)
+  play(() => {
+    organizer = published_seven()
+    organizer.send(Server.drafting.remove_game(Seen.of(in_draft(organizer, 7))))
+    opener = each(
+      "Add game",
+      "Edit game 3",
+      "Shift the games at Sat 6 Mar, 14:00",
+      "Discard changes",
+      "Publish…",
+    )
+
+    press_twice(organizer, organizer.open_tab("/organize"), opener, each("enter", "space"))
   })
 }
