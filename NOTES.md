@@ -66,6 +66,7 @@ The rules guard against an organizer's haste and mistakes, and not against one w
 - An organizer can't agree for a team, so a game can't move earlier while a team that could play in it has no captain.
 - Each person captains at most one team. A team's answer stands if its captain changes, and a new captain is emailed any request that's waiting.
 - A captain whose account is disabled gets no email, and their team shows as waiting until it's given another.
+- A second Enter or Space, on a result's dialog that has just opened, records, changes and takes back nothing. The focus starts on its heading, and Tab reaches every action. Nor does such a press shift games, or confirm leaving someone without a game.
 - A game can't end level. A tie is settled on the ice.
 - A score can only be recorded once the game's start has come. A walkover can be given as soon as both teams are known.
 - A result's winner can be changed, or the result taken back, until a game that it feeds has a result, as long as that breaks none of the rules above.

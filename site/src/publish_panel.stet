@@ -73,7 +73,10 @@ view PublishDialog(preview: Preview, on.close) {
         on.close()
       }
     >
-      <h2>"Announce this to the teams?"</h2>
+      // Otherwise the focus would start on the box below, and a second Space would tick it unread.
+      <h2 tabindex="-1" autofocus={not preview.stranded.is_empty()}>
+        "Announce this to the teams?"
+      </h2>
       <ChangeList changes={preview.changes}/>
       <StrandedWarning warnings={preview.warnings}/>
       if not preview.stranded.is_empty() {

@@ -146,7 +146,11 @@ view ScoreForm(
 
   // allow(unchecked-edit): `seen` has the score that the fields start from.
   <form on.submit={await save(form)}>
-    <hgroup><h2>"Game {game.number}"</h2><p>{time_and_place(game)}</p></hgroup>
+    // The focus starts here, where a second Enter or Space does nothing.
+    <hgroup>
+      <h2 tabindex="-1" autofocus>"Game {game.number}"</h2>
+      <p>{time_and_place(game)}</p>
+    </hgroup>
     if game.start <= page_clock.now {
       <div class="fields">
         <ScoreField

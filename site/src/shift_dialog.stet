@@ -22,7 +22,8 @@ pub view ShiftDialog(draft: Draw, session: Moment, on.close) {
 
   <dialog.Dialog aria-label="Shift games" on.close={on.close()}>
     <form on.submit={await shift(form)}>
-      <h2>"Shift the {rink_time.clock(session)} games"</h2>
+      // The focus starts here, so that pressing Enter twice doesn't shift the games.
+      <h2 tabindex="-1" autofocus>"Shift the {rink_time.clock(session)} games"</h2>
       <div class="fields">
         <Field label="Minutes" name="minutes" type="number" value="15" required/>
         <label>
