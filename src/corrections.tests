@@ -1,4 +1,4 @@
-// What's announced and mailed when a result is corrected or taken back.
+// What's announced and mailed when a result calls a game off, is corrected or is taken back.
 import server/scenarios { checkpoint, last_as_reply, wait }
 import ../share/draw { at }
 import ./drafting { move }
@@ -8,6 +8,7 @@ import ./notice_board
 import ./people { invited }
 import ./publishing { published, published_with_a_late_final, wait_until }
 import ./results { enter_score, seen_now }
+import ./running_late { published_seven }
 
 pub const captain_names: List<Text> = ["ann", "bo", "cy", "di", "eve", "fay"]
 
@@ -126,5 +127,45 @@ test "a team with no captain doesn't keep the other from being told" with scenar
     organizer.send(Server.results.give_walkover(seen_now(1), :red))
     sent = sent_by(() => organizer.send(Server.results.give_walkover(seen_now(1), :yellow)))
     expect sent.news.size == 1 and sent.mail.keys() == ["ann"]
+  })
+}
+
+// ## A game that's called off
+
+test "a walkover before the start is announced, and both teams are mailed their next game"
+    with scenarios {
+  play(() => {
+    organizer = published_seven()
+    move(organizer, 5, at(14, 30))  // This is only in the draft.
+    wait_until(each(at(8), at(11, 14) + 50s))
+    news = "Game 3, Elgin v Forfar, won't be played. Elgin win by a walkover."
+    var expected = Sent { news: [news] }
+    expected.mail["eve"] = ["{news} Your team plays next in game 5, Sat 6 Mar, 14:00 on strip A."]
+    expected.mail["fay"] = ["{news} Your team plays next in game 6, Sat 6 Mar, 14:00 on strip B."]
+    expect sent_by(() => organizer.send(Server.results.give_walkover(seen_now(3), :red)))
+      == expected
+    expect sent_by(() => organizer.send(Server.results.give_walkover(seen_now(3), :red))) == Sent {}
+  })
+}
+
+test "a walkover sends nothing once its game's start has come" with scenarios {
+  play(() => {
+    organizer = published_seven()
+    wait_until(at(11, 15))
+    expect sent_by(() => organizer.send(Server.results.give_walkover(seen_now(3), :red))) == Sent {}
+  })
+}
+
+test "teams whose last game is called off are told that they have no more" with scenarios {
+  play(() => {
+    organizer = published_with_a_late_final()
+    wait_until(at(11))
+    for number in [1, 2] { enter_score(organizer, number, 7, 4) }
+    expect sent_by(() => organizer.send(Server.results.give_walkover(seen_now(4), :yellow)))
+      == told(
+        "Game 4, Ayr v Crieff, won't be played. Crieff win by a walkover.",
+        "Your team has no more games.",
+        ("cy", "Your team has no more games."),
+      )
   })
 }
