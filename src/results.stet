@@ -106,15 +106,18 @@ fn finish_time(published: Draw, game: Game, score: Score?, now: Moment) -> Momen
 fn set_result(staff: Staff, edit db: State, edit tx: Tx, game: Game, outcome: Result?) {
   spec earlier = (old db).announced.draw.results.get(game.number)
   spec is_overturned = earlier is some(saved) and saved.winner != outcome?.winner
+  spec is_called_off =
+    earlier is none and outcome is some(first) and first.score is none and first.finished < game.start
 
-  // If a result is overturned, the captains of its teams are mailed. Otherwise nobody is.
-  claim if succeeds and is_overturned {
+  // If a result is overturned or calls its game off, the captains of its teams are mailed. Otherwise
+  // nobody is.
+  claim if succeeds and (is_overturned or is_called_off) {
     every side: Side {
       if captain_of(db, game, side) is some(id) { jobs.Queue.add(owner: id) called }
     }
   }
 
-  claim if not is_overturned { jobs.Queue.add never called }
+  claim if not is_overturned and not is_called_off { jobs.Queue.add never called }
 
   var next = copy db.announced.draw
   old_winner = next.results.get(game.number)?.winner

@@ -52,7 +52,7 @@ pub State is saved_state.Stored {
     check_results(before, after, edit tx)
     check_late_finishes(before, after, edit tx)
     check_memory(before, after, edit tx)
-    check_corrections(before, after, edit tx)
+    check_teams_are_told(before, after, edit tx)
 
     is_agreed = announced.draw == before.announced.draw or before.all_agree_to(announced.draw)
     kept_agreed = tx.keeps_rule("no game comes early for a team that hasn't agreed", is_agreed)
@@ -208,21 +208,40 @@ fn check_late_finishes(before: State, after: State, edit tx: saved_state.Tx) {
   )
 }
 
-// Rule 10. Closing the tournament clears its games, and doesn't take back their results.
-fn check_corrections(before: State, after: State, edit tx: saved_state.Tx) {
+// Rules 10 and 17. Closing the tournament clears its games, and doesn't take back their results.
+fn check_teams_are_told(before: State, after: State, edit tx: saved_state.Tx) {
   (was, next) = (before.announced.draw, after.announced.draw)
-  overturned = overturned_results(was, next)
-  is_announced = overturned.is_empty() or before.news.size() < after.news.size()
-  kept_announced = tx.keeps_rule("a result isn't overturned unannounced", is_announced)
+  (overturned, called_off) = (overturned_results(was, next), games_called_off(was, next))
+  has_news = before.news.size() < after.news.size()
+  kept_announced =
+    tx.keeps_rule("a result isn't overturned unannounced", overturned.is_empty() or has_news)
   proved require kept_announced
 
-  are_mailed = overturned.all(number => {
-    (red, yellow) = teams_of(was, number) else return true
-    captains = [red, yellow].filter_map(team => after.entries.get(team)?.captain_id)
-    captains.all(captain_id => captain_mail.has_a_letter_waiting(tx, captain_id))
-  })
+  kept_told =
+    tx.keeps_rule("a game isn't called off unannounced", called_off.is_empty() or has_news)
+  proved require kept_told
 
-  tx.guard_rule("an overturned result is mailed to both its captains", are_mailed)
+  tx.guard_rule(
+    "an overturned result is mailed to both its captains",
+    overturned.all(number => are_captains_mailed(after, tx, was, number)),
+  )
+
+  tx.guard_rule(
+    "a game that's called off is mailed to both its captains",
+    called_off.all(number => are_captains_mailed(after, tx, next, number)),
+  )
+}
+
+fn are_captains_mailed(db: State, tx: saved_state.Tx, shown: Draw, number: Int) -> Bool {
+  (red, yellow) = teams_of(shown, number) else return true
+  captains = [red, yellow].filter_map(team => db.entries.get(team)?.captain_id)
+  captains.all(captain_id => captain_mail.has_a_letter_waiting(tx, captain_id))
+}
+
+fn games_called_off(was: Draw, next: Draw) -> List<Int> {
+  next.results.keys().filter(number => {
+    next.games.get(number) is some(game) and next.is_called_off(game) and not was.is_played(number)
+  })
 }
 
 fn overturned_results(was: Draw, next: Draw) -> List<Int> {

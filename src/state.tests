@@ -179,6 +179,19 @@ test "a result is only overturned with an announcement, and a letter to each of 
   }).contains("unannounced")
 }
 
+fn call_off(edit current: State, is_announced: Bool = true) {
+  current.announced.draw.results[1] = Result { winner: :red, finished: at(8, 59) }
+  if is_announced { post_news(edit current) }
+}
+
+test "a game is only called off with an announcement, and a letter to each of its captains" {
+  expect broken_rule("olive", mailed: [1, 2], it => call_off(edit it)) == ""
+  expect broken_rule("olive", mailed: [each(1, 2)], it => call_off(edit it))
+    .contains("called off is mailed to both")
+  expect broken_rule("olive", mailed: [1, 2], it => call_off(edit it, is_announced: false))
+    .contains("called off unannounced")
+}
+
 test "what was announced isn't forgotten while there are games to play" {
   expect broken_rule("olive", current => {
     current.announced = Announced {}

@@ -116,15 +116,20 @@ fn Model.expect_fair(self, next: Draw, had: Set<(Int, Int)>, place: Question) {
   }
 }
 
-// If a result is overturned, each of its teams hears when it now plays. Otherwise nothing is sent.
+// Every result here calls its game off. So if a game gets a winner, loses one or gets another, each
+// of its teams hears when it now plays. Otherwise nothing is sent.
 fn Model.expect_told(self, next: Draw, sent: Sent) {
-  overturned = @shown.results.filter((number, it) => next.results.get(number)?.winner != it.winner)
-  [number] = overturned.keys() else {
+  decided = next.games.keys()
+    .filter(number => next.results.get(number)?.winner != @shown.results.get(number)?.winner)
+  [number] = decided else {
     expect sent == Sent {}
     return
   }
 
-  expect sent.news.size == 1 and sent.news[0].contains("game {number},") and sent.mail.size == 2
+  is_first = not @shown.results.has(number)
+  expect sent.news.size == 1 and sent.mail.size == 2
+  expect sent.news[0].contains(if is_first { "Game {number}," } else { "game {number}," })
+  expect sent.news[0].contains("won't be played") == is_first
   (red, yellow) = every_line_up(next)[0].get(number) else never
   for team in [red, yellow] {
     [letter] = (sent.mail.get(captain_names[team - 1]) else never) else never
