@@ -30,6 +30,7 @@ The rules guard against an organizer's haste and mistakes, and not against one w
 14. A new start publishes nothing from the draft, and changes nobody's strip or opponent. It's saved together with the very delays that the organizer read, or not at all.
 15. A yes that was given before a game was delayed never brings it forward afterward.
 16. A captain's yes never stops a game's change that could have been published without it.
+17. A game is never called off by a walkover before its start without an announcement, and an email to each of its teams that has a captain.
 
 ## Other rules that people will notice
 - There's one tournament at a time, of up to 64 teams, 250 games and 12 strips. It can be closed once every game has a result or its time is up, which keeps its draw on show and clears the rest. A game that was overrunning without a late finish can then never be given its result.
@@ -74,5 +75,6 @@ The rules guard against an organizer's haste and mistakes, and not against one w
 - Recording a result drops any unpublished change to that game. Like Undo, it puts back just that one, so it can leave half of a swap in the draft.
 - A team that's in the draft or the published draw can't be removed. If it goes home, give its opponents walkovers.
 - Captains are emailed their requests, changes to games that they could be in, changes to the timing, and anything that has a message from the organizer.
-- When a result's winner is changed or it's taken back, just the captains of its two teams are emailed. Each is given their team's next published game, or told that it has no more. If that's the game that was taken back, they're given its games after a win and after a loss instead. Nothing is sent for a game's first result, or for a correction that keeps the winner.
+- When a result's winner is changed or it's taken back, just the captains of its two teams are emailed. Each is given their team's next published game, or told that it has no more. If that's the game that was taken back, they're given its games after a win and after a loss instead. Nothing is sent for a correction that keeps the winner.
+- If a game's first result is a walkover that's given before its start, one announcement says that it won't be played, and names the winner. Just its two teams' captains are emailed, once each, with that and their team's next published game, or that it has no more. That includes a game whose earlier result was taken back. Any other first result sends nothing.
 - Emails can arrive out of order, as after two quick corrections. Each links to the team's page, which is up to date.

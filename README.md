@@ -1,6 +1,6 @@
 # Curling draw
 
-A curling tournament's schedule, which tells each team when it plays next if it wins or loses. The organizer drafts games such as "loser of game 6 v winner of game 7", and every way that the results could go is checked for clashes and short rests. She publishes the draw, once she has confirmed anyone whom it leaves without a game, and records results. When a game runs late or is held up, she gives it a finish or a new start, and confirms the delays that the app works out. Captains accept or decline requests to start earlier, and are emailed if their result is overturned or their games are delayed. Anyone can follow along without an account.
+A curling tournament's schedule, which tells each team when it plays next if it wins or loses. The organizer drafts games such as "loser of game 6 v winner of game 7", and every way that the results could go is checked for clashes and short rests. She publishes the draw, once she has confirmed anyone whom it leaves without a game, and records results. When a game runs late or is held up, she gives it a finish or a new start, and confirms the delays that the app works out. Captains accept or decline requests to start earlier, and are emailed if their result is overturned, or their games are delayed or called off. Anyone can follow along without an account.
 
     ADMIN_EMAIL=you@example.com ADMIN_PASSWORD='a long password' stet run --watch
 
@@ -18,7 +18,7 @@ These are proved of every mutation and job, including any that's added later (sr
 - **A delay withdraws its game's requests for any earlier time,** with their answers, however it's published. So a yes from before the delay can't take it back. That other requests stand is only tested.
 - **No redraw has a team play before the game that it was shown as its next,** without such a yes. A team also needs one for any game that it couldn't have been in before, unless that's no earlier than every start announced so far. But a redraw between games that it could already be in needs none. So its game after a win or a loss can come sooner unasked, and so can its next game if a result is taken back for the redraw.
 - **A corrected result needs such a yes too,** if it puts a team into a game that was brought forward, or added or redrawn early, while the result kept that team out. That's proved a step at a time, and a long run of changes is only tested.
-- **A result's winner isn't changed, or the result taken back, without a new announcement.** What that says is only tested.
+- **A result's winner isn't changed, or the result taken back, without a new announcement.** Nor is a game called off by a walkover before its start. What that says is only tested.
 - **Only a team's captain answers for it,** and the answer records who gave it. Only an organizer asks, or removes a request. Once a draw is out, nobody makes themselves a captain.
 - **Only an organizer can change** the teams, the draft, the published draw, the late finishes, the results or the announcements.
 
@@ -27,7 +27,7 @@ The proofs take a saved yes at its word. That it's the answer that the captain c
 ### Publishing and results
 - **A redraw goes out whole or not at all.** Who plays in which game is published all as drafted, or all as it was.
 - **Publishing leaves nobody without a game unless the organizer has confirmed them,** and her list has nobody else. It has each team that would lose all its remaining games, and each winner or loser of an unplayed game that would no longer go on to another (rule 11 in NOTES.md). So if a game stays in the draw and its winner or loser had a game to go on to, they still play again however the games go, unless they're on the list. A draft that only moves games lists nobody. Showing her the list, and putting it in the announcement and the emails, are only tested.
-- **When the organizer overturns a result, an email is queued for each of its teams that has a captain.** None is queued for a first result, or for a correction that keeps the winner. What it says, that there's one each and none for other captains, and that it's sent, are only tested.
+- **When the organizer overturns a result, or calls a game off with a walkover before its start, an email is queued for each of its teams that has a captain.** None is queued for any other first result, or for a correction that keeps the winner. What it says, that there's one each and none for other captains, and that it's sent, are only tested.
 - **A score never frees a game's strip and teams too soon.** They're held until the minute that it's entered, or until the game's time is up if that's sooner, counting any late finish. That's so even if the score replaces a walkover, and no other correction changes when a game ended. Saving that time, and that a prompt result does free them early, are only tested.
 
 ### Running late
@@ -61,10 +61,10 @@ These cover the replies and refusals of the queries that are open to visitors an
 - **Another team's request makes no difference,** whether it's waiting or declined, whoever answered and whatever the reason. Whether it's a yes is left out. A captain who is asked is shown how many teams have agreed, and that count can give away another team's yes, as when only two are asked.
 
 ## What's checked on every change
-The server saves nothing that breaks a guard in src/rules.stet. The guards for the proved rules still run. These ones are only checked, and not proved: a played game stays as it was, with the same teams; a result is for a game whose teams are known; a late finish is never shortened, and goes just when its game is canceled or given another start; any change that overturns a result leaves an email waiting for each of its captains; every team in the published draw has entered; only an organizer sets someone else's name; and what was announced is only cleared when no game is left to play.
+The server saves nothing that breaks a guard in src/rules.stet. The guards for the proved rules still run. These ones are only checked, and not proved: a played game stays as it was, with the same teams; a result is for a game whose teams are known; a late finish is never shortened, and goes just when its game is canceled or given another start; any change that overturns a result or calls a game off leaves an email waiting for each of its captains; every team in the published draw has entered; only an organizer sets someone else's name; and what was announced is only cleared when no game is left to play.
 
 ## What's only tested
-Everything else, such as that the organizer's queries refuse other people, the laid-out draws, the clock changes, the emails and every screen. src/weekend.tests plays random redraws, answers and corrections through the server, and holds each published draw, each warning and each correction's emails to a plain model of the rules. src/late_day.tests does the same for late finishes and new starts, their emails and the draft. src/holding.tests gives random drafts their yeses one at a time, and compares what goes out with every other choice of games. src/access.tests runs scenes with and without a secret, and compares what outsiders get from the queries and writes. Other tests include stale screens, a key pressed twice, lost replies, a captain backing out as the organizer publishes, a result coming in as she confirms, two late finishes or new starts at once, and a crash while publishing, correcting or delaying. test/largest.py runs 64 teams and 250 games through the built server, with a late finish and a new start that each delay all the rest, and a redraw that holds back all the rest.
+Everything else, such as that the organizer's queries refuse other people, the laid-out draws, the clock changes, the emails and every screen. src/weekend.tests plays random redraws, answers and corrections through the server, and holds each published draw, each warning and each walkover's or correction's emails to a plain model of the rules. src/late_day.tests does the same for late finishes and new starts, their emails and the draft. src/holding.tests gives random drafts their yeses one at a time, and compares what goes out with every other choice of games. src/access.tests runs scenes with and without a secret, and compares what outsiders get from the queries and writes. Other tests include stale screens, a key pressed twice, lost replies, a captain backing out as the organizer publishes, a result coming in as she confirms, two late finishes or new starts at once, and a crash while publishing, correcting or delaying. test/largest.py runs 64 teams and 250 games through the built server, with a late finish and a new start that each delay all the rest, and a redraw that holds back all the rest.
 
     stet prove --thorough
     stet test --thorough --scripts

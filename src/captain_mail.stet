@@ -71,17 +71,17 @@ pub fn send_delays(db: State, edit tx: Tx, subject: Str, delays: [Delay], cause:
 }
 
 // Each of the game's teams is also told what its page now shows.
-pub fn send_correction(db: State, edit tx: Tx, game: Game, news: Str) {
+pub fn send_result(db: State, edit tx: Tx, game: Game, subject: Str, news: Str) {
   published = db.announced.draw
   for side in Side.all {
     team = published.team_in(game.entrant(side)) else panic("a result's teams are known")
-    queue(db, edit tx, team, "a corrected result", [news, next_games(published, team, game)[..]])
+    queue(db, edit tx, team, subject, [news, next_games(published, team, game)[..]])
   }
 }
 
-fn next_games(published: Draw, team: TeamId, corrected: Game) -> Text {
+fn next_games(published: Draw, team: TeamId, decided: Game) -> Text {
   ahead = outlook_for(published, team)
-  if ahead is some(shown) and shown.next.number == corrected.number {
+  if ahead is some(shown) and shown.next.number == decided.number {
     return "After a win, your team {plays(shown.if_win)}.\nAfter a loss, your team {plays(shown.if_lose)}."
   }
 

@@ -1,5 +1,5 @@
 // Says how one draw differs from the last, as an announcement puts it.
-import ../share/draw { Draw, Entrant, Game, is_drawn_alike, strip_letter }
+import ../share/draw { Draw, Entrant, Game, Side, is_drawn_alike, strip_letter }
 import ../share/rink_time
 import ../share/tournament { Tournament, time_and_place }
 import ./delays { Delay }
@@ -42,6 +42,11 @@ pub fn correction(next: Tournament, game: Game) -> Text {
   result =
     next.draw.results.get(game.number) else return "The result of {name}, has been taken back."
   "Correction: {next.name_of(game.entrant(result.winner))} won {name}."
+}
+
+pub fn called_off(next: Tournament, game: Game, winner: Side) -> Text {
+  name = next.name_of(game.entrant(winner))
+  "Game {game.number}, {next.pairing(game)}, won't be played. {name} win by a walkover."
 }
 
 pub fn late_finish(next: Tournament, game: Game) -> Text {

@@ -1,6 +1,6 @@
 // What's announced and mailed when a result calls a game off, is corrected or is taken back.
-import server/scenarios { checkpoint, last_as_reply, wait }
-import ../share/draw { at }
+import server/scenarios { TestClient, checkpoint, last_as_reply, wait }
+import ../share/draw { Side, at }
 import ./drafting { move }
 import ./entries { name_captain }
 import ./main { play }
@@ -40,6 +40,11 @@ fn told(news: Str, ann: Str, other: (Str, Str)) -> Sent {
   sent
 }
 
+fn call_off_first_game(organizer: TestClient) {
+  organizer.send(Server.results.give_walkover(seen_now(1), :red))
+  wait(20s)  // for its mail
+}
+
 test "a new winner is announced, and both teams are mailed their next game" with scenarios {
   play(() => {
     organizer = published_with_a_late_final()
@@ -56,8 +61,8 @@ test "a new winner is announced, and both teams are mailed their next game" with
 test "a correction that keeps the winner sends nothing" with scenarios {
   play(() => {
     organizer = published_with_a_late_final()
+    call_off_first_game(organizer)
     sent = sent_by(() => {
-      organizer.send(Server.results.give_walkover(seen_now(1), :red))
       wait_until(at(11))
       enter_score(organizer, 1, 7, 4)
       enter_score(organizer, 1, 8, 4)
@@ -106,7 +111,7 @@ test "a correction is announced once and mailed, even if the server crashes or i
   set_time_limit(2m)
   play(() => {
     organizer = published_with_a_late_final()
-    organizer.send(Server.results.give_walkover(seen_now(1), :red))
+    call_off_first_game(organizer)
     same_call = organizer.with_header("idempotency-key", "correcting")
     correcting = Server.results.give_walkover(seen_now(1), :yellow)
     sent = sent_by(() => {
@@ -124,9 +129,10 @@ test "a team with no captain doesn't keep the other from being told" with scenar
   play(() => {
     (organizer, (_, ann_id)) = (published(), invited("ann"))
     name_captain(organizer, 1, ann_id)
-    organizer.send(Server.results.give_walkover(seen_now(1), :red))
-    sent = sent_by(() => organizer.send(Server.results.give_walkover(seen_now(1), :yellow)))
-    expect sent.news.size == 1 and sent.mail.keys() == ["ann"]
+    for winner in [Side.red, :yellow] {
+      sent = sent_by(() => organizer.send(Server.results.give_walkover(seen_now(1), winner)))
+      expect sent.news.size == 1 and sent.mail.keys() == ["ann"]
+    }
   })
 }
 

@@ -88,6 +88,9 @@ fn finish_time(published: Draw, game: Game, score: Score?, now: Moment) -> Momen
   // Teams that played are on the ice until their score comes in, or their time is up.
   claim if is_first_score { now.round_down(1m) <= result or time_is_up <= result }
 
+  // A walkover that's given before the start is saved as that, so its teams are told.
+  claim if earlier is none and now < game.start { result < game.start }
+
   // No other correction takes back ice or rest, and nor does a result that's typed in late.
   claim if earlier is some(saved) and not is_first_score {
     result == saved.finished
@@ -106,11 +109,13 @@ fn finish_time(published: Draw, game: Game, score: Score?, now: Moment) -> Momen
 fn set_result(staff: Staff, edit db: State, edit tx: Tx, game: Game, outcome: Result?) {
   spec earlier = (old db).announced.draw.results.get(game.number)
   spec is_overturned = earlier is some(saved) and saved.winner != outcome?.winner
-  spec is_called_off =
-    earlier is none and outcome is some(first) and first.score is none and first.finished < game.start
+  spec is_called_off = earlier is none
+    and outcome is some(first)
+    and first.score is none
+    and first.finished < game.start
 
-  // If a result is overturned or calls its game off, the captains of its teams are mailed. Otherwise
-  // nobody is.
+  // If a result is overturned or calls its game off, the captains of its teams are mailed.
+  // Otherwise nobody is.
   claim if succeeds and (is_overturned or is_called_off) {
     every side: Side {
       if captain_of(db, game, side) is some(id) { jobs.Queue.add(owner: id) called }
@@ -131,7 +136,11 @@ fn set_result(staff: Staff, edit db: State, edit tx: Tx, game: Game, outcome: Re
   check_reopened_paths(staff, db, next)
   db.announce(staff, next)
   if old_winner is not none and old_winner != outcome?.winner {
-    spread_correction(edit db, edit tx, game)
+    line = changes.correction(db.tournament_with(next), game)
+    spread(edit db, edit tx, game, "a corrected result", line)
+  } else if old_winner is none and outcome is some(first) and next.is_called_off(game) {
+    line = changes.called_off(db.tournament_with(next), game, first.winner)
+    spread(edit db, edit tx, game, "a game that won't be played", line)
   }
 
   if outcome is not none { drop_changes_to(staff, edit db, game) }
@@ -150,10 +159,9 @@ spec fn captain_of(db: State, game: Game, side: Side) -> Text? {
   db.entries.row(try db.announced.draw.team_in(game.entrant(side)))?.captain_id
 }
 
-fn spread_correction(edit db: State, edit tx: Tx, game: Game) {
-  line = changes.correction(db.tournament_with(db.announced.draw), game)
+fn spread(edit db: State, edit tx: Tx, game: Game, subject: Str, line: Str) {
   db.news.insert(tx.new_id(), Announcement { at: tx.now, message: "", changes: [line] })
-  captain_mail.send_correction(db, edit tx, game, line)
+  captain_mail.send_result(db, edit tx, game, subject, line)
 }
 
 fn check_nothing_follows(published: Draw, game: Game) {

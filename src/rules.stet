@@ -145,6 +145,15 @@ fn State.all_agree_to(self, next: Draw) -> Bool {
 
 // Rule 15: if a game is later than in `was`, nobody is left asked, or agreed, to play it sooner.
 fn State.has_forgotten_since(self, was: Draw) -> Bool {
+  claim result == every key: RequestKey {
+    if @requests.row(key) is not none
+        and was.games.get(key.1) is some(old_game)
+        and @announced.draw.games.get(key.1) is some(game)
+        and old_game.start < game.start {
+      game.start <= key.2
+    }
+  }
+
   delayed = @announced.draw.games.filter((number, game) => {
     was.games.get(number) is some(old_game) and old_game.start < game.start
   })

@@ -61,11 +61,13 @@ export mutation confirm(
   if not found.is_empty() { spread(edit db, edit tx, game, found) }
 }
 
-// Rules 12 and 13. `late` is the draw with any new result, before a game has moved.
+// Rules 12 and 13. Any new result is a score, and `late` is the draw with it, before a game has
+// moved.
 spec fn makes_way(was: Draw, next: Draw) -> Bool {
   delays.only_delays(was, next)
     and paths.follows_on(was, next)
     and (every number, _ in next.results { next.games.get(number) == was.games.get(number) })
+    and (every number, result in next.results { was.is_played(number) or result.score is not none })
     and any late: Draw {
       late.timing == was.timing
         and identical(late.games, was.games)

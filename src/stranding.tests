@@ -123,8 +123,9 @@ test "if a result comes in as she confirms, the draw goes out first or not at al
       })
 
       expect statuses[1] == 200 and public_draw().games.has(3) == (statuses[0] != 200)
-      latest = organizer.send(Server.notice_board.latest_news()) else never
-      expect latest.changes.has("The loser of game 1 has no more games.") == (statuses[0] == 200)
+      news = organizer.send(Server.notice_board.news())
+      expect news[0].changes[0].contains("won't be played")
+      expect news[1].changes.has("The loser of game 1 has no more games.") == (statuses[0] == 200)
     })
   })
 }
