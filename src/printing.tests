@@ -2,11 +2,16 @@
 import calls
 import test_tabs { BrowserTab, css, open_tab }
 import server/scenarios
-import ../share/draw { Strip, Timing }
+import ../share/draw { Game, Side, Strip, Timing, at, strip_letter }
+import ../share/rink_time
+import ../share/tournament { Tournament }
 import ./account { signed_in }
-import ./drafting { Settings }
+import ./drafting { Settings, change }
 import ./main { play }
-import ./publishing { publish_draft }
+import ./publishing { publish_draft, wait_until }
+import ./new_start { give_start }
+import ./notice_board
+import ./results { enter_score }
 import ./roads
 import ./entries
 
@@ -57,4 +62,45 @@ test "a printed bracket has its final" with scenarios, test_tabs {
     final = tab.bounding_box(css(".game", showing: "A road · Final"))
     expect final.x + final.width <= F64(paper_width) and tab.count(css(".game")) == 23
   })
+}
+
+test "every game is whole on paper, whatever the strips, the names and the starts"
+    with scenarios, test_tabs {
+  set_time_limit(3m)
+  play(() => {
+    (team_count, strips) = each((5, 1), (12, 3), (24, 6), (64, 12))
+    longest_names = List.filled_by(team_count, i => "{i}".pad_start(30, fill: 'W'))
+    organizer = publish_roads(longest_names, strips)
+    change(organizer, 1, typed => { typed.title = "W".repeat(24) })
+    publish_draft(organizer)
+    give_start(organizer, 1, at(9, 7))  // This staggers the starts.
+    wait_until(at(11))
+    enter_score(organizer, 1, 12, 10)
+
+    shown = organizer.send(Server.notice_board.published())
+    expect_whole(on_paper("/"), shown, shown.draw.in_order())
+    for road in ["A road", "B road", "C road"] {
+      tab = on_paper("/brackets?bracket={road.replace(" ", "+")}")
+      expect_whole(tab, shown, shown.draw.in_order().filter(game => game.bracket == road))
+    }
+  })
+}
+
+// A sheet may end anywhere, so each card has to say all that a team needs.
+fn expect_whole(tab: BrowserTab, shown: Tournament, games: [Game]) {
+  (numbers, cards) = (tab.texts(css(".game b")), tab.texts(css(".game")))
+  expect cards.size == games.size
+  for game in games {
+    card = cards[numbers.find("Game {game.number}") else never]
+    expect card.contains(rink_time.day_and_clock(game.start))
+    expect card.contains("Strip {strip_letter(game.strip)}")
+    expect Side.all.all(side => card.contains(shown.name_of(game.entrant(side))))
+  }
+
+  expect not tab.overflows_horizontally(css("html, main, main :is(div, article, p, span, a)"))
+  boxes = tab.bounding_boxes(css(".game"))
+  for i, box in boxes {
+    expect 0.0 <= box.x and box.x + box.width <= F64(paper_width)
+    expect not boxes[..i].any(other => other.overlaps(box))
+  }
 }
