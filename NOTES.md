@@ -49,6 +49,7 @@ The rules guard against an organizer's haste and mistakes, and not against one w
 - A late finish that delays games makes one announcement. Each captain whose team could play in one gets one email, with just the delays that their team could meet. One that moves nothing is neither announced nor mailed.
 - A new start always makes one announcement, with that start and each delay. Each captain whose team could play in any of those games gets one email, with just the ones that their team could meet. So it doesn't name the game that caused a delay, unless the team is in it.
 - On a wide screen, the published draw puts games that are on together in one row, each under its own start if those are staggered. The draft, and a phone, list every start by itself.
+- On upright A4, Draw shows every game, and Brackets every game of the chosen bracket, for any number of strips. Each has its number, day, start, strip and both entrants in full. A bracket is printed as cards in the order of their numbers, and not as a tree. If a team is being followed, the other games are dashed and not faded.
 - A game shows as running late, on the draw and on its teams' pages, until it has a result or the tournament is closed.
 - The game length and the rest apply to the whole tournament, so the rest can't be raised above what teams have already had. Nor can the number of strips be cut below one that has been played on. The organizer can shorten the games or the rest without asking, and the rest can go down to none.
 - "Announced" means the time that was last published. Taking back a delay is moving earlier.

@@ -64,7 +64,7 @@ These cover the replies and refusals of the queries that are open to visitors an
 The server saves nothing that breaks a guard in src/rules.stet. The guards for the proved rules still run. These ones are only checked, and not proved: a played game stays as it was, with the same teams; a result is for a game whose teams are known; a late finish is never shortened, and goes just when its game is canceled or given another start; any change that overturns a result or calls a game off leaves an email waiting for each of its captains; every team in the published draw has entered; only an organizer sets someone else's name; and what was announced is only cleared when no game is left to play.
 
 ## What's only tested
-Everything else, such as that the organizer's queries refuse other people, the laid-out draws, the clock changes, the emails and every screen. src/weekend.tests plays random redraws, answers and corrections through the server, and holds each published draw, each warning and each walkover's or correction's emails to a plain model of the rules. src/late_day.tests does the same for late finishes and new starts, their emails and the draft. src/holding.tests gives random drafts their yeses one at a time, and compares what goes out with every other choice of games. src/access.tests runs scenes with and without a secret, and compares what outsiders get from the queries and writes. Other tests include stale screens, a key pressed twice, lost replies, a captain backing out as the organizer publishes, a result coming in as she confirms, two late finishes or new starts at once, and a crash while publishing, correcting or delaying. test/largest.py runs 64 teams and 250 games through the built server, with a late finish and a new start that each delay all the rest, and a redraw that holds back all the rest.
+Everything else, such as that the organizer's queries refuse other people, the laid-out draws, the clock changes, the emails, every screen and the printed draw. src/weekend.tests plays random redraws, answers and corrections through the server, and holds each published draw, each warning and each walkover's or correction's emails to a plain model of the rules. src/late_day.tests does the same for late finishes and new starts, their emails and the draft. src/holding.tests gives random drafts their yeses one at a time, and compares what goes out with every other choice of games. src/access.tests runs scenes with and without a secret, and compares what outsiders get from the queries and writes. Other tests include stale screens, a key pressed twice, lost replies, a captain backing out as the organizer publishes, a result coming in as she confirms, two late finishes or new starts at once, and a crash while publishing, correcting or delaying. test/largest.py runs 64 teams and 250 games through the built server, with a late finish and a new start that each delay all the rest, and a redraw that holds back all the rest.
 
     stet prove --thorough
     stet test --thorough --scripts

@@ -134,4 +134,8 @@ dialog .changes { max-height: 40vh; overflow-y: auto }
 }
 
 @media (width < 48rem) { .nudge { bottom: 5rem } }
-@media print { .nudge, .latest, .banner select { display: none } }
+
+@media print {
+  .nudge, .latest, .banner select { display: none }
+  .game.elsewhere { border-style: dashed; opacity: 1 }
+}

@@ -79,7 +79,7 @@ test "every game is whole on paper, whatever the strips, the names and the start
 
     shown = organizer.send(Server.notice_board.published())
     expect_whole(on_paper("/"), shown, shown.draw.in_order())
-    for road in ["A road", "B road", "C road"] {
+    for road in Set.of(shown.draw.in_order().map(game => Text(game.bracket))) {
       tab = on_paper("/brackets?bracket={road.replace(" ", "+")}")
       expect_whole(tab, shown, shown.draw.in_order().filter(game => game.bracket == road))
     }

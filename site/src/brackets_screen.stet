@@ -60,17 +60,18 @@ view Bracket(shown: Tournament, name: Str) {
     </div>
   } else {
     <div class="scroller">
-      <div class="tree" style.width="{@width}rem" style.height="{@height}rem">
+      <div class="tree" style.--width="{@width}rem" style.--height="{@height}rem">
         <svg viewBox="0 0 {@width} {@height}" aria-hidden="true">
           <path d={connectors(@tree, @card_height)}/>
         </svg>
         for node in @tree.nodes key node.game.number {
           <div
             class="node"
+            style.order="{node.game.number}"
             style.left="{left_of(node)}rem"
             style.top="{top_of(node, @card_height)}rem"
-            style.width="{card_width}rem"
-            style.height="{@card_height}rem"
+            style.--width="{card_width}rem"
+            style.--height="{@card_height}rem"
           >
             <GameCard shown={shown} game={node.game} is_dated links_teams/>
           </div>

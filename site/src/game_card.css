@@ -33,3 +33,12 @@ a.name:not(:hover) { text-decoration: none }
 .handle { fill: none; stroke: currentColor; stroke-width: 2.4; stroke-linecap: round }
 .cap { fill: currentColor }
 .granite { fill: #8f9aa6 }
+
+@media screen { .on-paper { display: none } }
+
+@media print {
+  .game { break-inside: avoid }
+  .game-head { flex-wrap: wrap }
+  .name, .stage { overflow: visible; overflow-wrap: anywhere; white-space: normal }
+  .when { color: inherit; font-weight: 600 }
+}

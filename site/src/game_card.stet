@@ -5,6 +5,7 @@ import ../../share/tournament { Tournament }
 import ./page_clock
 
 // `children` go along the bottom. Away from the board, a card `is_dated` with its time and strip.
+// On paper, every card has its time.
 pub view GameCard(
   shown: Tournament,
   game: Game,
@@ -28,6 +29,8 @@ pub view GameCard(
         <span class="when">{rink_time.day_and_clock(game.start)}</span>
         <StripName game={game}/>
       </div>
+    } else {
+      <span class="when on-paper">{rink_time.day_and_clock(game.start)}</span>
     }
     for side in Side.all {
       <SideLine shown={shown} game={game} side={side} links_team={links_teams}/>

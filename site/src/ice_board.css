@@ -21,11 +21,8 @@
 .start { display: flex; flex-wrap: wrap; align-content: start; align-items: baseline; gap: 0 .75rem; font-size: .8rem }
 .slot { display: grid; gap: .4rem }
 
-@media print, (min-width: 48rem) {
-  .staggered .slot { grid-area: 1 / var(--column); grid-template-rows: auto 1fr; gap: .15rem }
-}
-
 @media screen and (min-width: 48rem) {
+  .staggered .slot { grid-area: 1 / var(--column); grid-template-rows: auto 1fr; gap: .15rem }
   .slot :global(.strip) { position: absolute; clip-path: inset(50%) }
 }
 
@@ -34,6 +31,12 @@
   .session { grid-template-columns: minmax(0, 1fr); gap: .4rem }
 }
 
+/* Paper has no room for a column for each strip, so a session's cards wrap, and each gives its own time and strip. */
 @media print {
-  .strip-names, .session { grid-template-columns: 3rem repeat(var(--strips), minmax(0, 1fr)); break-inside: avoid }
+  .day, .ice { display: block }
+  .day h2 { break-after: avoid }
+  .ice { overflow: visible; padding: 0; border: 0; background: none }
+  .strip-names, .vacant, .start, .slot h3 { display: none }
+  .session { grid-template-columns: repeat(auto-fill, minmax(10.25rem, 1fr)); gap: .3rem; break-inside: avoid }
+  .slot { grid-template-columns: minmax(0, 1fr) }
 }
