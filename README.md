@@ -49,7 +49,7 @@ A new start goes through the clash check, and the check for every yes, before it
 ### The checks don't refuse too much
 - **The clash check only objects to a draw that has a real clash,** though it counts games that have been played. Which clashes it then lists, and their wording, are only tested.
 - **Delaying a game never needs a yes** from a team that could already play in it. Nor does correcting a result that put the team out of that game, if nothing has been published or recorded since.
-- **The check before publishing passes a good draft.** That's one with no clash, where the part that isn't held back changes something, has no clash of its own, has every yes and gives no game a start that has passed. Listing the changes, and that the draft then goes out, are only tested. So is choosing what to hold back, and so that a yes never stops another change.
+- **The check before publishing passes a good draft.** That's one with no clash, where the part that isn't held back changes something, has no clash of its own, has every yes and gives no game a start that has passed. Listing the changes, and that the draft then goes out, are only tested. Nothing is held back from a draft that has every yes and no start that has passed. Otherwise, choosing what to hold back is only tested, and so is that a yes never stops another change.
 
 ### What a team is shown
 - **Its next game, and its games after a win and after a loss, come true.** In a draw with no clashes, however the games go, the team plays that game first and on that side. It then plays the game that was shown for that outcome, or no more if none was. Putting those games on the screen and in emails is only tested.

@@ -17,6 +17,10 @@ pub fn find(
   is_agreed: fn(Question) -> Bool,
 ) -> Held {
   claim if result.games.is_empty() { unagreed.is_empty() }
+  claim if unagreed.is_empty() and passed_starts(told.draw, draft, now).is_empty() {
+    result.games.is_empty()
+  }
+
   claim (every number in result.games { is_drawn_alike(told.draw.games, draft.games, number) })
     or every number: Int {
       result.games.has(number) or is_drawn_alike(told.draw.games, draft.games, number)
@@ -63,6 +67,8 @@ fn games_of(questions: [Question]) -> List<Int> {
 // A draft with no clash, and the published draw that it changes.
 data Edits { told: read Announced, draft: read Draw, redrawn: List<Int> }
 
+// The games that are waiting, those that `passed` unless they never needed a yes, and all that
+// depend on them.
 fn Edits.all_to_hold(
   self,
   waiting: [Int],
