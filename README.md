@@ -6,7 +6,7 @@ A curling tournament's schedule, which tells each team when it plays next if it 
 
 Open http://127.0.0.1:8081 and sign in. Under Organize, paste the teams into Entries, lay out a draw in Draft, and publish it. Captains create an account, or are invited under People, and you name them in Entries. Emails are printed, until you set up a relay. The server also starts with no settings, but then has no organizer. This and the tests need Node 22.15 or later, and some tests need Chromium.
 
-[NOTES.md](NOTES.md) has the rules, and who may do what.
+[NOTES.md](NOTES.md) has the rules.
 
 ## What's proved
 These hold for any draw, and for every way that its remaining games could turn out (`stet prove`).

@@ -10,7 +10,7 @@ const step = 5m
 
 // ## What the delays have to be
 
-// Rule 14: nothing about a game changes but its start.
+// Rule 12: nothing about a game changes but its start.
 pub spec fn only_moves(was: Draw, next: Draw) -> Bool {
   next.timing == was.timing
     and (every number, _ in next.games { was.games.has(number) })
@@ -19,7 +19,7 @@ pub spec fn only_moves(was: Draw, next: Draw) -> Bool {
     }
 }
 
-// Rule 12: and that's no earlier.
+// Rule 12, for a late finish: and that start is no earlier.
 pub spec fn only_delays(was: Draw, next: Draw) -> Bool {
   only_moves(was, next) and every number, game in was.games {
     next.games.get(number) is some(moved) and game.start <= moved.start

@@ -1,4 +1,4 @@
-// Which of the draft's changes have to wait, while teams are being asked. Rule 16 is that one more
+// Which of the draft's changes have to wait, while teams are being asked. Rule 15 is that one more
 // yes never adds to them.
 import ../share/clashes
 import ../share/draw { Draw, Game, is_drawn_alike }

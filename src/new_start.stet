@@ -69,7 +69,7 @@ export mutation confirm(
   captain_mail.send_delays(db, edit tx, "a change of start", moved)
 }
 
-// Rules 13 and 14. The game has the start that was typed, where it still follows the games that
+// Rules 12 and 13. The game has the start that was typed, where it still follows the games that
 // came before it, and every other game makes way.
 spec fn restarts(was: Draw, next: Draw, number: Int, typed: time.TimeOfDay, now: Moment) -> Bool {
   game = was.games.get(number) else return false

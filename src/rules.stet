@@ -143,7 +143,7 @@ fn State.all_agree_to(self, next: Draw) -> Bool {
   agreement.questions(@announced, next).all(question => @has_agreed(question))
 }
 
-// Rule 15: if a game is later than in `was`, nobody is left asked, or agreed, to play it sooner.
+// Rule 14: if a game is later than in `was`, nobody is left asked, or agreed, to play it sooner.
 fn State.has_forgotten_since(self, was: Draw) -> Bool {
   claim result == every key: RequestKey {
     if @requests.row(key) is not none
@@ -217,7 +217,7 @@ fn check_late_finishes(before: State, after: State, edit tx: saved_state.Tx) {
   )
 }
 
-// Rules 10 and 17. Closing the tournament clears its games, and doesn't take back their results.
+// Rule 10. Closing the tournament clears its games, and doesn't take back their results.
 fn check_teams_are_told(before: State, after: State, edit tx: saved_state.Tx) {
   (was, next) = (before.announced.draw, after.announced.draw)
   (overturned, called_off) = (overturned_results(was, next), games_called_off(was, next))
