@@ -61,22 +61,22 @@ pub type LineUps = Map<Int, (TeamId, TeamId)>
 pub fn every_line_up(draw: Draw) -> List<LineUps> {
   numbers = draw.games.keys().sorted()
   List.filled_by(1 << numbers.size, coins => {
-    var line_ups = LineUps(), places = Map<Entrant, TeamId>()
+    var line_ups = LineUps(), teams = Map<Entrant, TeamId>()
     for index, number in numbers {
       next = draw.games.get(number) else never
-      (red, yellow) = (team_in(places, next.red), team_in(places, next.yellow))
+      (red, yellow) = (team_in(teams, next.red), team_in(teams, next.yellow))
       winner = draw.results.get(number)?.winner else Side.all[(coins >> index) & 1]
       line_ups[number] = (red, yellow)
-      places[:winner_of(number)] = if winner == :red { red } else { yellow }
-      places[:loser_of(number)] = if winner == :red { yellow } else { red }
+      teams[:winner_of(number)] = if winner == :red { red } else { yellow }
+      teams[:loser_of(number)] = if winner == :red { yellow } else { red }
     }
 
     line_ups
   })
 }
 
-fn team_in(places: Map<Entrant, TeamId>, entrant: Entrant) -> TeamId {
-  if entrant is :team(id) { id } else { places.get(entrant) else never }
+fn team_in(teams: Map<Entrant, TeamId>, entrant: Entrant) -> TeamId {
+  if entrant is :team(id) { id } else { teams.get(entrant) else never }
 }
 
 test "a game ends when its result is in, or else when its time is up" {

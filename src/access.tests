@@ -7,13 +7,13 @@ import ../share/fixture { Fixture }
 import ../share/game_form { GameForm }
 import ../share/rink_time
 import ./account { joined, signed_in }
-import ./answering { Asked, ask_teams, asked_for_one_o_clock, first_request, say, with_captains }
+import ./answering { Asked }
 import ./delays { Delay }
-import ./drafting { change, move }
-import ./entries { Details, ListedEntry, name_captain }
+import ./drafting
+import ./entries { Details, ListedEntry }
 import ./main { play }
 import ./people { id_of, invited }
-import ./publishing { published }
+import ./publishing
 import ./roads
 import ./notice_board
 import ./asking
@@ -21,6 +21,9 @@ import ./results
 import ./running_late
 import ./new_start { Moves }
 import ./closing
+import ./testing/readings { first_request }
+import ./testing/steps { ask_teams, move, name_captain, say }
+import ./testing/tournaments { asked_for_one_o_clock, published, with_captains }
 
 // This fails if a user can see or change what's another's, or use what's only for staff. It finds
 // each export by itself. What the app is meant to share is listed here.

@@ -1,48 +1,19 @@
 import tasks
 import test_tabs { css }
-import server/scenarios { TestClient, anonymous, kill, start, wait }
+import server/scenarios { anonymous, kill, start, wait }
 import ../share/draw { at, game }
 import ./account { joined }
 import ./asking
-import ./drafting { add, change, drafted, in_draft, move }
-import ./entries { name_captain }
+import ./entries
 import ./main { play }
 import ./people { id_of, invited }
-import ./publishing { public_draw, public_start, publish_draft, published, wait_until }
+import ./publishing
 import ./notice_board
-
-// The captains of Aitken, Baird, Craik and Duff, in that order.
-pub fn with_captains(organizer: TestClient) -> List<TestClient> {
-  var captains = List<TestClient>()
-  for i, name in ["ann", "bo", "cy", "di"] {
-    (captain, id) = invited(name)
-    name_captain(organizer, i + 1, id)
-    captains.push(captain)
-  }
-
-  captains
+import ./testing/readings { first_request, in_draft, public_draw, public_start }
+import ./testing/steps {
+  add, ask_teams, change, move, name_captain, publish_draft, say, wait_until,
 }
-
-pub fn ask_teams(organizer: TestClient, note: Str = "") {
-  organizer.send(Server.asking.ask(Seen.of(organizer.send(Server.asking.canvass()).unasked), note))
-}
-
-pub fn first_request(captain: TestClient) -> Seen<Asked> {
-  Seen.of(captain.send(Server.answering.inbox())[0].asked)
-}
-
-pub fn say(captain: TestClient, is_accepted: Bool, reason: Str = "") {
-  captain.send(Server.answering.reply(first_request(captain), is_accepted, reason))
-}
-
-// The organizer and the captains, once she has asked to play the final at 13:00 and not 14:00.
-pub fn asked_for_one_o_clock() -> (TestClient, List<TestClient>) {
-  organizer = published()
-  captains = with_captains(organizer)
-  move(organizer, 3, at(13))
-  ask_teams(organizer, "The ice is free.")
-  (organizer, captains)
-}
+import ./testing/tournaments { asked_for_one_o_clock, drafted, published, with_captains }
 
 const not_agreed = "This can't be published until every team that it affects has agreed."
 const closed = "That request is closed. The draw shows when the game starts."

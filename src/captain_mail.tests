@@ -1,13 +1,12 @@
 import random
 import server/scenarios { Checkpoint, checkpoint, last_as_reply, wait }
 import ../share/draw { at }
-import ./answering { ask_teams, with_captains }
-import ./drafting { change, move }
-import ./entries { name_captain }
+import ./answering
 import ./main { play }
 import ./people { invited }
-import ./weekend { may_be_refused }
-import ./publishing { publish_draft, published }
+import ./publishing
+import ./testing/steps { ask_teams, change, may_be_refused, move, name_captain, publish_draft }
+import ./testing/tournaments { published, with_captains }
 
 // The lines of the last email to this captain, once it has had time to arrive.
 fn mail_to(name: Str, since: Checkpoint) -> List<Text> {

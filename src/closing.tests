@@ -1,14 +1,13 @@
 import test_tabs { css }
 import server/scenarios { anonymous }
 import ../share/draw { at, game }
-import ./answering { asked_for_one_o_clock }
-import ./drafting { add }
 import ./entries
 import ./main { play }
 import ./notice_board
-import ./publishing { public_draw, publish_draft, wait_until }
-import ./results { enter_score }
 import ./account
+import ./testing/readings { public_draw }
+import ./testing/steps { add, enter_score, publish_draft, wait_until }
+import ./testing/tournaments { asked_for_one_o_clock }
 
 test "a tournament isn't closed while a game is still to be played" with scenarios {
   play(() => {

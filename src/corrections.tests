@@ -1,37 +1,12 @@
 // What's announced and mailed when a result calls a game off, is corrected or is taken back.
-import server/scenarios { TestClient, checkpoint, last_as_reply, wait }
+import server/scenarios { TestClient, wait }
 import ../share/draw { Side, at }
-import ./drafting { move }
-import ./entries { name_captain }
 import ./main { play }
-import ./notice_board
 import ./people { invited }
-import ./publishing { published, published_with_a_late_final, wait_until }
-import ./results { enter_score, seen_now }
-import ./running_late { published_seven }
-
-pub const captain_names: List<Text> = ["ann", "bo", "cy", "di", "eve", "fay"]
-
-// Each announcement and each email is on one line. `mail` is by captain, and leaves out the link.
-pub data Sent { news: List<Text> = [], mail: Map<Text, List<Text>> = Map() }
-
-// All that's announced and mailed because of `action`.
-pub fn sent_by<E>(action: fn() fails E) -> Sent {
-  visitor = scenarios.anonymous()
-  (since, old_count) = (checkpoint(), visitor.send(Server.notice_board.news()).size)
-  action()
-  wait(20s)
-  notices = visitor.send(Server.notice_board.news()).reversed()
-  var sent = Sent { news: notices[old_count..].map(notice => notice.changes.join(" ")) }
-  for name in captain_names {
-    for letter in since.outgoing_calls("MAIL {name}@example.com") {
-      lines = last_as_reply([letter]).body.lines().filter(line => not line.is_blank())
-      sent.mail.get_or_insert(name, []).push(lines[..lines.size - 1].join(" "))
-    }
-  }
-
-  sent
-}
+import ./results
+import ./testing/readings { Sent, seen_now, sent_by }
+import ./testing/steps { enter_score, move, name_captain, wait_until }
+import ./testing/tournaments { published, published_seven, published_with_a_late_final }
 
 // One announcement, which Ann and one other captain are each mailed with a line for their team.
 fn told(news: Str, ann: Str, other: (Str, Str)) -> Sent {

@@ -1,40 +1,15 @@
 import test_tabs { css }
 import time
 import server/scenarios { TestClient }
-import ../share/draw { at, four_team_draw, game }
+import ../share/draw { at, game }
 import ../share/paths
 import ./account { signed_in }
 import ./main { play }
 import ./roads
 import ./entries
-
-// Enters Aitken, Baird, Craik and Duff as teams 1 to 4, and drafts `four_team_draw` for them.
-pub fn drafted() -> TestClient {
-  organizer = signed_in("admin")
-  organizer.send(Server.entries.add("Aitken, Perth\nBaird, Ayr\nCraik, Forfar\nDuff, Kelso"))
-  for next in four_team_draw().in_order() { add(organizer, next) }
-  organizer
-}
-
-pub fn add(organizer: TestClient, next: Game) {
-  organizer.send(Server.drafting.add_game(GameForm(next)))
-}
-
-pub fn in_draft(organizer: TestClient, number: Int) -> Game {
-  copy organizer.send(Server.drafting.desk()).tournament.draw.games.get(number) else never
-}
-
-pub fn change(organizer: TestClient, number: GameNumber, make_edit: fn(edit GameForm)) {
-  saved = GameForm(in_draft(organizer, number))
-  var typed = copy saved
-  make_edit(edit typed)
-  _ = organizer.send(Server.drafting.update_game(number, Edit.of(saved, typed)))
-}
-
-pub fn move(organizer: TestClient, number: GameNumber, start: Moment) {
-  local = rink_time.local(start)
-  change(organizer, number, typed => { (typed.date, typed.time) = (local.date, local.time) })
-}
+import ./testing/readings { in_draft }
+import ./testing/steps { add, change, move }
+import ./testing/tournaments { drafted }
 
 fn clashes_in_draft(organizer: TestClient) -> List<Text> {
   organizer.send(Server.drafting.desk()).clashes

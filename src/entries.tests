@@ -1,15 +1,10 @@
 import test_tabs { css }
-import server/scenarios { TestClient }
+import server/scenarios
 import ./account { joined, signed_in }
 import ./main { play }
 import ./people { id_of, invited }
-import ./publishing { published }
-
-pub fn name_captain(organizer: TestClient, team: TeamId, captain_id: Str) {
-  entry = organizer.send(Server.entries.list()).first_where(it => it.id == team) else never
-  change = Edit.of(entry.details, Details { ..entry.details, captain_id: Text(captain_id) })
-  _ = organizer.send(Server.entries.update(team, change))
-}
+import ./testing/steps { name_captain }
+import ./testing/tournaments { published }
 
 test "the organizer enters teams, names a captain and removes a team" with scenarios, test_tabs {
   play(() => {

@@ -5,15 +5,16 @@ import test_tabs { css }
 import server/scenarios { TestClient }
 import ../share/draw { at, draw_of, game }
 import ./account { signed_in }
-import ./answering { ask_teams }
-import ./corrections { captain_names }
+import ./answering
 import ./delays { any_entrant, crowded_draw }
-import ./drafting { change, move }
-import ./entries { name_captain }
+import ./drafting
+import ./entries
 import ./main { play }
 import ./people { invited }
-import ./publishing { Preview, public_draw, publish_draft, wait_until }
-import ./running_late { as_published, places, published_seven }
+import ./publishing { Preview }
+import ./testing/readings { public_draw, starts_and_strips }
+import ./testing/steps { ask_teams, change, move, name_captain, publish_draft, wait_until }
+import ./testing/tournaments { as_published, captain_names, published_seven }
 
 fn plan_of(organizer: TestClient) -> Preview { organizer.send(Server.publishing.preview()) }
 
@@ -53,12 +54,12 @@ test "an agreed game waits for the one that it needs, and a delay goes out witho
     expect tab.texts(css(".changes li"))
       == ["Game 7 starts 30 min later: Sat 6 Mar, 17:30 on strip A."]
     publish_draft(organizer)
-    expect places(public_draw()) == seventh_delayed
+    expect starts_and_strips(public_draw()) == seventh_delayed
     expect publish_draft(organizer) fails e and e.message == not_agreed
 
     accept(["eve", "fay"], [3])
     publish_draft(organizer)
-    expect places(public_draw()) == "09:00A 09:00B 11:00A 11:30B 13:30A 14:00B 17:30A"
+    expect starts_and_strips(public_draw()) == "09:00A 09:00B 11:00A 11:30B 13:30A 14:00B 17:30A"
   })
 }
 
@@ -69,7 +70,7 @@ test "so does a game that needs that one, and so on" with scenarios {
     accept(captain_names, [5, 7])
     expect plan_of(organizer).held_games == [3, 5, 7]
     publish_draft(organizer)
-    expect places(public_draw()) == as_published.replace("14:00B", "14:00C")
+    expect starts_and_strips(public_draw()) == as_published.replace("14:00B", "14:00C")
   })
 }
 
@@ -91,7 +92,7 @@ test "a redraw that's partly agreed waits whole, and a delay goes out without it
     expect plan.held_games == [3, 5, 6] and plan.warnings.is_empty()
     expect plan.changes == ["Game 7 starts 30 min later: Sat 6 Mar, 17:30 on strip A."]
     publish_draft(organizer)
-    expect places(public_draw()) == seventh_delayed
+    expect starts_and_strips(public_draw()) == seventh_delayed
     expect public_draw().games.get(3)?.yellow == :team(6)
   })
 }
@@ -105,7 +106,7 @@ test "a delay goes out even if a start that every team accepted has since passed
     expect organizer.open_tab("/organize")
       .is_visible("Held back: games 3 and 5. It's too late for the draft's start for game 3.")
     publish_draft(organizer)
-    expect places(public_draw()) == seventh_delayed
+    expect starts_and_strips(public_draw()) == seventh_delayed
     expect publish_draft(organizer) fails e
       and e.message == "Game 3 would start at Sat 6 Mar, 11:00, which has passed."
   })
@@ -141,7 +142,7 @@ test "so does a change of timing that doesn't work without what's held back" wit
     expect publish_draft(organizer) fails e and e.message == not_agreed
     accept(captain_names, [2])
     publish_draft(organizer)
-    expect places(public_draw()) == "08:55A 08:55B 11:15A 11:30B 14:00A 14:05B 17:00A"
+    expect starts_and_strips(public_draw()) == "08:55A 08:55B 11:15A 11:30B 14:00A 14:05B 17:00A"
   })
 }
 

@@ -3,13 +3,12 @@ import calls { Seen }
 import test_tabs { BrowserTab, css }
 import server/scenarios { TestClient }
 import ../share/draw { at }
-import ./corrections { Sent, sent_by }
-import ./drafting { in_draft }
+import ./drafting
 import ./main { play }
-import ./publishing { public_draw, wait_until }
-import ./results { enter_score, seen_now }
-import ./running_late { published_seven }
-import ./weekend { draft_of }
+import ./results
+import ./testing/readings { Sent, draft_of, in_draft, public_draw, seen_now, sent_by }
+import ./testing/steps { enter_score, wait_until }
+import ./testing/tournaments { published_seven }
 
 test "pressing a key twice on Correct leaves an early walkover as it was"
     with scenarios, test_tabs {

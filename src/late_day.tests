@@ -6,15 +6,15 @@ import ../share/draw { Draw, Game, Result, Score, at, every_line_up }
 import ../share/fixture { fixture_of }
 import ../share/rink_time
 import ../share/tournament { time_and_place }
-import ./corrections { Sent, captain_names, sent_by }
 import ./delays { plain_delays }
-import ./drafting { move }
 import ./main { play }
-import ./new_start { give_start }
-import ./publishing { public_draw, publish_draft, wait_until }
-import ./results { enter_score, seen_now }
-import ./running_late { Ending, published_seven, read_and_confirm }
-import ./weekend { draft_of, may_be_refused }
+import ./results
+import ./running_late { Ending }
+import ./testing/readings { Sent, draft_of, public_draw, seen_now, sent_by }
+import ./testing/steps {
+  enter_score, give_start, may_be_refused, move, publish_draft, read_and_confirm, wait_until,
+}
+import ./testing/tournaments { captain_names, published_seven }
 
 test "every late finish does just what the model says" (seed: u64) with scenarios {
   set_time_limit(3m)

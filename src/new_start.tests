@@ -4,26 +4,17 @@ import test_tabs { css, open_tab }
 import server/scenarios { TestClient, kill, start, wait }
 import ../share/draw { at, game }
 import ./account { signed_in }
-import ./answering { ask_teams, say }
-import ./corrections { Sent, sent_by }
-import ./drafting { change, move }
+import ./answering
 import ./main { play }
 import ./people { invited }
-import ./publishing { public_draw, publish_draft, wait_until }
-import ./results { enter_score, seen_now }
-import ./running_late { as_published, places, published_seven, run_late }
-import ./weekend { draft_of }
-
-fn clock_at(moment: Moment) -> time.TimeOfDay { rink_time.local(moment).time }
-
-fn read_moves(organizer: TestClient, number: Int, new_start: Moment) -> Moves {
-  organizer.send(Server.new_start.preview(seen_now(number), clock_at(new_start)))
+import ./publishing
+import ./results
+import ./testing/readings { Sent, draft_of, public_draw, seen_now, sent_by, starts_and_strips }
+import ./testing/steps {
+  ask_teams, change, clock_at, enter_score, give_start, move, publish_draft, read_moves, run_late,
+  say, wait_until,
 }
-
-pub fn give_start(organizer: TestClient, number: Int, new_start: Moment) {
-  listed = Seen.of(read_moves(organizer, number, new_start))
-  organizer.send(Server.new_start.confirm(seen_now(number), clock_at(new_start), listed))
-}
+import ./testing/tournaments { as_published, published_seven }
 
 fn at_half_past_ten() -> TestClient {
   organizer = published_seven()
@@ -48,7 +39,7 @@ test "a new start delays only what has to move, and each captain hears of just t
 
     kill()
     start([])
-    expect places(public_draw()) == third_at_quarter_to_twelve
+    expect starts_and_strips(public_draw()) == third_at_quarter_to_twelve
     expect public_draw().late_finishes.is_empty()
     expect not organizer.send(Server.publishing.preview()).has_changes
   })
@@ -60,7 +51,7 @@ test "a new start isn't rounded, and is announced even if nothing else moves" wi
     var expected = Sent { news: ["Game 3 starts 8 min later: Sat 6 Mar, 11:23 on strip A."] }
     for name in ["eve", "fay"] { expected.mail[name] = expected.news }
     expect sent_by(() => give_start(organizer, 3, at(11, 23))) == expected
-    expect places(public_draw()) == as_published.replace("11:15", "11:23")
+    expect starts_and_strips(public_draw()) == as_published.replace("11:15", "11:23")
   })
 }
 
@@ -69,7 +60,7 @@ test "a new start may be the current minute" with scenarios {
     organizer = published_seven()
     wait_until(at(9, 20) + 30s)
     give_start(organizer, 2, at(9, 20))
-    expect places(public_draw()) == "09:00A 09:20B 11:15A 11:50B 14:00A 14:20B 17:00A"
+    expect starts_and_strips(public_draw()) == "09:00A 09:20B 11:15A 11:50B 14:00A 14:20B 17:00A"
   })
 }
 
@@ -79,7 +70,7 @@ test "the games that followed a game still do, even if its new start is after th
     organizer = published_seven()
     wait_until(at(8, 30))
     give_start(organizer, 1, at(11, 30))
-    expect places(public_draw()) == "11:30A 09:00B 13:30A 14:00B 16:00A 16:30B 18:30A"
+    expect starts_and_strips(public_draw()) == "11:30A 09:00B 13:30A 14:00B 16:00A 16:30B 18:30A"
   })
 }
 
@@ -90,7 +81,7 @@ test "a game that's given a new start loses its late finish" with scenarios {
     run_late(organizer, 1, at(11, 22))
     wait_until(at(11))
     give_start(organizer, 1, at(11))
-    expect places(public_draw()) == "11:00A 09:00B 13:00A 13:30B 15:30A 16:00B 18:00A"
+    expect starts_and_strips(public_draw()) == "11:00A 09:00B 13:00A 13:30B 15:30A 16:00B 18:00A"
     expect public_draw().late_finishes.is_empty()
   })
 }
@@ -103,14 +94,16 @@ test "a new start publishes nothing from the draft, which takes the starts that 
     move(organizer, 6, at(15))
     move(organizer, 7, at(18))
     give_start(organizer, 3, at(11, 45))
-    expect places(public_draw()) == third_at_quarter_to_twelve
-    expect places(draft_of(organizer)) == "09:00A 09:00B 11:45C 11:30B 14:15A 15:00B 18:00A"
+    expect starts_and_strips(public_draw()) == third_at_quarter_to_twelve
+    expect starts_and_strips(draft_of(organizer))
+      == "09:00A 09:00B 11:45C 11:30B 14:15A 15:00B 18:00A"
 
     // Nor does it matter that the draft has a clash, or another start for the game itself.
     move(organizer, 3, at(14))
     give_start(organizer, 3, at(12))
-    expect places(public_draw()) == "09:00A 09:00B 12:00A 11:30B 14:30A 14:30B 17:00A"
-    expect places(draft_of(organizer)) == "09:00A 09:00B 14:00C 11:30B 14:30A 15:00B 18:00A"
+    expect starts_and_strips(public_draw()) == "09:00A 09:00B 12:00A 11:30B 14:30A 14:30B 17:00A"
+    expect starts_and_strips(draft_of(organizer))
+      == "09:00A 09:00B 14:00C 11:30B 14:30A 15:00B 18:00A"
   })
 }
 
@@ -243,8 +236,8 @@ test "an earlier start needs a yes from both teams, for that very time, as it's 
     var expected = Sent { news: ["Game 3 starts 15 min earlier: Sat 6 Mar, 11:00 on strip A."] }
     for name in ["eve", "fay"] { expected.mail[name] = expected.news }
     expect sent_by(() => give_start(organizer, 3, at(11))) == expected
-    expect places(public_draw()) == as_published.replace("11:15A", "11:00A")
-    expect places(draft_of(organizer)) == as_published.replace("11:15A", "11:00C")
+    expect starts_and_strips(public_draw()) == as_published.replace("11:15A", "11:00A")
+    expect starts_and_strips(draft_of(organizer)) == as_published.replace("11:15A", "11:00C")
 
     // Taking back a new start is moving earlier, and the old yes has gone.
     give_start(organizer, 3, at(11, 10))
@@ -310,13 +303,14 @@ test "a game that's given a later start isn't brought forward until its teams ag
 
     change(organizer, 7, typed => { typed.strip = 2 })
     publish_draft(organizer)
-    expect places(public_draw()) == "09:00A 09:00B 11:45A 11:30B 14:15A 14:15B 17:00B"
-    expect places(draft_of(organizer)) == "09:00A 09:00B 11:00A 11:30B 14:15A 14:15B 17:00B"
+    expect starts_and_strips(public_draw()) == "09:00A 09:00B 11:45A 11:30B 14:15A 14:15B 17:00B"
+    expect starts_and_strips(draft_of(organizer))
+      == "09:00A 09:00B 11:00A 11:30B 14:15A 14:15B 17:00B"
 
     ask_teams(organizer)
     for captain in captains { say(captain, true) }
     publish_draft(organizer)
-    expect places(public_draw()) == "09:00A 09:00B 11:00A 11:30B 14:15A 14:15B 17:00B"
+    expect starts_and_strips(public_draw()) == "09:00A 09:00B 11:00A 11:30B 14:15A 14:15B 17:00B"
   })
 }
 
@@ -328,7 +322,7 @@ test "a yes outlasts other games' delays, but not one that another game causes t
     captains = agreed_to_eleven(organizer)
     wait_until(at(9, 20))
     give_start(organizer, 2, at(9, 20))
-    expect places(public_draw()) == "09:00A 09:20B 11:15A 11:50B 14:00A 14:20B 17:00A"
+    expect starts_and_strips(public_draw()) == "09:00A 09:20B 11:15A 11:50B 14:00A 14:20B 17:00A"
     expect answers_of(captains) == [:accepted, :accepted]
 
     wait_until(at(10, 55))
@@ -359,7 +353,7 @@ test "of two organizers who confirm different starts at once, only one is publis
     })
 
     expect statuses.sorted() == [200, 400] and sent.news.size == 1
-    expect places(public_draw())
+    expect starts_and_strips(public_draw())
       == if statuses[first] == 200 {
         third_at_quarter_to_twelve
       } else {
@@ -378,14 +372,14 @@ test "a new start and its delays are saved together, even if the server crashes 
     confirming = Server.new_start.confirm(seen_now(3), clock_at(at(11, 45)), listed)
     sent = sent_by(() => {
       _ = simulate(() => same_call.post_call(confirming))
-      shown = places(public_draw())
+      shown = starts_and_strips(public_draw())
       expect shown == as_published or shown == third_at_quarter_to_twelve
-      expect places(draft_of(organizer)) == shown
+      expect starts_and_strips(draft_of(organizer)) == shown
       same_call.send(confirming)
       wait(30m)
     })
 
-    expect places(public_draw()) == third_at_quarter_to_twelve
+    expect starts_and_strips(public_draw()) == third_at_quarter_to_twelve
     expect sent.news.size == 1 and sent.mail.size == 6
   })
 }
@@ -419,10 +413,10 @@ test "the organizer gives a start, reads the delays, and reads them again if the
     expect tab.texts(css("dialog li")) == listed
     tab.click("Confirm")
     expect tab.is_visible(list_changed) and tab.texts(css("dialog li")) == listed[..1]
-    expect places(public_draw()) == as_published.replace("14:00B", "14:30B")
+    expect starts_and_strips(public_draw()) == as_published.replace("14:00B", "14:30B")
 
     tab.click("Confirm")
-    expect places(public_draw()) == "09:00A 09:00B 11:45A 11:30B 14:15A 14:30B 17:00A"
+    expect starts_and_strips(public_draw()) == "09:00A 09:00B 11:45A 11:30B 14:15A 14:30B 17:00A"
     expect tab.count(css("dialog")) == 0
 
     elgin = open_tab("/teams/5", browser: "visitor")
@@ -450,7 +444,7 @@ test "a game that has begun can be given a new start, and then no longer shows a
     expect tab.is_visible("Game 1 on strip A moves from Sat 6 Mar, 09:00 to 10:47.")
     expect tab.is_visible("No other game has to move.")
     tab.click("Confirm")
-    expect places(public_draw()) == "10:47A 09:00B 13:00A 13:30B 15:30A 16:00B 18:00A"
+    expect starts_and_strips(public_draw()) == "10:47A 09:00B 13:00A 13:30B 15:30A 16:00B 18:00A"
     expect tab.count(css(".status")) == 0
       and tab.texts(css("section h2")) == ["Coming up", "Played"]
   })

@@ -3,14 +3,12 @@ import test_tabs { css, open_tab }
 import server/scenarios
 import ../share/draw { at }
 import ./account { joined, sign_in_by_form, signed_in }
-import ./answering { with_captains }
-import ./drafting { change, drafted, move }
+import ./drafting
 import ./main { play }
-import ./publishing { publish_draft, wait_until }
 import ./entries
-import ./results { enter_score }
 import ./roads
-import ./running_late { run_late }
+import ./testing/steps { change, enter_score, move, publish_draft, run_late, wait_until }
+import ./testing/tournaments { drafted, with_captains }
 
 test "a captain sees their next game for either outcome, as the day goes on"
     with scenarios, test_tabs {

@@ -6,14 +6,12 @@ import ../share/draw { Game, Side, Strip, Timing, at, strip_letter }
 import ../share/rink_time
 import ../share/tournament { Tournament }
 import ./account { signed_in }
-import ./drafting { Settings, change }
+import ./drafting { Settings }
 import ./main { play }
-import ./publishing { publish_draft, wait_until }
-import ./new_start { give_start }
 import ./notice_board
-import ./results { enter_score }
 import ./roads
 import ./entries
+import ./testing/steps { change, enter_score, give_start, publish_draft, wait_until }
 
 // Upright A4, inside margins of half an inch, in pixels.
 const paper_width = 698

@@ -1,48 +1,12 @@
 import test_tabs { css, open_tab }
-import server/scenarios { TestClient, anonymous, kill, start, wait }
+import server/scenarios { anonymous, kill, start, wait }
 import ../share/draw { at, four_team_draw, game }
-import ./account { signed_in }
-import ./answering { with_captains }
-import ./drafting { add, change, drafted, in_draft, move }
-import ./entries
+import ./drafting
 import ./main { play }
 import ./notice_board
-
-// Publishes whatever the organizer is offered. `confirmed` is who she means to leave with no game.
-pub fn publish_draft(organizer: TestClient, message: Str = "", confirmed: List<Entrant>? = none) {
-  plan = organizer.send(Server.publishing.preview())
-  (seen, warned) = (Seen.of(plan.proposal), Seen.of(confirmed else plan.stranded))
-  organizer.send(Server.publishing.publish(seen, warned, confirmed is not none, message))
-}
-
-// The organizer, once she has published `four_team_draw`.
-pub fn published() -> TestClient {
-  organizer = drafted()
-  publish_draft(organizer)
-  organizer
-}
-
-// The organizer, once she has published a draw in which the losers play at 11:30 (game 3) and the
-// winners at 14:00 (game 4). The captains of Ayr, Biggar, Crieff and Dunblane are Ann, Bo, Cy and
-// Di.
-pub fn published_with_a_late_final() -> TestClient {
-  organizer = signed_in("admin")
-  organizer.send(Server.entries.add("Ayr\nBiggar\nCrieff\nDunblane"))
-  _ = with_captains(organizer)
-  add(organizer, game(1, at(9), 1, :team(1), :team(2)))
-  add(organizer, game(2, at(9), 2, :team(3), :team(4)))
-  add(organizer, game(3, at(11, 30), 1, :loser_of(1), :loser_of(2)))
-  add(organizer, game(4, at(14), 1, :winner_of(1), :winner_of(2)))
-  publish_draft(organizer)
-  wait(20s)  // for its mail
-  organizer
-}
-
-pub fn public_draw() -> Draw { copy anonymous().send(Server.notice_board.published()).draw }
-
-pub fn public_start(number: Int) -> Moment? { public_draw().games.get(number)?.start }
-
-pub fn wait_until(moment: Moment) { wait(moment - Clock.now()) }
+import ./testing/readings { in_draft, public_draw, public_start }
+import ./testing/steps { add, change, move, publish_draft, wait_until }
+import ./testing/tournaments { drafted, published }
 
 fn latest_changes() -> List<Text> {
   copy (anonymous().send(Server.notice_board.latest_news()) else never).changes

@@ -2,20 +2,13 @@ import test_tabs { css }
 import server/scenarios { TestClient }
 import ../share/draw { at, game }
 import ../share/outlook
-import ./answering { ask_teams, asked_for_one_o_clock, say, with_captains }
-import ./drafting { add, change, drafted, in_draft, move }
+import ./answering
+import ./drafting
 import ./main { play }
-import ./publishing { public_draw, public_start, publish_draft, published, wait_until }
 import ./entries
-
-pub fn seen_now(number: Int) -> Seen<Fixture> {
-  current = public_draw()
-  Seen.of(fixture_of(current, current.games.get(number) else never) else never)
-}
-
-pub fn enter_score(organizer: TestClient, number: Int, red: Int, yellow: Int) {
-  organizer.send(Server.results.record(seen_now(number), Score { red, yellow }))
-}
+import ./testing/readings { in_draft, public_draw, public_start, seen_now }
+import ./testing/steps { add, ask_teams, change, enter_score, move, publish_draft, say, wait_until }
+import ./testing/tournaments { asked_for_one_o_clock, drafted, published, with_captains }
 
 test "a score needs a winner, a game that has started, and both its teams" with scenarios {
   play(() => {

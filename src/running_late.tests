@@ -2,70 +2,27 @@
 import tasks
 import test_tabs { css, open_tab }
 import server/scenarios { TestClient, anonymous, kill, start, wait }
-import ../share/draw { at, game }
+import ../share/draw { at }
 import ./account { signed_in }
 import ./asking
 import ./closing
-import ./corrections { Sent, captain_names, sent_by }
-import ./drafting { add, change, in_draft, move }
-import ./entries { name_captain }
+import ./drafting
 import ./main { play }
 import ./notice_board
 import ./people { invited }
-import ./publishing { public_draw, publish_draft, wait_until }
-import ./results { enter_score, seen_now }
-
-fn seven_games() -> List<Game> {
-  [
-    game(1, at(9), 1, :team(1), :team(2)),
-    game(2, at(9), 2, :team(3), :team(4)),
-    game(3, at(11, 15), 1, :team(5), :team(6)),
-    game(4, at(11, 30), 2, :loser_of(1), :loser_of(2)),
-    game(5, at(14), 1, :winner_of(1), :winner_of(3)),
-    game(6, at(14), 2, :winner_of(4), :loser_of(3)),
-    game(7, at(17), 1, :winner_of(2), :winner_of(5)),
-  ]
+import ./publishing
+import ./results
+import ./testing/readings { Sent, in_draft, public_draw, seen_now, sent_by, starts_and_strips }
+import ./testing/steps {
+  change, enter_score, move, publish_draft, read_and_confirm, run_late, until, wait_until,
 }
-
-// The organizer, once she has published `seven_games` on three strips. The captains of Ayr, Biggar,
-// Crieff, Dunblane, Elgin and Forfar are Ann, Bo, Cy, Di, Eve and Fay.
-pub fn published_seven() -> TestClient {
-  organizer = signed_in("admin")
-  organizer.send(Server.entries.add("Ayr\nBiggar\nCrieff\nDunblane\nElgin\nForfar"))
-  for i, name in captain_names { name_captain(organizer, i + 1, invited(name).1) }
-  saved = organizer.send(Server.drafting.settings())
-  three_strips = drafting.Settings { ..saved, timing: draw.Timing { strips: 3 } }
-  _ = organizer.send(Server.drafting.save_settings(calls.Edit.of(saved, three_strips)))
-  for next in seven_games() { add(organizer, next) }
-  publish_draft(organizer)
-  wait(20s)  // for its mail
-  organizer
-}
-
-fn until(finish: Moment) -> Ending { :until(rink_time.local(finish).time) }
+import ./testing/tournaments { as_published, published_seven, seven_games }
 
 const seven_six = Ending.just_now(Score { red: 7, yellow: 6 })
 
 fn read_delays(organizer: TestClient, number: Int, finish: Moment) -> List<Delay> {
   organizer.send(Server.running_late.preview(seen_now(number), until(finish))).delays
 }
-
-pub fn read_and_confirm(organizer: TestClient, number: Int, ending: Ending) {
-  listed = organizer.send(Server.running_late.preview(seen_now(number), ending)).delays
-  organizer.send(Server.running_late.confirm(seen_now(number), ending, Seen.of(listed)))
-}
-
-pub fn run_late(organizer: TestClient, number: Int, finish: Moment) {
-  read_and_confirm(organizer, number, until(finish))
-}
-
-// Each game's start and strip, by number.
-pub fn places(shown: Draw) -> Text {
-  games = shown.games.values().sorted_by(it => it.number)
-  games.map(it => "{rink_time.clock(it.start)}{draw.strip_letter(it.strip)}").join(" ")
-}
-
-pub const as_published = "09:00A 09:00B 11:15A 11:30B 14:00A 14:00B 17:00A"
 
 fn desk(organizer: TestClient) -> drafting.Desk { organizer.send(Server.drafting.desk()) }
 
@@ -93,7 +50,7 @@ test "a late finish delays only what has to move, and each captain hears of just
 
     kill()
     start([])
-    expect places(public_draw()) == "09:00A 09:00B 11:25A 11:55B 14:00A 14:25B 17:00A"
+    expect starts_and_strips(public_draw()) == "09:00A 09:00B 11:25A 11:55B 14:00A 14:25B 17:00A"
     expect public_draw().late_finishes.get(1) == at(11, 22)
     expect not organizer.send(Server.publishing.preview()).has_changes
   })
@@ -107,11 +64,11 @@ test "a finish can be extended, a sooner result moves nothing, and taking that b
     wait_until(at(11, 20))
     run_late(organizer, 1, at(11, 45))
     extended = "09:00A 09:00B 11:45A 12:15B 14:15A 14:45B 17:00A"
-    expect places(public_draw()) == extended
+    expect starts_and_strips(public_draw()) == extended
 
     wait_until(at(11, 30))
     enter_score(organizer, 1, 7, 6)
-    expect places(public_draw()) == extended
+    expect starts_and_strips(public_draw()) == extended
     expect public_draw().results.get(1)?.finished == at(11, 30)
     move(organizer, 3, at(11, 35))
     expect desk(organizer).clashes.is_empty()
@@ -130,10 +87,10 @@ test "nothing is sent if nothing moves, and a late game keeps the tournament ope
     wait_until(at(15, 55))
     for number in 1..=4 { enter_score(organizer, number, 7, 4) }
     expect sent_by(() => run_late(organizer, 5, at(16, 30))) == Sent {}
-    expect places(public_draw()) == as_published
+    expect starts_and_strips(public_draw()) == as_published
     expect public_draw().late_finishes.get(5) == at(16, 30)
     run_late(organizer, 5, at(16, 31))
-    expect places(public_draw()) == as_published.replace("17:00", "17:05")
+    expect starts_and_strips(public_draw()) == as_published.replace("17:00", "17:05")
 
     wait_until(at(19))
     for number in [5, 6] { enter_score(organizer, number, 7, 4) }
@@ -157,7 +114,7 @@ test "a walkover that was given before its game's start isn't in the way" with s
     organizer.send(Server.results.give_walkover(seen_now(3), :red))
     wait_until(at(10, 55))
     run_late(organizer, 1, at(11, 22))
-    expect places(public_draw()) == "09:00A 09:00B 11:15A 11:55B 14:00A 14:25B 17:00A"
+    expect starts_and_strips(public_draw()) == "09:00A 09:00B 11:15A 11:55B 14:00A 14:25B 17:00A"
     expect organizer.send(Server.results.take_back(seen_now(3))) fails e
       and e.message.ends_with("Games 1 and 3 overlap on strip A.")
   })
@@ -172,8 +129,8 @@ test "a late finish publishes nothing from the draft, which takes the delays tha
     move(organizer, 7, at(18))
     wait_until(at(10, 55))
     run_late(organizer, 1, at(11, 22))
-    expect places(public_draw()) == "09:00A 09:00B 11:25A 11:55B 14:00A 14:25B 17:00A"
-    expect places(desk(organizer).tournament.draw)
+    expect starts_and_strips(public_draw()) == "09:00A 09:00B 11:25A 11:55B 14:00A 14:25B 17:00A"
+    expect starts_and_strips(desk(organizer).tournament.draw)
       == "09:00A 09:00B 11:25A 11:55C 14:00A 14:15B 18:00A"
     expect desk(organizer).clashing_games == [4, 6]
 
@@ -181,8 +138,9 @@ test "a late finish publishes nothing from the draft, which takes the delays tha
     organizer.send(Server.drafting.remove_game(Seen.of(in_draft(organizer, 6))))
     move(organizer, 7, at(14))
     run_late(organizer, 1, at(11, 30))
-    expect places(public_draw()) == "09:00A 09:00B 11:30A 12:00B 14:00A 14:30B 17:00A"
-    expect places(desk(organizer).tournament.draw) == "09:00A 09:00B 11:30A 12:00C 14:00A 14:00A"
+    expect starts_and_strips(public_draw()) == "09:00A 09:00B 11:30A 12:00B 14:00A 14:30B 17:00A"
+    expect starts_and_strips(desk(organizer).tournament.draw)
+      == "09:00A 09:00B 11:30A 12:00C 14:00A 14:00A"
   })
 }
 
@@ -289,7 +247,7 @@ test "a game that finished just now is saved with its delays, which are told to 
     for name in ["eve", "fay"] { expected.mail[name] = ["{cause} {sixth}"] }
     expect sent_by(() => read_and_confirm(organizer, 1, seven_six)) == expected
 
-    expect places(public_draw()) == "09:00A 09:00B 11:15A 11:40B 14:00A 14:10B 17:00A"
+    expect starts_and_strips(public_draw()) == "09:00A 09:00B 11:15A 11:40B 14:00A 14:10B 17:00A"
     expect public_draw().results.get(1)
       == draw.Result { winner: :red, score: Score { red: 7, yellow: 6 }, finished: at(11, 10) }
     expect not organizer.send(Server.publishing.preview()).has_changes
@@ -305,7 +263,8 @@ test "a game that finished on time moves and sends nothing" with scenarios {
     expect sent_by(() => read_and_confirm(organizer, 2, seven_six)) == Sent {}
     wait_until(at(11, 10))
     expect sent_by(() => enter_score(organizer, 1, 7, 6)) == Sent {}
-    expect places(public_draw()) == as_published and public_draw().late_finishes.is_empty()
+    expect starts_and_strips(public_draw()) == as_published
+      and public_draw().late_finishes.is_empty()
     expect public_draw().results.values().map(it => it.finished) == [at(11), at(11)]
   })
 }
@@ -352,7 +311,7 @@ test "two organizers who confirm at once don't both delay the games" with scenar
     })
 
     expect statuses.sorted() == [200, 400] and sent.news.size == 1
-    expect places(public_draw())
+    expect starts_and_strips(public_draw())
       == if public_draw().is_played(1) {
         "09:00A 09:00B 11:15A 11:40B 14:00A 14:10B 17:00A"
       } else {
@@ -374,12 +333,12 @@ test "a result and its delays are saved together, even if the server crashes or 
       // If the date jumps, "just now" is another minute, and its delays are rightly refused as
       // unread.
       _ = simulate(except: [:clock_jump], () => same_call.post_call(confirming))
-      expect public_draw().is_played(1) == (places(public_draw()) != as_published)
+      expect public_draw().is_played(1) == (starts_and_strips(public_draw()) != as_published)
       same_call.send(confirming)
       wait(30m)
     })
 
-    expect places(public_draw()) == "09:00A 09:00B 11:15A 11:40B 14:00A 14:10B 17:00A"
+    expect starts_and_strips(public_draw()) == "09:00A 09:00B 11:15A 11:40B 14:00A 14:10B 17:00A"
     expect sent.news.size == 1 and sent.mail.keys() == ["bo", "cy", "di", "eve", "fay"]
   })
 }
@@ -420,7 +379,7 @@ test "the organizer gives a finish, reads the delays, and reads them again if th
     expect tab.texts(css("dialog li")) == listed[..2] and public_draw().late_finishes.is_empty()
 
     tab.click("Confirm")
-    expect places(public_draw()) == "09:00A 09:00B 11:25A 11:55B 14:00A 14:30B 17:00A"
+    expect starts_and_strips(public_draw()) == "09:00A 09:00B 11:25A 11:55B 14:00A 14:30B 17:00A"
     expect tab.count(css("dialog")) == 0
   })
 }
@@ -458,7 +417,7 @@ test "once a game's time is up, its first score has to say when it finished"
     tab.click("Confirm")
     expect tab.is_visible("Game 1 finished at 11:11") and not public_draw().is_played(1)
     tab.click("Confirm")
-    expect places(public_draw()) == "09:00A 09:00B 11:15A 11:45B 14:00A 14:15B 17:00A"
+    expect starts_and_strips(public_draw()) == "09:00A 09:00B 11:15A 11:45B 14:00A 14:15B 17:00A"
     expect tab.is_visible("2 of 7 games played")
   })
 }

@@ -6,14 +6,14 @@ import ../share/draw { at, draw_of, four_team_draw, game }
 import ../share/tournament { Heading, Tournament }
 import ./asking
 import ./changes
-import ./corrections { Sent, sent_by }
-import ./drafting { change, in_draft, move }
+import ./drafting
 import ./main { play }
 import ./notice_board
-import ./publishing {
-  public_draw, public_start, publish_draft, published_with_a_late_final, wait_until,
-}
-import ./results { enter_score, seen_now }
+import ./publishing
+import ./results
+import ./testing/readings { Sent, in_draft, public_draw, public_start, seen_now, sent_by }
+import ./testing/steps { change, enter_score, move, publish_draft, wait_until }
+import ./testing/tournaments { published_with_a_late_final }
 
 // The organizer, once Ayr have won game 1 and she has swapped its winner and loser in the draft.
 fn swapped_after_a_win() -> TestClient {

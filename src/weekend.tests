@@ -8,14 +8,16 @@ import ../share/fixture { fixture_of }
 import ../share/outlook { outlook_for }
 import ../share/tournament { code_of, time_and_place }
 import ./agreement { Question }
-import ./answering { ask_teams, with_captains }
-import ./corrections { Sent, captain_names, sent_by }
-import ./drafting { add, change, drafted, move }
-import ./entries { name_captain }
+import ./answering
+import ./drafting
+import ./entries
 import ./main { play }
 import ./people { invited }
-import ./publishing { Preview, public_draw, publish_draft }
+import ./publishing { Preview }
 import ./results
+import ./testing/readings { Sent, draft_of, public_draw, sent_by }
+import ./testing/steps { add, ask_teams, change, may_be_refused, move, name_captain, publish_draft }
+import ./testing/tournaments { captain_names, drafted, with_captains }
 
 test "nobody is caught out, whatever the organizer does" (seed: u64) with scenarios {
   set_time_limit(3m)
@@ -65,7 +67,7 @@ data Model {
 }
 
 // Every team and game that go together on some path.
-fn places(shown: Draw) -> Set<(Int, Int)> {
+fn who_could_play(shown: Draw) -> Set<(Int, Int)> {
   var found = Set<(Int, Int)>()
   for way in every_line_up(shown) {
     for number, (red, yellow) in way {
@@ -83,8 +85,8 @@ fn Model.see(edit self, next: Draw) {
     expect every_line_up(next)[0].get(number) == every_line_up(@shown)[0].get(number)
   }
 
-  (had, has) = (places(@shown), places(next))
-  for (team, number) in places(next.without_results()) {
+  (had, has) = (who_could_play(@shown), who_could_play(next))
+  for (team, number) in who_could_play(next.without_results()) {
     start = (next.games.get(number) else never).start
     if has.has((team, number)) {
       @expect_fair(next, had, Question { team, game: number, start })
@@ -176,7 +178,9 @@ fn Model.expect_warned(self, next: Draw, plan: Preview) {
 }
 
 fn has_a_game(shown: Draw, team: Int) -> Bool {
-  places(shown).into_list().any(((it, number)) => it == team and not shown.results.has(number))
+  who_could_play(shown)
+    .into_list()
+    .any(((it, number)) => it == team and not shown.results.has(number))
 }
 
 // Whether this winner or loser has a later game, on each path.
@@ -210,11 +214,6 @@ fn expect_no_clash(shown: Draw) {
 
 // ## What people do
 
-// A mutation has to give its own refusal, and not leave that to the store's rules.
-pub fn may_be_refused(action: fn() fails calls.CallError) {
-  action() catch refusal { expect refusal.kind is :invalid }
-}
-
 fn publish_warned(organizer: TestClient, model: Model, plan: Preview) {
   if plan.stranded.is_empty() {
     publish_draft(organizer)
@@ -229,10 +228,6 @@ fn publish_warned(organizer: TestClient, model: Model, plan: Preview) {
   }
 
   model.expect_warned(public_draw(), plan)
-}
-
-pub fn draft_of(organizer: TestClient) -> Draw {
-  copy organizer.send(Server.drafting.desk()).tournament.draw
 }
 
 fn discard_draft(organizer: TestClient) {
@@ -273,7 +268,7 @@ fn answer_all(captain: TestClient, edit model: Model, edit dice: random.Rng) {
     (question, is_accepted) = (request.asked.question, dice.below(8) > 0)
     captain.send(Server.answering.reply(Seen.of(request.asked), is_accepted))
     if is_accepted {
-      model.yeses[question] = places(model.shown).has((question.team, question.game))
+      model.yeses[question] = who_could_play(model.shown).has((question.team, question.game))
     } else {
       model.yeses.swap_remove(question)
     }
