@@ -9,9 +9,9 @@ import ./main { play }
 import ./people { id_of, invited }
 import ./publishing
 import ./notice_board
-import ./testing/readings { first_request, in_draft, public_draw, public_start }
+import ./testing/readings { first_request, in_draft, preview_of, public_draw, public_start }
 import ./testing/steps {
-  add, ask_teams, change, move, name_captain, publish_draft, say, wait_until,
+  add, ask_teams, change, move, name_captain, publish_draft, say, wait_for_tabs, wait_until,
 }
 import ./testing/tournaments { asked_for_one_o_clock, drafted, published, with_captains }
 
@@ -152,7 +152,7 @@ test "if a captain backs out as the organizer publishes, just one of them succee
     (organizer, captains) = asked_for_one_o_clock()
     for captain in captains { say(captain, true) }
     backing_out = Server.answering.reply(first_request(captains[0]), false)
-    proposal = Seen.of(organizer.send(Server.publishing.preview()).proposal)
+    proposal = Seen.of(preview_of(organizer).proposal)
     simulate(only: [], () => {
       statuses = tasks.map_index(2, i => {
         if i == 0 {
@@ -175,12 +175,8 @@ test "an early start is published once, even if the server crashes or its disk f
     (organizer, captains) = asked_for_one_o_clock()
     for captain in captains { say(captain, true) }
     same_call = organizer.with_header("idempotency-key", "publishing")
-    publishing = Server.publishing.publish(
-      Seen.of(organizer.send(Server.publishing.preview()).proposal),
-      Seen.of([]),
-      false,
-      "",
-    )
+    publishing =
+      Server.publishing.publish(Seen.of(preview_of(organizer).proposal), Seen.of([]), false, "")
     _ = simulate(() => same_call.post_call(publishing))
     same_call.send(publishing)
     expect public_start(3) == at(13) and organizer.send(Server.notice_board.news()).size == 2
@@ -213,7 +209,7 @@ test "the organizer asks, watches the answers come in, and gives up" with scenar
     tab.click("Send decline")
     expect tab.is_visible("You declined")
 
-    wait(20s)
+    wait_for_tabs()
     expect desk.is_visible("45 min earlier · 1 of 4 agreed")
     expect desk.texts(css(".answers li > *")) == [
       "Aitken",
@@ -227,7 +223,7 @@ test "the organizer asks, watches the answers come in, and gives up" with scenar
       "Waiting",
     ]
     desk.click("Undo the change to game 3")
-    wait(20s)
+    wait_for_tabs()
     expect in_draft(organizer, 3).start == at(14) and tab.count(css(".request")) == 0
   })
 }

@@ -1,16 +1,18 @@
 import random
-import server/scenarios { Checkpoint, checkpoint, last_as_reply, wait }
+import server/scenarios { Checkpoint, checkpoint, last_as_reply }
 import ../share/draw { at }
 import ./answering
 import ./main { play }
 import ./people { invited }
 import ./publishing
-import ./testing/steps { ask_teams, change, may_be_refused, move, name_captain, publish_draft }
+import ./testing/steps {
+  ask_teams, change, may_be_refused, move, name_captain, publish_draft, wait_for_mail,
+}
 import ./testing/tournaments { published, with_captains }
 
 // The lines of the last email to this captain, once it has had time to arrive.
 fn mail_to(name: Str, since: Checkpoint) -> List<Text> {
-  wait(20s)
+  wait_for_mail()
   sent = since.outgoing_calls("MAIL {name}@example.com")
   if sent.is_empty() { return [] }
   last_as_reply(sent).body.lines().filter(line => not line.is_blank()).map(line => Text(line))
@@ -73,7 +75,7 @@ test "whoever has a request to answer has been mailed it, as times and captains 
         else => may_be_refused(() => ask_teams(organizer))
       }
 
-      wait(20s)
+      wait_for_mail()
       for i, (person, _) in people {
         letters = since.outgoing_calls("MAIL {names[i]}@example.com")
         for request in person.send(Server.answering.inbox()) {

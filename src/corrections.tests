@@ -5,7 +5,9 @@ import ./main { play }
 import ./people { invited }
 import ./results
 import ./testing/readings { Sent, seen_now, sent_by }
-import ./testing/steps { enter_score, move, name_captain, wait_until }
+import ./testing/steps {
+  enter_score, give_walkover, move, name_captain, take_back, wait_for_mail, wait_until,
+}
 import ./testing/tournaments { published, published_seven, published_with_a_late_final }
 
 // One announcement, which Ann and one other captain are each mailed with a line for their team.
@@ -16,8 +18,8 @@ fn told(news: Str, ann: Str, other: (Str, Str)) -> Sent {
 }
 
 fn call_off_first_game(organizer: TestClient) {
-  organizer.send(Server.results.give_walkover(seen_now(1), :red))
-  wait(20s)  // for its mail
+  give_walkover(organizer, 1, :red)
+  wait_for_mail()
 }
 
 test "a new winner is announced, and both teams are mailed their next game" with scenarios {
@@ -56,7 +58,7 @@ test "teams whose result is taken back are mailed their published games after a 
     move(organizer, 4, at(15))
     games = "After a win, your team plays next in game 4, Sat 6 Mar, 14:00 on strip A. "
       + "After a loss, your team plays next in game 3, Sat 6 Mar, 11:30 on strip A."
-    expect sent_by(() => organizer.send(Server.results.take_back(seen_now(1))))
+    expect sent_by(() => take_back(organizer, 1))
       == told("The result of game 1, Ayr v Biggar, has been taken back.", games, ("bo", games))
     expect sent_by(() => enter_score(organizer, 1, 4, 7)) == Sent {}
   })
@@ -105,7 +107,7 @@ test "a team with no captain doesn't keep the other from being told" with scenar
     (organizer, (_, ann_id)) = (published(), invited("ann"))
     name_captain(organizer, 1, ann_id)
     for winner in [Side.red, :yellow] {
-      sent = sent_by(() => organizer.send(Server.results.give_walkover(seen_now(1), winner)))
+      sent = sent_by(() => give_walkover(organizer, 1, winner))
       expect sent.news.size == 1 and sent.mail.keys() == ["ann"]
     }
   })
@@ -123,9 +125,8 @@ test "a walkover before the start is announced, and both teams are mailed their 
     var expected = Sent { news: [news] }
     expected.mail["eve"] = ["{news} Your team plays next in game 5, Sat 6 Mar, 14:00 on strip A."]
     expected.mail["fay"] = ["{news} Your team plays next in game 6, Sat 6 Mar, 14:00 on strip B."]
-    expect sent_by(() => organizer.send(Server.results.give_walkover(seen_now(3), :red)))
-      == expected
-    expect sent_by(() => organizer.send(Server.results.give_walkover(seen_now(3), :red))) == Sent {}
+    expect sent_by(() => give_walkover(organizer, 3, :red)) == expected
+    expect sent_by(() => give_walkover(organizer, 3, :red)) == Sent {}
   })
 }
 
@@ -133,7 +134,7 @@ test "a walkover sends nothing once its game's start has come" with scenarios {
   play(() => {
     organizer = published_seven()
     wait_until(at(11, 15))
-    expect sent_by(() => organizer.send(Server.results.give_walkover(seen_now(3), :red))) == Sent {}
+    expect sent_by(() => give_walkover(organizer, 3, :red)) == Sent {}
   })
 }
 
@@ -142,11 +143,10 @@ test "teams whose last game is called off are told that they have no more" with 
     organizer = published_with_a_late_final()
     wait_until(at(11))
     for number in [1, 2] { enter_score(organizer, number, 7, 4) }
-    expect sent_by(() => organizer.send(Server.results.give_walkover(seen_now(4), :yellow)))
-      == told(
-        "Game 4, Ayr v Crieff, won't be played. Crieff win by a walkover.",
-        "Your team has no more games.",
-        ("cy", "Your team has no more games."),
-      )
+    expect sent_by(() => give_walkover(organizer, 4, :yellow)) == told(
+      "Game 4, Ayr v Crieff, won't be played. Crieff win by a walkover.",
+      "Your team has no more games.",
+      ("cy", "Your team has no more games."),
+    )
   })
 }

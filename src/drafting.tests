@@ -1,37 +1,33 @@
 import test_tabs { css }
 import time
-import server/scenarios { TestClient }
+import server/scenarios
 import ../share/draw { at, game }
 import ../share/paths
 import ./account { signed_in }
 import ./main { play }
 import ./roads
 import ./entries
-import ./testing/readings { in_draft }
-import ./testing/steps { add, change, move }
+import ./testing/readings { desk_of, draft_of, in_draft }
+import ./testing/steps { add, cancel, change, move }
 import ./testing/tournaments { drafted }
-
-fn clashes_in_draft(organizer: TestClient) -> List<Text> {
-  organizer.send(Server.drafting.desk()).clashes
-}
 
 test "each clash says how it could come about" with scenarios {
   play(() => {
     organizer = drafted()
     organizer.send(Server.entries.add("Elder\nFerguson"))
-    expect clashes_in_draft(organizer).is_empty()
+    expect desk_of(organizer).clashes.is_empty()
 
     add(organizer, game(5, at(16, 30), 1, :winner_of(4), :team(5)))
     add(organizer, game(6, at(18, 45), 2, :team(6), :team(3)))
-    expect clashes_in_draft(organizer) == [
+    expect desk_of(organizer).clashes == [
       "If Craik lose game 2 and win game 4, they are in games 5 and 6 with 15 min of rest, and need 30 min.",
     ]
 
     change(organizer, 6, typed => { typed.yellow = "team-5" })
     move(organizer, 6, at(17))
-    expect clashes_in_draft(organizer) == ["Elder are in games 5 and 6 at once."]
+    expect desk_of(organizer).clashes == ["Elder are in games 5 and 6 at once."]
     change(organizer, 6, typed => { (typed.strip, typed.yellow) = (1, "team-6") })
-    expect clashes_in_draft(organizer)
+    expect desk_of(organizer).clashes
       == ["Ferguson are on both sides of game 6.", "Games 5 and 6 overlap on strip A."]
   })
 }
@@ -68,7 +64,7 @@ test "a game's time has to exist, in a likely year" with scenarios {
 test "a game or a team stays while another game needs it" with scenarios {
   play(() => {
     organizer = drafted()
-    expect organizer.send(Server.drafting.remove_game(Seen.of(in_draft(organizer, 1)))) fails e
+    expect cancel(organizer, 1) fails e
       and e.message == "Game 3 takes a team from this one, so change that first."
     aitken = organizer.send(Server.entries.list())[0]
     expect organizer.send(Server.entries.remove(Seen.of(aitken))) fails e
@@ -94,7 +90,7 @@ test "a hat changes who meets whom, and leaves nobody out" with scenarios {
     organizer = signed_in("admin")
     organizer.send(Server.entries.add(List.filled_by(16, i => "Team {i}").join("\n")))
     organizer.send(Server.drafting.lay_out(1, roads.hours(), 7))
-    drawn = paths.named_teams(organizer.send(Server.drafting.desk()).tournament.draw)
+    drawn = paths.named_teams(draft_of(organizer))
     expect drawn != drawn.sorted() and drawn.sorted() == List.filled_by(16, i => i + 1)
   })
 }

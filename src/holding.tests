@@ -3,20 +3,18 @@ import calls { Seen }
 import random
 import test_tabs { css }
 import server/scenarios { TestClient }
-import ../share/draw { at, draw_of, game }
+import ../share/draw { Timing, at, draw_of, game }
 import ./account { signed_in }
 import ./answering
 import ./delays { any_entrant, crowded_draw }
-import ./drafting
 import ./entries
 import ./main { play }
 import ./people { invited }
-import ./publishing { Preview }
-import ./testing/readings { public_draw, starts_and_strips }
-import ./testing/steps { ask_teams, change, move, name_captain, publish_draft, wait_until }
+import ./testing/readings { preview_of, public_draw, starts_and_strips }
+import ./testing/steps {
+  ask_teams, change, move, name_captain, publish_draft, set_timing, wait_until,
+}
 import ./testing/tournaments { as_published, captain_names, published_seven }
-
-fn plan_of(organizer: TestClient) -> Preview { organizer.send(Server.publishing.preview()) }
 
 // Each of these captains accepts any request that they have for one of these games.
 fn accept(names: [Text], numbers: [Int]) {
@@ -68,7 +66,7 @@ test "so does a game that needs that one, and so on" with scenarios {
     organizer = asked_about_three_and_five(at(16))
     change(organizer, 6, typed => { typed.strip = 3 })
     accept(captain_names, [5, 7])
-    expect plan_of(organizer).held_games == [3, 5, 7]
+    expect preview_of(organizer).held_games == [3, 5, 7]
     publish_draft(organizer)
     expect starts_and_strips(public_draw()) == as_published.replace("14:00B", "14:00C")
   })
@@ -88,7 +86,7 @@ test "a redraw that's partly agreed waits whole, and a delay goes out without it
     move(organizer, 7, at(17, 30))
     ask_teams(organizer)
     accept(["gil"], [3])
-    plan = plan_of(organizer)
+    plan = preview_of(organizer)
     expect plan.held_games == [3, 5, 6] and plan.warnings.is_empty()
     expect plan.changes == ["Game 7 starts 30 min later: Sat 6 Mar, 17:30 on strip A."]
     publish_draft(organizer)
@@ -117,12 +115,12 @@ test "a draft's own clash, or its own start that has passed, still stops all of 
     organizer = asked_about_three_and_five(at(17, 30))
     accept(captain_names, [5])
     move(organizer, 4, at(14))
-    expect plan_of(organizer).obstacle == "Sort out the draft's clashes first."
-    expect plan_of(organizer).held_games == [3]
+    expect preview_of(organizer).obstacle == "Sort out the draft's clashes first."
+    expect preview_of(organizer).held_games == [3]
     move(organizer, 6, at(14, 5))
     move(organizer, 4, at(11, 35))
     wait_until(at(11, 40))
-    expect plan_of(organizer).obstacle
+    expect preview_of(organizer).obstacle
       == "Game 4 would start at Sat 6 Mar, 11:35, which has passed."
   })
 }
@@ -130,9 +128,7 @@ test "a draft's own clash, or its own start that has passed, still stops all of 
 test "so does a change of timing that doesn't work without what's held back" with scenarios {
   play(() => {
     organizer = published_seven()
-    saved = organizer.send(Server.drafting.settings())
-    longer = drafting.Settings { ..saved, timing: draw.Timing { strips: 3, game_minutes: 125 } }
-    _ = organizer.send(Server.drafting.save_settings(calls.Edit.of(saved, longer)))
+    set_timing(organizer, Timing { strips: 3, game_minutes: 125 })
     for (number, start) in [(1, at(8, 55)), (2, at(8, 55)), (6, at(14, 5))] {
       move(organizer, number, start)
     }

@@ -1,13 +1,10 @@
 // A key that's pressed once too often. The games are those of `published_seven`.
-import calls { Seen }
 import test_tabs { BrowserTab, css }
 import server/scenarios { TestClient }
 import ../share/draw { at }
-import ./drafting
 import ./main { play }
-import ./results
-import ./testing/readings { Sent, draft_of, in_draft, public_draw, seen_now, sent_by }
-import ./testing/steps { enter_score, wait_until }
+import ./testing/readings { Sent, draft_of, public_draw, sent_by }
+import ./testing/steps { cancel, enter_score, give_walkover, wait_for_mail, wait_until }
 import ./testing/tournaments { published_seven }
 
 test "pressing a key twice on Correct leaves an early walkover as it was"
@@ -15,9 +12,9 @@ test "pressing a key twice on Correct leaves an early walkover as it was"
   play(() => {
     (organizer, key) = (published_seven(), each("enter", "space"))
     wait_until(at(10, 30))
-    organizer.send(Server.results.give_walkover(seen_now(3), :yellow))
+    give_walkover(organizer, 3, :yellow)
     tab = organizer.open_tab("/organize/results")
-    scenarios.wait(20s)  // for any mail
+    wait_for_mail()
     sent = sent_by(() => {
       tab.press_in("Result of game 3", key)
       tab.press(key)
@@ -45,8 +42,8 @@ fn any_third_game(organizer: TestClient) -> BrowserTab {
   is_started = each(false, true)
   wait_until(if is_started { at(12) } else { at(10, 30) })
   match each(0..4) {
-    0 => organizer.send(Server.results.give_walkover(seen_now(3), :red))
-    1 => organizer.send(Server.results.give_walkover(seen_now(3), :yellow))
+    0 => give_walkover(organizer, 3, :red)
+    1 => give_walkover(organizer, 3, :yellow)
     2 if is_started => enter_score(organizer, 3, 4, 7)
     else => {}
   }
@@ -92,7 +89,7 @@ test "nor does a second press change the draft, or confirm anything, in its dial
   set_time_limit(2m)
   play(() => {
     organizer = published_seven()
-    organizer.send(Server.drafting.remove_game(Seen.of(in_draft(organizer, 7))))
+    cancel(organizer, 7)
     opener = each(
       "Add game",
       "Edit game 3",

@@ -8,11 +8,11 @@ import ../share/rink_time
 import ../share/tournament { time_and_place }
 import ./delays { plain_delays }
 import ./main { play }
-import ./results
 import ./running_late { Ending }
-import ./testing/readings { Sent, draft_of, public_draw, seen_now, sent_by }
+import ./testing/readings { Sent, draft_of, public_draw, sent_by }
 import ./testing/steps {
-  enter_score, give_start, may_be_refused, move, publish_draft, read_and_confirm, wait_until,
+  enter_score, give_start, give_walkover, may_be_refused, move, publish_draft, read_and_confirm,
+  take_back, wait_until,
 }
 import ./testing/tournaments { captain_names, published_seven }
 
@@ -37,10 +37,8 @@ fn play_a_day(seed: u64, has_new_starts: Bool) {
     chosen = known[dice.below(known.size)]
     match dice.below(10) {
       0 => may_be_refused(() => enter_score(organizer, chosen.number, 5, 4 + 2 * dice.below(2)))
-      1 => may_be_refused(() => organizer.send(Server.results.take_back(seen_now(chosen.number))))
-      2 => may_be_refused(() => {
-        organizer.send(Server.results.give_walkover(seen_now(chosen.number), :red))
-      })
+      1 => may_be_refused(() => take_back(organizer, chosen.number))
+      2 => may_be_refused(() => give_walkover(organizer, chosen.number, :red))
       3 => may_be_refused(() => {
         number = 3 + dice.below(5)
         move(organizer, number, (shown.games.get(number) else never).start + 1m * dice.below(40))

@@ -7,12 +7,12 @@ import ./account { signed_in }
 import ./answering
 import ./main { play }
 import ./people { invited }
-import ./publishing
-import ./results
-import ./testing/readings { Sent, draft_of, public_draw, seen_now, sent_by, starts_and_strips }
+import ./testing/readings {
+  Sent, draft_of, preview_of, public_draw, seen_now, sent_by, starts_and_strips,
+}
 import ./testing/steps {
-  ask_teams, change, clock_at, enter_score, give_start, move, publish_draft, read_moves, run_late,
-  say, wait_until,
+  ask_teams, change, clock_at, enter_score, give_start, give_walkover, move, publish_draft,
+  read_moves, run_late, say, wait_for_mail, wait_for_tabs, wait_until,
 }
 import ./testing/tournaments { as_published, published_seven }
 
@@ -41,7 +41,7 @@ test "a new start delays only what has to move, and each captain hears of just t
     start([])
     expect starts_and_strips(public_draw()) == third_at_quarter_to_twelve
     expect public_draw().late_finishes.is_empty()
-    expect not organizer.send(Server.publishing.preview()).has_changes
+    expect not preview_of(organizer).has_changes
   })
 }
 
@@ -138,14 +138,14 @@ test "a list that has changed since it was read isn't published" with scenarios 
     listed = read_moves(organizer, 3, at(11, 45))
     move(other, 6, at(14, 30))
     publish_draft(other)
-    wait(20s)  // for its mail
+    wait_for_mail()
     expect refusal(organizer, seen_now(3), at(11, 45), listed) == list_changed
     reread = read_moves(organizer, 3, at(11, 45))
     expect reread.delays == [Delay { number: 5, was: at(14), start: at(14, 15), strip: 1 }]
 
     // The delays are the same after this, but the game's own move isn't.
     give_start(other, 3, at(11, 20))
-    wait(20s)
+    wait_for_mail()
     expect read_moves(organizer, 3, at(11, 45)).delays == reread.delays
     expect refusal(organizer, seen_now(3), at(11, 45), reread) == list_changed
   })
@@ -211,7 +211,7 @@ fn asked_for_eleven() -> (TestClient, List<TestClient>) {
   change(organizer, 3, typed => { typed.strip = 3 })
   move(organizer, 3, at(11))
   ask_teams(organizer)
-  wait(20s)  // for its mail
+  wait_for_mail()
   (organizer, [signed_in("eve"), signed_in("fay")])
 }
 
@@ -241,7 +241,7 @@ test "an earlier start needs a yes from both teams, for that very time, as it's 
 
     // Taking back a new start is moving earlier, and the old yes has gone.
     give_start(organizer, 3, at(11, 10))
-    wait(20s)
+    wait_for_mail()
     expect refusal(organizer, seen_now(3), at(11)) == not_agreed("11:10", "11:00")
   })
 }
@@ -255,7 +255,7 @@ test "even an agreed start can't overlap the game before it, or go ahead of it" 
     move(organizer, 3, early)
     ask_teams(organizer)
     for name in ["eve", "fay"] { say(signed_in(name), true) }
-    wait(20s)  // for its mail
+    wait_for_mail()
     expect refusal(organizer, seen_now(3), early)
       == "Game 3 has to follow the games before it, so it can't start until Sat 6 Mar, 11:00."
   })
@@ -265,9 +265,7 @@ test "a game can't start before an early walkover that feeds it" with scenarios 
   play(() => {
     organizer = published_seven()
     wait_until(at(8))
-    for number in [1, 2] {
-      organizer.send(Server.results.give_walkover(seen_now(number), :red))
-    }
+    for number in [1, 2] { give_walkover(organizer, number, :red) }
 
     expect refusal(organizer, seen_now(4), at(9))
       == "That would cause a clash. Game 4 takes a team from game 1, so it has to start after that."
@@ -297,7 +295,7 @@ test "a game that's given a later start isn't brought forward until its teams ag
     captains = agreed_to_eleven(organizer)
     wait_until(at(10, 30))
     give_start(organizer, 3, at(11, 45))
-    wait(20s)  // for its mail
+    wait_for_mail()
     expect answers_of(captains).is_empty()
     expect refusal(organizer, seen_now(3), at(11)) == not_agreed("11:45", "11:00")
 
@@ -409,7 +407,7 @@ test "the organizer gives a start, reads the delays, and reads them again if the
     expect tab.is_focused(css("dialog h2"))
     move(other, 6, at(14, 30))
     publish_draft(other)
-    wait(20s)
+    wait_for_tabs()
     expect tab.texts(css("dialog li")) == listed
     tab.click("Confirm")
     expect tab.is_visible(list_changed) and tab.texts(css("dialog li")) == listed[..1]

@@ -1,17 +1,16 @@
 // The draw and the brackets as they're printed, for the rink's wall.
-import calls
 import test_tabs { BrowserTab, css, open_tab }
 import server/scenarios
 import ../share/draw { Game, Side, Strip, Timing, at, strip_letter }
 import ../share/rink_time
 import ../share/tournament { Tournament }
 import ./account { signed_in }
-import ./drafting { Settings }
+import ./drafting
 import ./main { play }
 import ./notice_board
 import ./roads
 import ./entries
-import ./testing/steps { change, enter_score, give_start, publish_draft, wait_until }
+import ./testing/steps { change, enter_score, give_start, publish_draft, set_timing, wait_until }
 
 // Upright A4, inside margins of half an inch, in pixels.
 const paper_width = 698
@@ -20,9 +19,7 @@ const paper_width = 698
 fn publish_roads(teams: [Text], strips: Strip) -> scenarios.TestClient {
   organizer = signed_in("admin")
   organizer.send(Server.entries.add(teams.join("\n")))
-  saved = organizer.send(Server.drafting.settings())
-  wider = Settings { ..saved, timing: Timing { strips } }
-  _ = organizer.send(Server.drafting.save_settings(calls.Edit.of(saved, wider)))
+  set_timing(organizer, Timing { strips })
   organizer.send(Server.drafting.lay_out(3, roads.hours(), none))
   publish_draft(organizer)
   organizer

@@ -1,11 +1,10 @@
 import test_tabs { css, open_tab }
-import server/scenarios { anonymous, kill, start, wait }
+import server/scenarios { anonymous, kill, start }
 import ../share/draw { at, four_team_draw, game }
-import ./drafting
 import ./main { play }
 import ./notice_board
-import ./testing/readings { in_draft, public_draw, public_start }
-import ./testing/steps { add, change, move, publish_draft, wait_until }
+import ./testing/readings { in_draft, preview_of, public_draw, public_start }
+import ./testing/steps { add, cancel, change, move, publish_draft, wait_for_tabs, wait_until }
 import ./testing/tournaments { drafted, published }
 
 fn latest_changes() -> List<Text> {
@@ -36,7 +35,7 @@ test "an announcement lists each change, and a canceled game's number isn't reus
     })
 
     move(organizer, 3, at(15, 15))
-    organizer.send(Server.drafting.remove_game(Seen.of(in_draft(organizer, 4))))
+    cancel(organizer, 4)
     add(organizer, game(5, at(16), 2, :loser_of(1), :loser_of(2)))
     publish_draft(organizer)
     expect latest_changes() == [
@@ -96,12 +95,12 @@ test "a game isn't canceled while the one in its place waits, though a delay sti
     with scenarios {
   play(() => {
     organizer = published()
-    organizer.send(Server.drafting.remove_game(Seen.of(in_draft(organizer, 3))))
+    cancel(organizer, 3)
     add(organizer, game(5, at(13), 1, :winner_of(1), :winner_of(2)))
     move(organizer, 4, at(14, 30))
     publish_draft(organizer)
     expect latest_changes() == ["Game 4 starts 30 min later: Sat 6 Mar, 14:30 on strip B."]
-    expect organizer.send(Server.publishing.preview()).held_games == [3, 5]
+    expect preview_of(organizer).held_games == [3, 5]
   })
 }
 
@@ -109,7 +108,7 @@ test "a cancellation goes out while a game that's only moved waits" with scenari
   play(() => {
     organizer = published()
     move(organizer, 3, at(13))
-    organizer.send(Server.drafting.remove_game(Seen.of(in_draft(organizer, 4))))
+    cancel(organizer, 4)
     publish_draft(organizer, confirmed: [:loser_of(1), :loser_of(2)])
     expect latest_changes() == [
       "Game 4 is canceled.",
@@ -123,7 +122,7 @@ test "an organizer can't publish or discard an edit that she hasn't seen" with s
   play(() => {
     organizer = published()
     move(organizer, 3, at(15))
-    seen = Seen.of(organizer.send(Server.publishing.preview()).proposal)
+    seen = Seen.of(preview_of(organizer).proposal)
     move(organizer, 3, at(16))
     expect organizer.send(Server.publishing.publish(seen, Seen.of([]), false, "")) fails e
       and e.code == "changed_elsewhere"
@@ -144,7 +143,7 @@ test "the organizer publishes, and a visitor's open page follows" with scenarios
     desk.click("Publish")
     expect desk.is_visible("4 games. It's all published.")
 
-    wait(20s)
+    wait_for_tabs()
     expect visitor.texts(css(".day h2")) == ["Saturday 6 March 2027"]
     expect visitor.texts(css(".session h3")) == ["09:00", "14:00"]
     expect visitor.texts(css(".slot:nth-child(3) .name"))

@@ -3,11 +3,13 @@ import server/scenarios { TestClient }
 import ../share/draw { at, game }
 import ../share/outlook
 import ./answering
-import ./drafting
 import ./main { play }
 import ./entries
-import ./testing/readings { in_draft, public_draw, public_start, seen_now }
-import ./testing/steps { add, ask_teams, change, enter_score, move, publish_draft, say, wait_until }
+import ./testing/readings { desk_of, in_draft, public_draw, public_start, seen_now }
+import ./testing/steps {
+  add, ask_teams, cancel, change, enter_score, give_walkover, move, publish_draft, say, take_back,
+  wait_until,
+}
 import ./testing/tournaments { asked_for_one_o_clock, drafted, published, with_captains }
 
 test "a score needs a winner, a game that has started, and both its teams" with scenarios {
@@ -38,8 +40,8 @@ test "once a later game is played, a score can be corrected but its winner can't
     enter_score(organizer, 1, 9, 3)
     reason = "Game 3 has been played since. Take back its result first."
     expect enter_score(organizer, 1, 3, 9) fails e and e.message == reason
-    expect organizer.send(Server.results.take_back(seen_now(1))) fails e and e.message == reason
-    organizer.send(Server.results.take_back(seen_now(3)))
+    expect take_back(organizer, 1) fails e and e.message == reason
+    take_back(organizer, 3)
     enter_score(organizer, 1, 3, 9)
     expect seen_now(3).value.red == 2
   })
@@ -49,14 +51,12 @@ test "a team that turns up after a walkover, and plays, still gets its rest" wit
   play(() => {
     organizer = published()
     wait_until(at(9, 10))
-    for number in [1, 2] {
-      organizer.send(Server.results.give_walkover(seen_now(number), :red))
-    }
+    for number in [1, 2] { give_walkover(organizer, number, :red) }
 
     wait_until(at(11))
     enter_score(organizer, 1, 8, 3)
     move(organizer, 3, at(11, 5))
-    expect organizer.send(Server.drafting.desk()).clashes
+    expect desk_of(organizer).clashes
       == ["Aitken are in games 1 and 3 with 5 min of rest, and need 30 min."]
   })
 }
@@ -64,12 +64,12 @@ test "a team that turns up after a walkover, and plays, still gets its rest" wit
 test "a walkover can be corrected after another game has used its strip" with scenarios {
   play(() => {
     organizer = published()
-    organizer.send(Server.results.give_walkover(seen_now(1), :red))
+    give_walkover(organizer, 1, :red)
     change(organizer, 2, typed => { typed.strip = 1 })
     publish_draft(organizer)
     wait_until(at(11))
     enter_score(organizer, 2, 8, 3)
-    organizer.send(Server.results.give_walkover(seen_now(1), :yellow))
+    give_walkover(organizer, 1, :yellow)
     expect public_draw().team_in(:winner_of(1)) == 2
   })
 }
@@ -78,7 +78,7 @@ test "a result drops the draft's changes to its game, which then can't be edited
   play(() => {
     organizer = published()
     move(organizer, 1, at(9, 30))
-    organizer.send(Server.results.give_walkover(seen_now(1), :yellow))
+    give_walkover(organizer, 1, :yellow)
     expect in_draft(organizer, 1).start == at(9)
     expect move(organizer, 1, at(10)) fails e
       and e.message == "Game 1 has been played, so it can't be changed."
@@ -115,7 +115,7 @@ test "nor can a correction catch one out in a game that was canceled and added a
     captains = with_captains(organizer)
     wait_until(at(11))
     for number in [1, 2] { enter_score(organizer, number, 8, 3) }
-    organizer.send(Server.drafting.remove_game(Seen.of(in_draft(organizer, 3))))
+    cancel(organizer, 3)
     add(organizer, game(5, at(11, 30), 1, :winner_of(1), :winner_of(2)))
     ask_teams(organizer)
     for i in [0, 2] { say(captains[i], true) }
@@ -230,7 +230,7 @@ test "a correction isn't saved if it would cause a clash" with scenarios {
     organizer.send(Server.entries.add("Elder"))
     wait_until(at(11))
     enter_score(organizer, 1, 8, 3)
-    organizer.send(Server.drafting.remove_game(Seen.of(in_draft(organizer, 4))))
+    cancel(organizer, 4)
     add(organizer, game(5, at(14), 2, :team(2), :team(5)))
     publish_draft(organizer, confirmed: [:loser_of(2)])
     expect enter_score(organizer, 1, 3, 8) fails e

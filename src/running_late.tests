@@ -6,15 +6,15 @@ import ../share/draw { at }
 import ./account { signed_in }
 import ./asking
 import ./closing
-import ./drafting
 import ./main { play }
 import ./notice_board
 import ./people { invited }
-import ./publishing
-import ./results
-import ./testing/readings { Sent, in_draft, public_draw, seen_now, sent_by, starts_and_strips }
+import ./testing/readings {
+  Sent, desk_of, draft_of, preview_of, public_draw, seen_now, sent_by, starts_and_strips,
+}
 import ./testing/steps {
-  change, enter_score, move, publish_draft, read_and_confirm, run_late, until, wait_until,
+  cancel, change, enter_score, give_walkover, move, publish_draft, read_and_confirm, run_late,
+  take_back, until, wait_for_mail, wait_for_tabs, wait_until,
 }
 import ./testing/tournaments { as_published, published_seven, seven_games }
 
@@ -23,8 +23,6 @@ const seven_six = Ending.just_now(Score { red: 7, yellow: 6 })
 fn read_delays(organizer: TestClient, number: Int, finish: Moment) -> List<Delay> {
   organizer.send(Server.running_late.preview(seen_now(number), until(finish))).delays
 }
-
-fn desk(organizer: TestClient) -> drafting.Desk { organizer.send(Server.drafting.desk()) }
 
 // Crieff have won game 2, and game 1 is about to be given a finish.
 pub fn at_five_to_eleven() -> TestClient {
@@ -52,7 +50,7 @@ test "a late finish delays only what has to move, and each captain hears of just
     start([])
     expect starts_and_strips(public_draw()) == "09:00A 09:00B 11:25A 11:55B 14:00A 14:25B 17:00A"
     expect public_draw().late_finishes.get(1) == at(11, 22)
-    expect not organizer.send(Server.publishing.preview()).has_changes
+    expect not preview_of(organizer).has_changes
   })
 }
 
@@ -71,13 +69,13 @@ test "a finish can be extended, a sooner result moves nothing, and taking that b
     expect starts_and_strips(public_draw()) == extended
     expect public_draw().results.get(1)?.finished == at(11, 30)
     move(organizer, 3, at(11, 35))
-    expect desk(organizer).clashes.is_empty()
+    expect desk_of(organizer).clashes.is_empty()
     expect organizer.send(Server.asking.canvass()).unasked.map(it => (it.team, it.game))
       == [(5, 3), (6, 3)]
 
-    organizer.send(Server.results.take_back(seen_now(1)))
+    take_back(organizer, 1)
     expect public_draw().end_of(seven_games()[0]) == at(11, 45)
-    expect desk(organizer).clashes == ["Games 1 and 3 overlap on strip A."]
+    expect desk_of(organizer).clashes == ["Games 1 and 3 overlap on strip A."]
   })
 }
 
@@ -111,11 +109,11 @@ test "a walkover that was given before its game's start isn't in the way" with s
   play(() => {
     organizer = published_seven()
     wait_until(at(10))
-    organizer.send(Server.results.give_walkover(seen_now(3), :red))
+    give_walkover(organizer, 3, :red)
     wait_until(at(10, 55))
     run_late(organizer, 1, at(11, 22))
     expect starts_and_strips(public_draw()) == "09:00A 09:00B 11:15A 11:55B 14:00A 14:25B 17:00A"
-    expect organizer.send(Server.results.take_back(seen_now(3))) fails e
+    expect take_back(organizer, 3) fails e
       and e.message.ends_with("Games 1 and 3 overlap on strip A.")
   })
 }
@@ -130,17 +128,16 @@ test "a late finish publishes nothing from the draft, which takes the delays tha
     wait_until(at(10, 55))
     run_late(organizer, 1, at(11, 22))
     expect starts_and_strips(public_draw()) == "09:00A 09:00B 11:25A 11:55B 14:00A 14:25B 17:00A"
-    expect starts_and_strips(desk(organizer).tournament.draw)
+    expect starts_and_strips(draft_of(organizer))
       == "09:00A 09:00B 11:25A 11:55C 14:00A 14:15B 18:00A"
-    expect desk(organizer).clashing_games == [4, 6]
+    expect desk_of(organizer).clashing_games == [4, 6]
 
     // Nor does it matter that the draft has a clash, or has lost a delayed game.
-    organizer.send(Server.drafting.remove_game(Seen.of(in_draft(organizer, 6))))
+    cancel(organizer, 6)
     move(organizer, 7, at(14))
     run_late(organizer, 1, at(11, 30))
     expect starts_and_strips(public_draw()) == "09:00A 09:00B 11:30A 12:00B 14:00A 14:30B 17:00A"
-    expect starts_and_strips(desk(organizer).tournament.draw)
-      == "09:00A 09:00B 11:30A 12:00C 14:00A 14:00A"
+    expect starts_and_strips(draft_of(organizer)) == "09:00A 09:00B 11:30A 12:00C 14:00A 14:00A"
   })
 }
 
@@ -186,7 +183,7 @@ test "delays that have changed since they were read aren't published" with scena
     listed = read_delays(organizer, 1, at(11, 22))
     move(other, 6, at(14, 30))
     publish_draft(other)
-    wait(20s)  // for its mail
+    wait_for_mail()
     expect refusal(organizer, seen_now(1), until(at(11, 22)), listed)
       == "The delays have changed. Read them again first."
     expect read_delays(organizer, 1, at(11, 22)).map(it => (it.number, it.was, it.start))
@@ -250,8 +247,8 @@ test "a game that finished just now is saved with its delays, which are told to 
     expect starts_and_strips(public_draw()) == "09:00A 09:00B 11:15A 11:40B 14:00A 14:10B 17:00A"
     expect public_draw().results.get(1)
       == draw.Result { winner: :red, score: Score { red: 7, yellow: 6 }, finished: at(11, 10) }
-    expect not organizer.send(Server.publishing.preview()).has_changes
-    organizer.send(Server.results.take_back(seen_now(1)))
+    expect not preview_of(organizer).has_changes
+    take_back(organizer, 1)
     expect public_draw().end_of(seven_games()[0]) == at(11, 10)
   })
 }
@@ -373,7 +370,7 @@ test "the organizer gives a finish, reads the delays, and reads them again if th
     expect tab.is_focused(css("dialog h2"))
     move(other, 6, at(14, 30))
     publish_draft(other)
-    wait(20s)
+    wait_for_tabs()
     tab.click("Confirm")
     expect tab.is_visible("The delays have changed. Read them again first.")
     expect tab.texts(css("dialog li")) == listed[..2] and public_draw().late_finishes.is_empty()
@@ -440,12 +437,12 @@ test "a visitor sees a game as running late, on the draw and its teams' pages, u
     expect tab.texts(css(".then .muted:not(.details)"))
       == ["About 2 h 38 min of rest", "About 33 min of rest"]
     enter_score(organizer, 1, 7, 6)
-    wait(20s)
+    wait_for_tabs()
     expect not tab.has_text(css("main"), "running late")
     tab.visit("/")
     expect tab.count(late_card) == 0
-    organizer.send(Server.results.take_back(seen_now(1)))
-    wait(20s)
+    take_back(organizer, 1)
+    wait_for_tabs()
     expect tab.texts(late_card) == ["Running late until 11:22"]
   })
 }

@@ -1,18 +1,19 @@
 import calls { Seen }
 import tasks
 import test_tabs { css }
-import server/scenarios { TestClient, wait }
+import server/scenarios { TestClient }
 import ../share/draw { at, draw_of, four_team_draw, game }
 import ../share/tournament { Heading, Tournament }
 import ./asking
 import ./changes
-import ./drafting
 import ./main { play }
 import ./notice_board
 import ./publishing
 import ./results
-import ./testing/readings { Sent, in_draft, public_draw, public_start, seen_now, sent_by }
-import ./testing/steps { change, enter_score, move, publish_draft, wait_until }
+import ./testing/readings { Sent, preview_of, public_draw, public_start, seen_now, sent_by }
+import ./testing/steps {
+  cancel, change, enter_score, move, publish_draft, wait_for_tabs, wait_until,
+}
 import ./testing/tournaments { published_with_a_late_final }
 
 // The organizer, once Ayr have won game 1 and she has swapped its winner and loser in the draft.
@@ -25,13 +26,7 @@ fn swapped_after_a_win() -> TestClient {
   organizer
 }
 
-fn cancel(organizer: TestClient, number: Int) {
-  organizer.send(Server.drafting.remove_game(Seen.of(in_draft(organizer, number))))
-}
-
-fn warnings(organizer: TestClient) -> List<Text> {
-  organizer.send(Server.publishing.preview()).warnings
-}
+fn warnings(organizer: TestClient) -> List<Text> { preview_of(organizer).warnings }
 
 fn expect_refusal(organizer: TestClient) {
   before = public_draw()
@@ -71,7 +66,7 @@ test "a confirmation is refused if a result has changed the list since" with sce
     organizer = published_with_a_late_final()
     cancel(organizer, 3)
     wait_until(at(11))
-    read = organizer.send(Server.publishing.preview()).stranded
+    read = preview_of(organizer).stranded
     enter_score(organizer, 1, 7, 4)
     expect publish_draft(organizer, confirmed: read) fails e and e.code == "changed_elsewhere"
     expect warnings(organizer)
@@ -110,7 +105,7 @@ test "if a result comes in as she confirms, the draw goes out first or not at al
   play(() => {
     organizer = published_with_a_late_final()
     cancel(organizer, 3)
-    plan = organizer.send(Server.publishing.preview())
+    plan = preview_of(organizer)
     confirming = Server.publishing.publish(Seen.of(plan.proposal), Seen.of(plan.stranded), true, "")
     walkover = Server.results.give_walkover(seen_now(1), :red)
     simulate(only: [], () => {
@@ -204,9 +199,9 @@ test "her tick doesn't carry over to a list that has changed" with scenarios, te
     has_heard = each(true, false)
     if not has_heard { tab.set_network(:offline) }
     enter_score(organizer, 1, 7, 4)
-    if has_heard { wait(20s) } else { tab.set_network(:ok) }
+    if has_heard { wait_for_tabs() } else { tab.set_network(:ok) }
     tab.click("Publish")
-    wait(20s)
+    wait_for_tabs()
     expect public_draw().games.has(3) and not tab.is_checked(tick)
     expect tab.texts(css("dialog .stranded li"))
       == ["Biggar has no more games.", "The loser of game 2 has no more games."]

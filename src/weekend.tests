@@ -2,21 +2,22 @@
 // model of NOTES.md. The proofs take one change at a time, and this is for what needs several.
 import calls { Seen }
 import random
-import server/scenarios { TestClient, wait }
+import server/scenarios { TestClient }
 import ../share/draw { Draw, Entrant, Game, Side, at, every_line_up, game }
 import ../share/fixture { fixture_of }
 import ../share/outlook { outlook_for }
 import ../share/tournament { code_of, time_and_place }
 import ./agreement { Question }
 import ./answering
-import ./drafting
 import ./entries
 import ./main { play }
 import ./people { invited }
 import ./publishing { Preview }
-import ./results
-import ./testing/readings { Sent, draft_of, public_draw, sent_by }
-import ./testing/steps { add, ask_teams, change, may_be_refused, move, name_captain, publish_draft }
+import ./testing/readings { Sent, desk_of, draft_of, preview_of, public_draw, sent_by }
+import ./testing/steps {
+  add, ask_teams, cancel, change, discard_draft, give_walkover, may_be_refused, move, name_captain,
+  publish_draft, take_back, wait_for_mail,
+}
 import ./testing/tournaments { captain_names, drafted, with_captains }
 
 test "nobody is caught out, whatever the organizer does" (seed: u64) with scenarios {
@@ -34,7 +35,7 @@ test "nobody is caught out, whatever the organizer does" (seed: u64) with scenar
     model.see(public_draw())
     for _ in 0..40 {
       if dice.below(3) == 0 {
-        wait(20s)  // for any earlier mail
+        wait_for_mail()
         sent =
           sent_by(() => may_be_refused(() => change_a_result(organizer, model.shown, edit dice)))
         model.expect_told(public_draw(), sent)
@@ -42,7 +43,7 @@ test "nobody is caught out, whatever the organizer does" (seed: u64) with scenar
         redraft(organizer, edit dice)
         may_be_refused(() => ask_teams(organizer))
         for captain in captains { answer_all(captain, edit model, edit dice) }
-        plan = organizer.send(Server.publishing.preview())
+        plan = preview_of(organizer)
         expect plan.obstacle is none or plan.changes.is_empty()  // Nothing here stops the rest.
         if plan.obstacle is none { publish_warned(organizer, model, plan) }
         if dice.below(4) > 0 { discard_draft(organizer) }
@@ -219,7 +220,7 @@ fn publish_warned(organizer: TestClient, model: Model, plan: Preview) {
     publish_draft(organizer)
   } else {
     expect publish_draft(organizer) fails refusal and refusal.kind is :invalid
-    wait(20s)  // for any earlier mail
+    wait_for_mail()
     sent = sent_by(() => publish_draft(organizer, confirmed: plan.stranded))
     for i, who in plan.stranded {
       expect sent.news[0].contains(plan.warnings[i])
@@ -230,15 +231,11 @@ fn publish_warned(organizer: TestClient, model: Model, plan: Preview) {
   model.expect_warned(public_draw(), plan)
 }
 
-fn discard_draft(organizer: TestClient) {
-  organizer.send(Server.publishing.discard_changes(Seen.of(draft_of(organizer))))
-}
-
 // Most random edits clash, so this tries until one doesn't.
 fn redraft(organizer: TestClient, edit dice: random.Rng) {
   for _ in 0..5 {
     for _ in 0..=dice.below(2) { may_be_refused(() => edit_a_game(organizer, edit dice)) }
-    if organizer.send(Server.drafting.desk()).clash_count == 0 { return }
+    if desk_of(organizer).clash_count == 0 { return }
     discard_draft(organizer)
   }
 }
@@ -250,7 +247,7 @@ fn edit_a_game(organizer: TestClient, edit dice: random.Rng) {
   (red, yellow) = (any_entrant(games, edit dice), any_entrant(games, edit dice))
   match dice.below(6) {
     0 if games.size < 6 => add(organizer, game(9_999, start, 1 + dice.below(4), red, yellow))
-    1 if games.size > 3 => organizer.send(Server.drafting.remove_game(Seen.of(chosen)))
+    1 if games.size > 3 => cancel(organizer, chosen.number)
     2 => change(organizer, chosen.number, typed => { typed.red = code_of(red) })
     3 => change(organizer, chosen.number, typed => { typed.yellow = code_of(yellow) })
     else => move(organizer, chosen.number, start)
@@ -277,12 +274,11 @@ fn answer_all(captain: TestClient, edit model: Model, edit dice: random.Rng) {
 
 // The first two games are favored, so that the rest stay open to change.
 fn change_a_result(organizer: TestClient, shown: Draw, edit dice: random.Rng) {
-  ready = shown.in_order().filter_map(it => fixture_of(shown, it))
-  seen =
-    Seen.of(ready[dice.below(if dice.below(4) == 0 { ready.size } else { min(ready.size, 2) })])
+  ready = shown.in_order().filter_map(it => fixture_of(shown, it)?.number)
+  number = ready[dice.below(if dice.below(4) == 0 { ready.size } else { min(ready.size, 2) })]
   if dice.below(4) == 0 {
-    organizer.send(Server.results.take_back(seen))
+    take_back(organizer, number)
   } else {
-    organizer.send(Server.results.give_walkover(seen, Side.all[dice.below(2)]))
+    give_walkover(organizer, number, Side.all[dice.below(2)])
   }
 }

@@ -1,12 +1,14 @@
 // What a scene reads back: the draws, and what was announced and mailed.
 import calls { Seen }
-import server/scenarios { TestClient, anonymous, checkpoint, last_as_reply, wait }
+import server/scenarios { TestClient, anonymous, checkpoint, last_as_reply }
 import ../../share/draw { Draw, Game }
 import ../../share/fixture { Fixture, fixture_of }
 import ../../share/rink_time
 import ../answering { Asked }
-import ../drafting
+import ../drafting { Desk }
 import ../notice_board
+import ../publishing { Preview }
+import ./steps { wait_for_mail }
 import ./tournaments { captain_names }
 
 // ## The draws
@@ -20,13 +22,16 @@ pub fn seen_now(number: Int) -> Seen<Fixture> {
   Seen.of(fixture_of(current, current.games.get(number) else never) else never)
 }
 
-pub fn draft_of(organizer: TestClient) -> Draw {
-  copy organizer.send(Server.drafting.desk()).tournament.draw
-}
+// The draft and its clashes, as the Draft screen gets them.
+pub fn desk_of(organizer: TestClient) -> Desk { organizer.send(Server.drafting.desk()) }
+
+pub fn draft_of(organizer: TestClient) -> Draw { copy desk_of(organizer).tournament.draw }
 
 pub fn in_draft(organizer: TestClient, number: Int) -> Game {
-  copy organizer.send(Server.drafting.desk()).tournament.draw.games.get(number) else never
+  copy draft_of(organizer).games.get(number) else never
 }
+
+pub fn preview_of(organizer: TestClient) -> Preview { organizer.send(Server.publishing.preview()) }
 
 // Each game's start and strip, by number.
 pub fn starts_and_strips(shown: Draw) -> Text {
@@ -48,7 +53,7 @@ pub fn sent_by<E>(action: fn() fails E) -> Sent {
   visitor = anonymous()
   (since, old_count) = (checkpoint(), visitor.send(Server.notice_board.news()).size)
   action()
-  wait(20s)
+  wait_for_mail()
   notices = visitor.send(Server.notice_board.news()).reversed()
   var sent = Sent { news: notices[old_count..].map(notice => notice.changes.join(" ")) }
   for name in captain_names {

@@ -2,21 +2,27 @@
 import calls { Edit, Seen }
 import time
 import server/scenarios { TestClient, wait }
-import ../../share/draw { Entrant, Game, GameNumber, Score }
+import ../../share/draw { Entrant, Game, GameNumber, Score, Side, Timing }
 import ../../share/game_form { GameForm }
 import ../../share/rink_time
 import ../../share/team { TeamId }
 import ../answering
 import ../asking
-import ../drafting
+import ../drafting { Settings }
 import ../entries { Details }
 import ../new_start { Moves }
 import ../publishing
 import ../results
 import ../running_late { Ending }
-import ./readings { first_request, in_draft, seen_now }
+import ./readings { draft_of, first_request, in_draft, preview_of, seen_now }
 
 pub fn wait_until(moment: Moment) { wait(moment - Clock.now()) }
+
+// Lets the mail that's queued go out, so that a later `sent_by` doesn't count it.
+pub fn wait_for_mail() { wait(20s) }
+
+// Lets each open page hear of what other people have changed.
+pub fn wait_for_tabs() { wait(20s) }
 
 // A mutation has to give its own refusal, and not leave that to the store's rules.
 pub fn may_be_refused(action: fn() fails calls.CallError) {
@@ -47,9 +53,22 @@ pub fn move(organizer: TestClient, number: GameNumber, start: Moment) {
   change(organizer, number, typed => { (typed.date, typed.time) = (local.date, local.time) })
 }
 
+pub fn cancel(organizer: TestClient, number: Int) {
+  organizer.send(Server.drafting.remove_game(Seen.of(in_draft(organizer, number))))
+}
+
+pub fn set_timing(organizer: TestClient, timing: Timing) {
+  saved = organizer.send(Server.drafting.settings())
+  _ = organizer.send(Server.drafting.save_settings(Edit.of(saved, Settings { ..saved, timing })))
+}
+
+pub fn discard_draft(organizer: TestClient) {
+  organizer.send(Server.publishing.discard_changes(Seen.of(draft_of(organizer))))
+}
+
 // Publishes whatever the organizer is offered. `confirmed` is who she means to leave with no game.
 pub fn publish_draft(organizer: TestClient, message: Str = "", confirmed: List<Entrant>? = none) {
-  plan = organizer.send(Server.publishing.preview())
+  plan = preview_of(organizer)
   (seen, warned) = (Seen.of(plan.proposal), Seen.of(confirmed else plan.stranded))
   organizer.send(Server.publishing.publish(seen, warned, confirmed is not none, message))
 }
@@ -68,6 +87,14 @@ pub fn say(captain: TestClient, is_accepted: Bool, reason: Str = "") {
 
 pub fn enter_score(organizer: TestClient, number: Int, red: Int, yellow: Int) {
   organizer.send(Server.results.record(seen_now(number), Score { red, yellow }))
+}
+
+pub fn give_walkover(organizer: TestClient, number: Int, winner: Side) {
+  organizer.send(Server.results.give_walkover(seen_now(number), winner))
+}
+
+pub fn take_back(organizer: TestClient, number: Int) {
+  organizer.send(Server.results.take_back(seen_now(number)))
 }
 
 pub fn until(finish: Moment) -> Ending { :until(rink_time.local(finish).time) }

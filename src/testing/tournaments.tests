@@ -1,12 +1,10 @@
 // Small tournaments for a scene to start from.
-import calls
-import server/scenarios { TestClient, wait }
-import ../../share/draw { Game, at, four_team_draw, game }
+import server/scenarios { TestClient }
+import ../../share/draw { Game, Timing, at, four_team_draw, game }
 import ../account { signed_in }
-import ../drafting
 import ../entries
 import ../people { invited }
-import ./steps { add, ask_teams, move, name_captain, publish_draft }
+import ./steps { add, ask_teams, move, name_captain, publish_draft, set_timing, wait_for_mail }
 
 pub const captain_names: List<Text> = ["ann", "bo", "cy", "di", "eve", "fay"]
 
@@ -60,7 +58,7 @@ pub fn published_with_a_late_final() -> TestClient {
   add(organizer, game(3, at(11, 30), 1, :loser_of(1), :loser_of(2)))
   add(organizer, game(4, at(14), 1, :winner_of(1), :winner_of(2)))
   publish_draft(organizer)
-  wait(20s)  // for its mail
+  wait_for_mail()
   organizer
 }
 
@@ -86,11 +84,9 @@ pub fn published_seven() -> TestClient {
   organizer = signed_in("admin")
   organizer.send(Server.entries.add("Ayr\nBiggar\nCrieff\nDunblane\nElgin\nForfar"))
   for i, name in captain_names { name_captain(organizer, i + 1, invited(name).1) }
-  saved = organizer.send(Server.drafting.settings())
-  three_strips = drafting.Settings { ..saved, timing: draw.Timing { strips: 3 } }
-  _ = organizer.send(Server.drafting.save_settings(calls.Edit.of(saved, three_strips)))
+  set_timing(organizer, Timing { strips: 3 })
   for next in seven_games() { add(organizer, next) }
   publish_draft(organizer)
-  wait(20s)  // for its mail
+  wait_for_mail()
   organizer
 }
