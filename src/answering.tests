@@ -9,13 +9,14 @@ import ./main { play }
 import ./people { id_of, invited }
 import ./publishing
 import ./notice_board
-import ./testing/readings { first_request, in_draft, preview_of, public_draw, public_start }
+import ./testing/readings {
+  first_request, in_draft, not_agreed, preview_of, public_draw, public_start,
+}
 import ./testing/steps {
   add, ask_teams, change, move, name_captain, publish_draft, say, wait_for_tabs, wait_until,
 }
 import ./testing/tournaments { asked_for_one_o_clock, drafted, published, with_captains }
 
-const not_agreed = "This can't be published until every team that it affects has agreed."
 const closed = "That request is closed. The draw shows when the game starts."
 
 test "a game moves earlier only when the last team has agreed" with scenarios {

@@ -1,46 +1,36 @@
 import random
-import server/scenarios { Checkpoint, checkpoint, last_as_reply }
+import server/scenarios { checkpoint }
 import ../share/draw { at }
 import ./answering
 import ./main { play }
 import ./people { invited }
 import ./publishing
+import ./testing/readings { one_each, sent_by }
 import ./testing/steps {
   ask_teams, change, may_be_refused, move, name_captain, publish_draft, wait_for_mail,
 }
-import ./testing/tournaments { published, with_captains }
+import ./testing/tournaments { captain_names, published, with_captains }
 
-// The lines of the last email to this captain, once it has had time to arrive.
-fn mail_to(name: Str, since: Checkpoint) -> List<Text> {
-  wait_for_mail()
-  sent = since.outgoing_calls("MAIL {name}@example.com")
-  if sent.is_empty() { return [] }
-  last_as_reply(sent).body.lines().filter(line => not line.is_blank()).map(line => Text(line))
-}
+const eight_o_clock_request = """
+  Can you play game 1 at Sat 6 Mar, 08:00?
+  Sorry!
+  The announced draw stands for now. Please accept or decline on your team's page.
+  """
 
 test "a request and a change are mailed to the teams that they affect" with scenarios {
   play(() => {
     organizer = published()
     _ = with_captains(organizer)
-    since = checkpoint()
+    wait_for_mail()
     move(organizer, 1, at(8))
-    ask_teams(organizer, "Sorry!")
-    expect mail_to("bo", since) == [
-      "Can you play game 1 at Sat 6 Mar, 08:00?",
-      "Sorry!",
-      "The announced draw stands for now. Please accept or decline on your team's page.",
-      "https://app.example/my-team",
-    ]
-    expect mail_to("cy", since).is_empty()
+    expect sent_by(() => ask_teams(organizer, "Sorry!")).mail
+      == one_each(["ann", "bo"], eight_o_clock_request)
 
-    later = checkpoint()
     change(organizer, 2, typed => { typed.strip = 4 })
-    publish_draft(organizer)
-    expect mail_to("cy", later) == ["Game 2 moves to strip D.", "https://app.example/my-team"]
-    expect mail_to("bo", later).is_empty()
-
-    organizer.send(Server.publishing.post("Soup is at noon."))
-    expect mail_to("bo", later).first() == "Soup is at noon."
+    expect sent_by(() => publish_draft(organizer)).mail
+      == one_each(["cy", "di"], "Game 2 moves to strip D.")
+    expect sent_by(() => organizer.send(Server.publishing.post("Soup is at noon."))).mail
+      == one_each(captain_names[..4], "Soup is at noon.")
   })
 }
 
@@ -49,14 +39,8 @@ test "a captain who is named after their team was asked is mailed the request" w
     (organizer, (_, ann_id)) = (published(), invited("ann"))
     move(organizer, 1, at(8))
     ask_teams(organizer, "Sorry!")
-    since = checkpoint()
-    name_captain(organizer, 1, ann_id)
-    expect mail_to("ann", since) == [
-      "Can you play game 1 at Sat 6 Mar, 08:00?",
-      "Sorry!",
-      "The announced draw stands for now. Please accept or decline on your team's page.",
-      "https://app.example/my-team",
-    ]
+    expect sent_by(() => name_captain(organizer, 1, ann_id)).mail
+      == one_each(["ann"], eight_o_clock_request)
   })
 }
 

@@ -13,7 +13,7 @@ import ./testing/tournaments { published, published_seven, published_with_a_late
 // One announcement, which Ann and one other captain are each mailed with a line for their team.
 fn told(news: Str, ann: Str, other: (Str, Str)) -> Sent {
   var sent = Sent { news: [news] }
-  for (name, games) in [("ann", ann), other] { sent.mail[name] = ["{news} {games}"] }
+  for (name, games) in [("ann", ann), other] { sent.mail[name] = ["{news}\n{games}"] }
   sent
 }
 
@@ -56,7 +56,7 @@ test "teams whose result is taken back are mailed their published games after a 
     wait_until(at(11))
     enter_score(organizer, 1, 7, 4)
     move(organizer, 4, at(15))
-    games = "After a win, your team plays next in game 4, Sat 6 Mar, 14:00 on strip A. "
+    games = "After a win, your team plays next in game 4, Sat 6 Mar, 14:00 on strip A.\n"
       + "After a loss, your team plays next in game 3, Sat 6 Mar, 11:30 on strip A."
     expect sent_by(() => take_back(organizer, 1))
       == told("The result of game 1, Ayr v Biggar, has been taken back.", games, ("bo", games))
@@ -123,8 +123,8 @@ test "a walkover before the start is announced, and both teams are mailed their 
     wait_until(each(at(8), at(11, 14) + 50s))
     news = "Game 3, Elgin v Forfar, won't be played. Elgin win by a walkover."
     var expected = Sent { news: [news] }
-    expected.mail["eve"] = ["{news} Your team plays next in game 5, Sat 6 Mar, 14:00 on strip A."]
-    expected.mail["fay"] = ["{news} Your team plays next in game 6, Sat 6 Mar, 14:00 on strip B."]
+    expected.mail["eve"] = ["{news}\nYour team plays next in game 5, Sat 6 Mar, 14:00 on strip A."]
+    expected.mail["fay"] = ["{news}\nYour team plays next in game 6, Sat 6 Mar, 14:00 on strip B."]
     expect sent_by(() => give_walkover(organizer, 3, :red)) == expected
     expect sent_by(() => give_walkover(organizer, 3, :red)) == Sent {}
   })

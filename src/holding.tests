@@ -10,7 +10,7 @@ import ./delays { any_entrant, crowded_draw }
 import ./entries
 import ./main { play }
 import ./people { invited }
-import ./testing/readings { preview_of, public_draw, starts_and_strips }
+import ./testing/readings { not_agreed, preview_of, public_draw, starts_and_strips }
 import ./testing/steps {
   ask_teams, change, move, name_captain, publish_draft, set_timing, wait_until,
 }
@@ -40,7 +40,6 @@ fn asked_about_three_and_five(seventh: Moment) -> TestClient {
 }
 
 const seventh_delayed = "09:00A 09:00B 11:15A 11:30B 14:00A 14:00B 17:30A"
-const not_agreed = "This can't be published until every team that it affects has agreed."
 
 test "an agreed game waits for the one that it needs, and a delay goes out without them"
     with scenarios, test_tabs {

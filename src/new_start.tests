@@ -8,11 +8,11 @@ import ./answering
 import ./main { play }
 import ./people { invited }
 import ./testing/readings {
-  Sent, draft_of, preview_of, public_draw, seen_now, sent_by, starts_and_strips,
+  Sent, draft_of, preview_of, public_draw, refusal, seen_now, sent_by, starts_and_strips,
 }
 import ./testing/steps {
-  ask_teams, change, clock_at, enter_score, give_start, give_walkover, move, publish_draft,
-  read_moves, run_late, say, wait_for_mail, wait_for_tabs, wait_until,
+  ask_teams, change, clock_at, confirm_start, enter_score, give_start, give_walkover, move,
+  no_moves, publish_draft, read_moves, run_late, say, wait_for_mail, wait_for_tabs, wait_until,
 }
 import ./testing/tournaments { as_published, published_seven }
 
@@ -31,8 +31,8 @@ test "a new start delays only what has to move, and each captain hears of just t
     third = "Game 3 starts 30 min later: Sat 6 Mar, 11:45 on strip A."
     fifth = "Game 5 starts 15 min later: Sat 6 Mar, 14:15 on strip A."
     sixth = "Game 6 starts 15 min later: Sat 6 Mar, 14:15 on strip B."
-    var expected = Sent { news: ["{third} {fifth} {sixth}"] }
-    for name in ["ann", "bo"] { expected.mail[name] = ["{fifth} {sixth}"] }
+    var expected = Sent { news: ["{third}\n{fifth}\n{sixth}"] }
+    for name in ["ann", "bo"] { expected.mail[name] = ["{fifth}\n{sixth}"] }
     for name in ["cy", "di"] { expected.mail[name] = [sixth] }
     for name in ["eve", "fay"] { expected.mail[name] = expected.news }
     expect sent_by(() => give_start(organizer, 3, at(11, 45))) == expected
@@ -107,29 +107,6 @@ test "a new start publishes nothing from the draft, which takes the starts that 
   })
 }
 
-// Returns why this start is refused, having checked that it changes and sends nothing.
-fn refusal(
-  person: TestClient,
-  seen: Seen<Fixture>,
-  new_start: Moment,
-  listed: Moves = Moves {
-    own: Delay { number: 0, was: at(0), start: at(0), strip: 1 },
-    delays: [],
-  },
-) -> Text {
-  organizer = signed_in("admin")
-  before = (public_draw(), draft_of(organizer))
-  var reason = ""
-  sent = sent_by(() => {
-    person.send(Server.new_start.confirm(seen, clock_at(new_start), Seen.of(listed))) catch e {
-      reason = e.message
-    }
-  })
-
-  expect sent == Sent {} and (public_draw(), draft_of(organizer)) == before
-  reason
-}
-
 const list_changed = "The list has changed. Read it again first."
 
 test "a list that has changed since it was read isn't published" with scenarios {
@@ -139,7 +116,7 @@ test "a list that has changed since it was read isn't published" with scenarios 
     move(other, 6, at(14, 30))
     publish_draft(other)
     wait_for_mail()
-    expect refusal(organizer, seen_now(3), at(11, 45), listed) == list_changed
+    expect refusal(() => confirm_start(organizer, 3, at(11, 45), listed)) == list_changed
     reread = read_moves(organizer, 3, at(11, 45))
     expect reread.delays == [Delay { number: 5, was: at(14), start: at(14, 15), strip: 1 }]
 
@@ -147,7 +124,7 @@ test "a list that has changed since it was read isn't published" with scenarios 
     give_start(other, 3, at(11, 20))
     wait_for_mail()
     expect read_moves(organizer, 3, at(11, 45)).delays == reread.delays
-    expect refusal(organizer, seen_now(3), at(11, 45), reread) == list_changed
+    expect refusal(() => confirm_start(organizer, 3, at(11, 45), reread)) == list_changed
   })
 }
 
@@ -155,23 +132,26 @@ test "a new start needs an organizer, known teams, no result, a new time and gam
     with scenarios {
   play(() => {
     organizer = at_half_past_ten()
-    expect refusal(organizer, seen_now(3), at(11, 15)) == "Game 3 already starts at 11:15."
+    expect refusal(() => confirm_start(organizer, 3, at(11, 15)))
+      == "Game 3 already starts at 11:15."
     guess = Seen.of(Fixture { number: 4, red: 2, yellow: 4, result: none })
-    expect refusal(organizer, guess, at(12))
+    confirming = Server.new_start.confirm(guess, clock_at(at(12)), Seen.of(no_moves()))
+    expect refusal(() => organizer.send(confirming))
       == "Game 4 is still waiting for an earlier game's result."
     listed = read_moves(organizer, 3, at(11, 45))
-    expect refusal(signed_in("eve"), seen_now(3), at(11, 45), listed)
+    expect refusal(() => confirm_start(signed_in("eve"), 3, at(11, 45), listed))
       == "You don't have permission to do that."
 
     wait_until(at(11, 30))
-    expect refusal(organizer, seen_now(3), at(11, 20)) == "Sat 6 Mar, 11:20 has passed."
+    expect refusal(() => confirm_start(organizer, 3, at(11, 20))) == "Sat 6 Mar, 11:20 has passed."
     wait_until(at(11, 46))
-    expect refusal(organizer, seen_now(3), at(11, 45), listed) == "Sat 6 Mar, 11:45 has passed."
+    expect refusal(() => confirm_start(organizer, 3, at(11, 45), listed))
+      == "Sat 6 Mar, 11:45 has passed."
 
     wait_until(at(13))
     enter_score(organizer, 3, 7, 4)
-    expect refusal(organizer, seen_now(3), at(13, 30)) == "Game 3 already has a result."
-    expect refusal(organizer, seen_now(1), at(13))
+    expect refusal(() => confirm_start(organizer, 3, at(13, 30))) == "Game 3 already has a result."
+    expect refusal(() => confirm_start(organizer, 1, at(13)))
       == "Game 3 would have to start later, but it has a result."
   })
 }
@@ -215,7 +195,7 @@ fn asked_for_eleven() -> (TestClient, List<TestClient>) {
   (organizer, [signed_in("eve"), signed_in("fay")])
 }
 
-fn not_agreed(was: Str, wanted: Str) -> Text {
+fn needs_both_yeses(was: Str, wanted: Str) -> Text {
   "Game 3 can't start before {was} until both teams have agreed to {wanted}. Ask them from the draft."
 }
 
@@ -223,14 +203,16 @@ test "an earlier start needs a yes from both teams, for that very time, as it's 
     with scenarios {
   play(() => {
     (organizer, captains) = asked_for_eleven()
-    expect refusal(organizer, seen_now(3), at(11)) == not_agreed("11:15", "11:00")
+    expect refusal(() => confirm_start(organizer, 3, at(11))) == needs_both_yeses("11:15", "11:00")
     say(captains[0], true)
-    expect refusal(organizer, seen_now(3), at(11)) == not_agreed("11:15", "11:00")
+    expect refusal(() => confirm_start(organizer, 3, at(11))) == needs_both_yeses("11:15", "11:00")
     say(captains[1], true)
-    expect refusal(organizer, seen_now(3), at(11, 5)) == not_agreed("11:15", "11:05")
+    expect refusal(() => confirm_start(organizer, 3, at(11, 5)))
+      == needs_both_yeses("11:15", "11:05")
     listed = read_moves(organizer, 3, at(11))
     say(captains[1], false)
-    expect refusal(organizer, seen_now(3), at(11), listed) == not_agreed("11:15", "11:00")
+    expect refusal(() => confirm_start(organizer, 3, at(11), listed))
+      == needs_both_yeses("11:15", "11:00")
 
     say(captains[1], true)
     var expected = Sent { news: ["Game 3 starts 15 min earlier: Sat 6 Mar, 11:00 on strip A."] }
@@ -242,7 +224,7 @@ test "an earlier start needs a yes from both teams, for that very time, as it's 
     // Taking back a new start is moving earlier, and the old yes has gone.
     give_start(organizer, 3, at(11, 10))
     wait_for_mail()
-    expect refusal(organizer, seen_now(3), at(11)) == not_agreed("11:10", "11:00")
+    expect refusal(() => confirm_start(organizer, 3, at(11))) == needs_both_yeses("11:10", "11:00")
   })
 }
 
@@ -256,7 +238,7 @@ test "even an agreed start can't overlap the game before it, or go ahead of it" 
     ask_teams(organizer)
     for name in ["eve", "fay"] { say(signed_in(name), true) }
     wait_for_mail()
-    expect refusal(organizer, seen_now(3), early)
+    expect refusal(() => confirm_start(organizer, 3, early))
       == "Game 3 has to follow the games before it, so it can't start until Sat 6 Mar, 11:00."
   })
 }
@@ -267,7 +249,7 @@ test "a game can't start before an early walkover that feeds it" with scenarios 
     wait_until(at(8))
     for number in [1, 2] { give_walkover(organizer, number, :red) }
 
-    expect refusal(organizer, seen_now(4), at(9))
+    expect refusal(() => confirm_start(organizer, 4, at(9)))
       == "That would cause a clash. Game 4 takes a team from game 1, so it has to start after that."
   })
 }
@@ -297,7 +279,7 @@ test "a game that's given a later start isn't brought forward until its teams ag
     give_start(organizer, 3, at(11, 45))
     wait_for_mail()
     expect answers_of(captains).is_empty()
-    expect refusal(organizer, seen_now(3), at(11)) == not_agreed("11:45", "11:00")
+    expect refusal(() => confirm_start(organizer, 3, at(11))) == needs_both_yeses("11:45", "11:00")
 
     change(organizer, 7, typed => { typed.strip = 2 })
     publish_draft(organizer)

@@ -10,11 +10,11 @@ import ./main { play }
 import ./notice_board
 import ./people { invited }
 import ./testing/readings {
-  Sent, desk_of, draft_of, preview_of, public_draw, seen_now, sent_by, starts_and_strips,
+  Sent, desk_of, draft_of, preview_of, public_draw, refusal, seen_now, sent_by, starts_and_strips,
 }
 import ./testing/steps {
-  cancel, change, enter_score, give_walkover, move, publish_draft, read_and_confirm, run_late,
-  take_back, until, wait_for_mail, wait_for_tabs, wait_until,
+  cancel, change, confirm_finish, enter_score, give_walkover, move, publish_draft, read_and_confirm,
+  run_late, take_back, until, wait_for_mail, wait_for_tabs, wait_until,
 }
 import ./testing/tournaments { as_published, published_seven, seven_games }
 
@@ -41,9 +41,9 @@ test "a late finish delays only what has to move, and each captain hears of just
     third = "Game 3 starts 10 min later: Sat 6 Mar, 11:25 on strip A."
     fourth = "Game 4 starts 25 min later: Sat 6 Mar, 11:55 on strip B."
     sixth = "Game 6 starts 25 min later: Sat 6 Mar, 14:25 on strip B."
-    var expected = Sent { news: ["{cause} {third} {fourth} {sixth}"] }
-    for name in ["ann", "bo", "di"] { expected.mail[name] = ["{cause} {fourth} {sixth}"] }
-    for name in ["eve", "fay"] { expected.mail[name] = ["{cause} {third} {sixth}"] }
+    var expected = Sent { news: ["{cause}\n{third}\n{fourth}\n{sixth}"] }
+    for name in ["ann", "bo", "di"] { expected.mail[name] = ["{cause}\n{fourth}\n{sixth}"] }
+    for name in ["eve", "fay"] { expected.mail[name] = ["{cause}\n{third}\n{sixth}"] }
     expect sent_by(() => run_late(organizer, 1, at(11, 22))) == expected
 
     kill()
@@ -162,20 +162,6 @@ test "a late finish lasts through other changes, until its game is published for
   })
 }
 
-// Returns why this finish is refused, having checked that it changes and sends nothing.
-fn refusal(person: TestClient, seen: Seen<Fixture>, ending: Ending, listed: [Delay] = []) -> Text {
-  before = public_draw()
-  var reason = ""
-  sent = sent_by(() => {
-    person.send(Server.running_late.confirm(seen, ending, Seen.of(listed))) catch e {
-      reason = e.message
-    }
-  })
-
-  expect sent == Sent {} and public_draw() == before
-  reason
-}
-
 test "delays that have changed since they were read aren't published" with scenarios {
   play(() => {
     (organizer, (other, _)) = (published_seven(), invited("olive", :organizer))
@@ -184,7 +170,7 @@ test "delays that have changed since they were read aren't published" with scena
     move(other, 6, at(14, 30))
     publish_draft(other)
     wait_for_mail()
-    expect refusal(organizer, seen_now(1), until(at(11, 22)), listed)
+    expect refusal(() => confirm_finish(organizer, 1, until(at(11, 22)), listed))
       == "The delays have changed. Read them again first."
     expect read_delays(organizer, 1, at(11, 22)).map(it => (it.number, it.was, it.start))
       == [(3, at(11, 15), at(11, 25)), (4, at(11, 30), at(11, 55))]
@@ -196,34 +182,36 @@ test "a late finish needs an organizer, a game that's on, a time in range and ga
   play(() => {
     organizer = at_five_to_eleven()
     for finish in [at(11), at(15, 1)] {
-      expect refusal(organizer, seen_now(1), until(finish))
+      expect refusal(() => confirm_finish(organizer, 1, until(finish)))
         == "Choose a finish from 11:01 to 15:00."
     }
 
     expect read_delays(organizer, 1, at(11, 1)).size == 2
     expect read_delays(organizer, 1, at(15)).size == 5
-    expect refusal(organizer, seen_now(2), until(at(11, 5))) == "Game 2 already has a result."
-    expect refusal(organizer, seen_now(3), until(at(13, 30)))
+    expect refusal(() => confirm_finish(organizer, 2, until(at(11, 5))))
+      == "Game 2 already has a result."
+    expect refusal(() => confirm_finish(organizer, 3, until(at(13, 30))))
       == "Game 3 doesn't start until Sat 6 Mar, 11:15."
     listed = read_delays(organizer, 1, at(11, 22))
-    expect refusal(signed_in("ann"), seen_now(1), until(at(11, 22)), listed)
+    expect refusal(() => confirm_finish(signed_in("ann"), 1, until(at(11, 22)), listed))
       == "You don't have permission to do that."
 
     wait_until(at(11, 10))
-    expect refusal(organizer, seen_now(1), until(at(11, 5)))
+    expect refusal(() => confirm_finish(organizer, 1, until(at(11, 5))))
       == "Choose a finish from 11:10 to 15:00."
     expect read_delays(organizer, 1, at(11, 10)).size == 2
 
     wait_until(at(13))
     enter_score(organizer, 3, 7, 4)
-    expect refusal(organizer, seen_now(1), until(at(13, 10)))
+    expect refusal(() => confirm_finish(organizer, 1, until(at(13, 10))))
       == "Game 3 would have to start later, but it has a result."
     guess = Seen.of(Fixture { number: 4, red: 2, yellow: 4, result: none })
-    expect refusal(organizer, guess, until(at(14)))
+    confirming = Server.running_late.confirm(guess, until(at(14)), Seen.of([]))
+    expect refusal(() => organizer.send(confirming))
       == "Game 4 is still waiting for an earlier game's result."
 
     wait_until(at(15, 1))
-    expect refusal(organizer, seen_now(1), until(at(15, 1)))
+    expect refusal(() => confirm_finish(organizer, 1, until(at(15, 1))))
       == "Game 1 can't finish after Sat 6 Mar, 15:00, which is 6 h from its start."
   })
 }
@@ -239,9 +227,9 @@ test "a game that finished just now is saved with its delays, which are told to 
     cause = "Game 1, Ayr v Biggar, finished late, at 11:10."
     fourth = "Game 4 starts 10 min later: Sat 6 Mar, 11:40 on strip B."
     sixth = "Game 6 starts 10 min later: Sat 6 Mar, 14:10 on strip B."
-    var expected = Sent { news: ["{cause} {fourth} {sixth}"] }
+    var expected = Sent { news: ["{cause}\n{fourth}\n{sixth}"] }
     for name in ["bo", "cy", "di"] { expected.mail[name] = expected.news }
-    for name in ["eve", "fay"] { expected.mail[name] = ["{cause} {sixth}"] }
+    for name in ["eve", "fay"] { expected.mail[name] = ["{cause}\n{sixth}"] }
     expect sent_by(() => read_and_confirm(organizer, 1, seven_six)) == expected
 
     expect starts_and_strips(public_draw()) == "09:00A 09:00B 11:15A 11:40B 14:00A 14:10B 17:00A"
@@ -272,18 +260,20 @@ test "a result isn't saved if its delays can't be" with scenarios {
     wait_until(at(11, 10))
     listed = organizer.send(Server.running_late.preview(seen_now(1), seven_six)).delays
     tie = Ending.just_now(Score { red: 6, yellow: 6 })
-    expect refusal(organizer, seen_now(1), tie, listed).starts_with("A game needs a winner.")
+    expect refusal(() => confirm_finish(organizer, 1, tie, listed))
+      .starts_with("A game needs a winner.")
     wait_until(at(11, 11))
-    expect refusal(organizer, seen_now(1), seven_six, listed)
+    expect refusal(() => confirm_finish(organizer, 1, seven_six, listed))
       .starts_with("The delays have changed.")
 
     wait_until(at(13))
     enter_score(organizer, 3, 7, 4)
-    expect refusal(organizer, seen_now(1), seven_six)
+    expect refusal(() => confirm_finish(organizer, 1, seven_six))
       .starts_with("Game 3 would have to start later")
-    expect refusal(organizer, seen_now(3), seven_six) == "Game 3 already has a result."
+    expect refusal(() => confirm_finish(organizer, 3, seven_six)) == "Game 3 already has a result."
     wait_until(at(15, 1))
-    expect refusal(organizer, seen_now(2), seven_six).starts_with("Game 2 can't finish after")
+    expect refusal(() => confirm_finish(organizer, 2, seven_six))
+      .starts_with("Game 2 can't finish after")
   })
 }
 

@@ -10,7 +10,7 @@ import ./main { play }
 import ./notice_board
 import ./publishing
 import ./results
-import ./testing/readings { Sent, preview_of, public_draw, public_start, seen_now, sent_by }
+import ./testing/readings { preview_of, public_draw, public_start, refusal, seen_now, sent_by }
 import ./testing/steps {
   cancel, change, enter_score, move, publish_draft, wait_for_tabs, wait_until,
 }
@@ -28,25 +28,17 @@ fn swapped_after_a_win() -> TestClient {
 
 fn warnings(organizer: TestClient) -> List<Text> { preview_of(organizer).warnings }
 
-fn expect_refusal(organizer: TestClient) {
-  before = public_draw()
-  sent = sent_by(() => {
-    expect publish_draft(organizer) fails e
-      and e.message == "Confirm who would be left without a game first."
-  })
-
-  expect sent == Sent {} and public_draw() == before
-}
+const unconfirmed = "Confirm who would be left without a game first."
 
 test "half of a swap, which leaves a winner with no game, has to be confirmed" with scenarios {
   play(() => {
     organizer = swapped_after_a_win()
     organizer.send(Server.asking.withdraw(Seen.of((3, at(11, 30)))))
     expect warnings(organizer) == ["Ayr has no more games."]
-    expect_refusal(organizer)
+    expect refusal(() => publish_draft(organizer)) == unconfirmed
 
     sent = sent_by(() => publish_draft(organizer, confirmed: [:team(1)]))
-    news = "Game 4 is now Biggar v Winner of game 2. Ayr has no more games."
+    news = "Game 4 is now Biggar v Winner of game 2.\nAyr has no more games."
     expect sent.news == [news] and sent.mail.get("ann") == sent.news
   })
 }
@@ -57,7 +49,7 @@ test "canceling the game that two losers go on to has to be confirmed" with scen
     cancel(organizer, 3)
     expect warnings(organizer)
       == ["The loser of game 1 has no more games.", "The loser of game 2 has no more games."]
-    expect_refusal(organizer)
+    expect refusal(() => publish_draft(organizer)) == unconfirmed
   })
 }
 
@@ -177,7 +169,7 @@ test "the organizer is warned after Undo, and again as she publishes" with scena
     tab.click("Publish…")
     expect tab.texts(css("dialog .stranded li")) == ["Ayr has no more games."]
     tab.click("Publish")
-    expect tab.is_visible("Confirm who would be left without a game first.")
+    expect tab.is_visible(unconfirmed)
     tab.click(tick)
     tab.click("Publish")
     expect tab.is_visible("4 games. It's all published.")

@@ -219,7 +219,7 @@ fn publish_warned(organizer: TestClient, model: Model, plan: Preview) {
   if plan.stranded.is_empty() {
     publish_draft(organizer)
   } else {
-    expect publish_draft(organizer) fails refusal and refusal.kind is :invalid
+    expect publish_draft(organizer) fails e and e.kind is :invalid
     wait_for_mail()
     sent = sent_by(() => publish_draft(organizer, confirmed: plan.stranded))
     for i, who in plan.stranded {

@@ -1,13 +1,14 @@
 // What people do in a scene, by the calls that their pages would make.
-import calls { Edit, Seen }
+import calls { CallError, Edit, Seen }
 import time
 import server/scenarios { TestClient, wait }
-import ../../share/draw { Entrant, Game, GameNumber, Score, Side, Timing }
+import ../../share/draw { Entrant, Game, GameNumber, Score, Side, Timing, at }
 import ../../share/game_form { GameForm }
 import ../../share/rink_time
 import ../../share/team { TeamId }
 import ../answering
 import ../asking
+import ../delays { Delay }
 import ../drafting { Settings }
 import ../entries { Details }
 import ../new_start { Moves }
@@ -25,8 +26,8 @@ pub fn wait_for_mail() { wait(20s) }
 pub fn wait_for_tabs() { wait(20s) }
 
 // A mutation has to give its own refusal, and not leave that to the store's rules.
-pub fn may_be_refused(action: fn() fails calls.CallError) {
-  action() catch refusal { expect refusal.kind is :invalid }
+pub fn may_be_refused(action: fn() fails CallError) {
+  action() catch e { expect e.kind is :invalid }
 }
 
 // ## Drafting and publishing
@@ -99,9 +100,13 @@ pub fn take_back(organizer: TestClient, number: Int) {
 
 pub fn until(finish: Moment) -> Ending { :until(rink_time.local(finish).time) }
 
+pub fn confirm_finish(person: TestClient, number: Int, ending: Ending, listed: [Delay] = []) {
+  person.send(Server.running_late.confirm(seen_now(number), ending, Seen.of(listed)))
+}
+
 pub fn read_and_confirm(organizer: TestClient, number: Int, ending: Ending) {
   listed = organizer.send(Server.running_late.preview(seen_now(number), ending)).delays
-  organizer.send(Server.running_late.confirm(seen_now(number), ending, Seen.of(listed)))
+  confirm_finish(organizer, number, ending, listed)
 }
 
 pub fn run_late(organizer: TestClient, number: Int, finish: Moment) {
@@ -114,7 +119,20 @@ pub fn read_moves(organizer: TestClient, number: Int, new_start: Moment) -> Move
   organizer.send(Server.new_start.preview(seen_now(number), clock_at(new_start)))
 }
 
+pub fn confirm_start(
+  person: TestClient,
+  number: Int,
+  new_start: Moment,
+  listed: Moves = no_moves(),
+) {
+  person.send(Server.new_start.confirm(seen_now(number), clock_at(new_start), Seen.of(listed)))
+}
+
+// A list to send with a start that's refused before there's one to read.
+pub fn no_moves() -> Moves {
+  Moves { own: Delay { number: 0, was: at(0), start: at(0), strip: 1 }, delays: [] }
+}
+
 pub fn give_start(organizer: TestClient, number: Int, new_start: Moment) {
-  listed = Seen.of(read_moves(organizer, number, new_start))
-  organizer.send(Server.new_start.confirm(seen_now(number), clock_at(new_start), listed))
+  confirm_start(organizer, number, new_start, read_moves(organizer, number, new_start))
 }
