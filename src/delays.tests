@@ -1,6 +1,6 @@
 import random
-import ../share/fixture { fixture_of }
-import ../share/draw { Entrant, LineUps, Result, Score, Side, at, draw_of, every_line_up, game }
+import ../share/draw { LineUps, Result, at, draw_of, every_line_up, game }
+import ./testing/random_draws { any_score, crowded_draw }
 
 // The games that move, and where to, if this game finishes late.
 fn moves(take sample: Draw, number: Int, finish: Moment) -> List<(Int, Moment)> {
@@ -73,7 +73,7 @@ test "a game that's given a new start holds up no other by its old late finish" 
 
 // ## A plain model
 
-test "the delays are those of a plain model, and leave no clash" (seed: u64) {
+test "a late finish's delays are those of a plain model, and leave no clash" (seed: u64) {
   var dice = random.new(seed), sample = crowded_draw(edit dice)
 
   // Each late finish is given on top of the last.
@@ -84,7 +84,7 @@ test "the delays are those of a plain model, and leave no clash" (seed: u64) {
     finish = plain_end(sample, chosen) + 1m * (1 + dice.below([10, 60, 240][dice.below(3)]))
     var late = copy sample
     late.late_finishes[chosen.number] = finish
-    if dice.below(4) == 0 { late.results[chosen.number] = scored(finish, edit dice) }
+    if dice.below(4) == 0 { late.results[chosen.number] = any_score(finish, edit dice) }
 
     next = make_room(late)
     expect next == plain_delays(late)
@@ -94,7 +94,7 @@ test "the delays are those of a plain model, and leave no clash" (seed: u64) {
   }
 }
 
-test "so are the delays for a new start" (seed: u64) {
+test "a new start's delays are those of a plain model, and leave no clash" (seed: u64) {
   var dice = random.new(seed), sample = crowded_draw(edit dice)
   for _ in 0..4 {
     open = sample.in_order().filter(it => not sample.results.has(it.number))
@@ -152,46 +152,4 @@ fn plain_end(sample: Draw, it: Game) -> Moment {
 
 fn is_early_walkover(sample: Draw, it: Game) -> Bool {
   sample.results.get(it.number) is some(result) and result.finished < it.start
-}
-
-// Up to seven games, each put as early as it can go from a random time, and some with results.
-pub fn crowded_draw(edit dice: random.Rng) -> Draw {
-  var sample = Draw {}
-  sample.timing.rest_minutes = [0, 17, 30][dice.below(3)]
-  for _ in 0..7 {
-    number = sample.games.size + 1
-    (red, yellow) = (any_entrant(number, edit dice), any_entrant(number, edit dice))
-    var added = game(number, at(9, dice.below(240)), 1 + dice.below(3), red, yellow)
-    var trial = copy sample
-    for _ in 0..80 {
-      trial.games[number] = added
-      if clashes.find(trial).is_empty() {
-        sample = trial
-        break
-      }
-
-      added.start += 13m
-    }
-  }
-
-  for it in sample.in_order() {
-    if fixture_of(sample, it) is none { continue }  // The server takes no result for such a game.
-    match dice.below(8) {
-      0 => sample.results[it.number] = Result { winner: :red, finished: it.start - 10m }
-      1 => sample.results[it.number] = scored(it.start + 30m * dice.below(5), edit dice)
-      else => {}
-    }
-  }
-
-  sample
-}
-
-pub fn any_entrant(number: Int, edit dice: random.Rng) -> Entrant {
-  if number == 1 or dice.below(2) == 0 { return :team(1 + dice.below(8)) }
-  feeder = 1 + dice.below(number - 1)
-  if dice.below(2) == 0 { :winner_of(feeder) } else { :loser_of(feeder) }
-}
-
-fn scored(finished: Moment, edit dice: random.Rng) -> Result {
-  Result { winner: Side.all[dice.below(2)], score: Score { red: 0, yellow: 0 }, finished }
 }

@@ -6,10 +6,10 @@ import server/scenarios { TestClient }
 import ../share/draw { Timing, at, draw_of, game }
 import ./account { signed_in }
 import ./answering
-import ./delays { any_entrant, crowded_draw }
 import ./entries
 import ./main { play }
 import ./people { invited }
+import ./testing/random_draws { any_entrant, crowded_draw }
 import ./testing/readings { not_agreed, preview_of, public_draw, starts_and_strips }
 import ./testing/steps {
   ask_teams, change, move, name_captain, publish_draft, set_timing, wait_until,
@@ -60,7 +60,7 @@ test "an agreed game waits for the one that it needs, and a delay goes out witho
   })
 }
 
-test "so does a game that needs that one, and so on" with scenarios {
+test "a chain of agreed games all waits for the first, which lacks a yes" with scenarios {
   play(() => {
     organizer = asked_about_three_and_five(at(16))
     change(organizer, 6, typed => { typed.strip = 3 })
@@ -124,7 +124,8 @@ test "a draft's own clash, or its own start that has passed, still stops all of 
   })
 }
 
-test "so does a change of timing that doesn't work without what's held back" with scenarios {
+test "a change of timing stops the whole draft if it doesn't work without what's held back"
+    with scenarios {
   play(() => {
     organizer = published_seven()
     set_timing(organizer, Timing { strips: 3, game_minutes: 125 })
@@ -152,7 +153,7 @@ test "as the yeses come in, all that works goes out, and none of it is stopped a
   }
 }
 
-test "nor is any stopped where a redraw decides whether two other games could share a team" (
+test "a yes stops no change where a redraw decides whether two other games could share a team" (
   seed: u64,
 ) {
   set_time_limit(2m)

@@ -84,7 +84,7 @@ test "the Tab key reaches every button in a result's dialog" with scenarios, tes
   })
 }
 
-test "nor does a second press change the draft, or confirm anything, in its dialogs"
+test "a second press in the draft's dialogs changes nothing and confirms nothing"
     with scenarios, test_tabs {
   set_time_limit(2m)
   play(() => {

@@ -21,7 +21,8 @@ test "every late finish does just what the model says" (seed: u64) with scenario
   play(() => play_a_day(seed, has_new_starts: false))
 }
 
-test "so does every new start, among late finishes" (seed: u64) with scenarios {
+test "every new start, among late finishes, does just what the model says" (seed: u64)
+    with scenarios {
   set_time_limit(3m)
   play(() => play_a_day(seed, has_new_starts: true))
 }

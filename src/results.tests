@@ -108,7 +108,7 @@ test "after early finishes, only the winners are asked, and a correction can't c
   })
 }
 
-test "nor can a correction catch one out in a game that was canceled and added again earlier"
+test "a correction can't catch out a loser in a game that was canceled and added again earlier"
     with scenarios {
   play(() => {
     organizer = published()

@@ -178,7 +178,8 @@ test "the organizer is warned after Undo, and again as she publishes" with scena
   })
 }
 
-test "her tick doesn't carry over to a list that has changed" with scenarios, test_tabs {
+test "the organizer's tick doesn't carry over to a list that has changed"
+    with scenarios, test_tabs {
   play(() => {
     organizer = published_with_a_late_final()
     wait_until(at(11))

@@ -244,7 +244,7 @@ fn edit_a_game(organizer: TestClient, edit dice: random.Rng) {
   games = draft_of(organizer).games.values()
   chosen = games[dice.below(games.size)]
   start = at(9) + 150m * dice.below(4)
-  (red, yellow) = (any_entrant(games, edit dice), any_entrant(games, edit dice))
+  (red, yellow) = (any_entrant_of(games, edit dice), any_entrant_of(games, edit dice))
   match dice.below(6) {
     0 if games.size < 6 => add(organizer, game(9_999, start, 1 + dice.below(4), red, yellow))
     1 if games.size > 3 => cancel(organizer, chosen.number)
@@ -254,7 +254,7 @@ fn edit_a_game(organizer: TestClient, edit dice: random.Rng) {
   }
 }
 
-fn any_entrant(games: [Game], edit dice: random.Rng) -> Entrant {
+fn any_entrant_of(games: [Game], edit dice: random.Rng) -> Entrant {
   feeder = games[dice.below(games.size)].number
   [Entrant.team(1 + dice.below(5)), :winner_of(feeder), :loser_of(feeder)][dice.below(3)]
 }
