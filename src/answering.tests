@@ -2,7 +2,7 @@ import tasks
 import test_tabs { css }
 import server/scenarios { anonymous, kill, start, wait }
 import ../share/draw { at, game }
-import ./account { joined }
+import ./account { joined, signed_in }
 import ./asking
 import ./entries
 import ./main { play }
@@ -15,7 +15,9 @@ import ./testing/readings {
 import ./testing/steps {
   add, ask_teams, change, move, name_captain, publish_draft, say, wait_for_tabs, wait_until,
 }
-import ./testing/tournaments { asked_for_one_o_clock, drafted, published, with_captains }
+import ./testing/tournaments {
+  asked_for_one_o_clock, drafted, published, published_seven, with_captains,
+}
 
 const closed = "That request is closed. The draw shows when the game starts."
 
@@ -133,6 +135,20 @@ test "nobody else answers for a team, not even its last captain" with scenarios 
     for_baird = Server.answering.reply(first_request(captains[1]), true)
     organizer.send(Server.people.set_disabled(id_of(organizer, "bo"), true))
     expect captains[1].send(for_baird) fails e and e.kind is :signed_out
+  })
+}
+
+test "a team's yes stands when its captain changes" with scenarios {
+  play(() => {
+    organizer = published_seven()
+    move(organizer, 3, at(11))
+    ask_teams(organizer)
+    for name in ["eve", "fay"] { say(signed_in(name), true) }
+    (gil, gil_id) = invited("gil")
+    name_captain(organizer, 6, gil_id)
+    expect first_request(gil).value.answer == :accepted
+    publish_draft(organizer)
+    expect public_start(3) == at(11)
   })
 }
 

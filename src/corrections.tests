@@ -130,6 +130,22 @@ test "a walkover before the start is announced, and both teams are mailed their 
   })
 }
 
+test "a walkover that follows one that was taken back is announced as a first result"
+    with scenarios {
+  play(() => {
+    organizer = published_seven()
+    wait_until(at(8))
+    give_walkover(organizer, 3, :red)
+    take_back(organizer, 3)
+    wait_for_mail()
+    news = "Game 3, Elgin v Forfar, won't be played. Forfar win by a walkover."
+    var expected = Sent { news: [news] }
+    expected.mail["eve"] = ["{news}\nYour team plays next in game 6, Sat 6 Mar, 14:00 on strip B."]
+    expected.mail["fay"] = ["{news}\nYour team plays next in game 5, Sat 6 Mar, 14:00 on strip A."]
+    expect sent_by(() => give_walkover(organizer, 3, :yellow)) == expected
+  })
+}
+
 test "a walkover sends nothing once its game's start has come" with scenarios {
   play(() => {
     organizer = published_seven()

@@ -10,9 +10,9 @@ import ./entries
 import ./main { play }
 import ./people { invited }
 import ./testing/random_draws { any_entrant, crowded_draw }
-import ./testing/readings { not_agreed, preview_of, public_draw, starts_and_strips }
+import ./testing/readings { not_agreed, preview_of, public_draw, sent_by, starts_and_strips }
 import ./testing/steps {
-  ask_teams, change, move, name_captain, publish_draft, set_timing, wait_until,
+  ask_teams, change, move, name_captain, publish_draft, set_timing, wait_for_mail, wait_until,
 }
 import ./testing/tournaments { as_published, captain_names, published_seven }
 
@@ -91,6 +91,30 @@ test "a redraw that's partly agreed waits whole, and a delay goes out without it
     publish_draft(organizer)
     expect starts_and_strips(public_draw()) == seventh_delayed
     expect public_draw().games.get(3)?.yellow == :team(6)
+  })
+}
+
+test "a game that lacks a new team's yes keeps its delay back until the redraw is agreed"
+    with scenarios {
+  play(() => {
+    organizer = published_seven()
+    draft_glasgow(organizer)
+    move(organizer, 5, at(14, 15))
+    move(organizer, 7, at(17, 30))
+    ask_teams(organizer)
+    expect preview_of(organizer).held_games == [3, 5, 6]
+    wait_for_mail()
+    expect sent_by(() => publish_draft(organizer)).news
+      == ["Game 7 starts 30 min later: Sat 6 Mar, 17:30 on strip A."]
+    expect starts_and_strips(public_draw()) == seventh_delayed
+
+    accept(["gil"], [3, 5, 6])
+    plan = preview_of(organizer)
+    expect plan.held_games.is_empty() and plan.warnings == ["Forfar has no more games."]
+    expect plan.changes == [
+      "Game 3 is now Elgin v Glasgow.",
+      "Game 5 starts 15 min later: Sat 6 Mar, 14:15 on strip A.",
+    ]
   })
 }
 

@@ -1,11 +1,13 @@
 import test_tabs { css, open_tab }
 import server/scenarios { anonymous, kill, start }
-import ../share/draw { at, four_team_draw, game }
+import ../share/draw { Timing, at, four_team_draw, game }
 import ./main { play }
 import ./notice_board
-import ./testing/readings { in_draft, preview_of, public_draw, public_start }
-import ./testing/steps { add, cancel, change, move, publish_draft, wait_for_tabs, wait_until }
-import ./testing/tournaments { drafted, published }
+import ./testing/readings { desk_of, in_draft, preview_of, public_draw, public_start, refusal }
+import ./testing/steps {
+  add, cancel, change, enter_score, move, publish_draft, set_timing, wait_for_tabs, wait_until,
+}
+import ./testing/tournaments { drafted, published, published_seven }
 
 fn latest_changes() -> List<Text> {
   copy (anonymous().send(Server.notice_board.latest_news()) else never).changes
@@ -62,6 +64,25 @@ test "a draft isn't published with a clash, an early game or a time that has pas
     expect publish_draft(organizer) fails e
       and e.message == "Game 1 would start at Sat 6 Mar, 09:15, which has passed."
     expect public_draw() == four_team_draw()
+  })
+}
+
+test "the rest can't be raised above what teams have already had" with scenarios {
+  play(() => {
+    organizer = published_seven()
+    wait_until(at(10, 55))
+    for number in [1, 2] { enter_score(organizer, number, 7, 4) }
+    wait_until(at(13, 15))
+    for number in [3, 4] { enter_score(organizer, number, 7, 4) }
+    set_timing(organizer, Timing { strips: 3, rest_minutes: 36 })
+    found = desk_of(organizer).clashes
+    expect found.size == 2
+      and found.has("Biggar are in games 1 and 4 with 35 min of rest, and need 36 min.")
+    expect refusal(() => publish_draft(organizer)) == "Sort out the draft's clashes first."
+
+    set_timing(organizer, Timing { strips: 3, rest_minutes: 35 })
+    publish_draft(organizer)
+    expect public_draw().rest() == 35m
   })
 }
 

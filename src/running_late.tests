@@ -13,8 +13,8 @@ import ./testing/readings {
   Sent, desk_of, draft_of, preview_of, public_draw, refusal, seen_now, sent_by, starts_and_strips,
 }
 import ./testing/steps {
-  cancel, change, confirm_finish, enter_score, give_walkover, move, publish_draft, read_and_confirm,
-  run_late, take_back, until, wait_for_mail, wait_for_tabs, wait_until,
+  cancel, change, confirm_finish, enter_score, give_start, give_walkover, move, publish_draft,
+  read_and_confirm, run_late, take_back, until, wait_for_mail, wait_for_tabs, wait_until,
 }
 import ./testing/tournaments { as_published, published_seven, seven_games }
 
@@ -434,6 +434,19 @@ test "a visitor sees a game as running late, on the draw and its teams' pages, u
     take_back(organizer, 1)
     wait_for_tabs()
     expect tab.texts(late_card) == ["Running late until 11:22"]
+  })
+}
+
+test "a late finish after midnight is on the next day" with scenarios, test_tabs {
+  play(() => {
+    organizer = published_seven()
+    wait_until(at(16))
+    for number in 1..=6 { enter_score(organizer, number, 7, 4) }
+    give_start(organizer, 7, at(22))
+    wait_until(at(23, 55))
+    expect sent_by(() => run_late(organizer, 7, at(0, 20))) == Sent {}
+    expect public_draw().late_finishes.get(7) == at(24, 20)
+    expect open_tab("/", browser: "phone").texts(css(".status")) == ["Running late until 00:20"]
   })
 }
 
