@@ -85,6 +85,10 @@ pub fn State.any_request(self, _organizer: Staff, question: Question) -> Request
   @requests.get(key_of(question))
 }
 
+pub fn State.has_a_yes(self, _organizer: Staff, question: Question) -> Bool {
+  @has_agreed(question)
+}
+
 pub fn State.add_requests(edit self, _organizer: Staff, questions: [Question], note: Message) {
   claim identical(self, State { ..old self, requests: @requests })
   claim every key: RequestKey {

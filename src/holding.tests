@@ -213,7 +213,7 @@ fn Desk.changed(self) -> List<Int> { changes.changed_games(@told.draw, @draft) }
 fn Desk.redrawn(self) -> List<Int> { changes.redrawn_games(@told.draw, @draft) }
 
 fn Desk.held(self) -> List<Int> {
-  find(@told, @draft, @now, @unagreed(@draft), question => @yeses.has(question)).games
+  find(@told, @draft, @now, question => @yeses.has(question)).games
 }
 
 fn Desk.has_a_reason_to_refuse(self) -> Bool {

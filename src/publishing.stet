@@ -37,9 +37,7 @@ export query preview(staff: Staff, db: State, now: Now) -> Preview {
   }
 
   (published, draft) = (db.announced.draw, db.draft_for(staff))
-  held = holding.find(db.announced, draft, now, db.unagreed(staff, draft), question => {
-    db.any_request(staff, question)?.answer == :accepted
-  })
+  held = holding.find(db.announced, draft, now, question => db.has_a_yes(staff, question))
 
   // A request that's waiting for an answer shouldn't keep an urgent delay from going out.
   next = draft.reverting(held.games, published)
