@@ -33,7 +33,7 @@ pub fn State.next_game_number(self, _organizer: Staff) -> GameNumber {
 
 // ## The published draw
 
-pub spec fn State.may_announce(self, next: Draw) -> Bool {
+pub spec fn State.may_publish(self, next: Draw) -> Bool {
   clashes.is_safe(next) and @has_every_yes(next) and @is_whole(next)
 }
 
@@ -52,8 +52,8 @@ pub spec fn State.has_every_yes(self, next: Draw) -> Bool {
 
 // `confirmed` is who the organizer has agreed to leave without a game. A result or a delay needs no
 // such list.
-pub fn State.announce(edit self, _organizer: Staff, next: Draw, confirmed: [Entrant] = []) {
-  proved require @may_announce(next)
+pub fn State.save_published(edit self, _organizer: Staff, next: Draw, confirmed: [Entrant] = []) {
+  proved require @may_publish(next)
   proved require next.games == @announced.draw.games
     or delays.only_delays(@announced.draw, next)
     or every who: Entrant {

@@ -1,21 +1,16 @@
-// Email to captains, who won't have the page open all weekend.
+// Email to captains, who won't have the page open all weekend. news.stet writes what goes with an
+// announcement.
 import error
 import json { Json }
 import smtp
 import server/backend { Tx }
 import server/jobs
 import server/mail
-import ../share/draw { Draw, Game, Side }
-import ../share/outlook { outlook_for }
-import ../share/paths
 import ../share/rink_time
 import ../share/team { TeamId }
-import ../share/tournament { time_and_place }
 import ./agreement { Question }
-import ./changes
-import ./delays { Delay }
 import ./mail_settings { Mailer }
-import ./state { Announcement, State, database }
+import ./state { State, database }
 
 data Letter { user_id: Text, subject: Text, text: Text }
 
@@ -38,62 +33,12 @@ pub fn send_requests(db: State, edit tx: Tx, questions: [Question], note: Str) {
 
   closing = "The announced draw stands for now. Please accept or decline on your team's page."
   for team, asked in lines {
-    queue(db, edit tx, team, "can you start earlier?", [asked.join("\n")[..], note, closing])
+    queue(db, edit tx, team, "can you start earlier?", [asked.join("\n"), note, closing])
   }
 }
 
-// A change of games goes just to the teams that could be in them, and anything else to every team.
-pub fn send_news(db: State, edit tx: Tx, was: Draw, news: Announcement) {
-  published = db.announced.draw
-  changed = changes.changed_games(was, published)
-  is_for_all = changed.is_empty() or was.timing != published.timing or not news.message.is_blank()
-  subject = if news.changes.is_empty() { "an announcement" } else { "news of the draw" }
-  for team in db.entries.all().keys() {
-    if is_for_all or could_be_in(was, team, changed) or could_be_in(published, team, changed) {
-      queue(db, edit tx, team, subject, [news.message[..], news.changes.join("\n")[..]])
-    }
-  }
-}
-
-fn could_be_in(shown: Draw, team: TeamId, numbers: [Int]) -> Bool {
-  numbers.any(number => paths.could_be_in(shown, team, number))
-}
-
-// Each team is told of just the delays that it could meet.
-pub fn send_delays(db: State, edit tx: Tx, subject: Str, delays: [Delay], cause: Str = "") {
-  published = db.announced.draw
-  for team in db.entries.all().keys() {
-    met = delays.filter(delay => paths.could_be_in(published, team, delay.number))
-    if met.is_empty() { continue }
-    lines = met.map(delay => changes.delay(published, delay))
-    queue(db, edit tx, team, subject, [cause, lines.join("\n")[..]])
-  }
-}
-
-// Each of the game's teams is also told what its page now shows.
-pub fn send_result(db: State, edit tx: Tx, game: Game, subject: Str, news: Str) {
-  published = db.announced.draw
-  for side in Side.all {
-    team = published.team_in(game.entrant(side)) else panic("a result's teams are known")
-    queue(db, edit tx, team, subject, [news, next_games(published, team, game)[..]])
-  }
-}
-
-fn next_games(published: Draw, team: TeamId, decided: Game) -> Text {
-  ahead = outlook_for(published, team)
-  if ahead is some(shown) and shown.next.number == decided.number {
-    return "After a win, your team {plays(shown.if_win)}.\nAfter a loss, your team {plays(shown.if_lose)}."
-  }
-
-  "Your team {plays(ahead?.next)}."
-}
-
-fn plays(next: Game?) -> Text {
-  game = next else return "has no more games"
-  "plays next in game {game.number}, {time_and_place(game)}"
-}
-
-fn queue(db: State, edit tx: Tx, team: TeamId, subject: Str, paragraphs: [Str]) {
+// A team with no captain gets nothing.
+pub fn queue(db: State, edit tx: Tx, team: TeamId, subject: Str, paragraphs: [Text]) {
   user_id = db.entries.get(team)?.captain_id else return
   text = paragraphs.filter(paragraph => not paragraph.is_blank()).join("\n\n")
 

@@ -7,12 +7,11 @@ import ../share/draw { Draw, Entrant, Game }
 import ../share/fixture { Fixture }
 import ../share/paths { Cleared }
 import ../share/rink_time
-import ./captain_mail
-import ./changes
 import ./clash_words
 import ./delays { Delay, NewStart }
+import ./news
 import ./results
-import ./state { Announcement, State }
+import ./state { State }
 import ./stranding
 
 // What confirming would publish: the game's own move, and those that follow from it.
@@ -60,13 +59,9 @@ export mutation confirm(
     stranding.moving_games_strands_nobody(was, next, who)
   }
 
-  db.announce(staff, next)
+  db.save_published(staff, next)
   db.save_draft(staff, draft)
-  lines = moved.map(delay => changes.delay(next, delay))
-  db.news.insert(tx.new_id(), Announcement { at: tx.now, message: "", changes: lines })
-
-  // A team isn't told of the game that caused its delay, unless it's in it.
-  captain_mail.send_delays(db, edit tx, "a change of start", moved)
+  news.announce(edit db, edit tx, news.of_new_start(db, moved))
 }
 
 // Rules 12 and 13. The game has the start that was typed, where it still follows the games that
@@ -114,7 +109,7 @@ fn moves_between(was: Draw, next: Draw, game: Game) -> Moves {
 fn moved_draw(staff: Staff, db: State, game: Game, typed: time.TimeOfDay, now: Moment) -> Draw {
   proved require db.announced.draw.games.get(game.number) == game
   claim if succeeds {
-    restarts(db.announced.draw, result, game.number, typed, now) and db.may_announce(result)
+    restarts(db.announced.draw, result, game.number, typed, now) and db.may_publish(result)
   }
 
   published = db.announced.draw

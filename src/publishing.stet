@@ -4,10 +4,10 @@ import server/backend { Now, Staff, Tx }
 import ../share/clashes
 import ../share/draw { Draw, Entrant, Game }
 import ../share/rink_time
-import ./captain_mail
 import ./changes
 import ./holding { Held }
-import ./state { Announcement, Message, State }
+import ./news
+import ./state { Message, State }
 import ./stranding { is_stranded }
 
 // What pressing Publish would do.
@@ -26,7 +26,7 @@ pub data Preview {
 
 export query preview(staff: Staff, db: State, now: Now) -> Preview {
   claim if succeeds and result.obstacle is none {
-    db.may_announce(Draw { ..result.proposal, results: db.announced.draw.results })
+    db.may_publish(Draw { ..result.proposal, results: db.announced.draw.results })
   }
 
   claim if succeeds {
@@ -63,7 +63,7 @@ fn obstacle(staff: Staff, db: State, next: Draw, held: Held, lines: [Text], now:
     identical(next, db.draft_for(staff)) and db.has_every_yes(next)
   }
 
-  claim if result is none { db.may_announce(next) }
+  claim if result is none { db.may_publish(next) }
 
   // Nor is a good draft refused, whatever is held back from it or has already been played.
   spec is_timely = every number, game in next.games {
@@ -71,7 +71,7 @@ fn obstacle(staff: Staff, db: State, next: Draw, held: Held, lines: [Text], now:
   }
 
   claim if clashes.is_safe(db.draft_for(staff))
-      and db.may_announce(next)
+      and db.may_publish(next)
       and is_timely
       and not lines.is_empty() {
     result is none
@@ -133,9 +133,8 @@ export mutation publish(
   }
 
   was = copy db.announced.draw
-  db.announce(staff, Draw { ..plan.proposal, results: was.results }, warned.value)
-  lines = plan.changes + plan.warnings
-  spread(edit db, edit tx, was, Announcement { at: tx.now, message, changes: lines })
+  db.save_published(staff, Draw { ..plan.proposal, results: was.results }, warned.value)
+  news.announce(edit db, edit tx, news.of_draw(db, was, message, plan.changes + plan.warnings))
 }
 
 export mutation discard_changes(staff: Staff, edit db: State, seen: Seen<Draw>) {
@@ -150,11 +149,5 @@ export mutation post(_: Staff, edit db: State, edit tx: Tx, message: Message) {
     fail calls.invalid("Write something to announce.", field: "message")
   }
 
-  was = copy db.announced.draw
-  spread(edit db, edit tx, was, Announcement { at: tx.now, message, changes: [] })
-}
-
-fn spread(edit db: State, edit tx: Tx, was: Draw, news: Announcement) {
-  db.news.insert(tx.new_id(), news)
-  captain_mail.send_news(db, edit tx, was, news)
+  news.announce(edit db, edit tx, news.of_draw(db, db.announced.draw, message, []))
 }

@@ -6,10 +6,9 @@ import ../share/clashes
 import ../share/draw { Draw, Game, Result, Score, Side }
 import ../share/fixture { Fixture, fixture_of }
 import ../share/rink_time
-import ./captain_mail
-import ./changes
 import ./clash_words
-import ./state { Announcement, State }
+import ./news { News }
+import ./state { State }
 
 export mutation record(
   staff: Staff,
@@ -124,9 +123,17 @@ fn set_result(staff: Staff, edit db: State, edit tx: Tx, game: Game, outcome: Re
 
   claim if not is_overturned and not is_called_off { jobs.Queue.add never called }
 
+  old_winner = db.announced.draw.results.get(game.number)?.winner
+  next = checked_draw(staff, db, game, outcome)
+  db.save_published(staff, next)
+  if news_of(db, game, old_winner) is some(found) { news.announce(edit db, edit tx, found) }
+  if outcome is not none { drop_changes_to(staff, edit db, game) }
+}
+
+// The published draw with this outcome for the game, if nothing stands in its way.
+fn checked_draw(staff: Staff, db: State, game: Game, outcome: Result?) -> Draw {
   var next = copy db.announced.draw
-  old_winner = next.results.get(game.number)?.winner
-  if old_winner != outcome?.winner { check_nothing_follows(next, game) }
+  if next.results.get(game.number)?.winner != outcome?.winner { check_nothing_follows(next, game) }
   if outcome is some(given) {
     next.results[game.number] = given
   } else {
@@ -134,16 +141,18 @@ fn set_result(staff: Staff, edit db: State, edit tx: Tx, game: Game, outcome: Re
   }
 
   check_reopened_paths(staff, db, next)
-  db.announce(staff, next)
-  if old_winner is not none and old_winner != outcome?.winner {
-    line = changes.correction(db.tournament_with(next), game)
-    spread(edit db, edit tx, game, "a corrected result", line)
-  } else if old_winner is none and outcome is some(first) and next.is_called_off(game) {
-    line = changes.called_off(db.tournament_with(next), game, first.winner)
-    spread(edit db, edit tx, game, "a game that won't be played", line)
-  }
+  next
+}
 
-  if outcome is not none { drop_changes_to(staff, edit db, game) }
+// Rule 10: what the teams have to be told, now that this game's result has been saved or removed.
+fn news_of(db: State, game: Game, old_winner: Side?) -> News? {
+  published = db.announced.draw
+  match (old_winner, published.results.get(game.number)?.winner) {
+    (none, some(winner)) if published.is_called_off(game) =>
+      news.of_game_called_off(db, game, winner)
+    (some(_), winner) if winner != old_winner => news.of_correction(db, game)
+    else => none
+  }
 }
 
 // It was played as it was published, whatever the draft had in mind for it.
@@ -157,11 +166,6 @@ pub fn drop_changes_to(staff: Staff, edit db: State, played: Game) {
 
 spec fn captain_of(db: State, game: Game, side: Side) -> Text? {
   db.entries.row(try db.announced.draw.team_in(game.entrant(side)))?.captain_id
-}
-
-fn spread(edit db: State, edit tx: Tx, game: Game, subject: Str, line: Str) {
-  db.news.insert(tx.new_id(), Announcement { at: tx.now, message: "", changes: [line] })
-  captain_mail.send_result(db, edit tx, game, subject, line)
 }
 
 fn check_nothing_follows(published: Draw, game: Game) {

@@ -8,11 +8,10 @@ import ../share/fixture { Fixture }
 import ../share/paths { Outcomes }
 import ../share/rink_time
 import ./agreement { Announced, Question }
-import ./captain_mail
-import ./changes
 import ./delays { Delay }
+import ./news
 import ./results
-import ./state { Announcement, State }
+import ./state { State }
 
 const longest_game = 6h
 
@@ -55,10 +54,12 @@ export mutation confirm(
   draft = delays.draft_with(db.draft_for(staff), found)
   if not clashes.find(next).is_empty() { panic("the delays leave no clash") }
   proof delays_need_no_answer(db.announced, next)
-  db.announce(staff, next)
+  db.save_published(staff, next)
   db.save_draft(staff, draft)
   if ending is :just_now(_) { results.drop_changes_to(staff, edit db, game) }
-  if not found.is_empty() { spread(edit db, edit tx, game, found) }
+  if not found.is_empty() {
+    news.announce(edit db, edit tx, news.of_late_finish(db, game, found))
+  }
 }
 
 // Rules 12 and 13. Any new result is a score, and `late` is the draw with it, before a game has
@@ -140,11 +141,4 @@ fn finish_of(published: Draw, game: Game, ending: Ending, now: Moment) -> Moment
   }
 
   finish
-}
-
-fn spread(edit db: State, edit tx: Tx, game: Game, found: [Delay]) {
-  cause = changes.late_finish(db.tournament_with(db.announced.draw), game)
-  lines = found.map(delay => changes.delay(db.announced.draw, delay))
-  db.news.insert(tx.new_id(), Announcement { at: tx.now, message: "", changes: [cause] + lines })
-  captain_mail.send_delays(db, edit tx, "a late game", found, cause)
 }
