@@ -8,7 +8,7 @@ import ../share/game_form { GameForm }
 import ../share/rink_time
 import ./account { joined, signed_in }
 import ./answering { Asked }
-import ./delays { Delay }
+import ./moving { Move }
 import ./drafting
 import ./entries { Details, ListedEntry }
 import ./main { play }
@@ -107,7 +107,7 @@ fn try_organizers_writes(outsider: TestClient) {
   (typed, first) = (GameForm(secret_game()), Fixture { number: 1, red: 1, yellow: 2, result: none })
   questions = List.filled_by(4, i => Question { team: i + 1, game: 3, start: at(13) })
   score = Score { red: 8, yellow: 3 }
-  later = Moves { own: Delay { number: 1, was: at(9), start: at(9, 30), strip: 1 }, delays: [] }
+  later = Moves { own: Move { number: 1, was: at(9), start: at(9, 30), strip: 1 }, delays: [] }
   half_past_nine = rink_time.local(later.own.start).time
   elder = ListedEntry {
     id: 5,

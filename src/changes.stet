@@ -2,7 +2,7 @@
 import ../share/draw { Draw, Entrant, Game, Side, is_drawn_alike, strip_letter }
 import ../share/rink_time
 import ../share/tournament { Tournament, time_and_place }
-import ./delays { Delay }
+import ./moving { Move }
 import ./stranding
 
 pub fn describe(was: Draw, next: Tournament) -> List<Text> {
@@ -60,8 +60,8 @@ pub fn late_finish(next: Tournament, game: Game) -> Text {
   "Game {game.number}, {next.pairing(game)}, {state} {finish}."
 }
 
-pub fn delay(next: Draw, moved: Delay) -> Text {
-  new_start(moved.was, next.games.get(moved.number) else panic("a delay removes no game"))
+pub fn move(next: Draw, moved: Move) -> Text {
+  new_start(moved.was, next.games.get(moved.number) else panic("a move removes no game"))
 }
 
 // The numbers of the games that have been added, changed or removed, in order.

@@ -1,7 +1,6 @@
 // Works out which games have to wait for one that finishes late or starts late, and for how long.
-import calls
 import ../share/clashes { finish, share_no_team, takes_the_ice }
-import ../share/draw { Draw, Game, Strip }
+import ../share/draw { Draw, Game }
 import ../share/paths { Cleared, is_right }
 
 // A delayed game starts at a multiple of this. Scotland is a whole number of hours from UTC, so
@@ -70,7 +69,7 @@ spec fn is_placed(late: Draw, next: Draw, game: Game, chosen: NewStart?) -> Bool
 }
 
 // Takes a draw that's safe but for one game's late finish, or a safe draw and a new start. This
-// delays a game that has a result like any other, which `check_no_result_moves` refuses.
+// delays a game that has a result like any other, which `moving.check_no_result_moves` refuses.
 pub fn make_room(late: Draw, chosen: NewStart? = none) -> Draw {
   claim only_moves(late, result) and identical(result.results, late.results)
   claim every _, game in late.games { is_placed(late, result, game, chosen) }
@@ -161,44 +160,4 @@ pub fn ready_at(late: Draw, next: Draw, game: Game, from: Moment, edit cleared: 
   }
 
   ready
-}
-
-pub data Delay { key number: Int, was: Moment, start: Moment, strip: Strip }
-
-// The games that have another start in `next`, in the order that they were to be played.
-pub fn between(was: Draw, next: Draw) -> List<Delay> {
-  claim every number, game in was.games {
-    if next.games.get(number) is some(moved) and moved.start != game.start {
-      result.has(Delay { number, was: game.start, start: moved.start, strip: game.strip })
-    }
-  }
-
-  claim every delay in result {
-    was.games.get(delay.number) is some(game)
-      and (game.start, game.strip) == (delay.was, delay.strip)
-      and next.games.get(delay.number)?.start == delay.start
-      and delay.start != delay.was
-  }
-
-  was.in_order().filter_map(game => {
-    start = (try next.games.get(game.number)).start
-    if start == game.start { return none }
-    Delay { number: game.number, was: game.start, start, strip: game.strip }
-  })
-}
-
-pub fn check_no_result_moves(was: Draw, next: Draw) {
-  if between(was, next).first_where(delay => was.is_played(delay.number)) is some(played) {
-    fail calls.invalid("Game {played.number} would have to start later, but it has a result.")
-  }
-}
-
-// Each game takes its new start, unless the draft has already given it another.
-pub fn draft_with(take draft: Draw, found: [Delay]) -> Draw {
-  for delay in found {
-    game = copy draft.games.get(delay.number) else continue
-    if game.start == delay.was { draft.move(game, delay.start) }
-  }
-
-  draft
 }

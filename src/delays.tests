@@ -1,11 +1,12 @@
 import random
 import ../share/draw { LineUps, Result, at, draw_of, every_line_up, game }
+import ./moving
 import ./testing/random_draws { any_score, crowded_draw }
 
 // The games that move, and where to, if this game finishes late.
 fn moves(take sample: Draw, number: Int, finish: Moment) -> List<(Int, Moment)> {
   sample.late_finishes[number] = finish
-  between(sample, make_room(sample)).map(delay => (delay.number, delay.start))
+  moving.between(sample, make_room(sample)).map(delay => (delay.number, delay.start))
 }
 
 // Three games on one strip, with no team in common.
@@ -36,7 +37,7 @@ test "a game that's delayed loses its own late finish" {
   var sample = one_strip(at(11), at(14))
   sample.late_finishes[2] = at(14)
   sample.late_finishes[1] = at(11, 30)
-  expect between(sample, make_room(sample)).map(delay => delay.number) == [2]
+  expect moving.between(sample, make_room(sample)).map(delay => delay.number) == [2]
   expect make_room(sample).late_finishes.keys() == [1]
 }
 
@@ -50,7 +51,7 @@ test "a game that was over in its first minute isn't in the way of one that bega
 // The same if this game is given a new start.
 fn moves_for_start(sample: Draw, number: Int, start: Moment) -> List<(Int, Moment)> {
   next = make_room(sample, NewStart { number, start })
-  between(sample, next).map(delay => (delay.number, delay.start))
+  moving.between(sample, next).map(delay => (delay.number, delay.start))
 }
 
 test "a new start isn't rounded, but the delays are" {
@@ -88,7 +89,7 @@ test "a late finish's delays are those of a plain model, and leave no clash" (se
 
     next = make_room(late)
     expect next == plain_delays(late)
-    if between(late, next).any(delay => late.results.has(delay.number)) { continue }
+    if moving.between(late, next).any(delay => late.results.has(delay.number)) { continue }
     expect clashes.find(next).is_empty()
     sample = next
   }
@@ -103,7 +104,7 @@ test "a new start's delays are those of a plain model, and leave no clash" (seed
     start = chosen.start + 1m * (1 + dice.below([10, 60, 600][dice.below(3)]))
     next = make_room(sample, NewStart { number: chosen.number, start })
     expect next == plain_delays(sample, Game { ..chosen, start })
-    if between(sample, next).any(delay => sample.results.has(delay.number)) { continue }
+    if moving.between(sample, next).any(delay => sample.results.has(delay.number)) { continue }
     expect clashes.find(next).is_empty()
     sample = next
   }

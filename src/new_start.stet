@@ -3,19 +3,19 @@ import calls { Seen }
 import time
 import server/backend { Now, Staff, Tx }
 import ../share/clashes
-import ../share/draw { Draw, Entrant, Game }
+import ../share/draw { Draw, Game }
 import ../share/fixture { Fixture }
 import ../share/paths { Cleared }
 import ../share/rink_time
 import ./clash_words
-import ./delays { Delay, NewStart }
+import ./delays { NewStart }
+import ./moving { Move }
 import ./news
 import ./results
 import ./state { State }
-import ./stranding
 
 // What confirming would publish: the game's own move, and those that follow from it.
-pub data Moves { own: Delay, delays: List<Delay> }
+pub data Moves { own: Move, delays: List<Move> }
 
 export query preview(
   staff: Staff,
@@ -54,13 +54,7 @@ export mutation confirm(
   listed.check_unchanged(moves, "The list has changed. Read it again first.")
 
   moved = [moves.own] + moves.delays
-  draft = delays.draft_with(db.draft_for(staff), moved)
-  prove every who: Entrant { not stranding.is_stranded(was, next, who) } by {
-    stranding.moving_games_strands_nobody(was, next, who)
-  }
-
-  db.save_published(staff, next)
-  db.save_draft(staff, draft)
+  moving.publish(staff, edit db, next, moved)
   news.announce(edit db, edit tx, news.of_new_start(db, moved))
 }
 
@@ -90,8 +84,8 @@ spec fn is_as_typed(game: Game, start: Moment, typed: time.TimeOfDay, now: Momen
 spec fn is_all_listed(was: Draw, next: Draw, moves: Moves) -> Bool {
   every number, game in was.games {
     if next.games.get(number) is some(moved) and moved.start != game.start {
-      delay = Delay { number, was: game.start, start: moved.start, strip: game.strip }
-      moves.own == delay or moves.delays.has(delay)
+      move = Move { number, was: game.start, start: moved.start, strip: game.strip }
+      moves.own == move or moves.delays.has(move)
     }
   }
 }
@@ -99,10 +93,10 @@ spec fn is_all_listed(was: Draw, next: Draw, moves: Moves) -> Bool {
 fn moves_between(was: Draw, next: Draw, game: Game) -> Moves {
   claim is_all_listed(was, next, result)
 
-  moved = delays.between(was, next)
+  moved = moving.between(was, next)
   Moves {
-    own: moved.first_where(delay => delay.number == game.number) else panic("its start is new"),
-    delays: moved.filter(delay => delay.number != game.number),
+    own: moved.first_where(move => move.number == game.number) else panic("its start is new"),
+    delays: moved.filter(move => move.number != game.number),
   }
 }
 
@@ -116,7 +110,7 @@ fn moved_draw(staff: Staff, db: State, game: Game, typed: time.TimeOfDay, now: M
   results.check_has_no_result(published, game)
   start = start_of(game, typed, now)
   next = delays.make_room(published, NewStart { number: game.number, start })
-  delays.check_no_result_moves(published, next)
+  moving.check_no_result_moves(published, next)
 
   // Only an earlier start can be refused from here on.
   var cleared = Cleared()

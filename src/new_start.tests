@@ -118,7 +118,7 @@ test "a list that has changed since it was read isn't published" with scenarios 
     wait_for_mail()
     expect refusal(() => confirm_start(organizer, 3, at(11, 45), listed)) == list_changed
     reread = read_moves(organizer, 3, at(11, 45))
-    expect reread.delays == [Delay { number: 5, was: at(14), start: at(14, 15), strip: 1 }]
+    expect reread.delays == [Move { number: 5, was: at(14), start: at(14, 15), strip: 1 }]
 
     // The delays are the same after this, but the game's own move isn't.
     give_start(other, 3, at(11, 20))

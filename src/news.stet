@@ -8,7 +8,7 @@ import ../share/team { TeamId }
 import ../share/tournament { time_and_place }
 import ./captain_mail
 import ./changes
-import ./delays { Delay }
+import ./moving { Move }
 import ./state { Announcement, Message, State }
 
 // `message` and `lines` go on the notice board, and each of `emails` to its team's captain.
@@ -56,29 +56,29 @@ fn could_be_in(shown: Draw, team: TeamId, numbers: [Int]) -> Bool {
 
 // ## Late finishes and new starts
 
-pub fn of_late_finish(db: State, game: Game, moves: [Delay]) -> News {
+pub fn of_late_finish(db: State, game: Game, moves: [Move]) -> News {
   cause = changes.late_finish(db.tournament_with(db.announced.draw), game)
   of_moves(db, "a late game", [cause], moves)
 }
 
 // A team isn't told of the game that caused its delay, unless it's in it.
-pub fn of_new_start(db: State, moves: [Delay]) -> News {
+pub fn of_new_start(db: State, moves: [Move]) -> News {
   of_moves(db, "a change of start", [], moves)
 }
 
 // Each team is told of just the moves that it could meet, after the `opening` that all are given.
-fn of_moves(db: State, subject: Str, opening: [Text], moves: [Delay]) -> News {
+fn of_moves(db: State, subject: Str, opening: [Text], moves: [Move]) -> News {
   published = db.announced.draw
   emails = db.entries.all().keys().filter_map(team => {
     met = moves.filter(move => paths.could_be_in(published, team, move.number))
     if met.is_empty() { return none }
     Email {
       team,
-      paragraphs: opening + [met.map(move => changes.delay(published, move)).join("\n")],
+      paragraphs: opening + [met.map(move => changes.move(published, move)).join("\n")],
     }
   })
 
-  News { lines: opening + moves.map(move => changes.delay(published, move)), subject, emails }
+  News { lines: opening + moves.map(move => changes.move(published, move)), subject, emails }
 }
 
 // ## Results

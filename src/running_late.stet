@@ -8,7 +8,8 @@ import ../share/fixture { Fixture }
 import ../share/paths { Outcomes }
 import ../share/rink_time
 import ./agreement { Announced, Question }
-import ./delays { Delay }
+import ./delays
+import ./moving { Move }
 import ./news
 import ./results
 import ./state { State }
@@ -19,7 +20,7 @@ const longest_game = 6h
 pub type Ending = until(time.TimeOfDay) | just_now(Score)
 
 // What confirming would publish.
-pub data Overrun { finish: Moment, delays: List<Delay> }
+pub data Overrun { finish: Moment, delays: List<Move> }
 
 export query preview(
   _: Staff,
@@ -31,7 +32,7 @@ export query preview(
   published = db.announced.draw
   game = results.as_seen(published, seen)
   next = delayed_draw(published, game, ending, now)
-  Overrun { finish: next.end_of(game), delays: delays.between(published, next) }
+  Overrun { finish: next.end_of(game), delays: moving.between(published, next) }
 }
 
 // `listed` is the delays that the organizer read.
@@ -41,21 +42,19 @@ export mutation confirm(
   edit tx: Tx,
   seen: Seen<Fixture>,
   ending: Ending,
-  listed: Seen<List<Delay>>,
+  listed: Seen<List<Move>>,
 ) {
   claim if succeeds { makes_way((old db).announced.draw, db.announced.draw) }
 
   was = copy db.announced.draw
   game = results.as_seen(was, seen)
   next = delayed_draw(was, game, ending, tx.now)
-  found = delays.between(was, next)
+  found = moving.between(was, next)
   listed.check_unchanged(found, "The delays have changed. Read them again first.")
 
-  draft = delays.draft_with(db.draft_for(staff), found)
   if not clashes.find(next).is_empty() { panic("the delays leave no clash") }
   proof delays_need_no_answer(db.announced, next)
-  db.save_published(staff, next)
-  db.save_draft(staff, draft)
+  moving.publish(staff, edit db, next, found)
   if ending is :just_now(_) { results.drop_changes_to(staff, edit db, game) }
   if not found.is_empty() {
     news.announce(edit db, edit tx, news.of_late_finish(db, game, found))
@@ -109,7 +108,7 @@ fn delayed_draw(published: Draw, game: Game, ending: Ending, now: Moment) -> Dra
   }
 
   next = delays.make_room(late)
-  delays.check_no_result_moves(late, next)
+  moving.check_no_result_moves(late, next)
   next
 }
 

@@ -20,7 +20,7 @@ import ./testing/tournaments { as_published, published_seven, seven_games }
 
 const seven_six = Ending.just_now(Score { red: 7, yellow: 6 })
 
-fn read_delays(organizer: TestClient, number: Int, finish: Moment) -> List<Delay> {
+fn read_delays(organizer: TestClient, number: Int, finish: Moment) -> List<Move> {
   organizer.send(Server.running_late.preview(seen_now(number), until(finish))).delays
 }
 

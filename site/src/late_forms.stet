@@ -6,7 +6,7 @@ import ../../share/draw { Game, strip_letter }
 import ../../share/fixture { Fixture }
 import ../../share/rink_time
 import ../../share/tournament { Tournament, time_and_place }
-import ../../src/delays { Delay }
+import ../../src/moving { Move }
 import ../../src/new_start { Moves }
 import ../../src/running_late { Ending, Overrun }
 import ./layout { Field }
@@ -127,13 +127,13 @@ pub view MovesForm(seen: Seen<Fixture>, start: time.TimeOfDay, first_read: Moves
   </form>
 }
 
-fn old_and_new(delay: Delay) -> Text {
-  is_same_day = rink_time.local(delay.was).date == rink_time.local(delay.start).date
+fn old_and_new(move: Move) -> Text {
+  is_same_day = rink_time.local(move.was).date == rink_time.local(move.start).date
   start = if is_same_day {
-    rink_time.clock(delay.start)
+    rink_time.clock(move.start)
   } else {
-    rink_time.day_and_clock(delay.start)
+    rink_time.day_and_clock(move.start)
   }
 
-  "Game {delay.number} on strip {strip_letter(delay.strip)} moves from {rink_time.day_and_clock(delay.was)} to {start}."
+  "Game {move.number} on strip {strip_letter(move.strip)} moves from {rink_time.day_and_clock(move.was)} to {start}."
 }

@@ -8,7 +8,7 @@ import ../../share/rink_time
 import ../../share/team { TeamId }
 import ../answering
 import ../asking
-import ../delays { Delay }
+import ../moving { Move }
 import ../drafting { Settings }
 import ../entries { Details }
 import ../new_start { Moves }
@@ -100,7 +100,7 @@ pub fn take_back(organizer: TestClient, number: Int) {
 
 pub fn until(finish: Moment) -> Ending { :until(rink_time.local(finish).time) }
 
-pub fn confirm_finish(person: TestClient, number: Int, ending: Ending, listed: [Delay] = []) {
+pub fn confirm_finish(person: TestClient, number: Int, ending: Ending, listed: [Move] = []) {
   person.send(Server.running_late.confirm(seen_now(number), ending, Seen.of(listed)))
 }
 
@@ -130,7 +130,7 @@ pub fn confirm_start(
 
 // A list to send with a start that's refused before there's one to read.
 pub fn no_moves() -> Moves {
-  Moves { own: Delay { number: 0, was: at(0), start: at(0), strip: 1 }, delays: [] }
+  Moves { own: Move { number: 0, was: at(0), start: at(0), strip: 1 }, delays: [] }
 }
 
 pub fn give_start(organizer: TestClient, number: Int, new_start: Moment) {
