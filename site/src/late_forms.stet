@@ -2,45 +2,67 @@
 import calls { Seen }
 import time
 import widgets/toasts
-import ../../share/draw { Game, strip_letter }
+import ../../share/draw { strip_letter }
 import ../../share/fixture { Fixture }
 import ../../share/rink_time
-import ../../share/tournament { Tournament, time_and_place }
 import ../../src/moving { Move }
 import ../../src/new_start { Moves }
 import ../../src/running_late { Ending, Overrun }
-import ./layout { Field }
-import ./publish_panel { ChangeList }
+import ./layout { ChangeList, Field, FocusedHeading }
 
-pub view FinishForm(shown: Tournament, game: Game, on.choose: time.TimeOfDay, on.close) {
-  fn choose(finish: time.TimeOfDay) { await on.choose(finish) }
+// ## Choosing a time
+
+// `children` say what the time is for.
+pub view TimeForm(label: Str, children: view(), on.choose: time.TimeOfDay, on.close) {
+  fn choose(typed: time.TimeOfDay) { await on.choose(typed) }
 
   <form on.submit={await choose(form)}>
-    <hgroup>
-      <h2>"Game {game.number} is running late"</h2>
-      <p>"{shown.pairing(game)}, down to finish at {rink_time.clock(shown.draw.end_of(game))}"</p>
-    </hgroup>
-    <Field label="New finish" name="finish" type="time" data-never-store="" autofocus required/>
+    <hgroup>children()</hgroup>
+    <Field label={label} name="typed" type="time" data-never-store="" autofocus required/>
     <footer>
       <button type="button" on.click={on.close()}>"Cancel"</button>
       <button class="primary">"See the delays"</button>
     </footer>
   </form>
+}
+
+// ## Confirming the moves
+
+// What the organizer chose, and what the server said that it would publish.
+pub type Proposal = late_finish(Ending, Overrun) | new_start(time.TimeOfDay, Moves)
+
+pub fn read_late_finish(seen: Seen<Fixture>, ending: Ending) -> Proposal {
+  :late_finish(ending, await Server.running_late.preview(seen, ending))
+}
+
+pub fn read_new_start(seen: Seen<Fixture>, start: time.TimeOfDay) -> Proposal {
+  :new_start(start, await Server.new_start.preview(seen, start))
+}
+
+fn Proposal.read_again(self, seen: Seen<Fixture>) -> Proposal {
+  match self {
+    :late_finish(ending, _) => await read_late_finish(seen, ending)
+    :new_start(start, _) => await read_new_start(seen, start)
+  }
+}
+
+// allow(unchecked-edit): no refresh changes a proposal, but only a refusal that she's shown.
+fn Proposal.publish(self, seen: Seen<Fixture>) {
+  match self {
+    :late_finish(ending, overrun) =>
+      await Server.running_late.confirm(seen, ending, Seen.of(overrun.delays))
+    :new_start(start, moves) => await Server.new_start.confirm(seen, start, Seen.of(moves))
+  }
 }
 
 // The list stays still while she reads it. If it has changed by the time that she confirms, the
 // server refuses, and she's shown the new one.
-pub view DelaysForm(seen: Seen<Fixture>, ending: Ending, first_read: Overrun, on.close) {
-  var overrun = first_read
-  live finish = rink_time.clock(@overrun.finish)
+pub view ConfirmForm(seen: Seen<Fixture>, first_read: Proposal, on.close) {
+  var proposal = first_read
 
   fn confirm() {
-    // allow(unchecked-edit): no refresh changes the list, but only a refusal that she's shown.
-    await Server.running_late.confirm(seen, ending, Seen.of(@overrun.delays)) catch refusal {
-      if refusal.code == "changed_elsewhere" {
-        @overrun = await Server.running_late.preview(seen, ending)
-      }
-
+    await @proposal.publish(seen) catch refusal {
+      if refusal.code == "changed_elsewhere" { @proposal = await @proposal.read_again(seen) }
       fail refusal
     }
 
@@ -49,20 +71,13 @@ pub view DelaysForm(seen: Seen<Fixture>, ending: Ending, first_read: Overrun, on
   }
 
   <form on.submit={await confirm()}>
-    // The focus starts here, so that pressing Enter twice doesn't confirm the list unread.
-    <h2 tabindex="-1" autofocus>
-      match ending {
-        :until(_) => "Game {seen.value.number} runs until {@finish}"
-        :just_now(_) => "Game {seen.value.number} finished at {@finish}"
-      }
-    </h2>
-    if @overrun.delays.is_empty() {
-      <p>"No game has to move, so nothing will be sent."</p>
-    } else {
-      <ChangeList changes={@overrun.delays.map(old_and_new)}/>
-      <p class="muted">
-        "This is published at once, and mailed to the teams that could be in these games. It publishes nothing from the draft."
-      </p>
+    match @proposal {
+      :late_finish(ending, overrun) => <LateFinishSummary
+        number={seen.value.number}
+        ending={ending}
+        overrun={overrun}
+      />
+      :new_start(_, moves) => <NewStartSummary moves={moves}/>
     }
     <footer>
       <button type="button" on.click={on.close()}>"Cancel"</button>
@@ -71,60 +86,38 @@ pub view DelaysForm(seen: Seen<Fixture>, ending: Ending, first_read: Overrun, on
   </form>
 }
 
-pub view StartForm(shown: Tournament, game: Game, on.choose: time.TimeOfDay, on.close) {
-  fn choose(start: time.TimeOfDay) { await on.choose(start) }
-
-  <form on.submit={await choose(form)}>
-    <hgroup>
-      <h2>"A new start for game {game.number}"</h2>
-      <p>"{shown.pairing(game)}, down for {time_and_place(game)}"</p>
-    </hgroup>
-    <Field label="New start" name="start" type="time" data-never-store="" autofocus required/>
-    <footer>
-      <button type="button" on.click={on.close()}>"Cancel"</button>
-      <button class="primary">"See the delays"</button>
-    </footer>
-  </form>
-}
-
-// This list stays still too, and the focus starts on its heading, as in DelaysForm.
-pub view MovesForm(seen: Seen<Fixture>, start: time.TimeOfDay, first_read: Moves, on.close) {
-  var moves = first_read
-
-  fn confirm() {
-    // allow(unchecked-edit): no refresh changes the list, but only a refusal that she's shown.
-    await Server.new_start.confirm(seen, start, Seen.of(@moves)) catch refusal {
-      if refusal.code == "changed_elsewhere" {
-        @moves = await Server.new_start.preview(seen, start)
-      }
-
-      fail refusal
+view LateFinishSummary(number: Int, ending: Ending, overrun: Overrun) {
+  <FocusedHeading>
+    match ending {
+      :until(_) => "Game {number} runs until {rink_time.clock(overrun.finish)}"
+      :just_now(_) => "Game {number} finished at {rink_time.clock(overrun.finish)}"
     }
-
-    toasts.show("Published", kind: :success)
-    await on.close()
-  }
-
-  <form on.submit={await confirm()}>
-    <hgroup>
-      <h2 tabindex="-1" autofocus>
-        "Game {@moves.own.number} starts at {rink_time.clock(@moves.own.start)}"
-      </h2>
-      <p>{old_and_new(@moves.own)}</p>
-    </hgroup>
-    if @moves.delays.is_empty() {
-      <p>"No other game has to move."</p>
-    } else {
-      <ChangeList changes={@moves.delays.map(old_and_new)}/>
-    }
+  </FocusedHeading>
+  if overrun.delays.is_empty() {
+    <p>"No game has to move, so nothing will be sent."</p>
+  } else {
+    <ChangeList changes={overrun.delays.map(old_and_new)}/>
     <p class="muted">
-      "This is published at once, and mailed to each team that it could affect. It publishes nothing from the draft."
+      "This is published at once, and mailed to the teams that could be in these games. It publishes nothing from the draft."
     </p>
-    <footer>
-      <button type="button" on.click={on.close()}>"Cancel"</button>
-      <button class="primary">"Confirm"</button>
-    </footer>
-  </form>
+  }
+}
+
+view NewStartSummary(moves: Moves) {
+  <hgroup>
+    <FocusedHeading>
+      "Game {moves.own.number} starts at {rink_time.clock(moves.own.start)}"
+    </FocusedHeading>
+    <p>{old_and_new(moves.own)}</p>
+  </hgroup>
+  if moves.delays.is_empty() {
+    <p>"No other game has to move."</p>
+  } else {
+    <ChangeList changes={moves.delays.map(old_and_new)}/>
+  }
+  <p class="muted">
+    "This is published at once, and mailed to each team that it could affect. It publishes nothing from the draft."
+  </p>
 }
 
 fn old_and_new(move: Move) -> Text {

@@ -1,4 +1,4 @@
-// The frames that the screens share.
+// The frames that the screens share, and the small parts that several of them use.
 import icons { Icon }
 import router
 import widgets/dialog
@@ -97,3 +97,17 @@ fn current_if(is_current: Bool) -> Literal? {
 // An input and its label. If what's typed is refused, Stet puts the reason after the label, inside
 // the div.
 pub view Field(label: Str, ...input) {<div><label>{label} <input .../></label></div>}
+
+// A dialog's heading, which takes the focus as the dialog opens. Otherwise its first button or box
+// would, and a second Enter or Space would press that before anything had been read.
+pub view FocusedHeading(children: view(), takes_focus: Bool = true) {
+  <h2 tabindex="-1" autofocus={takes_focus}>children()</h2>
+}
+
+pub view ChangeList(changes: [Text]) {
+  if not changes.is_empty() {
+    <ul class="changes">
+      for i, line in changes key i { <li>{line}</li> }
+    </ul>
+  }
+}

@@ -3,8 +3,7 @@ import ../../share/rink_time
 import ../../src/account
 import ../../src/notice_board
 import ../../src/publishing
-import ./layout { NarrowLayout }
-import ./publish_panel { ChangeList }
+import ./layout { ChangeList, NarrowLayout }
 
 view NewsScreen() at "/news" in NarrowLayout {
   live notices = await Server.notice_board.news()

@@ -6,6 +6,7 @@ import widgets/toasts
 import ../../share/draw { Draw, Entrant }
 import ../../share/words
 import ../../src/publishing { Preview }
+import ./layout { ChangeList, FocusedHeading }
 
 pub view PublishPanel(preview: Preview, draft: Draw) {
   live discarding = calls.deciding_on(draft)
@@ -73,10 +74,9 @@ view PublishDialog(preview: Preview, on.close) {
         on.close()
       }
     >
-      // Otherwise the focus would start on the box below, and a second Space would tick it unread.
-      <h2 tabindex="-1" autofocus={not preview.stranded.is_empty()}>
+      <FocusedHeading takes_focus={not preview.stranded.is_empty()}>
         "Announce this to the teams?"
-      </h2>
+      </FocusedHeading>
       <ChangeList changes={preview.changes}/>
       <StrandedWarning warnings={preview.warnings}/>
       if not preview.stranded.is_empty() {
@@ -111,13 +111,5 @@ view StrandedWarning(warnings: [Text]) {
         <ChangeList changes={warnings}/>
       </div>
     </div>
-  }
-}
-
-pub view ChangeList(changes: [Text]) {
-  if not changes.is_empty() {
-    <ul class="changes">
-      for i, line in changes key i { <li>{line}</li> }
-    </ul>
   }
 }

@@ -6,13 +6,12 @@ import ../../share/draw { Game, Score, Side }
 import ../../share/fixture { Fixture, fixture_of }
 import ../../share/rink_time
 import ../../share/tournament { Tournament, time_and_place }
-import ../../src/new_start { Moves }
 import ../../src/notice_board
 import ../../src/results
-import ../../src/running_late { Ending, Overrun }
+import ../../src/running_late { Ending }
 import ./game_card { GameCard, Stone }
-import ./late_forms { DelaysForm, FinishForm, MovesForm, StartForm }
-import ./layout { OrganizerLayout }
+import ./late_forms { ConfirmForm, Proposal, TimeForm }
+import ./layout { FocusedHeading, OrganizerLayout }
 import ./page_clock
 
 view ResultsScreen() at "/organize/results" in OrganizerLayout {
@@ -66,20 +65,20 @@ view ResultsScreen() at "/organize/results" in OrganizerLayout {
   }
 }
 
-type Step = score | finish | delays(Ending, Overrun) | start | moves(time.TimeOfDay, Moves)
+type Step = score | finish | start | confirm(Proposal)
 
 view ResultDialog(shown: Tournament, game: Game, fixture: Fixture, on.close) {
   live decision = calls.deciding_on(fixture)
   var step = Step.score
 
-  fn show_delays(ending: Ending) {
-    overrun = await Server.running_late.preview(@decision.seen, ending)
-    @step = :delays(ending, overrun)
+  fn propose_finish(ending: Ending) {
+    proposal = await late_forms.read_late_finish(@decision.seen, ending)
+    @step = :confirm(proposal)
   }
 
-  fn show_moves(start: time.TimeOfDay) {
-    moves = await Server.new_start.preview(@decision.seen, start)
-    @step = :moves(start, moves)
+  fn propose_start(start: time.TimeOfDay) {
+    proposal = await late_forms.read_new_start(@decision.seen, start)
+    @step = :confirm(proposal)
   }
 
   <dialog.Dialog aria-label="Result" on.close={on.close()}>
@@ -90,31 +89,28 @@ view ResultDialog(shown: Tournament, game: Game, fixture: Fixture, on.close) {
         seen={@decision.seen}
         on.late={@step = :finish}
         on.new_start={@step = :start}
-        on.just_finished={await show_delays(:just_now(value))}
+        on.just_finished={await propose_finish(:just_now(value))}
         on.close={on.close()}
       />
-      :finish => <FinishForm
-        shown={shown}
-        game={game}
-        on.choose={await show_delays(:until(value))}
+      :finish => <TimeForm
+        label="New finish"
+        on.choose={await propose_finish(:until(value))}
         on.close={on.close()}
-      />
-      :delays(ending, overrun) => <DelaysForm
+      >
+        <h2>"Game {game.number} is running late"</h2>
+        <p>"{shown.pairing(game)}, down to finish at {rink_time.clock(shown.draw.end_of(game))}"</p>
+      </TimeForm>
+      :start => <TimeForm
+        label="New start"
+        on.choose={await propose_start(value)}
+        on.close={on.close()}
+      >
+        <h2>"A new start for game {game.number}"</h2>
+        <p>"{shown.pairing(game)}, down for {time_and_place(game)}"</p>
+      </TimeForm>
+      :confirm(proposal) => <ConfirmForm
         seen={@decision.seen}
-        ending={ending}
-        first_read={overrun}
-        on.close={on.close()}
-      />
-      :start => <StartForm
-        shown={shown}
-        game={game}
-        on.choose={await show_moves(value)}
-        on.close={on.close()}
-      />
-      :moves(start, moves) => <MovesForm
-        seen={@decision.seen}
-        start={start}
-        first_read={moves}
+        first_read={proposal}
         on.close={on.close()}
       />
     }
@@ -146,9 +142,8 @@ view ScoreForm(
 
   // allow(unchecked-edit): `seen` has the score that the fields start from.
   <form on.submit={await save(form)}>
-    // The focus starts here, where a second Enter or Space does nothing.
     <hgroup>
-      <h2 tabindex="-1" autofocus>"Game {game.number}"</h2>
+      <FocusedHeading>"Game {game.number}"</FocusedHeading>
       <p>{time_and_place(game)}</p>
     </hgroup>
     if game.start <= page_clock.now {

@@ -5,7 +5,7 @@ import ../../share/draw { Draw, Game }
 import ../../share/rink_time
 import ../../share/words
 import ../../src/drafting { ShiftMinutes }
-import ./layout { Field }
+import ./layout { Field, FocusedHeading }
 
 type Direction = later | earlier
 
@@ -22,8 +22,7 @@ pub view ShiftDialog(draft: Draw, session: Moment, on.close) {
 
   <dialog.Dialog aria-label="Shift games" on.close={on.close()}>
     <form on.submit={await shift(form)}>
-      // The focus starts here, so that pressing Enter twice doesn't shift the games.
-      <h2 tabindex="-1" autofocus>"Shift the {rink_time.clock(session)} games"</h2>
+      <FocusedHeading>"Shift the {rink_time.clock(session)} games"</FocusedHeading>
       <div class="fields">
         <Field label="Minutes" name="minutes" type="number" value="15" required/>
         <label>
