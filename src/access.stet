@@ -60,7 +60,7 @@ pub fn State.save_published(edit self, _organizer: Staff, next: Draw, confirmed:
       confirmed.has(who) == stranding.is_stranded(@announced.draw, next, who)
     }
 
-  proof every_yes_covers_a_redraw(self, next)
+  proof having_every_yes_is_enough(self, next)
   before = @draws()
   @announced = @announced.followed_by(next)
   @forget_old_requests(before)
@@ -102,6 +102,12 @@ pub fn State.add_requests(edit self, _organizer: Staff, questions: [Question], n
 // Only this module can make one, so an export can't read or answer as another team.
 pub check Captain { pub readonly team: TeamId }
 
+// A captain's key is for their own team, whichever one the question names. So it's plain, to a
+// reader and to the proofs in privacy.stet, that they can't reach another team's request.
+fn Captain.key_for(self, question: Question) -> RequestKey {
+  key_of(Question { ..question, team: @team })
+}
+
 pub fn State.captain(self, user: User) -> Captain? {
   Captain { team: try @team_captained_by(user.id) }
 }
@@ -122,7 +128,7 @@ pub fn State.open_requests(self, captain: Captain, now: Moment) -> List<Pending>
   votes = needed.map(question => (question.game, @has_agreed(question)))
   own = needed
     .filter(question => question.team == captain.team and now <= question.start)
-    .map(question => (question, @requests.get((captain.team, question.game, question.start))))
+    .map(question => (question, @requests.get(captain.key_for(question))))
   with_tallies(own, votes)
 }
 
@@ -138,5 +144,5 @@ fn with_tallies(own: [(Question, Request?)], votes: [(Int, Bool)]) -> List<Pendi
 }
 
 pub fn State.save_answer(edit self, captain: Captain, question: Question, take request: Request) {
-  @requests.put((captain.team, question.game, question.start), request)
+  @requests.put(captain.key_for(question), request)
 }

@@ -1,10 +1,7 @@
-// Who has to agree before one draw may take the place of another.
+// Who has to agree before one draw may take the place of another, by rules 4 and 5.
 import server/store
 import ../share/draw { Draw, Game }
-import ../share/outlook
-import ../share/paths {
-  Outcomes, could_play, equal_draws_play_alike, has_a_path, plays_in, possible_teams,
-}
+import ../share/paths { Outcomes, could_play, has_a_path, plays_in, possible_teams }
 import ../share/team { TeamId }
 
 // What the teams have been told.
@@ -239,20 +236,9 @@ fn is_early_for(told: Announced, next: Draw, team: TeamId, game: Game) -> Bool {
   told.latest.any((_, start) => game.start < start)
 }
 
-// The spec's rule: if a game is earlier than announced, then whatever the results, whoever plays in
-// it is asked about that very time.
-pub proof fn nobody_is_moved_unasked(
-  told: Announced,
-  next: Draw,
-  was: Game,
-  game: Game,
-  path: Outcomes,
-  team: TeamId,
-) {
-  require told.draw.games.get(game.number) == was and next.games.get(game.number) == game
-  require game.start < was.start and plays_in(next, path, team, game)
-  claim questions(told, next).has(Question { team, game: game.number, start: game.start })
-}
+// ## Enough teams are asked
+// These two are rule 5 for any one game, and stop at who's asked. rule_proofs.stet has rule 4, and
+// rule 5 for a team's next game, which it takes on to the saved yeses.
 
 // The harm: a team that isn't asked never has a game come sooner than it was told. Either it knew
 // that it might still play this one, no later than now, or no game was ever announced for later.
@@ -272,25 +258,6 @@ pub proof fn nobody_is_caught_out(
       and was.start <= game.start)
     or (every _, start in told.latest { start <= game.start })
     or (next.games == told.draw.games and told.has_warned(team, game.number, game.start))
-}
-
-// The harm as a captain would put it: we were shown when our next game is, and a new draw has us
-// play before that, though nobody asked.
-pub proof fn no_redraw_has_a_team_play_sooner(
-  told: Announced,
-  next: Draw,
-  shown: Game,
-  game: Game,
-  path: Outcomes,
-  team: TeamId,
-) {
-  require outlook.is_first(told.draw, team, shown) and told.reaches(shown.number, shown.start)
-  require next.results == told.draw.results and not next.is_played(game.number)
-  require next.games.get(game.number) == game and plays_in(next, path, team, game)
-  require game.start < shown.start
-  claim questions(told, next).has(Question { team, game: game.number, start: game.start })
-
-  if next.games == told.draw.games { equal_draws_play_alike(told.draw, next) }
 }
 
 // The harm in two steps. `next` is announced while a result keeps a team out of a game. If a
@@ -315,6 +282,8 @@ pub proof fn nobody_is_caught_out_by_a_later_correction(
 
   paths.results_open_no_path(told.draw, told.draw, team)
 }
+
+// ## No more teams are asked
 
 // A team can't hold up a delay, or a change of strip, to a game that it knew of.
 pub proof fn a_delay_needs_no_answer(told: Announced, next: Draw, was: Game, question: Question) {

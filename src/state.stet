@@ -2,6 +2,7 @@
 // the reply is sent. access.stet says who may see what, and rules.stet what every change must keep.
 part access
 part privacy
+part rule_proofs
 part rules
 
 import calls { Seen }
@@ -110,6 +111,7 @@ fn State.draft_draw(self) -> Draw {
   Draw { ..@announced.draw.with_games(@draft.games), timing: @draft.timing }
 }
 
+// This spells out its key, so that a slip in `key_of` would fail the claim below.
 spec fn State.is_accepted(self, question: Question) -> Bool {
   @requests.row((question.team, question.game, question.start))?.answer == :accepted
 }
