@@ -4,7 +4,7 @@ import calls
 
 pub type Role = member | organizer | admin
 
-// The gap is for roles that you add later, since a saved rank can't change its meaning.
+// A rank is saved with each account, so it can't change its meaning.
 pub table Role.rank(self) -> Int {
   :member    => 0
   :organizer => 1
