@@ -76,7 +76,7 @@ These guard against an organizer's haste and mistakes, and not against one who s
 
 ### Announcements and email
 - A captain is emailed their requests, and a new captain any request that's waiting.
-- Publishing makes one announcement, which is emailed to the teams that could be in a changed game. It goes to every team if it changes the timing or has a message from the organizer.
+- Publishing makes one announcement, which is emailed to the teams that could be in a changed game. It goes to every team if it changes the timing or has a message from the organizer, as does a message that she posts by itself.
 - That announcement says who has no more games. If some of a winner's or a loser's teams might play again, it adds "unless its team is drawn in another".
 - A new start makes one announcement, with that start and each delay. So does a late finish, unless it moves nothing. Each captain whose team could play in a game that moved gets one email, with just the moves that their team could meet. So a new start's email doesn't name the game that caused a delay, unless the team is in it.
 - When a result's winner is changed or it's taken back, just the captains of its two teams are emailed. Each is given their team's next published game, or told that it has no more. If that's the game that was taken back, they're given its games after a win and after a loss instead.
